@@ -1,0 +1,53 @@
+// The parts list, which is a tree of assemblies and parts.
+
+pub type Kg = Decimal(3)
+
+// The upper limits are far beyond any airliner. They catch a slipped key, and keep sums in range.
+pub type Mass = Kg where 0.001 <= it <= 100_000, "Enter a mass from 0.001 to 100,000 kg."
+pub type Quantity = Int where 1 <= it <= 9999, "Enter a whole number from 1 to 9,999."
+pub type Millimeters = Int where -100_000 <= it <= 100_000, "Enter whole millimeters, within 100 m."
+
+// Parts, assemblies and changes all take their ids from one series.
+pub type Id = Int
+
+// x runs aft, y runs to the right of the centerline, and z runs up.
+pub data Position { x: Millimeters, y: Millimeters, z: Millimeters }
+
+// How well a mass is known.
+pub table Maturity | label: Str {
+  estimated        | "Estimated"
+  calculated       | "Calculated"
+  weighed          | "Weighed"
+}
+
+// `mass` is that of one piece, and `quantity` is the number on one side. `at` is where the pieces
+// balance together while the gear is extended.
+pub data Part {
+  id: Id,
+  name: Text,
+  number: Text = "",
+  quantity: Quantity = 1,
+  mass: Mass,
+  maturity: Maturity = :estimated,
+  at: Position,
+  swings: Bool = false,
+  is_mirrored: Bool = false,
+}
+
+// `reading` is what the scale showed for all that's in it, or for one side if it's mirrored.
+pub data Assembly {
+  id: Id,
+  name: Text,
+  is_mirrored: Bool = false,
+  reading: Mass? = none,
+  items: List<Item> = [],
+}
+
+pub type Item = part(Part) | assembly(Assembly)
+
+pub fn Item.is_mirrored(self) -> Bool {
+  match self {
+    :part(part) => part.is_mirrored
+    :assembly(assembly) => assembly.is_mirrored
+  }
+}
