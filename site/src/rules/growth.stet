@@ -1,0 +1,70 @@
+// Growth allowances, and the totals that they go into.
+import ./counting { Line }
+import ./parts { Maturity }
+
+pub type Tenths = Decimal(1)
+pub type Percent = Tenths where 0 <= it <= 100, "Enter a percentage from 0 to 100."
+
+// The percentage that's added to a mass, by how well that's known.
+pub data Rates { estimated: Percent, calculated: Percent, weighed: Percent }
+  where weighed <= calculated <= estimated
+
+pub const usual_rates = Rates { estimated: 10, calculated: 4, weighed: 0.5 }
+
+pub fn Rates.of_maturity(self, maturity: Maturity) -> Percent {
+  match maturity {
+    :estimated => @estimated
+    :calculated => @calculated
+    :weighed => @weighed
+  }
+}
+
+// Returns the allowance on a mass, to the nearest gram.
+pub fn Rates.allowance(self, grams: Int, maturity: Maturity) -> Int {
+  require grams >= 0
+  claim -500 < result * 1000 - grams * @of_maturity(maturity).units <= 500
+  claim 0 <= result <= grams
+
+  (grams * @of_maturity(maturity).units + 500) / 1000
+}
+
+pub proof fn knowing_more_never_adds_allowance(rates: Rates, grams: Size) {
+  claim rates.allowance(grams, :calculated) <= rates.allowance(grams, :estimated)
+  claim rates.allowance(grams, :weighed) <= rates.allowance(grams, :calculated)
+}
+
+// A line's mass with its allowance.
+pub fn Rates.predicted(self, line: Line) -> Int {
+  claim result == with_growth(line, self)
+
+  line.grams + @allowance(line.grams, line.maturity())
+}
+
+pub spec fn with_growth(line: Line, rates: Rates) -> Int {
+  (line.grams * (1000 + rates.of_maturity(line.maturity()).units) + 500) / 1000
+}
+
+// In grams. The basic mass is what's known or thought today, before any allowance.
+pub data Totals { basic: Int = 0, allowance: Int = 0 }
+
+pub fn Totals.predicted(self) -> Int { @basic + @allowance }
+
+pub fn total(lines: [Line], rates: Rates) -> Totals {
+  claim result.basic == counting.grams_in(lines)
+  claim result.basic + result.allowance == lines.sum(line => with_growth(line, rates))
+
+  var totals = Totals {}
+  for at, line in lines {
+    invariant totals.basic == counting.grams_in(lines[..at])
+    invariant totals.basic + totals.allowance == lines[..at].sum(done => with_growth(done, rates))
+
+    totals.basic += line.grams
+    totals.allowance += rates.allowance(line.grams, line.maturity())
+  }
+
+  totals
+}
+
+pub fn total_of_maturity(lines: [Line], rates: Rates, maturity: Maturity) -> Totals {
+  total(lines.filter(line => line.maturity() == maturity), rates)
+}
