@@ -1,5 +1,7 @@
 // Short ways to write parts and assemblies in tests.
-import ./parts { Assembly, Id, Item, Mass, Part, Position }
+import ./balance { Hinge, Point }
+import ./growth { Rates }
+import ./parts { Assembly, Id, Item, Mass, Millimeters, Part, Position }
 
 pub fn part(id: Id, mass: Mass) -> Part {
   Part { id, name: "Part {id}", mass, at: Position { x: 0, y: 0, z: 0 } }
@@ -14,4 +16,14 @@ pub fn group(
   is_mirrored: Bool = false,
 ) -> Item {
   :assembly(Assembly { id, name: "Assembly {id}", items, reading, is_mirrored })
+}
+
+pub fn xyz(x: Millimeters, y: Millimeters, z: Millimeters) -> Position { Position { x, y, z } }
+
+pub const no_growth = Rates { estimated: 0, calculated: 0, weighed: 0 }
+pub const hinge = Hinge { at: xyz(1000, 3000, 2000), swing: :inboard, degrees: 90 }
+
+// A point to the nearest millimeter, so that it can be compared.
+pub fn rounded(point: Point) -> (F64, F64, F64) {
+  (point.x.round(), point.y.round(), point.z.round())
 }

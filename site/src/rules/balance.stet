@@ -1,0 +1,116 @@
+// Where the mass is, with the gear extended, folded or on its way.
+import ./counting { Line }
+import ./growth { Rates }
+import ./parts { Id, Maturity, Part, Position }
+
+pub type Degrees = Int where 0 <= it <= 180, "Enter whole degrees from 0 to 180."
+
+// The way that a hanging leg swings. `sign` is that of its turn, on the right-hand side.
+pub table Swing | label: Str | is_sideways: Bool | sign: F64 {
+  inboard       | "Inboard"  | true              | 1.0
+  outboard      | "Outboard" | true              | -1.0
+  forward       | "Forward"  | false             | 1.0
+  aft           | "Aft"      | false             | -1.0
+}
+
+// The hinge of one leg. The other leg's is its mirror image.
+pub data Hinge { at: Position, swing: Swing, degrees: Degrees }
+
+// How much of its travel the gear has made.
+pub const extended = 0.0
+pub const folded = 1.0
+
+// In millimeters.
+pub data Point { x: F64 = 0.0, y: F64 = 0.0, z: F64 = 0.0 }
+
+pub fn Point.at(position: Position) -> Point {
+  Point { x: F64(position.x), y: F64(position.y), z: F64(position.z) }
+}
+
+pub fn Point.mirrored(self) -> Point { Point { ..self, y: -@y } }
+
+pub fn Point.times(self, factor: F64) -> Point {
+  Point { x: @x * factor, y: @y * factor, z: @z * factor }
+}
+
+pub fn Point.plus(self, other: Point) -> Point {
+  Point { x: @x + other.x, y: @y + other.y, z: @z + other.z }
+}
+
+pub fn Point.minus(self, other: Point) -> Point { @plus(other.times(-1.0)) }
+
+// The hinge on the right of the aircraft, whichever one was entered.
+pub fn Hinge.pivot(self) -> Point { Point { ..Point.at(@at), y: F64(@at.y.abs()) } }
+
+// Turns a point about the hinge on its own side of the aircraft. A hinge on the centerline is a
+// single leg's, and turns everything the same way.
+pub fn Hinge.turn(self, point: Point, travel: F64) -> Point {
+  if point.y < 0.0 and @at.y != 0 { return @turn_on_right(point.mirrored(), travel).mirrored() }
+  @turn_on_right(point, travel)
+}
+
+fn Hinge.turn_on_right(self, point: Point, travel: F64) -> Point {
+  angle = (F64(@degrees) * travel * @swing.sign).to_radians()
+  (sine, cosine) = (angle.sin(), angle.cos())
+  arm = point.minus(@pivot())
+  turned = if @swing.is_sideways {
+    Point { ..arm, y: arm.y * cosine + arm.z * sine, z: arm.z * cosine - arm.y * sine }
+  } else {
+    Point { ..arm, x: arm.x * cosine + arm.z * sine, z: arm.z * cosine - arm.x * sine }
+  }
+
+  @pivot().plus(turned)
+}
+
+pub fn Hinge.position_of(self, part: Part, travel: F64) -> Point {
+  if part.swings { @turn(Point.at(part.at), travel) } else { Point.at(part.at) }
+}
+
+// A part's predicted mass on one side. A twin is the mirror image of the one that was entered.
+pub data Lump { id: Id, is_twin: Bool, grams: Int, maturity: Maturity, at: Point }
+
+// Puts each line where it is at this point in the gear's travel.
+pub fn place(lines: [Line], rates: Rates, hinge: Hinge, travel: F64) -> List<Lump> {
+  claim result.sum(lump => lump.grams) == lines.sum(line => growth.with_growth(line, rates))
+  claim result.size == lines.sum(line => line.sides)
+
+  var lumps = List<Lump>()
+  for line in lines {
+    grams = rates.predicted(line)
+    at = hinge.position_of(line.part, travel)
+    lump = Lump { id: line.part.id, is_twin: false, grams, maturity: line.maturity(), at }
+    if line.sides == 1 {
+      lumps.push(lump)
+    } else {
+      lumps.push(Lump { ..lump, grams: grams - grams / 2 })
+      lumps.push(Lump { ..lump, is_twin: true, grams: grams / 2, at: at.mirrored() })
+    }
+  }
+
+  lumps
+}
+
+// A mass, and its moment about the origin in gram-millimeters.
+pub data Load { grams: Int = 0, moment: Point = Point {} }
+
+pub fn load_of(lumps: [Lump]) -> Load {
+  claim result.grams == lumps.sum(lump => lump.grams)
+
+  var load = Load {}
+  for lump in lumps {
+    load.grams += lump.grams
+    load.moment = load.moment.plus(lump.at.times(F64(lump.grams)))
+  }
+
+  load
+}
+
+pub proof fn folding_keeps_the_mass(lines: [Line], rates: Rates, hinge: Hinge, travel: F64) {
+  claim load_of(place(lines, rates, hinge, travel)).grams
+    == load_of(place(lines, rates, hinge, extended)).grams
+}
+
+// The balance point, or none if there's no mass to balance.
+pub fn Load.center(self) -> Point? {
+  if @grams > 0 { @moment.times(1.0 / F64(@grams)) } else { none }
+}

@@ -1,0 +1,60 @@
+import ./examples { hinge, no_growth, part, rounded, xyz }
+
+// It hangs 2 m below the hinge, 100 mm aft of it and 200 mm outboard.
+const wheel = Part { ..part(1, 100), at: xyz(1100, 3200, 0), swings: true }
+
+fn center(listed: [Part], travel: F64, rates: Rates = no_growth) -> (F64, F64, F64)? {
+  lines = counting.count(listed.map(it => parts.Item.part(it)))
+  load_of(place(lines, rates, hinge, travel)).center().map(rounded)
+}
+
+test "a leg swings the way that its hinge says" {
+  ends = Swing.all.map(swing => rounded(Hinge { ..hinge, swing }.position_of(wheel, folded)))
+  expect ends == [
+    (1100.0, 1000.0, 1800.0), (1100.0, 5000.0, 2200.0), (-1000.0, 3200.0, 1900.0),
+    (3000.0, 3200.0, 2100.0),
+  ]
+}
+
+test "only the parts that swing move" {
+  bracket = Part { ..part(2, 300), at: xyz(700, 3000, 2000) }
+  expect center([wheel, bracket], extended) == (800.0, 3050.0, 1500.0)
+  expect center([wheel, bracket], folded) == (800.0, 2500.0, 1950.0)
+}
+
+test "a mirrored pair balances on the centerline in both positions" {
+  pair = Part { ..wheel, is_mirrored: true }
+  expect center([pair], extended) == (1100.0, 0.0, 0.0)
+  expect center([pair], folded) == (1100.0, 0.0, 1800.0)
+}
+
+test "a part on the left leg swings about the left hinge, whichever hinge was entered" {
+  left = Part { ..wheel, at: xyz(1100, -3200, 0) }
+  for entered in [hinge, Hinge { ..hinge, at: xyz(1000, -3000, 2000) }] {
+    expect rounded(entered.position_of(left, folded)) == (1100.0, -1000.0, 1800.0)
+  }
+}
+
+test "a single leg on the centerline swings as one piece" {
+  single = Hinge { ..hinge, at: xyz(0, 0, 2000) }
+  expect rounded(single.turn(Point { y: -200.0 }, folded)) == (0.0, -2000.0, 2200.0)
+  expect rounded(single.turn(Point { y: 200.0 }, folded)) == (0.0, -2000.0, 1800.0)
+}
+
+test "allowances count toward the balance point" {
+  known = Part { ..part(2, 100), maturity: :weighed, at: xyz(3000, 0, 0) }
+  expect center([part(1, 100), known], extended, rates: Rates { ..no_growth, estimated: 100 })
+    == (1000.0, 0.0, 0.0)
+}
+
+test "with no parts there's no balance point" { expect center([], extended) is none }
+
+test "a swinging part keeps its distance from the hinge" (any_hinge: Hinge, at: Position) {
+  point = Point { ..Point.at(at), y: F64(at.y.abs()) }
+  lengths = [extended, 0.3, folded].map(travel => {
+    arm = any_hinge.turn(point, travel).minus(any_hinge.pivot())
+    (arm.x * arm.x + arm.y * arm.y + arm.z * arm.z).sqrt()
+  })
+
+  expect lengths.all(length => (length - lengths[0]).abs() < 0.001)
+}
