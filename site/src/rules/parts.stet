@@ -45,6 +45,20 @@ pub data Assembly {
 
 pub type Item = part(Part) | assembly(Assembly)
 
+pub fn Item.id(self) -> Id {
+  match self {
+    :part(part) => part.id
+    :assembly(assembly) => assembly.id
+  }
+}
+
+pub fn Item.name(self) -> Str {
+  match self {
+    :part(part) => part.name
+    :assembly(assembly) => assembly.name
+  }
+}
+
 pub fn Item.is_mirrored(self) -> Bool {
   match self {
     :part(part) => part.is_mirrored
