@@ -1,5 +1,6 @@
 // Short ways to write parts and assemblies in tests.
 import ./balance { Hinge, Point }
+import ./changes { Addition, Change }
 import ./growth { Rates }
 import ./parts { Assembly, Id, Item, Mass, Millimeters, Part, Position }
 
@@ -26,4 +27,13 @@ pub const hinge = Hinge { at: xyz(1000, 3000, 2000), swing: :inboard, degrees: 9
 // A point to the nearest millimeter, so that it can be compared.
 pub fn rounded(point: Point) -> (F64, F64, F64) {
   (point.x.round(), point.y.round(), point.z.round())
+}
+
+pub fn change(
+  id: Id,
+  take replaces: List<Id>,
+  take adds: List<Addition> = [],
+  is_included: Bool = true,
+) -> Change {
+  Change { id, title: "Change {id}", replaces, adds, is_included }
 }

@@ -25,7 +25,7 @@ fn add_spots(
     found[item.id()] = Spot {
       name: item.name(),
       is_assembly: item is :assembly(_),
-      within,
+      within: copy within,
       is_paired,
     }
 
