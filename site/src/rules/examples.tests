@@ -1,6 +1,7 @@
 // Short ways to write parts and assemblies in tests.
 import ./balance { Hinge, Point }
-import ./changes { Addition, Change }
+import ./changes { Addition, Change, Changes }
+import ./design { Design }
 import ./growth { Rates }
 import ./parts { Assembly, Id, Item, Mass, Millimeters, Part, Position }
 
@@ -36,4 +37,18 @@ pub fn change(
   is_included: Bool = true,
 ) -> Change {
   Change { id, title: "Change {id}", replaces, adds, is_included }
+}
+
+pub fn design_of(
+  take items: List<Item>,
+  proposals: [Change] = [],
+  rates: Rates = no_growth,
+) -> Design {
+  var changes = Changes()
+  for proposal in proposals { changes.put(proposal) }
+  Design { items, changes, rates, hinge, target: 1000 }
+}
+
+pub fn addition(assembly: Id?, id: Id, mass: Mass) -> Addition {
+  Addition { assembly, part: part(id, mass) }
 }

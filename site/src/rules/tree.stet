@@ -14,12 +14,7 @@ pub fn spots(items: [Item]) -> Map<Id, Spot> {
   found
 }
 
-fn add_spots(
-  edit found: Map<Id, Spot>,
-  items: [Item],
-  within: List<Id>,
-  is_in_mirror: Bool = false,
-) {
+fn add_spots(edit found: Map<Id, Spot>, items: [Item], within: [Id], is_in_mirror: Bool = false) {
   for item in items {
     is_paired = is_in_mirror or item.is_mirrored()
     found[item.id()] = Spot {
@@ -30,7 +25,8 @@ fn add_spots(
     }
 
     if item is :assembly(assembly) {
-      add_spots(edit found, assembly.items, within + [assembly.id], is_in_mirror: is_paired)
+      inside = within + [assembly.id]
+      add_spots(edit found, assembly.items, inside, is_in_mirror: is_paired)
     }
   }
 }
