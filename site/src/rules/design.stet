@@ -30,6 +30,10 @@ pub data Ledger {
   spots: Map<Id, Spot>,
 }
 
+pub fn Ledger.included(self) -> List<Change> {
+  @effects.map(effect => effect.change).filter(change => change.is_included)
+}
+
 pub fn Design.ledger(self) -> Ledger {
   claim grams_in(result.listed) == @items.sum(item => counting.on_aircraft(item))
 
