@@ -1,4 +1,5 @@
 // Proposed design changes, and which of them are ticked in.
+import json { Json }
 import ./parts { Id, Part }
 
 // A part that a change brings, and the assembly that it goes in.
@@ -18,9 +19,15 @@ pub fn Change.clashes_with(self, other: Change) -> Bool {
   @replaces.any(part => other.replaces.has(part))
 }
 
+// The parts that a change takes out, and the assemblies that it adds to.
+pub fn Change.refers_to(self) -> List<Id> {
+  @replaces + @adds.filter_map(addition => addition.assembly)
+}
+
 // Other files can't write `all`, so no handler can get two rivals in.
 pub type Changes { pub readonly all: List<Change> = [] }
   // No part is replaced by two changes that are both included.
+  // allow(slow-guard): changes are written by hand, so there are tens of them.
   claim every i, one in @all {
     every j, other in @all {
       i == j
@@ -28,6 +35,8 @@ pub type Changes { pub readonly all: List<Change> = [] }
         or every part in one.replaces { not other.replaces.has(part) }
     }
   }
+
+pub Changes is Json
 
 pub fn Changes.new() -> Changes { Changes {} }
 

@@ -4,6 +4,7 @@ import ./changes { Addition, Change, Changes }
 import ./design { Design }
 import ./growth { Rates }
 import ./parts { Assembly, Id, Item, Mass, Millimeters, Part, Position }
+import ./project { Project }
 
 pub fn part(id: Id, mass: Mass) -> Part {
   Part { id, name: "Part {id}", mass, at: Position { x: 0, y: 0, z: 0 } }
@@ -51,4 +52,8 @@ pub fn design_of(
 
 pub fn addition(assembly: Id?, id: Id, mass: Mass) -> Addition {
   Addition { assembly, part: part(id, mass) }
+}
+
+pub fn project_of(take items: List<Item>, proposals: [Change] = []) -> Project {
+  Project { name: "Test gear", design: design_of(items, proposals: proposals), next_id: 100 }
 }

@@ -1,0 +1,71 @@
+import ./examples { addition, change, group, leaf, part, project_of }
+
+fn gear() -> Project {
+  project_of([group(9, [leaf(1, 1), group(8, [leaf(2, 1)])]), leaf(3, 1)])
+}
+
+fn order(project: Project) -> List<Id> { tree.ids(project.design.items) }
+
+test "a new part gets a new id, and an edited one keeps its place" {
+  var project = gear()
+  expect project.save_part(part(unsaved, 4), 8) == 100
+  project.save_part(part(1, 7), 9)
+  expect order(project) == [9, 1, 8, 2, 100, 3]
+  expect tree.find(project.design.items, 1) == leaf(1, 7)
+}
+
+test "an edited assembly keeps its parts, and takes them along to a new parent" {
+  var project = gear()
+  project.save_assembly(Assembly { id: 8, name: "Axle", reading: 3 }, none)
+  expect order(project) == [9, 1, 3, 8, 2]
+}
+
+test "an assembly can't be moved into itself, or into one that's inside it" {
+  var project = gear()
+  expect project.move(9, 9, none) fails :inside_itself
+  expect project.move(9, 8, none) fails :inside_itself
+  project.move(3, 8, 2)
+  expect order(project) == [9, 1, 8, 3, 2]
+}
+
+test "saving doesn't bring back a part that has been deleted" {
+  var project = gear()
+  project.delete(8)
+  expect project.save_part(part(2, 1), none) fails :gone
+  expect project.save_part(part(1, 1), 8) fails :gone
+  expect order(project) == [9, 1, 3]
+}
+
+test "what a change refers to can't be deleted, even with its assembly" {
+  proposals = [change(20, [1], is_included: false), change(21, [], adds: [addition(8, 5, 1)])]
+  var project = project_of([group(9, [leaf(1, 1)]), group(8, [])], proposals: proposals)
+  expect project.delete(9) fails :needed_by("Change 20")
+  expect project.delete(8) fails :needed_by("Change 21")
+}
+
+test "the deepest list that's allowed can be saved and read back" {
+  var project = Project.blank(), parent: Id? = none
+  for _ in 0..max_levels {
+    parent = project.save_assembly(Assembly { id: unsaved, name: "Level" }, parent)
+  }
+
+  expect project.save_part(part(unsaved, 1), parent) fails :too_deep
+  project.issue(time.Date.read("2027-01-08") else panic("that's a date"), "")
+  expect Project.from_text(project.to_text()) == project
+}
+
+test "saved text in which two rivals are both included isn't read" {
+  text = project_of([leaf(1, 1)], proposals: [change(20, [1]), change(21, [1])]).to_text()
+  expect Project.from_text(text) is not none
+  expect Project.from_text(text.replace(`"is_included":false`, `"is_included":true`)) is none
+}
+
+test "saved text with muddled ids isn't read" {
+  muddled = [
+    project_of([leaf(1, 1), leaf(1, 2)]),
+    project_of([leaf(100, 1)]),
+    project_of([leaf(1, 1)], proposals: [change(20, [2])]),
+    project_of([leaf(1, 1)], proposals: [change(20, [], adds: [addition(1, 5, 1)])]),
+  ]
+  expect muddled.all(project => Project.from_text(project.to_text()) is none)
+}
