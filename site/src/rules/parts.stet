@@ -65,3 +65,7 @@ pub fn Item.is_mirrored(self) -> Bool {
     :assembly(assembly) => assembly.is_mirrored
   }
 }
+
+pub fn Item.contents(self) -> List<Item> {
+  if self is :assembly(assembly) { assembly.items } else { [] }
+}

@@ -6,6 +6,7 @@ import ./balance { Hinge }
 import ./changes { Change }
 import ./design { Design }
 import ./growth
+import ./merging
 import ./parts { Assembly, Id, Item, Part, Position }
 import ./tree
 
@@ -93,12 +94,7 @@ pub fn Project.save_part(edit self, part: Part, parent: Id?) -> ignorable Id {
 // An assembly keeps the items that it has now, whatever `assembly` holds.
 pub fn Project.save_assembly(edit self, assembly: Assembly, parent: Id?) -> ignorable Id {
   id = if assembly.id == unsaved { @new_id() } else { assembly.id }
-  items: List<Item> = if tree.find(@design.items, id) is some(:assembly(now)) {
-    now.items
-  } else {
-    []
-  }
-
+  items = tree.find(@design.items, id)?.contents() else []
   @save_item(:assembly(Assembly { ..assembly, id, items }), parent, is_new: assembly.id == unsaved)
   id
 }
@@ -138,6 +134,10 @@ pub fn Project.delete(edit self, id: Id) {
   }
 
   _ = tree.take_out(edit @design.items, id)
+}
+
+pub fn Project.merge(edit self, incoming: [Item]) {
+  merging.merge(edit @design.items, incoming, edit @next_id)
 }
 
 pub fn Project.issue(edit self, date: time.Date, note: Str) {

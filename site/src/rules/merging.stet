@@ -1,0 +1,36 @@
+// Brings a spreadsheet's items into the parts list.
+import ./parts { Assembly, Id, Item, Part }
+
+// An item with the name of one in the same assembly updates that one, which keeps its id. The rest
+// are added, and nothing is deleted.
+pub fn merge(edit items: List<Item>, incoming: [Item], edit next_id: Id) {
+  // Two rows may have the same name, and then they update two items.
+  var done = Set<Id>()
+  for item in incoming {
+    if items.find_where(other => is_namesake(other, item) and not done.has(other.id()))
+        is some(at) {
+      done.add(items[at].id())
+      items[at] = rebuilt(item, items[at].id(), items[at].contents(), edit next_id)
+    } else {
+      id = next_id
+      next_id += 1
+      done.add(id)
+      items.push(rebuilt(item, id, [], edit next_id))
+    }
+  }
+}
+
+fn is_namesake(one: Item, other: Item) -> Bool {
+  one.name() == other.name() and (one is :part(_)) == (other is :part(_))
+}
+
+// Returns the item under this id. An assembly's items are merged into `contents`.
+fn rebuilt(item: Item, id: Id, take contents: List<Item>, edit next_id: Id) -> Item {
+  match item {
+    :part(part) => :part(Part { ..part, id })
+    :assembly(assembly) => {
+      merge(edit contents, assembly.items, edit next_id)
+      :assembly(Assembly { ..assembly, id, items: contents })
+    }
+  }
+}
