@@ -1,4 +1,3 @@
-import ./changes { Change }
 import ./examples { addition, change, design_of, group, hinge, leaf, part, rounded, xyz }
 import ./parts { Item, Part }
 
