@@ -1,0 +1,67 @@
+// A small gear for the page tests, whose figures can be worked out by hand.
+//
+//   Leg (mirrored)    sides × pieces × kg   allowance      x      y      z
+//     Strut           2 × 1 × 100 = 200     10% = 20     1000   3000   1000   swings
+//     Wheel set
+//       Wheel         2 × 2 ×  25 = 100      4% =  4     1200   3000      0   swings
+//       Brake         2 × 1 ×  50 = 100     10% = 10     1200   3000      0   swings
+//   Valve             1 × 1 ×  40 =  40    0.5% =  0.2    500    200   2000
+//
+// That's 440 kg and 34.2 kg of allowance, against a target of 470 kg. The hinge is at
+// (1000, 3000, 2000), and the leg swings 90° inboard.
+import test_tabs { BrowserTab, css, open_blank_tab }
+import ./rules/changes { Addition, Change }
+import ./rules/examples { design_of, xyz }
+import ./rules/growth
+import ./rules/parts { Assembly, Part }
+import ./rules/project { Project }
+
+const strut = Part { id: 2, name: "Strut", mass: 100, at: xyz(1000, 3000, 1000), swings: true }
+const brake = Part { id: 5, name: "Brake", mass: 50, at: xyz(1200, 3000, 0), swings: true }
+
+const wheel = Part {
+  ..brake,
+  id: 4,
+  name: "Wheel",
+  number: "W-17",
+  quantity: 2,
+  mass: 25,
+  maturity: :calculated,
+}
+
+const valve = Part { id: 6, name: "Valve", mass: 40, maturity: :weighed, at: xyz(500, 200, 2000) }
+
+// Two rival changes to the strut, neither of them included. They'd save 44 kg and 22 kg.
+fn proposals() -> List<Change> {
+  titanium = Addition { assembly: 1, part: Part { ..strut, id: 8, name: "Ti strut", mass: 80 } }
+  short = Addition { assembly: 1, part: Part { ..strut, id: 10, name: "Short strut", mass: 90 } }
+  [
+    Change { id: 7, title: "Titanium", replaces: [2], adds: [titanium] },
+    Change { id: 9, title: "Shorter", replaces: [2], adds: [short] },
+  ]
+}
+
+pub fn small_gear() -> Project {
+  wheel_set = Assembly { id: 3, name: "Wheel set", items: [:part(wheel), :part(brake)] }
+  leg = Assembly {
+    id: 1,
+    name: "Leg",
+    is_mirrored: true,
+    items: [:part(strut), :assembly(wheel_set)],
+  }
+
+  var design =
+    design_of([:assembly(leg), :part(valve)], proposals: proposals(), rates: growth.usual_rates)
+  design.target = 470
+  Project { name: "Test gear", design, next_id: 11 }
+}
+
+pub fn open_gear(gear: Project = small_gear()) -> BrowserTab {
+  tab = open_blank_tab()
+  tab.visit("/")
+  tab.store(:local, "project", gear.to_text())
+  tab.reload()
+  tab
+}
+
+pub fn predicted(tab: BrowserTab) -> Text { tab.texts(css(".predicted")).join("") }
