@@ -43,3 +43,26 @@
 .masthead hgroup { flex: 1; min-width: 0; }
 .masthead h1 { font-size: 1.2rem; line-height: 1.25; overflow-wrap: anywhere; }
 .masthead p { margin: 0; font-size: 0.85rem; color: var(--muted-foreground); }
+
+.workspace { display: grid; grid-template-columns: minmax(0, 1fr); align-items: start; gap: 1.5rem; }
+
+@media (min-width: 68rem) {
+  .workspace { grid-template-columns: minmax(0, 1fr) clamp(28rem, 38%, 38rem); }
+  .workspace > aside { position: sticky; top: 1rem; }
+}
+
+/* A small table of numbers, with their names down the left. */
+table.figures { width: 100%; border-collapse: collapse; font-size: 0.875rem; }
+.figures :is(th, td) {
+  height: auto;
+  padding: 0.3rem 0 0.3rem 0.8rem;
+  border-bottom: 1px solid color-mix(in srgb, currentColor 16%, transparent);
+  background: none;
+  color: inherit;
+  text-align: right;
+  vertical-align: baseline;
+  white-space: nowrap;
+}
+.figures :is(th, td):first-child { padding-left: 0; text-align: left; white-space: normal; }
+.figures thead th { font-weight: 600; vertical-align: bottom; }
+.figures tbody th { font-weight: 400; }

@@ -1,5 +1,7 @@
 // A weight statement for an airliner's landing gear.
+import widgets/tooltips
 import ./store
+import ./views/balance_panel { BalancePanel }
 import ./views/summary { Summary }
 
 view Page() {
@@ -8,5 +10,7 @@ view Page() {
       <hgroup><h1>{store.current.name}</h1><p>"Landing gear weight statement"</p></hgroup>
     </header>
     <Summary/>
+    <div class="workspace"><div></div><BalancePanel/></div>
+    <tooltips.Tooltips/>
   </main>
 }

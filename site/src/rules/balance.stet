@@ -42,10 +42,12 @@ pub fn Point.minus(self, other: Point) -> Point { @plus(other.times(-1.0)) }
 // The hinge on the right of the aircraft, whichever one was entered.
 pub fn Hinge.pivot(self) -> Point { Point { ..Point.at(@at), y: F64(@at.y.abs()) } }
 
-// Turns a point about the hinge on its own side of the aircraft. A hinge on the centerline is a
-// single leg's, and turns everything the same way.
+// A hinge on the centerline is a single leg's, so then there's no left leg.
+pub fn Hinge.is_on_left(self, point: Point) -> Bool { point.y < 0.0 and @at.y != 0 }
+
+// Turns a point about the hinge of the leg that it's on.
 pub fn Hinge.turn(self, point: Point, travel: F64) -> Point {
-  if point.y < 0.0 and @at.y != 0 { return @turn_on_right(point.mirrored(), travel).mirrored() }
+  if @is_on_left(point) { return @turn_on_right(point.mirrored(), travel).mirrored() }
   @turn_on_right(point, travel)
 }
 

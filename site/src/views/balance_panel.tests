@@ -1,0 +1,64 @@
+import test_tabs { BrowserTab, css, wait }
+import ../fixture { open_gear }
+import ../rules/project { Project }
+
+with test_tabs
+
+// The places of the two circles for the struts, from behind.
+fn struts(tab: BrowserTab) -> List<Text> {
+  [1, 2].map(nth => {
+    circle = css(".behind .lump:nth-child({nth})")
+    "{tab.attribute(circle, "cx") else ""} {tab.attribute(circle, "cy") else ""}"
+  })
+}
+
+// X is (220 × 1000 + 214 × 1200 + 40.2 × 500) / 474.2, and Y is 40.2 × 200 / 474.2. Z is
+// (220 × 1000 + 40.2 × 2000) / 474.2 until the leg folds up level with the valve.
+test "the balance point is given in both positions, at one mass" {
+  expect open_gear().texts(css(".balance-table tbody tr")) == [
+    "Mass, kg 474.2 474.2",
+    "X aft, mm 1,047.9 1,047.9",
+    "Y right, mm 17.0 17.0",
+    "Z up, mm 633.5 2,000.0",
+  ]
+}
+
+// From behind, 6 m fill 464 units about (270, 130). From the left, 2 m fill 184 about (125, 130).
+test "both balance points are drawn where the figures put them" {
+  tab = open_gear()
+  expect tab.attribute(css(".behind .mark:not(.folded)"), "transform") == "translate(271.3 158.3)"
+  expect tab.attribute(css(".behind .mark.folded"), "transform") == "translate(271.3 52.7)"
+  expect tab.attribute(css(".left .mark:not(.folded)"), "transform") == "translate(143.2 163.7)"
+  expect tab.attribute(css(".left .mark.folded"), "transform") == "translate(143.2 38)"
+  expect tab.count(css(".behind .lump")) == 7
+}
+
+test "the gear folds, and can be turned back on its way" {
+  tab = open_gear()
+  expect struts(tab) == ["502 130", "38 130"]
+  tab.click("Gear up")
+  wait(2s)
+  expect struts(tab) == ["424.7 52.7", "115.3 52.7"]
+
+  tab.click("Gear down")
+  wait(500ms)
+  expect tab.count(css(".behind .moving")) == 1
+  tab.click("Gear up")
+  wait(2s)
+  expect struts(tab) == ["424.7 52.7", "115.3 52.7"]
+}
+
+test "the slider takes over from a fold that's under way" {
+  tab = open_gear()
+  tab.click("Gear up")
+  wait(500ms)
+  tab.type("How far the gear is folded", "0")
+  wait(2s)
+  expect struts(tab) == ["502 130", "38 130"] and tab.is_visible("Gear up")
+}
+
+test "an empty gear has no balance point" {
+  tab = open_gear(gear: Project.blank())
+  expect tab.texts(css(".balance-table tbody td")) == ["0.0", "0.0", "–", "–", "–", "–", "–", "–"]
+  expect tab.count(css(".mark")) == 0
+}

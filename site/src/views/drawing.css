@@ -1,0 +1,23 @@
+/* The panel or the sheet of paper that holds a drawing sets --paper and --ink. */
+.drawing { display: block; width: 100%; font-size: 11px; fill: var(--ink); }
+
+.grid line { stroke: var(--ink); stroke-opacity: 0.13; }
+.grid line.axis { stroke-opacity: 0.45; stroke-dasharray: 10 3 2 3; }
+.grid text { opacity: 0.7; }
+.grid .caption { font-size: 12px; opacity: 0.85; }
+
+.sweep { fill: var(--ink); fill-opacity: 0.055; }
+.leg { stroke: var(--ink); stroke-opacity: 0.35; stroke-width: 7; stroke-linecap: round; }
+.pivot { fill: var(--paper); stroke: var(--ink); stroke-width: 1.5; }
+
+.lump { fill: var(--tone); fill-opacity: 0.62; stroke: var(--tone); transition: opacity 0.15s; }
+.lump:hover, .lump.lit { fill-opacity: 1; stroke: var(--ink); stroke-width: 1.5; }
+.has-lit .lump:not(.lit) { opacity: 0.25; }
+
+.track, .mark, .moving { pointer-events: none; }
+.track { fill: none; stroke: var(--ink); stroke-width: 1.5; stroke-dasharray: 3 3; }
+.mark { --mark: var(--ink); }
+.mark.folded { --mark: light-dark(#b4237a, #ff9bd2); }
+.mark circle { fill: var(--paper); stroke: var(--mark); stroke-width: 1.5; }
+.mark path { fill: var(--mark); }
+.mark text { font-size: 12px; font-weight: 700; fill: var(--mark); stroke: var(--paper); stroke-width: 4; stroke-linejoin: round; paint-order: stroke; }
