@@ -2,6 +2,7 @@
 import widgets/tooltips
 import ./store
 import ./views/balance_panel { BalancePanel }
+import ./views/breakdown { Breakdown }
 import ./views/summary { Summary }
 
 view Page() {
@@ -10,7 +11,7 @@ view Page() {
       <hgroup><h1>{store.current.name}</h1><p>"Landing gear weight statement"</p></hgroup>
     </header>
     <Summary/>
-    <div class="workspace"><div></div><BalancePanel/></div>
+    <div class="workspace"><Breakdown/><BalancePanel/></div>
     <tooltips.Tooltips/>
   </main>
 }

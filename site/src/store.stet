@@ -1,6 +1,7 @@
 // The open project, which is saved in the browser, and what follows from it.
 import storage
 import ./rules/growth
+import ./rules/listing
 import ./rules/movement { Version }
 import ./rules/project { Project }
 import ./rules/sample
@@ -17,3 +18,4 @@ pub live design = @current.design
 pub live version = Version(@design)
 pub live ledger = @version.ledger
 pub live totals = growth.total(@ledger.lines, @design.rates)
+pub live rows = listing.rows(@version)

@@ -1,4 +1,5 @@
 // The drawings of the gear, with a control that folds it, and the balance point in figures.
+import ../pointing
 import ../rules/balance { Point, extended, folded }
 import ../rules/figures { kg, mm }
 import ../rules/movement { Version }
@@ -48,9 +49,21 @@ pub view BalancePanel() {
         if @is_folding { "Gear down" } else { "Gear up" }
       </button>
     </header>
-    <Drawing version={store.version} viewpoint={:behind} width={540.0} travel={@travel}/>
+    <Drawing
+      version={store.version}
+      viewpoint={:behind}
+      width={540.0}
+      travel={@travel}
+      lit={pointing.lit}
+    />
     <div class="beside">
-      <Drawing version={store.version} viewpoint={:left} width={250.0} travel={@travel}/>
+      <Drawing
+        version={store.version}
+        viewpoint={:left}
+        width={250.0}
+        travel={@travel}
+        lit={pointing.lit}
+      />
       <div>
         <BalanceTable version={store.version}/>
         <p>

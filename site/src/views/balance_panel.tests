@@ -35,6 +35,7 @@ test "both balance points are drawn where the figures put them" {
 
 test "the gear folds, and can be turned back on its way" {
   tab = open_gear()
+  tab.set_frame_rate(10)
   expect struts(tab) == ["502 130", "38 130"]
   tab.click("Gear up")
   wait(2s)
@@ -50,6 +51,7 @@ test "the gear folds, and can be turned back on its way" {
 
 test "the slider takes over from a fold that's under way" {
   tab = open_gear()
+  tab.set_frame_rate(10)
   tab.click("Gear up")
   wait(500ms)
   tab.type("How far the gear is folded", "0")
