@@ -66,3 +66,17 @@ table.figures { width: 100%; border-collapse: collapse; font-size: 0.875rem; }
 .figures :is(th, td):first-child { padding-left: 0; text-align: left; white-space: normal; }
 .figures thead th { font-weight: 600; vertical-align: bottom; }
 .figures tbody th { font-weight: 400; }
+
+.toolbar { display: flex; flex-wrap: wrap; align-items: center; justify-content: end; gap: 0.5rem; margin-bottom: 0.6rem; }
+.toolbar > p { flex: 1 1 12rem; margin: 0; font-size: 0.875rem; color: var(--muted-foreground); }
+
+dialog.editor { width: min(38rem, 100vw - 1rem); max-width: none; }
+.editor .extras { display: flex; gap: 0.25rem; margin-right: auto; }
+.editor .outcome { margin: 0; padding: 0.6rem 0.8rem; border-radius: var(--radius); background: var(--muted); font-size: 0.9rem; }
+
+.fields { display: grid; grid-template-columns: repeat(6, minmax(0, 1fr)); align-items: end; gap: 0.8rem; }
+.fields :is(select, input:not([type="checkbox"])) { width: 100%; min-width: 0; }
+.span-2 { grid-column: span 2; }
+.span-3 { grid-column: span 3; }
+.span-4 { grid-column: span 4; }
+.span-6 { grid-column: span 6; }

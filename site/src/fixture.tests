@@ -65,3 +65,12 @@ pub fn open_gear(gear: Project = small_gear()) -> BrowserTab {
 }
 
 pub fn predicted(tab: BrowserTab) -> Text { tab.texts(css(".predicted")).join("") }
+
+pub fn select_row(tab: BrowserTab, name: Str) { tab.click(css(".words", text: name)) }
+
+pub fn rows(tab: BrowserTab) -> List<Text> { tab.texts(css(".cells.item")) }
+
+// Types each text into the field with that label.
+pub fn fill(tab: BrowserTab, entries: [(Str, Str)]) {
+  for (label, text) in entries { tab.type(label, text) }
+}

@@ -3,7 +3,7 @@ import ./balance { Hinge, Load }
 import ./changes { Addition, Change, Changes }
 import ./counting { Line, grams_in }
 import ./growth { Rates }
-import ./parts { Id, Item, Mass, Part }
+import ./parts { Assembly, Id, Item, Mass, Part }
 import ./tree { Spot }
 
 // Everything that a statement's figures depend on.
@@ -52,7 +52,7 @@ pub fn effect_of(change: Change, listed: [Line], spots: Map<Id, Spot>) -> Effect
   }
 }
 
-fn count_addition(addition: Addition, spots: Map<Id, Spot>) -> List<Line> {
+pub fn count_addition(addition: Addition, spots: Map<Id, Spot>) -> List<Line> {
   is_in_mirror = addition.assembly is some(id) and (spots.get(id)?.is_paired else false)
   counting.count([
     :part(Part { ..addition.part, is_mirrored: addition.part.is_mirrored or is_in_mirror }),
@@ -79,6 +79,18 @@ fn apply(effects: [Effect], listed: [Line]) -> List<Line> {
   included = effects.filter(effect => effect.change.is_included)
   kept = listed.filter(line => not included.any(effect => effect.change.replaces.has(line.part.id)))
   kept + included.flat_map(effect => effect.put_in)
+}
+
+// The outermost weighed assembly whose reading covers whatever is put in `parent`.
+pub fn Design.reading_over(self, parent: Id?) -> Assembly? {
+  id = try parent
+  for around in (tree.spots(@items).get(id)?.within else []) + [id] {
+    if tree.find(@items, around) is some(:assembly(assembly)) and assembly.reading is not none {
+      return assembly
+    }
+  }
+
+  none
 }
 
 pub fn Design.load(self, lines: [Line], travel: F64) -> Load {

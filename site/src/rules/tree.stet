@@ -31,6 +31,11 @@ fn add_spots(edit found: Map<Id, Spot>, items: [Item], within: [Id], is_in_mirro
   }
 }
 
+// An item's name after those of the assemblies around it, as in "Leg › Axle › Nut".
+pub fn path(spots: Map<Id, Spot>, id: Id) -> Text {
+  ((spots.get(id)?.within else []) + [id]).filter_map(step => spots.get(step)?.name).join(" › ")
+}
+
 // The ids of these items, and of all that's inside them.
 pub fn ids(items: [Item]) -> List<Id> {
   var found = List<Id>()

@@ -1,4 +1,5 @@
 // The drawings of the gear, with a control that folds it, and the balance point in figures.
+import ../editor
 import ../pointing
 import ../rules/balance { Point, extended, folded }
 import ../rules/figures { kg, mm }
@@ -55,6 +56,7 @@ pub view BalancePanel() {
       width={540.0}
       travel={@travel}
       lit={pointing.lit}
+      on.pick={editor.open_item(value)}
     />
     <div class="beside">
       <Drawing
@@ -63,6 +65,7 @@ pub view BalancePanel() {
         width={250.0}
         travel={@travel}
         lit={pointing.lit}
+        on.pick={editor.open_item(value)}
       />
       <div>
         <BalanceTable version={store.version}/>

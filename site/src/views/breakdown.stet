@@ -2,11 +2,13 @@
 import icons { Icon }
 import extra/tree_view
 import extra/viewers/trees
+import ../editor
 import ../pointing
 import ../rules/counting { Line }
 import ../rules/figures { kg }
 import ../rules/growth { Totals }
 import ../rules/listing { Group, Row, Standing }
+import ../rules/parts { Id }
 import ../store
 
 fn tree_item(row: Row) -> trees.Item {
@@ -14,10 +16,15 @@ fn tree_item(row: Row) -> trees.Item {
   trees.Item { id: "{row.id}", label: row.name, is_branch, starts_open: is_branch }
 }
 
+fn id_of(tree_id: Str) -> Id {
+  tree_id.to_int() else panic("the tree is given only numbers")
+}
+
 pub view Breakdown() {
   live by_id = Map.of(store.rows, row => ("{row.id}", row))
   live outline = trees.from_records(store.rows, tree_item, row => row.parent.map(id => "{id}"))
-  live tree = tree_view.tree(@outline, selects_branches: true)
+  live tree =
+    tree_view.tree(@outline, selects_branches: true, on.select: editor.open_item(id_of(value)))
 
   if store.rows.is_empty() {
     <p class="empty">

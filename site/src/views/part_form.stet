@@ -1,0 +1,65 @@
+// The form that adds, edits or deletes a part.
+import ../editor
+import ../rules/changes { Addition }
+import ../rules/design
+import ../rules/drafts { PartDraft }
+import ../rules/figures { kg }
+import ../rules/growth
+import ../rules/project { unsaved }
+import ../store
+import ./fields { FormDialog, PartFields }
+
+pub view PartForm(initial: PartDraft) {
+  var draft = initial
+  var problem: Text? = none
+  live is_new = initial.id == unsaved
+
+  fn save() {
+    part = @draft.part() else return
+    assembly = @draft.assembly
+    store.change(it => it.save_part(part, assembly)) catch refusal {
+      @problem = refusal.message()
+      return
+    }
+
+    editor.close()
+  }
+
+  fn delete() {
+    store.change(it => it.delete(initial.id)) catch refusal {
+      @problem = refusal.message()
+      return
+    }
+
+    editor.close()
+  }
+
+  <FormDialog
+    title={if @is_new { "New part" } else { "Edit part" }}
+    is_changed={@draft != initial}
+    problem={@problem}
+    on.submit={save()}
+  >
+    <PartFields draft={edit @draft}/>
+    <p class="outcome">{outcome(@draft)}</p>
+    view extras() {
+      if not @is_new {
+        <button type="button" class="ghost danger" on.click={delete()}>"Delete"</button>
+      }
+    }
+  </FormDialog>
+}
+
+// Says what the part will count for, before it's saved.
+fn outcome(draft: PartDraft) -> Text {
+  if store.design.reading_over(draft.assembly) is some(weighed) {
+    return "“{weighed.name}” has been weighed whole. This part's mass only sets its share of that reading."
+  }
+
+  part = draft.part()
+    else return "Give the position of its center with the gear extended, on one side only."
+  lines = design.count_addition(Addition { assembly: draft.assembly, part }, store.ledger.spots)
+  totals = growth.total(lines, store.design.rates)
+  sides = if lines.any(line => line.sides == 2) { " for both sides" } else { "" }
+  "That's {kg(totals.basic)} kg{sides}, and {kg(totals.allowance)} kg of growth allowance."
+}
