@@ -2,10 +2,14 @@
 import icons { Icon }
 import widgets/dialog
 import widgets/shortcuts { Command }
+import widgets/toasts
 import widgets/tooltips
 import ./editor
 import ./rules/drafts { PartDraft }
+import ./rules/parts { Assembly }
+import ./rules/project { unsaved }
 import ./store
+import ./views/assembly_form { AssemblyForm }
 import ./views/balance_panel { BalancePanel }
 import ./views/breakdown { Breakdown }
 import ./views/part_form { PartForm }
@@ -33,7 +37,10 @@ view Page() {
     <div class="workspace">
       <div>
         <div class="toolbar">
-          <p>"Select a row to edit it."</p>
+          <p>"Select a row to edit it, or drag it to move it."</p>
+          <button on.click={editor.open(:assembly(Assembly { id: unsaved, name: "" }, none))}>
+            "Add assembly"
+          </button>
           <button class="primary" on.click={editor.open(:part(PartDraft {}))}>"Add part"</button>
         </div>
         <Breakdown/>
@@ -42,6 +49,7 @@ view Page() {
     </div>
     <OpenForm/>
     <dialog.ConfirmDialog/>
+    <toasts.ToastList/>
     <tooltips.Tooltips/>
   </main>
 }
@@ -75,5 +83,6 @@ view OpenForm() {
 
   match form {
     :part(draft) => <PartForm initial={draft}/>
+    :assembly(assembly, parent) => <AssemblyForm initial={assembly} initial_parent={parent}/>
   }
 }

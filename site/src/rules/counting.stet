@@ -56,6 +56,11 @@ pub fn count(items: [Item]) -> List<Line> {
   count_each(items, is_one_side: false)
 }
 
+// What an assembly's scale reading would take the place of.
+pub fn sum_of_parts(assembly: Assembly, is_paired: Bool) -> Int {
+  count_each(assembly.items, is_one_side: is_paired).sum(line => line.grams)
+}
+
 // `is_one_side` says that an assembly further out is mirrored, and will do the doubling.
 fn count_each(items: [Item], is_one_side: Bool = false) -> List<Line> {
   claim if is_one_side { grams_in(result) == items.sum(item => one_side(item)) }

@@ -53,7 +53,7 @@ pub fn effect_of(change: Change, listed: [Line], spots: Map<Id, Spot>) -> Effect
 }
 
 pub fn count_addition(addition: Addition, spots: Map<Id, Spot>) -> List<Line> {
-  is_in_mirror = addition.assembly is some(id) and (spots.get(id)?.is_paired else false)
+  is_in_mirror = tree.is_paired(spots, addition.assembly)
   counting.count([
     :part(Part { ..addition.part, is_mirrored: addition.part.is_mirrored or is_in_mirror }),
   ])
@@ -91,6 +91,18 @@ pub fn Design.reading_over(self, parent: Id?) -> Assembly? {
   }
 
   none
+}
+
+// A scale reading stays as it is when something is moved into or out of its assembly. That changes
+// the total, which nobody expects of a move, so this says why.
+pub fn Design.warning_for_move(self, from: Id?, to: Id?) -> Text? {
+  (left, entered) = (@reading_over(from), @reading_over(to))
+  if left?.id == entered?.id { return none }
+  if entered is some(assembly) {
+    return "The reading of “{assembly.name}” is taken to include this."
+  }
+
+  "This counts apart from “{try left?.name}”, whose reading stays as it is."
 }
 
 pub fn Design.load(self, lines: [Line], travel: F64) -> Load {

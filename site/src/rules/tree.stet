@@ -16,19 +16,24 @@ pub fn spots(items: [Item]) -> Map<Id, Spot> {
 
 fn add_spots(edit found: Map<Id, Spot>, items: [Item], within: [Id], is_in_mirror: Bool = false) {
   for item in items {
-    is_paired = is_in_mirror or item.is_mirrored()
+    is_mirrored = is_in_mirror or item.is_mirrored()
     found[item.id()] = Spot {
       name: item.name(),
       is_assembly: item is :assembly(_),
       within: copy within,
-      is_paired,
+      is_paired: is_mirrored,
     }
 
     if item is :assembly(assembly) {
       inside = within + [assembly.id]
-      add_spots(edit found, assembly.items, inside, is_in_mirror: is_paired)
+      add_spots(edit found, assembly.items, inside, is_in_mirror: is_mirrored)
     }
   }
+}
+
+// Whether what's put in this assembly is mirrored with it.
+pub fn is_paired(spots: Map<Id, Spot>, assembly: Id?) -> Bool {
+  assembly is some(id) and spots.get(id)?.is_paired == true
 }
 
 // An item's name after those of the assemblies around it, as in "Leg › Axle › Nut".

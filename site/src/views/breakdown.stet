@@ -1,7 +1,9 @@
 // The parts list as a tree of assemblies, with subtotals.
 import icons { Icon }
 import extra/tree_view
+import extra/tree_view/movable
 import extra/viewers/trees
+import widgets/toasts
 import ../editor
 import ../pointing
 import ../rules/counting { Line }
@@ -20,7 +22,20 @@ fn id_of(tree_id: Str) -> Id {
   tree_id.to_int() else panic("the tree is given only numbers")
 }
 
+fn move(drop: movable.Move) {
+  (id, parent, before) = (id_of(drop.id), drop.parent.map(id_of), drop.before.map(id_of))
+  warning = store.design.warning_for_move(store.ledger.spots.get(id)?.parent(), parent)
+  store.change(it => it.move(id, parent, before)) catch refusal {
+    return toasts.show(refusal.message(), kind: :error)
+  }
+
+  if warning is some(text) { toasts.show(text, kind: :warning, duration: 10s) }
+}
+
 pub view Breakdown() {
+  // A change's new parts are moved by editing that change.
+  live proposed =
+    store.rows.filter(row => row.subject is :part(_, :added_by(_))).map(row => "{row.id}")
   live by_id = Map.of(store.rows, row => ("{row.id}", row))
   live outline = trees.from_records(store.rows, tree_item, row => row.parent.map(id => "{id}"))
   live tree =
@@ -42,13 +57,11 @@ pub view Breakdown() {
       <span class="allowance">"Allowance"</span>
       <span class="total">"Predicted"</span>
     </div>
-    <tree_view.Rows tree={@tree} label="Parts list">
-      view row(shown) {
-        <tree_view.TreeRow tree={@tree} row={shown}>
-          if @by_id.get(shown.id) is some(row) { <Cells row={row}/> }
-        </tree_view.TreeRow>
+    <movable.Movable tree={@tree} label="Parts list" locked={@proposed} on.move={move(value)}>
+      view text(shown) {
+        if @by_id.get(shown.id) is some(row) { <Cells row={row}/> }
       }
-    </tree_view.Rows>
+    </movable.Movable>
     <div class="cells footing">
       <span class="name">"Whole gear"</span><Masses totals={store.totals}/>
     </div>

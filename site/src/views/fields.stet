@@ -78,6 +78,12 @@ pub view AssemblyField(edit assembly: Id?, except: Id? = none) {
   </label>
 }
 
+pub view MoveWarning(from: Id?, to: Id?) {
+  if store.design.warning_for_move(from, to) is some(warning) {
+    <p class="alert warning">{warning}</p>
+  }
+}
+
 // There's no `inputmode`, since a phone's keypad for numbers may have no minus sign.
 pub view PositionFields(edit at: PositionDraft) {
   <label class="span-2">"X aft, mm" <input value={edit @at.x} required/></label>
@@ -86,7 +92,7 @@ pub view PositionFields(edit at: PositionDraft) {
 }
 
 pub view MirrorField(edit is_mirrored: Bool, assembly: Id?) {
-  if assembly is some(id) and store.ledger.spots.get(id)?.is_paired == true {
+  if tree.is_paired(store.ledger.spots, assembly) {
     <label class="span-3">
       <input type="checkbox" checked disabled/>"Mirrored with its assembly"
     </label>

@@ -7,7 +7,7 @@ import ../rules/figures { kg }
 import ../rules/growth
 import ../rules/project { unsaved }
 import ../store
-import ./fields { FormDialog, PartFields }
+import ./fields { FormDialog, MoveWarning, PartFields }
 
 pub view PartForm(initial: PartDraft) {
   var draft = initial
@@ -17,22 +17,10 @@ pub view PartForm(initial: PartDraft) {
   fn save() {
     part = @draft.part() else return
     assembly = @draft.assembly
-    store.change(it => it.save_part(part, assembly)) catch refusal {
-      @problem = refusal.message()
-      return
-    }
-
-    editor.close()
+    @problem = editor.finish(it => it.save_part(part, assembly))
   }
 
-  fn delete() {
-    store.change(it => it.delete(initial.id)) catch refusal {
-      @problem = refusal.message()
-      return
-    }
-
-    editor.close()
-  }
+  fn delete() { @problem = editor.finish(it => it.delete(initial.id)) }
 
   <FormDialog
     title={if @is_new { "New part" } else { "Edit part" }}
@@ -42,6 +30,9 @@ pub view PartForm(initial: PartDraft) {
   >
     <PartFields draft={edit @draft}/>
     <p class="outcome">{outcome(@draft)}</p>
+    if not @is_new {
+      <MoveWarning from={initial.assembly} to={@draft.assembly}/>
+    }
     view extras() {
       if not @is_new {
         <button type="button" class="ghost danger" on.click={delete()}>"Delete"</button>

@@ -1,0 +1,76 @@
+import test_tabs { BrowserTab, css }
+import ../fixture { fill, open_gear, predicted, rows, select_row }
+
+with test_tabs
+
+fn weigh_wheel_set(tab: BrowserTab, reading: Str) {
+  select_row(tab, "Wheel set")
+  tab.type("Scale reading for one side, kg", reading)
+  tab.click("Save")
+}
+
+test "a reading replaces an assembly's parts, until it's cleared" {
+  tab = open_gear()
+  weigh_wheel_set(tab, "104")
+  expect rows(tab)[2..5] == [
+    "Wheel set Weighed whole 208.00 1.04 209.04",
+    "Wheel 2 × 2 Share of reading 104.00 0.52 104.52",
+    "Brake 1 × 2 Share of reading 104.00 0.52 104.52",
+  ]
+  expect predicted(tab) == "469.2 kg"
+
+  select_row(tab, "Wheel set")
+  expect tab.has_text(css(".outcome"), "come to 100.00 kg")
+    and tab.has_text(css(".outcome"), "of +4.00 kg")
+  tab.click("Cancel")
+  weigh_wheel_set(tab, "")
+  expect predicted(tab) == "474.2 kg"
+}
+
+test "no edit to a part in a weighed assembly changes the total" {
+  tab = open_gear()
+  weigh_wheel_set(tab, "104")
+  select_row(tab, "Brake")
+  tab.type("Mass of one, kg", "150")
+  tab.click("Save")
+  expect predicted(tab) == "469.2 kg"
+}
+
+test "marking a part as mirrored and moving it into a mirrored assembly counts it twice" {
+  tab = open_gear()
+  select_row(tab, "Valve")
+  tab.click("Mirrored: one on each side")
+  tab.type("In assembly", "Leg")
+  tab.click("Save")
+  expect rows(tab)[5] == "Valve 1 × 2 Weighed 80.00 0.40 80.40"
+}
+
+test "a move across the edge of a reading comes with a warning" {
+  tab = open_gear()
+  weigh_wheel_set(tab, "104")
+  select_row(tab, "Brake")
+  tab.type("In assembly", "Leg")
+  expect tab.is_visible("This counts apart from “Wheel set”, whose reading stays as it is.")
+  tab.click("Cancel")
+
+  tab.drag(css(".words", text: "Valve"), css(".words", text: "Wheel set"))
+  expect tab.has_text(css(".toast"), "The reading of “Wheel set” is taken to include this.")
+  expect predicted(tab) == "429.0 kg"
+}
+
+test "a new assembly is empty, and can't be weighed yet" {
+  tab = open_gear()
+  tab.click("Add assembly")
+  fill(tab, [("Name", "Doors")])
+  expect tab.is_disabled("Scale reading, kg")
+  tab.click("Save")
+  expect rows(tab).last() == "Doors No parts 0.00 0.00 0.00"
+}
+
+test "an assembly isn't offered a place inside itself, and is deleted with its parts" {
+  tab = open_gear()
+  select_row(tab, "Wheel set")
+  expect tab.texts(css("dialog option")) == ["None (top level)", "Leg"]
+  tab.click("Delete")
+  expect predicted(tab) == "260.2 kg"
+}
