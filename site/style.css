@@ -80,3 +80,7 @@ dialog.editor { width: min(38rem, 100vw - 1rem); max-width: none; }
 .span-3 { grid-column: span 3; }
 .span-4 { grid-column: span 4; }
 .span-6 { grid-column: span 6; }
+
+.work [role="tabpanel"] { padding-top: 0.8rem; }
+.heavier { color: var(--heavier); }
+.lighter { color: var(--lighter); }

@@ -2,18 +2,24 @@
 import icons { Icon }
 import widgets/dialog
 import widgets/shortcuts { Command }
+import widgets/tabs
 import widgets/toasts
 import widgets/tooltips
 import ./editor
 import ./rules/drafts { PartDraft }
-import ./rules/parts { Assembly }
 import ./rules/project { unsaved }
 import ./store
 import ./views/assembly_form { AssemblyForm }
 import ./views/balance_panel { BalancePanel }
 import ./views/breakdown { Breakdown }
+import ./views/change_list { ChangeList }
 import ./views/part_form { PartForm }
 import ./views/summary { Summary }
+
+table Tab   | label: Str {
+  breakdown | "Assemblies"
+  changes   | "Changes"
+}
 
 type Step = back | forward
 
@@ -34,24 +40,37 @@ view Page() {
   >
     <Masthead/>
     <Summary/>
-    <div class="workspace">
-      <div>
-        <div class="toolbar">
-          <p>"Select a row to edit it, or drag it to move it."</p>
-          <button on.click={editor.open(:assembly(Assembly { id: unsaved, name: "" }, none))}>
-            "Add assembly"
-          </button>
-          <button class="primary" on.click={editor.open(:part(PartDraft {}))}>"Add part"</button>
-        </div>
-        <Breakdown/>
-      </div>
-      <BalancePanel/>
-    </div>
+    <Workspace/>
     <OpenForm/>
     <dialog.ConfirmDialog/>
     <toasts.ToastList/>
     <tooltips.Tooltips/>
   </main>
+}
+
+view Workspace() {
+  var tab = Tab.breakdown
+
+  <div class="workspace">
+    <div class="work">
+      <tabs.Tabs
+        id="work"
+        aria-label="Views"
+        items={Tab.all}
+        selected={@tab}
+        on.select={@tab = value}
+      >
+        view label(item) { {item.label} }
+      </tabs.Tabs>
+      <tabs.Panel id="work">
+        match @tab {
+          :breakdown => <Breakdown/>
+          :changes => <ChangeList/>
+        }
+      </tabs.Panel>
+    </div>
+    <BalancePanel/>
+  </div>
 }
 
 view Masthead() {

@@ -70,6 +70,11 @@ pub fn Changes.put(edit self, change: Change) -> ignorable Bool {
   not is_blocked
 }
 
+// Returns false if an included rival keeps the change out.
+pub fn Changes.set_included(edit self, id: Id, is_included: Bool) -> ignorable Bool {
+  @put(Change { ..(@get(id) else return false), is_included })
+}
+
 // Includes a change, and leaves out whichever ones stood in its way.
 pub fn Changes.include_instead(edit self, id: Id) {
   change = copy (@get(id) else return)

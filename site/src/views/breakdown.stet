@@ -7,10 +7,12 @@ import widgets/toasts
 import ../editor
 import ../pointing
 import ../rules/counting { Line }
+import ../rules/drafts { PartDraft }
 import ../rules/figures { kg }
 import ../rules/growth { Totals }
 import ../rules/listing { Group, Row, Standing }
-import ../rules/parts { Id }
+import ../rules/parts { Assembly, Id }
+import ../rules/project { unsaved }
 import ../store
 
 fn tree_item(row: Row) -> trees.Item {
@@ -41,6 +43,13 @@ pub view Breakdown() {
   live tree =
     tree_view.tree(@outline, selects_branches: true, on.select: editor.open_item(id_of(value)))
 
+  <div class="toolbar">
+    <p>"Select a row to edit it, or drag it to move it."</p>
+    <button on.click={editor.open(:assembly(Assembly { id: unsaved, name: "" }, none))}>
+      "Add assembly"
+    </button>
+    <button class="primary" on.click={editor.open(:part(PartDraft {}))}>"Add part"</button>
+  </div>
   if store.rows.is_empty() {
     <p class="empty">
       "There are no parts yet. Add one, or import a spreadsheet from the File menu."

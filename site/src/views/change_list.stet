@@ -1,0 +1,90 @@
+// The proposed design changes, to tick in or out.
+import ../pointing
+import ../rules/changes { Change }
+import ../rules/counting { Line }
+import ../rules/design { Effect }
+import ../rules/figures { signed_kg }
+import ../store
+
+pub view ChangeList() {
+  live effects = store.ledger.effects
+  live included = @effects.filter(effect => effect.change.is_included)
+  live net = @included.sum(effect => effect.grams(store.design.rates))
+
+  <div class="toolbar">
+    <p class="tally">
+      "{@included.size} of {@effects.size} ticked in, for {signed_kg(@net, places: 1)} kg with allowances."
+    </p>
+  </div>
+  if @effects.is_empty() {
+    <p class="empty">
+      "No changes have been proposed. A change takes parts out and puts others in, and only counts while it's ticked."
+    </p>
+  }
+  <ul class="changes" on.pointerleave={pointing.point_at([])}>
+    for effect in @effects key effect.change.id { <ChangeCard effect={effect}/> }
+  </ul>
+}
+
+view ChangeCard(effect: Effect) {
+  live change = effect.change
+  live grams = effect.grams(store.design.rates)
+  live rivals = store.design.changes.rivals(@change)
+  live blockers = @rivals.filter(rival => rival.is_included)
+  live drawn = if @change.is_included { effect.put_in } else { effect.taken_out }
+
+  fn tick(is_included: Bool) {
+    id = @change.id
+    store.change(it => it.design.changes.set_included(id, is_included))
+  }
+
+  fn include_instead() {
+    id = @change.id
+    store.change(it => it.design.changes.include_instead(id))
+  }
+
+  <li
+    class.included={@change.is_included}
+    on.pointerenter={pointing.point_at(@drawn.map(line => line.part.id))}
+  >
+    <label>
+      <input
+        type="checkbox"
+        checked={@change.is_included}
+        disabled={not @blockers.is_empty()}
+        on.change={tick(checked)}
+      />
+      {@change.title}
+    </label>
+    <p class="worth" class.heavier={@grams > 0} class.lighter={@grams < 0}>
+      "{signed_kg(@grams, places: 1)} kg"
+    </p>
+    <div class="details">
+      if not @change.reason.is_empty() { <p>{@change.reason}</p> }
+      <PartNames label="Out" lines={effect.taken_out}/>
+      <PartNames label="In" lines={effect.put_in}/>
+      if not @blockers.is_empty() {
+        <p class="clash">
+          "Can't be ticked along with {titles(@blockers)}, as they replace the same part. "
+          <button
+            class="link"
+            aria-label="Use {@change.title} instead"
+            on.click={include_instead()}
+          >
+            "Use this instead"
+          </button>
+        </p>
+      } else if not @rivals.is_empty() {
+        <p class="rivals">"An alternative to {titles(@rivals)}."</p>
+      }
+    </div>
+  </li>
+}
+
+view PartNames(label: Str, lines: List<Line>) {
+  if not lines.is_empty() {
+    <p class="parts"><b>{label}</b> <span>{lines.map(line => line.part.name).join(" · ")}</span></p>
+  }
+}
+
+pub fn titles(changes: [Change]) -> Text { changes.map(change => "“{change.title}”").join(" or ") }
