@@ -12,6 +12,7 @@ import ./store
 import ./views/assembly_form { AssemblyForm }
 import ./views/balance_panel { BalancePanel }
 import ./views/breakdown { Breakdown }
+import ./views/change_form { ChangeForm }
 import ./views/change_list { ChangeList }
 import ./views/part_form { PartForm }
 import ./views/summary { Summary }
@@ -101,6 +102,7 @@ view OpenForm() {
   form = editor.form else return
 
   match form {
+    :change(draft) => <ChangeForm initial={draft}/>
     :part(draft) => <PartForm initial={draft}/>
     :assembly(assembly, parent) => <AssemblyForm initial={assembly} initial_parent={parent}/>
   }

@@ -1,11 +1,11 @@
 // Which form is open, and what it began with.
-import ./rules/drafts { PartDraft }
+import ./rules/drafts { ChangeDraft, PartDraft }
 import ./rules/parts { Assembly, Id }
 import ./rules/project { Project, Refusal }
 import ./rules/tree
 import ./store
 
-pub type Form = part(PartDraft) | assembly(assembly: Assembly, parent: Id?)
+pub type Form = part(PartDraft) | assembly(assembly: Assembly, parent: Id?) | change(ChangeDraft)
 
 pub var form: Form? = none
 
@@ -24,6 +24,7 @@ pub fn finish(make_change: fn(edit Project) fails Refusal) -> Text? {
 pub fn open_item(id: Id) {
   row = store.rows.first_where(it => it.id == id) else return
   match row.subject {
+    :part(_, :added_by(change)) => open(:change(ChangeDraft.from(change)))
     :part(line, _) => open(:part(PartDraft.from(line.part, row.parent)))
     :assembly(_) => if tree.find(store.design.items, id) is some(:assembly(found)) {
       open(:assembly(found, row.parent))

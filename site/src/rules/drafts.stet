@@ -1,4 +1,7 @@
-// What a form holds while a part is being entered.
+// What a form holds while a part or a change is being entered.
+import ./changes { Addition, Change }
+import ./counting { Line }
+import ./design { Ledger }
 import ./parts { Id, Mass, Maturity, Millimeters, Part, Position, Quantity }
 import ./project { unsaved }
 
@@ -50,6 +53,72 @@ pub fn PartDraft.part(self) -> Part? {
     at: try @at.position(),
     swings: @swings,
     is_mirrored: @is_mirrored,
+  }
+}
+
+// New parts have no ids yet, so `slot` tells their rows apart.
+pub data NewPart { key slot: Int, part: PartDraft }
+
+pub data ChangeDraft {
+  id: Id = unsaved,
+  title: Text = "",
+  reason: Text = "",
+  replaces: List<Id> = [],
+  adds: List<NewPart> = [],
+  slots_used: Int = 0,
+}
+
+pub fn ChangeDraft.from(change: Change) -> ChangeDraft {
+  var draft = ChangeDraft {
+    id: change.id,
+    title: change.title,
+    reason: change.reason,
+    replaces: change.replaces,
+  }
+
+  for addition in change.adds { draft.add(PartDraft.from(addition.part, addition.assembly)) }
+  draft
+}
+
+pub fn ChangeDraft.add(edit self, take part: PartDraft) {
+  @slots_used += 1
+  @adds.push(NewPart { slot: @slots_used, part })
+}
+
+// A part that's newly taken out gets a copy to edit into its replacement. If the part is put back
+// before that has been touched, the copy goes too.
+pub fn ChangeDraft.set_replaced(edit self, ids: List<Id>, ledger: Ledger) {
+  for line in ledger.listed {
+    (was_out, is_out) = (@replaces.has(line.part.id), ids.has(line.part.id))
+    if is_out and not was_out { @add(replacement_for(line, ledger)) }
+    if was_out and not is_out {
+      @adds.retain(new => new.part != replacement_for(line, ledger))
+    }
+  }
+
+  @replaces = ids
+}
+
+// Nobody has weighed a part that's only proposed, so it starts as an estimate.
+fn replacement_for(line: Line, ledger: Ledger) -> PartDraft {
+  listed = PartDraft.from(line.part, ledger.spots.get(line.part.id)?.parent())
+  PartDraft { ..listed, id: unsaved, name: "{listed.name}, new", number: "", maturity: :estimated }
+}
+
+// Returns none while a number is missing.
+pub fn ChangeDraft.change(self, is_included: Bool) -> Change? {
+  var adds = List<Addition>()
+  for new in @adds {
+    adds.push(Addition { assembly: new.part.assembly, part: try new.part.part() })
+  }
+
+  Change {
+    id: @id,
+    title: @title.trim(),
+    reason: @reason.trim(),
+    replaces: @replaces,
+    adds,
+    is_included,
   }
 }
 

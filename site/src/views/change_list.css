@@ -22,3 +22,5 @@ label { font-size: 1rem; font-weight: 600; overflow-wrap: anywhere; }
 .rivals { color: var(--muted-foreground); font-style: italic; }
 .clash { color: light-dark(#8a5300, #f7b84b); }
 .clash button { font-size: inherit; }
+
+.buttons { display: flex; align-items: end; justify-content: end; margin-right: -0.5rem; }

@@ -1,8 +1,10 @@
 // The proposed design changes, to tick in or out.
+import ../editor
 import ../pointing
 import ../rules/changes { Change }
 import ../rules/counting { Line }
 import ../rules/design { Effect }
+import ../rules/drafts { ChangeDraft }
 import ../rules/figures { signed_kg }
 import ../store
 
@@ -15,6 +17,9 @@ pub view ChangeList() {
     <p class="tally">
       "{@included.size} of {@effects.size} ticked in, for {signed_kg(@net, places: 1)} kg with allowances."
     </p>
+    <button class="primary" on.click={editor.open(:change(ChangeDraft {}))}>
+      "Propose a change"
+    </button>
   </div>
   if @effects.is_empty() {
     <p class="empty">
@@ -77,6 +82,15 @@ view ChangeCard(effect: Effect) {
       } else if not @rivals.is_empty() {
         <p class="rivals">"An alternative to {titles(@rivals)}."</p>
       }
+    </div>
+    <div class="buttons">
+      <button
+        class="small ghost"
+        aria-label="Edit {@change.title}"
+        on.click={editor.open(:change(ChangeDraft.from(@change)))}
+      >
+        "Edit"
+      </button>
     </div>
   </li>
 }
