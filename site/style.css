@@ -76,10 +76,10 @@ dialog.editor { width: min(38rem, 100vw - 1rem); max-width: none; }
 
 .fields { display: grid; grid-template-columns: repeat(6, minmax(0, 1fr)); align-items: end; gap: 0.8rem; }
 .fields :is(select, input:not([type="checkbox"])) { width: 100%; min-width: 0; }
-.span-2 { grid-column: span 2; }
-.span-3 { grid-column: span 3; }
-.span-4 { grid-column: span 4; }
-.span-6 { grid-column: span 6; }
+.fields > .span-2 { grid-column: span 2; }
+.fields > .span-3 { grid-column: span 3; }
+.fields > .span-4 { grid-column: span 4; }
+.fields > .span-6 { grid-column: span 6; }
 
 .work [role="tabpanel"] { padding-top: 0.8rem; }
 .heavier { color: var(--heavier); }

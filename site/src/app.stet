@@ -6,6 +6,7 @@ import widgets/tabs
 import widgets/toasts
 import widgets/tooltips
 import ./editor
+import ./pointing
 import ./rules/drafts { PartDraft }
 import ./rules/project { unsaved }
 import ./store
@@ -52,6 +53,12 @@ view Page() {
 view Workspace() {
   var tab = Tab.breakdown
 
+  // A list that goes while the pointer is on it never hears the pointer leave.
+  fn show(chosen: Tab) {
+    @tab = chosen
+    pointing.point_at([])
+  }
+
   <div class="workspace">
     <div class="work">
       <tabs.Tabs
@@ -59,7 +66,7 @@ view Workspace() {
         aria-label="Views"
         items={Tab.all}
         selected={@tab}
-        on.select={@tab = value}
+        on.select={show(value)}
       >
         view label(item) { {item.label} }
       </tabs.Tabs>

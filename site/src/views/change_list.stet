@@ -36,7 +36,7 @@ view ChangeCard(effect: Effect) {
   live grams = effect.grams(store.design.rates)
   live rivals = store.design.changes.rivals(@change)
   live blockers = @rivals.filter(rival => rival.is_included)
-  live drawn = if @change.is_included { effect.put_in } else { effect.taken_out }
+  live touched = (effect.taken_out + effect.put_in).map(line => line.part.id)
 
   fn tick(is_included: Bool) {
     id = @change.id
@@ -48,10 +48,7 @@ view ChangeCard(effect: Effect) {
     store.change(it => it.design.changes.include_instead(id))
   }
 
-  <li
-    class.included={@change.is_included}
-    on.pointerenter={pointing.point_at(@drawn.map(line => line.part.id))}
-  >
+  <li class.included={@change.is_included} on.pointerenter={pointing.point_at(@touched)}>
     <label>
       <input
         type="checkbox"

@@ -40,3 +40,10 @@ test "two tabs can't tick one rival each" {
   first.click("Titanium")
   expect second.is_disabled("Shorter") and second.is_checked("Titanium")
 }
+
+test "a change's parts stay lit as it's ticked" {
+  tab = open_gear()
+  tab.click("Changes")
+  tab.click("Titanium")
+  expect tab.count(css(".behind .lit")) == 2
+}

@@ -37,7 +37,7 @@ pub view Drawing(
     for side, leg in plotting.legs(@design, @lines) key side {
       <Stick frame={@frame} hinge={@design.hinge} leg={leg} travel={travel}/>
     }
-    <g class.has-lit={not lit.is_empty()}>
+    <g class.has-lit={@lumps.any(lump => lit.has(lump.id))}>
       for lump in @lumps key (lump.id, lump.is_twin) {
         <circle
           class="lump"
