@@ -6,10 +6,11 @@ import ./growth { Rates }
 import ./parts { Assembly, Id, Item, Mass, Part }
 import ./tree { Spot }
 
-// Everything that a statement's figures depend on.
+// Everything that a statement depends on. `adopted` has the changes that are now part of the list.
 pub data Design {
   items: List<Item> = [],
   changes: Changes = Changes(),
+  adopted: List<Change> = [],
   rates: Rates,
   hinge: Hinge,
   target: Mass,

@@ -70,7 +70,7 @@ pub fn by_cause(before: Version, after: Version) -> Map<Cause, Shift> {
   repriced = shift_of(before.ledger.lines, rates, before.design.hinge)
   rehinged = shift_of(before.ledger.lines, rates, hinge)
 
-  blame = Blame(before.ledger, after.ledger)
+  blame = Blame(before, after)
   add_up(
     [
       Entry { cause: :rates, shift: repriced.plus(as_issued.reversed()) },
@@ -131,9 +131,9 @@ fn entries_for(ledger: Ledger, blame: Blame, rates: Rates, hinge: Hinge) -> List
 // readings count in either design.
 type Blame { changes: Map<Id, Id>, weighed: Set<Id> }
 
-fn Blame.new(before: Ledger, after: Ledger) -> Blame {
+fn Blame.new(before: Version, after: Version) -> Blame {
   var changes = Map<Id, Id>()
-  (earlier, later) = (before.included(), after.included())
+  (earlier, later) = (before.ledger.included(), after.ledger.included())
   for change in earlier + later {
     for addition in change.adds { changes[addition.part.id] = change.id }
   }
@@ -144,7 +144,13 @@ fn Blame.new(before: Ledger, after: Ledger) -> Blame {
     for part in change.replaces.filter(id => was.replaces.has(id)) { changes[part] = change.id }
   }
 
-  weighed = Set.of((before.listed + after.listed).filter_map(line => line.weighed_in))
+  for change in after.design.adopted.filter(it => not before.design.adopted.has(it)) {
+    for part in change.replaces + change.adds.map(addition => addition.part.id) {
+      changes[part] = change.id
+    }
+  }
+
+  weighed = Set.of((before.ledger.listed + after.ledger.listed).filter_map(line => line.weighed_in))
   Blame { changes, weighed }
 }
 

@@ -1,5 +1,7 @@
 // The edits that people make to a project's design changes.
 import ./changes { Addition, Change }
+import ./design { Design }
+import ./parts { Assembly, Id }
 import ./project { Project, Refusal, unsaved }
 import ./tree
 
@@ -17,4 +19,37 @@ pub fn save(edit current: Project, change: Change) -> ignorable Bool {
   }
 
   current.design.changes.put(saved)
+}
+
+// Makes a change part of the list for good. Its rivals go, having nothing left to replace, and so
+// do the readings of assemblies that are no longer what was on the scale.
+pub fn adopt(edit current: Project, id: Id) {
+  change = copy (current.design.changes.get(id) else fail Refusal.gone)
+  var design = copy current.design
+  for weighed in outdated_readings(design, change) {
+    tree.change_assembly(edit design.items, weighed.id, assembly => assembly.reading = none)
+  }
+
+  for addition in change.adds {
+    if not tree.insert(edit design.items, :part(addition.part), addition.assembly) {
+      fail Refusal.gone
+    }
+  }
+
+  for part in change.replaces { _ = tree.take_out(edit design.items, part) }
+  if project.is_too_deep(design.items) { fail Refusal.too_deep }
+
+  for settled in design.changes.rivals(change) + [change] { design.changes.remove(settled.id) }
+  design.adopted.push(change)
+  current.design = design
+}
+
+// The weighed assemblies that a change takes a part out of or puts one into.
+pub fn outdated_readings(design: Design, change: Change) -> List<Assembly> {
+  touched = change.refers_to()
+  tree.ids(design.items).filter_map(id => {
+    some(:assembly(assembly)) = tree.find(design.items, id) else return none
+    is_touched = tree.ids([:assembly(assembly)]).any(inner => touched.has(inner))
+    if is_touched and assembly.reading is not none { some(assembly) } else { none }
+  })
 }

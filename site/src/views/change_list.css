@@ -24,3 +24,4 @@ label { font-size: 1rem; font-weight: 600; overflow-wrap: anywhere; }
 .clash button { font-size: inherit; }
 
 .buttons { display: flex; align-items: end; justify-content: end; margin-right: -0.5rem; }
+.adopted { margin-top: 1rem; font-size: 0.875rem; color: var(--muted-foreground); }

@@ -1,4 +1,6 @@
 // The proposed design changes, to tick in or out.
+import widgets/dialog
+import widgets/toasts
 import ../editor
 import ../pointing
 import ../rules/changes { Change }
@@ -6,6 +8,7 @@ import ../rules/counting { Line }
 import ../rules/design { Effect }
 import ../rules/drafts { ChangeDraft }
 import ../rules/figures { signed_kg }
+import ../rules/proposing
 import ../store
 
 pub view ChangeList() {
@@ -29,6 +32,41 @@ pub view ChangeList() {
   <ul class="changes" on.pointerleave={pointing.point_at([])}>
     for effect in @effects key effect.change.id { <ChangeCard effect={effect}/> }
   </ul>
+  if not store.design.adopted.is_empty() {
+    <p class="adopted">
+      "Adopted so far: {store.design.adopted.map(change => change.title).join(" · ")}"
+    </p>
+  }
+}
+
+action adopt(change: Change) {
+  skip if running
+
+  id = change.id
+  if not await dialog.confirm(
+    "Adopt “{change.title}”?",
+    detail: consequences(change),
+    accept: "Adopt",
+  ) {
+    return
+  }
+
+  store.change(it => proposing.adopt(edit it, id)) catch refusal {
+    toasts.show(refusal.message(), kind: :error)
+  }
+}
+
+fn consequences(change: Change) -> Text {
+  var sentences: List<Text> = ["Its new parts join the list, and those that it replaces leave it."]
+  for rival in store.design.changes.rivals(change) {
+    sentences.push("The alternative “{rival.title}” is deleted.")
+  }
+
+  for assembly in proposing.outdated_readings(store.design, change) {
+    sentences.push("“{assembly.name}” loses its scale reading, and needs weighing again.")
+  }
+
+  sentences.join(" ")
 }
 
 view ChangeCard(effect: Effect) {
@@ -81,6 +119,16 @@ view ChangeCard(effect: Effect) {
       }
     </div>
     <div class="buttons">
+      if @change.is_included {
+        <button
+          class="small ghost"
+          aria-label="Adopt {@change.title}"
+          data-tip="Make it part of the list for good"
+          on.click={adopt(@change)}
+        >
+          "Adopt"
+        </button>
+      }
       <button
         class="small ghost"
         aria-label="Edit {@change.title}"
@@ -98,4 +146,4 @@ view PartNames(label: Str, lines: List<Line>) {
   }
 }
 
-pub fn titles(changes: [Change]) -> Text { changes.map(change => "“{change.title}”").join(" or ") }
+fn titles(changes: [Change]) -> Text { changes.map(change => "“{change.title}”").join(" or ") }

@@ -47,3 +47,16 @@ test "a change's parts stay lit as it's ticked" {
   tab.click("Titanium")
   expect tab.count(css(".behind .lit")) == 2
 }
+
+test "adopting a change says what will go, and then makes it part of the list" {
+  tab = open_gear()
+  tab.click("Changes")
+  tab.click("Titanium")
+  tab.click("Adopt Titanium")
+  expect tab.has_text(css("dialog"), "The alternative “Shorter” is deleted.")
+  tab.click("Adopt")
+  expect tab.is_visible("Adopted so far: Titanium") and tab.count(css(".changes li")) == 0
+  expect predicted(tab) == "430.2 kg"
+  tab.click("Assemblies")
+  expect rows(tab)[4] == "Ti strut 1 × 2 Estimated 160.00 16.00 176.00"
+}
