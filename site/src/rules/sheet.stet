@@ -105,7 +105,7 @@ fn read_rows(text: Str) -> List<(Int, Row)> {
   rows
 }
 
-fn add_at_level(edit items: List<Item>, item: Item, level: Int) fails Problem {
+fn add_at_level(edit items: List<Item>, take item: Item, level: Int) fails Problem {
   if not 1 <= level <= project.max_levels {
     refuse("the level has to be from 1 to {project.max_levels}")
   }

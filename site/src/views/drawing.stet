@@ -41,6 +41,7 @@ pub view Drawing(
       for lump in @lumps key (lump.id, lump.is_twin) {
         <circle
           class="lump"
+          role="presentation"
           class.lit={lit.has(lump.id)}
           data-tone={lump.maturity.name}
           data-tip="{@names.get(lump.id) else ""}, {figures.kg(lump.grams, places: 1)} kg"

@@ -1,0 +1,195 @@
+// Puts the movement between two designs into words, a line for each cause.
+import ./balance { Point }
+import ./counting { Line }
+import ./design { Design }
+import ./figures { as_typed }
+import ./movement { Cause, Drift, Shift, Version }
+import ./parts { Assembly, Id, Maturity }
+import ./tree
+
+// The headings that the lines go under, in their order.
+pub table Kind | label: Str {
+  changes      | "Design changes"
+  weighings    | "Weighings"
+  revisions    | "Revised figures"
+  added        | "Parts added"
+  removed      | "Parts removed"
+  positions    | "Positions"
+  rates        | "Allowance rates"
+}
+
+pub data Reason { kind: Kind, subject: Text, detail: Text }
+pub data Step { key cause: Cause, reason: Reason, shift: Shift, drift: Drift? }
+
+// Returns a step for each cause that moved the mass or the balance point, the largest first.
+pub fn steps(before: Version, after: Version) -> List<Step> {
+  claim result.sum(step => step.shift.grams)
+    == movement.predicted(after) - movement.predicted(before)
+
+  (from, to) = (before.whole(), after.whole())
+  largest_first(movement.by_cause(before, after)).map(((cause, shift)) => Step {
+    cause,
+    reason: reason_for(cause, before, after),
+    shift,
+    drift: shift.drift(from, to),
+  })
+}
+
+fn largest_first(causes: Map<Cause, Shift>) -> List<(Cause, Shift)> {
+  claim result.sum(entry => entry.1.grams) == movement.explained(causes)
+
+  var found = List<(Cause, Shift)>()
+  for cause, shift in causes {
+    is_still = is_noise(shift.extended) and is_noise(shift.folded)
+    if shift.grams != 0 or shift.basic != 0 or not is_still { found.push((cause, shift)) }
+  }
+
+  found.sort_by(entry => -entry.1.grams.abs())
+  found
+}
+
+pub fn sum_of(steps: [Step]) -> Shift {
+  claim result.grams == steps.sum(step => step.shift.grams)
+
+  var sum = Shift {}
+  for step in steps { sum = sum.plus(step.shift) }
+  sum
+}
+
+// Anything less than half a gram-millimeter is left over from rounding.
+fn is_noise(moment: Point) -> Bool { moment.x.abs() + moment.y.abs() + moment.z.abs() < 0.5 }
+
+fn reason_for(cause: Cause, before: Version, after: Version) -> Reason {
+  match cause {
+    :change(id) => change_reason(id, before.design, after.design)
+    :reading(id) => reading_reason(assembly_in(before, id), assembly_in(after, id))
+    :part(id) => part_reason(line_in(before, id), line_in(after, id))
+    :rates => rates_reason(before.design, after.design)
+    :hinge => Reason {
+      kind: :positions,
+      subject: "Hinge",
+      detail: "Its place or its swing changed",
+    }
+  }
+}
+
+fn change_reason(id: Id, before: Design, after: Design) -> Reason {
+  if after.adopted.first_where(change => change.id == id) is some(adopted) {
+    return Reason { kind: :changes, subject: adopted.title, detail: "Adopted" }
+  }
+
+  (was, now) = (before.changes.get(id), after.changes.get(id))
+  detail = match (was?.is_included else false, now?.is_included) {
+    (_, none) => "Deleted"
+    (_, some(false)) => "Ticked out"
+    (false, some(true)) => "Ticked in"
+    (true, some(true)) => "Revised"
+  }
+
+  Reason {
+    kind: :changes,
+    subject: now?.title else was?.title else panic("one of them has it"),
+    detail,
+  }
+}
+
+fn assembly_in(version: Version, id: Id) -> Assembly? {
+  some(:assembly(assembly)) = tree.find(version.design.items, id) else return none
+  assembly
+}
+
+fn reading_reason(was: Assembly?, now: Assembly?) -> Reason {
+  subject = now?.name else was?.name else panic("one of them has it")
+  if now is none {
+    return Reason { kind: :removed, subject, detail: "Removed whole" }
+  }
+
+  detail = match (was?.reading, now?.reading) {
+    (none, some(new)) => "Weighed whole, at {as_typed(new)} kg"
+    (some(earlier), none) => "Reading of {as_typed(earlier)} kg withdrawn"
+    (some(earlier), some(new)) if earlier != new =>
+      "Weighed again, {as_typed(earlier)} → {as_typed(new)} kg"
+    else => return Reason {
+      kind: :revisions,
+      subject,
+      detail: "Parts or sides changed, under the same reading",
+    }
+  }
+
+  Reason { kind: :weighings, subject, detail }
+}
+
+fn line_in(version: Version, id: Id) -> Line? {
+  version.ledger.listed.first_where(line => line.part.id == id)
+}
+
+fn part_reason(was: Line?, now: Line?) -> Reason {
+  match (was, now) {
+    (some(earlier), some(later)) => revision(earlier, later)
+    (none, some(line)) => Reason { kind: :added, subject: line.part.name, detail: count_of(line) }
+    (some(line), none) => Reason { kind: :removed, subject: line.part.name, detail: count_of(line) }
+    (none, none) => panic("one of them has it")
+  }
+}
+
+fn count_of(line: Line) -> Text {
+  "{line.part.quantity} × {as_typed(line.part.mass)} kg{if line.sides == 2 { " a side" } else { "" }}"
+}
+
+fn revision(was: Line, now: Line) -> Reason {
+  subject = now.part.name
+  if was.weighed_in != now.weighed_in {
+    way = if now.weighed_in is none { "out of" } else { "into" }
+    return Reason { kind: :weighings, subject, detail: "Moved {way} a weighed assembly" }
+  }
+
+  (of_mass, of_place) = (mass_differences(was, now), place_differences(was, now))
+  is_new_weighing = now.part.maturity == :weighed
+    and (was.part.maturity, was.part.mass) != (now.part.maturity, now.part.mass)
+  kind: Kind = if is_new_weighing {
+    :weighings
+  } else if of_mass.is_empty() {
+    :positions
+  } else {
+    :revisions
+  }
+
+  Reason { kind, subject, detail: (of_mass + of_place).join("; ") }
+}
+
+fn mass_differences(was: Line, now: Line) -> List<Text> {
+  [
+    difference(was.part.maturity.label, now.part.maturity.label),
+    difference(as_typed(was.part.mass), as_typed(now.part.mass)).map(words => "{words} kg"),
+    difference("{was.part.quantity}", "{now.part.quantity}").map(words => "Quantity {words}"),
+    difference(sides_of(was), sides_of(now)),
+  ].filter_map(words => words)
+}
+
+fn place_differences(was: Line, now: Line) -> List<Text> {
+  var found = List<Text>()
+  moved = figures.directions(Point.at(now.part.at).minus(Point.at(was.part.at)))
+  if not moved.is_empty() { found.push("Moved (mm) {moved}") }
+  if was.part.swings != now.part.swings {
+    found.push(if now.part.swings { "Now swings" } else { "Now fixed" })
+  }
+
+  found
+}
+
+fn sides_of(line: Line) -> Text {
+  if line.sides == 2 { "Both sides" } else { "One side" }
+}
+
+fn rates_reason(before: Design, after: Design) -> Reason {
+  differences = Maturity.all.filter_map(maturity => {
+    (was, now) = (before.rates.of_maturity(maturity), after.rates.of_maturity(maturity))
+    difference("{was}%", "{now}%").map(words => "{maturity.label} {words}")
+  })
+
+  Reason { kind: :rates, subject: "Growth allowances", detail: differences.join("; ") }
+}
+
+fn difference(was: Str, now: Str) -> Text? {
+  if was == now { none } else { "{was} → {now}" }
+}

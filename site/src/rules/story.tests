@@ -1,0 +1,71 @@
+import ./changes { Change }
+import ./examples { change, design_of, group, leaf, part, xyz }
+import ./growth
+import ./parts { Item, Part }
+
+fn told(before: Design, after: Design) -> List<Text> {
+  steps(Version(before), Version(after)).map(step => {
+    "{step.reason.kind.label} | {step.reason.subject} | {step.reason.detail} | {step.shift.grams}"
+  })
+}
+
+fn told_of(before: List<Item>, after: List<Item>) -> List<Text> {
+  told(design_of(before), design_of(after))
+}
+
+fn revised(to: Part) -> List<Text> { told_of([leaf(1, 10)], [:part(to)]) }
+
+test "a design that's only renamed or regrouped hasn't moved" {
+  expect told_of([leaf(1, 10)], [group(9, [:part(Part { ..part(1, 10), name: "Pin" })])]) == []
+}
+
+test "a revised part says all that changed" {
+  pin = part(1, 10)
+  expect revised(Part { ..pin, mass: 9.5, maturity: :weighed })
+    == ["Weighings | Part 1 | Estimated → Weighed; 10 → 9.5 kg | -500"]
+  expect revised(Part { ..pin, quantity: 3, is_mirrored: true })
+    == ["Revised figures | Part 1 | Quantity 1 → 3; One side → Both sides | 50000"]
+  expect revised(Part { ..pin, at: xyz(-5, 0, 20), swings: true })
+    == ["Positions | Part 1 | Moved (mm) 5.0 fwd, 20.0 up; Now swings | 0"]
+}
+
+test "parts that come and go are listed, the largest first" {
+  expect told_of([leaf(1, 2)], [group(9, [leaf(2, 3)], is_mirrored: true)]) == [
+    "Parts added | Part 2 | 1 × 3 kg a side | 6000",
+    "Parts removed | Part 1 | 1 × 2 kg | -2000",
+  ]
+}
+
+test "a reading can be taken, repeated, withdrawn or removed with its assembly" {
+  inside: List<Item> = [leaf(1, 10)]
+  (plain, first, second) =
+    (group(9, inside), group(9, inside, reading: 11), group(9, inside, reading: 13))
+  expect told_of([plain], [first]) == ["Weighings | Assembly 9 | Weighed whole, at 11 kg | 1000"]
+  expect told_of([first], [second]) == ["Weighings | Assembly 9 | Weighed again, 11 → 13 kg | 2000"]
+  expect told_of([second], [plain])
+    == ["Weighings | Assembly 9 | Reading of 13 kg withdrawn | -3000"]
+  expect told_of([second], []) == ["Parts removed | Assembly 9 | Removed whole | -13000"]
+}
+
+test "a part that leaves a weighed assembly answers for the gain" {
+  before = group(9, [leaf(1, 10), leaf(2, 2)], reading: 12)
+  expect told_of([before], [group(9, [leaf(1, 10)], reading: 12), leaf(2, 2)])
+    == ["Weighings | Part 2 | Moved out of a weighed assembly | 2000"]
+}
+
+test "a change is ticked in, ticked out, revised or deleted" {
+  items: List<Item> = [leaf(1, 10), leaf(2, 1)]
+  off = design_of(items, proposals: [change(20, [1], is_included: false)])
+  on = design_of(items, proposals: [change(20, [1])])
+  expect told(off, on) == ["Design changes | Change 20 | Ticked in | -10000"]
+  expect told(on, off) == ["Design changes | Change 20 | Ticked out | 10000"]
+  expect told(on, design_of(items)) == ["Design changes | Change 20 | Deleted | 10000"]
+  expect told(on, design_of(items, proposals: [change(20, [1, 2])]))
+    == ["Design changes | Change 20 | Revised | -1000"]
+}
+
+test "new rates are named" {
+  rates = growth.Rates { estimated: 8, calculated: 0, weighed: 0 }
+  expect told(design_of([leaf(1, 10)]), design_of([leaf(1, 10)], rates: rates))
+    == ["Allowance rates | Growth allowances | Estimated 0.0% → 8.0% | 800"]
+}
