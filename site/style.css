@@ -84,3 +84,20 @@ dialog.editor { width: min(38rem, 100vw - 1rem); max-width: none; }
 .work [role="tabpanel"] { padding-top: 0.8rem; }
 .heavier { color: var(--heavier); }
 .lighter { color: var(--lighter); }
+
+.figures .sum :is(th, td) { border-block: 1px solid; font-weight: 700; }
+.toolbar > select { width: auto; }
+.toolbar > .grow { flex: 1 0 auto; margin-left: 0.5rem; }
+
+/* A statement has its own drawing, so it takes the place of the panel. */
+.workspace.reading { grid-template-columns: minmax(0, 1fr); }
+.reading [role="tabpanel"] { max-width: 62rem; margin-inline: auto; }
+
+@page { margin: 14mm; }
+
+@media print {
+  :root { font-size: 12px; }
+  .app { display: block; padding: 0; }
+  .app:has(.statement) :is(.masthead, .summary), .toolbar, [role="tablist"] { display: none; }
+  .figures tr { break-inside: avoid; }
+}

@@ -16,11 +16,13 @@ import ./views/breakdown { Breakdown }
 import ./views/change_form { ChangeForm }
 import ./views/change_list { ChangeList }
 import ./views/part_form { PartForm }
+import ./views/statement_tab { IssueForm, StatementTab }
 import ./views/summary { Summary }
 
 table Tab   | label: Str {
   breakdown | "Assemblies"
   changes   | "Changes"
+  statement | "Statement"
 }
 
 type Step = back | forward
@@ -53,13 +55,15 @@ view Page() {
 view Workspace() {
   var tab = Tab.breakdown
 
-  // A list that goes while the pointer is on it never hears the pointer leave.
   fn show(chosen: Tab) {
     @tab = chosen
+    statement_tab.show_draft()
+
+    // A list that goes while the pointer is on it never hears the pointer leave.
     pointing.point_at([])
   }
 
-  <div class="workspace">
+  <div class="workspace" class.reading={@tab == :statement}>
     <div class="work">
       <tabs.Tabs
         id="work"
@@ -74,10 +78,11 @@ view Workspace() {
         match @tab {
           :breakdown => <Breakdown/>
           :changes => <ChangeList/>
+          :statement => <StatementTab/>
         }
       </tabs.Panel>
     </div>
-    <BalancePanel/>
+    if @tab != :statement { <BalancePanel/> }
   </div>
 }
 
@@ -110,6 +115,7 @@ view OpenForm() {
 
   match form {
     :change(draft) => <ChangeForm initial={draft}/>
+    :issue => <IssueForm/>
     :part(draft) => <PartForm initial={draft}/>
     :assembly(assembly, parent) => <AssemblyForm initial={assembly} initial_parent={parent}/>
   }

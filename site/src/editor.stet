@@ -5,7 +5,11 @@ import ./rules/project { Project, Refusal }
 import ./rules/tree
 import ./store
 
-pub type Form = part(PartDraft) | assembly(assembly: Assembly, parent: Id?) | change(ChangeDraft)
+pub type Form =
+  | part(PartDraft)
+  | assembly(assembly: Assembly, parent: Id?)
+  | change(ChangeDraft)
+  | issue
 
 pub var form: Form? = none
 

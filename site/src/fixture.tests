@@ -74,3 +74,11 @@ pub fn rows(tab: BrowserTab) -> List<Text> { tab.texts(css(".cells.item")) }
 pub fn fill(tab: BrowserTab, entries: [(Str, Str)]) {
   for (label, text) in entries { tab.type(label, text) }
 }
+
+// Issues a statement, and stays on it.
+pub fn issue(tab: BrowserTab, note: Str = "") {
+  tab.click("Statement")
+  tab.click("Issue this statement")
+  fill(tab, [("Note", note), ("Date", "2027-01-08")])
+  tab.click("Issue")
+}

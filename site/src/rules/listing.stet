@@ -18,6 +18,7 @@ pub data Group { is_mirrored: Bool, is_weighed: Bool, is_covered: Bool, mix: Lis
 pub data Row {
   key id: Id,
   parent: Id?,
+  depth: Int,
   name: Text,
   subject: Subject,
   totals: Totals,
@@ -53,6 +54,7 @@ type Lister {
   standings: Map<Id, Standing> = Map(),
   additions: Map<Id?, List<Item>> = Map(),
   rows: List<Row> = [],
+  depth: Int = 0,
 }
 
 // Adds the rows for one assembly's items, and returns the lines that count among them.
@@ -75,6 +77,7 @@ fn Lister.list_part(edit self, id: Id, parent: Id?) -> List<Line> {
   @rows.push(Row {
     id,
     parent,
+    depth: @depth,
     name: line.part.name,
     subject: :part(line, standing),
     totals: growth.total([line], @rates),
@@ -92,11 +95,15 @@ fn Lister.list_assembly(
 ) -> List<Line> {
   at = @rows.size
   is_weighed = assembly.reading is not none
+  @depth += 1
   counted = @list(assembly.items, assembly.id, is_covered: is_covered or is_weighed)
+  @depth -= 1
+
   mix = Maturity.all.reversed().map(it => (it, growth.total_of_maturity(counted, @rates, it).basic))
   @rows.insert(at, Row {
     id: assembly.id,
     parent,
+    depth: @depth,
     name: assembly.name,
     subject: :assembly(Group { is_mirrored: assembly.is_mirrored, is_weighed, is_covered, mix }),
     totals: growth.total(counted, @rates),

@@ -1,0 +1,52 @@
+import test_tabs { css }
+import ../fixture { issue, open_gear }
+
+with test_tabs
+
+test "the statement gives the mass by assembly and by basis, and the changes that it includes" {
+  tab = open_gear()
+  tab.click("Changes")
+  tab.click("Shorter")
+  tab.click("Statement")
+  expect tab.texts(css(".lead"))
+    == ["The predicted mass is 452.2 kg, which is 17.8 kg under target (470 kg)."]
+  expect tab.texts(css(".masses tbody tr")) == [
+    "Leg 380.00 32.00 412.00",
+    "Valve 1 piece, weighed 40.00 0.20 40.20",
+    "Whole gear 420.00 32.20 452.20",
+  ]
+  expect tab.texts(css(".bases tbody tr")) == [
+    "Estimated +10.0% 280.00 28.00 308.00",
+    "Calculated +4.0% 100.00 4.00 104.00",
+    "Weighed +0.5% 40.00 0.20 40.20",
+  ]
+  expect tab.texts(css(".proposals tbody tr")) == ["Titanium No −44.00", "Shorter Yes −22.00"]
+
+  tab.click("List every part")
+  expect tab.texts(css(".masses tbody th")) == [
+    "Leg", "Wheel set", "Wheel W-17 4 pieces, calculated", "Brake 2 pieces, estimated",
+    "Short strut 2 pieces, estimated", "Valve 1 piece, weighed", "Whole gear",
+  ]
+}
+
+test "an issued statement stays as it was when the design moves on" {
+  tab = open_gear()
+  issue(tab, note: "For review")
+  expect tab.texts(css(".stamp")) == ["Issue 1 Jan 8, 2027"] and tab.is_visible("For review")
+  as_issued = tab.texts(css(".statement"))
+
+  tab.click("Changes")
+  tab.click("Titanium")
+  tab.click("Statement")
+  expect tab.texts(css(".stamp")) == ["Issue 2 Draft"]
+  expect tab.texts(css(".masses .sum")) == ["Whole gear 400.00 30.20 430.20"]
+  tab.type("Statement to show", "Issue 1, Jan 8, 2027")
+  expect tab.texts(css(".statement")) == as_issued
+}
+
+test "undoing an issue goes back to its draft" {
+  tab = open_gear()
+  issue(tab)
+  tab.click("Undo")
+  expect tab.texts(css(".stamp")) == ["Issue 1 Draft"] and tab.is_visible("Issue this statement")
+}

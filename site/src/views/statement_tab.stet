@@ -1,0 +1,70 @@
+// Chooses a statement to read or print, and issues the next one.
+import icons { Icon }
+import locale
+import time
+import ../editor
+import ../store
+import ./fields { FormDialog }
+import ./statement { Statement }
+
+// The number of the issue that's shown, or none for the draft of the next.
+var chosen: Int? = none
+
+pub fn show_draft() { @chosen = none }
+
+pub view StatementTab() {
+  var has_every_part = false
+  live issues = store.current.issues
+
+  // Undo may have taken back the one that was chosen.
+  live issue = @issues.first_where(it => it.number == @chosen)
+
+  <div class="toolbar">
+    <select aria-label="Statement to show" value={@issue?.number} on.change={@chosen = value}>
+      <option value="">"Draft of issue {@issues.size + 1}"</option>
+      for past in @issues.reversed() {
+        <option value="{past.number}">"Issue {past.number}, {locale.date(past.date)}"</option>
+      }
+    </select>
+    <label class="grow">
+      <input type="checkbox" checked={edit @has_every_part}/>"List every part"
+    </label>
+    <button on.click={Window.print()}><Icon name={icons.printer}/>"Print"</button>
+    if @issue is none {
+      <button class="primary" on.click={editor.open(:issue)}>"Issue this statement"</button>
+    }
+  </div>
+  <Statement
+    name={store.current.name}
+    design={@issue?.design else store.design}
+    issue={@issue}
+    earlier={@issues.filter(it => it.number < (@issue?.number else @issues.size + 1))}
+    has_every_part={@has_every_part}
+  />
+}
+
+pub view IssueForm() {
+  var date: time.Date? = locale.local_date(Clock.now())
+  var note = ""
+
+  fn issue() {
+    (day, words) = (@date else return, @note.trim())
+    _ = editor.finish(it => it.issue(day, words))
+    @chosen = store.current.issues.size
+  }
+
+  <FormDialog
+    title="Issue statement {store.current.issues.size + 1}"
+    accept="Issue"
+    is_changed={not @note.is_empty()}
+    on.submit={issue()}
+  >
+    <div class="fields">
+      <label class="span-4">"Note" <input value={edit @note} autocomplete="off" autofocus/></label>
+      <label class="span-2">"Date" <input type="date" value={edit @date} required/></label>
+    </div>
+    <p class="outcome">
+      "Its figures will stay as they are today, and the next statement will explain the movement since this one."
+    </p>
+  </FormDialog>
+}
