@@ -1,4 +1,3 @@
-import ./changes { Change }
 import ./examples { change, design_of, group, leaf, part, xyz }
 import ./growth
 import ./parts { Item, Part }

@@ -10,6 +10,7 @@ import ../rules/parts { Maturity }
 import ../rules/project { Issue }
 import ./balance_panel { BalanceTable }
 import ./drawing { Drawing }
+import ./movement_table { Movement }
 
 // `issue` is none for a draft, and `earlier` has the issues that came before this statement.
 pub view Statement(
@@ -36,6 +37,14 @@ pub view Statement(
       ", which is {figures.margin(@totals.predicted(), design.target).lower_ascii()} ({figures.as_typed(design.target)} kg)."
     </p>
     if issue is some(issued) and not issued.note.is_empty() { <p class="note">{issued.note}</p> }
+    <section>
+      <h3>"Movement"</h3>
+      if earlier.last() is some(previous) {
+        <Movement previous={previous} version={@version}/>
+      } else {
+        <p>"This is the first statement. The next one will explain the movement since it."</p>
+      }
+    </section>
     <section class="whole">
       <h3>"Balance point"</h3>
       <div class="pair">

@@ -1,0 +1,49 @@
+import test_tabs { css }
+import ../fixture { issue, open_gear, select_row }
+
+with test_tabs
+
+// The gear goes from 474.2 kg, balanced at (1047.9, 17.0, 633.5) or folded at z = 2000, to 425.24
+// kg. A cause moves that point by its mass times its distance from there, over 425.24. So the
+// strut's −44 kg, at z = 1000, takes it 44 × 366.5 / 425.24 = 37.9 mm down.
+test "the statement explains the movement since the last issue" {
+  tab = open_gear()
+  issue(tab)
+  tab.click("Changes")
+  tab.click("Titanium")
+  tab.click("Assemblies")
+  select_row(tab, "Wheel set")
+  tab.type("Scale reading for one side, kg", "104")
+  tab.click("Save")
+  tab.click("Statement")
+
+  expect tab.texts(css(".gist"))
+    == ["The predicted mass has fallen by 48.96 kg since issue 1 of Jan 8, 2027."]
+  expect tab.texts(css(".movement tbody tr")) == [
+    "Issue 1 440.00 34.20 474.20",
+    "Design changes −44.00",
+    "Titanium Ticked in −40.00 −4.00 −44.00 5.0 aft, 1.8 right, 37.9 down 5.0 aft, 1.8 right",
+    "Weighings −4.96",
+    "Wheel set Weighed whole, at 104 kg +8.00 −12.96 −4.96 1.8 fwd, 0.2 right, 7.4 up 1.8 fwd, 0.2 right",
+    "Net movement −32.00 −16.96 −48.96 3.2 aft, 2.0 right, 30.5 down 3.2 aft, 2.0 right",
+    "This statement 408.00 17.24 425.24",
+  ]
+  expect tab.attribute(css(".step:nth-child(3) .lighter"), "style")
+    == "margin-left: 10.1%; width: 89.9%;"
+  expect tab.attribute(css(".step:nth-child(5) .lighter"), "style")
+    == "margin-left: 0%; width: 10.1%;"
+}
+
+test "each statement is compared with the one just before it" {
+  tab = open_gear()
+  issue(tab)
+  expect tab.has_text(css(".statement"), "This is the first statement.")
+  tab.click("Changes")
+  tab.click("Shorter")
+  issue(tab)
+  expect tab.texts(css(".step th")) == ["Shorter Ticked in"]
+
+  tab.type("Statement to show", "Draft of issue 3")
+  expect tab.texts(css(".gist"))
+    == ["Neither the mass nor the balance point has moved since issue 2 of Jan 8, 2027."]
+}
