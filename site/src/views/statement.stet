@@ -11,6 +11,7 @@ import ../rules/project { Issue }
 import ./balance_panel { BalanceTable }
 import ./drawing { Drawing }
 import ./movement_table { Movement }
+import ./trend_chart { TrendChart }
 
 // `issue` is none for a draft, and `earlier` has the issues that came before this statement.
 pub view Statement(
@@ -37,6 +38,12 @@ pub view Statement(
       ", which is {figures.margin(@totals.predicted(), design.target).lower_ascii()} ({figures.as_typed(design.target)} kg)."
     </p>
     if issue is some(issued) and not issued.note.is_empty() { <p class="note">{issued.note}</p> }
+    if not earlier.is_empty() {
+      <section class="whole">
+        <h3>"History"</h3>
+        <TrendChart designs={earlier.map(past => past.design) + [design]}/>
+      </section>
+    }
     <section>
       <h3>"Movement"</h3>
       if earlier.last() is some(previous) {
