@@ -80,6 +80,7 @@ dialog.editor { width: min(38rem, 100vw - 1rem); max-width: none; }
 .fields > .span-3 { grid-column: span 3; }
 .fields > .span-4 { grid-column: span 4; }
 .fields > .span-6 { grid-column: span 6; }
+.fields > h3 { margin: 0.5rem 0 -0.3rem; font-size: 0.95rem; }
 
 .work [role="tabpanel"] { padding-top: 0.8rem; }
 .heavier { color: var(--heavier); }

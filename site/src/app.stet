@@ -16,6 +16,7 @@ import ./views/breakdown { Breakdown }
 import ./views/change_form { ChangeForm }
 import ./views/change_list { ChangeList }
 import ./views/part_form { PartForm }
+import ./views/settings_form { SettingsForm }
 import ./views/statement_tab { IssueForm, StatementTab }
 import ./views/summary { Summary }
 
@@ -107,6 +108,9 @@ view Masthead() {
     >
       <Icon name={icons.redo_2}/>
     </button>
+    <button class="ghost" aria-label="Settings" on.click={editor.open(:settings)}>
+      <Icon name={icons.sliders_horizontal}/><span class="wide-only">"Settings"</span>
+    </button>
   </header>
 }
 
@@ -116,6 +120,7 @@ view OpenForm() {
   match form {
     :change(draft) => <ChangeForm initial={draft}/>
     :issue => <IssueForm/>
+    :settings => <SettingsForm gear={store.current}/>
     :part(draft) => <PartForm initial={draft}/>
     :assembly(assembly, parent) => <AssemblyForm initial={assembly} initial_parent={parent}/>
   }

@@ -10,6 +10,7 @@ pub type Form =
   | assembly(assembly: Assembly, parent: Id?)
   | change(ChangeDraft)
   | issue
+  | settings
 
 pub var form: Form? = none
 

@@ -11,7 +11,7 @@ import ./parts { Assembly, Id, Item, Part, Position }
 import ./tree
 
 // An issue keeps the whole design, so that nothing done later can alter what it said.
-pub data Issue { key number: Int, date: time.Date, note: Text = "", design: Design }
+pub data Issue { key number: Int, date: time.Date, note: Text = "", name: Text, design: Design }
 
 pub data Project { name: Text, design: Design, issues: List<Issue> = [], next_id: Id = 1 }
 pub Project is Json
@@ -144,5 +144,5 @@ pub fn Project.issue(edit self, date: time.Date, note: Str) {
   claim @issues.size == old @issues.size + 1 and @issues.last()?.design == @design
   claim identical(@issues[..old @issues.size], (old @issues)[..])
 
-  @issues.push(Issue { number: @issues.size + 1, date, note, design: @design })
+  @issues.push(Issue { number: @issues.size + 1, date, note, name: @name, design: @design })
 }

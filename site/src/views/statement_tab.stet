@@ -35,7 +35,7 @@ pub view StatementTab() {
     }
   </div>
   <Statement
-    name={store.current.name}
+    name={@issue?.name else store.current.name}
     design={@issue?.design else store.design}
     issue={@issue}
     earlier={@issues.filter(it => it.number < (@issue?.number else @issues.size + 1))}
