@@ -16,12 +16,14 @@ import ./views/breakdown { Breakdown }
 import ./views/change_form { ChangeForm }
 import ./views/change_list { ChangeList }
 import ./views/part_form { PartForm }
+import ./views/parts_table { PartsTable }
 import ./views/settings_form { SettingsForm }
 import ./views/statement_tab { IssueForm, StatementTab }
 import ./views/summary { Summary }
 
 table Tab   | label: Str {
   breakdown | "Assemblies"
+  parts     | "Parts"
   changes   | "Changes"
   statement | "Statement"
 }
@@ -78,6 +80,7 @@ view Workspace() {
       <tabs.Panel id="work">
         match @tab {
           :breakdown => <Breakdown/>
+          :parts => <PartsTable/>
           :changes => <ChangeList/>
           :statement => <StatementTab/>
         }

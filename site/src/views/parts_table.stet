@@ -1,0 +1,85 @@
+// Every part that counts, in a table to search, filter and sort.
+import fields
+import extra/data_table
+import ../editor
+import ../pointing
+import ../rules/figures { kg }
+import ../rules/listing { Row }
+import ../rules/parts { Id }
+import ../rules/tree
+import ../store
+
+// The masses are in grams.
+data Entry {
+  id: Id,
+  name: Text,
+  number: Text,
+  assembly: Text,
+  basis: Text,
+  basic: Int,
+  allowance: Int,
+}
+
+Entry is fields.Fields
+
+fn entry_for(row: Row) -> Entry? {
+  :part(line, standing) = row.subject else return none
+  if standing is :replaced_by(_) { return none }
+  Entry {
+    id: row.id,
+    name: row.name,
+    number: line.part.number,
+    assembly: row.parent.map(id => tree.path(store.ledger.spots, id)) else "",
+    basis: line.maturity().label,
+    basic: row.totals.basic,
+    allowance: row.totals.allowance,
+  }
+}
+
+pub view PartsTable() {
+  live columns = [
+    data_table.column("name", "Part", cell_class: "wrap", also_shows: ["number"]),
+    data_table.column("assembly", "Assembly", filter: true, cell_class: "wrap"),
+    data_table.column("basis", "Basis", filter: true),
+    data_table.column("basic", "Basic kg", searchable: false),
+    data_table.column("allowance", "Allowance", searchable: false),
+  ]
+  live entries = store.rows.filter_map(row => entry_for(row))
+  live table =
+    data_table.table(@entries, entry => "{entry.id}", @columns, default_sort: "-allowance")
+
+  <div class="parts-table stack" on.pointerleave={pointing.point_at([])}>
+    <data_table.Toolbar table={@table}/>
+    <data_table.Table table={@table} label="Parts" empty="There are no parts yet.">
+      view row(index, row) {
+        <data_table.TableRow
+          table={@table}
+          index={index}
+          row={row}
+          cell={Cell}
+          on.pointerenter={pointing.point_at([row.record.id])}
+        />
+      }
+    </data_table.Table>
+    <data_table.Footer table={@table}/>
+    <p class="muted">
+      "The parts with the largest allowances are the ones most worth calculating or weighing next."
+    </p>
+  </div>
+}
+
+view Cell(entry: Entry, field: Text) {
+  match field {
+    "name" => {
+      <button class="link" on.click={editor.open_item(entry.id)}>{entry.name}</button>
+      <small class="muted">" {entry.number}"</small>
+    }
+    "assembly" => "{entry.assembly}"
+    "basis" => {
+      <i class="swatch" data-tone={entry.basis.lower_ascii()}></i>
+      {entry.basis}
+    }
+    "basic" => "{kg(entry.basic)}"
+    else => "{kg(entry.allowance)}"
+  }
+}
