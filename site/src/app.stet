@@ -15,6 +15,7 @@ import ./views/balance_panel { BalancePanel }
 import ./views/breakdown { Breakdown }
 import ./views/change_form { ChangeForm }
 import ./views/change_list { ChangeList }
+import ./views/file_menu { FileMenu }
 import ./views/part_form { PartForm }
 import ./views/parts_table { PartsTable }
 import ./views/settings_form { SettingsForm }
@@ -114,6 +115,7 @@ view Masthead() {
     <button class="ghost" aria-label="Settings" on.click={editor.open(:settings)}>
       <Icon name={icons.sliders_horizontal}/><span class="wide-only">"Settings"</span>
     </button>
+    <FileMenu/>
   </header>
 }
 
