@@ -39,15 +39,17 @@
   padding: 0.9rem clamp(0.75rem, 2.5vw, 2rem) 2rem;
 }
 
-.masthead { display: flex; align-items: center; gap: 0.75rem; padding-bottom: 0.8rem; border-bottom: 1px solid var(--border); }
+.masthead { display: flex; align-items: center; gap: 0.15rem; padding-bottom: 0.8rem; border-bottom: 1px solid var(--border); }
 .masthead hgroup { flex: 1; min-width: 0; }
 .masthead h1 { font-size: 1.2rem; line-height: 1.25; overflow-wrap: anywhere; }
 .masthead p { margin: 0; font-size: 0.85rem; color: var(--muted-foreground); }
 
 .workspace { display: grid; grid-template-columns: minmax(0, 1fr); align-items: start; gap: 1.5rem; }
 
+.workspace > aside { width: 100%; max-width: 42rem; margin-inline: auto; }
+
 @media (min-width: 68rem) {
-  .workspace { grid-template-columns: minmax(0, 1fr) clamp(28rem, 38%, 38rem); }
+  .workspace { grid-template-columns: minmax(0, 1fr) clamp(30rem, 38%, 38rem); }
   .workspace > aside { position: sticky; top: 1rem; }
 }
 
@@ -68,9 +70,10 @@ table.figures { width: 100%; border-collapse: collapse; font-size: 0.875rem; }
 .figures tbody th { font-weight: 400; }
 
 .toolbar { display: flex; flex-wrap: wrap; align-items: center; justify-content: end; gap: 0.5rem; margin-bottom: 0.6rem; }
-.toolbar > p { flex: 1 1 12rem; margin: 0; font-size: 0.875rem; color: var(--muted-foreground); }
+.toolbar > p { flex: 1 1 7rem; max-width: none; margin: 0; font-size: 0.875rem; color: var(--muted-foreground); }
 
 dialog.editor { width: min(38rem, 100vw - 1rem); max-width: none; }
+.editor footer { position: sticky; bottom: 0; background: var(--popover); box-shadow: 0 2rem 0 var(--popover); }
 .editor .extras { display: flex; gap: 0.25rem; margin-right: auto; }
 .editor .outcome { margin: 0; padding: 0.6rem 0.8rem; border-radius: var(--radius); background: var(--muted); font-size: 0.9rem; }
 

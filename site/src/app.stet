@@ -93,7 +93,9 @@ view Workspace() {
 
 view Masthead() {
   <header class="masthead">
-    <hgroup><h1>{store.current.name}</h1><p>"Landing gear weight statement"</p></hgroup>
+    <hgroup>
+      <h1>{store.current.name}</h1><p class="wide-only">"Landing gear weight statement"</p>
+    </hgroup>
     <button
       class="ghost icon"
       aria-label="Undo"

@@ -16,7 +16,7 @@ pub fn main_gear() -> Project {
 }
 
 fn play_history() -> Project {
-  var gear = Project { ..Project.blank(), name: "Single-aisle main gear" }
+  var gear = Project { ..Project.blank(), name: "Sample main gear" }
   gear.design.target = 2280
   gear.design.hinge = Hinge {
     at: Position { x: 17_700, y: 3800, z: 3100 },

@@ -25,3 +25,8 @@
 
 @container (max-width: 42rem) { .allowance, .count { display: none; } }
 @container (max-width: 30rem) { .basis, .basic, .sign { display: none; } }
+
+/* Where the drawings come after the list, hundreds of rows mustn't push them out of reach. */
+@media screen and (max-width: 67.99rem) {
+  .breakdown :global([role="tree"]) { max-height: 65vh; }
+}

@@ -23,7 +23,7 @@ pub view FileMenu() {
       <Icon name={icons.folder_open}/> <span class="wide-only">"File"</span>
     }
     <div class="choices">
-      <small>"The whole project, with its changes and issues"</small>
+      <small>"The whole project"</small>
       <button class="ghost" on.click={download(store.current.to_text(), "json")}>
         "Save to a file"
       </button>
@@ -38,7 +38,7 @@ pub view FileMenu() {
       <button class="ghost" on.click={replace_with(Project.blank())}>"Start a new gear"</button>
       <button class="ghost" on.click={replace_with(sample.main_gear())}>"Load the sample"</button>
       <hr/>
-      <small>"The parts list, as CSV. Export it to see the columns."</small>
+      <small>"The parts list, as CSV"</small>
       <button class="ghost" on.click={download(sheet.write(store.design.items), "csv")}>
         "Export a spreadsheet"
       </button>

@@ -11,4 +11,8 @@
 .chart i { display: block; height: 1rem; background: currentColor; }
 .movement .drift { width: 13%; font-size: 0.8rem; white-space: normal; }
 
-@media screen and (max-width: 46rem) { .chart { display: none; } }
+@media screen and (max-width: 46rem) {
+  .chart { display: none; }
+  .movement tbody th { min-width: 6rem; }
+  .movement .drift { white-space: nowrap; }
+}

@@ -9,7 +9,7 @@
   background: var(--paper);
   color: var(--ink);
   box-shadow: 0 4px 18px #0002;
-  overflow-wrap: anywhere;
+  overflow-wrap: break-word;
 }
 
 p { margin: 0; max-width: none; }
