@@ -47,6 +47,7 @@ view Page() {
     }}
   >
     <Masthead/>
+    <StorageTrouble/>
     <Summary/>
     <Workspace/>
     <OpenForm/>
@@ -119,6 +120,18 @@ view Masthead() {
     </button>
     <FileMenu/>
   </header>
+}
+
+view StorageTrouble() {
+  if store.has_save_failed {
+    <p class="alert danger" role="alert">
+      "This browser couldn't keep your latest work. Save it to a file, from the File menu."
+    </p>
+  } else if store.is_unreadable {
+    <p class="alert warning" role="alert">
+      "The project that this browser had kept can't be read, so this is the sample. You can open a saved file from the File menu."
+    </p>
+  }
 }
 
 view OpenForm() {

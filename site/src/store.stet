@@ -15,6 +15,7 @@ live slot = storage.slot(
   sample.main_gear(),
   from_text: Project.from_text,
   to_text: Project.to_text,
+  shows_notice: false,
   on.outside_change: @history.clear(),
 )
 
@@ -24,6 +25,8 @@ pub live version = Version(@design)
 pub live ledger = @version.ledger
 pub live totals = growth.total(@ledger.lines, @design.rates)
 pub live rows = listing.rows(@version)
+pub live is_unreadable = @slot.is_unreadable
+pub live has_save_failed = @slot.has_failed
 pub live can_undo = @history.can_undo()
 pub live can_redo = @history.can_redo()
 
