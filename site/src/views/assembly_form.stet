@@ -1,6 +1,7 @@
 // The form that adds, edits or deletes an assembly, and takes its scale reading.
 import widgets/toasts
 import ../editor
+import ../rules/changes { Change }
 import ../rules/counting
 import ../rules/figures { kg, signed_kg }
 import ../rules/parts { Assembly, Id }
@@ -50,6 +51,13 @@ pub view AssemblyForm(initial: Assembly, initial_parent: Id?) {
       </label>
     </div>
     <p class="outcome">{outcome(@draft, @parent, @sum)}</p>
+    if @draft.reading is not none and @draft.reading != initial.reading {
+      for change in ticked_within(initial) {
+        <p class="alert warning">
+          "“{change.title}” is ticked, and is applied after this reading. If its parts were on the scale, adopt it first, or it will count twice."
+        </p>
+      }
+    }
     if not @is_new { <MoveWarning from={initial_parent} to={@parent}/> }
     view extras() {
       if not @is_new {
@@ -57,6 +65,11 @@ pub view AssemblyForm(initial: Assembly, initial_parent: Id?) {
       }
     }
   </FormDialog>
+}
+
+fn ticked_within(assembly: Assembly) -> List<Change> {
+  inside = tree.ids([:assembly(assembly)])
+  store.ledger.included().filter(change => change.refers_to().any(id => inside.has(id)))
 }
 
 fn outcome(draft: Assembly, parent: Id?, sum: Int) -> Text {

@@ -74,3 +74,16 @@ test "an assembly isn't offered a place inside itself, and is deleted with its p
   tab.click("Delete")
   expect predicted(tab) == "260.2 kg"
 }
+
+test "weighing an assembly that has a ticked change warns against counting that twice" {
+  tab = open_gear()
+  tab.click("Changes")
+  tab.click("Titanium")
+  tab.click("Assemblies")
+  for (name, warnings) in [("Wheel set", 0), ("Leg", 1)] {
+    select_row(tab, name)
+    tab.type("Scale reading for one side, kg", "180")
+    expect tab.count(css(".alert.warning"), showing: "“Titanium” is ticked") == warnings
+    tab.click("Cancel")
+  }
+}
