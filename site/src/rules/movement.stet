@@ -127,11 +127,27 @@ fn entries_for(ledger: Ledger, blame: Blame, rates: Rates, hinge: Hinge) -> List
   entries
 }
 
-// `changes` gives the change that answers for a part, and `weighed` has the assemblies whose
-// readings count in either design.
-type Blame { changes: Map<Id, Id>, weighed: Set<Id> }
+// `changes` gives the change that answers for a part. `weighed` has the assemblies whose readings
+// count in either design, and `loose` the parts that are in both designs and in no reading.
+type Blame { changes: Map<Id, Id>, weighed: Set<Id>, loose: Set<Id> }
 
 fn Blame.new(before: Version, after: Version) -> Blame {
+  (earlier, later) = (before.ledger.listed, after.ledger.listed)
+  was_loose = Set.of(loose_parts(earlier))
+  Blame {
+    changes: changes_by_part(before, after),
+    weighed: Set.of(readings(earlier) + readings(later)),
+    loose: Set.of(loose_parts(later).filter(part => was_loose.has(part))),
+  }
+}
+
+fn readings(lines: [Line]) -> List<Id> { lines.filter_map(line => line.weighed_in) }
+
+fn loose_parts(lines: [Line]) -> List<Id> {
+  lines.filter(line => line.weighed_in is none).map(line => line.part.id)
+}
+
+fn changes_by_part(before: Version, after: Version) -> Map<Id, Id> {
   var changes = Map<Id, Id>()
   (earlier, later) = (before.ledger.included(), after.ledger.included())
   for change in earlier + later {
@@ -150,12 +166,12 @@ fn Blame.new(before: Version, after: Version) -> Blame {
     }
   }
 
-  weighed = Set.of((before.ledger.listed + after.ledger.listed).filter_map(line => line.weighed_in))
-  Blame { changes, weighed }
+  changes
 }
 
 fn Blame.cause_of(self, part: Id, ledger: Ledger) -> Cause {
   if @changes.get(part) is some(change) { return :change(change) }
+  if @loose.has(part) { return :part(part) }
   spot = ledger.spots.get(part) else return :part(part)
   if spot.within.first_where(id => @weighed.has(id)) is some(assembly) { return :reading(assembly) }
   :part(part)

@@ -52,6 +52,13 @@ test "a part that leaves a weighed assembly answers for the gain" {
     == ["Weighings | Part 2 | Moved out of a weighed assembly | 2000"]
 }
 
+test "a part that's moved into an assembly whose reading is withdrawn isn't a cause" {
+  expect told_of(
+    [group(9, [leaf(1, 10)], reading: 11), leaf(2, 2)],
+    [group(9, [leaf(1, 10), leaf(2, 2)])],
+  ) == ["Weighings | Assembly 9 | Reading of 11 kg withdrawn | -1000"]
+}
+
 test "a change is ticked in, ticked out, revised or deleted" {
   items: List<Item> = [leaf(1, 10), leaf(2, 1)]
   off = design_of(items, proposals: [change(20, [1], is_included: false)])
