@@ -100,7 +100,8 @@ dialog.editor { width: min(38rem, 100vw - 1rem); max-width: none; }
 @page { margin: 14mm; }
 
 @media print {
-  :root { font-size: 12px; }
+  :root { font-size: 12px; color-scheme: light; background: #fff; }
+  .work [role="tabpanel"] { margin-top: 0; padding-top: 0; }
   .app { display: block; padding: 0; }
   .app:has(.statement) :is(.masthead, .summary), .toolbar, [role="tablist"] { display: none; }
   .figures tr { break-inside: avoid; }
