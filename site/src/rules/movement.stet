@@ -192,3 +192,8 @@ pub fn Shift.drift(self, before: Shift, after: Shift) -> Drift? {
 }
 
 pub fn Version.whole(self) -> Shift { shift_of(@ledger.lines, @design.rates, @design.hinge) }
+
+// How far the balance point went in all. Working this out afresh keeps the causes' rounding out.
+pub fn whole_drift(before: Version, after: Version) -> Drift? {
+  after.whole().drift(before.whole(), after.whole())
+}

@@ -76,6 +76,11 @@ test "the causes' drifts add up to how far the balance point went" (first: Sketc
   (before, after) = (first.version(), second.version())
   drifts =
     by_cause(before, after).values().filter_map(shift => shift.drift(before.whole(), after.whole()))
+
+  // A float has 16 digits, so taking thousands of tonnes off a gear of a few grams leaves a trace.
+  heaviest =
+    (before.ledger.listed + before.ledger.lines + after.ledger.listed).sum(line => line.grams)
+  tolerance = 0.001 + 1.0e-9 * F64(heaviest) / F64(after.whole().grams)
   for travel in [balance.extended, balance.folded] {
     var point = before.design.load(before.ledger.lines, travel).center() else panic("it has mass")
     for drift in drifts {
@@ -85,6 +90,13 @@ test "the causes' drifts add up to how far the balance point went" (first: Sketc
     gap = point.minus(
       after.design.load(after.ledger.lines, travel).center() else panic("it has mass")
     )
-    expect [gap.x, gap.y, gap.z].all(millimeters => millimeters.abs() < 0.05)
+    expect [gap.x, gap.y, gap.z].all(millimeters => millimeters.abs() < tolerance)
   }
+}
+
+test "the whole drift is exact, even when nearly all of the mass has gone" {
+  huge = Item.part(Part { ..part(2, 46_825.565), quantity: 949, at: xyz(0, 0, -12_075) })
+  speck = Item.part(Part { ..part(1, 0.001), at: xyz(0, 0, 1) })
+  drift = whole_drift(Version(design_of([speck, huge])), Version(design_of([speck])))
+  expect (drift?.extended.z else 0.0).round_to(3) == 12_076.0
 }

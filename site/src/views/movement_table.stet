@@ -41,7 +41,7 @@ pub view Movement(previous: Issue, version: Version) {
         <th scope="row">"Net movement"</th>
         <Differences shift={@net}/>
         <td class="chart"></td>
-        <Drifts drift={@net.drift(@before.whole(), version.whole())}/>
+        <Drifts drift={movement.whole_drift(@before, version)}/>
       </tr>
       <Standing label="This statement" whole={version.whole()}/>
     </tbody>
