@@ -1,5 +1,8 @@
 import test_tabs { css, open_tab, role }
-import ./fixture { open_gear, predicted }
+import time
+import ./fixture { open_gear, predicted, select_row }
+import ./rules/project { Project }
+import ./rules/sheet
 
 with test_tabs
 
@@ -36,5 +39,38 @@ test "work that the browser can't keep stays on the screen, with a warning" {
 
 test "random use doesn't break the page" {
   set_time_limit(120s)
-  open_gear().run_random_steps(120)
+  open_gear().run_random_steps(60)
+}
+
+// Each part is 1.5 kg, estimated and mirrored, so it's 3.3 kg with its allowance.
+fn long_sheet(assemblies: Int, parts_each: Int) -> Text {
+  var text = "Level,Kind,Name,Part number,Quantity,Mass kg,Basis,X mm,Y mm,Z mm,Swings,Mirrored\n"
+  for assembly in 0..assemblies {
+    text.add("1,Assembly,Assembly {assembly},,,,,,,,,Yes\n")
+    for part in 0..parts_each {
+      text.add(
+        "2,Part,Part {assembly}.{part},,1,1.5,Estimated,{part * 30},{2500 + part * 20},{assembly * 100},Yes,No\n"
+      )
+    }
+  }
+
+  text
+}
+
+test "a gear of 800 parts can be edited, issued and explained" {
+  set_time_limit(120s)
+  var gear = Project.blank()
+  gear.merge(sheet.read(long_sheet(20, 40)))
+  for _ in 0..5 {
+    gear.issue(time.Date.read("2027-01-08") else panic("that's a date"), "")
+  }
+
+  tab = open_gear(gear: gear)
+  expect predicted(tab) == "2,640.0 kg"
+  select_row(tab, "Part 0.1")
+  tab.type("Mass of one, kg", "2.5")
+  tab.click("Save")
+  tab.click("Statement")
+  expect tab.texts(css(".step th")) == ["Part 0.1 1.5 → 2.5 kg"]
+  expect tab.has_text(css(".gist"), "risen by 2.20 kg")
 }

@@ -10,9 +10,11 @@
 .leg { stroke: var(--ink); stroke-opacity: 0.35; stroke-width: 7; stroke-linecap: round; }
 .pivot { fill: var(--paper); stroke: var(--ink); stroke-width: 1.5; }
 
-.lump { fill: var(--tone); fill-opacity: 0.62; stroke: var(--tone); transition: opacity 0.15s; }
+.lump { fill: var(--tone); fill-opacity: 0.62; stroke: var(--tone); }
 .lump:hover, .lump.lit { fill-opacity: 1; stroke: var(--ink); stroke-width: 1.5; }
-.has-lit .lump:not(.lit) { opacity: 0.25; }
+
+/* Plain opacity would give each circle a layer, which takes seconds with hundreds of parts. */
+.has-lit .lump:not(.lit) { fill-opacity: 0.16; stroke-opacity: 0.25; }
 
 .track, .mark, .moving { pointer-events: none; }
 .track { fill: none; stroke: var(--ink); stroke-width: 1.5; stroke-dasharray: 3 3; }
