@@ -21,7 +21,7 @@ pub fn merge(edit items: List<Item>, incoming: [Item], edit next_id: Id) {
 }
 
 fn is_namesake(one: Item, other: Item) -> Bool {
-  one.name() == other.name() and (one is :part(_)) == (other is :part(_))
+  one.name() == other.name() and one.is_assembly() == other.is_assembly()
 }
 
 // Returns the item under this id. An assembly's items are merged into `contents`.

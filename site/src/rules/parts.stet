@@ -59,6 +59,8 @@ pub fn Item.name(self) -> Str {
   }
 }
 
+pub fn Item.is_assembly(self) -> Bool { self is :assembly(_) }
+
 pub fn Item.is_mirrored(self) -> Bool {
   match self {
     :part(part) => part.is_mirrored

@@ -100,7 +100,9 @@ pub fn Project.save_assembly(edit self, assembly: Assembly, parent: Id?) -> igno
 }
 
 fn Project.save_item(edit self, item: Item, parent: Id?, is_new: Bool = false) {
-  if not is_new and tree.find(@design.items, item.id()) is none { fail Refusal.gone }
+  // If another tab has opened another project, the id may now be that of another kind of item.
+  is_listed = tree.find(@design.items, item.id())?.is_assembly() == item.is_assembly()
+  if not is_new and not is_listed { fail Refusal.gone }
   @put(item, parent, tree.next_sibling(@design.items, item.id()))
 }
 

@@ -36,6 +36,11 @@ test "saving doesn't bring back a part that has been deleted" {
   expect order(project) == [9, 1, 3]
 }
 
+test "a part is never saved over an assembly" {
+  var project = gear()
+  expect project.save_part(part(9, 1), none) fails :gone
+}
+
 test "what a change refers to can't be deleted, even with its assembly" {
   proposals = [change(20, [1], is_included: false), change(21, [], adds: [addition(8, 5, 1)])]
   var project = project_of([group(9, [leaf(1, 1)]), group(8, [])], proposals: proposals)

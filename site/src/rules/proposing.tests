@@ -68,7 +68,6 @@ fn make(edit gear: Project, step: Edit) {
   match step {
     :new_part(mass, parent) => gear.save_part(part(unsaved, mass), parent.map(id => Int(id)))
     :set_assembly(id, reading, is_mirrored, parent) => {
-      if tree.find(gear.design.items, id) is some(:part(_)) { return }
       gear.save_assembly(
         Assembly { id, name: "Set", reading, is_mirrored },
         parent.map(it => Int(it)),

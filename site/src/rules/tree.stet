@@ -19,7 +19,7 @@ fn add_spots(edit found: Map<Id, Spot>, items: [Item], within: [Id], is_in_mirro
     is_mirrored = is_in_mirror or item.is_mirrored()
     found[item.id()] = Spot {
       name: item.name(),
-      is_assembly: item is :assembly(_),
+      is_assembly: item.is_assembly(),
       within: copy within,
       is_paired: is_mirrored,
     }

@@ -8,7 +8,7 @@ import ../editor
 import ../pointing
 import ../rules/counting { Line }
 import ../rules/drafts { PartDraft }
-import ../rules/figures { kg }
+import ../rules/figures { kg, signed_kg }
 import ../rules/growth { Totals }
 import ../rules/listing { Group, Row, Standing }
 import ../rules/parts { Assembly, Id }
@@ -27,11 +27,17 @@ fn id_of(tree_id: Str) -> Id {
 fn move(drop: movable.Move) {
   (id, parent, before) = (id_of(drop.id), drop.parent.map(id_of), drop.before.map(id_of))
   warning = store.design.warning_for_move(store.ledger.spots.get(id)?.parent(), parent)
+  earlier = store.totals.predicted()
   store.change(it => it.move(id, parent, before)) catch refusal {
     return toasts.show(refusal.message(), kind: :error)
   }
 
-  if warning is some(text) { toasts.show(text, kind: :warning, duration: 10s) }
+  // Crossing the edge of a weighed or a mirrored assembly changes what an item counts for.
+  gain = store.totals.predicted() - earlier
+  if gain != 0 {
+    news = "That moved the predicted mass by {signed_kg(gain)} kg. {warning else ""}"
+    toasts.show(news.trim(), kind: :warning, duration: 10s)
+  }
 }
 
 pub view Breakdown() {

@@ -29,3 +29,9 @@ test "pointing at an assembly lights its parts on both sides" {
 test "an empty list says how to begin" {
   expect open_gear(gear: Project.blank()).has_text(css(".empty"), "There are no parts yet.")
 }
+
+test "dragging a part into a mirrored assembly says what that did to the mass" {
+  tab = open_gear()
+  tab.drag(css(".words", text: "Valve"), css(".words", text: "Wheel set"))
+  expect tab.has_text(css(".toast"), "That moved the predicted mass by +40.20 kg.")
+}
