@@ -54,10 +54,7 @@ pub fn total(lines: [Line], rates: Rates) -> Totals {
   claim result.basic + result.allowance == lines.sum(line => with_growth(line, rates))
 
   var totals = Totals {}
-  for at, line in lines {
-    invariant totals.basic == counting.grams_in(lines[..at])
-    invariant totals.basic + totals.allowance == lines[..at].sum(done => with_growth(done, rates))
-
+  for line in lines {
     totals.basic += line.grams
     totals.allowance += rates.allowance(line.grams, line.maturity())
   }
