@@ -7,8 +7,6 @@ import widgets/toasts
 import widgets/tooltips
 import ./editor
 import ./pointing
-import ./rules/drafts { PartDraft }
-import ./rules/project { unsaved }
 import ./store
 import ./views/assembly_form { AssemblyForm }
 import ./views/balance_panel { BalancePanel }

@@ -4,7 +4,7 @@ import extra/undo { History }
 import ./rules/growth
 import ./rules/listing
 import ./rules/movement { Version }
-import ./rules/project { Project, Refusal }
+import ./rules/project { Project }
 import ./rules/sample
 
 var history = History<Project>.new(max_steps: 100)

@@ -1,5 +1,5 @@
 // The geometry of the drawings: what each one looks along, and how the gear is fitted into it.
-import ./balance { Hinge, Lump, Point, extended }
+import ./balance { Lump, Point, extended }
 import ./design { Design }
 import ./counting { Line }
 

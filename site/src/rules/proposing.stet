@@ -1,5 +1,5 @@
 // The edits that people make to a project's design changes.
-import ./changes { Addition, Change }
+import ./changes { Change }
 import ./design { Design }
 import ./parts { Assembly, Id }
 import ./project { Project, Refusal, unsaved }

@@ -3,7 +3,7 @@
 import time
 import ./balance { Hinge }
 import ./changes { Addition, Change }
-import ./parts { Assembly, Id, Mass, Maturity, Part, Position }
+import ./parts { Id, Mass, Maturity, Part, Position }
 import ./project { Project, unsaved }
 import ./proposing
 import ./sheet

@@ -1,7 +1,7 @@
 // The drawings of the gear, with a control that folds it, and the balance point in figures.
 import ../editor
 import ../pointing
-import ../rules/balance { Point, extended, folded }
+import ../rules/balance { extended, folded }
 import ../rules/figures { kg, mm }
 import ../rules/movement { Version }
 import ../store

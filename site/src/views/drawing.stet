@@ -1,5 +1,5 @@
 // One view of the gear: a circle for each part, and the balance point in both positions.
-import ../rules/balance { Hinge, Lump, Point, extended, folded }
+import ../rules/balance { Hinge, Point, extended, folded }
 import ../rules/figures
 import ../rules/movement { Version }
 import ../rules/parts { Id }

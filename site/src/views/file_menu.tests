@@ -1,4 +1,4 @@
-import test_tabs { BrowserTab, css, role }
+import test_tabs { BrowserTab, css }
 import ../fixture { open_gear, predicted, small_gear }
 
 with test_tabs
