@@ -64,3 +64,21 @@ test "an empty gear has no balance point" {
   expect tab.texts(css(".balance-table tbody td")) == ["0.0", "0.0", "–", "–", "–", "–", "–", "–"]
   expect tab.count(css(".mark")) == 0
 }
+
+// A strut is 110 kg with its allowance, and the valve 40.2 kg, so its radius is 21 × √(40.2 / 110).
+test "a circle's area follows its mass, on a grid of whole meters" {
+  tab = open_gear()
+  expect tab.attribute(css(".behind .lump:first-child"), "r") == "21"
+  expect tab.attribute(css(".behind .lump[data-tone=weighed]"), "r") == "12.7"
+  expect tab.texts(css(".left .grid text:not(.caption)")) == ["0", "1", "2", "0", "1", "2"]
+  expect tab.attribute(css(".left .grid .axis"), "x1") == "46.8"
+}
+
+// The leg reaches just over 2 m from its hinge, which is 155 units.
+test "a leg's stick folds with its parts" {
+  tab = open_gear()
+  right_leg = css(".behind .grid + .sweep + .leg")
+  expect tab.attribute(right_leg, "points") == "502,52.7 502,207.7"
+  tab.type("How far the gear is folded", "100")
+  expect tab.attribute(right_leg, "points") == "502,52.7 347,52.7"
+}

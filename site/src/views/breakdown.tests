@@ -35,3 +35,10 @@ test "dragging a part into a mirrored assembly says what that did to the mass" {
   tab.drag(css(".words", text: "Valve"), css(".words", text: "Wheel set"))
   expect tab.has_text(css(".toast"), "That moved the predicted mass by +40.20 kg.")
 }
+
+test "an assembly's bar shows how much of its mass is of each basis" {
+  tab = open_gear()
+  leg = ".cells.group:has(.badge) .mix"
+  expect tab.attribute(css("{leg} [data-tone=estimated]"), "style") == "flex-grow: 300000;"
+  expect tab.attribute(css("{leg} [data-tone=calculated]"), "style") == "flex-grow: 100000;"
+}
