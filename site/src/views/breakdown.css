@@ -8,7 +8,7 @@
 .group, .footing { font-weight: 600; }
 
 .name { display: flex; flex: 1; align-items: center; gap: 0.45rem; min-width: 0; }
-.words { overflow: hidden; text-overflow: ellipsis; }
+.words { padding-block: 0.2rem; overflow: hidden; line-height: 1.25; text-overflow: ellipsis; white-space: normal; }
 .sign { display: flex; font-size: 0.8rem; color: var(--muted-foreground); opacity: 0.7; }
 .badge { flex: none; font-weight: 400; }
 

@@ -58,7 +58,7 @@ pub view Breakdown() {
   </div>
   if store.rows.is_empty() {
     <p class="empty">
-      "There are no parts yet. Add one, or import a spreadsheet from the File menu."
+      "There are no parts yet. Give the target and the hinge in Settings. Then add a part, or import a spreadsheet from the File menu."
     </p>
     return
   }
