@@ -1,5 +1,5 @@
 .breakdown { container-type: inline-size; font-size: 0.9rem; }
-.breakdown :global([role="treeitem"]) { min-height: 2rem; padding-inline-end: 0; border-bottom: 1px solid var(--border); border-radius: 0; }
+.breakdown :global([role="treeitem"]) { height: auto; min-height: 2rem; padding-inline-end: 0; border-bottom: 1px solid var(--border); border-radius: 0; }
 
 .cells { display: flex; flex: 1; align-items: center; gap: 0.5rem; min-width: 0; padding-right: 0.5rem; white-space: nowrap; }
 .heading, .footing { padding-block: 0.45rem; padding-left: 0.5rem; }
