@@ -25,7 +25,7 @@ The rules are in site/src/rules, the state is in site/src, and the views are in 
 - **A weighed assembly replaces the sum of its parts.** In the listed total, before any change, it counts for exactly its reading on each side, as long as it has a part. An outer reading replaces those inside it. (counting.stet)
 - **Mirrored parts count once per side.** In that total, a mirrored part or assembly counts twice, however many mirror marks there are around or inside it. (counting.stet)
 - **Folding never changes the mass,** at any point in the gear's travel. (balance.stet)
-- **Two changes that replace the same part are never both included,** and a change that has no included rival is never kept out. Saved text is checked for this as it's read. (changes.stet)
+- **Two changes that replace the same part are never both included.** Saved text is checked for this as it's read. That the page lets any other change be ticked is only tested. (changes.stet)
 - **Knowing a mass better never raises its allowance,** and an allowance is its rate times the mass, to the nearest gram. Picking the right rate for a part is only tested. (growth.stet)
 - **A statement's causes add up to its movement in predicted mass,** to the gram. Which cause gets which gram, and its wording, are only tested. (movement.stet, story.stet)
 
