@@ -1,5 +1,5 @@
 import test_tabs { css }
-import ../fixture { issue, open_gear, select_row }
+import ../fixture { fill, issue, open_gear, select_row }
 
 with test_tabs
 
@@ -46,4 +46,33 @@ test "each statement is compared with the one just before it" {
   tab.type("Statement to show", "Draft of issue 3")
   expect tab.texts(css(".gist"))
     == ["Neither the mass nor the balance point has moved since issue 2 of Jan 8, 2027."]
+}
+
+// The issue has 2 × 80 kg with 10%, and the scale says 2 × 85 kg with 0.5%. That's 5.15 kg off a
+// point 52.8 mm ahead of the balance point, 18.7 mm left of it and 404.0 mm above it.
+test "a part that's weighed after its change is adopted is told as a weighing" {
+  tab = open_gear()
+  tab.click("Changes")
+  tab.click("Titanium")
+  issue(tab)
+  tab.click("Changes")
+  tab.click("Adopt Titanium")
+  tab.click("Adopt")
+  tab.click("Assemblies")
+  select_row(tab, "Ti strut")
+  fill(tab, [("Mass of one, kg", "85"), ("Basis", "Weighed")])
+  tab.click("Save")
+  issue(tab)
+
+  tab.reload()
+  tab.click("Statement")
+  expect tab.has_text(css(".gist"), "Neither the mass nor the balance point has moved")
+  tab.type("Statement to show", "Issue 2, Jan 8, 2027")
+  expect tab.texts(css(".movement tbody tr")) == [
+    "Issue 1 400.00 30.20 430.20",
+    "Weighings −5.15",
+    "Ti strut Estimated → Weighed; 80 → 85 kg +10.00 −15.15 −5.15 0.6 aft, 0.2 right, 4.9 down 0.6 aft, 0.2 right",
+    "Net movement +10.00 −15.15 −5.15 0.6 aft, 0.2 right, 4.9 down 0.6 aft, 0.2 right",
+    "This statement 410.00 15.05 425.05",
+  ]
 }

@@ -1,0 +1,173 @@
+import time
+import ./changes { Addition, Change }
+import ./figures { directions, kg, signed_kg }
+import ./movement { Version }
+import ./parts { Assembly, Id, Mass, Part, Position }
+import ./project { Project, unsaved }
+import ./proposing
+import ./sample
+import ./story { Step }
+import ./tree
+
+const link = "Upper torque link, titanium"
+const titanium = "Titanium torque links"
+const titanium_adopted = "Design changes | {titanium} | Adopted | −17.60 +1.44 −16.16"
+const link_weighed = "Weighings | {link} | Estimated → Weighed; 9.1 → 10.4 kg | +2.60 −1.72 +0.88"
+
+fn issue(edit gear: Project) {
+  gear.issue(time.Date.read("2027-01-08") else panic("that's a date"), "")
+}
+
+// The sample with statement 4 issued, which counts the titanium links.
+fn issued_sample() -> Project {
+  var gear = sample.main_gear()
+  issue(edit gear)
+  gear
+}
+
+fn change_titled(gear: Project, title: Str) -> Change {
+  gear.design.changes.all.first_where(it => it.title == title) else panic("it's been proposed")
+}
+
+fn adopt(edit gear: Project, title: Str) {
+  id = change_titled(gear, title).id
+  gear.design.changes.include_instead(id)
+  proposing.adopt(edit gear, id)
+}
+
+// Returns an item's id, and the assembly that it's in.
+fn named(gear: Project, name: Str) -> (Id, Id?) {
+  for id, spot in tree.spots(gear.design.items) {
+    if spot.name == name { return (id, spot.parent()) }
+  }
+
+  panic("it's on the list")
+}
+
+fn part_named(gear: Project, name: Str) -> Part {
+  some(:part(part)) = tree.find(gear.design.items, named(gear, name).0) else panic("it's a part")
+  part
+}
+
+fn revise(edit gear: Project, name: Str, revision: fn(Part) -> Part) {
+  (part, parent) = (revision(part_named(gear, name)), named(gear, name).1)
+  gear.save_part(part, parent)
+}
+
+fn weigh_link(edit gear: Project) {
+  revise(edit gear, link, part => Part { ..part, mass: 10.4, maturity: :weighed })
+}
+
+fn delete(edit gear: Project, name: Str) {
+  id = named(gear, name).0
+  gear.delete(id)
+}
+
+fn weigh_assembly(edit gear: Project, reading: Mass) {
+  (id, parent) = named(gear, "Torque links")
+  gear.save_assembly(Assembly { id, name: "Torque links", reading }, parent)
+}
+
+fn adopt_hollow_link(edit gear: Project) {
+  (solid, assembly) = (part_named(gear, link), named(gear, link).1)
+  part = Part { ..solid, id: unsaved, name: "Link, hollow", mass: 8, maturity: :estimated }
+  proposing.save(edit gear, Change {
+    id: unsaved,
+    title: "Hollow link",
+    replaces: [solid.id],
+    adds: [Addition { assembly, part }],
+  })
+
+  adopt(edit gear, "Hollow link")
+}
+
+fn draft(gear: Project) -> List<Step> {
+  last = gear.issues.last() else panic("a statement has been issued")
+  story.steps(Version(last.design), Version(gear.design))
+}
+
+fn figures_of(shift: movement.Shift) -> Text {
+  [shift.basic, shift.grams - shift.basic, shift.grams].map(grams => signed_kg(grams)).join(" ")
+}
+
+fn told(steps: [Step]) -> List<Text> {
+  steps.map(step => {
+    reason = step.reason
+    "{reason.kind.label} | {reason.subject} | {reason.detail} | {figures_of(step.shift)}"
+  })
+}
+
+fn under(kind: story.Kind, gear: Project) -> List<Step> {
+  draft(gear).filter(step => step.reason.kind == kind)
+}
+
+test "an adopted part that's weighed is a weighing" {
+  var gear = issued_sample()
+  adopt(edit gear, titanium)
+  weigh_link(edit gear)
+  expect told(draft(gear)) == [link_weighed]
+  expect kg(Version(gear.design).whole().grams) == "2,301.50"
+}
+
+test "an adopted part that's deleted is a part removed" {
+  var gear = issued_sample()
+  adopt(edit gear, titanium)
+  delete(edit gear, link)
+  expect told(draft(gear)) == ["Parts removed | {link} | 1 × 9.1 kg a side | −18.20 −1.82 −20.02"]
+}
+
+test "an adopted part that's weighed in its assembly goes with that reading" {
+  var gear = issued_sample()
+  adopt(edit gear, titanium)
+  weigh_assembly(edit gear, 31)
+  expect told(draft(gear))
+    == ["Weighings | Torque links | Weighed whole, at 31 kg | +6.50 −4.75 +1.75"]
+}
+
+test "an adopted part that's moved answers for the balance point" {
+  var gear = issued_sample()
+  adopt(edit gear, titanium)
+  revise(edit gear, link, part => Part { ..part, at: Position { ..part.at, z: 1620 } })
+  expect told(draft(gear)) == ["Positions | {link} | Moved (mm) 200.0 up | 0.00 0.00 0.00"]
+  drift = copy (draft(gear)[0].drift else panic("the gear has mass"))
+  expect (directions(drift.extended), directions(drift.folded)) == ("1.7 up", "0.2 up")
+}
+
+test "a change that's edited before it's adopted answers for the edit" {
+  var gear = issued_sample()
+  var heavier = change_titled(gear, titanium)
+  heavier.adds[0].part.mass = 9.6
+  proposing.save(edit gear, heavier)
+  adopt(edit gear, titanium)
+  expect told(draft(gear)) == ["Design changes | {titanium} | Adopted | +1.00 +0.10 +1.10"]
+}
+
+test "a change that the last issue didn't count has its own line, apart from the weighing" {
+  var gear = sample.main_gear()
+  adopt(edit gear, titanium)
+  weigh_link(edit gear)
+  expect told(under(:changes, gear)) == [titanium_adopted]
+  weighings = under(:weighings, gear)
+  expect weighings.size == 3 and told(weighings).has(link_weighed)
+  expect signed_kg(story.sum_of(weighings).grams) == "−34.23"
+  expect figures_of(story.sum_of(draft(gear))) == "+6.28 −45.57 −39.29"
+}
+
+test "a change that replaces an adopted part answers only for the difference" {
+  var gear = sample.main_gear()
+  adopt(edit gear, titanium)
+  adopt_hollow_link(edit gear)
+  expect told(under(:changes, gear))
+    == [titanium_adopted, "Design changes | Hollow link | Adopted | −2.20 −0.22 −2.42"]
+}
+
+test "an issue explains an adoption in the same way once it's been saved and opened" {
+  var gear = issued_sample()
+  adopt(edit gear, titanium)
+  weigh_link(edit gear)
+  issue(edit gear)
+  opened = Project.from_text(gear.to_text()) else panic("it reads back")
+  expect told(story.steps(Version(opened.issues[3].design), Version(opened.issues[4].design)))
+    == [link_weighed]
+  expect draft(opened) == []
+}
