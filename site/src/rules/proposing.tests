@@ -1,7 +1,9 @@
 import ./examples { addition, change, group, leaf, part, project_of }
+import ./balance { Hinge }
+import ./growth { Rates }
 import ./listing
-import ./movement { Version }
-import ./parts { Mass }
+import ./movement { Shift, Version }
+import ./parts { Mass, Maturity, Part, Position }
 import ./story
 
 test "a new change and its new parts get ids of their own" {
@@ -63,6 +65,9 @@ type Edit =
   | propose(replaced: Few, parent: Few?, is_included: Bool)
   | use_instead(Few)
   | adopt_change(Few)
+  | revise(id: Few, mass: Mass, quantity: Few, maturity: Maturity, at: Position, swings: Bool)
+  | set_rates(Rates)
+  | set_hinge(Hinge)
 
 fn make(edit gear: Project, step: Edit) {
   match step {
@@ -81,6 +86,12 @@ fn make(edit gear: Project, step: Edit) {
     }
     :use_instead(id) => gear.design.changes.include_instead(id)
     :adopt_change(id) => adopt(edit gear, id)
+    :revise(id, mass, quantity, maturity, at, swings) => {
+      parent = tree.spots(gear.design.items).get(id)?.parent()
+      gear.save_part(Part { ..part(id, mass), quantity, maturity, at, swings }, parent)
+    }
+    :set_rates(rates) => gear.design.rates = rates
+    :set_hinge(hinge) => gear.design.hinge = hinge
   }
 }
 
@@ -107,5 +118,70 @@ test "after any edits, the project reads back, its rows add up, and its movement
     for before in [first, earlier] {
       expect story.steps(before, now).all(told => not told.reason.detail.is_empty())
     }
+  }
+}
+
+// Change 5 swaps part 4 for part 6 in assembly 3, which is in assembly 1.
+fn gear_with_change(reading: Mass?, is_included: Bool) -> Project {
+  items = [group(1, [leaf(2, 10), group(3, [leaf(4, 5)])], reading: reading, is_mirrored: true)]
+  lighter = change(5, [4], adds: [addition(3, 6, 2)], is_included: is_included)
+  var gear = Project { ..project_of(items, proposals: [lighter]), next_id: 7 }
+  gear.design.rates = growth.usual_rates
+  gear
+}
+
+fn attempt(edit gear: Project, step: Edit) {
+  _ = make(edit gear, step) catch _ {}
+}
+
+// The moments are in floating point, so they're compared to the gram-millimeter.
+fn is_same(one: Shift, other: Shift) -> Bool {
+  (down, up) = (one.extended.minus(other.extended), one.folded.minus(other.folded))
+  (one.basic, one.grams) == (other.basic, other.grams)
+    and [down.x, down.y, down.z, up.x, up.y, up.z].all(gap => gap.abs() < 1.0)
+}
+
+fn credit(change: Id, issued: Version, gear: Project) -> Shift {
+  movement.by_cause(issued, Version(gear.design)).get(:change(change)) else Shift {}
+}
+
+// Each round of edits ends by adopting the oldest open change.
+test "an adopted change keeps the line that it had when it was adopted, whatever follows" (
+  reading: Mass?,
+  is_included: Bool,
+  rounds: [List<Edit>; 3],
+) {
+  var gear = gear_with_change(reading, is_included), credits = Map<Id, Shift>()
+  issued = Version(gear.design)
+  for round in rounds {
+    for step in round {
+      attempt(edit gear, step)
+      for id, shift in credits { expect is_same(credit(id, issued, gear), shift) }
+      expect story.steps(issued, Version(gear.design)).all(it => not it.reason.detail.is_empty())
+    }
+
+    id = gear.design.changes.all.first()?.id else continue
+    gear.design.changes.include_instead(id)
+    credits[id] = credit(id, issued, gear)
+    adopt(edit gear, id)
+    for adopted, shift in credits { expect is_same(credit(adopted, issued, gear), shift) }
+  }
+}
+
+test "an adopted part is told just as it would be if the last issue had listed it" (
+  steps: List<Edit>,
+) {
+  var gear = gear_with_change(none, true)
+  proposed = Version(gear.design)
+  adopt(edit gear, 5)
+  listed = Version(gear.design)
+  for step in steps {
+    attempt(edit gear, step)
+    now = Version(gear.design)
+    (told, usual) = (story.steps(proposed, now), story.steps(listed, now))
+    expect told.size == usual.size
+    expect usual.all(line => {
+      told.any(it => it.reason == line.reason and is_same(it.shift, line.shift))
+    })
   }
 }
