@@ -33,8 +33,15 @@ The rules are in site/src/rules, the state is in site/src, and the views are in 
 - The balance point, the fold's geometry, and each cause's share of the balance point's movement. These use floating point.
 - How a reading is shared among an assembly's parts, and the subtotals.
 - Which parts a change takes out and puts in, the mirroring of its new parts, and that the ticked changes' savings add up.
+- That an adopted change keeps its line whatever follows, and that its parts are then told like any others. Both are tried on random runs of edits.
 - Editing, adopting, Undo, saving, and the files.
 - All that the page draws and prints. Page tests read back the figures of a small gear that was worked out by hand, and one tries a gear of 800 parts.
+
+## How a statement tells an adoption
+- **An adopted change's line** has only what the change moved between the last issue and its adoption, and there's no line if that's nothing. A later change of rates or hinge goes under its own heading.
+- **Its new parts** are then told like any listed part, starting from their figures at adoption. The parts that it replaced are told in the same way, up to that moment.
+- **A reading that's taken after the last issue and cleared by an adoption** keeps a line, for what it did to the replaced parts.
+- **In an older project, which has no record of that moment,** a change is taken to have been adopted straight after the issue before it. So it goes by that issue's parts, mirroring, rates and hinge, with its new parts as the change gave them. An assembly that's newer than that issue is mirrored as it is in the next one, or else in the draft.
 
 ## Where the brief was silent
 - **A reading is shared among the assembly's parts** in proportion to their listed masses, so they still say where the mass lies and how much of it swings. Adding, editing or deleting one of them doesn't change the reading. An assembly with no parts counts for nothing.

@@ -1,5 +1,6 @@
 import time
 import ./changes { Addition, Change }
+import ./examples { addition, change, group, leaf, project_of }
 import ./figures { directions, kg, signed_kg }
 import ./movement { Version }
 import ./parts { Assembly, Id, Mass, Part, Position }
@@ -170,4 +171,115 @@ test "an issue explains an adoption in the same way once it's been saved and ope
   expect told(story.steps(Version(opened.issues[3].design), Version(opened.issues[4].design)))
     == [link_weighed]
   expect draft(opened) == []
+}
+
+test "a part that's weighed and then replaced keeps its weighing" {
+  var gear = issued_sample()
+  adopt(edit gear, titanium)
+  weigh_link(edit gear)
+  adopt_hollow_link(edit gear)
+  expect told(draft(gear))
+    == ["Design changes | Hollow link | Adopted | −4.80 +1.50 −3.30", link_weighed]
+}
+
+test "a rate that's changed after an adoption is charged on the adopted parts too" {
+  var gear = project_of([leaf(1, 10)], proposals: [change(20, [1], adds: [addition(none, 2, 7)])])
+  gear.design.changes.set_included(20, false)
+  issue(edit gear)
+  gear.design.rates.estimated = 20
+  adopt(edit gear, "Change 20")
+  adopted = "Design changes | Change 20 | Adopted | −3.00 −0.60 −3.60"
+
+  gear.design.rates.estimated = 10
+  expect told(draft(gear))
+    == [adopted, "Allowance rates | Growth allowances | Estimated 0.0% → 10.0% | 0.00 +1.30 +1.30"]
+  gear.design.rates.estimated = 0
+  expect told(draft(gear)) == [
+    adopted,
+    "Allowance rates | Growth allowances | Changed, and changed back after an adoption | 0.00 +0.60 +0.60",
+  ]
+}
+
+// An issued gear whose parts come to 40 kg. Its change would swap the one of 10 kg for one of 7.
+fn issued_assembly(reading: Mass?) -> Project {
+  lighter = change(20, [2], adds: [addition(9, 3, 7)], is_included: false)
+  var gear =
+    project_of([group(9, [leaf(1, 30), leaf(2, 10)], reading: reading)], proposals: [lighter])
+  issue(edit gear)
+  gear
+}
+
+const share_replaced = "Design changes | Change 20 | Adopted | −4.00 0.00 −4.00"
+
+test "a reading that an adoption clears doesn't answer for the adopted part" {
+  var gear = issued_assembly(44)
+  adopt(edit gear, "Change 20")
+  gear.delete(3)
+  expect told(draft(gear)) == [
+    "Parts removed | Part 3 | 1 × 7 kg | −7.00 0.00 −7.00",
+    share_replaced,
+    "Weighings | Assembly 9 | Reading of 44 kg withdrawn | −3.00 0.00 −3.00",
+  ]
+}
+
+test "an assembly that reads the same after an adoption has still been weighed again" {
+  var gear = issued_assembly(44)
+  adopt(edit gear, "Change 20")
+  gear.save_assembly(Assembly { id: 9, name: "Assembly 9", reading: 44 }, none)
+  expect told(draft(gear)).sorted()
+    == [share_replaced, "Weighings | Assembly 9 | Weighed again, 44 → 44 kg | +4.00 0.00 +4.00"]
+}
+
+test "a reading that's taken and cleared between issues answers only for the replaced share" {
+  var gear = issued_assembly(none)
+  gear.save_assembly(Assembly { id: 9, name: "Assembly 9", reading: 44 }, none)
+  adopt(edit gear, "Change 20")
+  gear.delete(9)
+  expect told(draft(gear)) == [
+    "Parts removed | Part 1 | 1 × 30 kg | −30.00 0.00 −30.00",
+    "Parts removed | Part 3 | 1 × 7 kg | −7.00 0.00 −7.00",
+    share_replaced,
+    "Weighings | Assembly 9 | Weighed whole, at 44 kg, until a change was adopted | +1.00 0.00 +1.00",
+  ]
+}
+
+test "saved text with a muddled adoption isn't read" {
+  var gear = issued_assembly(44)
+  adopt(edit gear, "Change 20")
+  text = gear.to_text()
+  expect Project.from_text(text) == gear
+  for (sound, muddled) in [
+    (`"change":20`, `"change":21`),
+    (`"weighed_in":9`, `"weighed_in":8`),
+    (`"grams":7000`, `"weighed_in":9,"grams":7000`),
+    (`"grams":7000`, `"grams":7000000000000000000`),
+    (`"reading":44.000,"items":[]`, `"items":[]`),
+  ] {
+    expect Project.from_text(text.replace(sound, muddled)) is none
+  }
+}
+
+// The page saved this before it kept a record of adoptions. After issue 1, a mirrored 10 kg part
+// was replaced by one of 7 kg, which was then weighed. After issue 2, a new mirrored door got a 4
+// kg seal from one change, and a second change replaced that by one of 3 kg.
+const old_project: Str = embed "old_project.json"
+
+test "a project with no record of its adoptions keeps its totals, and is explained afresh" {
+  var gear = Project.from_text(old_project) else panic("it still opens")
+  (first, second) = (Version(gear.issues[0].design), Version(gear.issues[1].design))
+  expect [first, second, Version(gear.design)].map(it => it.whole().grams)
+    == [30_000, 26_000, 32_000]
+  expect told(story.steps(first, second)) == [
+    "Design changes | Change 20 | Adopted | −6.00 0.00 −6.00",
+    "Weighings | Part 21 | Estimated → Weighed; 7 → 8 kg | +2.00 0.00 +2.00",
+  ]
+
+  adopted: List<Text> = [
+    "Design changes | Sealed door | Adopted | +8.00 0.00 +8.00",
+    "Design changes | Thinner seal | Adopted | −2.00 0.00 −2.00",
+  ]
+  expect told(draft(gear)) == adopted
+  expect Project.from_text(gear.to_text()) == gear
+  delete(edit gear, "Door")
+  expect told(under(:changes, gear)) == adopted
 }

@@ -1,4 +1,5 @@
 // The gear as it stands: its parts list with the ticked changes applied.
+import ./adoption { Adoption }
 import ./balance { Hinge, Load }
 import ./changes { Addition, Change, Changes }
 import ./counting { Line, grams_in }
@@ -6,14 +7,20 @@ import ./growth { Rates }
 import ./parts { Assembly, Id, Item, Mass, Part }
 import ./tree { Spot }
 
-// Everything that a statement depends on. `adopted` has the changes that are now part of the list.
+// Everything that a statement depends on. `adopted` has the changes that are now part of the list,
+// and `adoptions` how things stood as each was adopted.
 pub data Design {
   items: List<Item> = [],
   changes: Changes = Changes(),
   adopted: List<Change> = [],
+  adoptions: List<Adoption> = [],
   rates: Rates,
   hinge: Hinge,
   target: Mass,
+}
+
+pub fn Design.has_adoption(self, change: Id) -> Bool {
+  @adoptions.any(adoption => adoption.change == change)
 }
 
 // What a change does, or would do if it were included.
@@ -84,8 +91,7 @@ fn apply(effects: [Effect], listed: [Line]) -> List<Line> {
 
 // The outermost weighed assembly whose reading covers whatever is put in `parent`.
 pub fn Design.reading_over(self, parent: Id?) -> Assembly? {
-  id = try parent
-  for around in (tree.spots(@items).get(id)?.within else []) + [id] {
+  for around in tree.around(tree.spots(@items), parent) {
     if tree.find(@items, around) is some(:assembly(assembly)) and assembly.reading is not none {
       return assembly
     }

@@ -1,4 +1,5 @@
 // Splits the movement between two designs among its causes, so that the pieces add up to the whole.
+import ./adoption { Adoption, Placed }
 import ./balance { Hinge, Point }
 import ./counting { Line }
 import ./design { Design, Ledger }
@@ -61,23 +62,17 @@ pub spec fn explained(causes: Map<Cause, Shift>) -> Int {
 }
 
 // The rates and the hinge are changed first, on the earlier parts. Then every earlier line is taken
-// off and every later one is put on, each under its cause, so that what's unchanged cancels.
+// off and every later one is put on, each under its cause, so that what's unchanged cancels. An
+// adoption hands its parts over between the change and the list, at their figures of that moment.
 pub fn by_cause(before: Version, after: Version) -> Map<Cause, Shift> {
   claim explained(result) == predicted(after) - predicted(before)
 
-  (rates, hinge) = (after.design.rates, after.design.hinge)
-  as_issued = shift_of(before.ledger.lines, before.design.rates, before.design.hinge)
-  repriced = shift_of(before.ledger.lines, rates, before.design.hinge)
-  rehinged = shift_of(before.ledger.lines, rates, hinge)
-
   blame = Blame(before, after)
   add_up(
-    [
-      Entry { cause: :rates, shift: repriced.plus(as_issued.reversed()) },
-      Entry { cause: :hinge, shift: rehinged.plus(repriced.reversed()) },
-    ]
-      + reversed(entries_for(before.ledger, blame, rates, hinge))
-      + entries_for(after.ledger, blame, rates, hinge)
+    repricing(before.ledger.lines, before.design.rates, before.design.hinge, blame)
+      + reversed(entries_for(before.ledger, blame))
+      + entries_for(after.ledger, blame)
+      + handovers(blame)
   )
 }
 
@@ -102,80 +97,163 @@ fn reversed(entries: [Entry]) -> List<Entry> {
   entries.map(entry => Entry { ..entry, shift: entry.shift.reversed() })
 }
 
+// What these lines gain in going from these rates and this hinge to the later design's.
+fn repricing(lines: [Line], rates: Rates, hinge: Hinge, blame: Blame) -> List<Entry> {
+  claim entered(result)
+    == lines.sum(line => with_growth(line, blame.rates))
+      - lines.sum(line => with_growth(line, rates))
+
+  as_it_was = shift_of(lines, rates, hinge)
+  repriced = shift_of(lines, blame.rates, hinge)
+  rehinged = shift_of(lines, blame.rates, blame.hinge)
+  [
+    Entry { cause: :rates, shift: repriced.plus(as_it_was.reversed()) },
+    Entry { cause: :hinge, shift: rehinged.plus(repriced.reversed()) },
+  ]
+}
+
+// Enters a line under a cause. An adopted change doesn't answer for later rates or a later hinge.
+fn enter(line: Line, cause: Cause, blame: Blame) -> List<Entry> {
+  claim entered(result) == with_growth(line, blame.rates)
+
+  if blame.span.adoptions.first_where(it => cause == :change(it.change)) is some(adopted) {
+    return [Entry { cause, shift: shift_of([line], adopted.rates, adopted.hinge) }]
+      + repricing([line], adopted.rates, adopted.hinge, blame)
+  }
+
+  [Entry { cause, shift: shift_of([line], blame.rates, blame.hinge) }]
+}
+
+fn transfer(line: Line, from: Cause, to: Cause, blame: Blame) -> List<Entry> {
+  claim entered(result) == 0
+
+  enter(line, to, blame) + reversed(enter(line, from, blame))
+}
+
 // Splits one ledger's total among the causes.
-fn entries_for(ledger: Ledger, blame: Blame, rates: Rates, hinge: Hinge) -> List<Entry> {
-  claim entered(result) == ledger.lines.sum(line => with_growth(line, rates))
+fn entries_for(ledger: Ledger, blame: Blame) -> List<Entry> {
+  claim entered(result) == ledger.lines.sum(line => with_growth(line, blame.rates))
 
   var entries = List<Entry>()
   for line in ledger.lines {
-    entries.push(Entry {
-      cause: blame.cause_of(line.part.id, ledger),
-      shift: shift_of([line], rates, hinge),
-    })
+    entries.append(enter(line, blame.cause_in(ledger, line), blame))
   }
 
   // A replaced part is still on the list, and it's the change that gets the credit for its going.
   for effect in ledger.effects {
     if not effect.change.is_included { continue }
     for line in effect.taken_out {
-      shift = shift_of([line], rates, hinge)
-      entries.push(Entry { cause: blame.cause_of(line.part.id, ledger), shift })
-      entries.push(Entry { cause: :change(effect.change.id), shift: shift.reversed() })
+      entries.append(transfer(line, :change(effect.change.id), blame.cause_in(ledger, line), blame))
     }
   }
 
   entries
 }
 
-// `changes` gives the change that answers for a part. `weighed` has the assemblies whose readings
-// count in either design, and `loose` the parts that are in both designs and in no reading.
-type Blame { changes: Map<Id, Id>, weighed: Set<Id>, loose: Set<Id> }
+// What an adoption takes out ends its time on the list there, and what it puts in begins.
+fn handovers(blame: Blame) -> List<Entry> {
+  claim entered(result) == 0
 
-fn Blame.new(before: Version, after: Version) -> Blame {
-  (earlier, later) = (before.ledger.listed, after.ledger.listed)
-  was_loose = Set.of(loose_parts(earlier))
-  Blame {
-    changes: changes_by_part(before, after),
-    weighed: Set.of(readings(earlier) + readings(later)),
-    loose: Set.of(loose_parts(later).filter(part => was_loose.has(part))),
-  }
-}
+  var entries = List<Entry>()
+  for adopted in blame.span.adoptions {
+    change = Cause.change(adopted.change)
+    for gone in adopted.taken_out {
+      entries.append(
+        transfer(gone.line, change, blame.cause_of(gone.line.part.id, gone.within), blame)
+      )
+    }
 
-fn readings(lines: [Line]) -> List<Id> { lines.filter_map(line => line.weighed_in) }
-
-fn loose_parts(lines: [Line]) -> List<Id> {
-  lines.filter(line => line.weighed_in is none).map(line => line.part.id)
-}
-
-fn changes_by_part(before: Version, after: Version) -> Map<Id, Id> {
-  var changes = Map<Id, Id>()
-  (earlier, later) = (before.ledger.included(), after.ledger.included())
-  for change in earlier + later {
-    for addition in change.adds { changes[addition.part.id] = change.id }
-  }
-
-  // A new figure for a part that's replaced in both designs moves nothing, and shouldn't be listed.
-  for change in later {
-    was = earlier.first_where(other => other.id == change.id) else continue
-    for part in change.replaces.filter(id => was.replaces.has(id)) { changes[part] = change.id }
-  }
-
-  for change in after.design.adopted.filter(it => not before.design.adopted.has(it)) {
-    for part in change.replaces + change.adds.map(addition => addition.part.id) {
-      changes[part] = change.id
+    for new in adopted.put_in {
+      entries.append(transfer(new.line, blame.cause_of_adopted(new), change, blame))
     }
   }
 
-  changes
+  entries
 }
 
-fn Blame.cause_of(self, part: Id, ledger: Ledger) -> Cause {
-  if @changes.get(part) is some(change) { return :change(change) }
-  if @loose.has(part) { return :part(part) }
-  spot = ledger.spots.get(part) else return :part(part)
-  if spot.within.first_where(id => @weighed.has(id)) is some(assembly) { return :reading(assembly) }
-  :part(part)
+// Each part that was on the list at any time between two designs, as it was `first` and `last`. A
+// part that was added by hand has no first line, and one that was deleted has no last.
+pub data Span { adoptions: List<Adoption>, first: Map<Id, Line>, last: Map<Id, Line> }
+
+pub fn Span.new(before: Version, after: Version) -> Span {
+  adoptions = adoption.between(before.design, after.design)
+  put_in = adoptions.flat_map(it => it.put_in).map(placed => placed.line)
+  taken_out = adoptions.flat_map(it => it.taken_out).map(placed => placed.line)
+  Span {
+    adoptions,
+    first: Map.of(before.ledger.listed + put_in, line => (line.part.id, line)),
+    last: Map.of(after.ledger.listed + taken_out, line => (line.part.id, line)),
+  }
 }
+
+// `proposed` gives the change that brings a part, and `replaced` the one that keeps a part out all
+// along. The sets have the assemblies whose readings count, and the rates and hinge are the later.
+type Blame {
+  span: Span,
+  proposed: Map<Id, Id>,
+  replaced: Map<Id, Id>,
+  was_weighed: Set<Id>,
+  is_weighed: Set<Id>,
+  rates: Rates,
+  hinge: Hinge,
+}
+
+fn Blame.new(before: Version, after: Version) -> Blame {
+  (earlier, later) = (before.ledger.included(), after.ledger.included())
+  var proposed = Map<Id, Id>(), replaced = Map<Id, Id>()
+  for change in earlier + later {
+    for addition in change.adds { proposed[addition.part.id] = change.id }
+  }
+
+  // A new figure for a part that's replaced in both designs moves nothing, and shouldn't be listed.
+  for change in later + after.design.adopted {
+    was = earlier.first_where(other => other.id == change.id) else continue
+    for part in change.replaces.filter(id => was.replaces.has(id)) { replaced[part] = change.id }
+  }
+
+  Blame {
+    span: Span(before, after),
+    proposed,
+    replaced,
+    was_weighed: readings(before.ledger),
+    is_weighed: readings(after.ledger),
+    rates: after.design.rates,
+    hinge: after.design.hinge,
+  }
+}
+
+fn readings(ledger: Ledger) -> Set<Id> { Set.of(ledger.listed.filter_map(line => line.weighed_in)) }
+
+fn Blame.cause_in(self, ledger: Ledger, line: Line) -> Cause {
+  if ledger.spots.get(line.part.id) is some(spot) { return @cause_of(line.part.id, spot.within) }
+  :change(@proposed.get(line.part.id) else panic("a part that isn't listed is a change's"))
+}
+
+// The cause that answers for a listed part, while it's within these assemblies.
+fn Blame.cause_of(self, part: Id, within: [Id]) -> Cause {
+  if @replaced.get(part) is some(change) { return :change(change) }
+  if is_loose(@span.first.get(part)) and is_loose(@span.last.get(part)) { return :part(part) }
+  assembly = within.first_where(id => @was_weighed.has(id) or @ends_weighed(id, part))
+    else return :part(part)
+  :reading(assembly)
+}
+
+// An adoption clears the readings around its new parts, so it takes a later one to answer for them.
+fn Blame.cause_of_adopted(self, new: Placed) -> Cause {
+  part = new.line.part.id
+  if new.within.any(id => @ends_weighed(id, part)) {
+    @cause_of(part, new.within)
+  } else {
+    :part(part)
+  }
+}
+
+// Whether an assembly has a reading in the later design, or had one as this part was taken out.
+fn Blame.ends_weighed(self, assembly: Id, part: Id) -> Bool {
+  @is_weighed.has(assembly) or @span.last.get(part)?.weighed_in == assembly
+}
+
+fn is_loose(line: read Line?) -> Bool { line is some(found) and found.weighed_in is none }
 
 // How far a shift takes the balance point, in millimeters.
 pub data Drift { extended: Point, folded: Point }

@@ -2,6 +2,7 @@
 // This file has the edits that people make to its parts list.
 import json { Json }
 import time
+import ./adoption
 import ./balance { Hinge }
 import ./changes { Change }
 import ./design { Design }
@@ -44,15 +45,24 @@ pub fn Project.to_text(self) -> Text {
 
 // Returns none for text that this page's edits couldn't have led to, as in a file changed by hand.
 pub fn Project.from_text(text: Str) -> Project? {
-  project = try json.try_decode<Project>(text)
+  var project = try json.try_decode<Project>(text)
   designs = [project.design] + project.issues.map(issue => issue.design)
   is_numbered =
     project.issues.map(issue => issue.number) == List.filled_by(project.issues.size, at => at + 1)
-  if is_numbered and designs.all(design => is_sound(design, project.next_id)) {
-    project
-  } else {
-    none
+  if not is_numbered or not designs.all(design => is_sound(design, project.next_id)) { return none }
+
+  project.fill_in_adoptions()
+  project
+}
+
+fn Project.fill_in_adoptions(edit self) {
+  var issued = Project.blank().design
+  for edit issue in @issues {
+    adoption.fill_in(edit issue.design, issued)
+    issued = issue.design
   }
+
+  adoption.fill_in(edit @design, issued)
 }
 
 fn is_sound(design: Design, next_id: Id) -> Bool {
@@ -66,6 +76,7 @@ fn is_sound(design: Design, next_id: Id) -> Bool {
   Set.of(ids).size == ids.size
     and ids.all(id => unsaved < id < next_id)
     and design.changes.all.all(change => fits(change, spots))
+    and design.adoptions.all(it => it.is_sound(design))
     and not is_too_deep(design.items)
 }
 

@@ -1,4 +1,5 @@
 // The edits that people make to a project's design changes.
+import ./adoption { Adoption }
 import ./changes { Change }
 import ./design { Design }
 import ./parts { Assembly, Id }
@@ -40,6 +41,7 @@ pub fn adopt(edit current: Project, id: Id) {
   if project.is_too_deep(design.items) { fail Refusal.too_deep }
 
   for settled in design.changes.rivals(change) + [change] { design.changes.remove(settled.id) }
+  design.adoptions.push(Adoption(change, current.design))
   design.adopted.push(change)
   current.design = design
 }

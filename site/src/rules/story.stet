@@ -3,7 +3,7 @@ import ./balance { Point }
 import ./counting { Line }
 import ./design { Design }
 import ./figures { as_typed }
-import ./movement { Cause, Drift, Shift, Version }
+import ./movement { Cause, Drift, Shift, Span, Version }
 import ./parts { Assembly, Id, Maturity }
 import ./tree
 
@@ -27,9 +27,10 @@ pub fn steps(before: Version, after: Version) -> List<Step> {
     == movement.predicted(after) - movement.predicted(before)
 
   (from, to) = (before.whole(), after.whole())
+  span = Span(before, after)
   largest_first(movement.by_cause(before, after)).map(((cause, shift)) => Step {
     cause,
-    reason: reason_for(cause, before, after),
+    reason: reason_for(cause, before, after, span),
     shift,
     drift: shift.drift(from, to),
   })
@@ -59,11 +60,12 @@ pub fn sum_of(steps: [Step]) -> Shift {
 // Anything less than half a gram-millimeter is left over from rounding.
 fn is_noise(moment: Point) -> Bool { moment.x.abs() + moment.y.abs() + moment.z.abs() < 0.5 }
 
-fn reason_for(cause: Cause, before: Version, after: Version) -> Reason {
+fn reason_for(cause: Cause, before: Version, after: Version, span: Span) -> Reason {
   match cause {
     :change(id) => change_reason(id, before.design, after.design)
-    :reading(id) => reading_reason(assembly_in(before, id), assembly_in(after, id))
-    :part(id) => part_reason(line_in(before, id), line_in(after, id))
+    :reading(id) =>
+      reading_reason(assembly_in(before, id), assembly_in(after, id), cleared_in(span, id))
+    :part(id) => part_reason(span.first.get(id), span.last.get(id))
     :rates => rates_reason(before.design, after.design)
     :hinge => Reason {
       kind: :positions,
@@ -98,8 +100,18 @@ fn assembly_in(version: Version, id: Id) -> Assembly? {
   assembly
 }
 
-fn reading_reason(was: Assembly?, now: Assembly?) -> Reason {
-  subject = now?.name else was?.name else panic("one of them has it")
+// The assembly as it was when an adoption last cleared its reading.
+fn cleared_in(span: Span, id: Id) -> Assembly? {
+  span.adoptions.flat_map(adoption => adoption.cleared).last_where(assembly => assembly.id == id)
+}
+
+fn reading_reason(was: Assembly?, now: Assembly?, cleared: Assembly?) -> Reason {
+  subject = now?.name else was?.name else cleared?.name else panic("one of them has it")
+  if was?.reading is none and now?.reading is none and cleared?.reading is some(brief) {
+    detail = "Weighed whole, at {as_typed(brief)} kg, until a change was adopted"
+    return Reason { kind: :weighings, subject, detail }
+  }
+
   if now is none {
     return Reason { kind: :removed, subject, detail: "Removed whole" }
   }
@@ -107,7 +119,7 @@ fn reading_reason(was: Assembly?, now: Assembly?) -> Reason {
   detail = match (was?.reading, now?.reading) {
     (none, some(new)) => "Weighed whole, at {as_typed(new)} kg"
     (some(earlier), none) => "Reading of {as_typed(earlier)} kg withdrawn"
-    (some(earlier), some(new)) if earlier != new =>
+    (some(earlier), some(new)) if earlier != new or cleared is not none =>
       "Weighed again, {as_typed(earlier)} → {as_typed(new)} kg"
     else => return Reason {
       kind: :revisions,
@@ -117,10 +129,6 @@ fn reading_reason(was: Assembly?, now: Assembly?) -> Reason {
   }
 
   Reason { kind: :weighings, subject, detail }
-}
-
-fn line_in(version: Version, id: Id) -> Line? {
-  version.ledger.listed.first_where(line => line.part.id == id)
 }
 
 fn part_reason(was: Line?, now: Line?) -> Reason {
@@ -187,7 +195,13 @@ fn rates_reason(before: Design, after: Design) -> Reason {
     difference("{was}%", "{now}%").map(words => "{maturity.label} {words}")
   })
 
-  Reason { kind: :rates, subject: "Growth allowances", detail: differences.join("; ") }
+  detail = if differences.is_empty() {
+    "Changed, and changed back after an adoption"
+  } else {
+    differences.join("; ")
+  }
+
+  Reason { kind: :rates, subject: "Growth allowances", detail }
 }
 
 fn difference(was: Str, now: Str) -> Text? {

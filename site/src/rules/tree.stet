@@ -36,9 +36,15 @@ pub fn is_paired(spots: Map<Id, Spot>, assembly: Id?) -> Bool {
   assembly is some(id) and spots.get(id)?.is_paired == true
 }
 
+// The assemblies around whatever is put in this one, from the outermost in.
+pub fn around(spots: Map<Id, Spot>, assembly: Id?) -> List<Id> {
+  id = assembly else return []
+  (spots.get(id)?.within else []) + [id]
+}
+
 // An item's name after those of the assemblies around it, as in "Leg › Axle › Nut".
 pub fn path(spots: Map<Id, Spot>, id: Id) -> Text {
-  ((spots.get(id)?.within else []) + [id]).filter_map(step => spots.get(step)?.name).join(" › ")
+  around(spots, id).filter_map(step => spots.get(step)?.name).join(" › ")
 }
 
 // The ids of these items, and of all that's inside them.
