@@ -24,7 +24,7 @@ test "the statement gives the mass by assembly and by basis, and the changes tha
 
   tab.click("List every part")
   expect tab.texts(css(".masses tbody th")) == [
-    "Leg", "Wheel set", "Wheel W-17 4 pieces, calculated", "Brake 2 pieces, estimated",
+    "Leg", "Wheel set", "Wheel W-17 · 4 pieces, calculated", "Brake 2 pieces, estimated",
     "Short strut 2 pieces, estimated", "Valve 1 piece, weighed", "Whole gear",
   ]
 }
