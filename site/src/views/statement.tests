@@ -1,5 +1,7 @@
 import test_tabs { css }
 import ../fixture { issue, open_gear }
+import ../rules/examples { design_of }
+import ../rules/parts { Part }
 
 with test_tabs
 
@@ -49,4 +51,10 @@ test "undoing an issue goes back to its draft" {
   issue(tab)
   tab.click("Undo")
   expect tab.texts(css(".stamp")) == ["Issue 1 Draft"] and tab.is_visible("Issue this statement")
+}
+
+test "no part's count can be read as more of its number" (part: Part) {
+  words = remarks(listing.rows(Version(design_of([:part(part)])))[0])
+  after_number = words.strip_prefix(part.number.trim()) else panic("the number comes first")
+  expect after_number.trim()[0].is_digit() == part.number.is_blank()
 }
