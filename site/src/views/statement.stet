@@ -117,7 +117,8 @@ fn remarks(row: Row) -> Text {
     :assembly(group) => if group.is_weighed and not group.is_covered { "weighed whole" } else { "" }
     :part(line, _) => {
       basis = if line.weighed_in is none { line.part.maturity.name } else { "share of reading" }
-      "{line.part.number} {(line.part.quantity * line.sides).with_noun("piece")}, {basis}".trim()
+      pieces = "{(line.part.quantity * line.sides).with_noun("piece")}, {basis}"
+      if line.part.number.is_blank() { pieces } else { "{line.part.number.trim()} · {pieces}" }
     }
   }
 }
