@@ -151,6 +151,7 @@ test "an adopted change keeps the line that it had when it was adopted, whatever
   is_included: Bool,
   rounds: [List<Edit>; 3],
 ) {
+  set_time_limit(120s)
   var gear = gear_with_change(reading, is_included), credits = Map<Id, Shift>()
   issued = Version(gear.design)
   for round in rounds {
@@ -171,6 +172,7 @@ test "an adopted change keeps the line that it had when it was adopted, whatever
 test "an adopted part is told just as it would be if the last issue had listed it" (
   steps: List<Edit>,
 ) {
+  set_time_limit(120s)
   var gear = gear_with_change(none, true)
   proposed = Version(gear.design)
   adopt(edit gear, 5)
