@@ -1,6 +1,6 @@
 // Growth allowances, and the totals that they go into.
 import ./counting { Line }
-import ./parts { Maturity }
+import ./parts { Id, Maturity }
 
 pub type Tenths = Decimal(1)
 pub type Percent = Tenths where 0 <= it <= 100, "Enter a percentage from 0 to 100."
@@ -12,6 +12,10 @@ pub data Rates { estimated: Percent, calculated: Percent, weighed: Percent }
 pub const usual_rates = Rates { estimated: 10, calculated: 4, weighed: 0.5 }
 
 pub fn Rates.of_maturity(self, maturity: Maturity) -> Percent {
+  claim if maturity == :estimated { result == @estimated }
+  claim if maturity == :calculated { result == @calculated }
+  claim if maturity == :weighed { result == @weighed }
+
   match maturity {
     :estimated => @estimated
     :calculated => @calculated
@@ -41,7 +45,18 @@ pub fn Rates.predicted(self, line: Line) -> Int {
 }
 
 pub spec fn with_growth(line: Line, rates: Rates) -> Int {
-  (line.grams * (1000 + rates.of_maturity(line.maturity()).units) + 500) / 1000
+  (line.grams * (1000 + rate_for(line, rates).units) + 500) / 1000
+}
+
+// Whatever has been on a scale, alone or in an assembly, gets the rate for weighed parts. This
+// shares no helper with the code, so that a wrong rate can't be on both sides of a claim.
+spec fn rate_for(line: Line, rates: Rates) -> Percent {
+  if line.weighed_in is not none or line.part.maturity == :weighed { return rates.weighed }
+  if line.part.maturity == :calculated { rates.calculated } else { rates.estimated }
+}
+
+pub proof fn weighing_an_assembly_never_adds_allowance(line: Line, rates: Rates, assembly: Id) {
+  claim with_growth(Line { ..line, weighed_in: assembly }, rates) <= with_growth(line, rates)
 }
 
 // In grams. The basic mass is what's known or thought today, before any allowance.
@@ -52,6 +67,7 @@ pub fn Totals.predicted(self) -> Int { @basic + @allowance }
 pub fn total(lines: [Line], rates: Rates) -> Totals {
   claim result.basic == counting.grams_in(lines)
   claim result.basic + result.allowance == lines.sum(line => with_growth(line, rates))
+  claim result.predicted() == lines.sum(line => with_growth(line, rates))
 
   var totals = Totals {}
   for line in lines {
@@ -63,5 +79,12 @@ pub fn total(lines: [Line], rates: Rates) -> Totals {
 }
 
 pub fn total_of_maturity(lines: [Line], rates: Rates, maturity: Maturity) -> Totals {
+  spec own = lines.filter(line => {
+    maturity == if line.weighed_in is none { line.part.maturity } else { Maturity.weighed }
+  })
+
+  claim result.basic == counting.grams_in(own)
+  claim result.basic + result.allowance == own.sum(line => with_growth(line, rates))
+
   total(lines.filter(line => line.maturity() == maturity), rates)
 }
