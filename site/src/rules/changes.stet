@@ -15,7 +15,13 @@ pub data Change {
   is_included: Bool = false,
 }
 
+pub spec fn share_a_part(one: Change, other: Change) -> Bool {
+  any part in one.replaces { other.replaces.has(part) }
+}
+
 pub fn Change.clashes_with(self, other: Change) -> Bool {
+  claim result == share_a_part(self, other)
+
   @replaces.any(part => other.replaces.has(part))
 }
 
@@ -26,6 +32,11 @@ pub fn Change.refers_to(self) -> List<Id> {
 
 // Other files can't write `all`, so no handler can get two rivals in.
 pub type Changes { pub readonly all: List<Change> = [] }
+  // An id names one change.
+  // allow(slow-guard): changes are written by hand, so there are tens of them.
+  claim every i, one in @all {
+    every j, other in @all { i == j or one.id != other.id }
+  }
   // No part is replaced by two changes that are both included.
   // allow(slow-guard): changes are written by hand, so there are tens of them.
   claim every i, one in @all {
@@ -40,24 +51,36 @@ pub Changes is Json
 
 pub fn Changes.new() -> Changes { Changes {} }
 
-pub fn Changes.get(self, id: Id) -> Change? { @all.first_where(change => change.id == id) }
+pub fn Changes.get(self, id: Id) -> Change? {
+  claim if result is some(found) { found.id == id and @all.has(found) }
+  claim every change in @all { change.id != id or result == change }
+
+  @all.first_where(change => change.id == id)
+}
 
 // The other changes that replace a part which this one does.
 pub fn Changes.rivals(self, change: Change) -> List<Change> {
+  claim result == @all.filter(other => is_rival(other, change))
+
   @all.filter(other => other.id != change.id and other.clashes_with(change))
+}
+
+pub spec fn is_rival(other: Change, change: Change) -> Bool {
+  other.id != change.id and share_a_part(other, change)
+}
+
+spec fn is_free(change: Change, changes: Changes) -> Bool {
+  every other in changes.all { not (other.is_included and is_rival(other, change)) }
 }
 
 // Adds a change, or replaces the one with its id. One that asks to be included is left out if an
 // included change clashes with it, and then this returns false.
 pub fn Changes.put(edit self, change: Change) -> ignorable Bool {
-  spec is_free = every other in old @all {
-    other.id == change.id or not other.is_included or not other.clashes_with(change)
-  }
-
   claim if not change.is_included { result }
   claim if result { @all.has(change) } else { @all.has(Change { ..change, is_included: false }) }
-  claim if change.is_included { result == is_free }
+  claim if change.is_included { result == is_free(change, old self) }
   claim every other in old @all { other.id == change.id or @all.has(other) }
+  claim every other in @all { other.id == change.id or (old @all).has(other) }
 
   is_blocked = change.is_included
     and @all.any(
@@ -72,14 +95,60 @@ pub fn Changes.put(edit self, change: Change) -> ignorable Bool {
 
 // Returns false if an included rival keeps the change out.
 pub fn Changes.set_included(edit self, id: Id, is_included: Bool) -> ignorable Bool {
+  // A change can always be ticked out, and can be ticked in unless a ticked rival is in its way.
+  claim every change in old @all {
+    if change.id == id {
+      result == (not is_included or is_free(change, old self))
+        and @all.has(if result { Change { ..change, is_included } } else { change })
+    } else {
+      @all.has(change)
+    }
+  }
+
+  claim every change in @all {
+    any earlier in old @all { earlier.id == change.id }
+  }
+
   @put(Change { ..(@get(id) else return false), is_included })
 }
 
 // Includes a change, and leaves out whichever ones stood in its way.
 pub fn Changes.include_instead(edit self, id: Id) {
+  // The change is always ticked in, its rivals are ticked out, and the rest stay as they were.
+  claim every chosen in old @all {
+    if chosen.id == id {
+      @all.has(Change { ..chosen, is_included: true })
+        and every other in old @all { other.id == id or @all.has(giving_way(other, chosen)) }
+    }
+  }
+
+  claim every change in @all {
+    any earlier in old @all { earlier.id == change.id }
+  }
+
   change = copy (@get(id) else return)
-  for rival in @rivals(change) { @put(Change { ..rival, is_included: false }) }
+  rivals = @rivals(change)
+  for at, rival in rivals {
+    invariant every other in old @all {
+      @all.has(if rivals[..at].has(other) { Change { ..other, is_included: false } } else { other })
+    }
+
+    invariant every now in @all {
+      any earlier in old @all { earlier.id == now.id }
+    }
+
+    @put(Change { ..rival, is_included: false })
+  }
+
   @put(Change { ..change, is_included: true })
 }
 
-pub fn Changes.remove(edit self, id: Id) { @all.retain(change => change.id != id) }
+spec fn giving_way(other: Change, chosen: Change) -> Change {
+  if is_rival(other, chosen) { Change { ..other, is_included: false } } else { other }
+}
+
+pub fn Changes.remove(edit self, id: Id) {
+  claim @all == (old @all).filter(change => change.id != id)
+
+  @all.retain(change => change.id != id)
+}

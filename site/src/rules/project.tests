@@ -74,3 +74,9 @@ test "saved text with muddled ids isn't read" {
   ]
   expect muddled.all(project => Project.from_text(project.to_text()) is none)
 }
+
+test "saved text in which two changes have one id isn't read" {
+  text = project_of([], proposals: [change(20, []), change(21, [])]).to_text()
+  expect Project.from_text(text) is not none
+  expect Project.from_text(text.replace(`"id":21`, `"id":20`)) is none
+}
