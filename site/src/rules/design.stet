@@ -2,10 +2,12 @@
 import ./adoption { Adoption }
 import ./balance { Hinge, Load }
 import ./changes { Addition, Change, Changes }
-import ./counting { Line, grams_in }
-import ./growth { Rates }
+import ./counting { Line, grams_in, lines_for }
+import ./growth { Rates, predicted_in }
 import ./parts { Assembly, Id, Item, Mass, Part }
-import ./tree { Spot }
+import ./tree { Spot, has_distinct_ids, places_in }
+
+part proofs/design
 
 // Everything that a statement depends on. `adopted` has the changes that are now part of the list,
 // and `adoptions` how things stood as each was adopted.
@@ -27,6 +29,8 @@ pub fn Design.has_adoption(self, change: Id) -> Bool {
 pub data Effect { change: Change, taken_out: List<Line>, put_in: List<Line> }
 
 pub fn Effect.grams(self, rates: Rates) -> Int {
+  claim result == predicted_in(@put_in, rates) - predicted_in(@taken_out, rates)
+
   growth.total(@put_in, rates).predicted() - growth.total(@taken_out, rates).predicted()
 }
 
@@ -42,17 +46,111 @@ pub fn Ledger.included(self) -> List<Change> {
   @effects.map(effect => effect.change).filter(change => change.is_included)
 }
 
+// The lines that count, and so make up every total on the page.
+pub spec fn counted(gear: Design) -> [Line] {
+  kept_lines(gear.changes.all, gear.items) + new_lines(gear.changes.all, gear.items)
+}
+
+pub spec fn kept_lines(proposals: [Change], items: [Item]) -> [Line] {
+  lines_for(items, false).filter(line => not is_replaced(line.part.id, proposals))
+}
+
+pub spec fn new_lines(proposals: [Change], items: [Item]) -> [Line] {
+  proposals.filter(change => change.is_included).flat_map(change => lines_in(change, items))
+}
+
+pub spec fn is_replaced(part: Id, changes: [Change]) -> Bool {
+  any change in changes { change.is_included and change.replaces.has(part) }
+}
+
+// A change takes out the whole of each part that it names, as that's listed.
+pub spec fn lines_out(change: Change, items: [Item]) -> [Line] {
+  lines_for(items, false).filter(line => change.replaces.has(line.part.id))
+}
+
+pub spec fn lines_in(change: Change, items: [Item]) -> [Line] {
+  change.adds.map(addition => new_line(addition, is_mirrored_in(addition.assembly, items)))
+}
+
+pub spec fn is_mirrored_in(assembly: Id?, items: [Item]) -> Bool {
+  any place in places_in(items, false) { place.id == assembly and place.is_paired }
+}
+
+// A new part counts once per side, and no reading covers it.
+pub spec fn new_line(addition: Addition, is_paired: Bool) -> Line {
+  is_mirrored = addition.part.is_mirrored or is_paired
+  counting.loose_line(Part { ..addition.part, is_mirrored }, is_mirrored)
+}
+
+// How many items, changes and new parts have this id.
+pub spec fn times_used(gear: Design, id: Id) -> Int {
+  tree.times_in(gear.items, id) + gear.changes.all.sum(change => times_proposed(change, id))
+}
+
+pub spec fn times_proposed(change: Change, id: Id) -> Int {
+  Int(change.id == id) + change.adds.count(addition => addition.part.id == id)
+}
+
+// Whatever is ticked, no part counts twice, and one that's been replaced doesn't count at all.
+pub proof fn no_part_counts_twice(gear: Design, id: Id) {
+  require times_used(gear, id) <= 1
+
+  spec times = counted(gear).count(line => line.part.id == id)
+  claim times <= 1
+  claim if tree.times_in(gear.items, id) == 1 and is_replaced(id, gear.changes.all) { times == 0 }
+  claim every line in counted(gear) { counting.is_as_entered(line) }
+
+  counting.each_part_has_one_line(gear.items, false)
+  lines_are_counted(gear.items, false, id)
+  new_lines_are_counted(gear.changes.all, gear.items, id)
+}
+
+// Each ticked change moves the totals by just what it puts in less what it takes out, so no saving
+// is counted twice.
+pub proof fn savings_add_up(gear: Design) {
+  spec listed = lines_for(gear.items, false)
+  spec ticked = gear.changes.all.filter(change => change.is_included)
+  claim grams_in(counted(gear))
+    == gear.items.sum(item => counting.on_aircraft(item)) + ticked.sum(
+      change => grams_in(lines_in(change, gear.items)) - grams_in(lines_out(change, gear.items))
+    )
+  claim predicted_in(counted(gear), gear.rates)
+    == predicted_in(listed, gear.rates) + ticked.sum(
+      change => predicted_in(lines_in(change, gear.items), gear.rates)
+        - predicted_in(lines_out(change, gear.items), gear.rates)
+    )
+
+  counting.lines_add_up(gear.items, false)
+  changes_add_up(gear.changes.all, gear.items, line => line.grams)
+  changes_add_up(gear.changes.all, gear.items, line => growth.with_growth(line, gear.rates))
+}
+
 pub fn Design.ledger(self) -> Ledger {
   claim grams_in(result.listed) == @items.sum(item => counting.on_aircraft(item))
+  claim result.listed == lines_for(@items, false)
+  claim result.effects.map(effect => effect.change) == @changes.all
+  claim every effect in result.effects { effect.taken_out == lines_out(effect.change, @items) }
+  claim if has_distinct_ids(@items) { tree.are_spots_of(result.spots, places_in(@items, false)) }
+  claim if has_distinct_ids(@items) {
+    every effect in result.effects { effect.put_in == lines_in(effect.change, @items) }
+  }
+
+  claim if has_distinct_ids(@items) { result.lines == counted(self) }
 
   listed = counting.count(@items)
   spots = tree.spots(@items)
   effects = @changes.all.map(change => effect_of(change, listed, spots))
+  proof if has_distinct_ids(@items) { puts_in_alike(effects, @items) }
   Ledger { listed, effects, lines: apply(effects, listed), spots }
 }
 
 // A part in a weighed assembly takes its share of the reading with it when it's replaced.
 pub fn effect_of(change: Change, listed: [Line], spots: Map<Id, Spot>) -> Effect {
+  claim result.change == change
+  claim result.taken_out == listed.filter(line => change.replaces.has(line.part.id))
+  claim result.put_in
+    == change.adds.map(addition => new_line(addition, tree.is_paired(spots, addition.assembly)))
+
   Effect {
     change,
     taken_out: listed.filter(line => change.replaces.has(line.part.id)),
@@ -61,6 +159,8 @@ pub fn effect_of(change: Change, listed: [Line], spots: Map<Id, Spot>) -> Effect
 }
 
 pub fn count_addition(addition: Addition, spots: Map<Id, Spot>) -> List<Line> {
+  claim result == [new_line(addition, tree.is_paired(spots, addition.assembly))]
+
   is_in_mirror = tree.is_paired(spots, addition.assembly)
   counting.count([
     :part(Part { ..addition.part, is_mirrored: addition.part.is_mirrored or is_in_mirror }),
@@ -83,6 +183,10 @@ fn apply(effects: [Effect], listed: [Line]) -> List<Line> {
   claim every effect in in_force {
     every line in effect.put_in { result.has(line) }
   }
+
+  claim result
+    == listed.filter(line => not is_replaced(line.part.id, effects.map(effect => effect.change)))
+      + in_force.flat_map(effect => effect.put_in)
 
   included = effects.filter(effect => effect.change.is_included)
   kept = listed.filter(line => not included.any(effect => effect.change.replaces.has(line.part.id)))

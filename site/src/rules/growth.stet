@@ -48,6 +48,10 @@ pub spec fn with_growth(line: Line, rates: Rates) -> Int {
   (line.grams * (1000 + rate_for(line, rates).units) + 500) / 1000
 }
 
+pub spec fn predicted_in(lines: [Line], rates: Rates) -> Int {
+  lines.sum(line => with_growth(line, rates))
+}
+
 // Whatever has been on a scale, alone or in an assembly, gets the rate for weighed parts. This
 // shares no helper with the code, so that a wrong rate can't be on both sides of a claim.
 spec fn rate_for(line: Line, rates: Rates) -> Percent {

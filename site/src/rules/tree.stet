@@ -1,21 +1,88 @@
 // Finds, adds and removes items in the tree of assemblies.
 import ./parts { Assembly, Id, Item }
 
+part proofs/tree
+
 // Where an item is. `within` has the assemblies around it, from the outermost in, and `is_paired`
 // says that it or one of those is mirrored.
 pub data Spot { name: Text, is_assembly: Bool, within: List<Id>, is_paired: Bool }
 
 pub fn Spot.parent(self) -> Id? { @within.last() }
 
+// An item as the claims see it. `is_paired` says that it or an assembly around it is mirrored.
+pub data Place { id: Id, is_assembly: Bool, is_paired: Bool }
+
+pub spec fn places_in(items: [Item], is_in_mirror: Bool) -> [Place] {
+  items.flat_map(item => places_of(item, is_in_mirror))
+}
+
+pub spec fn places_of(item: Item, is_in_mirror: Bool) -> [Place] {
+  is_paired = is_in_mirror or item.is_mirrored()
+  match item {
+    :part(part) => [Place { id: part.id, is_assembly: false, is_paired }]
+    :assembly(assembly) => [Place { id: assembly.id, is_assembly: true, is_paired }]
+      + assembly.items.flat_map(inner => places_of(inner, is_paired))
+  }
+}
+
+// How many of these items, and of all that's inside them, have this id.
+pub spec fn times_in(items: [Item], id: Id) -> Int {
+  claim result >= 0
+
+  items.sum(item => times_of(item, id))
+}
+
+pub spec fn times_of(item: Item, id: Id) -> Int {
+  claim result >= 0
+
+  match item {
+    :part(part) => Int(part.id == id)
+    :assembly(assembly) => Int(assembly.id == id) + assembly.items.sum(inner => times_of(inner, id))
+  }
+}
+
+pub spec fn has_distinct_ids(items: [Item]) -> Bool {
+  every id: Id { times_in(items, id) <= 1 }
+}
+
+// Whether the spots are those of these places, and of no others.
+pub spec fn are_spots_of(spots: Map<Id, Spot>, places: [Place]) -> Bool {
+  (every place in places {
+    spots.has(place.id) and place_at(place.id, spots[place.id]) == place
+  }) and every id, spot in spots { places.has(place_at(id, spot)) }
+}
+
+pub spec fn place_at(id: Id, spot: Spot) -> Place {
+  Place { id, is_assembly: spot.is_assembly, is_paired: spot.is_paired }
+}
+
 // Returns every item's spot, in the order of the list.
 pub fn spots(items: [Item]) -> Map<Id, Spot> {
+  claim if has_distinct_ids(items) { are_spots_of(result, places_in(items, false)) }
+
+  prove if has_distinct_ids(items) {
+    every one in places_in(items, false) {
+      every other in places_in(items, false) { one.id != other.id or one == other }
+    }
+  } by {
+    prove every one in places_in(items, false) {
+      places_in(items, false).count(place => place.id == one.id) <= 1
+    } by {
+      places_are_counted(items, false, one.id)
+    }
+  }
+
   var found = Map<Id, Spot>()
   add_spots(edit found, items, [], is_in_mirror: false)
   found
 }
 
 fn add_spots(edit found: Map<Id, Spot>, items: [Item], within: [Id], is_in_mirror: Bool = false) {
-  for item in items {
+  claim has_gained(found, old found, places_in(items, is_in_mirror))
+
+  for at, item in items {
+    invariant has_gained(found, old found, places_in(items[..at], is_in_mirror))
+
     is_mirrored = is_in_mirror or item.is_mirrored()
     found[item.id()] = Spot {
       name: item.name(),
@@ -29,6 +96,12 @@ fn add_spots(edit found: Map<Id, Spot>, items: [Item], within: [Id], is_in_mirro
       add_spots(edit found, assembly.items, inside, is_in_mirror: is_mirrored)
     }
   }
+}
+
+spec fn has_gained(found: Map<Id, Spot>, before: Map<Id, Spot>, places: [Place]) -> Bool {
+  (every place in places { found.has(place.id) })
+    and (every id, _ in before { found.has(id) })
+    and every id, spot in found { before.get(id) == spot or places.has(place_at(id, spot)) }
 }
 
 // Whether what's put in this assembly is mirrored with it.
@@ -49,8 +122,12 @@ pub fn path(spots: Map<Id, Spot>, id: Id) -> Text {
 
 // The ids of these items, and of all that's inside them.
 pub fn ids(items: [Item]) -> List<Id> {
+  claim every id: Id { result.count_of(id) == times_in(items, id) }
+
   var found = List<Id>()
-  for item in items {
+  for at, item in items {
+    invariant every id: Id { found.count_of(id) == times_in(items[..at], id) }
+
     found.push(item.id())
     if item is :assembly(assembly) { found.append(ids(assembly.items)) }
   }

@@ -57,3 +57,32 @@ proof fn shares_add_up(reading: Mass, sides: Sides, lines: [Line], assembly: Id)
     }
   }
 }
+
+pub proof fn lines_add_up(items: [Item], is_in_mirror: Bool) {
+  spec grams = grams_in(lines_for(items, is_in_mirror))
+  claim if is_in_mirror { grams == 2 * items.sum(item => one_side(item)) }
+  claim if not is_in_mirror { grams == items.sum(item => on_aircraft(item)) }
+
+  if items.last() is some(last) {
+    lines_add_up(items[..items.size - 1], is_in_mirror)
+    its_lines_add_up(last, is_in_mirror)
+  }
+}
+
+proof fn its_lines_add_up(item: Item, is_in_mirror: Bool) {
+  claim grams_in(lines_of(item, is_in_mirror))
+    == if is_in_mirror { 2 * one_side(item) } else { on_aircraft(item) }
+
+  if item is :assembly(assembly) {
+    spec is_paired = is_in_mirror or assembly.is_mirrored
+    lines_add_up(assembly.items, is_paired)
+    if assembly.reading is some(reading) {
+      shares_add_up(
+        reading,
+        if is_paired { 2 } else { 1 },
+        lines_for(assembly.items, is_paired),
+        assembly.id,
+      )
+    }
+  }
+}
