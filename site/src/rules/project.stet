@@ -73,7 +73,8 @@ fn is_sound(design: Design, next_id: Id) -> Bool {
   }
 
   spots = tree.spots(design.items)
-  Set.of(ids).size == ids.size
+  next_id > unsaved
+    and Set.of(ids).size == ids.size
     and ids.all(id => unsaved < id < next_id)
     and design.changes.all.all(change => fits(change, spots))
     and design.adoptions.all(it => it.is_sound(design))

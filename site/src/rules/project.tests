@@ -80,3 +80,7 @@ test "saved text in which two changes have one id isn't read" {
   expect Project.from_text(text) is not none
   expect Project.from_text(text.replace(`"id":21`, `"id":20`)) is none
 }
+
+test "saved text whose next id would stand for an unsaved part isn't read" {
+  expect Project.from_text(Project { ..Project.blank(), next_id: unsaved }.to_text()) is none
+}

@@ -15,8 +15,15 @@ pub fn save(edit current: Project, change: Change) -> ignorable Bool {
 
   var saved = change
   if saved.id == unsaved { saved.id = current.new_id() }
+
+  // If another tab has gone back a step, a form may hold an id that's no longer this change's.
+  var own_ids = (current.design.changes.get(change.id)?.adds else []).map(it => it.part.id)
   for edit addition in saved.adds {
-    if addition.part.id == unsaved { addition.part.id = current.new_id() }
+    if own_ids.find(addition.part.id) is some(at) {
+      own_ids.remove(at)
+    } else {
+      addition.part.id = current.new_id()
+    }
   }
 
   current.design.changes.put(saved)

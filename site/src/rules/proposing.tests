@@ -13,6 +13,12 @@ test "a new change and its new parts get ids of their own" {
     == [(100, [101, 102])]
 }
 
+test "a new part keeps its id only if the change already has it" {
+  var gear = project_of([leaf(1, 1)], proposals: [change(20, [], adds: [addition(none, 5, 1)])])
+  save(edit gear, change(20, [], adds: [1, 5, 5, 100].map(id => addition(none, id, 1))))
+  expect gear.design.changes.all[0].adds.map(new => new.part.id) == [100, 5, 101, 102]
+}
+
 test "a change isn't saved if it, or what it refers to, has been deleted" {
   var gear = project_of([leaf(1, 1)])
   expect save(edit gear, change(20, [1])) fails :gone

@@ -1,4 +1,4 @@
-import test_tabs { BrowserTab, css, role }
+import test_tabs { BrowserTab, css, open_tab, role }
 import ../fixture { fill, open_gear, predicted, select_row }
 
 with test_tabs
@@ -77,4 +77,24 @@ test "a change's part in the list opens that change, which can be edited or dele
   select_row(tab, "Ti strut")
   tab.click("Delete")
   expect predicted(tab) == "474.2 kg"
+}
+
+test "a form that's saved after another tab has undone its new part doesn't lose the project" {
+  first = open_gear()
+  first.click("Changes")
+  first.click("Edit Titanium")
+  take_out(first, "brake")
+  first.click("Save")
+
+  second = open_tab("/")
+  second.click("Changes")
+  second.click("Edit Titanium")
+  first.click("Undo")
+  second.type("Title", "Titanium and brake")
+  second.click("Save")
+
+  second.reload()
+  expect second.texts(css("h1")) == ["Test gear"]
+  second.click("Changes")
+  expect second.texts(css(".parts span"))[..2] == ["Strut · Brake", "Ti strut · Brake, new"]
 }
