@@ -25,8 +25,21 @@ pub fn Change.clashes_with(self, other: Change) -> Bool {
   @replaces.any(part => other.replaces.has(part))
 }
 
+// How many of a change and its new parts have this id.
+pub spec fn times_proposed(change: Change, id: Id) -> Int {
+  claim result >= 0
+
+  Int(change.id == id) + change.adds.count(addition => addition.part.id == id)
+}
+
 // The parts that a change takes out, and the assemblies that it adds to.
+pub spec fn is_about(change: Change, id: Id) -> Bool {
+  change.replaces.has(id) or any addition in change.adds { addition.assembly == id }
+}
+
 pub fn Change.refers_to(self) -> List<Id> {
+  claim every id: Id { result.has(id) == is_about(self, id) }
+
   @replaces + @adds.filter_map(addition => addition.assembly)
 }
 
@@ -81,16 +94,36 @@ pub fn Changes.put(edit self, change: Change) -> ignorable Bool {
   claim if change.is_included { result == is_free(change, old self) }
   claim every other in old @all { other.id == change.id or @all.has(other) }
   claim every other in @all { other.id == change.id or (old @all).has(other) }
+  claim if (old self).get(change.id) is none {
+    @all == old @all + [Change { ..change, is_included: change.is_included and result }]
+  }
+
+  claim every at, other in old @all {
+    other.id != change.id
+      or @all == (old @all).with_item_at(at, Change {
+        ..change,
+        is_included: change.is_included and result,
+      })
+  }
 
   is_blocked = change.is_included
     and @all.any(
       other => other.id != change.id and other.is_included and other.clashes_with(change)
     )
   kept = Change { ..change, is_included: change.is_included and not is_blocked }
-  at = @all.find_where(other => other.id == change.id) else @all.size
-  @all.retain(other => other.id != change.id)
-  @all.insert(min(at, @all.size), kept)
+  if @all.find_where(other => other.id == change.id) is some(at) {
+    @all[at] = kept
+  } else {
+    @all.push(kept)
+  }
+
   not is_blocked
+}
+
+pub spec fn differ_only_in_ticks(one: [Change], other: [Change]) -> Bool {
+  one.size == other.size and every at in 0..one.size {
+    one[at] == Change { ..other[at], is_included: one[at].is_included }
+  }
 }
 
 // Returns false if an included rival keeps the change out.
@@ -105,9 +138,7 @@ pub fn Changes.set_included(edit self, id: Id, is_included: Bool) -> ignorable B
     }
   }
 
-  claim every change in @all {
-    any earlier in old @all { earlier.id == change.id }
-  }
+  claim differ_only_in_ticks(@all, old @all)
 
   @put(Change { ..(@get(id) else return false), is_included })
 }
@@ -122,9 +153,7 @@ pub fn Changes.include_instead(edit self, id: Id) {
     }
   }
 
-  claim every change in @all {
-    any earlier in old @all { earlier.id == change.id }
-  }
+  claim differ_only_in_ticks(@all, old @all)
 
   change = copy (@get(id) else return)
   rivals = @rivals(change)
@@ -133,9 +162,7 @@ pub fn Changes.include_instead(edit self, id: Id) {
       @all.has(if rivals[..at].has(other) { Change { ..other, is_included: false } } else { other })
     }
 
-    invariant every now in @all {
-      any earlier in old @all { earlier.id == now.id }
-    }
+    invariant differ_only_in_ticks(@all, old @all)
 
     @put(Change { ..rival, is_included: false })
   }

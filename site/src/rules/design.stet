@@ -1,7 +1,7 @@
 // The gear as it stands: its parts list with the ticked changes applied.
 import ./adoption { Adoption }
 import ./balance { Hinge, Load }
-import ./changes { Addition, Change, Changes }
+import ./changes { Addition, Change, Changes, times_proposed }
 import ./counting { Line, grams_in, lines_for }
 import ./growth { Rates, predicted_in }
 import ./parts { Assembly, Id, Item, Mass, Part }
@@ -87,8 +87,18 @@ pub spec fn times_used(gear: Design, id: Id) -> Int {
   tree.times_in(gear.items, id) + gear.changes.all.sum(change => times_proposed(change, id))
 }
 
-pub spec fn times_proposed(change: Change, id: Id) -> Int {
-  Int(change.id == id) + change.adds.count(addition => addition.part.id == id)
+// Whether the parts and assemblies that a change refers to are among these items.
+pub spec fn refers_to_listed(change: Change, items: [Item]) -> Bool {
+  (every id in change.replaces { tree.times_as(items, id, false) > 0 })
+    and every addition in change.adds {
+      if addition.assembly is some(id) { tree.times_as(items, id, true) > 0 }
+    }
+}
+
+// No id is used twice, and no change refers to something that isn't there.
+pub spec fn holds_together(gear: Design) -> Bool {
+  (every id: Id { times_used(gear, id) <= 1 })
+    and every change in gear.changes.all { refers_to_listed(change, gear.items) }
 }
 
 // Whatever is ticked, no part counts twice, and one that's been replaced doesn't count at all.

@@ -5,17 +5,29 @@ import time
 import ./adoption
 import ./balance { Hinge }
 import ./changes { Change }
-import ./design { Design }
+import ./design { Design, holds_together, refers_to_listed, times_used }
 import ./growth
 import ./merging
 import ./parts { Assembly, Id, Item, Part, Position }
 import ./tree
+
+part proofs/project
 
 // An issue keeps the whole design, so that nothing done later can alter what it said.
 pub data Issue { key number: Int, date: time.Date, note: Text = "", name: Text, design: Design }
 
 pub data Project { name: Text, design: Design, issues: List<Issue> = [], next_id: Id = 1 }
 pub Project is Json
+
+// Each id is used once and won't be handed out again, and all that a change refers to is listed.
+// The totals rely on this, and a project that lost it couldn't be opened again.
+pub spec fn is_in_order(project: Project) -> Bool { has_ids_below(project.design, project.next_id) }
+
+pub spec fn has_ids_below(gear: Design, next_id: Id) -> Bool {
+  next_id > unsaved
+    and holds_together(gear)
+    and every id: Id { times_used(gear, id) == 0 or unsaved < id < next_id }
+}
 
 // A deeper list would have no room on the screen for its names.
 pub const max_levels = 10
@@ -32,6 +44,8 @@ pub fn Refusal.message(self) -> Text {
 }
 
 pub fn Project.blank() -> Project {
+  claim is_in_order(result)
+
   hinge = Hinge { at: Position { x: 0, y: 3000, z: 3000 }, swing: :inboard, degrees: 90 }
   Project {
     name: "New landing gear",
@@ -45,6 +59,10 @@ pub fn Project.to_text(self) -> Text {
 
 // Returns none for text that this page's edits couldn't have led to, as in a file changed by hand.
 pub fn Project.from_text(text: Str) -> Project? {
+  claim if result is some(opened) {
+    is_in_order(opened) and every issue in opened.issues { holds_together(issue.design) }
+  }
+
   var project = try json.try_decode<Project>(text)
   designs = [project.design] + project.issues.map(issue => issue.design)
   is_numbered =
@@ -56,6 +74,10 @@ pub fn Project.from_text(text: Str) -> Project? {
 }
 
 fn Project.fill_in_adoptions(edit self) {
+  claim @next_id == old @next_id and has_same_list(@design, old @design)
+  claim @issues.size == old @issues.size
+    and every at, issue in @issues { has_same_list(issue.design, (old @issues)[at].design) }
+
   var issued = Project.blank().design
   for edit issue in @issues {
     adoption.fill_in(edit issue.design, issued)
@@ -65,16 +87,42 @@ fn Project.fill_in_adoptions(edit self) {
   adoption.fill_in(edit @design, issued)
 }
 
+spec fn has_same_list(one: Design, other: Design) -> Bool {
+  identical(one.items, other.items) and identical(one.changes, other.changes)
+}
+
 fn is_sound(design: Design, next_id: Id) -> Bool {
+  claim if result { has_ids_below(design, next_id) }
+
   var ids = tree.ids(design.items)
-  for change in design.changes.all {
+  for at, change in design.changes.all {
+    invariant every id: Id {
+      ids.count_of(id)
+        == tree.times_in(design.items, id)
+          + design.changes.all[..at].sum(done => changes.times_proposed(done, id))
+    }
+
     ids.push(change.id)
     ids.append(change.adds.map(addition => addition.part.id))
   }
 
   spots = tree.spots(design.items)
+  is_distinct = Set.of(ids).size == ids.size
+  prove if is_distinct {
+    every id: Id { ids.count_of(id) <= 1 }
+  }
+
+  prove if is_distinct { tree.has_distinct_ids(design.items) }
+  prove every change in design.changes.all {
+    if tree.has_distinct_ids(design.items) and fits(change, spots) {
+      refers_to_listed(change, design.items)
+    }
+  } by {
+    fitting_is_being_listed(change, design.items, spots)
+  }
+
   next_id > unsaved
-    and Set.of(ids).size == ids.size
+    and is_distinct
     and ids.all(id => unsaved < id < next_id)
     and design.changes.all.all(change => fits(change, spots))
     and design.adoptions.all(it => it.is_sound(design))
@@ -98,6 +146,8 @@ pub fn Project.new_id(edit self) -> Id {
 pub const unsaved: Id = 0
 
 pub fn Project.save_part(edit self, part: Part, parent: Id?) -> ignorable Id {
+  claim if is_in_order(old self) { is_in_order(self) }
+
   id = if part.id == unsaved { @new_id() } else { part.id }
   @save_item(:part(Part { ..part, id }), parent, is_new: part.id == unsaved)
   id
@@ -105,6 +155,8 @@ pub fn Project.save_part(edit self, part: Part, parent: Id?) -> ignorable Id {
 
 // An assembly keeps the items that it has now, whatever `assembly` holds.
 pub fn Project.save_assembly(edit self, assembly: Assembly, parent: Id?) -> ignorable Id {
+  claim if is_in_order(old self) { is_in_order(self) }
+
   id = if assembly.id == unsaved { @new_id() } else { assembly.id }
   items = tree.find(@design.items, id)?.contents() else []
   @save_item(:assembly(Assembly { ..assembly, id, items }), parent, is_new: assembly.id == unsaved)
@@ -112,6 +164,22 @@ pub fn Project.save_assembly(edit self, assembly: Assembly, parent: Id?) -> igno
 }
 
 fn Project.save_item(edit self, item: Item, parent: Id?, is_new: Bool = false) {
+  spec earlier = old @design.items
+  claim has_only_new_items(self, old self) and if fails { identical(self, old self) }
+  claim if succeeds and is_new and tree.times_in(earlier, item.id()) == 0 {
+    tree.differ_by(@design.items, earlier, [item])
+  }
+
+  claim if succeeds and not is_new and tree.has_distinct_ids(earlier) {
+    every listed in tree.all_named(earlier, item.id()) {
+      if item is :part(_) or item.contents() == listed.contents() {
+        tree.differ_by(@design.items, earlier, [])
+      }
+    }
+  }
+
+  proof tree.the_named_are_counted(@design.items, item.id())
+
   // If another tab has opened another project, the id may now be that of another kind of item.
   is_listed = tree.find(@design.items, item.id())?.is_assembly() == item.is_assembly()
   if not is_new and not is_listed { fail Refusal.gone }
@@ -119,6 +187,8 @@ fn Project.save_item(edit self, item: Item, parent: Id?, is_new: Bool = false) {
 }
 
 pub fn Project.move(edit self, id: Id, parent: Id?, before: Id?) {
+  claim if is_in_order(old self) { is_in_order(self) }
+
   item = tree.find(@design.items, id) else fail Refusal.gone
   @put(item, parent, before)
 }
@@ -126,13 +196,29 @@ pub fn Project.move(edit self, id: Id, parent: Id?, before: Id?) {
 // Puts an item in a place, and takes it from wherever it was. A refusal changes nothing.
 fn Project.put(edit self, item: Item, parent: Id?, before: Id?) {
   claim if fails { identical(self, old self) }
+  claim has_only_new_items(self, old self)
+  claim if succeeds and tree.has_distinct_ids(old @design.items) {
+    tree.differ_by(
+      @design.items + tree.all_named(old @design.items, item.id()),
+      old @design.items,
+      [item],
+    )
+  }
 
+  proof tree.the_named_are_counted(@design.items, item.id())
   if parent is some(id) and tree.ids([item]).has(id) { fail Refusal.inside_itself }
   var items = copy @design.items
   _ = tree.take_out(edit items, item.id())
   if not tree.insert(edit items, item, parent, before: before) { fail Refusal.gone }
   if is_too_deep(items) { fail Refusal.too_deep }
   @design.items = items
+}
+
+spec fn has_only_new_items(now: Project, earlier: Project) -> Bool {
+  identical(now, Project {
+    ..earlier,
+    design: Design { ..earlier.design, items: now.design.items },
+  })
 }
 
 pub fn is_too_deep(items: [Item]) -> Bool {
@@ -142,15 +228,33 @@ pub fn is_too_deep(items: [Item]) -> Bool {
 // Deletes an item with all that's in it. What a change refers to has to stay, or the change would
 // quietly come to mean something else.
 pub fn Project.delete(edit self, id: Id) {
+  claim if is_in_order(old self) { is_in_order(self) }
+
+  proof tree.the_named_are_counted(@design.items, id)
   doomed = tree.ids([tree.find(@design.items, id) else fail Refusal.gone])
-  for change in @design.changes.all {
+  for at, change in @design.changes.all {
+    invariant every done in @design.changes.all[..at] {
+      every other: Id { not (changes.is_about(done, other) and doomed.has(other)) }
+    }
+
     if change.refers_to().any(other => doomed.has(other)) { fail Refusal.needed_by(change.title) }
   }
 
   _ = tree.take_out(edit @design.items, id)
+  prove if tree.has_distinct_ids(old @design.items) {
+    every other: Id {
+      doomed.has(other)
+        or (tree.times_as(@design.items, other, false)
+            == tree.times_as(old @design.items, other, false)
+          and tree.times_as(@design.items, other, true)
+            == tree.times_as(old @design.items, other, true))
+    }
+  }
 }
 
 pub fn Project.merge(edit self, incoming: [Item]) {
+  claim if is_in_order(old self) { is_in_order(self) }
+
   merging.merge(edit @design.items, incoming, edit @next_id)
 }
 

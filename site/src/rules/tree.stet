@@ -27,17 +27,44 @@ pub spec fn places_of(item: Item, is_in_mirror: Bool) -> [Place] {
 
 // How many of these items, and of all that's inside them, have this id.
 pub spec fn times_in(items: [Item], id: Id) -> Int {
-  claim result >= 0
-
-  items.sum(item => times_of(item, id))
+  times_as(items, id, false) + times_as(items, id, true)
 }
 
-pub spec fn times_of(item: Item, id: Id) -> Int {
+// The same, for just the assemblies or just the parts.
+pub spec fn times_as(items: [Item], id: Id, is_assembly: Bool) -> Int {
+  claim result >= 0
+
+  items.sum(item => times_of(item, id, is_assembly))
+}
+
+pub spec fn times_of(item: Item, id: Id, is_assembly: Bool) -> Int {
   claim result >= 0
 
   match item {
-    :part(part) => Int(part.id == id)
-    :assembly(assembly) => Int(assembly.id == id) + assembly.items.sum(inner => times_of(inner, id))
+    :part(part) => Int(part.id == id and not is_assembly)
+    :assembly(assembly) => Int(assembly.id == id and is_assembly)
+      + assembly.items.sum(inner => times_of(inner, id, is_assembly))
+  }
+}
+
+// Whether `more` has the parts and assemblies that `fewer` has, and those of `extra` as well.
+pub spec fn differ_by(more: [Item], fewer: [Item], extra: [Item]) -> Bool {
+  every id: Id {
+    times_as(more, id, false) == times_as(fewer, id, false) + times_as(extra, id, false)
+      and times_as(more, id, true) == times_as(fewer, id, true) + times_as(extra, id, true)
+  }
+}
+
+// Every item that has this id, at any level.
+pub spec fn all_named(items: [Item], id: Id) -> [Item] {
+  items.flat_map(item => named_within(item, id))
+}
+
+pub spec fn named_within(item: Item, id: Id) -> [Item] {
+  own: [Item] = if item.id() == id { [item] } else { [] }
+  match item {
+    :part(_) => own
+    :assembly(assembly) => own + assembly.items.flat_map(inner => named_within(inner, id))
   }
 }
 
@@ -136,7 +163,12 @@ pub fn ids(items: [Item]) -> List<Id> {
 }
 
 pub fn find(items: [Item], id: Id) -> Item? {
-  for item in items {
+  claim if result is some(found) { found.id() == id and all_named(items, id).has(found) }
+  claim (result is none) == (times_in(items, id) == 0)
+
+  for at, item in items {
+    invariant times_in(items[..at], id) == 0
+
     if item.id() == id { return item }
     if item is :assembly(assembly) and find(assembly.items, id) is some(found) { return found }
   }
@@ -145,8 +177,17 @@ pub fn find(items: [Item], id: Id) -> Item? {
 }
 
 pub fn take_out(edit items: List<Item>, id: Id) -> Item? {
+  claim (result is none) == (times_in(old items, id) == 0)
+  claim if result is some(found) {
+    all_named(old items, id).has(found) and differ_by(old items, items, [found])
+  } else {
+    identical(items, old items)
+  }
+
   if items.find_where(item => item.id() == id) is some(at) { return items.remove(at) }
-  for edit item in items {
+  for at, edit item in items {
+    invariant identical(items, old items) and times_in(items[..at], id) == 0
+
     :assembly(assembly) = edit item else continue
     if take_out(edit assembly.items, id) is some(found) { return found }
   }
@@ -176,16 +217,29 @@ pub fn change_assembly(
 // Puts an item into an assembly, or at the top for none. It goes in front of the item `before`, or
 // else last. Returns false if there's no such assembly.
 pub fn insert(edit items: List<Item>, item: Item, parent: Id?, before: Id? = none) -> Bool {
-  if parent is some(id) {
-    return change_assembly(
-      edit items,
-      id,
-      assembly => insert_among(edit assembly.items, item, before),
-    )
+  claim if result { differ_by(items, old items, [item]) } else { identical(items, old items) }
+  claim result == (parent is none or parent is some(id) and times_as(old items, id, true) > 0)
+
+  id = parent else {
+    insert_among(edit items, item, before)
+    return true
   }
 
-  insert_among(edit items, item, before)
-  true
+  for at, edit other in items {
+    invariant identical(items, old items) and times_as(items[..at], id, true) == 0
+
+    :assembly(assembly) = edit other else continue
+    if insert(
+      edit assembly.items,
+      item,
+      if assembly.id == id { none } else { parent },
+      before: before,
+    ) {
+      return true
+    }
+  }
+
+  false
 }
 
 fn insert_among(edit siblings: List<Item>, item: Item, before: Id?) {
