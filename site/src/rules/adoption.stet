@@ -24,10 +24,23 @@ pub data Adoption {
 
 // `before` is the design that the change is about to be adopted into.
 pub fn Adoption.new(change: Change, before: Design) -> Adoption {
+  // The record has just what the change was taking out and putting in while it was ticked.
+  claim result.change == change.id and result.rates == before.rates and result.hinge == before.hinge
+  claim result.taken_out.map(placed => placed.line) == design.lines_out(change, before.items)
+  claim if tree.has_distinct_ids(before.items) {
+    result.put_in.map(placed => placed.line) == design.lines_in(change, before.items)
+  }
+
   record(change, before, placed_parts(before), tree.spots(before.items))
 }
 
 fn record(change: Change, before: Design, listed: [Placed], spots: Map<Id, Spot>) -> Adoption {
+  claim result.taken_out.map(placed => placed.line)
+    == listed.map(placed => placed.line).filter(line => change.replaces.has(line.part.id))
+  claim result.put_in.map(placed => placed.line) == change.adds.map(
+    addition => design.new_line(addition, tree.is_paired(spots, addition.assembly))
+  )
+
   Adoption {
     change: change.id,
     taken_out: listed.filter(placed => change.replaces.has(placed.line.part.id)),
@@ -35,7 +48,7 @@ fn record(change: Change, before: Design, listed: [Placed], spots: Map<Id, Spot>
       within = tree.around(spots, addition.assembly)
       design.count_addition(addition, spots).map(line => Placed { line, within })
     }),
-    cleared: proposing.outdated_readings(before, change)
+    cleared: proposing.outdated_readings(before.items, change)
       .map(assembly => Assembly { ..assembly, items: [] }),
     rates: before.rates,
     hinge: before.hinge,
@@ -43,6 +56,8 @@ fn record(change: Change, before: Design, listed: [Placed], spots: Map<Id, Spot>
 }
 
 fn placed_parts(gear: Design) -> List<Placed> {
+  claim result.map(placed => placed.line) == counting.lines_for(gear.items, false)
+
   spots = tree.spots(gear.items)
   counting.count(gear.items).map(line => Placed {
     line,

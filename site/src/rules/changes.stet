@@ -179,3 +179,14 @@ pub fn Changes.remove(edit self, id: Id) {
 
   @all.retain(change => change.id != id)
 }
+
+// Removes a change that's being adopted, and its rivals.
+pub fn Changes.settle(edit self, change: Change) {
+  claim @all == outliving(change, old @all)
+
+  @all.retain(other => other.id != change.id and not other.clashes_with(change))
+}
+
+pub spec fn outliving(change: Change, proposals: [Change]) -> [Change] {
+  proposals.filter(other => other.id != change.id and not share_a_part(other, change))
+}

@@ -127,6 +127,40 @@ test "after any edits, the project reads back, its rows add up, and its movement
   }
 }
 
+// Adopts a change as a person would by hand, a part at a time.
+fn adopted_by_hand(gear: Design, change: Change) -> List<Item> {
+  var items = copy gear.items
+  spots = tree.spots(items)
+  parents = change.adds.map(it => it.assembly) + change.replaces.map(id => spots[id].parent())
+  for id in parents.flat_map(parent => tree.around(spots, parent)) {
+    tree.change_assembly(edit items, id, assembly => assembly.reading = none)
+  }
+
+  for new in change.adds { _ = tree.insert(edit items, :part(new.part), new.assembly) }
+  for id in change.replaces { _ = tree.take_out(edit items, id) }
+  items
+}
+
+test "adopting a change leaves the list as editing it by hand would" (
+  reading: Mass?,
+  steps: List<Edit>,
+) {
+  var gear = gear_with_change(reading, true)
+  for step in steps { attempt(edit gear, step) }
+  for proposal in gear.design.changes.all {
+    var later = copy gear
+    adopt(edit later, proposal.id)
+    expect later.design.items == adopted_by_hand(gear.design, proposal)
+  }
+}
+
+test "a change whose new part would be too deep isn't adopted" {
+  var deepest = group(10, [])
+  for id in reverse 1..10 { deepest = group(id, [deepest]) }
+  var gear = project_of([deepest], proposals: [change(20, [], adds: [addition(10, 21, 1)])])
+  expect adopt(edit gear, 20) fails :too_deep
+}
+
 // Change 5 swaps part 4 for part 6 in assembly 3, which is in assembly 1.
 fn gear_with_change(reading: Mass?, is_included: Bool) -> Project {
   items = [group(1, [leaf(2, 10), group(3, [leaf(4, 5)])], reading: reading, is_mirrored: true)]

@@ -62,7 +62,7 @@ fn consequences(change: Change) -> Text {
     sentences.push("The alternative “{rival.title}” is deleted.")
   }
 
-  for assembly in proposing.outdated_readings(store.design, change) {
+  for assembly in proposing.outdated_readings(store.design.items, change) {
     sentences.push("“{assembly.name}” loses its scale reading, and needs weighing again.")
   }
 
