@@ -1,3 +1,6 @@
+import ./drawn { Edits }
+import ./design
+import ./plain
 import ./examples { hinge, no_growth, part, rounded, xyz }
 
 // It hangs 2 m below the hinge, 100 mm aft of it and 200 mm outboard.
@@ -57,4 +60,36 @@ test "a swinging part keeps its distance from the hinge" (any_hinge: Hinge, at: 
   })
 
   expect lengths.all(length => (length - lengths[0]).abs() < 0.001)
+}
+
+test "any part is where a plain model puts it, at any point in any hinge's travel" (
+  any_hinge: Hinge,
+  any_part: Part,
+  step: u8,
+) {
+  for swing in Swing.all {
+    for travel in [extended, F64(step) / 255.0, folded] {
+      swung = Hinge { ..any_hinge, swing }
+      (x, y, z) = plain.position(any_part, swung, travel)
+      gap = swung.position_of(any_part, travel).minus(Point { x, y, z })
+      expect [gap.x, gap.y, gap.z].all(millimeters => millimeters.abs() < 0.000_001)
+    }
+  }
+}
+
+test "any gear has a plain model's mass and balance point, extended and folded" (
+  edits: Edits,
+  rates: Rates,
+  any_hinge: Hinge,
+) {
+  gear = design.Design { ..drawn.gear_after(edits).design, rates, hinge: any_hinge }
+  wanted = plain.figures_of(plain.fitted(gear), gear)
+  for at, travel in [extended, folded] {
+    load = gear.load(gear.ledger().lines, travel)
+    expect load.grams == wanted.predicted and (load.center() is none) == (wanted.predicted == 0)
+    found = load.center() else continue
+    for axis, millimeters in [found.x, found.y, found.z] {
+      expect (millimeters - wanted.moments[3 * at + axis] / F64(wanted.predicted)).abs() < 0.000_001
+    }
+  }
 }
