@@ -135,22 +135,33 @@ pub proof fn savings_add_up(gear: Design) {
   changes_add_up(gear.changes.all, gear.items, line => growth.with_growth(line, gear.rates))
 }
 
+pub spec fn is_ledger_of(ledger: Ledger, gear: Design) -> Bool {
+  ledger.listed == lines_for(gear.items, false)
+    and ledger.effects.map(effect => effect.change) == gear.changes.all
+    and (every effect in ledger.effects {
+      effect.taken_out == lines_out(effect.change, gear.items)
+    })
+    and (every id, spot in ledger.spots { tree.leads_to(id, spot.within, gear.items) })
+    and if has_distinct_ids(gear.items) {
+      ledger.lines == counted(gear)
+        and tree.are_spots_of(ledger.spots, places_in(gear.items, false))
+        and every effect in ledger.effects { effect.put_in == lines_in(effect.change, gear.items) }
+    }
+}
+
 pub fn Design.ledger(self) -> Ledger {
   claim grams_in(result.listed) == @items.sum(item => counting.on_aircraft(item))
-  claim result.listed == lines_for(@items, false)
-  claim result.effects.map(effect => effect.change) == @changes.all
-  claim every effect in result.effects { effect.taken_out == lines_out(effect.change, @items) }
-  claim if has_distinct_ids(@items) { tree.are_spots_of(result.spots, places_in(@items, false)) }
-  claim if has_distinct_ids(@items) {
-    every effect in result.effects { effect.put_in == lines_in(effect.change, @items) }
-  }
-
-  claim if has_distinct_ids(@items) { result.lines == counted(self) }
+  claim is_ledger_of(result, self)
 
   listed = counting.count(@items)
   spots = tree.spots(@items)
   effects = @changes.all.map(change => effect_of(change, listed, spots))
-  proof if has_distinct_ids(@items) { puts_in_alike(effects, @items) }
+  proof if has_distinct_ids(@items) {
+    mirrors_alike(spots, @items)
+    prove every effect in effects { effect.put_in == lines_in(effect.change, @items) }
+    puts_in_alike(effects, @items)
+  }
+
   Ledger { listed, effects, lines: apply(effects, listed), spots }
 }
 

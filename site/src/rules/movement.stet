@@ -1,10 +1,15 @@
 // Splits the movement between two designs among its causes, so that the pieces add up to the whole.
 import ./adoption { Adoption, Placed }
 import ./balance { Hinge, Point }
+import ./changes { Change }
 import ./counting { Line }
 import ./design { Design, Ledger }
+import ./dues { Column, amount, mass, mass_in }
 import ./growth { Rates, with_growth }
 import ./parts { Id }
+import ./tree
+
+part proofs/movement
 
 pub type Cause = change(Id) | reading(Id) | part(Id) | rates | hinge
 
@@ -37,6 +42,7 @@ fn Shift.reversed(self) -> Shift {
 // What these lines would add to an empty gear.
 pub fn shift_of(lines: [Line], rates: Rates, hinge: Hinge) -> Shift {
   claim result.grams == lines.sum(line => with_growth(line, rates))
+  claim every column: Column { amount(result, column) == mass_in(lines, rates, column) }
 
   down = balance.load_of(balance.place(lines, rates, hinge, balance.extended))
   up = balance.load_of(balance.place(lines, rates, hinge, balance.folded))
@@ -49,7 +55,8 @@ pub fn shift_of(lines: [Line], rates: Rates, hinge: Hinge) -> Shift {
 }
 
 // A design, with its ledger worked out.
-pub data Version { design: Design, ledger: Ledger }
+pub type Version { pub readonly design: Design, pub readonly ledger: Ledger }
+  claim design.is_ledger_of(@ledger, @design)
 
 pub fn Version.new(take design: Design) -> Version { Version { ledger: design.ledger(), design } }
 
@@ -61,13 +68,28 @@ pub spec fn explained(causes: Map<Cause, Shift>) -> Int {
   causes.values().sum(shift => shift.grams)
 }
 
+pub spec fn told(causes: Map<Cause, Shift>, cause: Cause, column: Column) -> Int {
+  if causes.get(cause) is some(shift) { amount(shift, column) } else { 0 }
+}
+
 // The rates and the hinge are changed first, on the earlier parts. Then every earlier line is taken
 // off and every later one is put on, each under its cause, so that what's unchanged cancels. An
 // adoption hands its parts over between the change and the list, at their figures of that moment.
 pub fn by_cause(before: Version, after: Version) -> Map<Cause, Shift> {
   claim explained(result) == predicted(after) - predicted(before)
+  claim if dues.are_comparable(before.design, after.design) {
+    every cause: Cause {
+      every column: Column {
+        told(result, cause, column) == dues.due(cause, column, before, after)
+      }
+    }
+  }
 
   blame = Blame(before, after)
+  proof if dues.are_comparable(before.design, after.design) {
+    both_split_fairly(before, after, blame)
+  }
+
   add_up(
     repricing(before.ledger.lines, before.design.rates, before.design.hinge, blame)
       + reversed(entries_for(before.ledger, blame))
@@ -80,11 +102,24 @@ data Entry { cause: Cause, shift: Shift }
 
 spec fn entered(entries: [Entry]) -> Int { entries.sum(entry => entry.shift.grams) }
 
+spec fn under(entries: [Entry], cause: Cause, column: Column) -> Int {
+  entries.sum(entry => if entry.cause == cause { amount(entry.shift, column) } else { 0 })
+}
+
 fn add_up(entries: [Entry]) -> Map<Cause, Shift> {
   claim explained(result) == entered(entries)
+  claim every cause: Cause {
+    every column: Column { told(result, cause, column) == under(entries, cause, column) }
+  }
 
   var causes = Map<Cause, Shift>()
-  for entry in entries {
+  for at, entry in entries {
+    invariant every cause: Cause {
+      every column: Column {
+        told(causes, cause, column) == under(entries[..at], cause, column)
+      }
+    }
+
     causes[entry.cause] = entry.shift.plus(causes.get(entry.cause) else Shift {})
   }
 
@@ -93,6 +128,11 @@ fn add_up(entries: [Entry]) -> Map<Cause, Shift> {
 
 fn reversed(entries: [Entry]) -> List<Entry> {
   claim entered(result) == -entered(entries)
+  claim every cause: Cause {
+    every column: Column {
+      under(result, cause, column) == -under(entries, cause, column)
+    }
+  }
 
   entries.map(entry => Entry { ..entry, shift: entry.shift.reversed() })
 }
@@ -102,6 +142,16 @@ fn repricing(lines: [Line], rates: Rates, hinge: Hinge, blame: Blame) -> List<En
   claim entered(result)
     == lines.sum(line => with_growth(line, blame.rates))
       - lines.sum(line => with_growth(line, rates))
+  claim every cause: Cause {
+    every column: Column {
+      under(result, cause, column)
+        == if cause == :rates {
+          mass_in(lines, blame.rates, column) - mass_in(lines, rates, column)
+        } else {
+          0
+        }
+    }
+  }
 
   as_it_was = shift_of(lines, rates, hinge)
   repriced = shift_of(lines, blame.rates, hinge)
@@ -115,6 +165,14 @@ fn repricing(lines: [Line], rates: Rates, hinge: Hinge, blame: Blame) -> List<En
 // Enters a line under a cause. An adopted change doesn't answer for later rates or a later hinge.
 fn enter(line: Line, cause: Cause, blame: Blame) -> List<Entry> {
   claim entered(result) == with_growth(line, blame.rates)
+  claim if blame.span.adoptions.is_empty() {
+    every other: Cause {
+      every column: Column {
+        under(result, other, column)
+          == if other == cause { mass(line, blame.rates, column) } else { 0 }
+      }
+    }
+  }
 
   if blame.span.adoptions.first_where(it => cause == :change(it.change)) is some(adopted) {
     return [Entry { cause, shift: shift_of([line], adopted.rates, adopted.hinge) }]
@@ -134,15 +192,58 @@ fn transfer(line: Line, from: Cause, to: Cause, blame: Blame) -> List<Entry> {
 fn entries_for(ledger: Ledger, blame: Blame) -> List<Entry> {
   claim entered(result) == ledger.lines.sum(line => with_growth(line, blame.rates))
 
+  claim if blame.span.adoptions.is_empty() {
+    every cause: Cause {
+      every column: Column {
+        under(result, cause, column) == split(ledger, blame, cause, column)
+      }
+    }
+  }
+
   var entries = List<Entry>()
-  for line in ledger.lines {
+  for at, line in ledger.lines {
+    invariant if blame.span.adoptions.is_empty() {
+      every cause: Cause {
+        every column: Column {
+          under(entries, cause, column) == blamed(ledger.lines[..at], ledger, blame, cause, column)
+        }
+      }
+    }
+
     entries.append(enter(line, blame.cause_in(ledger, line), blame))
   }
 
   // A replaced part is still on the list, and it's the change that gets the credit for its going.
-  for effect in ledger.effects {
+  for at, effect in ledger.effects {
+    invariant if blame.span.adoptions.is_empty() {
+      every cause: Cause {
+        every column: Column {
+          under(entries, cause, column)
+            == blamed(ledger.lines, ledger, blame, cause, column)
+              + credited(ledger.effects[..at], ledger, blame, cause, column)
+        }
+      }
+    }
+
     if not effect.change.is_included { continue }
-    for line in effect.taken_out {
+    spec earlier = entries
+    for done, line in effect.taken_out {
+      invariant if blame.span.adoptions.is_empty() {
+        every cause: Cause {
+          every column: Column {
+            under(entries, cause, column)
+              == under(earlier, cause, column) + given_back(
+                effect.taken_out[..done],
+                effect.change.id,
+                ledger,
+                blame,
+                cause,
+                column,
+              )
+          }
+        }
+      }
+
       entries.append(transfer(line, :change(effect.change.id), blame.cause_in(ledger, line), blame))
     }
   }
@@ -153,6 +254,7 @@ fn entries_for(ledger: Ledger, blame: Blame) -> List<Entry> {
 // What an adoption takes out ends its time on the list there, and what it puts in begins.
 fn handovers(blame: Blame) -> List<Entry> {
   claim entered(result) == 0
+  claim if blame.span.adoptions.is_empty() { result.is_empty() }
 
   var entries = List<Entry>()
   for adopted in blame.span.adoptions {
@@ -176,6 +278,12 @@ fn handovers(blame: Blame) -> List<Entry> {
 pub data Span { adoptions: List<Adoption>, first: Map<Id, Line>, last: Map<Id, Line> }
 
 pub fn Span.new(before: Version, after: Version) -> Span {
+  claim if dues.are_comparable(before.design, after.design) {
+    result.adoptions.is_empty()
+      and indexes(result.first, before.ledger.listed)
+      and indexes(result.last, after.ledger.listed)
+  }
+
   adoptions = adoption.between(before.design, after.design)
   put_in = adoptions.flat_map(it => it.put_in).map(placed => placed.line)
   taken_out = adoptions.flat_map(it => it.taken_out).map(placed => placed.line)
@@ -199,16 +307,19 @@ type Blame {
 }
 
 fn Blame.new(before: Version, after: Version) -> Blame {
-  (earlier, later) = (before.ledger.included(), after.ledger.included())
-  var proposed = Map<Id, Id>(), replaced = Map<Id, Id>()
-  for change in earlier + later {
-    for addition in change.adds { proposed[addition.part.id] = change.id }
-  }
+  claim result.rates == after.design.rates
+  claim if dues.are_comparable(before.design, after.design) { is_fair(result, before, after) }
 
-  // A new figure for a part that's replaced in both designs moves nothing, and shouldn't be listed.
-  for change in later + after.design.adopted {
-    was = earlier.first_where(other => other.id == change.id) else continue
-    for part in change.replaces.filter(id => was.replaces.has(id)) { replaced[part] = change.id }
+  (earlier, later) = (before.ledger.included(), after.ledger.included())
+  prove earlier == ticked(before.design) and later == ticked(after.design)
+  (proposed, replaced) = (bringers(earlier + later), keepers(earlier, later + after.design.adopted))
+  proof if dues.are_comparable(before.design, after.design) {
+    finds_the_bringers(proposed, before.design, after.design)
+    prove every part: Id {
+      replaced.get(part) == dues.keeper(part, before.design, after.design)
+    } by {
+      finds_the_keepers(replaced, before.design, after.design, part)
+    }
   }
 
   Blame {
@@ -222,9 +333,51 @@ fn Blame.new(before: Version, after: Version) -> Blame {
   }
 }
 
-fn readings(ledger: Ledger) -> Set<Id> { Set.of(ledger.listed.filter_map(line => line.weighed_in)) }
+fn bringers(proposals: [Change]) -> Map<Id, Id> {
+  claim are_bringers(result, proposals)
+
+  var found = Map<Id, Id>()
+  for change in proposals {
+    for addition in change.adds { found[addition.part.id] = change.id }
+  }
+
+  found
+}
+
+// A new figure for a part that's replaced in both designs moves nothing, and shouldn't be listed.
+fn keepers(earlier: [Change], later: [Change]) -> Map<Id, Id> {
+  claim are_keepers(result, earlier, later)
+
+  var found = Map<Id, Id>()
+  for at, change in later {
+    invariant are_keepers(found, earlier, later[..at])
+
+    was = earlier.first_where(other => other.id == change.id) else continue
+    again = change.replaces.filter(id => was.replaces.has(id))
+    spec so_far = found
+    for done, part in again {
+      invariant every id: Id {
+        found.get(id) == if again[..done].has(id) { some(change.id) } else { so_far.get(id) }
+      }
+
+      found[part] = change.id
+    }
+  }
+
+  found
+}
+
+fn readings(ledger: Ledger) -> Set<Id> {
+  claim every id: Id {
+    result.has(id) == any line in ledger.listed { line.weighed_in == id }
+  }
+
+  Set.of(ledger.listed.filter_map(line => line.weighed_in))
+}
 
 fn Blame.cause_in(self, ledger: Ledger, line: Line) -> Cause {
+  claim result == cause_for(line.part.id, ledger, self)
+
   if ledger.spots.get(line.part.id) is some(spot) { return @cause_of(line.part.id, spot.within) }
   :change(@proposed.get(line.part.id) else panic("a part that isn't listed is a change's"))
 }

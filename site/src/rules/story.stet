@@ -2,6 +2,7 @@
 import ./balance { Point }
 import ./counting { Line }
 import ./design { Design }
+import ./dues { Column, amount, due }
 import ./figures { as_typed }
 import ./movement { Cause, Drift, Shift, Span, Version }
 import ./parts { Assembly, Id, Maturity }
@@ -26,6 +27,18 @@ pub fn steps(before: Version, after: Version) -> List<Step> {
   claim result.sum(step => step.shift.grams)
     == movement.predicted(after) - movement.predicted(before)
 
+  // Each step has what its cause is due, and a cause that's due anything has a step.
+  claim if dues.are_comparable(before.design, after.design) {
+    every column: Column {
+      (every step in result {
+        amount(step.shift, column) == due(step.cause, column, before, after)
+      })
+        and every cause: Cause {
+          due(cause, column, before, after) == 0 or any step in result { step.cause == cause }
+        }
+    }
+  }
+
   (from, to) = (before.whole(), after.whole())
   span = Span(before, after)
   largest_first(movement.by_cause(before, after)).map(((cause, shift)) => Step {
@@ -38,6 +51,10 @@ pub fn steps(before: Version, after: Version) -> List<Step> {
 
 fn largest_first(causes: Map<Cause, Shift>) -> List<(Cause, Shift)> {
   claim result.sum(entry => entry.1.grams) == movement.explained(causes)
+  claim every entry in result { identical(causes.get(entry.0), some(entry.1)) }
+  claim every cause, shift in causes {
+    (shift.basic == 0 and shift.grams == 0) or any entry in result { entry.0 == cause }
+  }
 
   var found = List<(Cause, Shift)>()
   for cause, shift in causes {

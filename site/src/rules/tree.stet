@@ -83,9 +83,22 @@ pub spec fn place_at(id: Id, spot: Spot) -> Place {
   Place { id, is_assembly: spot.is_assembly, is_paired: spot.is_paired }
 }
 
+// Whether going into each of these assemblies in turn leads to the item.
+pub spec fn leads_to(id: Id, around: [Id], items: [Item]) -> Bool {
+  decreases around.size
+
+  outermost = around.first() else return any item in items { item.id() == id }
+  any item in items {
+    item is :assembly(assembly)
+      and assembly.id == outermost
+      and leads_to(id, around[1..], assembly.items)
+  }
+}
+
 // Returns every item's spot, in the order of the list.
 pub fn spots(items: [Item]) -> Map<Id, Spot> {
   claim if has_distinct_ids(items) { are_spots_of(result, places_in(items, false)) }
+  claim every id, spot in result { leads_to(id, spot.within, items) }
 
   prove if has_distinct_ids(items) {
     every one in places_in(items, false) {
@@ -106,9 +119,11 @@ pub fn spots(items: [Item]) -> Map<Id, Spot> {
 
 fn add_spots(edit found: Map<Id, Spot>, items: [Item], within: [Id], is_in_mirror: Bool = false) {
   claim has_gained(found, old found, places_in(items, is_in_mirror))
+  claim are_reached(found, old found, within, items)
 
   for at, item in items {
     invariant has_gained(found, old found, places_in(items[..at], is_in_mirror))
+    invariant are_reached(found, old found, within, items)
 
     is_mirrored = is_in_mirror or item.is_mirrored()
     found[item.id()] = Spot {
@@ -129,6 +144,20 @@ spec fn has_gained(found: Map<Id, Spot>, before: Map<Id, Spot>, places: [Place])
   (every place in places { found.has(place.id) })
     and (every id, _ in before { found.has(id) })
     and every id, spot in found { before.get(id) == spot or places.has(place_at(id, spot)) }
+}
+
+spec fn are_reached(
+  found: Map<Id, Spot>,
+  before: Map<Id, Spot>,
+  within: [Id],
+  items: [Item],
+) -> Bool {
+  every id, spot in found {
+    before.get(id) == spot
+      or (spot.within.size >= within.size
+        and spot.within[..within.size] == within
+        and leads_to(id, spot.within[within.size..], items))
+  }
 }
 
 // Whether what's put in this assembly is mirrored with it.

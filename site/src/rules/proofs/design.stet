@@ -1,5 +1,12 @@
 part of design
 
+proof fn mirrors_alike(spots: Map<Id, Spot>, items: [Item]) {
+  require tree.are_spots_of(spots, places_in(items, false))
+  claim every assembly: Id? {
+    tree.is_paired(spots, assembly) == is_mirrored_in(assembly, items)
+  }
+}
+
 proof fn puts_in_alike(effects: [Effect], items: [Item]) {
   require every effect in effects { effect.put_in == lines_in(effect.change, items) }
   claim effects.filter(effect => effect.change.is_included).flat_map(effect => effect.put_in)
@@ -57,6 +64,12 @@ pub proof fn changes_add_up(proposals: [Change], items: [Item], weight: fn(Line)
     spec earlier = proposals[..proposals.size - 1]
     changes_add_up(earlier, items, weight)
     one_more_is_taken_out(earlier, last, lines_for(items, false), weight)
+    prove proposals == earlier + [last]
+    prove new_lines(proposals, items).sum(weight)
+      == new_lines(earlier, items).sum(weight)
+        + if last.is_included { lines_in(last, items).sum(weight) } else { 0 }
+    sum_join(kept_lines(proposals, items), new_lines(proposals, items), weight)
+    sum_join(kept_lines(earlier, items), new_lines(earlier, items), weight)
   }
 }
 

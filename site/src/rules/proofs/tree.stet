@@ -21,3 +21,11 @@ pub proof fn the_named_are_counted(items: [Item], id: Id) {
     if last is :assembly(assembly) { the_named_are_counted(assembly.items, id) }
   }
 }
+
+pub proof fn the_listed_have_spots(spots: Map<Id, Spot>, items: [Item], id: Id) {
+  require are_spots_of(spots, places_in(items, false))
+  claim spots.has(id) == (times_in(items, id) > 0)
+
+  places_are_counted(items, false, id)
+  prove spots.has(id) == any place in places_in(items, false) { place.id == id }
+}
