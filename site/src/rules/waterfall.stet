@@ -7,13 +7,26 @@ pub data Bar { step: Step, left: F64, width: F64 }
 pub data Chapter { key kind: Kind, bars: List<Bar>, grams: Int }
 
 pub fn chapters(steps: [Step]) -> List<Chapter> {
-  bars = laid_end_to_end(steps.sorted_by(step => Int(step.reason.kind)))
-  bars
-    .group_by(bar => bar.step.reason.kind)
-    .map((kind, own) => Chapter { kind, bars: own, grams: own.sum(bar => bar.step.shift.grams) })
+  claim result.sum(chapter => chapter.grams) == steps.sum(step => step.shift.grams)
+  claim every chapter in result {
+    chapter.grams == chapter.bars.sum(bar => bar.step.shift.grams)
+  }
+
+  sorted = steps.sorted_by(step => Int(step.reason.kind))
+  bars = laid_end_to_end(sorted)
+  groups = bars.group_by(bar => bar.step.reason.kind)
+  prove bars.sum(bar => bar.step.shift.grams) == sorted.sum(step => step.shift.grams)
+  proof sum_by_groups(bars, bar => bar.step.reason.kind, groups, bar => bar.step.shift.grams)
+  groups.map((kind, own) => Chapter {
+    kind,
+    bars: own,
+    grams: own.sum(bar => bar.step.shift.grams),
+  })
 }
 
 fn laid_end_to_end(steps: [Step]) -> List<Bar> {
+  claim identical(result.map(bar => bar.step)[..], steps)
+
   var running: List<Int> = [0]
   for at, step in steps { running.push(running[at] + step.shift.grams) }
   (low, high) = (running.min() else 0, running.max() else 0)

@@ -7,7 +7,7 @@ proof fn mirrors_alike(spots: Map<Id, Spot>, items: [Item]) {
   }
 }
 
-proof fn puts_in_alike(effects: [Effect], items: [Item]) {
+pub proof fn puts_in_alike(effects: [Effect], items: [Item]) {
   require every effect in effects { effect.put_in == lines_in(effect.change, items) }
   claim effects.filter(effect => effect.change.is_included).flat_map(effect => effect.put_in)
     == new_lines(effects.map(effect => effect.change), items)
@@ -32,7 +32,7 @@ proof fn parts_are_counted(items: [Item], id: Id) {
   }
 }
 
-proof fn new_lines_are_counted(changes: [Change], items: [Item], id: Id) {
+pub proof fn new_lines_are_counted(changes: [Change], items: [Item], id: Id) {
   claim new_lines(changes, items).count(line => line.part.id == id)
     <= changes.sum(change => times_proposed(change, id))
 
@@ -87,4 +87,11 @@ proof fn one_more_is_taken_out(
       } else {
         0
       }
+}
+
+pub proof fn has_its_ids(gear: Design) {
+  require holds_together(gear)
+  claim tree.has_distinct_ids(gear.items)
+
+  prove every id: Id { tree.times_in(gear.items, id) <= times_used(gear, id) <= 1 }
 }

@@ -121,7 +121,7 @@ proof fn splits_fairly(
     == dues.held(cause, column, version, before, after)
 
   spec (gear, ledger) = (version.design, version.ledger)
-  has_its_ids(gear)
+  design.has_its_ids(gear)
   design.changes_add_up(
     gear.changes.all,
     gear.items,
@@ -290,15 +290,6 @@ spec fn are_keepers(found: Map<Id, Id>, earlier: [Change], later: [Change]) -> B
     }
 }
 
-proof fn has_its_ids(gear: Design) {
-  require design.holds_together(gear)
-  claim tree.has_distinct_ids(gear.items)
-
-  prove every id: Id {
-    tree.times_in(gear.items, id) <= design.times_used(gear, id) <= 1
-  }
-}
-
 proof fn credits_add_up(
   effects: [design.Effect],
   gear: Design,
@@ -337,8 +328,8 @@ proof fn answers_alike(part: Id, around: [Id], before: Version, after: Version, 
   require is_fair(blame, before, after)
   claim blame.cause_of(part, around) == dues.answering(part, around, before, after)
 
-  has_its_ids(before.design)
-  has_its_ids(after.design)
+  design.has_its_ids(before.design)
+  design.has_its_ids(after.design)
   design.lines_are_counted(before.design.items, false, part)
   design.lines_are_counted(after.design.items, false, part)
   prove is_loose(blame.span.first.get(part)) == dues.is_loose(part, before)
