@@ -151,6 +151,8 @@ proof fn adopting_keeps_ids_apart(change: Change, before: Design, after: Design)
 
   claim every other in after.changes.all { refers_to_listed(other, after.items) }
 
+  design.has_its_ids(before)
+  prove refers_to_listed(change, before.items)
   prove every id: Id {
     design.times_used(after, id) <= design.times_used(before, id)
       and tree.times_as(after.items, id, true) == tree.times_as(before.items, id, true)
