@@ -158,7 +158,6 @@ pub fn Design.ledger(self) -> Ledger {
   effects = @changes.all.map(change => effect_of(change, listed, spots))
   proof if has_distinct_ids(@items) {
     mirrors_alike(spots, @items)
-    prove every effect in effects { effect.put_in == lines_in(effect.change, @items) }
     puts_in_alike(effects, @items)
   }
 

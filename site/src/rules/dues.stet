@@ -136,7 +136,10 @@ pub proof fn a_part_is_due_its_difference(
   claim due(:part(now.part.id), column, before, after)
     == mass(now, rates, column) - mass(was, rates, column)
 
+  // In the earlier design, the part holds its own line and no other.
   holds_its_own_line(was, before, before, after, column)
+
+  // The same goes for the later one.
   holds_its_own_line(now, after, before, after, column)
 }
 

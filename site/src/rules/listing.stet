@@ -91,9 +91,7 @@ fn standings_from(ticked: [Effect]) -> Map<Id, Standing> {
   claim are_standings(result, ticked)
 
   var found = Map<Id, Standing>()
-  for at, effect in ticked {
-    invariant are_standings(found, ticked[..at])
-
+  for effect in ticked {
     mark(edit found, effect.put_in, :added_by(effect.change))
     mark(edit found, effect.taken_out, :replaced_by(effect.change))
   }

@@ -311,7 +311,6 @@ fn Blame.new(before: Version, after: Version) -> Blame {
   claim if dues.are_comparable(before.design, after.design) { is_fair(result, before, after) }
 
   (earlier, later) = (before.ledger.included(), after.ledger.included())
-  prove earlier == ticked(before.design) and later == ticked(after.design)
   (proposed, replaced) = (bringers(earlier + later), keepers(earlier, later + after.design.adopted))
   proof if dues.are_comparable(before.design, after.design) {
     finds_the_bringers(proposed, before.design, after.design)

@@ -54,8 +54,6 @@ fn give_ids(edit adds: List<Addition>, earlier: [Addition], edit current: Projec
 
   var own_ids = earlier.map(it => it.part.id)
   for at, edit addition in adds {
-    invariant identical(current, Project { ..old current, next_id: current.next_id })
-    invariant adds.map(it => it.assembly) == (old adds).map(it => it.assembly)
     invariant old current.next_id <= current.next_id and every id: Id {
       adds[..at].count(it => it.part.id == id) + own_ids.count_of(id)
         <= earlier.count(it => it.part.id == id) + Int(old current.next_id <= id < current.next_id)
@@ -136,6 +134,9 @@ pub proof fn adopting_keeps_the_totals(change: Change, before: Design, after: De
   claim predicted_in(counted(after), after.rates) == predicted_in(counted(before), before.rates)
 
   spec no_growth = Rates { estimated: 0, calculated: 0, weighed: 0 }
+
+  // The basic mass is the predicted mass with no allowances.
+  prove every line: Line { growth.with_growth(line, no_growth) == line.grams }
   keeps_the_total(change, before, after, no_growth)
   keeps_the_total(change, before, after, before.rates)
 }
@@ -213,9 +214,7 @@ pub fn outdated_readings(items: [Item], change: Change) -> List<Assembly> {
   claim result == outdated_in(items, change)
 
   var found = List<Assembly>()
-  for at, item in items {
-    invariant found == outdated_in(items[..at], change)
-
+  for item in items {
     :assembly(assembly) = item else continue
     if assembly.reading is not none and touches(change, item) { found.push(assembly) }
     found.append(outdated_readings(assembly.items, change))

@@ -53,6 +53,7 @@ pub spec fn have_no_clash(proposals: [Change]) -> Bool {
   }
 }
 
+// No two ticked changes take out the same line, so any sum over the lines moves by each in turn.
 pub proof fn changes_add_up(proposals: [Change], items: [Item], weight: fn(Line) -> Int) {
   require have_no_clash(proposals)
   claim (kept_lines(proposals, items) + new_lines(proposals, items)).sum(weight)
@@ -92,6 +93,4 @@ proof fn one_more_is_taken_out(
 pub proof fn has_its_ids(gear: Design) {
   require holds_together(gear)
   claim tree.has_distinct_ids(gear.items)
-
-  prove every id: Id { tree.times_in(gear.items, id) <= times_used(gear, id) <= 1 }
 }

@@ -68,7 +68,6 @@ proof fn starts_out_knowing(lister: Lister, version: Version, ticked: [Effect]) 
   claim knows(lister, version.design)
 
   spec gear = version.design
-  design.has_its_ids(gear)
   prove every parent: Id? {
     (lister.additions.get(parent) else []) == added_to(parent, gear.changes.all)
   } by {
@@ -106,19 +105,18 @@ proof fn stands_rightly(line: Line, version: Version, ticked: [Effect]) {
 
   spec (gear, id) = (version.design, line.part.id)
   spec new = design.new_lines(gear.changes.all, gear.items)
-  design.has_its_ids(gear)
   design.puts_in_alike(version.ledger.effects, gear.items)
-  prove design.times_used(gear, id) <= 1
   design.no_part_counts_twice(gear, id)
-  design.lines_are_counted(gear.items, false, id)
-  design.new_lines_are_counted(gear.changes.all, gear.items, id)
-  prove version.ledger.listed.count(it => it.part.id == id) + new.count(it => it.part.id == id) <= 1
+
+  // The part has one line, which is either listed or new.
+  prove version.ledger.listed.count(it => it.part.id == id) + new.count(it => it.part.id == id)
+      <= 1 by {
+    design.lines_are_counted(gear.items, false, id)
+    design.new_lines_are_counted(gear.changes.all, gear.items, id)
+  }
+
   prove puts_in(ticked, id) == any it in new { it.part.id == id }
-  prove every it in version.ledger.listed { it.part.id != id or it == line }
   takes_out_the_replaced(version.ledger.effects, gear.items, id)
-  prove takes_out(ticked, id)
-    == (version.ledger.listed.has(line) and design.is_replaced(id, gear.changes.all))
-  prove design.counted(gear).has(line) == not takes_out(ticked, id)
   prove lines_named(id, gear).size <= 1
 }
 

@@ -89,6 +89,8 @@ proof fn both_split_fairly(before: Version, after: Version, blame: Blame) {
     splits_fairly(before, before, after, blame, cause, column)
     splits_fairly(after, before, after, blame, cause, column)
     settings_hold_no_part(before, before, after, cause, column)
+
+    // Nor do the rates or the hinge hold a part of the later design.
     settings_hold_no_part(after, before, after, cause, column)
   }
 }
@@ -103,6 +105,8 @@ proof fn settings_hold_no_part(
   claim if cause is :rates | :hinge { dues.held(cause, column, version, before, after) == 0 }
 }
 
+// `entries_for` starts from the lines that count, and `held` from the list. They meet because the
+// replaced lines are given back.
 proof fn splits_fairly(
   version: Version,
   before: Version,
@@ -174,8 +178,6 @@ proof fn new_parts_are_their_changes(
 
   prove every addition in change.adds { not ledger.spots.has(addition.part.id) } by {
     prove changes.times_proposed(change, addition.part.id) > 0
-    prove design.times_used(gear, addition.part.id) <= 1
-    prove tree.times_in(gear.items, addition.part.id) == 0
     tree.the_listed_have_spots(ledger.spots, gear.items, addition.part.id)
   }
 
@@ -205,7 +207,6 @@ proof fn listed_parts_answer(
       == dues.answering(line.part.id, ledger.spots.get(line.part.id)?.within else [], before, after)
   } by {
     design.lines_are_counted(items, false, line.part.id)
-    prove ledger.listed.count(other => other.part.id == line.part.id) > 0
     tree.the_listed_have_spots(ledger.spots, items, line.part.id)
     answers_alike(line.part.id, ledger.spots[line.part.id].within, before, after, blame)
   }
@@ -224,11 +225,8 @@ proof fn finds_the_keepers(replaced: Map<Id, Id>, before: Design, after: Design,
       == dues.keeps_out(now, part, before)
   }
 
-  prove every done in after.adopted { not replaces_again(done, part, ticked(before)) }
-
   if after.changes.all.first_where(now => dues.keeps_out(now, part, before)) is some(found) {
     prove (ticked(after) + after.adopted).has(found)
-    prove replaced.has(part)
   }
 }
 
@@ -245,10 +243,6 @@ proof fn finds_the_bringers(proposed: Map<Id, Id>, before: Design, after: Design
       has_one_bringer(before, change, other, addition.part.id)
       has_one_bringer(after, change, other, addition.part.id)
     }
-  }
-
-  prove every change in before.changes.all + after.changes.all {
-    not change.is_included or (ticked(before) + ticked(after)).has(change)
   }
 }
 

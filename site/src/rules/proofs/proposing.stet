@@ -102,6 +102,7 @@ proof fn goes_to_one_place(
 // 1 if a new part has this id.
 spec fn naming(addition: Addition, id: Id) -> Int { Int(addition.part.id == id) }
 
+// The replaced parts lose their ids, and each assembly gains those of the parts that are put in it.
 proof fn moves_the_ids(later: [Item], items: [Item], change: Change, is_in_mirror: Bool, id: Id) {
   require are_left_of(later, items, change)
   claim tree.times_as(later, id, true) == tree.times_as(items, id, true)
@@ -152,7 +153,6 @@ proof fn adopting_keeps_ids_apart(change: Change, before: Design, after: Design)
   claim every other in after.changes.all { refers_to_listed(other, after.items) }
 
   design.has_its_ids(before)
-  prove refers_to_listed(change, before.items)
   prove every id: Id {
     design.times_used(after, id) <= design.times_used(before, id)
       and tree.times_as(after.items, id, true) == tree.times_as(before.items, id, true)
@@ -165,6 +165,7 @@ proof fn adopting_keeps_ids_apart(change: Change, before: Design, after: Design)
   }
 }
 
+// What the change put in is now listed, and what it took out isn't, so the same lines count.
 proof fn keeps_the_total(change: Change, before: Design, after: Design, rates: Rates) {
   require holds_together(before), before.changes.all.has(change), change.is_included
   require is_adoption(change, before, after), outdated_in(before.items, change).is_empty()
@@ -386,6 +387,7 @@ proof fn the_untouched_keep_their_mass(
   }
 }
 
+// An assembly with a reading is untouched here, so no share moves, and the rest is a plain sum.
 proof fn moves_the_mass(
   later: [Item],
   items: [Item],

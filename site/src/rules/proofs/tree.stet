@@ -27,5 +27,4 @@ pub proof fn the_listed_have_spots(spots: Map<Id, Spot>, items: [Item], id: Id) 
   claim spots.has(id) == (times_in(items, id) > 0)
 
   places_are_counted(items, false, id)
-  prove spots.has(id) == any place in places_in(items, false) { place.id == id }
 }
