@@ -45,10 +45,10 @@ pub spec fn lines_for(items: [Item], is_in_mirror: Bool) -> [Line] {
 }
 
 pub spec fn lines_of(item: Item, is_in_mirror: Bool) -> [Line] {
-  is_paired = is_in_mirror or item.is_mirrored()
   match item {
-    :part(part) => [loose_line(part, is_paired)]
+    :part(part) => [loose_line(part, is_in_mirror or part.is_mirrored)]
     :assembly(assembly) => {
+      is_paired = is_in_mirror or assembly.is_mirrored
       inside = assembly.items.flat_map(inner => lines_of(inner, is_paired))
       reading = assembly.reading else return inside
       shared(reading, if is_paired { 2 } else { 1 }, inside, assembly.id)

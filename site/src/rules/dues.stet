@@ -26,7 +26,9 @@ pub spec fn mass_in(lines: [Line], rates: Rates, column: Column) -> Int {
 pub spec fn are_comparable(before: Design, after: Design) -> Bool {
   holds_together(before)
     and holds_together(after)
-    and (every record in after.adoptions { before.has_adoption(record.change) })
+    and (every record in after.adoptions {
+      any earlier in before.adoptions { earlier.change == record.change }
+    })
     and (every was in before.changes.all {
       every done in after.adopted { done.id != was.id }
     })
