@@ -74,10 +74,7 @@ pub fn rows(version: Version) -> List<Row> {
   ticked = version.ledger.effects.filter(effect => effect.change.is_included)
   var lister = Lister {
     rates: version.design.rates,
-    lines: Map.of(
-      version.ledger.listed + ticked.flat_map(it => it.put_in),
-      line => (line.part.id, line),
-    ),
+    lines: lines_from(version.ledger.listed, ticked.flat_map(effect => effect.put_in)),
     standings: standings_from(ticked),
     additions: additions_from(ticked),
   }
@@ -85,6 +82,14 @@ pub fn rows(version: Version) -> List<Row> {
   proof if holds_together(version.design) { starts_out_knowing(lister, version, ticked) }
   _ = lister.list(version.design.items, none, proof_only(version.design), is_covered: false)
   lister.rows
+}
+
+fn lines_from(listed: [Line], added: [Line]) -> Map<Id, Line> {
+  claim every id, line in result { line.part.id == id and (listed + added).has(line) }
+
+  var found = Map.of(listed, line => (line.part.id, line))
+  for line in added { found[line.part.id] = line }
+  found
 }
 
 fn standings_from(ticked: [Effect]) -> Map<Id, Standing> {
