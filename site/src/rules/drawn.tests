@@ -8,7 +8,7 @@ import ./plain
 import ./project { Project, unsaved }
 import ./proposing
 
-pub type Pick = Int where 0 <= it <= 11
+pub type Pick = Int where 0 <= it <= 15
 
 // These keep a moment small enough for a float to hold it to the gram-millimeter.
 pub type Light = Kg where 0.001 <= it <= 500
@@ -25,6 +25,7 @@ pub data Figure {
 
 pub type Edit =
   | add_part(figure: Figure, parent: Pick)
+  | add_assembly(parent: Pick)
   | revise(part: Pick, figure: Figure)
   | weigh(assembly: Pick, reading: Light?)
   | mirror(assembly: Pick)
@@ -37,10 +38,11 @@ pub type Edit =
 
 pub type Edits = List<Edit> where it.size <= 16
 
-// Two levels of assemblies, one of them mirrored and one weighed, and three changes of which the
+// Three levels of assemblies, one of them mirrored and one weighed, and three changes of which the
 // first two are rivals.
 pub fn starting_gear() -> Project {
-  wheel = group(3, [sample(4, 45.101), sample(5, 70.007)], reading: 120.001)
+  brake = group(10, [sample(5, 70.007), sample(11, 6.3)])
+  wheel = group(3, [sample(4, 45.101), brake], reading: 120.001)
   leg = group(1, [sample(2, 230), wheel], is_mirrored: true)
   door = group(6, [sample(7, 19), sample(8, 2.503)])
   var gear = project_of([leg, door, sample(9, 40)], proposals: [
@@ -77,6 +79,12 @@ pub fn make(edit gear: Project, step: Edit) {
   match step {
     :add_part(figure, parent) =>
       gear.save_part(figure.of(part(unsaved, 1)), homes[parent % homes.size])
+    :add_assembly(parent) => {
+      // It goes no deeper than the fifth level, to stay clear of the list's limit.
+      shallow =
+        plain.flattened(gear.design.items).filter(it => it.0.is_assembly() and it.1.size < 4)
+      gear.save_assembly(Assembly { id: unsaved, name: "New" }, chosen(shallow, parent)?.0.id())
+    }
     :revise(pick, figure) => if chosen(parts, pick) is some((found, parent)) {
       gear.save_part(figure.of(found), parent)
     }

@@ -1,3 +1,4 @@
+import ./drawn { Edits }
 import ./examples { addition, change, group, leaf, part, project_of }
 
 fn gear() -> Project {
@@ -83,4 +84,16 @@ test "saved text in which two changes have one id isn't read" {
 
 test "saved text whose next id would stand for an unsaved part isn't read" {
   expect Project.from_text(Project { ..Project.blank(), next_id: unsaved }.to_text()) is none
+}
+
+test "a project opens again after any edits on either side of an issue" (
+  earlier: Edits,
+  later: Edits,
+) {
+  var project = drawn.gear_after(earlier)
+  project.issue(time.Date.read("2027-01-08") else panic("that's a date"), "")
+  issued = copy project.issues
+  for step in later { drawn.make(edit project, step) }
+  expect project.issues == issued
+  expect Project.from_text(project.to_text()) == project
 }
