@@ -19,23 +19,31 @@ It opens on an invented sample, which is 20.6 kg over its target.
 Masses are in kg, to the gram. Positions are in mm with the gear extended: X aft, Y right of the centerline, and Z up. Enter one side, and mark the part or its assembly as mirrored. The *basic* mass is what's entered, and the *predicted* mass adds the allowances. The target and the balance point go by the predicted mass.
 
 ## Its rules
-The rules are in site/src/rules, the state is in site/src, and the views are in site/src/views.
+The rules are in site/src/rules, the state is in site/src, and the views are in site/src/views. The longer proofs are in site/src/rules/proofs.
 
-**Proved,** for every input that doesn't overflow a 64-bit sum:
-- **A weighed assembly replaces the sum of its parts.** In the listed total, before any change, it counts for exactly its reading on each side, as long as it has a part. An outer reading replaces those inside it. (counting.stet)
-- **Mirrored parts count once per side.** In that total, a mirrored part or assembly counts twice, however many mirror marks there are around or inside it. (counting.stet)
+**Proved,** for every call that returns, which leaves out a sum that overflows 64 bits:
+- **A weighed assembly replaces the sum of its parts.** On the list it counts for exactly its reading on each side, as long as it has a part. An outer reading replaces those inside it. Each part's share is within a gram a side of its proportion. (counting.stet)
+- **Mirrored parts count once per side,** however many mirror marks there are around or inside them. That goes for a change's new parts too. (counting.stet, design.stet)
+- **What counts is the list with the ticked changes made.** A change takes out the parts that it names, each with its share of any reading, and puts in its own. No part counts twice, and the total is the list's plus what each ticked change is worth. (design.stet)
 - **Folding never changes the mass,** at any point in the gear's travel. (balance.stet)
-- **Two changes that replace the same part are never both included.** Saved text is checked for this as it's read. That the page lets any other change be ticked is only tested. (changes.stet)
-- **Knowing a mass better never raises its allowance,** and an allowance is its rate times the mass, to the nearest gram. Picking the right rate for a part is only tested. (growth.stet)
-- **A statement's causes add up to its movement in predicted mass,** to the gram. Which cause gets which gram, and its wording, are only tested. (movement.stet, story.stet)
+- **Two changes that replace the same part are never both included.** Any other change can be ticked, and any can be ticked out. *Use this instead* always ticks its change, and unticks just its rivals. (changes.stet)
+- **Adopting a change** swaps its parts into the list, drops its rivals and no other change, and clears just the readings around those parts. If it's ticked and clears no reading, the basic and predicted totals stay the same to the gram. It's only refused if the change has gone or the list would get too deep. (proposing.stet)
+- **An allowance is the part's own rate times its mass,** to the nearest gram, and a part under a reading gets the rate for weighed parts. Knowing a mass better never raises it. (growth.stet)
+- **An assembly's subtotal** is the sum of what counts inside it, and a part's row has that part's figures. That every item has a row, in the right place, is only tested. (listing.stet)
+- **A statement's causes add up to its movement in predicted mass,** to the gram, and so do its headings. (movement.stet, story.stet, waterfall.stet)
+- **Each cause gets its own grams,** basic and predicted, *if nothing was adopted since the last issue.* A part that no reading covers gets its own difference, unless one change keeps it out in both statements. A reading gets its parts' difference, a newly ticked change gets what it's worth, and new rates are charged on the earlier parts. This supposes that no new part has passed from one change to another, which the page has no way to do. (dues.stet has the whole rule)
+- **No two things share an id, and all that a change refers to is on the list.** That's true of a new project and of any that's opened, and saving, moving, deleting, importing, ticking and adopting each keep it true. The claims above on changes, subtotals and causes rely on it. It's proved of each of those functions, so a new kind of edit needs the same claim. (project.stet, proposing.stet)
+
+**Checked as it runs:** text that's opened is refused if it has two rivals ticked, muddled ids, a change that refers to nothing, or a muddled record of an adoption. The limit of ten levels is checked on opening, and as an edit or a sheet would pass it.
 
 **Only tested:**
-- The balance point, the fold's geometry, and each cause's share of the balance point's movement. These use floating point.
-- How a reading is shared among an assembly's parts, and the subtotals.
-- Which parts a change takes out and puts in, the mirroring of its new parts, and that the ticked changes' savings add up.
+- The balance point and the fold's geometry, which use floating point. They're compared with a plain model (plain.tests) on random gears and hinges.
+- Which cause gets which gram once a change has been adopted, and each cause's share of the balance point's movement. Every line is compared with books that are kept edit by edit (books.tests). Those runs don't move an item between assemblies, or change the rates or the hinge after an adoption, so such cases have only examples and the next two tests.
 - That an adopted change keeps its line whatever follows, and that its parts are then told like any others. Both are tried on random runs of edits.
-- Editing, adopting, Undo, saving, and the files.
-- All that the page draws and prints. Page tests read back the figures of a small gear that was worked out by hand, and one tries a gear of 800 parts.
+- The statement's wording, and which heading a line goes under.
+- That a valid edit to the list is accepted and saves what was entered, and that a project opens again after any edits.
+- Undo, saving in the browser, several tabs at once, the files, and how an older project's adoptions are filled in.
+- All that the page draws and prints, and that its controls call the rules above. Page tests read back the figures of a small gear that was worked out by hand, and one tries a gear of 800 parts.
 
 ## How a statement tells an adoption
 - **An adopted change's line** has only what the change moved between the last issue and its adoption, and there's no line if that's nothing. A later change of rates or hinge goes under its own heading.
