@@ -27,11 +27,11 @@ The rules are in site/src/rules, the state is in site/src, and the views are in 
 - **What counts is the list with the ticked changes made.** A change takes out the parts that it names, each with its share of any reading, and puts in its own. No part counts twice, and the total is the list's plus what each ticked change is worth. (design.stet)
 - **Folding never changes the mass,** at any point in the gear's travel. (balance.stet)
 - **Two changes that replace the same part are never both included.** Any other change can be ticked, and any can be ticked out. *Use this instead* always ticks its change, and unticks just its rivals. (changes.stet)
-- **Adopting a change** swaps its parts into the list, drops its rivals and no other change, and clears just the readings around those parts. If it's ticked and clears no reading, the basic and predicted totals stay the same to the gram. It's only refused if the change has gone or the list would get too deep. (proposing.stet)
+- **Adopting a change** swaps its parts into the list, drops its rivals and no other change, and clears just the readings around those parts. If it's ticked and clears no reading, the basic and predicted totals stay the same to the gram. An open change can only be refused as making the list too deep, and measuring that depth is only tested. (proposing.stet)
 - **An allowance is the part's own rate times its mass,** to the nearest gram, and a part under a reading gets the rate for weighed parts. Knowing a mass better never raises it. (growth.stet)
 - **An assembly's subtotal** is the sum of what counts inside it, and a part's row has that part's figures. That every item has a row, in the right place, is only tested. (listing.stet)
 - **A statement's causes add up to its movement in predicted mass,** to the gram, and so do its headings. (movement.stet, story.stet, waterfall.stet)
-- **Each cause gets its own grams,** basic and predicted, *if nothing was adopted since the last issue.* A part that no reading covers gets its own difference, unless one change keeps it out in both statements. A reading gets its parts' difference, a newly ticked change gets what it's worth, and new rates are charged on the earlier parts. This supposes that no new part has passed from one change to another, which the page has no way to do. (dues.stet has the whole rule)
+- **Each cause gets its own grams,** basic and predicted, *if nothing was adopted since the last issue.* A part that's listed in both statements under no reading gets its own difference, unless one change keeps it out of both. A reading gets its parts' difference, a newly ticked change gets what it's worth, and new rates are charged on the earlier parts. This supposes that no new part has passed from one change to another, which the page has no way to do. (dues.stet has the whole rule)
 - **No two things share an id, and all that a change refers to is on the list.** That's true of a new project and of any that's opened, and saving, moving, deleting, importing, ticking and adopting each keep it true. The claims above on changes, subtotals and causes rely on it. It's proved of each of those functions, so a new kind of edit needs the same claim. (project.stet, proposing.stet)
 
 **Checked as it runs:** text that's opened is refused if it has two rivals ticked, muddled ids, a change that refers to nothing, or a muddled record of an adoption. The limit of ten levels is checked on opening, and as an edit or a sheet would pass it.
