@@ -136,7 +136,12 @@ pub proof fn adopting_keeps_the_totals(change: Change, before: Design, after: De
   spec no_growth = Rates { estimated: 0, calculated: 0, weighed: 0 }
 
   // The basic mass is the predicted mass with no allowances.
-  prove every line: Line { growth.with_growth(line, no_growth) == line.grams }
+  prove grams_in(counted(before)) == predicted_in(counted(before), no_growth)
+      and grams_in(counted(after)) == predicted_in(counted(after), no_growth) by {
+    sum_same(counted(before), line => line.grams, line => growth.with_growth(line, no_growth))
+    sum_same(counted(after), line => line.grams, line => growth.with_growth(line, no_growth))
+  }
+
   keeps_the_total(change, before, after, no_growth)
   keeps_the_total(change, before, after, before.rates)
 }
