@@ -44,6 +44,13 @@ test "a single leg on the centerline swings as one piece" {
   expect rounded(single.turn(Point { y: 200.0 }, folded)) == (0.0, -2000.0, 1800.0)
 }
 
+test "a single leg's mirrored wheels go with it as it folds sideways" {
+  single = Hinge { ..hinge, at: xyz(0, 0, 2000) }
+  wheels = counting.count([:part(Part { ..wheel, at: xyz(0, 200, 0), is_mirrored: true })])
+  expect place(wheels, no_growth, single, folded).map(lump => rounded(lump.at))
+    == [(0.0, -2000.0, 1800.0), (0.0, -2000.0, 2200.0)]
+}
+
 test "allowances count toward the balance point" {
   known = Part { ..part(2, 100), maturity: :weighed, at: xyz(3000, 0, 0) }
   expect center([part(1, 100), known], extended, rates: Rates { ..no_growth, estimated: 100 })
