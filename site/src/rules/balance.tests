@@ -100,3 +100,26 @@ test "any gear has a plain model's mass and balance point, extended and folded" 
     }
   }
 }
+
+// This needs no model, so it can't share a mistake with one.
+test "a mirrored part goes where two that are entered by hand do, on one leg or two" (
+  any_part: Part,
+  any_hinge: Hinge,
+  step: u8,
+) {
+  // Entered by hand, a part on the centerline can't say which leg it's on.
+  at = Position { ..any_part.at, y: if any_part.at.y == 0 { 1 } else { any_part.at.y } }
+  one = Part { ..any_part, at, is_mirrored: false }
+  marked = counting.count([:part(Part { ..one, is_mirrored: true })])
+  by_hand = counting.count([:part(one), :part(Part { ..one, at: Position { ..at, y: -at.y } })])
+  for y in [0, any_hinge.at.y] {
+    for swing in Swing.all {
+      leg = Hinge { ..any_hinge, swing, at: Position { ..any_hinge.at, y } }
+      wanted = place(by_hand, no_growth, leg, F64(step) / 255.0)
+      for side, lump in place(marked, no_growth, leg, F64(step) / 255.0) {
+        gap = lump.at.minus(wanted[side].at)
+        expect [gap.x, gap.y, gap.z].all(millimeters => millimeters.abs() < 0.000_001)
+      }
+    }
+  }
+}
