@@ -54,7 +54,7 @@ The rules are in site/src/rules, the state is in site/src, and the views are in 
 ## Where the brief was silent
 - **A reading is shared among the assembly's parts** in proportion to their listed masses, so they still say where the mass lies and how much of it swings. Adding, editing or deleting one of them doesn't change the reading. An assembly with no parts counts for nothing.
 - **A reading is of the list without its changes.** A ticked change takes out the replaced part's share, and puts in its new parts with their own allowances. Adopting the change clears the reading, since the assembly is no longer what was weighed.
-- **Each leg turns rigidly about one hinge,** sideways or fore and aft. A part either swings with it or stays put, so a skewed hinge or a folding stay is an approximation.
+- **Each leg turns rigidly about one hinge,** sideways or fore and aft. A part either swings with it or stays put, so a skewed hinge or a folding stay is an approximation. A hinge on the centerline is a single leg's, which carries both of a mirrored pair.
 - **The allowances** start at 10% for estimated, 4% for calculated and 0.5% for weighed. These aren't from any standard.
 - **What a change refers to can't be deleted** until that change is edited or deleted.
 - **Only parts have quantities,** and the list goes ten levels deep.

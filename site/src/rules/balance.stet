@@ -43,7 +43,9 @@ pub fn Point.minus(self, other: Point) -> Point { @plus(other.times(-1.0)) }
 pub fn Hinge.pivot(self) -> Point { Point { ..Point.at(@at), y: F64(@at.y.abs()) } }
 
 // A hinge on the centerline is a single leg's, so then there's no left leg.
-pub fn Hinge.is_on_left(self, point: Point) -> Bool { point.y < 0.0 and @at.y != 0 }
+fn Hinge.has_two_legs(self) -> Bool { @at.y != 0 }
+
+pub fn Hinge.is_on_left(self, point: Point) -> Bool { point.y < 0.0 and @has_two_legs() }
 
 // Turns a point about the hinge of the leg that it's on.
 pub fn Hinge.turn(self, point: Point, travel: F64) -> Point {
@@ -68,6 +70,12 @@ pub fn Hinge.position_of(self, part: Part, travel: F64) -> Point {
   if part.swings { @turn(Point.at(part.at), travel) } else { Point.at(part.at) }
 }
 
+// A mirrored part's twin is on the other leg if there is one, and otherwise swings with this one.
+fn Hinge.position_of_twin(self, part: Part, travel: F64) -> Point {
+  if @has_two_legs() or not part.swings { return @position_of(part, travel).mirrored() }
+  @turn(Point.at(part.at).mirrored(), travel)
+}
+
 // A part's predicted mass on one side. A twin is the mirror image of the one that was entered.
 pub data Lump { id: Id, is_twin: Bool, grams: Int, maturity: Maturity, at: Point }
 
@@ -85,7 +93,12 @@ pub fn place(lines: [Line], rates: Rates, hinge: Hinge, travel: F64) -> List<Lum
       lumps.push(lump)
     } else {
       lumps.push(Lump { ..lump, grams: grams - grams / 2 })
-      lumps.push(Lump { ..lump, is_twin: true, grams: grams / 2, at: at.mirrored() })
+      lumps.push(Lump {
+        ..lump,
+        is_twin: true,
+        grams: grams / 2,
+        at: hinge.position_of_twin(line.part, travel),
+      })
     }
   }
 

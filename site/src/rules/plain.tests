@@ -101,13 +101,13 @@ pub fn figures_of(pieces: [Piece], gear: Design) -> Figures {
     sum.basic += piece.grams
     sum.predicted += predicted
 
-    // A pair's odd gram is on the side that was entered, and the rest balances across the aircraft.
-    off_center = if piece.sides == 2 { predicted % 2 } else { predicted }
-    for at, travel in [0.0, 1.0] {
-      (x, y, z) = position(piece.part, gear.hinge, travel)
-      sum.moments[3 * at] += F64(predicted) * x
-      sum.moments[3 * at + 1] += F64(off_center) * y
-      sum.moments[3 * at + 2] += F64(predicted) * z
+    for side in 0..piece.sides {
+      // A pair's odd gram is on the side that was entered.
+      share = F64((predicted + piece.sides - 1 - side) / piece.sides)
+      for at, travel in [0.0, 1.0] {
+        (x, y, z) = position(piece.part, gear.hinge, travel, is_twin: side == 1)
+        for axis, arm in [x, y, z] { sum.moments[3 * at + axis] += share * arm }
+      }
     }
   }
 
@@ -122,11 +122,12 @@ fn allowance(piece: Piece, rates: Rates) -> Int {
 
 // A swinging part goes round a circle. Its bearing is measured from straight below the hinge,
 // toward the way that the leg goes.
-pub fn position(part: Part, hinge: Hinge, travel: F64) -> (F64, F64, F64) {
-  (x, y, z) = (F64(part.at.x), F64(part.at.y), F64(part.at.z))
+pub fn position(part: Part, hinge: Hinge, travel: F64, is_twin: Bool = false) -> (F64, F64, F64) {
+  across = if is_twin { -1.0 } else { 1.0 }
+  (x, y, z) = (F64(part.at.x), across * F64(part.at.y), F64(part.at.z))
   if not part.swings { return (x, y, z) }
 
-  outboard = if part.at.y < 0 and hinge.at.y != 0 { -1.0 } else { 1.0 }
+  outboard = if hinge.at.y == 0 { 1.0 } else if part.at.y < 0 { -across } else { across }
   (start, center, way) = match hinge.swing {
     :inboard => (y, outboard * F64(hinge.at.y.abs()), -outboard)
     :outboard => (y, outboard * F64(hinge.at.y.abs()), outboard)
