@@ -31,6 +31,11 @@ test "a mirrored pair balances on the centerline in both positions" {
   expect center([pair], folded) == (1100.0, 0.0, 1800.0)
 }
 
+test "a pair of 5 g washers, which come to 11 g, balances on the centerline" {
+  washers = Part { ..wheel, mass: 0.005, is_mirrored: true }
+  expect center([washers], extended, rates: growth.usual_rates) == (1100.0, 0.0, 0.0)
+}
+
 test "a part on the left leg swings about the left hinge, whichever hinge was entered" {
   left = Part { ..wheel, at: xyz(1100, -3200, 0) }
   for entered in [hinge, Hinge { ..hinge, at: xyz(1000, -3000, 2000) }] {
