@@ -84,6 +84,10 @@ pub fn place(lines: [Line], rates: Rates, hinge: Hinge, travel: F64) -> List<Lum
   claim result.sum(lump => lump.grams) == lines.sum(line => growth.with_growth(line, rates))
   claim result.size == lines.sum(line => line.sides)
 
+  // The twins have exactly half of all that's mirrored, so no rounding tips the gear to one side.
+  claim 2 * result.filter(lump => lump.is_twin).sum(lump => lump.grams)
+    == growth.predicted_in(lines.filter(line => line.sides == 2), rates)
+
   var lumps = List<Lump>()
   for line in lines {
     grams = rates.predicted(line)
