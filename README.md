@@ -25,7 +25,7 @@ The rules are in site/src/rules, the state is in site/src, and the views are in 
 - **A weighed assembly replaces the sum of its parts.** On the list it counts for exactly its reading on each side, as long as it has a part. An outer reading replaces those inside it. Each part's share is within a gram a side of its proportion. (counting.stet)
 - **Mirrored parts count once per side,** however many mirror marks there are around or inside them. That goes for a change's new parts too. (counting.stet, design.stet)
 - **What counts is the list with the ticked changes made.** A change takes out the parts that it names, each with its share of any reading, and puts in its own. No part counts twice, and the total is the list's plus what each ticked change is worth. (design.stet)
-- **Folding never changes the mass,** at any point in the gear's travel. (balance.stet)
+- **Folding never changes the mass,** at any point in the gear's travel. The twins have exactly half of all that's mirrored. (balance.stet)
 - **Two changes that replace the same part are never both included.** Any other change can be ticked, and any can be ticked out. *Use this instead* always ticks its change, and unticks just its rivals. (changes.stet)
 - **Adopting a change** swaps its parts into the list, drops its rivals and no other change, and clears just the readings around those parts. If it's ticked and clears no reading, the basic and predicted totals stay the same to the gram. An open change can only be refused as making the list too deep, and measuring that depth is only tested. (proposing.stet)
 - **An allowance is the part's own rate times its mass,** to the nearest gram, and a part under a reading gets the rate for weighed parts. Knowing a mass better never raises it. (growth.stet)

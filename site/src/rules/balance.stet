@@ -76,33 +76,33 @@ fn Hinge.position_of_twin(self, part: Part, travel: F64) -> Point {
   @turn(Point.at(part.at).mirrored(), travel)
 }
 
-// A part's predicted mass on one side. A twin is the mirror image of the one that was entered.
-pub data Lump { id: Id, is_twin: Bool, grams: Int, maturity: Maturity, at: Point }
+// A part's predicted mass on one side, in half grams so that a pair can share an odd gram. A twin
+// is the mirror image of the one that was entered.
+pub data Lump { id: Id, is_twin: Bool, half_grams: Int, maturity: Maturity, at: Point }
 
 // Puts each line where it is at this point in the gear's travel.
 pub fn place(lines: [Line], rates: Rates, hinge: Hinge, travel: F64) -> List<Lump> {
-  claim result.sum(lump => lump.grams) == lines.sum(line => growth.with_growth(line, rates))
+  claim result.sum(lump => lump.half_grams)
+    == 2 * lines.sum(line => growth.with_growth(line, rates))
   claim result.size == lines.sum(line => line.sides)
 
   // The twins have exactly half of all that's mirrored, so no rounding tips the gear to one side.
-  claim 2 * result.filter(lump => lump.is_twin).sum(lump => lump.grams)
+  claim result.filter(lump => lump.is_twin).sum(lump => lump.half_grams)
     == growth.predicted_in(lines.filter(line => line.sides == 2), rates)
 
   var lumps = List<Lump>()
   for line in lines {
-    grams = rates.predicted(line)
-    at = hinge.position_of(line.part, travel)
-    lump = Lump { id: line.part.id, is_twin: false, grams, maturity: line.maturity(), at }
-    if line.sides == 1 {
-      lumps.push(lump)
-    } else {
-      lumps.push(Lump { ..lump, grams: grams - grams / 2 })
-      lumps.push(Lump {
-        ..lump,
-        is_twin: true,
-        grams: grams / 2,
-        at: hinge.position_of_twin(line.part, travel),
-      })
+    lump = Lump {
+      id: line.part.id,
+      is_twin: false,
+      half_grams: 2 * rates.predicted(line) / line.sides,
+      maturity: line.maturity(),
+      at: hinge.position_of(line.part, travel),
+    }
+
+    lumps.push(lump)
+    if line.sides == 2 {
+      lumps.push(Lump { ..lump, is_twin: true, at: hinge.position_of_twin(line.part, travel) })
     }
   }
 
@@ -110,26 +110,28 @@ pub fn place(lines: [Line], rates: Rates, hinge: Hinge, travel: F64) -> List<Lum
 }
 
 // A mass, and its moment about the origin in gram-millimeters.
-pub data Load { grams: Int = 0, moment: Point = Point {} }
+pub data Load { half_grams: Int = 0, moment: Point = Point {} }
+
+pub fn Load.grams(self) -> Int { @half_grams / 2 }
 
 pub fn load_of(lumps: [Lump]) -> Load {
-  claim result.grams == lumps.sum(lump => lump.grams)
+  claim result.half_grams == lumps.sum(lump => lump.half_grams)
 
   var load = Load {}
   for lump in lumps {
-    load.grams += lump.grams
-    load.moment = load.moment.plus(lump.at.times(F64(lump.grams)))
+    load.half_grams += lump.half_grams
+    load.moment = load.moment.plus(lump.at.times(F64(lump.half_grams) / 2.0))
   }
 
   load
 }
 
 pub proof fn folding_keeps_the_mass(lines: [Line], rates: Rates, hinge: Hinge, travel: F64) {
-  claim load_of(place(lines, rates, hinge, travel)).grams
-    == load_of(place(lines, rates, hinge, extended)).grams
+  claim load_of(place(lines, rates, hinge, travel)).half_grams
+    == load_of(place(lines, rates, hinge, extended)).half_grams
 }
 
 // The balance point, or none if there's no mass to balance.
 pub fn Load.center(self) -> Point? {
-  if @grams > 0 { @moment.times(1.0 / F64(@grams)) } else { none }
+  if @half_grams > 0 { @moment.times(2.0 / F64(@half_grams)) } else { none }
 }

@@ -237,7 +237,7 @@ pub fn Design.warning_for_move(self, from: Id?, to: Id?) -> Text? {
 }
 
 pub fn Design.load(self, lines: [Line], travel: F64) -> Load {
-  claim result.grams == predicted_in(lines, @rates)
+  claim result.grams() == predicted_in(lines, @rates)
 
   balance.load_of(balance.place(lines, @rates, @hinge, travel))
 }

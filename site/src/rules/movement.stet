@@ -48,7 +48,7 @@ pub fn shift_of(lines: [Line], rates: Rates, hinge: Hinge) -> Shift {
   up = balance.load_of(balance.place(lines, rates, hinge, balance.folded))
   Shift {
     basic: lines.sum(line => line.grams),
-    grams: down.grams,
+    grams: down.grams(),
     extended: down.moment,
     folded: up.moment,
   }

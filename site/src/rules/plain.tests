@@ -101,9 +101,8 @@ pub fn figures_of(pieces: [Piece], gear: Design) -> Figures {
     sum.basic += piece.grams
     sum.predicted += predicted
 
+    share = F64(predicted) / F64(piece.sides)
     for side in 0..piece.sides {
-      // A pair's odd gram is on the side that was entered.
-      share = F64((predicted + piece.sides - 1 - side) / piece.sides)
       for at, travel in [0.0, 1.0] {
         (x, y, z) = position(piece.part, gear.hinge, travel, is_twin: side == 1)
         for axis, arm in [x, y, z] { sum.moments[3 * at + axis] += share * arm }

@@ -24,8 +24,8 @@ pub view Drawing(
 
   // The heaviest are drawn first, so that they hide nothing.
   live lumps =
-    balance.place(@lines, @design.rates, @design.hinge, travel).sorted_by(lump => -lump.grams)
-  live heaviest = @lumps.first()?.grams else 0
+    balance.place(@lines, @design.rates, @design.hinge, travel).sorted_by(lump => -lump.half_grams)
+  live heaviest = @lumps.first()?.half_grams else 0
 
   <svg
     class="drawing {viewpoint.name}"
@@ -44,7 +44,7 @@ pub view Drawing(
           role="presentation"
           class.lit={lit.has(lump.id)}
           data-tone={lump.maturity.name}
-          data-tip="{@names.get(lump.id) else ""}, {figures.kg(lump.grams, places: 1)} kg"
+          data-tip="{@names.get(lump.id) else ""}, {figures.kg(lump.half_grams / 2, places: 1)} kg"
           cx={@frame.x(lump.at)}
           cy={@frame.y(lump.at)}
           r={plotting.radius(lump, @heaviest)}
