@@ -17,3 +17,13 @@ test "rows with one name stay apart, and importing them again adds nothing" {
   for _ in 0..2 { merge(edit items, [bolt(0, 1), bolt(0, 2)], edit next_id) }
   expect items == [bolt(100, 1), bolt(101, 2)]
 }
+
+fn numbered(id: Id, mass: Mass, number: Str) -> Item {
+  :part(Part { ..part(id, mass), name: "Bolt", number })
+}
+
+test "a row updates the part with its number, and not the first with its name" {
+  var items: List<Item> = [numbered(1, 1, "B-1"), numbered(2, 20, "B-2")], next_id = 100
+  merge(edit items, [numbered(0, 21, "B-2")], edit next_id)
+  expect items == [numbered(1, 1, "B-1"), numbered(2, 21, "B-2")]
+}
