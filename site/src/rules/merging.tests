@@ -1,5 +1,6 @@
 import ./examples { group, leaf, part }
 import ./parts { Mass }
+import ./project
 
 fn bolt(id: Id, mass: Mass) -> Item { :part(Part { ..part(id, mass), name: "Bolt" }) }
 
@@ -26,4 +27,49 @@ test "a row updates the part with its number, and not the first with its name" {
   var items: List<Item> = [numbered(1, 1, "B-1"), numbered(2, 20, "B-2")], next_id = 100
   merge(edit items, [numbered(0, 21, "B-2")], edit next_id)
   expect items == [numbered(1, 1, "B-1"), numbered(2, 21, "B-2")]
+}
+
+// One of several items with the same name. `place` sorts the sheet, and none leaves it out.
+data Namesake { is_edited: Bool, place: u8? }
+type Namesakes = List<Namesake> where it.size <= 5
+type Sort = numbered | unnumbered | assembly
+
+fn namesake(sort: Sort, at: Int, is_edited: Bool) -> Item {
+  mass: Mass = parts.Kg.units(at + if is_edited { 100 } else { 1 })
+  match sort {
+    :numbered => numbered(0, mass, "B-{at}")
+    :unnumbered => bolt(0, mass)
+    :assembly => group(0, [bolt(0, mass)])
+  }
+}
+
+fn merged(take items: List<Item>, incoming: [Item]) -> List<Item> fails project.Refusal {
+  var next_id = tree.ids(items).size + 1
+  merge(edit items, incoming, edit next_id)
+  items
+}
+
+test "any of a list's rows, in any order, update their own items and no others" (
+  sort: Sort,
+  all: Namesakes,
+) {
+  positions = List.filled_by(all.size, at => at)
+  sent = positions.filter(at => all[at].place is not none).sorted_by(at => all[at].place else 0)
+  edited = sent.filter(at => all[at].is_edited)
+  listed = merged([], positions.map(at => namesake(sort, at, false)))
+  sheet = sent.map(at => namesake(sort, at, edited.has(at)))
+
+  // With no numbers, an edited row could be that of an item which the sheet leaves out.
+  if sort != :numbered and not edited.is_empty() and sent.size < all.size {
+    expect merged(listed, sheet) fails _
+    return
+  }
+
+  // Edited rows that nothing tells apart can only go by their order.
+  var wanted = positions.map(at => namesake(sort, at, false))
+  for turn, at in if sort == :numbered { edited } else { edited.sorted() } {
+    wanted[at] = namesake(sort, edited[turn], true)
+  }
+
+  expect merged(listed, sheet) == merged([], wanted)
 }
