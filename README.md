@@ -58,7 +58,7 @@ The rules are in site/src/rules, the state is in site/src, and the views are in 
 - **The allowances** start at 10% for estimated, 4% for calculated and 0.5% for weighed. These aren't from any standard.
 - **What a change refers to can't be deleted** until that change is edited or deleted.
 - **Only parts have quantities,** and the list goes ten levels deep.
-- **An import** updates the item of the same name in the same assembly, adds the rest and deletes nothing. Export a sheet to see the columns. One bad row stops it all.
+- **An import** updates the item of the same name in the same assembly, adds the rest and deletes nothing. Namesakes are told apart by being unchanged, then by part number, and then by their order. If that leaves a row with a choice of items, the sheet is refused. Export a sheet to see the columns. One bad row stops it all.
 
 ## Stet's parts
 It uses the starter's look, tree_view, data_table, undo, uploads, icons, and the widgets for dialogs, tabs, menus, toasts, tooltips, shortcuts and MultiSelect. It leaves these:

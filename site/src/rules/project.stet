@@ -32,7 +32,7 @@ pub spec fn has_ids_below(gear: Design, next_id: Id) -> Bool {
 // A deeper list would have no room on the screen for its names.
 pub const max_levels = 10
 
-pub type Refusal = gone | inside_itself | too_deep | needed_by(change: Text)
+pub type Refusal = gone | inside_itself | too_deep | needed_by(change: Text) | ambiguous(name: Text)
 
 pub fn Refusal.message(self) -> Text {
   match self {
@@ -40,6 +40,7 @@ pub fn Refusal.message(self) -> Text {
     :inside_itself => "An assembly can't go inside itself."
     :too_deep => "The list can't be more than {max_levels} levels deep."
     :needed_by(change) => "The change “{change}” refers to this. Edit or delete that change first."
+    :ambiguous(name) => "Several items in one assembly are called “{name}”. Put them all in the sheet."
   }
 }
 
@@ -254,8 +255,11 @@ pub fn Project.delete(edit self, id: Id) {
 
 pub fn Project.merge(edit self, incoming: [Item]) {
   claim if is_in_order(old self) { is_in_order(self) }
+  claim if fails { identical(self, old self) }
 
-  merging.merge(edit @design.items, incoming, edit @next_id)
+  var items = copy @design.items, next_id = @next_id
+  merging.merge(edit items, incoming, edit next_id)
+  (@design.items, @next_id) = (items, next_id)
 }
 
 pub fn Project.issue(edit self, date: time.Date, note: Str) {

@@ -90,7 +90,10 @@ action import_sheet(file: File) {
   }
 
   (parts_before, grams_before) = (store.ledger.listed.size, store.totals.predicted())
-  store.change(it => it.merge(items))
+  store.change(it => it.merge(items)) catch refusal {
+    return complain("Nothing was imported. {refusal.message()}")
+  }
+
   added = (store.ledger.listed.size - parts_before).with_noun("new part")
   moved = signed_kg(store.totals.predicted() - grams_before)
   toasts.show(

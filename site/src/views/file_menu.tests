@@ -55,3 +55,16 @@ test "a file that's wrong changes nothing" {
   expect tab.has_text(css(".toasts"), "That isn't a project that this page saved")
   expect tab.is_disabled("Undo")
 }
+
+test "a row that could be either of two parts changes nothing" {
+  tab = open_gear()
+  sheet = downloaded(tab, "Export a spreadsheet")
+  pins = [1, 2, 3].map(kg => "1,Part,Pin,,1,{kg},Estimated,0,0,0,No,No\n")
+  choose(tab, "both.csv", sheet + pins[0] + pins[1])
+  choose(tab, "one.csv", sheet + pins[2])
+  expect tab.has_text(
+    css(".toasts"),
+    "Nothing was imported. Several items in one assembly are called “Pin”.",
+  )
+  expect predicted(tab) == "477.5 kg"
+}
