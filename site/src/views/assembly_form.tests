@@ -1,5 +1,7 @@
-import test_tabs { BrowserTab, css }
+import test_tabs { BrowserTab, css, role }
 import ../fixture { fill, open_gear, predicted, rows, select_row }
+import ../rules/examples { group, part, project_of }
+import ../rules/parts { Part }
 
 with test_tabs
 
@@ -86,4 +88,18 @@ test "weighing an assembly that has a ticked change warns against counting that 
     expect tab.count(css(".alert.warning"), showing: "“Titanium” is ticked") == warnings
     tab.click("Cancel")
   }
+}
+
+test "a reading of mirrored parts is for both sides, and a mark further out doesn't double it" {
+  pair = Part { ..part(1, 10), is_mirrored: true }
+  tab = open_gear(gear: project_of([group(9, [group(8, [:part(pair)], reading: 21)])]))
+  select_row(tab, "Assembly 9")
+  tab.click("Mirrored: one on each side")
+  tab.click("Save")
+  expect predicted(tab) == "21.0 kg"
+  expect tab.has_text(role(:alert), "the reading of “Assembly 8” is for one side or both")
+  tab.click("Cancel")
+
+  select_row(tab, "Assembly 8")
+  expect tab.value("Scale reading for both sides, kg") == "21.000"
 }
