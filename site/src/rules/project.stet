@@ -40,7 +40,8 @@ pub fn Refusal.message(self) -> Text {
     :inside_itself => "An assembly can't go inside itself."
     :too_deep => "The list can't be more than {max_levels} levels deep."
     :needed_by(change) => "The change “{change}” refers to this. Edit or delete that change first."
-    :ambiguous(name) => "Several items in one assembly are called “{name}”. Put them all in the sheet."
+    :ambiguous(name) =>
+      "Several items in one assembly are called “{name}”. Put them all in the sheet."
   }
 }
 

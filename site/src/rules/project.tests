@@ -1,5 +1,7 @@
 import ./drawn { Edits }
 import ./examples { addition, change, group, leaf, part, project_of }
+import ./parts { Mass }
+import ./plain
 
 fn gear() -> Project {
   project_of([group(9, [leaf(1, 1), group(8, [leaf(2, 1)])]), leaf(3, 1)])
@@ -96,4 +98,48 @@ test "a project opens again after any edits on either side of an issue" (
   for step in later { drawn.make(edit project, step) }
   expect project.issues == issued
   expect Project.from_text(project.to_text()) == project
+}
+
+type Way = marking | moving | importing
+
+fn on_one_side(project: Project) -> List<F64> {
+  plain.listed(project.design).map(piece => F64(piece.grams) / F64(piece.sides))
+}
+
+// Whether a part is mirrored only by marks that are further in than a reading.
+fn has_reading_of_a_pair(items: [Item]) -> Bool {
+  plain.flattened(items).any(((item, around)) => {
+    marks = around.map(it => it.is_mirrored) + [item.is_mirrored()]
+    not item.is_assembly()
+      and marks.find(true) is some(first)
+      and around[..first].any(it => it.reading is not none)
+  })
+}
+
+test "however a gear is mirrored or unmirrored, each part weighs the same on one side" (
+  edits: Edits,
+  reading: Mass?,
+  was_mirrored: Bool,
+  way: Way,
+) {
+  whole = group(900, drawn.gear_after(edits).design.items, reading: reading)
+  homes = [
+    group(901, [whole], is_mirrored: was_mirrored),
+    group(902, [], is_mirrored: not was_mirrored),
+  ]
+  var project = Project { ..project_of(homes), next_id: 903 }, is_refused = false
+  before = on_one_side(project)
+  marked = Assembly { id: 901, name: "Assembly 901", is_mirrored: not was_mirrored }
+  {
+    match way {
+      :marking => project.save_assembly(marked, none)
+      :moving => project.move(900, 902, none)
+      :importing => project.merge([:assembly(marked)])
+    }
+  } catch _ {
+    is_refused = true
+  }
+
+  expect on_one_side(project) == before
+  expect is_refused == has_reading_of_a_pair([whole])
 }
