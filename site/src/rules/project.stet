@@ -5,6 +5,7 @@ import time
 import ./adoption
 import ./balance { Hinge }
 import ./changes { Change }
+import ./counting
 import ./design { Design, holds_together, refers_to_listed, times_used }
 import ./growth
 import ./merging
@@ -32,7 +33,13 @@ pub spec fn has_ids_below(gear: Design, next_id: Id) -> Bool {
 // A deeper list would have no room on the screen for its names.
 pub const max_levels = 10
 
-pub type Refusal = gone | inside_itself | too_deep | needed_by(change: Text) | ambiguous(name: Text)
+pub type Refusal =
+  | gone
+  | inside_itself
+  | too_deep
+  | needed_by(change: Text)
+  | ambiguous(name: Text)
+  | alters_reading(assembly: Text)
 
 pub fn Refusal.message(self) -> Text {
   match self {
@@ -42,6 +49,7 @@ pub fn Refusal.message(self) -> Text {
     :needed_by(change) => "The change “{change}” refers to this. Edit or delete that change first."
     :ambiguous(name) =>
       "Several items in one assembly are called “{name}”. Put them all in the sheet."
+    :alters_reading(assembly) => "This would alter whether the reading of “{assembly}” is for one side or both. Clear that reading first, and enter it again afterward."
   }
 }
 
@@ -213,7 +221,23 @@ fn Project.put(edit self, item: Item, parent: Id?, before: Id?) {
   _ = tree.take_out(edit items, item.id())
   if not tree.insert(edit items, item, parent, before: before) { fail Refusal.gone }
   if is_too_deep(items) { fail Refusal.too_deep }
+  check_readings(@design.items, items)
   @design.items = items
+}
+
+// A reading of mirrored parts is for both sides, until their assembly is mirrored too. So mirroring
+// that assembly would count them four times, and unmirroring it would halve them.
+fn check_readings(earlier: [Item], later: [Item]) fails Refusal {
+  spots = tree.spots(earlier)
+  for id, spot in tree.spots(later) {
+    if not spot.is_assembly or spots.get(id)?.is_paired == spot.is_paired { continue }
+    (some(:assembly(was)), some(:assembly(now))) =
+      (tree.find(earlier, id), tree.find(later, id)) else continue
+    is_same_reading = now.reading is not none and now.reading == was.reading
+    if is_same_reading and counting.holds_a_pair(if spot.is_paired { was } else { now }) {
+      fail Refusal.alters_reading(now.name)
+    }
+  }
 }
 
 spec fn has_only_new_items(now: Project, earlier: Project) -> Bool {
@@ -260,6 +284,7 @@ pub fn Project.merge(edit self, incoming: [Item]) {
 
   var items = copy @design.items, next_id = @next_id
   merging.merge(edit items, incoming, edit next_id)
+  check_readings(@design.items, items)
   (@design.items, @next_id) = (items, next_id)
 }
 

@@ -41,7 +41,13 @@ pub view AssemblyForm(initial: Assembly, initial_parent: Id?) {
       <AssemblyField assembly={edit @parent} except={initial.id}/>
       <MirrorField is_mirrored={edit @draft.is_mirrored} assembly={@parent}/>
       <label class="span-3">
-        if @is_paired { "Scale reading for one side, kg" } else { "Scale reading, kg" }
+        if @is_paired {
+          "Scale reading for one side, kg"
+        } else if counting.holds_a_pair(@draft) {
+          "Scale reading for both sides, kg"
+        } else {
+          "Scale reading, kg"
+        }
         <input
           inputmode="decimal"
           placeholder="Not weighed"
