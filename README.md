@@ -58,6 +58,7 @@ The rules are in site/src/rules, the state is in site/src, and the views are in 
 - **Each leg turns rigidly about one hinge,** sideways or fore and aft. A part either swings with it or stays put, so a skewed hinge or a folding stay is an approximation. A hinge on the centerline is a single leg's, which carries both of a mirrored pair.
 - **The allowances** start at 10% for estimated, 4% for calculated and 0.5% for weighed. These aren't from any standard.
 - **What a change refers to can't be deleted** until that change is edited or deleted.
+- **If another tab changes what a form is editing,** the form warns once before it saves or deletes. An adoption that's waiting for its answer is called off.
 - **Only parts have quantities,** and the list goes ten levels deep.
 - **An import** updates the item of the same name in the same assembly, adds the rest and deletes nothing. Namesakes are told apart by being unchanged, then by part number, and then by their order. If that leaves a row with a choice of items, the sheet is refused. Export a sheet to see the columns. One bad row stops it all.
 

@@ -92,6 +92,8 @@ test "a form that's saved after another tab has undone its new part doesn't lose
   first.click("Undo")
   second.type("Title", "Titanium and brake")
   second.click("Save")
+  expect second.has_text(role(:alert), "Another tab has changed this")
+  second.click("Save")
 
   second.reload()
   expect second.texts(css("h1")) == ["Test gear"]

@@ -42,13 +42,10 @@ pub view ChangeList() {
 action adopt(change: Change) {
   skip if running
 
-  id = change.id
-  if not await dialog.confirm(
-    "Adopt “{change.title}”?",
-    detail: consequences(change),
-    accept: "Adopt",
-  ) {
-    return
+  (id, detail) = (change.id, consequences(change))
+  if not await dialog.confirm("Adopt “{change.title}”?", detail: detail, accept: "Adopt") { return }
+  if store.design.changes.get(id) != change or consequences(change) != detail {
+    return toasts.show("Another tab has changed this, so it wasn't adopted.", kind: :error)
   }
 
   store.change(it => proposing.adopt(edit it, id)) catch refusal {
