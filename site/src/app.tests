@@ -37,6 +37,17 @@ test "work that the browser can't keep stays on the screen, with a warning" {
   expect predicted(tab) == "430.2 kg"
 }
 
+test "the browser asks before a reload only if that would lose work" {
+  (is_full, is_saved) = (each(false, true), each(false, true))
+  tab = open_gear()
+  tab.set_storage_full(is_full)
+  select_row(tab, "Valve")
+  tab.type("Mass of one, kg", "41")
+  if is_saved { tab.click("Save") }
+  tab.reload()
+  expect tab.browser_messages().has("Leave site?") == (is_full or not is_saved)
+}
+
 test "random use doesn't break the page" {
   set_time_limit(120s)
   open_gear().run_random_steps(60)
