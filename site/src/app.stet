@@ -1,5 +1,6 @@
 // A weight statement for an airliner's landing gear.
 import icons { Icon }
+import router
 import widgets/dialog
 import widgets/shortcuts { Command }
 import widgets/tabs
@@ -121,6 +122,12 @@ view Masthead() {
 }
 
 view StorageTrouble() {
+  task guard_unsaved_work {
+    run while store.has_save_failed
+
+    await router.ask_before_leaving("Leave without saving your latest work?")
+  }
+
   if store.has_save_failed {
     <p class="alert danger" role="alert">
       "This browser couldn't keep your latest work. Save it to a file, from the File menu."

@@ -1,4 +1,5 @@
 // The frame and the fields that several forms share.
+import router
 import widgets/dialog
 import ../editor
 import ../rules/drafts { PartDraft, PositionDraft }
@@ -31,6 +32,12 @@ pub view FormDialog(
     }
 
     editor.close()
+  }
+
+  task guard_entries {
+    run while is_changed
+
+    await router.ask_before_leaving("Discard what you've entered?")
   }
 
   <dialog.Dialog class="editor" aria-label={title} on.close={dismiss()}>
