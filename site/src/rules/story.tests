@@ -1,4 +1,4 @@
-import ./examples { change, design_of, group, leaf, part, xyz }
+import ./examples { addition, change, design_of, group, leaf, part, xyz }
 import ./growth
 import ./parts { Item, Part }
 
@@ -74,4 +74,40 @@ test "new rates are named" {
   rates = growth.Rates { estimated: 8, calculated: 0, weighed: 0 }
   expect told(design_of([leaf(1, 10)]), design_of([leaf(1, 10)], rates: rates))
     == ["Allowance rates | Growth allowances | Estimated 0.0% → 8.0% | 800"]
+}
+
+const weighed = group(8, [leaf(1, 10)], reading: 11)
+
+test "a reading's line says what else happened to its parts" {
+  larger = group(8, [leaf(1, 10), leaf(2, 50)])
+  expect told_of([weighed], [larger])
+    == ["Weighings | Assembly 8 | Reading of 11 kg withdrawn; 1 part added | 49000"]
+  expect told_of([larger], [weighed])
+    == ["Weighings | Assembly 8 | Weighed whole, at 11 kg; 1 part removed | -49000"]
+  expect told_of([weighed], [group(8, [leaf(1, 30)])])
+    == ["Weighings | Assembly 8 | Reading of 11 kg withdrawn; 1 part revised | 19000"]
+  expect told_of([weighed], [group(8, [leaf(1, 10)], reading: 12, is_mirrored: true)])
+    == ["Weighings | Assembly 8 | Weighed again, 11 → 12 kg; 1 part now on both sides | 13000"]
+}
+
+test "a weighed assembly that's moved into or out of another says so" {
+  apart: List<Item> = [group(9, [leaf(2, 5)], reading: 16), weighed]
+  together: List<Item> = [group(9, [leaf(2, 5), weighed], reading: 16)]
+  expect told_of(apart, together)
+    == ["Weighings | Assembly 8 | Moved into a weighed assembly | -11000"]
+  expect told_of(together, apart)
+    == ["Weighings | Assembly 8 | Moved out of a weighed assembly | 11000"]
+}
+
+test "a part that's revised as it leaves a reading says both" {
+  expect told_of([group(8, [leaf(1, 10), leaf(2, 2)], reading: 11)], [weighed, leaf(2, 30)])
+    == ["Weighings | Part 2 | Moved out of a weighed assembly; 2 → 30 kg | 30000"]
+}
+
+test "a change isn't called revised because its assembly has been mirrored" {
+  lamp = change(20, [], adds: [addition(8, 5, 7)])
+  expect told(
+    design_of([group(8, [])], proposals: [lamp]),
+    design_of([group(8, [], is_mirrored: true)], proposals: [lamp]),
+  ) == ["Design changes | Change 20 | Its parts' mirroring changed | 7000"]
 }
