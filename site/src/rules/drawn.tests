@@ -120,6 +120,13 @@ pub fn make(edit gear: Project, step: Edit) {
   }
 }
 
+pub fn move(edit gear: Project, item: Pick, parent: Pick) {
+  items = plain.flattened(gear.design.items).map(it => it.0)
+  homes = items.filter(it => it.is_assembly()).map(it => some(it.id())) + [none]
+  id = chosen(items, item)?.id() else return
+  gear.move(id, homes[parent % homes.size], none) catch :inside_itself | :alters_reading(_) {}
+}
+
 fn parts_mass(kg: Light) -> parts.Mass { kg }
 
 fn chosen<T: Copy>(choices: [T], pick: Pick) -> T? {

@@ -1,6 +1,8 @@
+import ./drawn { Edit, Edits, Light, Pick }
 import ./examples { addition, change, design_of, group, leaf, part, xyz }
 import ./growth
 import ./parts { Item, Part }
+import ./project { Project }
 
 fn told(before: Design, after: Design) -> List<Text> {
   steps(Version(before), Version(after)).map(step => {
@@ -110,4 +112,40 @@ test "a change isn't called revised because its assembly has been mirrored" {
     design_of([group(8, [])], proposals: [lamp]),
     design_of([group(8, [], is_mirrored: true)], proposals: [lamp]),
   ) == ["Design changes | Change 20 | Its parts' mirroring changed | 7000"]
+}
+
+type Further = edit_list(Edit) | move(item: Pick, parent: Pick)
+type Furthers = List<Further> where it.size <= 16
+
+fn make(edit gear: Project, further: Further) {
+  match further {
+    :edit_list(step) => drawn.make(edit gear, step)
+    :move(item, parent) => drawn.move(edit gear, item, parent)
+  }
+}
+
+fn wording(issued: Version, now: Version) -> List<Text> {
+  steps(issued, now).map(step => "{step.reason.subject}: {step.reason.detail}").sorted()
+}
+
+test "whatever moves the mass after a reading is taken or withdrawn shows in the words" (
+  before_issue: Edits,
+  assembly: Pick,
+  readings: (Light?, Light?),
+  choices: Furthers,
+) {
+  set_time_limit(120s)
+  var gear = drawn.gear_after(before_issue)
+  drawn.make(edit gear, :weigh(assembly, readings.0))
+  issued = Version(gear.design)
+  drawn.make(edit gear, :weigh(assembly, readings.1))
+  reweighed = Version(gear.design)
+  for further in choices {
+    var later = copy gear
+    make(edit later, further)
+    now = Version(later.design)
+    if now.whole().grams != reweighed.whole().grams {
+      expect wording(issued, now) != wording(issued, reweighed)
+    }
+  }
 }
