@@ -22,7 +22,7 @@ Masses are in kg, to the gram. Positions are in mm with the gear extended: X aft
 The rules are in site/src/rules, the state is in site/src, and the views are in site/src/views. The longer proofs are in site/src/rules/proofs.
 
 **Proved,** for every call that returns, which leaves out a sum that overflows 64 bits:
-- **A weighed assembly replaces the sum of its parts.** On the list it counts for exactly its reading, or twice that if it or an assembly around it is mirrored, as long as it has a part. An outer reading replaces those inside it. Each part's share is within a gram a side of its proportion. (counting.stet)
+- **A weighed assembly replaces the sum of its parts.** On the list it counts for exactly its reading, or twice that if it or an assembly around it is mirrored, as long as it has a part. An outer reading replaces those inside it. Each part's share is within a gram a side of its proportion. With one reading inside another, that's its proportion of the inner shares, which have been rounded already. (counting.stet)
 - **Mirrored parts count once per side,** however many mirror marks there are around or inside them. That goes for a change's new parts too. Under a reading they count for their share of it, and it's only tested that an edit can't turn a reading for both sides into one for each side. (counting.stet, design.stet)
 - **What counts is the list with the ticked changes made.** A change takes out the parts that it names, each with its share of any reading, and puts in its own. No part counts twice, and the total is the list's plus what each ticked change is worth. (design.stet)
 - **Folding never changes the mass,** at any point in the gear's travel. The twins have exactly half of all that's mirrored. (balance.stet)
@@ -54,6 +54,7 @@ The rules are in site/src/rules, the state is in site/src, and the views are in 
 ## Where the brief was silent
 - **A reading is shared among the assembly's parts** in proportion to their listed masses, so they still say where the mass lies and how much of it swings. Adding, editing or deleting one of them doesn't change the reading. An assembly with no parts counts for nothing.
 - **A reading is for one side if its assembly is mirrored,** and for both if only parts inside it are. An edit that would turn one kind into the other is refused until the reading is cleared or changed.
+- **A reading's line in a statement** has all that happened to the parts it covers, or covered at the last issue. It says how many were added, removed or revised, and doesn't split the grams among them.
 - **A reading is of the list without its changes.** A ticked change takes out the replaced part's share, and puts in its new parts with their own allowances. Adopting the change clears the reading, since the assembly is no longer what was weighed.
 - **Each leg turns rigidly about one hinge,** sideways or fore and aft. A part either swings with it or stays put, so a skewed hinge or a folding stay is an approximation. A hinge on the centerline is a single leg's, which carries both of a mirrored pair.
 - **The allowances** start at 10% for estimated, 4% for calculated and 0.5% for weighed. These aren't from any standard.

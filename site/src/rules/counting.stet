@@ -131,7 +131,9 @@ pub fn sum_of_parts(assembly: Assembly, is_paired: Bool) -> Int {
 }
 
 // Whether any of an assembly's parts is mirrored by a mark inside it.
-pub fn holds_a_pair(assembly: Assembly) -> Bool { count(assembly.items).any(line => line.sides == 2) }
+pub fn holds_a_pair(assembly: Assembly) -> Bool {
+  count(assembly.items).any(line => line.sides == 2)
+}
 
 // `is_one_side` says that an assembly further out is mirrored, and will do the doubling.
 fn count_each(items: [Item], is_one_side: Bool = false) -> List<Line> {

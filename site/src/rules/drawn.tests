@@ -92,7 +92,10 @@ pub fn make(edit gear: Project, step: Edit) {
       gear.save_assembly(Assembly { ..found, reading: reading.map(kg => parts_mass(kg)) }, parent)
     }
     :mirror(pick) => if chosen(assemblies, pick) is some((found, parent)) {
-      _ = gear.save_assembly(Assembly { ..found, is_mirrored: not found.is_mirrored }, parent) catch :alters_reading(_) {}
+      _ = gear.save_assembly(
+        Assembly { ..found, is_mirrored: not found.is_mirrored },
+        parent,
+      ) catch :alters_reading(_) {}
     }
     :delete(pick) => if chosen(plain.flattened(gear.design.items), pick) is some((item, _)) {
       gear.delete(item.id()) catch :needed_by(_) {}

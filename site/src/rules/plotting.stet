@@ -54,7 +54,8 @@ pub fn Frame.meters(self, middle: F64, length: F64) -> List<Int> {
   List.filled_by(max(last - first + 1, 0), at => first + at).filter(meters => meters % step == 0)
 }
 
-// A circle's area follows its mass, down to the smallest that can be seen. `heaviest` is in half grams.
+// A circle's area follows its mass, down to the smallest that can be seen. `heaviest` is in half
+// grams.
 pub fn radius(lump: Lump, heaviest: Int) -> F64 {
   max(21.0 * (F64(lump.half_grams) / F64(max(heaviest, 1))).sqrt(), 2.0).round_to(1)
 }

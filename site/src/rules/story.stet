@@ -1,5 +1,6 @@
 // Puts the movement between two designs into words, a line for each cause.
 import ./balance { Point }
+import ./contents
 import ./counting { Line }
 import ./design { Design }
 import ./dues { Column, amount, due }
@@ -41,9 +42,10 @@ pub fn steps(before: Version, after: Version) -> List<Step> {
 
   (from, to) = (before.whole(), after.whole())
   span = Span(before, after)
-  largest_first(movement.by_cause(before, after)).map(((cause, shift)) => Step {
+  causes = movement.by_cause(before, after)
+  largest_first(causes).map(((cause, shift)) => Step {
     cause,
-    reason: reason_for(cause, before, after, span),
+    reason: reason_for(cause, before, after, span, causes),
     shift,
     drift: shift.drift(from, to),
   })
@@ -77,11 +79,16 @@ pub fn sum_of(steps: [Step]) -> Shift {
 // Anything less than half a gram-millimeter is left over from rounding.
 fn is_noise(moment: Point) -> Bool { moment.x.abs() + moment.y.abs() + moment.z.abs() < 0.5 }
 
-fn reason_for(cause: Cause, before: Version, after: Version, span: Span) -> Reason {
+fn reason_for(
+  cause: Cause,
+  before: Version,
+  after: Version,
+  span: Span,
+  causes: Map<Cause, Shift>,
+) -> Reason {
   match cause {
     :change(id) => change_reason(id, before.design, after.design)
-    :reading(id) =>
-      reading_reason(assembly_in(before, id), assembly_in(after, id), cleared_in(span, id))
+    :reading(id) => assembly_reason(id, before, after, span, causes)
     :part(id) => part_reason(span.first.get(id), span.last.get(id))
     :rates => rates_reason(before.design, after.design)
     :hinge => Reason {
@@ -102,6 +109,8 @@ fn change_reason(id: Id, before: Design, after: Design) -> Reason {
     (_, none) => "Deleted"
     (_, some(false)) => "Ticked out"
     (false, some(true)) => "Ticked in"
+    (true, some(true)) if was?.replaces == now?.replaces and was?.adds == now?.adds =>
+      "Its parts' mirroring changed"
     (true, some(true)) => "Revised"
   }
 
@@ -122,6 +131,37 @@ fn cleared_in(span: Span, id: Id) -> Assembly? {
   span.adoptions.flat_map(adoption => adoption.cleared).last_where(assembly => assembly.id == id)
 }
 
+fn assembly_reason(
+  id: Id,
+  before: Version,
+  after: Version,
+  span: Span,
+  causes: Map<Cause, Shift>,
+) -> Reason {
+  reason = reading_reason(assembly_in(before, id), assembly_in(after, id), cleared_in(span, id))
+  if reason.kind == :removed { return reason }
+
+  readings = (before.ledger.listed + after.ledger.listed).filter_map(line => line.weighed_in)
+  (was_covered, is_covered) = (is_inside(id, before, readings), is_inside(id, after, readings))
+  if was_covered != is_covered {
+    weighing: List<Text> = if reason.kind == :weighings { [reason.detail] } else { [] }
+    return crossing(reason.subject, is_covered, weighing)
+  }
+
+  var others = contents.differences(id, before, after, span, causes)
+  if others.is_empty() and reason.kind == :revisions { others.push("its parts' shares changed") }
+  Reason { ..reason, detail: ([reason.detail] + others).join("; ") }
+}
+
+fn is_inside(id: Id, version: Version, assemblies: [Id]) -> Bool {
+  version.ledger.spots.get(id) is some(spot) and spot.within.any(outer => assemblies.has(outer))
+}
+
+fn crossing(subject: Str, is_inward: Bool, others: [Text]) -> Reason {
+  moved = "Moved {if is_inward { "into" } else { "out of" }} a weighed assembly"
+  Reason { kind: :weighings, subject, detail: ([moved] + others).join("; ") }
+}
+
 fn reading_reason(was: Assembly?, now: Assembly?, cleared: Assembly?) -> Reason {
   subject = now?.name else was?.name else cleared?.name else panic("one of them has it")
   if was?.reading is none and now?.reading is none and cleared?.reading is some(brief) {
@@ -138,11 +178,7 @@ fn reading_reason(was: Assembly?, now: Assembly?, cleared: Assembly?) -> Reason 
     (some(earlier), none) => "Reading of {as_typed(earlier)} kg withdrawn"
     (some(earlier), some(new)) if earlier != new or cleared is not none =>
       "Weighed again, {as_typed(earlier)} → {as_typed(new)} kg"
-    else => return Reason {
-      kind: :revisions,
-      subject,
-      detail: "Parts or sides changed, under the same reading",
-    }
+    else => return Reason { kind: :revisions, subject, detail: "Same reading" }
   }
 
   Reason { kind: :weighings, subject, detail }
@@ -163,12 +199,11 @@ fn count_of(line: Line) -> Text {
 
 fn revision(was: Line, now: Line) -> Reason {
   subject = now.part.name
+  (of_mass, of_place) = (mass_differences(was, now), place_differences(was, now))
   if was.weighed_in != now.weighed_in {
-    way = if now.weighed_in is none { "out of" } else { "into" }
-    return Reason { kind: :weighings, subject, detail: "Moved {way} a weighed assembly" }
+    return crossing(subject, now.weighed_in is not none, of_mass + of_place)
   }
 
-  (of_mass, of_place) = (mass_differences(was, now), place_differences(was, now))
   is_new_weighing = now.part.maturity == :weighed
     and (was.part.maturity, was.part.mass) != (now.part.maturity, now.part.mass)
   kind: Kind = if is_new_weighing {

@@ -92,6 +92,12 @@ test "a reading's line says what else happened to its parts" {
     == ["Weighings | Assembly 8 | Weighed again, 11 → 12 kg; 1 part now on both sides | 13000"]
 }
 
+test "a reading's line names one that's been taken inside it" {
+  expect told_of([group(9, [group(8, [leaf(1, 10)])], reading: 14)], [group(9, [weighed])]) == [
+    "Weighings | Assembly 9 | Reading of 14 kg withdrawn; “Assembly 8” weighed at 11 kg | -3000",
+  ]
+}
+
 test "a weighed assembly that's moved into or out of another says so" {
   apart: List<Item> = [group(9, [leaf(2, 5)], reading: 16), weighed]
   together: List<Item> = [group(9, [leaf(2, 5), weighed], reading: 16)]
@@ -112,6 +118,15 @@ test "a change isn't called revised because its assembly has been mirrored" {
     design_of([group(8, [])], proposals: [lamp]),
     design_of([group(8, [], is_mirrored: true)], proposals: [lamp]),
   ) == ["Design changes | Change 20 | Its parts' mirroring changed | 7000"]
+}
+
+test "a reading that's the same says what has changed under it" {
+  (light, heavy) = (leaf(1, 1), Item.part(Part { ..part(2, 2), at: xyz(100, 0, 0) }))
+  before = group(8, [light, heavy], reading: 10)
+  expect told_of([before], [group(8, [heavy], reading: 10)])
+    == ["Revised figures | Assembly 8 | Same reading; 1 part removed | 0"]
+  expect told_of([before], [group(8, [heavy, light], reading: 10)])
+    == ["Revised figures | Assembly 8 | Same reading; its parts' shares changed | 0"]
 }
 
 type Further = edit_list(Edit) | move(item: Pick, parent: Pick)
@@ -137,15 +152,28 @@ test "whatever moves the mass after a reading is taken or withdrawn shows in the
   set_time_limit(120s)
   var gear = drawn.gear_after(before_issue)
   drawn.make(edit gear, :weigh(assembly, readings.0))
-  issued = Version(gear.design)
+  (at_issue, issued) = (copy gear, Version(gear.design))
   drawn.make(edit gear, :weigh(assembly, readings.1))
   reweighed = Version(gear.design)
   for further in choices {
     var later = copy gear
     make(edit later, further)
     now = Version(later.design)
-    if now.whole().grams != reweighed.whole().grams {
-      expect wording(issued, now) != wording(issued, reweighed)
+    if wording(issued, now) != wording(issued, reweighed) { continue }
+
+    // Regrouping loose parts is no movement, and nor is ticking out a change that's worth nothing.
+    // Either may have come first, and then the reading is the whole cause.
+    if readings.0 is none or later.design.items == gear.design.items {
+      var sooner = copy at_issue
+      make(edit sooner, further)
+      if wording(issued, Version(sooner.design)).is_empty() { continue }
+    }
+
+    // In another order, a reading's shares are rounded differently, but come to the same.
+    if further is :move(_, _) and now.ledger.spots == reweighed.ledger.spots {
+      expect now.ledger.listed.sum(it => it.grams) == reweighed.ledger.listed.sum(it => it.grams)
+    } else {
+      expect now.whole().grams == reweighed.whole().grams
     }
   }
 }

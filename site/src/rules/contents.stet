@@ -1,0 +1,74 @@
+// What has happened inside an assembly between two designs. Its reading's line has the grams for
+// all of that, since nothing records whether it came before the reading or after.
+import ./adoption { Placed }
+import ./figures { as_typed }
+import ./movement { Cause, Shift, Span, Version }
+import ./parts { Id, Mass, Part }
+import ./tree
+
+// Returns a few words for each kind of difference. A part that's a cause of its own is left out.
+pub fn differences(
+  assembly: Id,
+  before: Version,
+  after: Version,
+  span: Span,
+  causes: Map<Cause, Shift>,
+) -> List<Text> {
+  var first = parts_in(assembly, before, span.adoptions.flat_map(it => it.put_in))
+  var last = parts_in(assembly, after, span.adoptions.flat_map(it => it.taken_out))
+  first.retain((id, _) => not causes.has(:part(id)))
+  last.retain((id, _) => not causes.has(:part(id)))
+  stayed = first.values().filter_map(was => (was, copy (try last.get(was.line.part.id))))
+  [
+    tally(last.size - stayed.size, "added"),
+    tally(first.size - stayed.size, "removed"),
+    tally(stayed.count(((was, now)) => is_revised(was.line.part, now.line.part)), "revised"),
+    tally(stayed.count(((was, now)) => was.within != now.within), "regrouped"),
+    tally(stayed.count(((was, now)) => was.line.sides < now.line.sides), "now on both sides"),
+    tally(stayed.count(((was, now)) => was.line.sides > now.line.sides), "now on one side"),
+  ].filter_map(words => words) + inner_weighings(assembly, before, after)
+}
+
+fn tally(count: Int, what: Str) -> Text? {
+  if count == 0 { none } else { "{count.with_noun("part")} {what}" }
+}
+
+// A version's parts in an assembly, and those of `adopted`, each with the assemblies in between.
+fn parts_in(assembly: Id, version: Version, adopted: [Placed]) -> Map<Id, Placed> {
+  var found = Map<Id, Placed>()
+  for line in version.ledger.listed {
+    within = below(assembly, version.ledger.spots[line.part.id].within) else continue
+    found[line.part.id] = Placed { line, within }
+  }
+
+  for placed in adopted {
+    within = below(assembly, placed.within) else continue
+    found[placed.line.part.id] = Placed { ..placed, within }
+  }
+
+  found
+}
+
+fn below(assembly: Id, within: [Id]) -> List<Id>? { copy within[(try within.find(assembly)) + 1..] }
+
+fn inner_weighings(assembly: Id, before: Version, after: Version) -> List<Text> {
+  var found = List<Text>()
+  for id, spot in after.ledger.spots {
+    if not spot.is_assembly or not spot.within.has(assembly) { continue }
+    reading = reading_of(id, after)
+    if reading == reading_of(id, before) { continue }
+    news = reading.map(kg => "weighed at {as_typed(kg)} kg") else "no longer weighed"
+    found.push("“{spot.name}” {news}")
+  }
+
+  found
+}
+
+fn reading_of(id: Id, version: Version) -> Mass? {
+  some(:assembly(assembly)) = tree.find(version.design.items, id) else return none
+  assembly.reading
+}
+
+fn is_revised(was: Part, now: Part) -> Bool {
+  Part { ..was, name: now.name, number: now.number, is_mirrored: now.is_mirrored } != now
+}
