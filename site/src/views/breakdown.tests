@@ -26,6 +26,18 @@ test "pointing at an assembly lights its parts on both sides" {
   expect tab.count(css(".behind .lit")) == 0
 }
 
+test "the row that the keys are on is lit, until the focus leaves the list" {
+  tab = open_gear()
+  tab.focus(css("[role=tree]"))
+  for circles in [2, 4] {
+    tab.press("down")
+    expect tab.count(css(".behind .lit")) == circles
+  }
+
+  tab.press("shift+tab")
+  expect tab.count(css(".behind .lit")) == 0
+}
+
 test "an empty list says how to begin" {
   expect open_gear(gear: Project.blank()).has_text(css(".empty"), "There are no parts yet.")
 }
