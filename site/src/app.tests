@@ -21,6 +21,24 @@ test "every tab fits a phone" {
   }
 }
 
+test "in every list, the focus lights the same circles as the pointer" {
+  tab = open_gear()
+  for (label, hovered, focused, circles) in [
+    ("Assemblies", css(".words", text: "Leg"), css("[role=tree]"), 6),
+    ("Parts", css(".link", text: "Valve"), css(".link", text: "Valve"), 1),
+    ("Changes", css(".changes li:first-child"), css(".changes li:first-child input"), 2),
+  ] {
+    tab.click(label)
+    tab.hover(hovered)
+    expect tab.count(css(".behind .lit")) == circles
+    tab.hover(css("h1"))
+    tab.focus(focused)
+    expect tab.count(css(".behind .lit")) == circles
+    tab.focus("Gear up")
+    expect tab.count(css(".behind .lit")) == 0
+  }
+}
+
 test "a damaged project is reported, and isn't passed off as the sample" {
   tab = open_gear()
   tab.store(:local, "project", "[1, 2")
