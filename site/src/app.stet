@@ -68,7 +68,7 @@ view Workspace() {
   }
 
   <div class="workspace" class.reading={@tab == :statement}>
-    <div class="work">
+    <div class="work" on.focusout={pointing.point_at([])}>
       <tabs.Tabs
         id="work"
         aria-label="Views"

@@ -41,6 +41,8 @@ fn move(drop: movable.Move) {
 }
 
 pub view Breakdown() {
+  var has_focus = false
+
   // A change's new parts are moved by editing that change.
   live proposed =
     store.rows.filter(row => row.subject is :part(_, :added_by(_))).map(row => "{row.id}")
@@ -63,7 +65,12 @@ pub view Breakdown() {
     return
   }
 
-  <div class="breakdown" on.pointerleave={pointing.point_at([])}>
+  <div
+    class="breakdown"
+    on.pointerleave={pointing.point_at([])}
+    on.focusin={@has_focus = true}
+    on.focusout={@has_focus = false}
+  >
     <div class="cells heading" aria-hidden="true">
       <span class="name">"Item"</span>
       <span class="count">"Qty"</span>
@@ -74,7 +81,9 @@ pub view Breakdown() {
     </div>
     <movable.Movable tree={@tree} label="Parts list" locked={@proposed} on.move={move(value)}>
       view text(shown) {
-        if @by_id.get(shown.id) is some(row) { <Cells row={row}/> }
+        if @by_id.get(shown.id) is some(row) {
+          <Cells row={row} has_keys={@has_focus and shown.is_current}/>
+        }
       }
     </movable.Movable>
     <div class="cells footing">
@@ -83,7 +92,14 @@ pub view Breakdown() {
   </div>
 }
 
-view Cells(row: Row) {
+view Cells(row: Row, has_keys: Bool) {
+  // The focus stays on the tree, so a row hears no event when the keys reach it.
+  task light {
+    run while has_keys
+
+    pointing.point_at(row.counted)
+  }
+
   <span
     class="cells item"
     class.group={row.subject is :assembly(_)}

@@ -83,7 +83,11 @@ view ChangeCard(effect: Effect) {
     store.change(it => it.design.changes.include_instead(id))
   }
 
-  <li class.included={@change.is_included} on.pointerenter={pointing.point_at(@touched)}>
+  <li
+    class.included={@change.is_included}
+    on.pointerenter={pointing.point_at(@touched)}
+    on.focusin={pointing.point_at(@touched)}
+  >
     <label>
       <input
         type="checkbox"

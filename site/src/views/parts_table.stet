@@ -58,6 +58,7 @@ pub view PartsTable() {
           row={row}
           cell={Cell}
           on.pointerenter={pointing.point_at([row.record.id])}
+          on.focusin={pointing.point_at([row.record.id])}
         />
       }
     </data_table.Table>
