@@ -66,6 +66,14 @@ test "the browser asks before a reload only if that would lose work" {
   expect tab.browser_messages().has("Leave site?") == (is_full or not is_saved)
 }
 
+test "a statement is printed with nothing else, even while the page has a warning" {
+  tab = open_gear()
+  tab.set_storage_full(true)
+  for label in ["Changes", "Titanium", "Statement"] { tab.click(label) }
+  tab.set_printing(true)
+  expect tab.texts(css("main")) == tab.texts(css(".statement"))
+}
+
 test "random use doesn't break the page" {
   set_time_limit(120s)
   open_gear().run_random_steps(60)
