@@ -103,6 +103,6 @@ dialog.editor { width: min(38rem, 100vw - 1rem); max-width: none; }
   :root { font-size: 12px; color-scheme: light; background: #fff; }
   .work [role="tabpanel"] { margin-top: 0; padding-top: 0; }
   .app { display: block; padding: 0; }
-  .app:has(.statement) :is(.masthead, .summary), .toolbar, [role="tablist"] { display: none; }
+  .app:has(.statement) > :not(.workspace), .toolbar, [role="tablist"] { display: none; }
   .figures tr { break-inside: avoid; }
 }
