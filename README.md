@@ -7,6 +7,14 @@ A parts list that totals a landing gear's mass and balance point, extended and f
     stet test           # runs the tests, which need Chromium
     stet release        # writes the site to site/dist
 
+## Questions for the owner
+1. **Should a blank cell in an import leave an assembly as it is?** Today it means no reading, or not mirrored. So a short sheet that names an assembly just to add a part can clear its reading or halve it, and the notice gives only the mass moved.
+2. **Is a row with a known name and a new part number a new part?** Today it renumbers and overwrites the listed one.
+3. **Should a part get its own line if it's added, revised or deleted in the period when a reading around it is taken or withdrawn?** Today its grams go under Weighings with that reading. Splitting them needs a record of which came first.
+4. **Should an issue keep its printed figures and words?** Today it keeps its design, and is worked out afresh, so a correction to the page reaches old statements too. It can also be undone, or dated before the issue that it follows.
+5. **Is the browser's storage enough?** It fills at about 30 issues of 800 parts, and the page then warns. A tab that couldn't save later writes over what another has saved, and a browser that's killed can lose a minute of edits. Keeping each issue apart, in the browser's database, would mean moving saved projects.
+6. **Can a single leg be off the centerline?** Today such a hinge means two legs, so any part left of the centerline swings about the other hinge. A setting could say how many there are.
+
 ## Using it
 It opens on an invented sample, which is 20.6 kg over its target.
 
@@ -40,8 +48,8 @@ The rules are in site/src/rules, the state is in site/src, and the views are in 
 - The balance point and the fold's geometry, which use floating point. They're compared with a plain model (plain.tests) on random gears and hinges.
 - Which cause gets which gram once a change has been adopted, and each cause's share of the balance point's movement. Every line is compared with books that are kept edit by edit (books.tests). Those runs don't move an item between assemblies, or change the rates or the hinge after an adoption, so such cases have only examples and the next two tests.
 - That an adopted change keeps its line whatever follows, and that its parts are then told like any others. Both are tried on random runs of edits.
-- The statement's wording, and which heading a line goes under.
-- That a valid edit to the list is accepted and saves what was entered, and that a project opens again after any edits.
+- The statement's wording, and which heading a line goes under. Random edits and moves after a reading have to show in the words.
+- That a valid edit to the list is accepted and saves what was entered, that an import updates the right items, and that a project opens again after any edits. Their claims would allow an edit that did nothing.
 - Undo, saving in the browser, several tabs at once, the files, and how an older project's adoptions are filled in.
 - All that the page draws and prints, and that its controls call the rules above. Page tests read back the figures of a small gear that was worked out by hand, and one tries a gear of 800 parts.
 
