@@ -55,6 +55,12 @@ test "undoing an issue goes back to its draft" {
 
 test "no part's count can be read as more of its number" (part: Part) {
   words = remarks(listing.rows(Version(design_of([:part(part)])))[0])
-  after_number = words.strip_prefix(part.number.trim()) else panic("the number comes first")
+  number = if part.number.is_blank() { "" } else { part.number.trim() }
+  after_number = words.strip_prefix(number) else panic("the number comes first")
   expect after_number.trim()[0].is_digit() == part.number.is_blank()
+}
+
+test "a part number that can't be seen is left out" {
+  part = Part { ..examples.part(1, 1), number: "\u{feff}" }
+  expect remarks(listing.rows(Version(design_of([:part(part)])))[0]) == "1 piece, estimated"
 }
