@@ -1,4 +1,4 @@
-import test_tabs { BrowserTab, css }
+import test_tabs { BrowserTab, css, open_tab }
 import ../fixture { open_gear, predicted, small_gear }
 
 with test_tabs
@@ -67,4 +67,54 @@ test "a row that could be either of two parts changes nothing" {
     "Nothing was imported. Several items in one assembly are called “Pin”.",
   )
   expect predicted(tab) == "477.5 kg"
+}
+
+const header = "Level,Kind,Name,Part number,Quantity,Mass kg,Basis,X mm,Y mm,Z mm,Swings,Mirrored"
+
+fn import_rows(tab: BrowserTab, rows: [Str]) {
+  choose(tab, "parts.csv", "{header}\n{rows.join("\n")}")
+}
+
+fn has_row(tab: BrowserTab, row: Str) -> Bool {
+  downloaded(tab, "Export a spreadsheet").replace(`"`, "").lines().has(row)
+}
+
+test "a row that only names an assembly leaves it weighed and mirrored" {
+  tab = open_tab("/")
+  import_rows(tab, ["1,Assembly,Inboard wheel and brake,,,,,,,,,"])
+  expect predicted(tab) == "2,300.6 kg"
+  expect has_row(tab, "1,Assembly,Inboard wheel and brake,,,194.200,Weighed,,,,,Yes")
+  import_rows(tab, ["1,Assembly,Inboard wheel and brake,,,195,Weighed,,,,,"])
+  expect tab.has_text(css(".toasts"), "moved by +1.61 kg") and predicted(tab) == "2,302.2 kg"
+}
+
+test "a part that's added to a mirrored assembly counts on both sides" {
+  tab = open_tab("/")
+  import_rows(tab, [
+    "1,Assembly,Side stay,,,,,,,,,",
+    "2,Part,Grease nipples,32-12-060,4,0.05,Weighed,17670,3000,2600,Yes,No",
+  ])
+  expect tab.has_text(css(".toasts"), "with 1 new part. The predicted mass moved by +0.40 kg")
+  expect predicted(tab) == "2,301.0 kg"
+}
+
+test "a new mass leaves a part's number, quantity and swing as they are" {
+  tab = open_tab("/")
+  import_rows(tab, [
+    "1,Assembly,Dressings,,,,,,,,,Yes",
+    "2,Part,Brackets and clamps,,,0.13,Calculated,17680,3820,1900,,",
+  ])
+  expect tab.has_text(css(".toasts"), "moved by +0.22 kg") and predicted(tab) == "2,300.8 kg"
+  expect has_row(
+    tab,
+    "2,Part,Brackets and clamps,32-13-030,34,0.130,Calculated,17680,3820,1900,Yes,No",
+  )
+}
+
+test "a No unmirrors an assembly, and a new part's blanks mean one plain piece" {
+  tab = open_tab("/")
+  import_rows(tab, ["1,Assembly,Side stay,,,,,,,,,No", "1,Part,Placard,,,2,Weighed,17000,0,3000,,"])
+  expect tab.has_text(css(".toasts"), "moved by −87.20 kg") and predicted(tab) == "2,213.4 kg"
+  expect has_row(tab, "1,Assembly,Side stay,,,,,,,,,No")
+  expect has_row(tab, "1,Part,Placard,,1,2.000,Weighed,17000,0,3000,No,No")
 }
