@@ -130,7 +130,7 @@ pub fn move(edit gear: Project, item: Pick, parent: Pick) {
   gear.move(id, homes[parent % homes.size], none) catch :inside_itself | :alters_reading(_) {}
 }
 
-fn parts_mass(kg: Light) -> parts.Mass { kg }
+pub fn parts_mass(kg: Light) -> parts.Mass { kg }
 
 fn chosen<T: Copy>(choices: [T], pick: Pick) -> T? {
   if choices.is_empty() { none } else { choices[pick % choices.size] }

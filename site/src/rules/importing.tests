@@ -1,0 +1,124 @@
+// What a sheet does to a project, from its text on.
+import ./drawn { Edits, Light }
+import ./examples { group, part, project_of }
+import ./parts { Assembly, Item, Part }
+import ./project { Project }
+import ./sheet
+
+type Cells = List<List<Text>>
+
+// The exported sheet, with its header. No cell in these tests has a comma or a quote.
+fn cells_of(gear: Project) -> Cells {
+  lines = sheet.write(gear.design.items).replace(`"`, "").replace("'", "").lines()
+  lines.map(line => line.split(',').list().map(cell => copy cell))
+}
+
+fn import_cells(edit gear: Project, cells: Cells) {
+  gear.merge(sheet.read(cells.map(row => row.join(",")).join("\n")))
+}
+
+// An assembly with a part in it, inside another assembly.
+data Values { part: Part, has_number: Bool, reading: Light?, is_mirrored: Bool }
+
+fn gear_with(values: Values, number: Str) -> Project {
+  pin = Part {
+    ..values.part,
+    id: 3,
+    name: "Pin",
+    number: if values.has_number { number } else { "" },
+  }
+
+  axle = Assembly { id: 2, name: "Axle", is_mirrored: values.is_mirrored, items: [:part(pin)] }
+  weighed = Assembly { ..axle, reading: values.reading.map(kg => drawn.parts_mass(kg)) }
+
+  // The outer one is mirrored, so no mark inside it can alter which sides the reading is for.
+  project_of([group(1, [:assembly(weighed)], is_mirrored: true)])
+}
+
+// The cells that a row may leave blank.
+table Optional      | row: Int | column: Int {
+  assembly_mass     | 2        | 5
+  assembly_basis    | 2        | 6
+  assembly_mirrored | 2        | 11
+  number            | 3        | 3
+  quantity          | 3        | 4
+  swings            | 3        | 10
+  mirrored          | 3        | 11
+}
+
+test "each filled cell sets its value, and each blank one leaves it" (
+  listed: Values,
+  sent: Values,
+  blanks: List<Optional>,
+) {
+  var gear = gear_with(listed, "A1"), cells = cells_of(gear_with(sent, "B2"))
+  for blank in blanks { cells[blank.row][blank.column] = "" }
+
+  var wanted = cells_of(gear)
+  for row, filled in cells {
+    for column, cell in filled {
+      if not cell.is_empty() { wanted[row][column] = cell }
+    }
+  }
+
+  // A mass with no basis may be a subtotal, and a basis with no mass is no reading.
+  if wanted[2][5].is_empty() != wanted[2][6].is_empty() {
+    expect import_cells(edit gear, cells) fails _
+    expect gear == gear_with(listed, "A1")
+    return
+  }
+
+  import_cells(edit gear, cells)
+  expect cells_of(gear) == wanted
+}
+
+fn imported_again(take gear: Project) -> Project {
+  gear.merge(sheet.read(sheet.write(gear.design.items)))
+  gear
+}
+
+test "importing the sheet that was just exported changes nothing, after any edits" (edits: Edits) {
+  gear = drawn.gear_after(edits)
+  expect imported_again(gear) == gear
+}
+
+// A saved file can have any text here, though a form would trim it.
+table Piece  | text: Str {
+  letter     | "a"
+  digit      | "0"
+  space      | " "
+  tab        | "\t"
+  newline    | "\n"
+  hard_space | "\u{a0}"
+  equals     | "="
+  minus      | "-"
+  comma      | ","
+  semicolon  | ";"
+  quote      | `"`
+  apostrophe | "'"
+}
+
+type Spelling = List<Piece> where it.size <= 3
+data Label { before: Spelling, after: Spelling, number: Spelling, is_assembly: Bool }
+
+fn spelled(pieces: [Piece]) -> Text { pieces.map(piece => piece.text).join("") }
+
+test "importing the sheet that was just exported changes nothing, however things are spelled" (
+  first: Label,
+  others: List<Label>,
+) {
+  var items = List<Item>()
+  for at, label in [first] + others {
+    (id, name) = (at + 1, "{spelled(label.before)}Pin{spelled(label.after)}")
+    items.push(
+      if label.is_assembly {
+        :assembly(Assembly { id, name })
+      } else {
+        :part(Part { ..part(id, 1), name, number: spelled(label.number) })
+      }
+    )
+  }
+
+  gear = Project { ..project_of(items), next_id: items.size + 1 }
+  expect imported_again(gear) == gear
+}
