@@ -8,7 +8,6 @@ A parts list that totals a landing gear's mass and balance point, extended and f
     stet release        # writes the site to site/dist
 
 ## Questions for the owner
-1. **Should a blank cell in an import leave an assembly as it is?** Today it means no reading, or not mirrored. So a short sheet that names an assembly just to add a part can clear its reading or halve it, and the notice gives only the mass moved.
 2. **Is a row with a known name and a new part number a new part?** Today it renumbers and overwrites the listed one.
 3. **Should a part get its own line if it's added, revised or deleted in the period when a reading around it is taken or withdrawn?** Today its grams go under Weighings with that reading. Splitting them needs a record of which came first.
 4. **Should an issue keep its printed figures and words?** Today it keeps its design, and is worked out afresh, so a correction to the page reaches old statements too. It can also be undone, or dated before the issue that it follows.
@@ -40,6 +39,7 @@ The rules are in site/src/rules, the state is in site/src, and the views are in 
 - **An assembly's subtotal** is the sum of what counts inside it, and a part's row has that part's figures. That every item has a row, in the right place, is only tested. (listing.stet)
 - **A statement's causes add up to its movement in predicted mass,** to the gram, and so do its headings. (movement.stet, story.stet, waterfall.stet)
 - **Each cause gets its own grams,** basic and predicted, *if nothing was adopted since the last issue.* A part that's listed in both statements under no reading gets its own difference, unless one change keeps it out of both. A reading gets its parts' difference, a newly ticked change gets what it's worth, and new rates are charged on the earlier parts. This supposes that no new part has passed from one change to another, which the page has no way to do. (dues.stet has the whole rule)
+- **An import changes nothing on a listed item that the sheet leaves blank.** Each item, at any level, is either as it was, or has the filled cells of a row with its name and is otherwise as it was. Reading the cells, and which namesake a row updates, are only tested. (merging.stet)
 - **No two things share an id, and all that a change refers to is on the list.** That's true of a new project and of any that's opened, and saving, moving, deleting, importing, ticking and adopting each keep it true. The claims above on changes, subtotals and causes rely on it. It's proved of each of those functions, so a new kind of edit needs the same claim. (project.stet, proposing.stet)
 
 **Checked as it runs:** text that's opened is refused if it has two rivals ticked, muddled ids, a change that refers to nothing, or a muddled record of an adoption. The limit of ten levels is checked on opening, and as an edit or a sheet would pass it.
@@ -49,7 +49,7 @@ The rules are in site/src/rules, the state is in site/src, and the views are in 
 - Which cause gets which gram once a change has been adopted, and each cause's share of the balance point's movement. Every line is compared with books that are kept edit by edit (books.tests). Those runs don't move an item between assemblies, or change the rates or the hinge after an adoption, so such cases have only examples and the next two tests.
 - That an adopted change keeps its line whatever follows, and that its parts are then told like any others. Both are tried on random runs of edits.
 - The statement's wording, and which heading a line goes under. Random edits and moves after a reading have to show in the words.
-- That a valid edit to the list is accepted and saves what was entered, that an import updates the right items, and that a project opens again after any edits. Their claims would allow an edit that did nothing.
+- That a valid edit to the list is accepted and saves what was entered, that an import updates the right items, that the sheet just exported changes nothing, and that a project opens again after any edits. Their claims would allow an edit that did nothing.
 - Undo, saving in the browser, several tabs at once, the files, and how an older project's adoptions are filled in.
 - All that the page draws and prints, and that its controls call the rules above. Page tests read back the figures of a small gear that was worked out by hand, and one tries a gear of 800 parts.
 
@@ -70,6 +70,8 @@ The rules are in site/src/rules, the state is in site/src, and the views are in 
 - **If another tab changes what a form is editing,** the form warns once before it saves or deletes. An adoption that's waiting for its answer is called off.
 - **Only parts have quantities,** and the list goes ten levels deep.
 - **An import** updates the item of the same name in the same assembly, adds the rest and deletes nothing. Namesakes are told apart by being unchanged, then by part number, and then by their order. If that leaves a row with a choice of items, the sheet is refused. Export a sheet to see the columns. One bad row stops it all.
+- **A blank cell leaves a listed item's value as it is,** so a sheet can enter or change a reading, but only the assembly's form clears one. A part's row still needs its mass, basis and position. For a new item, blanks mean one piece with no number or reading, which doesn't swing and isn't mirrored.
+- **An assembly's first reading needs both its mass and the basis Weighed,** since a mass alone may be a subtotal. Once it has a reading, either cell may be blank.
 
 ## Stet's parts
 It uses the starter's look, tree_view, data_table, undo, uploads, icons, and the widgets for dialogs, tabs, menus, toasts, tooltips, shortcuts and MultiSelect. It leaves these:

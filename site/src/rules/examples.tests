@@ -2,9 +2,11 @@
 import ./balance { Hinge, Point }
 import ./changes { Addition, Change, Changes }
 import ./design { Design }
+import ./entries { Entry }
 import ./growth { Rates }
 import ./parts { Assembly, Id, Item, Mass, Millimeters, Part, Position }
 import ./project { Project }
+import ./sheet
 
 pub fn part(id: Id, mass: Mass) -> Part {
   Part { id, name: "Part {id}", mass, at: Position { x: 0, y: 0, z: 0 } }
@@ -19,6 +21,12 @@ pub fn group(
   is_mirrored: Bool = false,
 ) -> Item {
   :assembly(Assembly { id, name: "Assembly {id}", items, reading, is_mirrored })
+}
+
+// These items as an exported sheet gives them.
+pub fn rows_for(items: [Item]) -> List<Entry> {
+  if items.is_empty() { return [] }
+  sheet.read(sheet.write(items)) catch _ { panic("an exported sheet can be read") }
 }
 
 pub fn xyz(x: Millimeters, y: Millimeters, z: Millimeters) -> Position { Position { x, y, z } }

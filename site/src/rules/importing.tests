@@ -1,8 +1,8 @@
 // What a sheet does to a project, from its text on.
 import ./drawn { Edits, Light }
 import ./examples { group, part, project_of }
-import ./parts { Assembly, Item, Part }
-import ./project { Project }
+import ./parts { Assembly, Item, Mass, Part }
+import ./project { Project, Refusal }
 import ./sheet
 
 type Cells = List<List<Text>>
@@ -72,6 +72,27 @@ test "each filled cell sets its value, and each blank one leaves it" (
   expect cells_of(gear) == wanted
 }
 
+fn reading_after(reading: Mass?, row: Str) -> Mass? {
+  var gear = project_of([group(1, [], reading: reading)])
+  import_cells(edit gear, [cells_of(gear)[0], ["1,Assembly,Assembly 1,,,{row},,,,,"]])
+  :assembly(assembly) = gear.design.items[0] else panic("it's still an assembly")
+  assembly.reading
+}
+
+test "a mass or a basis alone is only taken for an assembly that has a reading" {
+  expect reading_after(7, "200,") == 200
+  expect reading_after(7, ",Weighed") == 7 and reading_after(7, ",Estimated") == 7
+  expect reading_after(none, each("200,", ",Weighed")) fails Refusal.half_a_reading(2)
+}
+
+test "a new assembly's subtotal isn't taken for a reading" {
+  var gear = project_of([])
+  expect import_cells(edit gear, [
+    cells_of(gear)[0],
+    ["1,Assembly,Leg,,,200,,,,,,"],
+  ]) fails Refusal.half_a_reading(2)
+}
+
 fn imported_again(take gear: Project) -> Project {
   gear.merge(sheet.read(sheet.write(gear.design.items)))
   gear
@@ -79,7 +100,11 @@ fn imported_again(take gear: Project) -> Project {
 
 test "importing the sheet that was just exported changes nothing, after any edits" (edits: Edits) {
   gear = drawn.gear_after(edits)
-  expect imported_again(gear) == gear
+  if gear.design.items.is_empty() {
+    expect imported_again(gear) fails sheet.Problem { message: "it has no rows" }
+  } else {
+    expect imported_again(gear) == gear
+  }
 }
 
 // A saved file can have any text here, though a form would trim it.

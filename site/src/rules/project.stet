@@ -7,6 +7,7 @@ import ./balance { Hinge }
 import ./changes { Change }
 import ./counting
 import ./design { Design, holds_together, refers_to_listed, times_used }
+import ./entries { Entry }
 import ./growth
 import ./merging
 import ./parts { Assembly, Id, Item, Part, Position }
@@ -39,6 +40,7 @@ pub type Refusal =
   | too_deep
   | needed_by(change: Text)
   | ambiguous(name: Text)
+  | half_a_reading(line: Int)
   | alters_reading(assembly: Text)
 
 pub fn Refusal.message(self) -> Text {
@@ -49,6 +51,8 @@ pub fn Refusal.message(self) -> Text {
     :needed_by(change) => "The change “{change}” refers to this. Edit or delete that change first."
     :ambiguous(name) =>
       "Several items in one assembly are called “{name}”. Put them all in the sheet."
+    :half_a_reading(line) =>
+      "An assembly has either a mass with the basis Weighed, or neither, on line {line}."
     :alters_reading(assembly) => "This would alter whether the reading of “{assembly}” is for one side or both. Clear that reading first, and enter it again afterward."
   }
 }
@@ -278,8 +282,12 @@ pub fn Project.delete(edit self, id: Id) {
   }
 }
 
-pub fn Project.merge(edit self, incoming: [Item]) {
+pub fn Project.merge(edit self, incoming: [Entry]) {
   claim if is_in_order(old self) { is_in_order(self) }
+  claim if succeeds {
+    merging.follows_sheet(@design.items, old @design.items, incoming)
+  }
+
   claim if fails { identical(self, old self) }
 
   var items = copy @design.items, next_id = @next_id

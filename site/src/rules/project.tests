@@ -134,7 +134,7 @@ test "however a gear is mirrored or unmirrored, each part weighs the same on one
     match way {
       :marking => project.save_assembly(marked, none)
       :moving => project.move(900, 902, none)
-      :importing => project.merge([:assembly(marked)])
+      :importing => project.merge(examples.rows_for([:assembly(marked)]))
     }
   } catch _ {
     is_refused = true

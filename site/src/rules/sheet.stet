@@ -1,10 +1,12 @@
 // The parts list as a spreadsheet. Each row has a level, as in an indented bill of materials.
 import csv
+import ./entries { AssemblyEntry, Entry, PartEntry }
 import ./parts { Assembly, Item, Kg, Mass, Maturity, Millimeters, Part, Position, Quantity }
-import ./project { unsaved }
+import ./project
 
 const header = "Level,Kind,Name,Part number,Quantity,Mass kg,Basis,X mm,Y mm,Z mm,Swings,Mirrored"
 
+// Text is trimmed, since a cell that began with a tab would be marked, and read back with its mark.
 pub fn write(items: [Item]) -> Text {
   var writer = csv.Writer.for_people(',', [:general, :general, :words, :words])
   write_level(edit writer, items, 1)
@@ -28,7 +30,7 @@ fn write_level(edit writer: csv.Writer, items: [Item], level: Int) {
 }
 
 fn write_part(edit writer: csv.Writer, part: Part) {
-  names: List<Text> = ["Part", part.name, part.number]
+  names: List<Text> = ["Part", part.name.trim(), part.number.trim()]
   masses: List<Text> = ["{part.quantity}", "{part.mass}", part.maturity.label]
   places: List<Text> = ["{part.at.x}", "{part.at.y}", "{part.at.z}", yes_or_no(part.swings)]
   for cell in names + masses + places { writer.write_cell(cell) }
@@ -36,7 +38,7 @@ fn write_part(edit writer: csv.Writer, part: Part) {
 
 fn write_assembly(edit writer: csv.Writer, assembly: Assembly) {
   (mass, basis) = if assembly.reading is some(kg) { ("{kg}", "Weighed") } else { ("", "") }
-  cells: List<Text> = ["Assembly", assembly.name, "", "", mass, basis, "", "", "", ""]
+  cells: List<Text> = ["Assembly", assembly.name.trim(), "", "", mass, basis, "", "", "", ""]
   for cell in cells { writer.write_cell(cell) }
 }
 
@@ -73,19 +75,18 @@ Row is csv.Csv {
   z as "z mm"
 }
 
-// Returns the sheet's items, none of which has an id yet.
-pub fn read(text: Str) -> List<Item> fails Problem {
+pub fn read(text: Str) -> List<Entry> fails Problem {
   rows = read_rows(text) catch e { fail Problem { message: "{e}" } }
   if rows.is_empty() { refuse("it has no rows") }
 
-  var items = List<Item>()
+  var found = List<Entry>()
   for (line, row) in rows {
-    add_at_level(edit items, row.item(), row.level) catch e {
+    add_at_level(edit found, row.entry(line), row.level) catch e {
       refuse("{e.message}, on line {line}")
     }
   }
 
-  items
+  found
 }
 
 fn read_rows(text: Str) -> List<(Int, Row)> {
@@ -105,34 +106,33 @@ fn read_rows(text: Str) -> List<(Int, Row)> {
   rows
 }
 
-fn add_at_level(edit items: List<Item>, take item: Item, level: Int) fails Problem {
+fn add_at_level(edit found: List<Entry>, take entry: Entry, level: Int) fails Problem {
   if not 1 <= level <= project.max_levels {
     refuse("the level has to be from 1 to {project.max_levels}")
   }
 
-  if level == 1 { return items.push(item) }
+  if level == 1 { return found.push(entry) }
   some(:assembly(assembly)) =
-    edit items.last() else refuse("there's no assembly one level above it")
-  add_at_level(edit assembly.items, item, level - 1)
+    edit found.last() else refuse("there's no assembly one level above it")
+  add_at_level(edit assembly.entries, entry, level - 1)
 }
 
 fn refuse(message: Str) -> never fails Problem { fail Problem { message } }
 
-fn Row.item(self) -> Item {
+fn Row.entry(self, line: Int) -> Entry {
   if @name.is_blank() { refuse("it has no name") }
   match @kind.lower_ascii() {
     "part" => :part(@part())
-    "assembly" => :assembly(@assembly())
+    "assembly" => :assembly(@assembly(line))
     else => refuse("the kind has to be Part or Assembly")
   }
 }
 
-fn Row.part(self) -> Part {
-  Part {
-    id: unsaved,
+fn Row.part(self) -> PartEntry {
+  PartEntry {
     name: @name,
-    number: @number,
-    quantity: Quantity.of(@quantity else 1) else refuse("the quantity has to be from 1 to 9,999"),
+    number: if @number.is_blank() { none } else { @number },
+    quantity: @quantity.map(count => read_quantity(count)),
     mass: read_mass(@mass else refuse("a part needs a mass")),
     maturity: Maturity.from_name(@basis.lower_ascii())
       else refuse("the basis has to be Estimated, Calculated or Weighed"),
@@ -142,18 +142,23 @@ fn Row.part(self) -> Part {
   }
 }
 
-fn Row.assembly(self) -> Assembly {
+fn Row.assembly(self, line: Int) -> AssemblyEntry {
   if (@quantity else 1) != 1 {
     refuse("only parts have quantities, so multiply this assembly's into theirs")
   }
 
   // A subtotal that was taken for a reading would wipe out its parts' allowances.
-  if (@mass is not none) != (@basis.lower_ascii() == "weighed") {
+  says_weighed = @basis.lower_ascii() == "weighed"
+  if @mass is not none and not says_weighed and not @basis.is_blank() {
     refuse("an assembly has either a mass with the basis Weighed, or neither")
   }
 
   reading: Mass? = if @mass is some(kg) { read_mass(kg) } else { none }
-  Assembly { id: unsaved, name: @name, is_mirrored: read_flag(@mirrored), reading }
+  AssemblyEntry { name: @name, reading, says_weighed, is_mirrored: read_flag(@mirrored), line }
+}
+
+fn read_quantity(count: Int) -> Quantity {
+  Quantity.of(count) else refuse("the quantity has to be from 1 to 9,999")
 }
 
 fn read_mass(kg: Precise) -> Mass {
@@ -170,10 +175,11 @@ fn read_length(cell: Precise?) -> Millimeters {
     else refuse("a position has to be within 100,000 mm of the origin")
 }
 
-fn read_flag(cell: Str) -> Bool {
+fn read_flag(cell: Str) -> Bool? {
   match cell.lower_ascii() {
     "yes" | "y" | "true" | "1" => true
-    "no" | "n" | "false" | "0" | "" => false
+    "no" | "n" | "false" | "0" => false
+    "" => none
     else => refuse("Swings and Mirrored have to be Yes or No")
   }
 }

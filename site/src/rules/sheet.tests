@@ -1,4 +1,7 @@
 import ./examples { group, part, xyz }
+import ./project { unsaved }
+
+fn items_in(text: Str) -> List<Item> { read(text).map(entry => entry.as_new()) }
 
 fn problem(rows: Str) -> Text {
   _ = read("{header}\n{rows}") catch e { return e.message }
@@ -11,13 +14,13 @@ test "what's written reads back" (any_part: Part, reading: Mass?, is_mirrored: B
     group(unsaved, [group(unsaved, [listed]), listed], reading: reading, is_mirrored: is_mirrored),
     listed,
   ]
-  expect read(write(items)) == items
+  expect items_in(write(items)) == items
 }
 
 test "a sheet with semicolons and decimal commas is read, and rounded" {
   text = header.replace(",", ";").upper_ascii()
     + "\n1;part;Part 0;;;1,23456;calculated;10,6;-2;3;y;\n;;;;;;;;;;;\n"
-  expect read(text)
+  expect items_in(text)
     == [:part(Part { ..part(0, 1.235), maturity: :calculated, at: xyz(11, -2, 3), swings: true })]
 }
 
@@ -38,7 +41,7 @@ test "a row that's wrong is named, with what to do about it" {
 }
 
 test "an assembly's subtotal or quantity isn't taken for something else" {
-  expect problem("1,Assembly,Leg,,,200,,,,,,")
+  expect problem("1,Assembly,Leg,,,200,Calculated,,,,,")
     == "an assembly has either a mass with the basis Weighed, or neither, on line 2"
   expect problem("1,Assembly,Leg,,2,,,,,,,")
     == "only parts have quantities, so multiply this assembly's into theirs, on line 2"

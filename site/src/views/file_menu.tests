@@ -75,8 +75,9 @@ fn import_rows(tab: BrowserTab, rows: [Str]) {
   choose(tab, "parts.csv", "{header}\n{rows.join("\n")}")
 }
 
+// The sheet has quotes, and a mark before a number that a spreadsheet might take for a date.
 fn has_row(tab: BrowserTab, row: Str) -> Bool {
-  downloaded(tab, "Export a spreadsheet").replace(`"`, "").lines().has(row)
+  downloaded(tab, "Export a spreadsheet").replace(`"`, "").replace("'", "").lines().has(row)
 }
 
 test "a row that only names an assembly leaves it weighed and mirrored" {

@@ -1,0 +1,59 @@
+// What a spreadsheet says about an item. A blank cell says nothing, so it's none here.
+import ./parts { Assembly, Item, Mass, Maturity, Part, Position, Quantity }
+import ./project { unsaved }
+
+pub data PartEntry {
+  name: Text,
+  number: Text?,
+  quantity: Quantity?,
+  mass: Mass,
+  maturity: Maturity,
+  at: Position,
+  swings: Bool?,
+  is_mirrored: Bool?,
+}
+
+// `says_weighed` is for the basis Weighed, and `line` is where the row is in the sheet.
+pub data AssemblyEntry {
+  name: Text,
+  reading: Mass?,
+  says_weighed: Bool,
+  is_mirrored: Bool?,
+  line: Int,
+  entries: List<Entry> = [],
+}
+
+pub type Entry = part(PartEntry) | assembly(AssemblyEntry)
+
+pub fn Entry.name(self) -> Str {
+  match self {
+    :part(row) => row.name
+    :assembly(row) => row.name
+  }
+}
+
+// The item that this would be if it were new, with no ids.
+pub fn Entry.as_new(self) -> Item {
+  claim result.is_assembly() == (self is :assembly(_)) and result.name() == @name()
+
+  match self {
+    :part(row) => :part(Part {
+      id: unsaved,
+      name: row.name,
+      number: row.number else "",
+      quantity: row.quantity else 1,
+      mass: row.mass,
+      maturity: row.maturity,
+      at: row.at,
+      swings: row.swings else false,
+      is_mirrored: row.is_mirrored else false,
+    })
+    :assembly(row) => :assembly(Assembly {
+      id: unsaved,
+      name: row.name,
+      reading: row.reading,
+      is_mirrored: row.is_mirrored else false,
+      items: row.entries.map(inner => inner.as_new()),
+    })
+  }
+}
