@@ -1,6 +1,6 @@
 import test_tabs { css, open_tab, role }
 import time
-import ./fixture { open_gear, predicted, select_row }
+import ./fixture { long_sheet, open_gear, predicted, select_row }
 import ./rules/project { Project }
 import ./rules/sheet
 
@@ -77,21 +77,6 @@ test "a statement is printed with nothing else, even while the page has a warnin
 test "random use doesn't break the page" {
   set_time_limit(120s)
   open_gear().run_random_steps(60)
-}
-
-// Each part is 1.5 kg, estimated and mirrored, so it's 3.3 kg with its allowance.
-fn long_sheet(assemblies: Int, parts_each: Int) -> Text {
-  var text = "Level,Kind,Name,Part number,Quantity,Mass kg,Basis,X mm,Y mm,Z mm,Swings,Mirrored\n"
-  for assembly in 0..assemblies {
-    text.add("1,Assembly,Assembly {assembly},,,,,,,,,Yes\n")
-    for part in 0..parts_each {
-      text.add(
-        "2,Part,Part {assembly}.{part},,1,1.5,Estimated,{part * 30},{2500 + part * 20},{assembly * 100},Yes,No\n"
-      )
-    }
-  }
-
-  text
 }
 
 test "a gear of 800 parts can be edited, issued and explained" {

@@ -82,3 +82,41 @@ pub fn issue(tab: BrowserTab, note: Str = "") {
   fill(tab, [("Note", note), ("Date", "2027-01-08")])
   tab.click("Issue")
 }
+
+pub fn choose(tab: BrowserTab, name: Str, text: Str) {
+  tab.click("File")
+  tab.add_file(name, "text/plain", text.bytes)
+  tab.type(
+    css(if name.ends_with(".json") { `input[accept=".json"]` } else { `input[accept^=".csv"]` }),
+    name,
+  )
+}
+
+pub fn downloaded(tab: BrowserTab, button: Str) -> Text {
+  tab.click("File")
+  tab.click(button)
+  (tab.downloads().last() else panic("a file was downloaded")).text()
+}
+
+pub fn set_mass(tab: BrowserTab, name: Str, kg: Str) {
+  tab.click("Assemblies")
+  select_row(tab, name)
+  tab.type("Mass of one, kg", kg)
+  tab.click("Save")
+}
+
+// Each part is estimated and mirrored, so one of 1.5 kg is 3.3 kg with its allowance.
+pub fn long_sheet(assemblies: Int, parts_each: Int, kg: Str = "1.5") -> Text {
+  var text = "Level,Kind,Name,Part number,Quantity,Mass kg,Basis,X mm,Y mm,Z mm,Swings,Mirrored\n"
+  for assembly in 0..assemblies {
+    text.add("1,Assembly,Assembly {assembly},,,,,,,,,Yes\n")
+    for part in 0..parts_each {
+      text.add(
+        "2,Part,Part {assembly}.{part},,1,{kg},Estimated,{part * 30},{2500 + part * 20},{assembly * 100},Yes,No\n"
+      )
+    }
+  }
+
+  text
+}
+

@@ -1,22 +1,7 @@
 import test_tabs { BrowserTab, css, open_tab }
-import ../fixture { open_gear, predicted, small_gear }
+import ../fixture { choose, downloaded, open_gear, predicted, small_gear }
 
 with test_tabs
-
-fn choose(tab: BrowserTab, name: Str, text: Str) {
-  tab.click("File")
-  tab.add_file(name, "text/plain", text.bytes)
-  tab.type(
-    css(if name.ends_with(".json") { `input[accept=".json"]` } else { `input[accept^=".csv"]` }),
-    name,
-  )
-}
-
-fn downloaded(tab: BrowserTab, button: Str) -> Text {
-  tab.click("File")
-  tab.click(button)
-  (tab.downloads().last() else panic("a file was downloaded")).text()
-}
 
 test "a project that's saved to a file comes back after a fresh start" {
   tab = open_gear()
