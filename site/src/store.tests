@@ -1,6 +1,9 @@
+import random
 import test_tabs { BrowserTab, css, open_tab, role }
 import time
-import ./fixture { choose, downloaded, long_sheet, open_gear, predicted, set_mass }
+import ./fixture { choose, downloaded, issue, long_sheet, open_gear, predicted, set_mass }
+import ./rules/examples { xyz }
+import ./rules/parts { Assembly, Item, Kg, Maturity, Part }
 import ./rules/sheet
 
 with test_tabs
@@ -53,4 +56,52 @@ test "a project that the earlier page kept opens with its issues, and keeps them
   tab.reload()
   expect not has_warning(tab) and predicted(tab) == "2,302.7 kg"
   expect Project.from_text(downloaded(tab, "Save to a file"))?.issues == gear.issues
+}
+
+// Gives the gear 800 new parts, which have nothing in common with any earlier ones.
+fn redesign(edit gear: Project, seed: u64) {
+  var rng = random.new(seed)
+  gear.design.items = []
+  for _ in 0..40 {
+    var items = List<Item>()
+    for _ in 0..20 {
+      items.push(:part(Part {
+        id: gear.new_id(),
+        name: "Träger “{rng.below(1_000_000_000_000)}”",
+        number: "{rng.below(1_000_000_000_000)}",
+        quantity: 1 + rng.below(9),
+        mass: Kg.units(1 + rng.below(9999)),
+        maturity: Maturity.all[rng.below(3)],
+        at: xyz(rng.below(20_000), rng.below(4000), rng.below(4000)),
+        swings: rng.below(2) == 0,
+      }))
+    }
+
+    gear.design.items.push(:assembly(Assembly { id: gear.new_id(), name: "Assembly", items }))
+  }
+}
+
+fn comes_back(tab: BrowserTab) -> Bool {
+  shown = downloaded(tab, "Save to a file")
+  tab.reload()
+  not has_warning(tab) and downloaded(tab, "Save to a file") == shown
+}
+
+test "whatever is shown comes back after a reload, though its 60 issues share nothing" {
+  set_time_limit(300s)
+  var gear = Project.blank()
+  for seed in 0..60 {
+    redesign(edit gear, u64(seed))
+    issue_now(edit gear)
+  }
+
+  tab = open_tab("/")
+  open_file(tab, gear)
+  expect comes_back(tab)
+  issue(tab)
+  expect comes_back(tab)
+  issue(tab)
+  tab.click("Undo")
+  expect comes_back(tab)
+  expect Project.from_text(downloaded(tab, "Save to a file"))?.issues.size == 61
 }
