@@ -11,7 +11,7 @@ A parts list that totals a landing gear's mass and balance point, extended and f
 2. **Is a row with a known name and a new part number a new part?** Today it renumbers and overwrites the listed one.
 3. **Should a part get its own line if it's added, revised or deleted in the period when a reading around it is taken or withdrawn?** Today its grams go under Weighings with that reading. Splitting them needs a record of which came first.
 4. **Should an issue keep its printed figures and words?** Today it keeps its design, and is worked out afresh, so a correction to the page reaches old statements too. It can also be undone, or dated before the issue that it follows.
-5. **Is the browser's storage enough?** It fills at about 30 issues of 800 parts, and the page then warns. A tab that couldn't save later writes over what another has saved, and a browser that's killed can lose a minute of edits. Keeping each issue apart, in the browser's database, would mean moving saved projects.
+5. **Should a tab that couldn't save write over what another has saved?** Today it does.
 6. **Can a single leg be off the centerline?** Today such a hinge means two legs, so any part left of the centerline swings about the other hinge. A setting could say how many there are.
 
 ## Using it
@@ -51,7 +51,12 @@ The rules are in site/src/rules, the state is in site/src, and the views are in 
 - The statement's wording, and which heading a line goes under. Random edits and moves after a reading have to show in the words.
 - That a valid edit to the list is accepted and saves what was entered, that an import updates the right items, that the sheet just exported changes nothing, and that a project opens again after any edits. Their claims would allow an edit that did nothing.
 - Undo, saving in the browser, several tabs at once, the files, and how an older project's adoptions are filled in.
-- All that the page draws and prints, and that its controls call the rules above. Page tests read back the figures of a small gear that was worked out by hand, and one tries a gear of 800 parts.
+- All that the page draws and prints, and that its controls call the rules above. Page tests read back the figures of a small gear that was worked out by hand, and some try a gear of 800 parts with 60 issues.
+
+## Keeping the project
+- **Every edit is saved in the browser's database,** as one file with the whole project, so only the device limits its size. That takes a moment, and until it's done the browser asks before the tab is left. If the browser refuses, the page warns, and tries again at the next edit.
+- **A project that an earlier version of the page kept** in local storage opens as it is, and moves to the database at its first edit.
+- **If what's kept can't be read,** the page says so and shows the sample. The first save sets the damaged text aside, as "project.unread" in the database.
 
 ## How a statement tells an adoption
 - **An adopted change's line** has only what the change moved between the last issue and its adoption, and there's no line if that's nothing. A later change of rates or hinge goes under its own heading.

@@ -38,6 +38,12 @@ const commands = [
 view Page() {
   var listener = shortcuts.Listener()
 
+  // Until then there's only the sample, which isn't to be taken for the project.
+  if store.is_loading {
+    <p class="empty" role="status">"Opening the project…"</p>
+    return
+  }
+
   <main
     class="app"
     on.keydown={match @listener.press(event, commands) else return {
@@ -123,7 +129,7 @@ view Masthead() {
 
 view StorageTrouble() {
   task guard_unsaved_work {
-    run while store.has_save_failed
+    run while store.has_unsaved_work
 
     await router.ask_before_leaving("Leave without saving your latest work?")
   }

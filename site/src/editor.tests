@@ -1,5 +1,5 @@
 import test_tabs { BrowserTab, css, open_tab }
-import ./fixture { open_gear, predicted, select_row }
+import ./fixture { kept, open_gear, predicted, select_row }
 
 with test_tabs
 
@@ -40,9 +40,9 @@ fn revise(tab: BrowserTab, thing: Thing, kg: Int) {
 
 // Whether pressing a button saves anything. If it doesn't, the page has to say why.
 fn is_saved_by(tab: BrowserTab, button: Str) -> Bool {
-  before = tab.stored(:local, "project")
+  before = kept(tab)
   tab.click(button)
-  is_saved = tab.stored(:local, "project") != before
+  is_saved = kept(tab) != before
   expect is_saved != tab.has_text(css("body"), "Another tab has changed this")
   is_saved
 }

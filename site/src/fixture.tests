@@ -56,6 +56,7 @@ pub fn small_gear() -> Project {
   Project { name: "Test gear", design, next_id: 11 }
 }
 
+// Starts from a project that an earlier version of the page kept.
 pub fn open_gear(gear: Project = small_gear()) -> BrowserTab {
   tab = open_blank_tab()
   tab.visit("/")
@@ -63,6 +64,9 @@ pub fn open_gear(gear: Project = small_gear()) -> BrowserTab {
   tab.reload()
   tab
 }
+
+// The text of the project that the page last saved in the browser.
+pub fn kept(tab: BrowserTab) -> Text? { tab.stored_file("project")?.text() }
 
 pub fn predicted(tab: BrowserTab) -> Text { tab.texts(css(".predicted")).join("") }
 
@@ -119,4 +123,3 @@ pub fn long_sheet(assemblies: Int, parts_each: Int, kg: Str = "1.5") -> Text {
 
   text
 }
-

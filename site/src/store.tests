@@ -58,6 +58,20 @@ test "a project that the earlier page kept opens with its issues, and keeps them
   expect Project.from_text(downloaded(tab, "Save to a file"))?.issues == gear.issues
 }
 
+test "text that can't be read is set aside before it's saved over" {
+  tab = open_tab("/")
+  if each(true, false) {
+    tab.store_file("project", "[1, 2")
+  } else {
+    tab.store(:local, "project", "[1, 2")
+  }
+
+  tab.reload()
+  expect tab.has_text(role(:alert), "can't be read, so this is the sample")
+  set_mass(tab, "Axle", "55")
+  expect not has_warning(tab) and tab.stored_file("project.unread")?.text() == "[1, 2"
+}
+
 // Gives the gear 800 new parts, which have nothing in common with any earlier ones.
 fn redesign(edit gear: Project, seed: u64) {
   var rng = random.new(seed)

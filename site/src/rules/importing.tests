@@ -100,11 +100,11 @@ fn imported_again(take gear: Project) -> Project {
 
 test "importing the sheet that was just exported changes nothing, after any edits" (edits: Edits) {
   gear = drawn.gear_after(edits)
-  if gear.design.items.is_empty() {
-    expect imported_again(gear) fails sheet.Problem { message: "it has no rows" }
-  } else {
-    expect imported_again(gear) == gear
-  }
+  expect gear.design.items.is_empty() or imported_again(gear) == gear
+}
+
+test "an empty list's sheet is refused" {
+  expect imported_again(project_of([])) fails sheet.Problem { message: "it has no rows" }
 }
 
 // A saved file can have any text here, though a form would trim it.

@@ -17,9 +17,10 @@ part proofs/project
 
 // An issue keeps the whole design, so that nothing done later can alter what it said.
 pub data Issue { key number: Int, date: time.Date, note: Text = "", name: Text, design: Design }
+Issue is Json
 
 pub data Project { name: Text, design: Design, issues: List<Issue> = [], next_id: Id = 1 }
-pub Project is Json
+pub Project is Json { is_saved = true }
 
 // Each id is used once and won't be handed out again, and all that a change refers to is listed.
 // The totals rely on this, and a project that lost it couldn't be opened again.
@@ -67,8 +68,20 @@ pub fn Project.blank() -> Project {
   }
 }
 
-pub fn Project.to_text(self) -> Text {
-  json.encode_deep(self) catch _ { panic("a list within `max_levels` isn't too deep to write") }
+pub fn Project.to_text(self) -> Text { encode(self) }
+
+pub fn issues_to_text(issues: List<Issue>) -> Text { encode(issues) }
+
+// The same as `to_text`, for a caller that has the text of the issues already.
+pub fn Project.to_text_with(self, issues_text: Str) -> Text {
+  // A quote in a name is escaped, so only the field itself can read like this.
+  draft = encode(Project { ..self, issues: [] })
+  (before, some(after)) = draft.cut_text(`"issues":[]`) else panic("every field is written")
+  "{before}\"issues\":{issues_text}{after}"
+}
+
+fn encode<T: Json>(value: T) -> Text {
+  json.encode_deep(value) catch _ { panic("a list within `max_levels` isn't too deep to write") }
 }
 
 // Returns none for text that this page's edits couldn't have led to, as in a file changed by hand.

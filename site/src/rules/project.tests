@@ -100,6 +100,15 @@ test "a project opens again after any edits on either side of an issue" (
   expect Project.from_text(project.to_text()) == project
 }
 
+test "a project's text is the same when its issues are written apart" (edits: Edits, name: Text) {
+  var project = Project { ..drawn.gear_after(edits), name: name + `"issues":[]` }
+  for _ in 0..each(0, 2) {
+    project.issue(time.Date.read("2027-01-08") else panic("that's a date"), name)
+  }
+
+  expect project.to_text_with(issues_to_text(project.issues)) == project.to_text()
+}
+
 type Way = marking | moving | importing
 
 fn on_one_side(project: Project) -> List<F64> {

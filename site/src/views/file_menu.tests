@@ -1,5 +1,5 @@
 import test_tabs { BrowserTab, css, open_tab }
-import ../fixture { choose, downloaded, open_gear, predicted, small_gear }
+import ../fixture { choose, downloaded, kept, open_gear, predicted, small_gear }
 
 with test_tabs
 
@@ -12,7 +12,7 @@ test "a project that's saved to a file comes back after a fresh start" {
   expect predicted(tab) == "0.0 kg"
   choose(tab, "gear.json", saved)
   tab.click("Switch")
-  expect tab.stored(:local, "project") == small_gear().to_text()
+  expect kept(tab) == small_gear().to_text()
 }
 
 test "a spreadsheet goes out, is edited and comes back, with its changes still attached" {
