@@ -1,7 +1,7 @@
 import random
 import test_tabs { BrowserTab, css, open_tab, role }
 import time
-import ./fixture { choose, downloaded, issue, long_sheet, open_gear, predicted, set_mass }
+import ./fixture { choose, downloaded, issue, kept, long_sheet, open_gear, predicted, set_mass }
 import ./rules/examples { xyz }
 import ./rules/parts { Assembly, Item, Kg, Maturity, Part }
 import ./rules/sheet
@@ -118,4 +118,66 @@ test "whatever is shown comes back after a reload, though its 60 issues share no
   tab.click("Undo")
   expect comes_back(tab)
   expect Project.from_text(downloaded(tab, "Save to a file"))?.issues.size == 61
+}
+
+const keep_own = "Keep this tab's project"
+const take_other = "Take the other tab's"
+
+fn offers_choice(tab: BrowserTab) -> Bool { tab.count(css(".app > .alert button")) == 2 }
+
+// The first tab's save fails, the second's works, and then the first edits again.
+fn tabs_at_odds() -> (BrowserTab, BrowserTab) {
+  (first, second) = (open_tab("/"), open_tab("/"))
+  first.set_storage_full(true)
+  set_mass(first, "Axle", "55")
+  expect predicted(first) == "2,302.7 kg"
+  first.set_storage_full(false)
+  set_mass(second, "Door actuator", "14.2")
+  set_mass(first, "Selector valve", "7.3")
+  (first, second)
+}
+
+test "a tab that once couldn't save asks before it goes over another tab's work" {
+  set_time_limit(120s)
+  (first, second) = tabs_at_odds()
+  expect predicted(first) == "2,303.7 kg" and predicted(second) == "2,311.6 kg"
+  expect first.has_text(role(:alert), "Another tab has saved since") and offers_choice(first)
+  second.reload()
+  expect predicted(second) == "2,311.6 kg" and not has_warning(second)
+
+  (choice, mass) = each((keep_own, "2,303.7 kg"), (take_other, "2,311.6 kg"))
+  first.click(choice)
+  expect first.is_disabled("Undo") == (choice == take_other)
+  for tab in [first, second] {
+    expect predicted(tab) == mass and not has_warning(tab)
+    tab.reload()
+    expect predicted(tab) == mass and tab.browser_messages().is_empty()
+  }
+}
+
+test "until it has chosen, a tab stores nothing, can save to a file, and asks before it's left" {
+  set_time_limit(120s)
+  (first, _) = tabs_at_odds()
+  before = kept(first)
+  expect offers_choice(first)
+  first.click("Undo")
+  issue(first)
+  saved = Project.from_text(downloaded(first, "Save to a file")) else panic("it opens")
+  expect saved.issues.size == 4 and predicted(first) == "2,302.7 kg"
+  expect kept(first) == before and offers_choice(first)
+  first.reload()
+  expect first.browser_messages() == ["Leave site?"]
+}
+
+test "the choice is never printed, and fits a phone" {
+  set_time_limit(120s)
+  (first, _) = tabs_at_odds()
+  first.resize(360, 740)
+  for label in ["Assemblies", "Parts", "Changes", "Statement"] {
+    first.click(label)
+    expect first.is_visible(keep_own) and not first.overflows_horizontally(css("html"))
+    first.set_printing(true)
+    expect not first.has_text(css("main"), "Another tab") and not first.is_visible(keep_own)
+    first.set_printing(false)
+  }
 }
