@@ -1,8 +1,11 @@
 import random
 import test_tabs { BrowserTab, css, open_tab, role }
 import time
-import ./fixture { choose, downloaded, issue, kept, long_sheet, open_gear, predicted, set_mass }
+import ./fixture {
+  choose, downloaded, issue, kept, long_sheet, open_gear, predicted, set_mass, small_gear,
+}
 import ./rules/examples { xyz }
+import ./rules/figures
 import ./rules/parts { Assembly, Item, Kg, Maturity, Part }
 import ./rules/sheet
 
@@ -180,4 +183,108 @@ test "the choice is never printed, and fits a phone" {
     expect not first.has_text(css("main"), "Another tab") and not first.is_visible(keep_own)
     first.set_printing(false)
   }
+}
+
+// What one tab should show. `valve` is that part's mass in kg, and `seen` counts the saves up to
+// the last one that the tab showed or made.
+data Expected { valve: Int = 40, seen: Int = 0, is_unsaved: Bool = false }
+
+// A plain model of several tabs, and of what the browser keeps for them.
+data Browser { tabs: List<Expected>, valve: Int = 40, saves: Int = 0, is_full: Bool = false }
+
+fn Browser.is_behind(self, at: Int) -> Bool { @tabs[at].seen != @saves }
+
+fn Browser.load(edit self, at: Int) { @tabs[at] = Expected { valve: @valve, seen: @saves } }
+
+fn Browser.save(edit self, at: Int) {
+  @tabs[at].is_unsaved = true
+  if @is_full or @is_behind(at) { return }
+  (@valve, @saves) = (@tabs[at].valve, @saves + 1)
+  for other in 0..@tabs.size {
+    if other == at or not @tabs[other].is_unsaved { @load(other) }
+  }
+}
+
+// The small gear is 434 kg without its valve, which has an allowance of 0.5%.
+fn shows(tab: BrowserTab, valve: Int) -> Bool {
+  predicted(tab) == "{figures.kg(434_000 + valve * 1005, places: 1)} kg"
+}
+
+test "whatever three tabs do, none saves over work that it hasn't shown unless it's told to" {
+  set_time_limit(300s)
+  var rng = random.new(each<u64>(1, 2))
+  tabs = [open_gear(), open_tab("/"), open_tab("/")]
+  var model = Browser { tabs: List.filled(3, Expected {}) }
+  for turn in 1..=30 {
+    (at, step) = (rng.below(3), rng.below(6))
+    model.is_full = rng.below(3) == 0
+    tabs[at].set_storage_full(model.is_full)
+    match step {
+      0 if model.is_behind(at) => {
+        tabs[at].click(take_other)
+        model.load(at)
+      }
+      1 | 2 if model.is_behind(at) => {
+        tabs[at].click(keep_own)
+        model.tabs[at].seen = model.saves
+        model.save(at)
+      }
+      3 => {
+        tabs[at].reload()
+        model.load(at)
+      }
+      else => {
+        set_mass(tabs[at], "Valve", "{40 + turn}")
+        model.tabs[at].valve = 40 + turn
+        model.save(at)
+      }
+    }
+
+    for other, tab in tabs {
+      expect shows(tab, model.tabs[other].valve)
+      expect offers_choice(tab) == model.is_behind(other)
+      expect has_warning(tab) == model.tabs[other].is_unsaved
+    }
+  }
+}
+
+test "of two tabs that save at the same moment, one is kept and the other asks" {
+  (first, second) = (open_gear(), open_tab("/"))
+  first.set_storage_full(true)
+  set_mass(first, "Valve", "41")
+  set_mass(second, "Valve", "42")
+  first.set_storage_full(false)
+
+  // Both hear of this, and try again.
+  first.store_file("project.other", "")
+  expect offers_choice(first) != offers_choice(second)
+  expect shows(first, 41) and shows(second, 42)
+  expect shows(open_tab("/"), if offers_choice(first) { 42 } else { 41 })
+}
+
+fn save_in_earlier_page(tab: BrowserTab, name: Str, is_heard: Bool) {
+  tab.store(:local, "project", Project { ..small_gear(), name }.to_text(), is_heard: is_heard)
+}
+
+test "nor is the work of a tab that still has the earlier page saved over" {
+  set_time_limit(120s)
+  tab = open_gear()
+  if each(true, false) { set_mass(tab, "Valve", "41") }
+  save_in_earlier_page(tab, "Theirs", false)
+  set_mass(tab, "Valve", "42")
+  expect shows(tab, 42) and offers_choice(tab)
+
+  (choice, name, valve) = each((keep_own, "Test gear", 42), (take_other, "Theirs", 40))
+  tab.click(choice)
+  tab.reload()
+  expect tab.texts(css("h1")) == [name] and shows(tab, valve) and not has_warning(tab)
+}
+
+test "once the project has moved, a save by the earlier page is offered and not just taken" {
+  tab = open_gear()
+  set_mass(tab, "Valve", "41")
+  is_heard = each(true, false)
+  save_in_earlier_page(tab, "Theirs", is_heard)
+  if not is_heard { tab.reload() }
+  expect shows(tab, 41) and offers_choice(tab)
 }
