@@ -4,14 +4,13 @@ A parts list that totals a landing gear's mass and balance point, extended and f
 
     stet run --watch    # serves it at http://127.0.0.1:8080, and needs Node 22.15 or later
     stet prove          # proves the claims
-    stet test           # runs the tests, which need Chromium
+    stet test           # runs the tests, which need Chromium, and with --scripts Python 3 too
     stet release        # writes the site to site/dist
 
 ## Questions for the owner
 2. **Is a row with a known name and a new part number a new part?** Today it renumbers and overwrites the listed one.
 3. **Should a part get its own line if it's added, revised or deleted in the period when a reading around it is taken or withdrawn?** Today its grams go under Weighings with that reading. Splitting them needs a record of which came first.
 4. **Should an issue keep its printed figures and words?** Today it keeps its design, and is worked out afresh, so a correction to the page reaches old statements too. It can also be undone, or dated before the issue that it follows.
-5. **Should a tab that couldn't save write over what another has saved?** Today it does.
 6. **Can a single leg be off the centerline?** Today such a hinge means two legs, so any part left of the centerline swings about the other hinge. A setting could say how many there are.
 
 ## Using it
@@ -40,6 +39,7 @@ The rules are in site/src/rules, the state is in site/src, and the views are in 
 - **A statement's causes add up to its movement in predicted mass,** to the gram, and so do its headings. (movement.stet, story.stet, waterfall.stet)
 - **Each cause gets its own grams,** basic and predicted, *if nothing was adopted since the last issue.* A part that's listed in both statements under no reading gets its own difference, unless one change keeps it out of both. A reading gets its parts' difference, a newly ticked change gets what it's worth, and new rates are charged on the earlier parts. This supposes that no new part has passed from one change to another, which the page has no way to do. (dues.stet has the whole rule)
 - **An import changes nothing on a listed item that the sheet leaves blank.** Each item, at any level, is either as it was, or has the filled cells of a row with its name and is otherwise as it was. Reading the cells, and which namesake a row updates, are only tested. (merging.stet)
+- **A save only goes ahead if its look at the browser found nothing that the tab hasn't marked as seen,** and no other code of the page stores anything. That the look is fresh, and that a tab only marks what it has shown or been told to replace, are only tested. (keeping.stet, app.stet)
 - **No two things share an id, and all that a change refers to is on the list.** That's true of a new project and of any that's opened, and saving, moving, deleting, importing, ticking and adopting each keep it true. The claims above on changes, subtotals and causes rely on it. It's proved of each of those functions, so a new kind of edit needs the same claim. (project.stet, proposing.stet)
 
 **Checked as it runs:** text that's opened is refused if it has two rivals ticked, muddled ids, a change that refers to nothing, or a muddled record of an adoption. The limit of ten levels is checked on opening, and as an edit or a sheet would pass it.
@@ -50,12 +50,14 @@ The rules are in site/src/rules, the state is in site/src, and the views are in 
 - That an adopted change keeps its line whatever follows, and that its parts are then told like any others. Both are tried on random runs of edits.
 - The statement's wording, and which heading a line goes under. Random edits and moves after a reading have to show in the words.
 - That a valid edit to the list is accepted and saves what was entered, that an import updates the right items, that the sheet just exported changes nothing, and that a project opens again after any edits. Their claims would allow an edit that did nothing.
-- Undo, saving in the browser, several tabs at once, the files, and how an older project's adoptions are filled in.
+- Undo, saving in the browser, several tabs at once, the files, and how an older project's adoptions are filled in. Three tabs are compared with a plain model through random edits, refusals and reloads, and test/simultaneous_saves.py has two tabs save at the same instant.
 - All that the page draws and prints, and that its controls call the rules above. Page tests read back the figures of a small gear that was worked out by hand, and some try a gear of 800 parts with 60 issues.
 
 ## Keeping the project
 - **Every edit is saved in the browser's database,** as one file with the whole project, so only the device limits its size. That takes a moment, and until it's done the browser asks before the tab is left. If the browser refuses, the page warns, and tries again at the next edit.
-- **A project that an earlier version of the page kept** in local storage opens as it is, and moves to the database at its first edit.
+- **A tab follows what other tabs save, unless it has work that isn't saved.** Then it keeps that work on the screen, and stores nothing until its user keeps this tab's project or takes the other's. Following or taking another tab's project clears Undo.
+- **Tabs take turns to save,** by a lock that browsers only offer over HTTPS or on localhost. Over plain HTTP, two saves at the same instant can lose one.
+- **A project that an earlier version of the page kept** in local storage opens as it is, and moves to the database at its first edit. A tab that still has the earlier page then shows the sample until it's reloaded. If it saves, the other tabs offer the same choice.
 - **If what's kept can't be read,** the page says so and shows the sample. The first save sets the damaged text aside, as "project.unread" in the database.
 
 ## How a statement tells an adoption

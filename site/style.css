@@ -44,6 +44,9 @@
 .masthead h1 { font-size: 1.2rem; line-height: 1.25; overflow-wrap: anywhere; }
 .masthead p { margin: 0; font-size: 0.85rem; color: var(--muted-foreground); }
 
+.overtaken { display: flex; flex-wrap: wrap; align-items: center; gap: 0.5rem; }
+.overtaken > p { flex: 1 1 24rem; max-width: none; margin: 0; }
+
 .workspace { display: grid; grid-template-columns: minmax(0, 1fr); align-items: start; gap: 1.5rem; }
 
 .workspace > aside { width: 100%; max-width: 42rem; margin-inline: auto; }
@@ -104,5 +107,6 @@ dialog.editor { width: min(38rem, 100vw - 1rem); max-width: none; }
   .work [role="tabpanel"] { margin-top: 0; padding-top: 0; }
   .app { display: block; padding: 0; }
   .app:has(.statement) > :not(.workspace), .toolbar, [role="tablist"] { display: none; }
+  .overtaken { display: none; }
   .figures tr { break-inside: avoid; }
 }

@@ -7,6 +7,7 @@ import widgets/tabs
 import widgets/toasts
 import widgets/tooltips
 import ./editor
+import ./keeping
 import ./pointing
 import ./store
 import ./views/assembly_form { AssemblyForm }
@@ -27,6 +28,9 @@ table Tab   | label: Str {
   changes   | "Changes"
   statement | "Statement"
 }
+
+// Only `write_over` stores anything, so its rule covers every save. A lock counts as storage too.
+claim never uses Storage.set except [keeping.write_over, keeping.with_lock]
 
 type Step = back | forward
 
@@ -134,7 +138,15 @@ view StorageTrouble() {
     await router.ask_before_leaving("Leave without saving your latest work?")
   }
 
-  if store.has_save_failed {
+  if store.is_overtaken {
+    <div class="alert danger overtaken" role="alert">
+      <p>
+        "Another tab has saved since this one was last up to date. Nothing here is kept until you choose. The project that you don't choose is lost, unless you first save it to a file."
+      </p>
+      <button on.click={store.keep_own()}>"Keep this tab's project"</button>
+      <button on.click={store.take_other()}>"Take the other tab's"</button>
+    </div>
+  } else if store.has_save_failed {
     <p class="alert danger" role="alert">
       "This browser couldn't keep your latest work. Save it to a file, from the File menu."
     </p>

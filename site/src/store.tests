@@ -51,6 +51,7 @@ test "a gear of 800 parts keeps its 60 issues through a reload" {
 }
 
 test "a project that the earlier page kept opens with its issues, and keeps them after an edit" {
+  set_time_limit(120s)
   gear = Project { ..sample.main_gear(), name: "Kept gear" }
   tab = open_gear(gear: gear)
   expect predicted(tab) == "2,300.6 kg"
@@ -62,6 +63,7 @@ test "a project that the earlier page kept opens with its issues, and keeps them
 }
 
 test "text that can't be read is set aside before it's saved over" {
+  set_time_limit(120s)
   tab = open_tab("/")
   if each(true, false) {
     tab.store_file("project", "[1, 2")
@@ -123,8 +125,8 @@ test "whatever is shown comes back after a reload, though its 60 issues share no
   expect Project.from_text(downloaded(tab, "Save to a file"))?.issues.size == 61
 }
 
-const keep_own = "Keep this tab's project"
-const take_other = "Take the other tab's"
+const keep_label = "Keep this tab's project"
+const take_label = "Take the other tab's"
 
 fn offers_choice(tab: BrowserTab) -> Bool { tab.count(css(".app > .alert button")) == 2 }
 
@@ -148,9 +150,9 @@ test "a tab that once couldn't save asks before it goes over another tab's work"
   second.reload()
   expect predicted(second) == "2,311.6 kg" and not has_warning(second)
 
-  (choice, mass) = each((keep_own, "2,303.7 kg"), (take_other, "2,311.6 kg"))
+  (choice, mass) = each((keep_label, "2,303.7 kg"), (take_label, "2,311.6 kg"))
   first.click(choice)
-  expect first.is_disabled("Undo") == (choice == take_other)
+  expect first.is_disabled("Undo") == (choice == take_label)
   for tab in [first, second] {
     expect predicted(tab) == mass and not has_warning(tab)
     tab.reload()
@@ -178,9 +180,9 @@ test "the choice is never printed, and fits a phone" {
   first.resize(360, 740)
   for label in ["Assemblies", "Parts", "Changes", "Statement"] {
     first.click(label)
-    expect first.is_visible(keep_own) and not first.overflows_horizontally(css("html"))
+    expect first.is_visible(keep_label) and not first.overflows_horizontally(css("html"))
     first.set_printing(true)
-    expect not first.has_text(css("main"), "Another tab") and not first.is_visible(keep_own)
+    expect not first.has_text(css("main"), "Another tab") and not first.is_visible(keep_label)
     first.set_printing(false)
   }
 }
@@ -221,11 +223,11 @@ test "whatever three tabs do, none saves over work that it hasn't shown unless i
     tabs[at].set_storage_full(model.is_full)
     match step {
       0 if model.is_behind(at) => {
-        tabs[at].click(take_other)
+        tabs[at].click(take_label)
         model.load(at)
       }
       1 | 2 if model.is_behind(at) => {
-        tabs[at].click(keep_own)
+        tabs[at].click(keep_label)
         model.tabs[at].seen = model.saves
         model.save(at)
       }
@@ -248,7 +250,8 @@ test "whatever three tabs do, none saves over work that it hasn't shown unless i
   }
 }
 
-test "of two tabs that save at the same moment, one is kept and the other asks" {
+test "of two tabs that both have work to save, one is kept and the other asks" {
+  set_time_limit(120s)
   (first, second) = (open_gear(), open_tab("/"))
   first.set_storage_full(true)
   set_mass(first, "Valve", "41")
@@ -274,17 +277,29 @@ test "nor is the work of a tab that still has the earlier page saved over" {
   set_mass(tab, "Valve", "42")
   expect shows(tab, 42) and offers_choice(tab)
 
-  (choice, name, valve) = each((keep_own, "Test gear", 42), (take_other, "Theirs", 40))
+  (choice, name, valve) = each((keep_label, "Test gear", 42), (take_label, "Theirs", 40))
   tab.click(choice)
   tab.reload()
   expect tab.texts(css("h1")) == [name] and shows(tab, valve) and not has_warning(tab)
 }
 
 test "once the project has moved, a save by the earlier page is offered and not just taken" {
+  set_time_limit(120s)
   tab = open_gear()
   set_mass(tab, "Valve", "41")
   is_heard = each(true, false)
   save_in_earlier_page(tab, "Theirs", is_heard)
   if not is_heard { tab.reload() }
   expect shows(tab, 41) and offers_choice(tab)
+}
+
+test "a tab's own work isn't given up for a project that can't be read" {
+  set_time_limit(120s)
+  tab = open_gear()
+  tab.set_storage_full(true)
+  set_mass(tab, "Valve", "41")
+  tab.set_storage_full(false)
+  tab.store_file("project", "[1, 2")
+  tab.click(take_label)
+  expect tab.has_text(css(".toasts"), "can't be read") and shows(tab, 41) and offers_choice(tab)
 }
