@@ -50,6 +50,7 @@ The rules are in site/src/rules, the state is in site/src, and the views are in 
 - That an adopted change keeps its line whatever follows, and that its parts are then told like any others. Both are tried on random runs of edits.
 - The statement's wording, and which heading a line goes under. Random edits and moves after a reading have to show in the words.
 - That a valid edit to the list is accepted and saves what was entered, that an import updates the right items, that the sheet just exported changes nothing, and that a project opens again after any edits. Their claims would allow an edit that did nothing.
+- The warning about an issue's date.
 - Undo, saving in the browser, several tabs at once, the files, and how an older project's adoptions are filled in. Three tabs are compared with a plain model through random edits, refusals and reloads, and test/simultaneous_saves.py has two tabs save at the same instant.
 - All that the page draws and prints, and that its controls call the rules above. Page tests read back the figures of a small gear that was worked out by hand, and some try a gear of 800 parts with 60 issues.
 
@@ -75,6 +76,7 @@ The rules are in site/src/rules, the state is in site/src, and the views are in 
 - **The allowances** start at 10% for estimated, 4% for calculated and 0.5% for weighed. These aren't from any standard.
 - **What a change refers to can't be deleted** until that change is edited or deleted.
 - **If another tab changes what a form is editing,** the form warns once before it saves or deletes. An adoption that's waiting for its answer is called off.
+- **A date before the last issue's** is warned of once, and pressing Issue again with that date goes ahead. The same day needs no warning.
 - **Only parts have quantities,** and the list goes ten levels deep.
 - **An import** updates the item of the same name in the same assembly, adds the rest and deletes nothing. Namesakes are told apart by being unchanged, then by part number, and then by their order. If that leaves a row with a choice of items, the sheet is refused. Export a sheet to see the columns. One bad row stops it all.
 - **A blank cell leaves a listed item's value as it is,** so a sheet can enter or change a reading, but only the assembly's form clears one. A part's row still needs its mass, basis and position. For a new item, blanks mean one piece with no number or reading, which doesn't swing and isn't mirrored.

@@ -3,6 +3,7 @@ import icons { Icon }
 import locale
 import time
 import ../editor
+import ../rules/project { Issue }
 import ../store
 import ./fields { FormDialog }
 import ./statement { Statement }
@@ -46,9 +47,18 @@ pub view StatementTab() {
 pub view IssueForm() {
   var date: time.Date? = locale.local_date(Clock.now())
   var note = ""
+  var warned: Text? = none
+  live warning = date_warning(@date, store.current.issues)
 
   fn issue() {
     (day, words) = (@date else return, @note.trim())
+
+    // It only warns once, since it may be the last issue's date that was mistyped.
+    if @warning is not none and @warning != @warned {
+      @warned = @warning
+      return
+    }
+
     _ = editor.finish(it => it.issue(day, words))
     @chosen = store.current.issues.size
   }
@@ -57,6 +67,7 @@ pub view IssueForm() {
     title="Issue statement {store.current.issues.size + 1}"
     accept="Issue"
     is_changed={not @note.is_empty()}
+    problem={if @warned == @warning { @warning } else { none }}
     on.submit={issue()}
   >
     <div class="fields">
@@ -67,4 +78,11 @@ pub view IssueForm() {
       "Its figures will stay as they are today, and the next statement will explain the movement since this one."
     </p>
   </FormDialog>
+}
+
+// It names both dates, so a change to either is a new warning.
+fn date_warning(date: time.Date?, issues: [Issue]) -> Text? {
+  (day, last) = (try date, try issues.last())
+  if day >= last.date { return none }
+  "Issue {last.number} is dated {locale.date(last.date)}, which is after {locale.date(day)}. Change the date, or press Issue again to go ahead."
 }
