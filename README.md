@@ -59,7 +59,7 @@ The rules are in site/src/rules, the state is in site/src, and the views are in 
 - **A tab follows what other tabs save, unless it has work that isn't saved.** Then it keeps that work on the screen, and stores nothing until its user keeps this tab's project or takes the other's. Following or taking another tab's project clears Undo.
 - **Tabs take turns to save,** by a lock that browsers only offer over HTTPS or on localhost. Over plain HTTP, two saves at the same instant can lose one.
 - **A project that an earlier version of the page kept** in local storage opens as it is, and moves to the database at its first edit. A tab that still has the earlier page then shows the sample until it's reloaded. If it saves, the other tabs offer the same choice.
-- **If what's kept can't be read,** the page says so and shows the sample. The first save sets the damaged text aside, as "project.unread" in the database.
+- **If what's kept can't be read,** the page says so and shows the sample. The first save sets the damaged text aside, as "unread-project" in the database.
 
 ## How a statement tells an adoption
 - **An adopted change's line** has only what the change moved between the last issue and its adoption, and there's no line if that's nothing. A later change of rates or hinge goes under its own heading.

@@ -7,6 +7,9 @@ import storage
 
 pub const key = "project"
 
+// Tabs watch all keys that begin with the first, and would take this one for a save.
+const unread_key = "unread-project"
+
 live older_slot = storage.slot<Text>(key, "", from_text: text => some(copy text))
 
 // Tells one save from another, by the name that its file was given, or by its text in local
@@ -68,7 +71,7 @@ fn write_over(held: Held, seen: Stamp, text: Str, unread: Text?) -> Outcome {
   proved require if held.stamp.file is some(found) { seen.file == found }
   proved require if held.stamp.older is some(found) { seen.older == found }
 
-  if unread is some(damaged) and not await write("{key}.unread", damaged, "unread") {
+  if unread is some(damaged) and not await write(unread_key, damaged, "unread") {
     return :refused
   }
 

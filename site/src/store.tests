@@ -74,7 +74,7 @@ test "text that can't be read is set aside before it's saved over" {
   tab.reload()
   expect tab.has_text(role(:alert), "can't be read, so this is the sample")
   set_mass(tab, "Axle", "55")
-  expect not has_warning(tab) and tab.stored_file("project.unread")?.text() == "[1, 2"
+  expect not has_warning(tab) and tab.stored_file("unread-project")?.text() == "[1, 2"
 }
 
 // Gives the gear 800 new parts, which have nothing in common with any earlier ones.
