@@ -7,19 +7,13 @@ A parts list that totals a landing gear's mass and balance point, extended and f
     stet test           # runs the tests, which need Chromium, and with --scripts Python 3 too
     stet release        # writes the site to site/dist
 
-## Questions for the owner
-2. **Is a row with a known name and a new part number a new part?** Today it renumbers and overwrites the listed one.
-3. **Should a part get its own line if it's added, revised or deleted in the period when a reading around it is taken or withdrawn?** Today its grams go under Weighings with that reading. Splitting them needs a record of which came first.
-4. **Should an issue keep its printed figures and words?** Today it keeps its design, and is worked out afresh, so a correction to the page reaches old statements too. It can also be undone, or dated before the issue that it follows.
-6. **Can a single leg be off the centerline?** Today such a hinge means two legs, so any part left of the centerline swings about the other hinge. A setting could say how many there are.
-
 ## Using it
 It opens on an invented sample, which is 20.6 kg over its target.
 
 - **Assemblies** is the parts list. Select a part to edit it, or an assembly to enter its scale reading. Drag a row to move it.
 - **Parts** searches, filters and sorts them, and starts with the largest allowances.
 - **Changes** has the proposals to tick in or out. *Adopt* makes a ticked one part of the list.
-- **Statement** explains the movement since the last issue, cause by cause. Issue it to fix its figures, and print it.
+- **Statement** explains the movement since the last issue, cause by cause. Issue it to fix its design, and print it.
 - **Gear up** folds the drawing. **Settings** has the target, the allowances and the hinge. **File** saves or opens a project, starts a new one, and exports or imports the list as CSV.
 
 Masses are in kg, to the gram. Positions are in mm with the gear extended: X aft, Y right of the centerline, and Z up. Enter one side, and mark the part or its assembly as mirrored. The *basic* mass is what's entered, and the *predicted* mass adds the allowances. The target and the balance point go by the predicted mass.
@@ -67,18 +61,19 @@ The rules are in site/src/rules, the state is in site/src, and the views are in 
 - **A reading that's taken after the last issue and cleared by an adoption** keeps a line, for what it did to the replaced parts.
 - **In an older project, which has no record of that moment,** a change is taken to have been adopted straight after the issue before it. So it goes by that issue's parts, mirroring, rates and hinge, with its new parts as the change gave them. An assembly that's newer than that issue is mirrored as it is in the next one, or else in the draft.
 
-## Where the brief was silent
+## Its other rules
 - **A reading is shared among the assembly's parts** in proportion to their listed masses, so they still say where the mass lies and how much of it swings. Adding, editing or deleting one of them doesn't change the reading. An assembly with no parts counts for nothing.
 - **A reading is for one side if its assembly is mirrored,** and for both if only parts inside it are. An edit that would turn one kind into the other is refused until the reading is cleared or changed.
-- **A reading's line in a statement** has all that happened to the parts it covers, or covered at the last issue. It says how many were added, removed or revised, and doesn't split the grams among them.
+- **A reading's line in a statement** has the grams of all that happened to the parts it covers, or covered at the last issue. It says in words how many were added, removed or revised, and doesn't split the grams among them.
 - **A reading is of the list without its changes.** A ticked change takes out the replaced part's share, and puts in its new parts with their own allowances. Adopting the change clears the reading, since the assembly is no longer what was weighed.
-- **Each leg turns rigidly about one hinge,** sideways or fore and aft. A part either swings with it or stays put, so a skewed hinge or a folding stay is an approximation. A hinge on the centerline is a single leg's, which carries both of a mirrored pair.
+- **Each leg turns rigidly about one hinge,** sideways or fore and aft. A part either swings with it or stays put, so a skewed hinge or a folding stay is an approximation. A single leg is on the centerline, and carries both of a mirrored pair. A hinge anywhere else means two legs.
 - **The allowances** start at 10% for estimated, 4% for calculated and 0.5% for weighed. These aren't from any standard.
 - **What a change refers to can't be deleted** until that change is edited or deleted.
 - **If another tab changes what a form is editing,** the form warns once before it saves or deletes. An adoption that's waiting for its answer is called off.
+- **An issue keeps its design, and is worked out afresh,** so a correction to the page reaches old statements too. Undo can take it back.
 - **A date before the last issue's** is warned of once, and pressing Issue again with that date goes ahead. The same day needs no warning.
 - **Only parts have quantities,** and the list goes ten levels deep.
-- **An import** updates the item of the same name in the same assembly, adds the rest and deletes nothing. Namesakes are told apart by being unchanged, then by part number, and then by their order. If that leaves a row with a choice of items, the sheet is refused. Export a sheet to see the columns. One bad row stops it all.
+- **An import** updates the item of the same name in the same assembly, adds the rest and deletes nothing. A row with a known name and a new part number renumbers the listed part. Namesakes are told apart by being unchanged, then by part number, and then by their order. If that leaves a row with a choice of items, the sheet is refused. Export a sheet to see the columns. One bad row stops it all.
 - **A blank cell leaves a listed item's value as it is,** so a sheet can enter or change a reading, but only the assembly's form clears one. A part's row still needs its mass, basis and position. For a new item, blanks mean one piece with no number or reading, which doesn't swing and isn't mirrored.
 - **An assembly's first reading needs both its mass and the basis Weighed,** since a mass alone may be a subtotal. Once it has a reading, either cell may be blank.
 
