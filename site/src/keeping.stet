@@ -71,9 +71,7 @@ fn write_over(held: Held, seen: Stamp, text: Str, unread: Text?) -> Outcome {
   proved require if held.stamp.file is some(found) { seen.file == found }
   proved require if held.stamp.older is some(found) { seen.older == found }
 
-  if unread is some(damaged) and not await write(unread_key, damaged, "unread") {
-    return :refused
-  }
+  if unread is some(damaged) and not await write(unread_key, damaged, "unread") { return :refused }
 
   name = page.uuid()
   if not await write(key, text, name) { return :refused }

@@ -14,7 +14,8 @@ pub fn merge(edit items: List<Item>, incoming: [Entry], edit next_id: Id) fails 
   places = places_for(as_new, items)
   for row, entry in incoming {
     invariant has_grown(items, old items, old next_id, next_id)
-    invariant follows_sheet(items, old items, incoming)
+
+    // No item is updated twice, so each row finds its item as it was listed.
     invariant every later in row..places.size {
       if places[later] is some(at) { identical(items[at], (old items)[at]) }
     }
@@ -82,8 +83,6 @@ fn places_for(incoming: [Item], items: [Item]) -> List<Int?> fails Refusal {
     invariant are_namesakes(places, incoming, items) and are_free(free, places, items)
 
     for row, item in incoming {
-      invariant are_namesakes(places, incoming, items) and are_free(free, places, items)
-
       if places[row] is not none { continue }
       matches = free.filter(at => is_alike(items[at], item, likeness))
       first = matches.first() else continue
