@@ -15,6 +15,7 @@ It opens on an invented sample, which is 20.6 kg over its target.
 - **Changes** has the proposals to tick in or out. *Adopt* makes a ticked one part of the list.
 - **Statement** explains the movement since the last issue, cause by cause. Issue it to fix its design, and print it.
 - **Gear up** folds the drawing. **Settings** has the target, the allowances and the hinge. **File** saves or opens a project, starts a new one, and exports or imports the list as CSV.
+- **Update from CAD,** in the File menu, lists how a sheet differs from the gear, and applies the lines that you tick.
 
 Masses are in kg, to the gram. Positions are in mm with the gear extended: X aft, Y right of the centerline, and Z up. Enter one side, and mark the part or its assembly as mirrored. The *basic* mass is what's entered, and the *predicted* mass adds the allowances. The target and the balance point go by the predicted mass.
 
@@ -49,11 +50,24 @@ The rules are in site/src/rules, the state is in site/src, and the views are in 
 - All that the page draws and prints, and that its controls call the rules above. Page tests read back the figures of a small gear that was worked out by hand, and some try a gear of 800 parts with 60 issues.
 
 ## Keeping the project
-- **Every edit is saved in the browser's database,** as one file with the whole project, so only the device limits its size. That takes a moment, and until it's done the browser asks before the tab is left. If the browser refuses, the page warns, and tries again at the next edit.
+- **Every edit is saved in the browser's database,** as one file with the whole project, so only the device limits its size. That takes a moment, and until it's done the browser asks before the tab is left. If the browser refuses, the page warns, and tries again at the next edit. A notice about unsaved work stays in view as the page scrolls.
 - **A tab follows what other tabs save, unless it has work that isn't saved.** Then it keeps that work on the screen, and stores nothing until its user keeps this tab's project or takes the other's. Following or taking another tab's project clears Undo.
 - **Tabs take turns to save,** by a lock that browsers only offer over HTTPS or on localhost. Over plain HTTP, two saves at the same instant can lose one.
 - **A project that an earlier version of the page kept** in local storage opens as it is, and moves to the database at its first edit. A tab that still has the earlier page then shows the sample until it's reloaded. If it saves, the other tabs offer the same choice.
 - **If what's kept can't be read,** the page says so and shows the sample. The first save sets the damaged text aside, as "unread-project" in the database.
+
+## Updating from CAD
+- **It reads an import's sheets,** with the same blanks and bad rows. But an assembly's mass without the basis Weighed is a subtotal, and is ignored.
+- **Case, outer spaces and the order of rows aren't differences.** So a name or a number that differs only in those stays as it's listed.
+- **An assembly matches by name within its parent,** with namesakes in order. **So a renamed or moved assembly is a new one.** Its parts move to it if their numbers match, and it has only the reading and mirroring that its row gives. A change that adds to the old one still does.
+- **The sheet covers** all that's in the top-level assemblies that its rows match, and the top-level parts if it has any. *This sheet is the whole gear* covers everything.
+- **Rows pair off with covered parts** by number in the same assembly, then by number anywhere, and then by name in the same assembly. A blank number matches nothing. Given a choice, namesakes pair first, then the nearest, and then the earliest row and part. A matched part is still the same part to changes and statements.
+- **Added** and **Revised** lines start ticked. **Dropped** parts don't, and nor do a **Less certain** mass and basis, which go by the part's own basis even under a reading.
+- **Held** lines can't be ticked. They're dropped parts that a change replaces, and added rows named like a part that a change puts in that assembly, whether or not that change is ticked.
+- **A line's worth** is how far it alone would move the predicted mass, so the worths needn't add up to the total.
+- **Apply** is one step for Undo, and is refused if it would turn a reading for both sides into one for each side, or back. Added and moved parts go last in their assembly, in the sheet's order, and a new assembly is made when a part goes into it.
+- **An assembly that the sheet lacks is deleted with its last part,** along with any empty ones inside it, unless a change adds to one of them. One that was already empty stays.
+- **The review starts afresh,** and says so, if the switch is turned or the project changes.
 
 ## How a statement tells an adoption
 - **An adopted change's line** has only what the change moved between the last issue and its adoption, and there's no line if that's nothing. A later change of rates or hinge goes under its own heading.
@@ -74,6 +88,7 @@ The rules are in site/src/rules, the state is in site/src, and the views are in 
 - **A date before the last issue's** is warned of once, and pressing Issue again with that date goes ahead. The same day needs no warning.
 - **Only parts have quantities,** and the list goes ten levels deep.
 - **An import** updates the item of the same name in the same assembly, adds the rest and deletes nothing. A row with a known name and a new part number renumbers the listed part. Namesakes are told apart by being unchanged, then by part number, and then by their order. If that leaves a row with a choice of items, the sheet is refused. Export a sheet to see the columns. One bad row stops it all.
+- **A sheet's numbers** may have an exponent, as in 1.7E+04, and any number of decimals. They're rounded to the gram or the millimeter, and an exact half goes to the even one.
 - **A blank cell leaves a listed item's value as it is,** so a sheet can enter or change a reading, but only the assembly's form clears one. A part's row still needs its mass, basis and position. For a new item, blanks mean one piece with no number or reading, which doesn't swing and isn't mirrored.
 - **An assembly's first reading needs both its mass and the basis Weighed,** since a mass alone may be a subtotal. Once it has a reading, either cell may be blank.
 
