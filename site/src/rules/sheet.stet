@@ -1,6 +1,7 @@
 // The parts list as a spreadsheet. Each row has a level, as in an indented bill of materials.
 import csv
 import ./entries { AssemblyEntry, Entry, PartEntry }
+import ./numerals { Numeral }
 import ./parts { Assembly, Item, Kg, Mass, Maturity, Millimeters, Part, Position, Quantity }
 import ./project
 
@@ -49,25 +50,22 @@ fn yes_or_no(is_so: Bool) -> Text {
 // What's wrong with a sheet, for the person who made it.
 pub data Problem { message: Text }
 
-// A CAD system writes more decimal places than are kept.
-type Precise = Decimal(12)
-
-data Row {
-  level: Int,
+data Cells {
+  level: Text,
   kind: Text,
   name: Text,
   number: Text,
-  quantity: Int?,
-  mass: Precise?,
+  quantity: Text,
+  mass: Text,
   basis: Text,
-  x: Precise?,
-  y: Precise?,
-  z: Precise?,
+  x: Text,
+  y: Text,
+  z: Text,
   swings: Text,
   mirrored: Text,
 }
 
-Row is csv.Csv {
+Cells is csv.Csv {
   number as "part number"
   mass as "mass kg"
   x as "x mm"
@@ -75,8 +73,22 @@ Row is csv.Csv {
   z as "z mm"
 }
 
+// A row's cells, with the numbers among them read.
+data Row {
+  cells: Cells,
+  level: Int,
+  quantity: Int?,
+  mass: Numeral?,
+  x: Numeral?,
+  y: Numeral?,
+  z: Numeral?,
+}
+
 pub fn read(text: Str) -> List<Entry> fails Problem {
-  rows = read_rows(text) catch e { fail Problem { message: "{e}" } }
+  rows = read_rows(text) catch e {
+    refuse(if e is Problem(problem) { problem.message } else { "{e}" })
+  }
+
   if rows.is_empty() { refuse("it has no rows") }
 
   var found = List<Entry>()
@@ -92,18 +104,57 @@ pub fn read(text: Str) -> List<Entry> fails Problem {
 fn read_rows(text: Str) -> List<(Int, Row)> {
   // A spreadsheet that puts semicolons between its cells writes its fractions with commas.
   separator = csv.guess_separator(text)
-  decimal_mark: csv.DecimalMark = if separator == ';' { :comma } else { :point }
-  options = csv.RecordOptions { trim_cells: true, unescape_formulas: true, decimal_mark }
+  mark: csv.DecimalMark = if separator == ';' { :comma } else { :point }
+  options = csv.RecordOptions { trim_cells: true, unescape_formulas: true }
 
   var reader = csv.named_reader(text, separator)
   reader.rename_columns(name => name.trim().lower_ascii())
   var rows = List<(Int, Row)>()
   while reader.next() {
     if reader.row.all(cell => cell.is_blank()) { continue }
-    rows.push((reader.line, reader.decode<Row>(options)))
+    cells = reader.decode<Cells>(options)
+    row = Row(cells, mark) catch e { refuse("{e.message}, on line {reader.line}") }
+    rows.push((reader.line, row))
   }
 
   rows
+}
+
+fn Row.new(cells: Cells, mark: csv.DecimalMark) -> Row fails Problem {
+  Row {
+    cells,
+    level: read_whole("level", cells.level, mark)
+      else refuse("level: is empty, but must be a whole number"),
+    quantity: read_whole("quantity", cells.quantity, mark),
+    mass: read_number("mass kg", cells.mass, mark),
+    x: read_number("x mm", cells.x, mark),
+    y: read_number("y mm", cells.y, mark),
+    z: read_number("z mm", cells.z, mark),
+  }
+}
+
+// These two return none for an empty cell.
+fn read_whole(column: Str, cell: Str, mark: csv.DecimalMark) -> Int? fails Problem {
+  // In any sheet 2.0 can only mean two, though 2.000 may mean two thousand.
+  own: csv.DecimalMark = if cell.cut('.').1 is some(rest) and rest.size != 3 {
+    :point
+  } else {
+    mark
+  }
+
+  number = try read_number(column, cell, own, wanted: "a whole number")
+  number.whole() else refuse("{column}: must be a whole number")
+}
+
+fn read_number(column: Str, cell: Str, mark: csv.DecimalMark, wanted: Str = "a number") -> Numeral?
+    fails Problem {
+  if cell.is_empty() { return none }
+  if mark == :comma and cell.has('.') {
+    refuse("{column}: has a point, but its decimal mark should be a comma")
+  }
+
+  Numeral.read(if mark == :comma { cell.replace(",", ".") } else { cell })
+    else refuse("{column}: must be {wanted}")
 }
 
 fn add_at_level(edit found: List<Entry>, take entry: Entry, level: Int) fails Problem {
@@ -120,8 +171,8 @@ fn add_at_level(edit found: List<Entry>, take entry: Entry, level: Int) fails Pr
 fn refuse(message: Str) -> never fails Problem { fail Problem { message } }
 
 fn Row.entry(self, line: Int) -> Entry {
-  if @name.is_blank() { refuse("it has no name") }
-  match @kind.lower_ascii() {
+  if @cells.name.is_blank() { refuse("it has no name") }
+  match @cells.kind.lower_ascii() {
     "part" => :part(@part())
     "assembly" => :assembly(@assembly(line))
     else => refuse("the kind has to be Part or Assembly")
@@ -130,15 +181,15 @@ fn Row.entry(self, line: Int) -> Entry {
 
 fn Row.part(self) -> PartEntry {
   PartEntry {
-    name: @name,
-    number: if @number.is_blank() { none } else { @number },
+    name: @cells.name,
+    number: if @cells.number.is_blank() { none } else { @cells.number },
     quantity: @quantity.map(count => read_quantity(count)),
     mass: read_mass(@mass else refuse("a part needs a mass")),
-    maturity: Maturity.from_name(@basis.lower_ascii())
+    maturity: Maturity.from_name(@cells.basis.lower_ascii())
       else refuse("the basis has to be Estimated, Calculated or Weighed"),
     at: Position { x: read_length(@x), y: read_length(@y), z: read_length(@z) },
-    swings: read_flag(@swings),
-    is_mirrored: read_flag(@mirrored),
+    swings: read_flag(@cells.swings),
+    is_mirrored: read_flag(@cells.mirrored),
   }
 }
 
@@ -148,31 +199,34 @@ fn Row.assembly(self, line: Int) -> AssemblyEntry {
   }
 
   // A subtotal that was taken for a reading would wipe out its parts' allowances.
-  says_weighed = @basis.lower_ascii() == "weighed"
-  if @mass is not none and not says_weighed and not @basis.is_blank() {
+  says_weighed = @cells.basis.lower_ascii() == "weighed"
+  if @mass is not none and not says_weighed and not @cells.basis.is_blank() {
     refuse("an assembly has either a mass with the basis Weighed, or neither")
   }
 
   reading: Mass? = if @mass is some(kg) { read_mass(kg) } else { none }
-  AssemblyEntry { name: @name, reading, says_weighed, is_mirrored: read_flag(@mirrored), line }
+  AssemblyEntry {
+    name: @cells.name,
+    reading,
+    says_weighed,
+    is_mirrored: read_flag(@cells.mirrored),
+    line,
+  }
 }
 
 fn read_quantity(count: Int) -> Quantity {
   Quantity.of(count) else refuse("the quantity has to be from 1 to 9,999")
 }
 
-fn read_mass(kg: Precise) -> Mass {
-  if Kg.from_decimal(kg, :half_even) is some(rounded) and Mass.of(rounded) is some(mass) {
-    return mass
-  }
-
+fn read_mass(kg: Numeral) -> Mass {
+  if kg.rounded(3) is some(grams) and Mass.of(Kg.units(grams)) is some(mass) { return mass }
   refuse("the mass has to be from 0.001 to 100,000 kg")
 }
 
-fn read_length(cell: Precise?) -> Millimeters {
-  millimeters = cell else refuse("a part needs an X, a Y and a Z")
-  Millimeters.of(millimeters.to_int(:half_even))
-    else refuse("a position has to be within 100,000 mm of the origin")
+fn read_length(cell: Numeral?) -> Millimeters {
+  written = cell else refuse("a part needs an X, a Y and a Z")
+  if written.rounded(0) is some(whole) and Millimeters.of(whole) is some(length) { return length }
+  refuse("a position has to be within 100,000 mm of the origin")
 }
 
 fn read_flag(cell: Str) -> Bool? {

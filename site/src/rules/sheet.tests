@@ -24,6 +24,36 @@ test "a sheet with semicolons and decimal commas is read, and rounded" {
     == [:part(Part { ..part(0, 1.235), maturity: :calculated, at: xyz(11, -2, 3), swings: true })]
 }
 
+test "every number may have an exponent, and any number of decimals" {
+  row = "1.0E+00,Part,Part 0,,3.0E+00,27.6000000000000014,Estimated,1.766E+04,-1.2E-13,5e2,,"
+  text = "{header}\n{row}"
+  expect items_in(each(text, text.replace(",", ";").replace(".", ",")))
+    == [:part(Part { ..part(0, 27.6), quantity: 3, at: xyz(17_660, 0, 500) })]
+}
+
+fn with_quantity(cell: Str) -> List<Item> {
+  items_in("{header.replace(",", ";")}\n1;Part;Part 0;;{cell};1;Estimated;0;0;0;;")
+}
+
+test "between semicolons, a whole number may have a point unless that could mark thousands" {
+  expect with_quantity(each("2.0", "2,0", "2,000")) == [:part(Part { ..part(0, 1), quantity: 2 })]
+  expect with_quantity("2.000") fails _
+}
+
+test "a number that's too large, or isn't one, is still refused" {
+  expect problem("1,Part,Pin,,1,1E+400,Weighed,0,0,0,,")
+    == "the mass has to be from 0.001 to 100,000 kg, on line 2"
+  expect problem("1,Part,Pin,,1,2,Weighed,1.1E+05,0,0,,")
+    == "a position has to be within 100,000 mm of the origin, on line 2"
+  expect problem("1,Part,Pin,,2.5,2,Weighed,0,0,0,,")
+    == "quantity: must be a whole number, on line 2"
+  expect problem(",Part,Pin,,1,2,Weighed,0,0,0,,")
+    == "level: is empty, but must be a whole number, on line 2"
+  expect read("{header.replace(",", ";")}\n1;Part;Pin;;1;1.500;Weighed;0;0;0;;") fails Problem {
+    message: "mass kg: has a point, but its decimal mark should be a comma, on line 2",
+  }
+}
+
 test "a row that's wrong is named, with what to do about it" {
   expect problem("2,Part,Pin,,1,2,Weighed,0,0,0,,")
     == "there's no assembly one level above it, on line 2"
@@ -36,8 +66,7 @@ test "a row that's wrong is named, with what to do about it" {
   expect problem("1,Part,Pin,,1,2,Guessed,0,0,0,,")
     == "the basis has to be Estimated, Calculated or Weighed, on line 2"
   expect problem("") == "it has no rows"
-  expect problem("1,Part,Pin,,1,heavy,Weighed,0,0,0,,")
-    == "mass kg: must be a number with at most 12 decimal places, on line 2"
+  expect problem("1,Part,Pin,,1,heavy,Weighed,0,0,0,,") == "mass kg: must be a number, on line 2"
 }
 
 test "an assembly's subtotal or quantity isn't taken for something else" {
