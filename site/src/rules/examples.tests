@@ -29,6 +29,13 @@ pub fn rows_for(items: [Item]) -> List<Entry> {
   sheet.read(sheet.write(items)) catch _ { panic("an exported sheet can be read") }
 }
 
+// A sheet from CAD with these rows.
+pub fn cad_sheet(rows: [Str]) -> List<Entry> {
+  sheet.read(sheet.write([]) + rows.join("\n"), has_subtotals: true) catch problem {
+    panic("the test's sheet is wrong: {problem.message}")
+  }
+}
+
 pub fn xyz(x: Millimeters, y: Millimeters, z: Millimeters) -> Position { Position { x, y, z } }
 
 pub const no_growth = Rates { estimated: 0, calculated: 0, weighed: 0 }

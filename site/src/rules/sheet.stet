@@ -84,7 +84,8 @@ data Row {
   z: Numeral?,
 }
 
-pub fn read(text: Str) -> List<Entry> fails Problem {
+// With `has_subtotals`, an assembly's mass is ignored unless its basis is Weighed.
+pub fn read(text: Str, has_subtotals: Bool = false) -> List<Entry> fails Problem {
   rows = read_rows(text) catch e {
     refuse(if e is Problem(problem) { problem.message } else { "{e}" })
   }
@@ -93,7 +94,7 @@ pub fn read(text: Str) -> List<Entry> fails Problem {
 
   var found = List<Entry>()
   for (line, row) in rows {
-    add_at_level(edit found, row.entry(line), row.level) catch e {
+    add_at_level(edit found, row.entry(line, has_subtotals), row.level) catch e {
       refuse("{e.message}, on line {line}")
     }
   }
@@ -170,11 +171,11 @@ fn add_at_level(edit found: List<Entry>, take entry: Entry, level: Int) fails Pr
 
 fn refuse(message: Str) -> never fails Problem { fail Problem { message } }
 
-fn Row.entry(self, line: Int) -> Entry {
+fn Row.entry(self, line: Int, has_subtotals: Bool) -> Entry {
   if @cells.name.is_blank() { refuse("it has no name") }
   match @cells.kind.lower_ascii() {
     "part" => :part(@part())
-    "assembly" => :assembly(@assembly(line))
+    "assembly" => :assembly(@assembly(line, has_subtotals))
     else => refuse("the kind has to be Part or Assembly")
   }
 }
@@ -193,18 +194,19 @@ fn Row.part(self) -> PartEntry {
   }
 }
 
-fn Row.assembly(self, line: Int) -> AssemblyEntry {
+fn Row.assembly(self, line: Int, has_subtotals: Bool) -> AssemblyEntry {
   if (@quantity else 1) != 1 {
     refuse("only parts have quantities, so multiply this assembly's into theirs")
   }
 
   // A subtotal that was taken for a reading would wipe out its parts' allowances.
   says_weighed = @cells.basis.lower_ascii() == "weighed"
-  if @mass is not none and not says_weighed and not @cells.basis.is_blank() {
+  mass = if has_subtotals and not says_weighed { none } else { @mass }
+  if mass is not none and not says_weighed and not @cells.basis.is_blank() {
     refuse("an assembly has either a mass with the basis Weighed, or neither")
   }
 
-  reading: Mass? = if @mass is some(kg) { read_mass(kg) } else { none }
+  reading: Mass? = if mass is some(kg) { read_mass(kg) } else { none }
   AssemblyEntry {
     name: @cells.name,
     reading,

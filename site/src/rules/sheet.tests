@@ -76,6 +76,18 @@ test "an assembly's subtotal or quantity isn't taken for something else" {
     == "only parts have quantities, so multiply this assembly's into theirs, on line 2"
 }
 
+test "a sheet from CAD may have any subtotal, and only a weighed mass is a reading" {
+  (cells, reading) = each<(Str, Mass?)>(
+    ("200,Calculated", none),
+    ("200,", none),
+    ("0,Estimated", none),
+    ("1E+09,Mixed", none),
+    ("200,WEIGHED", 200),
+  )
+  entries = read("{header}\n1,Assembly,Assembly 0,,,{cells},,,,,", has_subtotals: true)
+  expect entries.map(entry => entry.as_new()) == [group(0, [], reading: reading)]
+}
+
 test "a sheet that lacks a column is refused" {
   expect read("Level,Kind,Name\n1,Part,Pin") fails Problem {
     message: "part number: there's no column with this name, on line 2",
