@@ -244,7 +244,7 @@ fn Project.put(edit self, item: Item, parent: Id?, before: Id?) {
 
 // A reading of mirrored parts is for both sides, until their assembly is mirrored too. So mirroring
 // that assembly would count them four times, and unmirroring it would halve them.
-fn check_readings(earlier: [Item], later: [Item]) fails Refusal {
+pub fn check_readings(earlier: [Item], later: [Item]) fails Refusal {
   spots = tree.spots(earlier)
   for id, spot in tree.spots(later) {
     if not spot.is_assembly or spots.get(id)?.is_paired == spot.is_paired { continue }

@@ -1,0 +1,154 @@
+// Makes the differences that were ticked in the review of a sheet.
+import ./entries { AssemblyEntry }
+import ./outline { Home }
+import ./parts { Assembly, Id, Item, Mass, Maturity, Part }
+import ./project { Project, Refusal }
+import ./tree
+
+// A revised part has `moves_to` if it changes assembly. Its mass and basis can be taken apart from
+// the rest, by `set_mass`, which then has to come after.
+pub type Update =
+  | add(part: Part, home: Home)
+  | revise(part: Part, moves_to: Home?)
+  | set_mass(part: Id, mass: Mass, maturity: Maturity)
+  | drop(part: Id)
+  | revise_assembly(assembly: Id, reading: Mass?, is_mirrored: Bool)
+
+// The listed item that it changes.
+pub fn Update.subject(self) -> Id? {
+  match self {
+    :add(_, _) => none
+    :revise(part, _) => part.id
+    :set_mass(id, _, _) | :drop(id) | :revise_assembly(id, _, _) => id
+  }
+}
+
+// An assembly in `lacking` goes too if it's left with no part, unless a change needs it.
+pub fn apply(edit current: Project, updates: [Update], lacking: Set<Id>) fails Refusal {
+  proposals = current.design.changes.all
+  for change in proposals {
+    if change.refers_to().any(id => updates.has(:drop(id))) { fail Refusal.needed_by(change.title) }
+  }
+
+  var next_id = current.next_id
+  changed = updated(current.design.items, updates, edit next_id)
+  items = without_emptied(changed, lacking, proposals.flat_map(change => change.refers_to()))
+  project.check_readings(current.design.items, items)
+  (current.design.items, current.next_id) = (items, next_id)
+}
+
+// Added and moved parts go last in their assemblies, in the order of their updates.
+pub fn updated(items: [Item], updates: [Update], edit next_id: Id) -> List<Item> fails Refusal {
+  var later = revised(items, by_subject(updates)), made = Map<Int, Id>()
+  for update in updates {
+    match update {
+      :add(part, home) => {
+        parent = make_home(edit later, home, edit made, edit next_id)
+        put_last(edit later, :part(Part { ..part, id: next_id }), parent)
+        next_id += 1
+      }
+      :revise(part, some(home)) => {
+        parent = make_home(edit later, home, edit made, edit next_id)
+        some(:part(moved)) = tree.take_out(edit later, part.id) else fail Refusal.gone
+        put_last(edit later, :part(moved), parent)
+      }
+      else => {}
+    }
+  }
+
+  later
+}
+
+fn by_subject(updates: [Update]) -> Map<Id, List<Update>> {
+  var found = Map<Id, List<Update>>()
+  for update in updates {
+    if update.subject() is some(id) { found.get_or_insert(id, []).push(update) }
+  }
+
+  found
+}
+
+// Revises and drops items where they are.
+fn revised(items: [Item], updates: Map<Id, List<Update>>) -> List<Item> {
+  var kept = List<Item>()
+  for item in items {
+    own = updates.get(item.id()) else []
+    match item {
+      :part(part) => if not own.has(:drop(part.id)) { kept.push(:part(revised_part(part, own))) }
+      :assembly(assembly) => {
+        var now = Assembly { ..assembly, items: revised(assembly.items, updates) }
+        if own.last() is some(:revise_assembly(_, reading, is_mirrored)) {
+          (now.reading, now.is_mirrored) = (reading, is_mirrored)
+        }
+
+        kept.push(:assembly(now))
+      }
+    }
+  }
+
+  kept
+}
+
+fn revised_part(listed: Part, updates: [Update]) -> Part {
+  var now = listed
+  for update in updates {
+    match update {
+      :revise(part, _) => now = Part { ..part, id: listed.id }
+      :set_mass(_, mass, maturity) => (now.mass, now.maturity) = (mass, maturity)
+      else => {}
+    }
+  }
+
+  now
+}
+
+// Returns the assembly that a row's part goes in. `made` has the new ones by their rows' lines.
+fn make_home(edit items: List<Item>, home: Home, edit made: Map<Int, Id>, edit next_id: Id) -> Id?
+    fails Refusal {
+  var parent = home.within.last()
+  for entry in home.new {
+    if not made.has(entry.line) {
+      put_last(edit items, :assembly(new_assembly(entry, next_id)), parent)
+      made[entry.line] = next_id
+      next_id += 1
+    }
+
+    parent = made[entry.line]
+  }
+
+  parent
+}
+
+fn new_assembly(entry: AssemblyEntry, id: Id) -> Assembly {
+  Assembly {
+    id,
+    name: entry.name,
+    reading: entry.reading,
+    is_mirrored: entry.is_mirrored else false,
+  }
+}
+
+fn put_last(edit items: List<Item>, item: Item, parent: Id?) fails Refusal {
+  if not tree.insert(edit items, item, parent) { fail Refusal.gone }
+}
+
+fn without_emptied(items: [Item], lacking: Set<Id>, needed: [Id]) -> List<Item> {
+  var kept = List<Item>()
+  for item in items {
+    match item {
+      :part(_) => kept.push(item)
+      :assembly(assembly) => if not (lacking.has(assembly.id) and is_spare(item, needed)) {
+        inside = without_emptied(assembly.items, lacking, needed)
+        kept.push(:assembly(Assembly { ..assembly, items: inside }))
+      }
+    }
+  }
+
+  kept
+}
+
+// Whether it's an assembly that holds no part, and that neither is nor holds a needed assembly.
+fn is_spare(item: Item, needed: [Id]) -> Bool {
+  :assembly(assembly) = item else return false
+  not needed.has(assembly.id) and assembly.items.all(inner => is_spare(inner, needed))
+}
