@@ -37,17 +37,7 @@ pub fn Entry.as_new(self) -> Item {
   claim result.is_assembly() == (self is :assembly(_)) and result.name() == @name()
 
   match self {
-    :part(row) => :part(Part {
-      id: unsaved,
-      name: row.name,
-      number: row.number else "",
-      quantity: row.quantity else 1,
-      mass: row.mass,
-      maturity: row.maturity,
-      at: row.at,
-      swings: row.swings else false,
-      is_mirrored: row.is_mirrored else false,
-    })
+    :part(row) => :part(row.as_new())
     :assembly(row) => :assembly(Assembly {
       id: unsaved,
       name: row.name,
@@ -55,5 +45,19 @@ pub fn Entry.as_new(self) -> Item {
       is_mirrored: row.is_mirrored else false,
       items: row.entries.map(inner => inner.as_new()),
     })
+  }
+}
+
+pub fn PartEntry.as_new(self) -> Part {
+  Part {
+    id: unsaved,
+    name: @name,
+    number: @number else "",
+    quantity: @quantity else 1,
+    mass: @mass,
+    maturity: @maturity,
+    at: @at,
+    swings: @swings else false,
+    is_mirrored: @is_mirrored else false,
   }
 }

@@ -1,6 +1,8 @@
 // What a sheet does to a project, from its text on.
+import ./differences
 import ./drawn { Edits, Light }
 import ./examples { group, part, project_of }
+import ./outline
 import ./parts { Assembly, Item, Mass, Part }
 import ./project { Project, Refusal }
 import ./sheet
@@ -146,4 +148,6 @@ test "importing the sheet that was just exported changes nothing, however things
 
   gear = Project { ..project_of(items), next_id: items.size + 1 }
   expect imported_again(gear) == gear
+  exported = sheet.read(sheet.write(items), has_subtotals: true)
+  expect differences.find(outline.Outline(items, exported, true), []).is_empty()
 }

@@ -1,0 +1,106 @@
+// Finds the differences between a sheet and the parts list, and the heading that each goes under.
+import ./changes { Change }
+import ./outline { Listed, Named, Outline, Row, key_of }
+import ./pairing
+import ./parts { Id, Part }
+import ./updating { Update }
+
+pub table Heading | label: Str     | starts_ticked: Bool {
+  added           | "Added"        | true
+  revised         | "Revised"      | true
+  less_certain    | "Less certain" | false
+  dropped         | "Dropped"      | false
+  held            | "Held"         | false
+}
+
+// `held_by` has the titles of the changes that keep it from being ticked.
+pub data Difference { update: Update, held_by: List<Text> = [] }
+
+pub fn Difference.heading(self) -> Heading {
+  if not @held_by.is_empty() { return :held }
+  match @update {
+    :add(_, _) => :added
+    :revise(_, _) | :revise_assembly(_, _, _) => :revised
+    :set_mass(_, _, _) => :less_certain
+    :drop(_) => :dropped
+  }
+}
+
+// Those of the assemblies, then of the part rows in the sheet's order, and then the dropped parts.
+pub fn find(outline: Outline, proposals: [Change]) -> List<Difference> {
+  var found = outline.named.filter_map(named => of_assembly(named))
+  places = pairing.pair_off(outline.rows, outline.covered)
+  for at, row in outline.rows {
+    if places[at] is some(place) {
+      found.append(of_pair(row, outline.covered[place]))
+    } else {
+      found.push(of_new_row(row, proposals))
+    }
+  }
+
+  paired = Set.of(places)
+  for at, listed in outline.covered {
+    if not paired.has(at) { found.push(of_dropped(listed.part.id, proposals)) }
+  }
+
+  found
+}
+
+fn of_assembly(named: Named) -> Difference? {
+  (listed, row) = (named.assembly, named.entry)
+  reading = if row.reading is none { listed.reading } else { row.reading }
+  is_mirrored = row.is_mirrored else listed.is_mirrored
+  if reading == listed.reading and is_mirrored == listed.is_mirrored { return none }
+  Difference { update: :revise_assembly(listed.id, reading, is_mirrored) }
+}
+
+fn of_pair(row: Row, listed: Listed) -> List<Difference> {
+  (entry, was) = (row.entry, listed.part)
+  is_less_certain = Int(entry.maturity) < Int(was.maturity)
+  now = Part {
+    id: was.id,
+    name: unless_alike(entry.name, was.name),
+    number: unless_alike(entry.number else was.number, was.number),
+    quantity: entry.quantity else was.quantity,
+    mass: if is_less_certain { was.mass } else { entry.mass },
+    maturity: if is_less_certain { was.maturity } else { entry.maturity },
+    at: entry.at,
+    swings: entry.swings else was.swings,
+    is_mirrored: entry.is_mirrored else was.is_mirrored,
+  }
+
+  var found = List<Difference>()
+  stays = row.home.is_at(listed.within)
+  if now != was or not stays {
+    found.push(Difference { update: :revise(now, if stays { none } else { row.home }) })
+  }
+
+  if is_less_certain {
+    found.push(Difference { update: :set_mass(was.id, entry.mass, entry.maturity) })
+  }
+
+  found
+}
+
+fn unless_alike(sent: Str, listed: Str) -> Text {
+  if key_of(sent) == key_of(listed) { listed } else { sent }
+}
+
+fn of_new_row(row: Row, proposals: [Change]) -> Difference {
+  name = key_of(row.entry.name)
+  bringers = proposals.filter(change => change.adds.any(addition => {
+    row.home.new.is_empty()
+      and addition.assembly == row.home.within.last()
+      and key_of(addition.part.name) == name
+  }))
+
+  Difference {
+    update: :add(row.entry.as_new(), row.home),
+    held_by: bringers.map(change => change.title),
+  }
+}
+
+fn of_dropped(part: Id, proposals: [Change]) -> Difference {
+  replacers = proposals.filter(change => change.replaces.has(part))
+  Difference { update: :drop(part), held_by: replacers.map(change => change.title) }
+}
