@@ -1,0 +1,140 @@
+// The sample gear, updated from sheets whose figures were worked out by hand.
+import ./examples { cad_sheet }
+import ./figures { kg, signed_kg }
+import ./proposing
+import ./sample
+import ./sheet
+
+pub const side_stay: List<Text> = [
+  "1,Assembly,SIDE STAY,,,90.5,Calculated,,,,,",
+  "2,Part,Upper stay,32-12-010,1,35,Calculated,1.766E+04,2620,2830,,",
+  "2,Part,Lower side stay,32-12-021,1,27.6000000000000014,Calculated,17680,3280,2200,,",
+  "2,Part,Downlock springs,32-12-040,3,2.1,Calculated,17670,3050,2620,,",
+  "2,Part,Cardan joints,32-12-050,2,5.2,Estimated,17670,2950,2520,,",
+  "2,Part,Lock stay,32-12-070,1,8,Calculated,17670,3200,2700,Yes,",
+]
+
+// The rows of the sample's export, without their quotes and marks, and with these words replaced.
+pub fn exported(swaps: List<(Str, Str)> = []) -> List<Text> {
+  var text = sheet.write(sample.main_gear().design.items).replace(`"`, "").replace("'", "")
+  for (was, now) in swaps {
+    if not text.contains(was) { panic("the export has no “{was}”") }
+    text = text.replace(was, now)
+  }
+
+  text.lines()[1..].map(line => copy line)
+}
+
+pub fn controls_with_door() -> List<Text> {
+  rows = exported()
+  rows[rows.size - 5..] + ["2,Part,Door actuator,32-31-040,1,9.2,Estimated,17050,760,2450,No,No"]
+}
+
+pub fn heavier_brake(assembly: Str) -> List<Text> {
+  exported(swaps: [("32-42-130,1,64.000", "32-42-130,1,70"), ("194.200,Weighed", assembly)])
+    .filter(row => not row.contains("Inboard brake fan"))
+}
+
+pub fn titanium_links() -> List<Text> {
+  exported(swaps: [
+    ("Upper torque link,32-11-210,1,13.600", `"Upper torque link, titanium",32-11-211,1,9.3`),
+    ("Lower torque link,32-11-220,1,13.100", `"Lower torque link, titanium",32-11-221,1,9`),
+  ])
+}
+
+fn review_of(
+  rows: List<Text>,
+  gear: Project = sample.main_gear(),
+  is_whole: Bool = false,
+) -> Review {
+  Review(gear, cad_sheet([rows.join("\n")]), is_whole)
+}
+
+fn offers(review: Review) -> List<Text> {
+  review.lines.map(line => match line.offer {
+    :worth(grams) => "{line.heading.label} {signed_kg(grams)}"
+    :held_by(changes) => "{line.heading.label} by {changes.join(", ")}"
+  })
+}
+
+fn mass_with(review: Review, ticks: Set<Int>) -> Text {
+  gear = review.preview(ticks)
+  kg(predicted(gear, gear.items), places: 1)
+}
+
+fn mass(review: Review) -> Text { mass_with(review, review.first_ticks()) }
+
+fn names_in(gear: Design, assembly: Str) -> List<Text> {
+  spots = tree.spots(gear.items)
+  spots.values()
+    .filter(spot => spot.parent() is some(id) and spots[id].name == assembly)
+    .map(spot => spot.name)
+}
+
+test "the export has no differences, even in capitals" {
+  rows = exported(swaps: [("Main fitting", each("Main fitting", "MAIN FITTING"))])
+  expect review_of(rows, is_whole: each(false, true)).lines.is_empty()
+}
+
+test "a new side stay has six lines, of which four are ticked at first" {
+  review = review_of(side_stay)
+  expect offers(review) == [
+    "Revised +1.66",
+    "Revised 0.00",
+    "Revised +3.82",
+    "Less certain +1.10",
+    "Added +16.64",
+    "Dropped −19.36",
+  ]
+  expect mass(review) == "2,322.7"
+  expect mass_with(review, Set.of([0, 1, 2, 4, 5])) == "2,303.4"
+  expect mass_with(review, Set.of([0, 1, 2, 3, 4, 5])) == "2,305.0"
+
+  var gear = sample.main_gear()
+  review.apply(edit gear, Set.of([0, 1, 2, 4, 5]))
+  expect offers(review_of(side_stay, gear: gear)) == ["Less certain +1.65"]
+}
+
+test "a part only moves from an assembly that's covered" {
+  expect offers(review_of(controls_with_door())) == ["Added +10.12"]
+  whole = review_of(controls_with_door(), is_whole: true)
+  expect offers(whole)[0] == "Revised −10.12" and mass(whole) == "2,290.5"
+  expect Heading.all.map(it => whole.lines.count(line => line.heading == it)) == [0, 1, 0, 30, 7]
+  expect offers(whole).has("Held by Titanium sliding tube, One-piece tube and axle")
+}
+
+test "parts under a reading are worth nothing, and only a weighed mass changes the reading" {
+  same = review_of(heavier_brake(each("194.200,Weighed", "195,")))
+  expect offers(same) == ["Revised 0.00", "Dropped 0.00"]
+  expect mass_with(same, Set.of([0, 1])) == "2,300.6"
+  weighed = review_of(heavier_brake("195,Weighed"))
+  expect offers(weighed) == ["Revised +1.61", "Revised 0.00", "Dropped 0.00"]
+  expect mass_with(weighed, Set.of([0, 1, 2])) == "2,302.2"
+}
+
+test "a change holds the lines that would do its work, until it's adopted" {
+  held = review_of(titanium_links())
+  expect offers(held) == List.filled(4, "Held by Titanium torque links")
+  expect held.preview(Set.of([0, 1, 2, 3])) == sample.main_gear().design
+
+  var gear = sample.main_gear()
+  proposing.adopt(edit gear, gear.design.changes.all[0].id)
+  review = review_of(titanium_links(), gear: gear)
+  expect offers(review) == ["Revised −0.68", "Revised −0.64"] and mass(review) == "2,299.3"
+}
+
+test "a renamed assembly is a new one, and the old one goes with its last part" {
+  review = review_of(exported(swaps: [("Assembly,Damper", "Assembly,Damper unit")]))
+  expect offers(review) == List.filled(5, "Revised 0.00") and mass(review) == "2,300.6"
+  expect names_in(review.preview(review.first_ticks()), "Shock strut")[3..]
+    == ["Torque links", "Forward pintle pin", "Aft pintle pin", "Damper unit"]
+  expect names_in(review.preview(Set.of([0, 2, 3, 4])), "Damper") == ["Metering pin"]
+}
+
+test "of two bolts, the nearer is revised and the other dropped" {
+  var gear = Project.blank()
+  bolts = [100, 900, 890].map(x => "1,Part,Bolt,B-1,1,1,Estimated,{x},0,0,,")
+  gear.merge(cad_sheet([bolts[0], bolts[1]]))
+  expect review_of([bolts[2]], gear: gear).lines.map(line => (line.heading, line.update.subject()))
+    == [(:revised, 2), (:dropped, 1)]
+}
