@@ -43,7 +43,7 @@ fn write_assembly(edit writer: csv.Writer, assembly: Assembly) {
   for cell in cells { writer.write_cell(cell) }
 }
 
-fn yes_or_no(is_so: Bool) -> Text {
+pub fn yes_or_no(is_so: Bool) -> Text {
   if is_so { "Yes" } else { "No" }
 }
 
