@@ -18,6 +18,7 @@ import ./views/change_list { ChangeList }
 import ./views/file_menu { FileMenu }
 import ./views/part_form { PartForm }
 import ./views/parts_table { PartsTable }
+import ./views/review_form { ReviewForm }
 import ./views/settings_form { SettingsForm }
 import ./views/statement_tab { IssueForm, StatementTab }
 import ./views/summary { Summary }
@@ -162,6 +163,7 @@ view OpenForm() {
 
   match form {
     :change(draft) => <ChangeForm initial={draft}/>
+    :review(file_name, sheet) => <ReviewForm file_name={file_name} sheet={sheet}/>
     :issue => <IssueForm/>
     :settings => <SettingsForm gear={store.current}/>
     :part(draft) => <PartForm initial={draft}/>

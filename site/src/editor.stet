@@ -1,6 +1,7 @@
 // Which form is open, and what it began with.
 import ./rules/balance { Hinge }
 import ./rules/drafts { ChangeDraft, PartDraft }
+import ./rules/entries { Entry }
 import ./rules/growth { Rates }
 import ./rules/parts { Assembly, Id, Item, Mass }
 import ./rules/project { Project, Refusal }
@@ -11,6 +12,7 @@ pub type Form =
   | part(PartDraft)
   | assembly(assembly: Assembly, parent: Id?)
   | change(ChangeDraft)
+  | review(file_name: Text, sheet: List<Entry>)
   | issue
   | settings
 
@@ -33,7 +35,7 @@ fn subject_of(opened: Form) -> Subject? {
     :assembly(assembly, _) => listed(assembly.id)
     :change(draft) => :change(ChangeDraft.from(try gear.changes.get(draft.id)))
     :settings => :settings(store.current.name, gear.target, gear.rates, gear.hinge)
-    :issue => none
+    :review(_, _) | :issue => none
   }
 }
 

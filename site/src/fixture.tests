@@ -15,6 +15,7 @@ import ./rules/examples { design_of, xyz }
 import ./rules/growth
 import ./rules/parts { Assembly, Part }
 import ./rules/project { Project }
+import ./rules/sheet
 
 const strut = Part { id: 2, name: "Strut", mass: 100, at: xyz(1000, 3000, 1000), swings: true }
 const brake = Part { id: 5, name: "Brake", mass: 50, at: xyz(1200, 3000, 0), swings: true }
@@ -94,6 +95,13 @@ pub fn choose(tab: BrowserTab, name: Str, text: Str) {
     css(if name.ends_with(".json") { `input[accept=".json"]` } else { `input[accept^=".csv"]` }),
     name,
   )
+}
+
+// Opens the review of a sheet that has these rows.
+pub fn update_from(tab: BrowserTab, rows: List<Text>) {
+  tab.click("File")
+  tab.add_file("cad.csv", "text/csv", (sheet.write([]) + rows.join("\n")).bytes)
+  tab.type(css(`input[accept^="text/csv"]`), "cad.csv")
 }
 
 pub fn downloaded(tab: BrowserTab, button: Str) -> Text {

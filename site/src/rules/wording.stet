@@ -59,8 +59,8 @@ fn Index.home_of(self, id: Id) -> Home { Home { within: @spots[id].within } }
 
 fn Index.place(self, update: Update) -> Text {
   (from, to) = match update {
-    :add(_, home) => (home, home)
-    :revise(part, moves_to) => (@home_of(part.id), moves_to else @home_of(part.id))
+    :add(_, home) => (copy home, copy home)
+    :revise(part, moves_to) => (@home_of(part.id), copy (moves_to else @home_of(part.id)))
     :set_mass(id, _, _) | :drop(id) | :revise_assembly(id, _, _) => (@home_of(id), @home_of(id))
   }
 

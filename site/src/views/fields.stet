@@ -17,6 +17,8 @@ pub view FormDialog(
   extras: view(),
   accept: Str = "Save",
   problem: Text? = none,
+  can_accept: Bool = true,
+  is_wide: Bool = false,
 ) {
   // A stray click or Escape shouldn't cost someone what they've typed.
   action dismiss() {
@@ -40,7 +42,7 @@ pub view FormDialog(
     await router.ask_before_leaving("Discard what you've entered?")
   }
 
-  <dialog.Dialog class="editor" aria-label={title} on.close={dismiss()}>
+  <dialog.Dialog class="editor" class.roomy={is_wide} aria-label={title} on.close={dismiss()}>
     <form on.submit={on.submit()}>
       <h2>{title}</h2>
       children()
@@ -48,7 +50,7 @@ pub view FormDialog(
       <footer>
         <div class="extras">extras()</div>
         <button type="button" on.click={editor.close()}>"Cancel"</button>
-        <button class="primary">{accept}</button>
+        <button class="primary" disabled={not can_accept}>{accept}</button>
       </footer>
     </form>
   </dialog.Dialog>

@@ -6,7 +6,9 @@ import widgets/dialog
 import widgets/floating
 import widgets/menus
 import widgets/toasts
+import ../editor
 import ../rules/figures { signed_kg }
+import ../rules/outline { Outline }
 import ../rules/project { Project }
 import ../rules/sample
 import ../rules/sheet
@@ -49,6 +51,14 @@ pub view FileMenu() {
         on.files={for file in value { import_sheet(file) }}
       >
         "Import a spreadsheet"
+      </FileButton>
+      <FileButton
+        class="ghost"
+        accept="text/csv,.csv,.tsv,.txt"
+        multiple={false}
+        on.files={for file in value { review_sheet(file) }}
+      >
+        "Update from CAD"
       </FileButton>
     </div>
   </menus.Popover>
@@ -101,6 +111,24 @@ action import_sheet(file: File) {
     kind: :success,
     duration: 10s,
   )
+}
+
+action review_sheet(file: File) {
+  queue if running
+
+  menus.close_popover()
+  text = await Files.read_text(file)
+    else return complain("Nothing was updated. Save the sheet as “CSV UTF-8”, and try again.")
+  entries = sheet.read(text, has_subtotals: true) catch problem {
+    return complain("Nothing was updated: {problem.message}.")
+  }
+
+  // Whether a row has half a reading depends on the list, but it's a bad row like any other.
+  _ = Outline(store.design.items, entries, false) catch refusal {
+    return complain("Nothing was updated. {refusal.message()}")
+  }
+
+  editor.open(:review(Files.name(file), entries))
 }
 
 fn complain(message: Str) { toasts.show(message, kind: :error, duration: 0s) }
