@@ -44,6 +44,17 @@
 .masthead h1 { font-size: 1.2rem; line-height: 1.25; overflow-wrap: anywhere; }
 .masthead p { margin: 0; font-size: 0.85rem; color: var(--muted-foreground); }
 
+/* A notice about unsaved work stays in view, and whatever the focus scrolls to stays clear of it. */
+@media screen {
+  .unsaved { position: sticky; top: 0; z-index: 5; box-shadow: 0 2px 10px #0004; }
+  :root:has(.unsaved) { --notice: 3.5rem; scroll-padding-top: var(--notice); }
+  :root:has(.overtaken) { --notice: 5rem; }
+}
+@media screen and (max-width: 68rem) {
+  :root:has(.unsaved) { --notice: 5rem; }
+  :root:has(.overtaken) { --notice: 13rem; }
+}
+
 .overtaken { display: flex; flex-wrap: wrap; align-items: center; gap: 0.5rem; }
 .overtaken > p { flex: 1 1 24rem; max-width: none; margin: 0; }
 
@@ -53,7 +64,7 @@
 
 @media (min-width: 68rem) {
   .workspace { grid-template-columns: minmax(0, 1fr) clamp(30rem, 38%, 38rem); }
-  .workspace > aside { position: sticky; top: 1rem; }
+  .workspace > aside { position: sticky; top: calc(1rem + var(--notice, 0rem)); }
 }
 
 /* A small table of numbers, with their names down the left. */

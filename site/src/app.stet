@@ -140,7 +140,7 @@ view StorageTrouble() {
   }
 
   if store.is_overtaken {
-    <div class="alert danger overtaken" role="alert">
+    <div class="alert danger unsaved overtaken" role="alert">
       <p>
         "Another tab has saved since this one was last up to date. Nothing here is kept until you choose. The project that you don't choose is lost, unless you first save it to a file."
       </p>
@@ -148,7 +148,7 @@ view StorageTrouble() {
       <button on.click={store.take_other()}>"Take the other tab's"</button>
     </div>
   } else if store.has_save_failed {
-    <p class="alert danger" role="alert">
+    <p class="alert danger unsaved" role="alert">
       "This browser couldn't keep your latest work. Save it to a file, from the File menu."
     </p>
   } else if store.is_unreadable {

@@ -1,6 +1,6 @@
-import test_tabs { css, open_tab, role }
+import test_tabs { BrowserTab, css, open_tab, role }
 import time
-import ./fixture { long_sheet, open_gear, predicted, select_row }
+import ./fixture { long_sheet, open_gear, predicted, select_row, set_mass }
 import ./rules/project { Project }
 import ./rules/sheet
 
@@ -53,6 +53,28 @@ test "work that the browser can't keep stays on the screen, with a warning" {
   tab.click("Titanium")
   expect tab.has_text(role(:alert), "couldn't keep your latest work")
   expect predicted(tab) == "430.2 kg"
+}
+
+fn is_in_view(tab: BrowserTab, target: Str, height: Int) -> Bool {
+  box = tab.bounding_box(target)
+  box.y >= 0.0 and box.y + box.height <= F64(height)
+}
+
+test "both notices about unsaved work can be seen from the foot of the list" {
+  set_time_limit(120s)
+  (width, height) = each((1280, 800), (360, 740))
+  tab = open_tab("/")
+  tab.resize(width, height)
+  tab.set_storage_full(true)
+  set_mass(tab, "Selector valve", "7.3")
+  expect not is_in_view(tab, css("h1"), height)
+  expect tab.has_text(role(:alert), "couldn't keep") and is_in_view(tab, role(:alert), height)
+
+  tab.set_storage_full(false)
+  set_mass(open_tab("/"), "Axle", "55")
+  expect not is_in_view(tab, css("h1"), height)
+  expect tab.has_text(role(:alert), "Another tab") and is_in_view(tab, role(:alert), height)
+  expect not tab.bounding_box(role(:alert)).overlaps(tab.bounding_box("Gear up"))
 }
 
 test "the browser asks before a reload only if that would lose work" {
