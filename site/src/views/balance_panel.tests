@@ -1,4 +1,4 @@
-import test_tabs { BrowserTab, css, wait }
+import test_tabs { BrowserTab, css, open_tab, wait }
 import ../fixture { open_gear }
 import ../rules/project { Project }
 
@@ -72,6 +72,23 @@ test "a circle's area follows its mass, on a grid of whole meters" {
   expect tab.attribute(css(".behind .lump[data-tone=weighed]"), "r") == "12.7"
   expect tab.texts(css(".left .grid text:not(.caption)")) == ["0", "1", "2", "0", "1", "2"]
   expect tab.attribute(css(".left .grid .axis"), "x1") == "46.8"
+}
+
+// A line of 11px text is about 12 pixels high.
+test "on a phone, the rear view's text is large enough to read, here and in the statement" {
+  set_time_limit(120s)
+  tab = open_tab("/")
+  width = each(320, 360, 430)
+  tab.resize(width, 740)
+  for label in ["Assemblies", "Statement"] {
+    tab.click(label)
+    boxes = tab.bounding_boxes(css(".behind text"))
+    expect boxes.size > 10 and not tab.overflows_horizontally(css("html"))
+    for at, box in boxes {
+      expect box.height >= 12.0 and box.x >= 0.0 and box.x + box.width <= F64(width)
+      expect not boxes[..at].any(other => other.overlaps(box))
+    }
+  }
 }
 
 // The leg reaches just over 2 m from its hinge, which is 155 units.

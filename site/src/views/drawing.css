@@ -23,3 +23,11 @@
 .mark circle { fill: var(--paper); stroke: var(--mark); stroke-width: 1.5; }
 .mark path { fill: var(--mark); }
 .mark text { font-size: 12px; font-weight: 700; fill: var(--mark); stroke: var(--paper); stroke-width: 4; stroke-linejoin: round; paint-order: stroke; }
+
+/* A phone shrinks a broad drawing by half, so its text grows to match, and spills into the margin. */
+@media screen and (max-width: 37rem) {
+  .broad { width: calc(100% - 6px); margin: 8px 0 8px 6px; overflow: visible; font-size: clamp(12px, 40px - 4.8vw, 25px); }
+  .broad .grid .caption, .broad .mark text { font-size: 1.05em; }
+  .broad .grid .caption { translate: 0 -0.25em; }
+  .broad .grid text[text-anchor="middle"], .broad .below { translate: 0 0.45em; }
+}

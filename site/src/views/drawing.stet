@@ -29,6 +29,7 @@ pub view Drawing(
 
   <svg
     class="drawing {viewpoint.name}"
+    class.broad={width > height}
     viewBox="0 0 {width} {height}"
     role="img"
     aria-label="{viewpoint.title}: the parts and the balance point"
@@ -95,7 +96,7 @@ view Mark(frame: Frame, at: Point, label: Str, is_label_above: Bool, is_folded: 
   <g class="mark" class.folded={is_folded} transform="translate({frame.x(at)} {frame.y(at)})">
     <circle r="8"/>
     <path d="M0 0H8A8 8 0 0 0 0-8ZM0 0H-8A8 8 0 0 0 0 8Z"/>
-    <text x="13" y={if is_label_above { -1 } else { 10 }}>
+    <text class.below={not is_label_above} x="13" y={if is_label_above { -1 } else { 10 }}>
       {label}
     </text>
   </g>
