@@ -21,6 +21,9 @@ fn Marks.key(self, round: Round) -> Key? {
 
 // For each row, the position of its part, or none if it has none.
 pub fn pair_off(rows: [Row], parts: [Listed]) -> List<Int?> {
+  // Each row has one place, so it can't have two parts, and no two rows have the same part.
+  claim result.size == rows.size and are_one_to_one(result, parts.size)
+
   sent = rows.map(row => Marks {
     name: key_of(row.entry.name),
     number: key_of(row.entry.number else ""),
@@ -37,7 +40,11 @@ pub fn pair_off(rows: [Row], parts: [Listed]) -> List<Int?> {
 
   var places: List<Int?> = rows.map(_ => none), is_taken = parts.map(_ => false)
   for round in Round.all {
+    invariant are_one_to_one(places, parts.size) and are_taken(places, is_taken)
+
     for choice in choices(round, sent, listed, places, is_taken) {
+      invariant are_one_to_one(places, parts.size) and are_taken(places, is_taken)
+
       if places[choice.row] is not none or is_taken[choice.part] { continue }
       places[choice.row] = choice.part
       is_taken[choice.part] = true
@@ -45,6 +52,20 @@ pub fn pair_off(rows: [Row], parts: [Listed]) -> List<Int?> {
   }
 
   places
+}
+
+spec fn are_one_to_one(places: [Int?], parts: Int) -> Bool {
+  every row, place in places {
+    if place is some(at) {
+      0 <= at < parts and every other in 0..places.size { other == row or places[other] != at }
+    }
+  }
+}
+
+spec fn are_taken(places: [Int?], is_taken: [Bool]) -> Bool {
+  every place in places {
+    if place is some(at) { 0 <= at < is_taken.size and is_taken[at] }
+  }
 }
 
 data Choice { row: Int, part: Int, is_renamed: Bool, distance_squared: Int }

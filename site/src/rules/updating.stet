@@ -1,9 +1,11 @@
 // Makes the differences that were ticked in the review of a sheet.
+import ./design { Design }
 import ./entries { AssemblyEntry }
+import ./merging { has_grown }
 import ./outline { Home }
 import ./parts { Assembly, Id, Item, Mass, Maturity, Part }
-import ./project { Project, Refusal }
-import ./tree
+import ./project { Project, Refusal, is_in_order }
+import ./tree { times_as, times_in, times_of }
 
 // A revised part has `moves_to` if it changes assembly. Its mass and basis can be taken apart from
 // the rest, by `set_mass`, which then has to come after.
@@ -25,6 +27,14 @@ pub fn Update.subject(self) -> Id? {
 
 // An assembly in `lacking` goes too if it's left with no part, unless a change needs it.
 pub fn apply(edit current: Project, updates: [Update], lacking: Set<Id>) fails Refusal {
+  claim if is_in_order(old current) { is_in_order(current) }
+  claim if fails { identical(current, old current) }
+  claim identical(current, Project {
+    ..old current,
+    design: Design { ..old current.design, items: current.design.items },
+    next_id: current.next_id,
+  })
+
   proposals = current.design.changes.all
   for change in proposals {
     if change.refers_to().any(id => updates.has(:drop(id))) { fail Refusal.needed_by(change.title) }
@@ -39,8 +49,14 @@ pub fn apply(edit current: Project, updates: [Update], lacking: Set<Id>) fails R
 
 // Added and moved parts go last in their assemblies, in the order of their updates.
 pub fn updated(items: [Item], updates: [Update], edit next_id: Id) -> List<Item> fails Refusal {
+  claim if succeeds {
+    has_grown_but_for(result, items, updates, old next_id, next_id)
+  }
+
   var later = revised(items, by_subject(updates)), made = Map<Int, Id>()
   for update in updates {
+    invariant has_grown_but_for(later, items, updates, old next_id, next_id)
+
     match update {
       :add(part, home) => {
         parent = make_home(edit later, home, edit made, edit next_id)
@@ -59,7 +75,27 @@ pub fn updated(items: [Item], updates: [Update], edit next_id: Id) -> List<Item>
   later
 }
 
+// Whether every earlier item is still there unless it's dropped, and each new one has its own id in
+// `from..to`.
+spec fn has_grown_but_for(
+  items: [Item],
+  earlier: [Item],
+  updates: [Update],
+  from: Id,
+  to: Id,
+) -> Bool {
+  from <= to and every id: Id {
+    times_in(items, id) <= times_in(earlier, id) + Int(from <= id < to)
+      and times_as(items, id, true) >= times_as(earlier, id, true)
+      and (updates.has(:drop(id)) or times_as(items, id, false) >= times_as(earlier, id, false))
+  }
+}
+
 fn by_subject(updates: [Update]) -> Map<Id, List<Update>> {
+  claim every _, own in result {
+    every update in own { updates.has(update) }
+  }
+
   var found = Map<Id, List<Update>>()
   for update in updates {
     if update.subject() is some(id) { found.get_or_insert(id, []).push(update) }
@@ -70,8 +106,12 @@ fn by_subject(updates: [Update]) -> Map<Id, List<Update>> {
 
 // Revises and drops items where they are.
 fn revised(items: [Item], updates: Map<Id, List<Update>>) -> List<Item> {
+  claim has_kept(result, items, updates)
+
   var kept = List<Item>()
-  for item in items {
+  for at, item in items {
+    invariant has_kept(kept, items[..at], updates)
+
     own = updates.get(item.id()) else []
     match item {
       :part(part) => if not own.has(:drop(part.id)) { kept.push(:part(revised_part(part, own))) }
@@ -89,7 +129,17 @@ fn revised(items: [Item], updates: Map<Id, List<Update>>) -> List<Item> {
   kept
 }
 
+spec fn has_kept(items: [Item], earlier: [Item], updates: Map<Id, List<Update>>) -> Bool {
+  every id: Id {
+    is_dropped = updates.get(id) is some(own) and own.has(:drop(id))
+    times_as(items, id, true) == times_as(earlier, id, true)
+      and times_as(items, id, false) == if is_dropped { 0 } else { times_as(earlier, id, false) }
+  }
+}
+
 fn revised_part(listed: Part, updates: [Update]) -> Part {
+  claim result.id == listed.id
+
   var now = listed
   for update in updates {
     match update {
@@ -105,8 +155,12 @@ fn revised_part(listed: Part, updates: [Update]) -> Part {
 // Returns the assembly that a row's part goes in. `made` has the new ones by their rows' lines.
 fn make_home(edit items: List<Item>, home: Home, edit made: Map<Int, Id>, edit next_id: Id) -> Id?
     fails Refusal {
+  claim if succeeds { has_grown(items, old items, old next_id, next_id) }
+
   var parent = home.within.last()
   for entry in home.new {
+    invariant has_grown(items, old items, old next_id, next_id)
+
     if not made.has(entry.line) {
       put_last(edit items, :assembly(new_assembly(entry, next_id)), parent)
       made[entry.line] = next_id
@@ -133,8 +187,12 @@ fn put_last(edit items: List<Item>, item: Item, parent: Id?) fails Refusal {
 }
 
 fn without_emptied(items: [Item], lacking: Set<Id>, needed: [Id]) -> List<Item> {
+  claim lacks_only_spares(result, items, needed)
+
   var kept = List<Item>()
-  for item in items {
+  for at, item in items {
+    invariant lacks_only_spares(kept, items[..at], needed)
+
     match item {
       :part(_) => kept.push(item)
       :assembly(assembly) => if not (lacking.has(assembly.id) and is_spare(item, needed)) {
@@ -147,8 +205,22 @@ fn without_emptied(items: [Item], lacking: Set<Id>, needed: [Id]) -> List<Item> 
   kept
 }
 
+spec fn lacks_only_spares(items: [Item], earlier: [Item], needed: [Id]) -> Bool {
+  every id: Id {
+    times_as(items, id, false) == times_as(earlier, id, false)
+      and times_as(items, id, true) <= times_as(earlier, id, true)
+      and if needed.has(id) { times_as(items, id, true) == times_as(earlier, id, true) }
+  }
+}
+
 // Whether it's an assembly that holds no part, and that neither is nor holds a needed assembly.
 fn is_spare(item: Item, needed: [Id]) -> Bool {
+  claim if result {
+    every id: Id {
+      times_of(item, id, false) == 0 and if needed.has(id) { times_of(item, id, true) == 0 }
+    }
+  }
+
   :assembly(assembly) = item else return false
   not needed.has(assembly.id) and assembly.items.all(inner => is_spare(inner, needed))
 }
