@@ -28,6 +28,8 @@ pub fn Difference.heading(self) -> Heading {
 
 // Those of the assemblies, then of the part rows in the sheet's order, and then the dropped parts.
 pub fn find(outline: Outline, proposals: [Change]) -> List<Difference> {
+  claim every difference in result { is_within(difference.update, outline.covered) }
+
   var found = outline.named.filter_map(named => of_assembly(named))
   places = pairing.pair_off(outline.rows, outline.covered)
   for at, row in outline.rows {
@@ -46,6 +48,14 @@ pub fn find(outline: Outline, proposals: [Change]) -> List<Difference> {
   found
 }
 
+spec fn is_within(update: Update, covered: [Listed]) -> Bool {
+  every id: Id {
+    if updating.is_about_part(update, id) {
+      any listed in covered { listed.part.id == id }
+    }
+  }
+}
+
 fn of_assembly(named: Named) -> Difference? {
   (listed, row) = (named.assembly, named.entry)
   reading = if row.reading is none { listed.reading } else { row.reading }
@@ -55,6 +65,19 @@ fn of_assembly(named: Named) -> Difference? {
 }
 
 fn of_pair(row: Row, listed: Listed) -> List<Difference> {
+  // A line that starts ticked never writes over a mass with one that's less well known.
+  claim every difference in result {
+    if difference.update is :revise(part, _) {
+      (part.mass, part.maturity) == (listed.part.mass, listed.part.maturity)
+        or ((part.mass, part.maturity) == (row.entry.mass, row.entry.maturity)
+          and (listed.part.maturity == :estimated
+            or part.maturity == :weighed
+            or part.maturity == listed.part.maturity))
+    } else {
+      not difference.heading().starts_ticked
+    }
+  }
+
   (entry, was) = (row.entry, listed.part)
   is_less_certain = Int(entry.maturity) < Int(was.maturity)
   now = Part {

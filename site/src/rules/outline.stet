@@ -3,6 +3,7 @@ import unicode
 import ./entries { AssemblyEntry, Entry, PartEntry }
 import ./parts { Assembly, Id, Item, Part }
 import ./project { Refusal }
+import ./tree { times_as, times_of }
 
 // Names and numbers are compared by this, so case and outer spaces aren't differences.
 pub fn key_of(text: Str) -> Text { unicode.name_key(text) }
@@ -27,7 +28,29 @@ pub data Named { assembly: Assembly, within: List<Id>, entry: AssemblyEntry }
 // `rows` and `named` are in the sheet's order, and `covered` is in the list's.
 pub data Outline { rows: List<Row>, named: List<Named>, covered: List<Listed> }
 
+// Whether this part is at the top of the list while the sheet has a part at its top too, or is in a
+// top-level assembly with the name of one of the sheet's.
+pub spec fn is_covered(part: Id, items: [Item], sheet: [Entry], is_whole: Bool) -> Bool {
+  any item in items {
+    times_of(item, part, false) > 0 and (is_whole or is_named(item, sheet))
+  }
+}
+
+spec fn is_named(item: Item, sheet: [Entry]) -> Bool {
+  any entry in sheet {
+    match (item, entry) {
+      (:part(_), :part(_)) => true
+      (:assembly(assembly), :assembly(row)) => key_of(assembly.name) == key_of(row.name)
+      else => false
+    }
+  }
+}
+
 pub fn Outline.new(items: [Item], sheet: [Entry], is_whole: Bool) -> Outline fails Refusal {
+  claim if succeeds {
+    every listed in result.covered { is_covered(listed.part.id, items, sheet, is_whole) }
+  }
+
   var rows = List<Row>(), named = List<Named>()
   lay_over(items, sheet, Home {}, edit rows, edit named)
   Outline { rows, named, covered: parts_in(cover(items, sheet, is_whole), []) }
@@ -75,10 +98,17 @@ fn check_first_reading(entry: AssemblyEntry) fails Refusal {
 
 // For each row, the position of the assembly that it matches. Namesakes go in their order.
 fn places_for(sheet: [Entry], items: [Item]) -> List<Int?> {
+  claim are_named(result, items, sheet)
+
   var free: List<Text?> =
     items.map(item => if item.is_assembly() { key_of(item.name()) } else { none })
   var places = List<Int?>()
   for entry in sheet {
+    invariant are_named(places, items, sheet) and free.size == items.size
+    invariant every at, name in free {
+      name is none or (items[at].is_assembly() and name == key_of(items[at].name()))
+    }
+
     place = if entry is :assembly(row) { free.find(key_of(row.name)) } else { none }
     if place is some(at) { free[at] = none }
     places.push(place)
@@ -87,8 +117,16 @@ fn places_for(sheet: [Entry], items: [Item]) -> List<Int?> {
   places
 }
 
+spec fn are_named(places: [Int?], items: [Item], sheet: [Entry]) -> Bool {
+  every place in places {
+    if place is some(at) { 0 <= at < items.size and is_named(items[at], sheet) }
+  }
+}
+
 // The top-level items that the sheet covers.
 fn cover(items: [Item], sheet: [Entry], is_whole: Bool) -> List<Item> {
+  claim every item in result { items.has(item) and (is_whole or is_named(item, sheet)) }
+
   places = places_for(sheet, items)
   has_parts = sheet.any(entry => entry is :part(_))
   var covered = List<Item>()
@@ -100,6 +138,8 @@ fn cover(items: [Item], sheet: [Entry], is_whole: Bool) -> List<Item> {
 }
 
 fn parts_in(items: [Item], within: [Id]) -> List<Listed> {
+  claim every listed in result { times_as(items, listed.part.id, false) > 0 }
+
   var found = List<Listed>()
   for item in items {
     match item {

@@ -3,11 +3,11 @@ import ./design { Design }
 import ./differences { Heading }
 import ./entries { Entry }
 import ./growth
-import ./outline { Outline }
+import ./outline { Outline, is_covered }
 import ./parts { Assembly, Id, Item }
-import ./project { Project, Refusal }
+import ./project { Project, Refusal, is_in_order }
 import ./tree { Spot }
-import ./updating { Update }
+import ./updating { Update, is_about_part }
 
 // A line that can be ticked has the grams by which it alone would move the predicted mass.
 pub type Offer = worth(grams: Int) | held_by(changes: List<Text>)
@@ -18,6 +18,15 @@ pub data Line { key number: Int, heading: Heading, update: Update, offer: Offer 
 pub type Review { pub readonly before: Project, pub readonly lines: List<Line>, lacking: Set<Id> }
 
 pub fn Review.new(current: Project, sheet: [Entry], is_whole: Bool) -> Review fails Refusal {
+  // No line is about a part outside the cover, so `apply` leaves those as they are.
+  claim if succeeds {
+    every line in result.lines {
+      every id: Id {
+        if is_about_part(line.update, id) { is_covered(id, current.design.items, sheet, is_whole) }
+      }
+    }
+  }
+
   before = Project { name: current.name, design: current.design, next_id: current.next_id }
   outline = Outline(before.design.items, sheet, is_whole)
   spots = tree.spots(before.design.items)
@@ -42,6 +51,18 @@ pub fn Review.first_ticks(self) -> Set<Int> {
 
 // Makes the ticked lines in the project that was reviewed.
 pub fn Review.apply(self, edit current: Project, ticks: Set<Int>) fails Refusal {
+  claim if is_in_order(old current) { is_in_order(current) }
+  claim if fails { identical(current, old current) }
+
+  // A part only changes by a line of its own that's ticked, and isn't held.
+  claim every id: Id {
+    id >= old current.next_id
+      or tree.leaves_part(current.design.items, old current.design.items, id)
+      or any line in @lines {
+        is_about_part(line.update, id) and ticks.has(line.number) and line.offer is not :held_by(_)
+      }
+  }
+
   taken = @lines.filter(line => ticks.has(line.number) and line.offer is :worth(_))
   updating.apply(edit current, taken.map(line => line.update), @lacking)
 }

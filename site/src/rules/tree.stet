@@ -1,5 +1,5 @@
 // Finds, adds and removes items in the tree of assemblies.
-import ./parts { Assembly, Id, Item }
+import ./parts { Assembly, Id, Item, Part }
 
 part proofs/tree
 
@@ -52,6 +52,31 @@ pub spec fn differ_by(more: [Item], fewer: [Item], extra: [Item]) -> Bool {
   every id: Id {
     times_as(more, id, false) == times_as(fewer, id, false) + times_as(extra, id, false)
       and times_as(more, id, true) == times_as(fewer, id, true) + times_as(extra, id, true)
+  }
+}
+
+// How many parts are just like this one, and directly in the assembly `parent`. The items are
+// directly in `top`.
+pub spec fn times_at(items: [Item], top: Id?, part: Part, parent: Id?) -> Int {
+  items.sum(item => times_within(item, top, part, parent))
+}
+
+pub spec fn times_within(item: Item, top: Id?, part: Part, parent: Id?) -> Int {
+  match item {
+    :part(own) => Int(own == part and top == parent)
+    :assembly(assembly) =>
+      assembly.items.sum(inner => times_within(inner, assembly.id, part, parent))
+  }
+}
+
+// Whether the part with this id, if there is one, has the same values and assembly in both lists.
+pub spec fn leaves_part(later: [Item], earlier: [Item], id: Id) -> Bool {
+  every part: Part {
+    every top: Id? {
+      every parent: Id? {
+        part.id != id or times_at(later, top, part, parent) == times_at(earlier, top, part, parent)
+      }
+    }
   }
 }
 
@@ -208,9 +233,15 @@ pub fn find(items: [Item], id: Id) -> Item? {
 pub fn take_out(edit items: List<Item>, id: Id) -> Item? {
   claim (result is none) == (times_in(old items, id) == 0)
   claim if result is some(found) {
-    all_named(old items, id).has(found) and differ_by(old items, items, [found])
+    found.id() == id
+      and all_named(old items, id).has(found)
+      and differ_by(old items, items, [found])
   } else {
     identical(items, old items)
+  }
+
+  claim if result is some(:part(_)) {
+    every other: Id { other == id or leaves_part(items, old items, other) }
   }
 
   if items.find_where(item => item.id() == id) is some(at) { return items.remove(at) }
@@ -248,6 +279,9 @@ pub fn change_assembly(
 pub fn insert(edit items: List<Item>, item: Item, parent: Id?, before: Id? = none) -> Bool {
   claim if result { differ_by(items, old items, [item]) } else { identical(items, old items) }
   claim result == (parent is none or parent is some(id) and times_as(old items, id, true) > 0)
+  claim if item.contents().is_empty() {
+    every other: Id { other == item.id() or leaves_part(items, old items, other) }
+  }
 
   id = parent else {
     insert_among(edit items, item, before)

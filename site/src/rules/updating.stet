@@ -5,7 +5,7 @@ import ./merging { has_grown }
 import ./outline { Home }
 import ./parts { Assembly, Id, Item, Mass, Maturity, Part }
 import ./project { Project, Refusal, is_in_order }
-import ./tree { times_as, times_in, times_of }
+import ./tree { leaves_part, times_as, times_in, times_of }
 
 // A revised part has `moves_to` if it changes assembly. Its mass and basis can be taken apart from
 // the rest, by `set_mass`, which then has to come after.
@@ -25,10 +25,34 @@ pub fn Update.subject(self) -> Id? {
   }
 }
 
+pub spec fn is_about_part(update: Update, id: Id) -> Bool {
+  update.subject() == id and update is not :revise_assembly(_, _, _)
+}
+
+// Whether each part that's older than `first_new` is as it was, unless an update is about it.
+pub spec fn leaves_the_rest(
+  later: [Item],
+  earlier: [Item],
+  updates: [Update],
+  first_new: Id,
+) -> Bool {
+  every id: Id {
+    id >= first_new
+      or (any update in updates { is_about_part(update, id) })
+      or leaves_part(later, earlier, id)
+  }
+}
+
 // An assembly in `lacking` goes too if it's left with no part, unless a change needs it.
 pub fn apply(edit current: Project, updates: [Update], lacking: Set<Id>) fails Refusal {
   claim if is_in_order(old current) { is_in_order(current) }
   claim if fails { identical(current, old current) }
+  claim leaves_the_rest(
+    current.design.items,
+    old current.design.items,
+    updates,
+    old current.next_id,
+  )
   claim identical(current, Project {
     ..old current,
     design: Design { ..old current.design, items: current.design.items },
@@ -53,9 +77,12 @@ pub fn updated(items: [Item], updates: [Update], edit next_id: Id) -> List<Item>
     has_grown_but_for(result, items, updates, old next_id, next_id)
   }
 
+  claim if succeeds { leaves_the_rest(result, items, updates, old next_id) }
+
   var later = revised(items, by_subject(updates)), made = Map<Int, Id>()
   for update in updates {
     invariant has_grown_but_for(later, items, updates, old next_id, next_id)
+    invariant leaves_the_rest(later, items, updates, old next_id)
 
     match update {
       :add(part, home) => {
@@ -92,8 +119,8 @@ spec fn has_grown_but_for(
 }
 
 fn by_subject(updates: [Update]) -> Map<Id, List<Update>> {
-  claim every _, own in result {
-    every update in own { updates.has(update) }
+  claim every id, own in result {
+    every update in own { updates.has(update) and update.subject() == id }
   }
 
   var found = Map<Id, List<Update>>()
@@ -106,11 +133,12 @@ fn by_subject(updates: [Update]) -> Map<Id, List<Update>> {
 
 // Revises and drops items where they are.
 fn revised(items: [Item], updates: Map<Id, List<Update>>) -> List<Item> {
-  claim has_kept(result, items, updates)
+  claim has_kept(result, items, updates) and leaves_the_unnamed(result, items, updates)
 
   var kept = List<Item>()
   for at, item in items {
     invariant has_kept(kept, items[..at], updates)
+    invariant leaves_the_unnamed(kept, items[..at], updates)
 
     own = updates.get(item.id()) else []
     match item {
@@ -137,8 +165,16 @@ spec fn has_kept(items: [Item], earlier: [Item], updates: Map<Id, List<Update>>)
   }
 }
 
+spec fn leaves_the_unnamed(items: [Item], earlier: [Item], updates: Map<Id, List<Update>>) -> Bool {
+  every id: Id {
+    (updates.get(id) is some(own) and any update in own { update is not :revise_assembly(_, _, _) })
+      or leaves_part(items, earlier, id)
+  }
+}
+
 fn revised_part(listed: Part, updates: [Update]) -> Part {
   claim result.id == listed.id
+  claim result == listed or any update in updates { update is not :revise_assembly(_, _, _) }
 
   var now = listed
   for update in updates {
@@ -156,10 +192,12 @@ fn revised_part(listed: Part, updates: [Update]) -> Part {
 fn make_home(edit items: List<Item>, home: Home, edit made: Map<Int, Id>, edit next_id: Id) -> Id?
     fails Refusal {
   claim if succeeds { has_grown(items, old items, old next_id, next_id) }
+  claim if succeeds { leaves_the_rest(items, old items, [], old next_id) }
 
   var parent = home.within.last()
   for entry in home.new {
     invariant has_grown(items, old items, old next_id, next_id)
+    invariant leaves_the_rest(items, old items, [], old next_id)
 
     if not made.has(entry.line) {
       put_last(edit items, :assembly(new_assembly(entry, next_id)), parent)
@@ -188,10 +226,12 @@ fn put_last(edit items: List<Item>, item: Item, parent: Id?) fails Refusal {
 
 fn without_emptied(items: [Item], lacking: Set<Id>, needed: [Id]) -> List<Item> {
   claim lacks_only_spares(result, items, needed)
+  claim every id: Id { leaves_part(result, items, id) }
 
   var kept = List<Item>()
   for at, item in items {
     invariant lacks_only_spares(kept, items[..at], needed)
+    invariant every id: Id { leaves_part(kept, items[..at], id) }
 
     match item {
       :part(_) => kept.push(item)
@@ -219,6 +259,10 @@ fn is_spare(item: Item, needed: [Id]) -> Bool {
     every id: Id {
       times_of(item, id, false) == 0 and if needed.has(id) { times_of(item, id, true) == 0 }
     }
+  }
+
+  claim if result {
+    every id: Id { leaves_part([], [item], id) }
   }
 
   :assembly(assembly) = item else return false
