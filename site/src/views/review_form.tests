@@ -1,5 +1,5 @@
 import test_tabs { BrowserTab, css, open_tab, role }
-import ../fixture { choose, kept, open_gear, predicted, set_mass, update_from }
+import ../fixture { choose, kept, long_sheet, open_gear, predicted, set_mass, update_from }
 import ../rules/project { Project }
 import ../rules/review { controls_with_door, exported, heavier_brake, side_stay, titanium_links }
 import ../rules/sample
@@ -206,4 +206,20 @@ test "on any screen, the figures and the buttons stay in view at the end of a lo
 
   toast = tab.bounding_box(css(".toast"))
   expect not toast.overlaps(buttons) and not toast.overlaps(tab.bounding_box(css(".review table")))
+}
+
+// Each part goes from 3.3 kg with its allowance to 3.52 kg.
+test "a review of 800 lines can be ticked and applied" {
+  set_time_limit(120s)
+  var gear = Project.blank()
+  gear.merge(sheet.read(long_sheet(40, 20)))
+  tab = open_gear(gear: gear)
+  update_from(tab, long_sheet(40, 20, kg: "1.6").lines()[1..].map(row => copy row))
+  expect tab.count(css(".review .worth", text: "+0.22 kg")) == 800
+  expect masses(tab) == ["2,640.0 kg", "2,816.0 kg"]
+  tab.click("Revised: tick none")
+  tab.click(css(".review section li:last-child input"))
+  expect masses(tab) == ["2,640.0 kg", "2,640.2 kg"]
+  tab.click("Apply")
+  expect predicted(tab) == "2,640.2 kg"
 }
