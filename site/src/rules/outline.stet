@@ -104,7 +104,6 @@ fn places_for(sheet: [Entry], items: [Item]) -> List<Int?> {
     items.map(item => if item.is_assembly() { key_of(item.name()) } else { none })
   var places = List<Int?>()
   for entry in sheet {
-    invariant are_named(places, items, sheet) and free.size == items.size
     invariant every at, name in free {
       name is none or (items[at].is_assembly() and name == key_of(items[at].name()))
     }

@@ -43,8 +43,6 @@ pub fn pair_off(rows: [Row], parts: [Listed]) -> List<Int?> {
     invariant are_one_to_one(places, parts.size) and are_taken(places, is_taken)
 
     for choice in choices(round, sent, listed, places, is_taken) {
-      invariant are_one_to_one(places, parts.size) and are_taken(places, is_taken)
-
       if places[choice.row] is not none or is_taken[choice.part] { continue }
       places[choice.row] = choice.part
       is_taken[choice.part] = true

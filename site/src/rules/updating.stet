@@ -68,6 +68,12 @@ pub fn apply(edit current: Project, updates: [Update], lacking: Set<Id>) fails R
   changed = updated(current.design.items, updates, edit next_id)
   items = without_emptied(changed, lacking, proposals.flat_map(change => change.refers_to()))
   project.check_readings(current.design.items, items)
+
+  // What a change refers to is neither dropped nor deleted with its last part.
+  prove if is_in_order(old current) {
+    every change in proposals { design.refers_to_listed(change, items) }
+  }
+
   (current.design.items, current.next_id) = (items, next_id)
 }
 
@@ -196,7 +202,6 @@ fn make_home(edit items: List<Item>, home: Home, edit made: Map<Int, Id>, edit n
 
   var parent = home.within.last()
   for entry in home.new {
-    invariant has_grown(items, old items, old next_id, next_id)
     invariant leaves_the_rest(items, old items, [], old next_id)
 
     if not made.has(entry.line) {
