@@ -34,8 +34,11 @@ The rules are in site/src/rules, the state is in site/src, and the views are in 
 - **A statement's causes add up to its movement in predicted mass,** to the gram, and so do its headings. (movement.stet, story.stet, waterfall.stet)
 - **Each cause gets its own grams,** basic and predicted, *if nothing was adopted since the last issue.* A part that's listed in both statements under no reading gets its own difference, unless one change keeps it out of both. A reading gets its parts' difference, a newly ticked change gets what it's worth, and new rates are charged on the earlier parts. This supposes that no new part has passed from one change to another, which the page has no way to do. (dues.stet has the whole rule)
 - **An import changes nothing on a listed item that the sheet leaves blank.** Each item, at any level, is either as it was, or has the filled cells of a row with its name and is otherwise as it was. Reading the cells, and which namesake a row updates, are only tested. (merging.stet)
+- **In an update from CAD, no row matches two parts and no part two rows.** Which row gets which part is only tested. (pairing.stet)
+- **An update leaves a listed part's values and assembly as they are,** unless a line about that part is ticked and isn't held. No line is about a part in a top-level assembly whose name the sheet lacks, or about a top-level part if the sheet has none, unless the sheet is the whole gear. A refused update changes nothing, and none touches the changes, the settings or the issues. These claims would allow an update that did nothing, and don't cover an assembly's own values. (review.stet, updating.stet)
+- **A line that starts ticked never replaces a part's mass with a less certain one.** That's proved of the lines for one row and its part. (differences.stet)
 - **A save only goes ahead if its look at the browser found nothing that the tab hasn't marked as seen,** and no other code of the page stores anything. That the look is fresh, and that a tab only marks what it has shown or been told to replace, are only tested. (keeping.stet, app.stet)
-- **No two things share an id, and all that a change refers to is on the list.** That's true of a new project and of any that's opened, and saving, moving, deleting, importing, ticking and adopting each keep it true. The claims above on changes, subtotals and causes rely on it. It's proved of each of those functions, so a new kind of edit needs the same claim. (project.stet, proposing.stet)
+- **No two things share an id, and all that a change refers to is on the list.** That's true of a new project and of any that's opened, and saving, moving, deleting, importing, updating from CAD, ticking and adopting each keep it true. The claims above on changes, subtotals and causes rely on it. It's proved of each of those functions, so a new kind of edit needs the same claim. (project.stet, proposing.stet)
 
 **Checked as it runs:** text that's opened is refused if it has two rivals ticked, muddled ids, a change that refers to nothing, or a muddled record of an adoption. The limit of ten levels is checked on opening, and as an edit or a sheet would pass it.
 
@@ -45,9 +48,11 @@ The rules are in site/src/rules, the state is in site/src, and the views are in 
 - That an adopted change keeps its line whatever follows, and that its parts are then told like any others. Both are tried on random runs of edits.
 - The statement's wording, and which heading a line goes under. Random edits and moves after a reading have to show in the words.
 - That a valid edit to the list is accepted and saves what was entered, that an import updates the right items, that the sheet just exported changes nothing, and that a project opens again after any edits. Their claims would allow an edit that did nothing.
+- That a review has the right lines and worths, that Apply makes each ticked one and leaves the figures that were shown, and which assemblies it makes and deletes. All are compared with a plain model (by_hand.tests) on random gears, sheets and ticks. That the sheet just exported shows no differences is tried after random edits, and with odd names.
+- Reading and rounding a sheet's numbers.
 - The warning about an issue's date.
 - Undo, saving in the browser, several tabs at once, the files, and how an older project's adoptions are filled in. Three tabs are compared with a plain model through random edits, refusals and reloads, and test/simultaneous_saves.py has two tabs save at the same instant.
-- All that the page draws and prints, and that its controls call the rules above. Page tests read back the figures of a small gear that was worked out by hand, and some try a gear of 800 parts with 60 issues.
+- All that the page draws and prints, and that its controls call the rules above. Page tests read back the figures of a small gear that was worked out by hand, and some try a gear of 800 parts with 60 issues, or a review of 800 lines.
 
 ## Keeping the project
 - **Every edit is saved in the browser's database,** as one file with the whole project, so only the device limits its size. That takes a moment, and until it's done the browser asks before the tab is left. If the browser refuses, the page warns, and tries again at the next edit. A notice about unsaved work stays in view as the page scrolls.
@@ -60,8 +65,8 @@ The rules are in site/src/rules, the state is in site/src, and the views are in 
 - **It reads an import's sheets,** with the same blanks and bad rows. But an assembly's mass without the basis Weighed is a subtotal, and is ignored.
 - **Case, outer spaces and the order of rows aren't differences.** So a name or a number that differs only in those stays as it's listed.
 - **An assembly matches by name within its parent,** with namesakes in order. **So a renamed or moved assembly is a new one.** Its parts move to it if their numbers match, and it has only the reading and mirroring that its row gives. A change that adds to the old one still does.
-- **The sheet covers** all that's in the top-level assemblies that its rows match, and the top-level parts if it has any. *This sheet is the whole gear* covers everything.
-- **Rows pair off with covered parts** by number in the same assembly, then by number anywhere, and then by name in the same assembly. A blank number matches nothing. Given a choice, namesakes pair first, then the nearest, and then the earliest row and part. A matched part is still the same part to changes and statements.
+- **The sheet covers** all that's in the top-level assemblies that its rows match, and the top-level parts if it has any. So one row covers only the first of two namesakes. *This sheet is the whole gear* covers everything.
+- **Rows pair off with covered parts** by number in the same assembly, then by number anywhere, and then by name in the same assembly. A blank number matches nothing. Given a choice, namesakes pair first, then the nearest, and then the earliest row and part. So the rows' order does count among namesake assemblies, and among parts that only their other values tell apart. A matched part is still the same part to changes and statements.
 - **Added** and **Revised** lines start ticked. **Dropped** parts don't, and nor do a **Less certain** mass and basis, which go by the part's own basis even under a reading.
 - **Held** lines can't be ticked. They're dropped parts that a change replaces, and added rows named like a part that a change puts in that assembly, whether or not that change is ticked.
 - **A line's worth** is how far it alone would move the predicted mass, so the worths needn't add up to the total.
@@ -94,7 +99,9 @@ The rules are in site/src/rules, the state is in site/src, and the views are in 
 
 ## Stet's parts
 It uses the starter's look, tree_view, data_table, undo, uploads, icons, and the widgets for dialogs, tabs, menus, toasts, tooltips, shortcuts and MultiSelect. It leaves these:
-- data_table, for the statement's tables and the four rows of balance figures. They're a fixed document with running totals, which sorting, paging or turning into cards would spoil.
+- data_table, for the statement's tables and the few rows of balance figures. They're a fixed document with running totals, which sorting, paging or turning into cards would spoil.
+- data_table, for the review's lines too. They're a checklist whose ticks start by heading, some of which can't be ticked, and a table's selection has neither. Paging or filtering would also hide lines that Apply is about to make.
+- diff_view, since it compares text, and a review compares matched parts value by value.
 - sortable, since tree_view moves its own rows.
 - zoomable, since a drawing always fits the whole gear, and its circles would grow with the zoom and overlap just as much.
 - panes, since the page scrolls as a whole and the drawings have a fixed shape.
