@@ -91,8 +91,8 @@ dialog.editor.roomy { width: min(64rem, 100vw - 1rem); height: min(48rem, 100dvh
 .editor.roomy > form { display: flex; flex-direction: column; gap: 0.5rem; max-width: none; height: 100%; }
 @media (max-width: 34rem), (max-height: 30rem) { dialog.editor.roomy { padding: 0.75rem; } }
 /* An earlier toast, such as the complaint about the last sheet, mustn't cover the figures or Apply. */
-:root:has(.editor.roomy) .toasts { --toasts-inset: 0.5rem auto auto 0.5rem; }
-@media (min-width: 40rem) { :root:has(.editor.roomy) .toasts { --toasts-inset: auto auto 1rem 1rem; } }
+.editor.roomy .toasts { --toasts-inset: 0.5rem auto auto 0.5rem; }
+@media (min-width: 40rem) { .editor.roomy .toasts { --toasts-inset: auto auto 1rem 1rem; } }
 .editor footer { position: sticky; bottom: 0; background: var(--popover); box-shadow: 0 2rem 0 var(--popover); }
 .editor .extras { display: flex; gap: 0.25rem; margin-right: auto; }
 .editor .outcome { margin: 0; padding: 0.6rem 0.8rem; border-radius: var(--radius); background: var(--muted); font-size: 0.9rem; }
