@@ -54,6 +54,16 @@ The rules are in site/src/rules, the state is in site/src, and the views are in 
 - Undo, saving in the browser, several tabs at once, the files, and how an older project's adoptions are filled in. Three tabs are compared with a plain model through random edits, refusals and reloads, and test/simultaneous_saves.py has two tabs save at the same instant.
 - All that the page draws and prints, and that its controls call the rules above. Page tests read back the figures of a small gear that was worked out by hand, and some try a gear of 800 parts with 60 issues, or a review of 800 lines.
 
+## A part's own allowance
+**An open question for the owner:** should an own allowance be able to go below the Calculated rate? The ticket sets no such limit, but calculating that part would then raise its allowance, and allowances have to shrink as a mass becomes better known. That rule is kept, so **an own allowance below the Calculated rate counts as that rate.** The form and the statement say so. What was typed is kept, and applies if the Calculated rate comes down.
+
+- **An estimated part uses its own allowance in place of the Estimated rate,** on the list or in a change. Blank means that it goes by Settings, as all parts in older projects do.
+- **It's an allowance for the estimate.** With another basis, or under a reading, the part keeps it without using it.
+- **It stays with a part that's moved or adopted.** The copy that a change's form offers as a part's replacement is a new estimate, and starts with none.
+- **An exported sheet lacks it,** so only a saved project has it. Import and Update from CAD leave a listed part's alone, and give a new part none.
+- **Assemblies and Parts show the rate** beside the basis of a part that's using its own, and "Mass by basis" counts those parts. A part is one row of the list, whatever its quantity.
+- **A statement gives the old and new rates** when a part starts, stops or changes using its own, and for a ticked change's new parts too. If Settings changed as well, that's charged first, so the part's line goes by the new Settings. As with any figure, there's no line if nothing moved, and a reading's line only counts the part as revised.
+
 ## Keeping the project
 - **Every edit is saved in the browser's database,** as one file with the whole project, so only the device limits its size. That takes a moment, and until it's done the browser asks before the tab is left. If the browser refuses, the page warns, and tries again at the next edit. A notice about unsaved work stays in view as the page scrolls.
 - **A tab follows what other tabs save, unless it has work that isn't saved.** Then it keeps that work on the screen, and stores nothing until its user keeps this tab's project or takes the other's. Following or taking another tab's project clears Undo.
