@@ -1,6 +1,6 @@
 // Counts the parts list into lines, one for each part. Every total on the page is a sum of lines,
 // so this is the only place that deals with scale readings and mirroring.
-import ./parts { Assembly, Id, Item, Mass, Maturity, Part }
+import ./parts { Assembly, Id, Item, Mass, Maturity, Part, Percent }
 
 part proofs/counting
 
@@ -12,6 +12,11 @@ pub data Line { part: Part, grams: Int, sides: Sides = 1, weighed_in: Id? = none
 
 pub fn Line.maturity(self) -> Maturity {
   if @weighed_in is none { @part.maturity } else { :weighed }
+}
+
+// The part's own allowance, if it's using one.
+pub fn Line.own_allowance(self) -> Percent? {
+  if @maturity() == :estimated { @part.own_allowance } else { none }
 }
 
 pub spec fn grams_in(lines: [Line]) -> Int { lines.sum(line => line.grams) }

@@ -78,6 +78,11 @@ fn of_pair(row: Row, listed: Listed) -> List<Difference> {
     }
   }
 
+  // A sheet has no own allowances, so the listed one stays.
+  claim every difference in result {
+    if difference.update is :revise(part, _) { part.own_allowance == listed.part.own_allowance }
+  }
+
   (entry, was) = (row.entry, listed.part)
   is_less_certain = Int(entry.maturity) < Int(was.maturity)
   now = Part {
@@ -87,6 +92,7 @@ fn of_pair(row: Row, listed: Listed) -> List<Difference> {
     quantity: entry.quantity else was.quantity,
     mass: if is_less_certain { was.mass } else { entry.mass },
     maturity: if is_less_certain { was.maturity } else { entry.maturity },
+    own_allowance: was.own_allowance,
     at: entry.at,
     swings: entry.swings else was.swings,
     is_mirrored: entry.is_mirrored else was.is_mirrored,

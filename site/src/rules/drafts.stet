@@ -2,7 +2,7 @@
 import ./changes { Addition, Change }
 import ./counting { Line }
 import ./design { Ledger }
-import ./parts { Id, Mass, Maturity, Millimeters, Part, Position, Quantity }
+import ./parts { Id, Mass, Maturity, Millimeters, Part, Percent, Position, Quantity }
 import ./project { unsaved }
 
 pub data PositionDraft { x: Millimeters? = none, y: Millimeters? = none, z: Millimeters? = none }
@@ -21,6 +21,7 @@ pub data PartDraft {
   quantity: Quantity? = 1,
   mass: Mass? = none,
   maturity: Maturity = :estimated,
+  own_allowance: Percent? = none,
   at: PositionDraft = PositionDraft {},
   swings: Bool = true,
   is_mirrored: Bool = false,
@@ -35,6 +36,7 @@ pub fn PartDraft.from(part: Part, assembly: Id?) -> PartDraft {
     quantity: part.quantity,
     mass: part.mass,
     maturity: part.maturity,
+    own_allowance: part.own_allowance,
     at: PositionDraft.from(part.at),
     swings: part.swings,
     is_mirrored: part.is_mirrored,
@@ -50,6 +52,7 @@ pub fn PartDraft.part(self) -> Part? {
     quantity: try @quantity,
     mass: try @mass,
     maturity: @maturity,
+    own_allowance: @own_allowance,
     at: try @at.position(),
     swings: @swings,
     is_mirrored: @is_mirrored,
@@ -99,10 +102,18 @@ pub fn ChangeDraft.set_replaced(edit self, ids: List<Id>, ledger: Ledger) {
   @replaces = ids
 }
 
-// Nobody has weighed a part that's only proposed, so it starts as an estimate.
+// Nobody has weighed a part that's only proposed, so it starts as an estimate. An own allowance was
+// for the listed part's estimate, and not for this one.
 fn replacement_for(line: Line, ledger: Ledger) -> PartDraft {
   listed = PartDraft.from(line.part, ledger.spots.get(line.part.id)?.parent())
-  PartDraft { ..listed, id: unsaved, name: "{listed.name}, new", number: "", maturity: :estimated }
+  PartDraft {
+    ..listed,
+    id: unsaved,
+    name: "{listed.name}, new",
+    number: "",
+    maturity: :estimated,
+    own_allowance: none,
+  }
 }
 
 // Returns none while a number is missing.

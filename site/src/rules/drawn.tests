@@ -3,7 +3,7 @@
 import ./changes { Addition, Change }
 import ./examples { addition, change, group, part, project_of, xyz }
 import ./growth
-import ./parts { Assembly, Id, Item, Kg, Maturity, Part, Position }
+import ./parts { Assembly, Id, Item, Kg, Maturity, Part, Percent, Position }
 import ./plain
 import ./project { Project, unsaved }
 import ./proposing
@@ -18,6 +18,7 @@ pub data Figure {
   mass: Light,
   quantity: Several,
   maturity: Maturity,
+  own_allowance: Percent?,
   at: Position,
   swings: Bool,
   is_mirrored: Bool,
@@ -56,7 +57,13 @@ pub fn starting_gear() -> Project {
 
 fn sample(id: Id, mass: Light) -> Item {
   at = xyz(900 + 20 * id, 2800 + 50 * id, 100 * id)
-  :part(Part { ..part(id, mass), at, swings: id < 8, maturity: Maturity.all[id % 3] })
+  :part(Part {
+    ..part(id, mass),
+    at,
+    swings: id < 8,
+    maturity: Maturity.all[id % 3],
+    own_allowance: if id > 7 { 25 } else { none },
+  })
 }
 
 pub fn gear_after(edits: [Edit]) -> Project {
@@ -142,6 +149,7 @@ fn Figure.of(self, earlier: Part) -> Part {
     mass: @mass,
     quantity: @quantity,
     maturity: @maturity,
+    own_allowance: @own_allowance,
     at: @at,
     swings: @swings,
     is_mirrored: @is_mirrored,

@@ -49,6 +49,8 @@ pub fn Entry.as_new(self) -> Item {
 }
 
 pub fn PartEntry.as_new(self) -> Part {
+  claim result.own_allowance is none
+
   Part {
     id: unsaved,
     name: @name,

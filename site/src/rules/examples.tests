@@ -4,7 +4,7 @@ import ./changes { Addition, Change, Changes }
 import ./design { Design }
 import ./entries { Entry }
 import ./growth { Rates }
-import ./parts { Assembly, Id, Item, Mass, Millimeters, Part, Position }
+import ./parts { Assembly, Id, Item, Mass, Millimeters, Part, Percent, Position }
 import ./project { Project }
 import ./sheet
 
@@ -13,6 +13,10 @@ pub fn part(id: Id, mass: Mass) -> Part {
 }
 
 pub fn leaf(id: Id, mass: Mass) -> Item { :part(part(id, mass)) }
+
+pub fn with_own(id: Id, mass: Mass, own_allowance: Percent?) -> Item {
+  :part(Part { ..part(id, mass), own_allowance })
+}
 
 pub fn group(
   id: Id,

@@ -1,9 +1,6 @@
 // Growth allowances, and the totals that they go into.
 import ./counting { Line }
-import ./parts { Id, Maturity }
-
-pub type Tenths = Decimal(1)
-pub type Percent = Tenths where 0 <= it <= 100, "Enter a percentage from 0 to 100."
+import ./parts { Id, Maturity, Part, Percent }
 
 // The percentage that's added to a mass, by how well that's known.
 pub data Rates { estimated: Percent, calculated: Percent, weighed: Percent }
@@ -23,25 +20,44 @@ pub fn Rates.of_maturity(self, maturity: Maturity) -> Percent {
   }
 }
 
-// Returns the allowance on a mass, to the nearest gram.
-pub fn Rates.allowance(self, grams: Int, maturity: Maturity) -> Int {
-  require grams >= 0
-  claim -500 < result * 1000 - grams * @of_maturity(maturity).units <= 500
-  claim 0 <= result <= grams
+// An own allowance counts for at least the Calculated rate, or calculating its part would raise it.
+pub fn Rates.of_line(self, line: Line) -> Percent {
+  claim result == rate_for(line, self)
 
-  (grams * @of_maturity(maturity).units + 500) / 1000
+  own = line.own_allowance() else return @of_maturity(line.maturity())
+  max(own, @calculated)
 }
 
-pub proof fn knowing_more_never_adds_allowance(rates: Rates, grams: Size) {
-  claim rates.allowance(grams, :calculated) <= rates.allowance(grams, :estimated)
-  claim rates.allowance(grams, :weighed) <= rates.allowance(grams, :calculated)
+// Returns the allowance on a line's mass, to the nearest gram.
+pub fn Rates.allowance(self, line: Line) -> Int {
+  claim -500 < result * 1000 - line.grams * rate_for(line, self).units <= 500
+  claim 0 <= result <= line.grams
+
+  (line.grams * @of_line(line).units + 500) / 1000
+}
+
+pub proof fn knowing_more_never_adds_allowance(rates: Rates, line: Line) {
+  claim rates.allowance(known_as(:calculated, line)) <= rates.allowance(known_as(:estimated, line))
+  claim rates.allowance(known_as(:weighed, line)) <= rates.allowance(known_as(:calculated, line))
+}
+
+spec fn known_as(maturity: Maturity, line: Line) -> Line {
+  Line { ..line, part: Part { ..line.part, maturity } }
+}
+
+// A part with no own allowance goes by its basis alone, and so does any that isn't an estimate.
+pub proof fn the_rest_go_by_their_basis(rates: Rates, line: Line) {
+  require line.part.own_allowance is none or line.maturity() != :estimated
+
+  claim rates.allowance(line)
+    == (line.grams * rates.of_maturity(line.maturity()).units + 500) / 1000
 }
 
 // A line's mass with its allowance.
 pub fn Rates.predicted(self, line: Line) -> Int {
   claim result == with_growth(line, self)
 
-  line.grams + @allowance(line.grams, line.maturity())
+  line.grams + @allowance(line)
 }
 
 pub spec fn with_growth(line: Line, rates: Rates) -> Int {
@@ -56,7 +72,9 @@ pub spec fn predicted_in(lines: [Line], rates: Rates) -> Int {
 // shares no helper with the code, so that a wrong rate can't be on both sides of a claim.
 spec fn rate_for(line: Line, rates: Rates) -> Percent {
   if line.weighed_in is not none or line.part.maturity == :weighed { return rates.weighed }
-  if line.part.maturity == :calculated { rates.calculated } else { rates.estimated }
+  if line.part.maturity == :calculated { return rates.calculated }
+  own = line.part.own_allowance else return rates.estimated
+  if own < rates.calculated { rates.calculated } else { own }
 }
 
 pub proof fn weighing_an_assembly_never_adds_allowance(line: Line, rates: Rates, assembly: Id) {
@@ -76,7 +94,7 @@ pub fn total(lines: [Line], rates: Rates) -> Totals {
   var totals = Totals {}
   for line in lines {
     totals.basic += line.grams
-    totals.allowance += rates.allowance(line.grams, line.maturity())
+    totals.allowance += rates.allowance(line)
   }
 
   totals

@@ -51,6 +51,7 @@ spec fn follows_row(item: Item, listed: Item, entry: Entry) -> Bool {
           now.number == was.number
         })
         and now.quantity == (row.quantity else was.quantity)
+        and now.own_allowance == was.own_allowance
         and now.swings == (row.swings else was.swings)
         and now.is_mirrored == (row.is_mirrored else was.is_mirrored)
       (:assembly(now), :assembly(was), :assembly(row)) => now.reading
@@ -136,7 +137,8 @@ fn is_alike(one: Item, other: Item, likeness: Likeness) -> Bool {
   }
 }
 
-// A sheet has no ids, and loses the spaces around a cell, which a saved file may have.
+// A sheet has no ids or own allowances, and loses the spaces around a cell, which a saved file may
+// have.
 fn as_in_a_sheet(item: Item) -> Item {
   match item {
     :part(part) => :part(Part {
@@ -144,6 +146,7 @@ fn as_in_a_sheet(item: Item) -> Item {
       id: unsaved,
       name: part.name.trim(),
       number: if part.number.is_blank() { "" } else { part.number.trim() },
+      own_allowance: none,
     })
     :assembly(assembly) => :assembly(Assembly {
       ..assembly,

@@ -80,3 +80,16 @@ test "any of a list's rows, in any order, update their own items and no others" 
 
   expect merged(listed, sheet) == merged([], wanted)
 }
+
+test "namesakes with own allowances are still told apart by being unchanged, and keep them" {
+  first = Part { ..part(1, 1), name: "Bolt", own_allowance: 30 }
+  second = Part { ..part(2, 2), name: "Bolt", own_allowance: 6 }
+  listed: List<Item> = [:part(first), :part(second)]
+  expect merged(listed, [bolt(0, 2)]) == listed
+  expect merged(listed, [bolt(0, 5), bolt(0, 1)])
+    == [:part(first), :part(Part { ..second, mass: 5 })]
+}
+
+test "an exported part comes into another list with no own allowance" {
+  expect merged([], [examples.with_own(1, 5, 30)]) == [leaf(1, 5)]
+}

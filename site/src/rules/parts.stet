@@ -7,6 +7,9 @@ pub type Mass = Kg where 0.001 <= it <= 100_000, "Enter a mass from 0.001 to 100
 pub type Quantity = Int where 1 <= it <= 9999, "Enter a whole number from 1 to 9,999."
 pub type Millimeters = Int where -100_000 <= it <= 100_000, "Enter whole millimeters, within 100 m."
 
+pub type Tenths = Decimal(1)
+pub type Percent = Tenths where 0 <= it <= 100, "Enter a percentage from 0 to 100."
+
 // Parts, assemblies and changes all take their ids from one series.
 pub type Id = Int
 
@@ -21,7 +24,8 @@ pub table Maturity | label: Str {
 }
 
 // `mass` is that of one piece, and `quantity` is the number on one side. `at` is where the pieces
-// balance together while the gear is extended.
+// balance together while the gear is extended. `own_allowance` is kept whatever the maturity,
+// though only an estimate uses it.
 pub data Part {
   id: Id,
   name: Text,
@@ -29,6 +33,7 @@ pub data Part {
   quantity: Quantity = 1,
   mass: Mass,
   maturity: Maturity = :estimated,
+  own_allowance: Percent? = none,
   at: Position,
   swings: Bool = false,
   is_mirrored: Bool = false,

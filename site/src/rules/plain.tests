@@ -114,7 +114,8 @@ pub fn figures_of(pieces: [Piece], gear: Design) -> Figures {
 }
 
 fn allowance(piece: Piece, rates: Rates) -> Int {
-  by_maturity = [rates.estimated, rates.calculated, rates.weighed]
+  own = piece.part.own_allowance else rates.estimated
+  by_maturity = [max(own, rates.calculated), rates.calculated, rates.weighed]
   rate = if piece.reading is none { by_maturity[Int(piece.part.maturity)] } else { rates.weighed }
   (F64(piece.grams * rate.units) / 1000.0).round().to_int() else panic("it's finite")
 }

@@ -8,13 +8,17 @@ fn problem(rows: Str) -> Text {
   "none"
 }
 
-test "what's written reads back" (any_part: Part, reading: Mass?, is_mirrored: Bool) {
-  listed = Item.part(Part { ..any_part, id: unsaved, name: "=Bolt, \"M8\" × 40", number: "0032-1" })
-  items = [
+test "what's written reads back, but for an own allowance" (
+  any_part: Part,
+  reading: Mass?,
+  is_mirrored: Bool,
+) {
+  bolt = Part { ..any_part, id: unsaved, name: "=Bolt, \"M8\" × 40", number: "0032-1" }
+  lists = [Item.part(bolt), :part(Part { ..bolt, own_allowance: none })].map(listed => [
     group(unsaved, [group(unsaved, [listed]), listed], reading: reading, is_mirrored: is_mirrored),
     listed,
-  ]
-  expect items_in(write(items)) == items
+  ])
+  expect items_in(write(lists[0])) == lists[1]
 }
 
 test "a sheet with semicolons and decimal commas is read, and rounded" {

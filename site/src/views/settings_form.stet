@@ -2,8 +2,8 @@
 import ../editor
 import ../rules/balance { Degrees, Hinge, Swing }
 import ../rules/drafts { PositionDraft }
-import ../rules/growth { Percent, Rates }
-import ../rules/parts { Mass }
+import ../rules/growth { Rates }
+import ../rules/parts { Mass, Percent }
 import ../rules/project { Project }
 import ./fields { FormDialog, NameField, PositionFields }
 
