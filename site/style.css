@@ -103,6 +103,10 @@ dialog.editor.roomy { width: min(64rem, 100vw - 1rem); height: min(48rem, 100dvh
 .fields > .span-3 { grid-column: span 3; }
 .fields > .span-4 { grid-column: span 4; }
 .fields > .span-6 { grid-column: span 6; }
+.fields > .hint { display: flex; align-items: center; min-height: 2.25rem; margin: 0; font-size: 0.8rem; line-height: 1.3; color: var(--muted-foreground); }
+/* Text that isn't a number never reaches the draft, so only the field knows of the mistake. */
+.hint .mistake, :has(> :user-invalid) + .hint .advice { display: none; }
+:has(> :user-invalid) + .hint .mistake { display: inline; color: var(--heavier); }
 .fields > h3 { margin: 0.5rem 0 -0.3rem; font-size: 0.95rem; }
 
 .work [role="tabpanel"] { padding-top: 0.8rem; }

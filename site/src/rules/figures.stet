@@ -1,6 +1,6 @@
 // Writes masses and distances for people to read.
 import ./balance { Point }
-import ./parts { Kg }
+import ./parts { Kg, Percent }
 
 // Grams as kilograms, to one place for a headline or two for a table.
 pub fn kg(grams: Int, places: Int = 2) -> Text {
@@ -22,6 +22,12 @@ pub fn as_typed(mass: Kg) -> Text {
   var text = kg(mass.units, places: 3)
   while text.ends_with("0") { text.truncate(text.size - 1) }
   text.strip_suffix(".") else text
+}
+
+// A rate as it would be typed, with its sign.
+pub fn rate(percentage: Percent) -> Text {
+  text = "{percentage}"
+  "{text.strip_suffix(".0") else text}%"
 }
 
 pub fn mm(millimeters: F64) -> Text { fixed(tenths(millimeters), 1) }
@@ -69,6 +75,7 @@ fn fixed(units: Int, places: Int) -> Text {
 expect kg(2_300_619, places: 1) == "2,300.6" and kg(995) == "1.00" and kg(-1005) == "−1.01"
 expect [1005, -4, 0].map(grams => signed_kg(grams)) == ["+1.01", "0.00", "0.00"]
 expect as_typed(2280) == "2,280" and as_typed(0.12) == "0.12"
+expect rate(30) == "30%" and rate(0.5) == "0.5%" and rate(0) == "0%"
 expect directions(Point { x: -1.26, y: 0.04, z: 1200.0 }) == "1.3 fwd, 1,200.0 up"
 expect margin(1001, 1) == "0.001 kg over target" and margin(500, 1) == "0.5 kg under target"
 expect margin(1000, 1) == "On target"

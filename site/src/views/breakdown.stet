@@ -143,6 +143,9 @@ view PartCells(line: Line, standing: Standing) {
     if line.weighed_in is none {
       <i class="swatch" data-tone={line.part.maturity.name}></i>
       {line.part.maturity.label}
+      if line.own_allowance() is not none {
+        " " <b data-tip="Its own allowance">{figures.rate(store.design.rates.of_line(line))}</b>
+      }
     } else {
       "Share of reading"
     }

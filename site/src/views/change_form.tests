@@ -28,6 +28,18 @@ test "a part that's taken out is copied, to be edited into its replacement" {
   expect predicted(tab) == "452.2 kg"
 }
 
+test "a replacement doesn't start with the own allowance of the part that it's copied from" {
+  tab = open_gear()
+  select_row(tab, "Brake")
+  tab.type("Own allowance, %", "30")
+  tab.click("Save")
+  tab.click("Changes")
+  tab.click("Propose a change")
+  take_out(tab, "brake")
+  expect tab.value("Own allowance, %") == ""
+  expect tab.has_text(css(".outcome"), "a difference of −20.00 kg")
+}
+
 test "a change may only take a part out, or only put one in, but has to do something" {
   tab = begin_change("No valve")
   tab.click("Save")

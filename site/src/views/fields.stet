@@ -3,6 +3,7 @@ import router
 import widgets/dialog
 import ../editor
 import ../rules/drafts { PartDraft, PositionDraft }
+import ../rules/figures { rate }
 import ../rules/parts { Id, Maturity }
 import ../rules/tree
 import ../store
@@ -131,10 +132,27 @@ pub view PartFields(edit draft: PartDraft, has_focus: Bool = true) {
         for maturity in Maturity.all { <option value={maturity.name}>{maturity.label}</option> }
       </select>
     </label>
+    <label class="span-2">
+      "Own allowance, %" <input inputmode="decimal" value={edit @draft.own_allowance}/>
+    </label>
+    <p class="span-4 hint" role="status">
+      <span class="advice">{allowance_hint(@draft)}</span>
+      <span class="mistake">"Enter a percentage from 0 to 100, with at most one decimal, or leave it blank."</span>
+    </p>
     <PositionFields at={edit @draft.at}/>
     <label class="span-3">
       <input type="checkbox" checked={edit @draft.swings}/>"Swings when the gear folds"
     </label>
     <MirrorField is_mirrored={edit @draft.is_mirrored} assembly={@draft.assembly}/>
   </div>
+}
+
+fn allowance_hint(draft: PartDraft) -> Text {
+  rates = store.design.rates
+  if draft.maturity != :estimated { return "It's only used while the basis is Estimated." }
+  if draft.own_allowance is some(own) and own < rates.calculated {
+    return "This counts as the Calculated rate of {rate(rates.calculated)}, since an allowance can't grow as a mass becomes better known."
+  }
+
+  "Leave it blank for the Estimated rate of {rate(rates.estimated)}."
 }

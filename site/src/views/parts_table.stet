@@ -9,13 +9,14 @@ import ../rules/parts { Id }
 import ../rules/tree
 import ../store
 
-// The masses are in grams.
+// The masses are in grams, and `own_rate` is empty unless the part is using its own allowance.
 data Entry {
   id: Id,
   name: Text,
   number: Text,
   assembly: Text,
   basis: Text,
+  own_rate: Text,
   basic: Int,
   allowance: Int,
 }
@@ -31,6 +32,11 @@ fn entry_for(row: Row) -> Entry? {
     number: line.part.number,
     assembly: row.parent.map(id => tree.path(store.ledger.spots, id)) else "",
     basis: line.maturity().label,
+    own_rate: if line.own_allowance() is none {
+      ""
+    } else {
+      figures.rate(store.design.rates.of_line(line))
+    },
     basic: row.totals.basic,
     allowance: row.totals.allowance,
   }
@@ -40,7 +46,7 @@ pub view PartsTable() {
   live columns = [
     data_table.column("name", "Part", cell_class: "wrap", also_shows: ["number"]),
     data_table.column("assembly", "Assembly", filter: true, cell_class: "wrap"),
-    data_table.column("basis", "Basis", filter: true),
+    data_table.column("basis", "Basis", filter: true, also_shows: ["own_rate"]),
     data_table.column("basic", "Basic kg", searchable: false),
     data_table.column("allowance", "Allowance", searchable: false),
   ]
@@ -79,6 +85,9 @@ view Cell(entry: Entry, field: Text) {
     "basis" => {
       <i class="swatch" data-tone={entry.basis.lower_ascii()}></i>
       {entry.basis}
+      if not entry.own_rate.is_empty() {
+        " " <b data-tip="Its own allowance">{entry.own_rate}</b>
+      }
     }
     "basic" => "{kg(entry.basic)}"
     else => "{kg(entry.allowance)}"
