@@ -2,7 +2,7 @@
 // kg before its allowance.
 import test_tabs { BrowserTab, css, open_tab }
 import ./fixture {
-  choose, downloaded, fill, kept, open_gear, predicted, rows, select_row, update_from,
+  choose, downloaded, fill, issue, kept, open_gear, predicted, rows, select_row, update_from,
 }
 import ./rules/review { exported }
 import ./rules/sample
@@ -63,6 +63,49 @@ test "an own allowance counts, shows in its row, is one step for Undo, and is ke
   tab.click("Parts")
   expect tab.texts(css(".parts-table tbody tr")).filter(row => row.has('%'))
     == ["Electrical harness 32-61-010 Dressings Estimated 30% 13.60 4.08"]
+}
+
+test "the statement tells of an own allowance, and an earlier issue stays as it was" {
+  set_time_limit(120s)
+  tab = with_harness_at_30()
+  tab.click("Statement")
+  causes = tab.texts(css(".movement tbody tr"))
+  revisions =
+    causes.find_where(it => it.starts_with("Revised figures")) else panic("there are some")
+  expect causes[revisions + 3].starts_with("{harness} Allowance 10% → 30% (own) 0.00 +2.72 +2.72 ")
+  expect tab.texts(css(".bases tbody tr"))[0]
+    == "Estimated +10.0% 1 part uses its own 321.46 34.87 356.33"
+  expect causes[0].starts_with("Issue 3") and causes[0].ends_with(" 2,340.79")
+
+  tab.type("Statement to show", "Issue 3, Nov 27, 2026")
+  expect tab.texts(css(".masses .sum td"))[2] == "2,340.79" and tab.count(css(".exceptions")) == 0
+}
+
+test "a new Estimated rate leaves an own allowance alone, which an issue keeps" {
+  set_time_limit(120s)
+  tab = with_harness_at_30()
+  issue(tab)
+  set_rate(tab, "Estimated, %", "12")
+  tab.reload()
+  expect predicted(tab) == "2,309.5 kg" and row_of(tab, harness) == "Estimated 30% 13.60 4.08 17.68"
+  tab.click("Statement")
+  expect tab.texts(css(".step th")) == ["Growth allowances Estimated 10.0% → 12.0%"]
+  expect tab.texts(css(".step td"))[..3] == ["0.00", "+6.16", "+6.16"]
+}
+
+test "the Estimated row counts only the parts that are on the gear and using their own" {
+  set_time_limit(120s)
+  tab = open_gear()
+  for name in ["Strut", "Brake", "Wheel"] { revise(tab, name, [(own, "20")]) }
+  tab.click("Statement")
+  expect tab.texts(css(".exceptions")) == ["2 parts use their own"]
+  tab.click("Changes")
+  tab.click("Titanium")
+  tab.click("Statement")
+  expect tab.texts(css(".exceptions")) == ["1 part uses its own"]
+  revise(tab, "Wheel set", [("Scale reading for one side, kg", "100")])
+  tab.click("Statement")
+  expect tab.texts(css(".bases tbody tr"))[0] == "Estimated +10.0% 160.00 16.00 176.00"
 }
 
 test "a change is worth the own allowance of the part that it takes out" {
@@ -132,7 +175,6 @@ test "a sheet lacks an own allowance, and neither an update nor an import distur
 
 test "an own allowance that isn't a percentage is explained, and nothing is saved" {
   set_time_limit(120s)
-  test_tabs.browser_only()
   tab = open_tab("/")
   mistake = "Enter a percentage from 0 to 100, with at most one decimal, or leave it blank."
   for typed in ["101", "-1", "abc", "7.25"] {

@@ -4,7 +4,8 @@ import ./contents
 import ./counting { Line }
 import ./design { Design }
 import ./dues { Column, amount, due }
-import ./figures { as_typed }
+import ./figures { as_typed, rate }
+import ./growth { Rates }
 import ./movement { Cause, Drift, Shift, Span, Version }
 import ./parts { Assembly, Id, Maturity }
 import ./tree
@@ -87,9 +88,9 @@ fn reason_for(
   causes: Map<Cause, Shift>,
 ) -> Reason {
   match cause {
-    :change(id) => change_reason(id, before.design, after.design)
+    :change(id) => change_reason(id, before, after)
     :reading(id) => assembly_reason(id, before, after, span, causes)
-    :part(id) => part_reason(span.first.get(id), span.last.get(id))
+    :part(id) => part_reason(span.first.get(id), span.last.get(id), after.design.rates)
     :rates => rates_reason(before.design, after.design)
     :hinge => Reason {
       kind: :positions,
@@ -99,19 +100,19 @@ fn reason_for(
   }
 }
 
-fn change_reason(id: Id, before: Design, after: Design) -> Reason {
-  if after.adopted.first_where(change => change.id == id) is some(adopted) {
+fn change_reason(id: Id, before: Version, after: Version) -> Reason {
+  if after.design.adopted.first_where(change => change.id == id) is some(adopted) {
     return Reason { kind: :changes, subject: adopted.title, detail: "Adopted" }
   }
 
-  (was, now) = (before.changes.get(id), after.changes.get(id))
-  detail = match (was?.is_included else false, now?.is_included) {
+  (was, now) = (before.design.changes.get(id), after.design.changes.get(id))
+  detail: Text = match (was?.is_included else false, now?.is_included) {
     (_, none) => "Deleted"
     (_, some(false)) => "Ticked out"
     (false, some(true)) => "Ticked in"
     (true, some(true)) if was?.replaces == now?.replaces and was?.adds == now?.adds =>
       "Its parts' mirroring changed"
-    (true, some(true)) => "Revised"
+    (true, some(true)) => (["Revised"] + revised_allowances(id, before, after)).join("; ")
   }
 
   Reason {
@@ -119,6 +120,18 @@ fn change_reason(id: Id, before: Design, after: Design) -> Reason {
     subject: now?.title else was?.title else panic("one of them has it"),
     detail,
   }
+}
+
+fn revised_allowances(change: Id, before: Version, after: Version) -> List<Text> {
+  earlier = put_in_by(change, before)
+  put_in_by(change, after).filter_map(now => {
+    was = try earlier.first_where(line => line.part.id == now.part.id)
+    "“{now.part.name}”: {try allowance_difference(was, now, after.design.rates)}"
+  })
+}
+
+fn put_in_by(change: Id, version: Version) -> List<Line> {
+  version.ledger.effects.filter(it => it.change.id == change).flat_map(it => it.put_in)
 }
 
 fn assembly_in(version: Version, id: Id) -> Assembly? {
@@ -184,9 +197,9 @@ fn reading_reason(was: Assembly?, now: Assembly?, cleared: Assembly?) -> Reason 
   Reason { kind: :weighings, subject, detail }
 }
 
-fn part_reason(was: Line?, now: Line?) -> Reason {
+fn part_reason(was: Line?, now: Line?, rates: Rates) -> Reason {
   match (was, now) {
-    (some(earlier), some(later)) => revision(earlier, later)
+    (some(earlier), some(later)) => revision(earlier, later, rates)
     (none, some(line)) => Reason { kind: :added, subject: line.part.name, detail: count_of(line) }
     (some(line), none) => Reason { kind: :removed, subject: line.part.name, detail: count_of(line) }
     (none, none) => panic("one of them has it")
@@ -197,9 +210,9 @@ fn count_of(line: Line) -> Text {
   "{line.part.quantity} × {as_typed(line.part.mass)} kg{if line.sides == 2 { " a side" } else { "" }}"
 }
 
-fn revision(was: Line, now: Line) -> Reason {
+fn revision(was: Line, now: Line, rates: Rates) -> Reason {
   subject = now.part.name
-  (of_mass, of_place) = (mass_differences(was, now), place_differences(was, now))
+  (of_mass, of_place) = (mass_differences(was, now, rates), place_differences(was, now))
   if was.weighed_in != now.weighed_in {
     return crossing(subject, now.weighed_in is not none, of_mass + of_place)
   }
@@ -217,13 +230,26 @@ fn revision(was: Line, now: Line) -> Reason {
   Reason { kind, subject, detail: (of_mass + of_place).join("; ") }
 }
 
-fn mass_differences(was: Line, now: Line) -> List<Text> {
+fn mass_differences(was: Line, now: Line, rates: Rates) -> List<Text> {
   [
     difference(was.part.maturity.label, now.part.maturity.label),
     difference(as_typed(was.part.mass), as_typed(now.part.mass)).map(words => "{words} kg"),
     difference("{was.part.quantity}", "{now.part.quantity}").map(words => "Quantity {words}"),
     difference(sides_of(was), sides_of(now)),
+    allowance_difference(was, now, rates),
   ].filter_map(words => words)
+}
+
+// Both sides go by the later `rates`, as the line's grams do.
+fn allowance_difference(was: Line, now: Line, rates: Rates) -> Text? {
+  if was.own_allowance() == now.own_allowance() { return none }
+  "Allowance {rate_of(was, rates)} → {rate_of(now, rates)}"
+}
+
+fn rate_of(line: Line, rates: Rates) -> Text {
+  used = rates.of_line(line)
+  own = line.own_allowance() else return rate(used)
+  if own == used { "{rate(used)} (own)" } else { "{rate(used)} (raised from its own {rate(own)})" }
 }
 
 fn place_differences(was: Line, now: Line) -> List<Text> {

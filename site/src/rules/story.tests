@@ -1,7 +1,7 @@
 import ./drawn { Edit, Edits, Light, Pick }
-import ./examples { addition, change, design_of, group, leaf, part, xyz }
-import ./growth
-import ./parts { Item, Part }
+import ./examples { addition, change, design_of, group, leaf, part, with_own, xyz }
+import ./growth { usual_rates }
+import ./parts { Item, Part, Percent }
 import ./project { Project }
 
 fn told(before: Design, after: Design) -> List<Text> {
@@ -73,9 +73,59 @@ test "a change is ticked in, ticked out, revised or deleted" {
 }
 
 test "new rates are named" {
-  rates = growth.Rates { estimated: 8, calculated: 0, weighed: 0 }
+  rates = Rates { estimated: 8, calculated: 0, weighed: 0 }
   expect told(design_of([leaf(1, 10)]), design_of([leaf(1, 10)], rates: rates))
     == ["Allowance rates | Growth allowances | Estimated 0.0% → 8.0% | 800"]
+}
+
+fn told_at_usual_rates(before: Item, after: Item) -> List<Text> {
+  told(design_of([before], rates: usual_rates), design_of([after], rates: usual_rates))
+}
+
+fn own_revised(was: Percent?, now: Percent?) -> List<Text> {
+  told_at_usual_rates(with_own(1, 10, was), with_own(1, 10, now))
+}
+
+test "an own allowance is entered, changed or cleared, with the old and new rates" {
+  expect own_revised(none, 30) == ["Revised figures | Part 1 | Allowance 10% → 30% (own) | 2000"]
+  expect own_revised(30, 7.5)
+    == ["Revised figures | Part 1 | Allowance 30% (own) → 7.5% (own) | -2250"]
+  expect own_revised(6, none) == ["Revised figures | Part 1 | Allowance 6% (own) → 10% | 400"]
+  expect own_revised(none, 2)
+    == ["Revised figures | Part 1 | Allowance 10% → 4% (raised from its own 2%) | -600"]
+  expect own_revised(none, 10) == [] and own_revised(1, 2) == []
+}
+
+test "an own allowance is only told while it's used" {
+  calculated = Part { ..part(1, 10), maturity: :calculated, own_allowance: 30 }
+  expect told_at_usual_rates(with_own(1, 10, 30), :part(calculated))
+    == ["Revised figures | Part 1 | Estimated → Calculated; Allowance 30% (own) → 4% | -2600"]
+  expect told_at_usual_rates(
+    :part(calculated),
+    :part(Part { ..calculated, own_allowance: 20, at: xyz(5, 0, 0) }),
+  ) == ["Positions | Part 1 | Moved (mm) 5.0 aft | 0"]
+}
+
+test "an own allowance that's entered along with new rates starts from those" {
+  rates = Rates { ..usual_rates, estimated: 12 }
+  expect told(
+    design_of([leaf(1, 10)], rates: usual_rates),
+    design_of([with_own(1, 10, 9)], rates: rates),
+  )
+    == [
+      "Revised figures | Part 1 | Allowance 12% → 9% (own) | -300",
+      "Allowance rates | Growth allowances | Estimated 10.0% → 12.0% | 200",
+    ]
+}
+
+test "a ticked change gives the old and new rates of its parts' own allowances" {
+  lamps = change(20, [], adds: [addition(none, 5, 7), addition(none, 6, 10)])
+  var padded = lamps
+  padded.adds[1].part.own_allowance = 20
+  expect told(
+    design_of([], proposals: [lamps], rates: usual_rates),
+    design_of([], proposals: [padded], rates: usual_rates),
+  ) == ["Design changes | Change 20 | Revised; “Part 6”: Allowance 10% → 20% (own) | 1000"]
 }
 
 const weighed = group(8, [leaf(1, 10)], reading: 11)

@@ -28,6 +28,7 @@ h3 { margin: 0 0 0.4rem; break-after: avoid; }
 .pair { display: grid; grid-template-columns: minmax(0, 3fr) minmax(0, 2fr); align-items: center; gap: 1.6rem 2.2rem; }
 .pair.even { grid-template-columns: repeat(2, minmax(0, 1fr)); align-items: start; }
 .whole { break-inside: avoid; }
+.exceptions { display: block; }
 .masses td { width: 13%; }
 .group :is(th, td) { font-weight: 600; }
 

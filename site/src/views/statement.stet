@@ -124,6 +124,8 @@ fn remarks(row: Row) -> Text {
 }
 
 view BasisTable(version: Version) {
+  live exceptions = version.ledger.lines.count(line => line.own_allowance() is not none)
+
   <table class="figures bases">
     <thead><tr><th>"Basis"</th><MassHeadings/></tr></thead>
     <tbody>
@@ -132,6 +134,11 @@ view BasisTable(version: Version) {
           <th scope="row">
             <i class="swatch" data-tone={maturity.name}></i>
             {maturity.label} <small>" +{version.design.rates.of_maturity(maturity)}%"</small>
+            if maturity == :estimated and @exceptions > 0 {
+              <small class="exceptions">
+                " {@exceptions.with_noun("part uses its own", "parts use their own")}"
+              </small>
+            }
           </th>
           <MassCells
             totals={growth.total_of_maturity(version.ledger.lines, version.design.rates, maturity)}
