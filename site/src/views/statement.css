@@ -30,7 +30,7 @@ h3 { margin: 0 0 0.4rem; break-after: avoid; }
 .whole { break-inside: avoid; }
 .exceptions { display: block; }
 .masses td { width: 13%; }
-.group :is(th, td) { font-weight: 600; }
+.masses .group :is(th, td) { font-weight: 600; }
 
 .signatures { display: flex; gap: 2rem; margin-top: 3rem; font-size: 0.8rem; }
 .signatures span { flex: 1; padding-top: 0.2rem; border-top: 1px solid; }
