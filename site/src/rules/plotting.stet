@@ -1,5 +1,5 @@
 // The geometry of the drawings: what each one looks along, and how the gear is fitted into it.
-import ./balance { Lump, Point, extended }
+import ./balance { Lump, Point, extended, folded }
 import ./design { Design }
 import ./counting { Line }
 
@@ -58,6 +58,57 @@ pub fn Frame.meters(self, middle: F64, length: F64) -> List<Int> {
 // grams.
 pub fn radius(lump: Lump, heaviest: Int) -> F64 {
   max(21.0 * (F64(lump.half_grams) / F64(max(heaviest, 1))).sqrt(), 2.0).round_to(1)
+}
+
+// A circle in a drawing's own units.
+pub data Disc { x: F64, y: F64, radius: F64 }
+
+// The circles of the parts and of the balance point, with the gear extended and folded.
+pub fn discs(design: Design, lines: [Line], frame: Frame) -> List<Disc> {
+  var found = List<Disc>()
+  for travel in [extended, folded] {
+    lumps = balance.place(lines, design.rates, design.hinge, travel)
+    heaviest = lumps.map(lump => lump.half_grams).max() else 0
+    for lump in lumps { found.push(frame.disc(lump.at, radius(lump, heaviest))) }
+    if balance.load_of(lumps).center() is some(center) { found.push(frame.disc(center, 8.0)) }
+  }
+
+  found
+}
+
+fn Frame.disc(self, at: Point, radius: F64) -> Disc { Disc { x: @x(at), y: @y(at), radius } }
+
+// Where a label meets its mark's line, from the middle of the mark. It runs on away from the mark.
+pub data Offset { x: F64, y: F64 }
+
+pub fn Offset.beside(is_above: Bool) -> Offset {
+  Offset { x: 13.0, y: if is_above { -5.0 } else { 6.0 } }
+}
+
+// Returns the nearest place for a label, of those that cover the fewest discs.
+pub fn Frame.clearest(self, mark: Point, is_above: Bool, discs: [Disc]) -> Offset {
+  // A phone enlarges the text of a broad drawing, so a label's room goes by the drawing's width.
+  (length, half_height) = (@width * 0.23, @width * 0.028)
+  beside = Offset.beside(is_above)
+  var places = List<(Int, Offset)>()
+  for rise in 0..4 {
+    down = beside.y + (F64(rise) * 10.0).copysign(beside.y)
+    y = @y(mark) + down
+    if not 26.0 <= y <= @height - 20.0 { continue }
+    level = discs.filter(disc => (disc.y - y).abs() < disc.radius + half_height)
+    for step in 0..15 {
+      for side in [1.0, -1.0] {
+        across = side * (beside.x + F64(step) * 5.0)
+        x = @x(mark) + across + side * length / 2.0
+        if not 18.0 + length / 2.0 <= x <= @width - length / 2.0 { continue }
+        covered = level.count(disc => (disc.x - x).abs() < disc.radius + length / 2.0 + 4.0)
+        places.push((covered, Offset { x: across, y: down }))
+      }
+    }
+  }
+
+  places.min_by(((covered, offset)) => (covered, offset.x.hypot(offset.y)))?.1
+    else panic("a mark is inside its frame, which has room on one side of it")
 }
 
 // The stops along the gear's travel at which a path is drawn.

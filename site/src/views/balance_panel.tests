@@ -91,6 +91,25 @@ test "on a phone, the rear view's text is large enough to read, here and in the 
   }
 }
 
+test "the side view's labels are clear of the circles, however the gear folds" {
+  set_time_limit(120s)
+  tab = open_tab("/")
+  tab.click("Settings")
+  tab.type("The leg swings", each("Inboard", "Forward", "Aft"))
+  tab.click("Save")
+  for travel in ["0", "100"] {
+    tab.type("How far the gear is folded", travel)
+    (drawing, labels) =
+      (tab.bounding_box(css("svg.left")), tab.bounding_boxes(css(".left .mark text")))
+    circles = tab.bounding_boxes(css(".left :is(.lump, .mark circle)"))
+    expect labels.size == 2 and circles.size > 80
+    for label in labels {
+      expect not circles.any(circle => circle.overlaps(label))
+      expect drawing.x <= label.x and label.x + label.width <= drawing.x + drawing.width
+    }
+  }
+}
+
 // The leg reaches just over 2 m from its hinge, which is 155 units.
 test "a leg's stick folds with its parts" {
   tab = open_gear()

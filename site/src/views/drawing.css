@@ -21,8 +21,12 @@
 .mark { --mark: var(--ink); }
 .mark.folded { --mark: light-dark(#b4237a, #ff9bd2); }
 .mark circle { fill: var(--paper); stroke: var(--mark); stroke-width: 1.5; }
+.mark line { stroke: var(--mark); }
 .mark path { fill: var(--mark); }
 .mark text { font-size: 12px; font-weight: 700; fill: var(--mark); stroke: var(--paper); stroke-width: 4; stroke-linejoin: round; paint-order: stroke; }
+
+/* In a crowded gear no place is clear, so the halo is wide enough to close up behind the letters. */
+.left .mark text { stroke-width: 8; }
 
 /* A phone shrinks a broad drawing by half, so its text grows to match, and spills into the margin. */
 @media screen and (max-width: 37rem) {

@@ -3,7 +3,7 @@ import ../rules/balance { Hinge, Point, extended, folded }
 import ../rules/figures
 import ../rules/movement { Version }
 import ../rules/parts { Id }
-import ../rules/plotting { Frame, Leg, Viewpoint }
+import ../rules/plotting { Disc, Frame, Leg, Offset, Viewpoint }
 
 const height = 260.0
 
@@ -26,6 +26,10 @@ pub view Drawing(
   live lumps =
     balance.place(@lines, @design.rates, @design.hinge, travel).sorted_by(lump => -lump.half_grams)
   live heaviest = @lumps.first()?.half_grams else 0
+
+  // From the side the balance point is among the parts, so its labels keep clear of them. That goes
+  // for both ends of the travel, so that the labels stay still while the gear folds.
+  live obstacles = if viewpoint == :left { plotting.discs(@design, @lines, @frame) } else { [] }
 
   <svg
     class="drawing {viewpoint.name}"
@@ -55,8 +59,8 @@ pub view Drawing(
     </g>
     if @track.first() is some(down) and @track.last() is some(up) {
       <polyline class="track" points={@frame.trace(@track)}/>
-      <Mark frame={@frame} at={down} label="Extended" is_label_above={down.z > up.z}/>
-      <Mark frame={@frame} at={up} label="Folded" is_label_above={down.z <= up.z} is_folded={true}/>
+      <Mark frame={@frame} at={down} label="Extended" is_label_above={down.z > up.z} obstacles={@obstacles}/>
+      <Mark frame={@frame} at={up} label="Folded" is_label_above={down.z <= up.z} obstacles={@obstacles} is_folded={true}/>
     }
     if extended < travel < folded and @design.load(@lines, travel).center() is some(moving) {
       <circle class="moving" cx={@frame.x(moving)} cy={@frame.y(moving)} r="4"/>
@@ -92,11 +96,15 @@ view Stick(frame: Frame, hinge: Hinge, leg: Leg, travel: F64) {
 }
 
 // The quartered circle that engineers draw for a center of gravity.
-view Mark(frame: Frame, at: Point, label: Str, is_label_above: Bool, is_folded: Bool = false) {
+view Mark(frame: Frame, at: Point, label: Str, is_label_above: Bool, obstacles: [Disc], is_folded: Bool = false) {
+  live beside = Offset.beside(is_label_above)
+  live offset = if obstacles.is_empty() { @beside } else { frame.clearest(at, is_label_above, obstacles) }
+
   <g class="mark" class.folded={is_folded} transform="translate({frame.x(at)} {frame.y(at)})">
+    if @offset != @beside { <line x2={@offset.x} y2={@offset.y}/> }
     <circle r="8"/>
     <path d="M0 0H8A8 8 0 0 0 0-8ZM0 0H-8A8 8 0 0 0 0 8Z"/>
-    <text class.below={not is_label_above} x="13" y={if is_label_above { -1 } else { 10 }}>
+    <text class.below={not is_label_above} x={@offset.x} y={@offset.y + 4.0} text-anchor={if @offset.x < 0.0 { "end" } else { "start" }}>
       {label}
     </text>
   </g>
