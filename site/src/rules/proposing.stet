@@ -3,6 +3,7 @@ import ./adoption { Adoption }
 import ./changes { Addition, Change, Changes, times_proposed }
 import ./counting { Line, grams_in, lines_for }
 import ./design { Design, counted, holds_together, refers_to_listed }
+import ./dues { Column, mass, mass_in }
 import ./growth { Rates, predicted_in }
 import ./parts { Assembly, Id, Item }
 import ./project { Project, Refusal, is_in_order, unsaved }
@@ -133,17 +134,8 @@ pub proof fn adopting_keeps_the_totals(change: Change, before: Design, after: De
   claim grams_in(counted(after)) == grams_in(counted(before))
   claim predicted_in(counted(after), after.rates) == predicted_in(counted(before), before.rates)
 
-  spec no_growth = Rates { estimated: 0, calculated: 0, weighed: 0 }
-
-  // The basic mass is the predicted mass with no allowances.
-  prove grams_in(counted(before)) == predicted_in(counted(before), no_growth)
-      and grams_in(counted(after)) == predicted_in(counted(after), no_growth) by {
-    sum_same(counted(before), line => line.grams, line => growth.with_growth(line, no_growth))
-    sum_same(counted(after), line => line.grams, line => growth.with_growth(line, no_growth))
-  }
-
-  keeps_the_total(change, before, after, no_growth)
-  keeps_the_total(change, before, after, before.rates)
+  keeps_the_total(change, before, after, before.rates, :basic)
+  keeps_the_total(change, before, after, before.rates, :predicted)
 }
 
 // An assembly that still has a reading is just what was weighed, and one that the change has

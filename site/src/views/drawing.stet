@@ -59,8 +59,21 @@ pub view Drawing(
     </g>
     if @track.first() is some(down) and @track.last() is some(up) {
       <polyline class="track" points={@frame.trace(@track)}/>
-      <Mark frame={@frame} at={down} label="Extended" is_label_above={down.z > up.z} obstacles={@obstacles}/>
-      <Mark frame={@frame} at={up} label="Folded" is_label_above={down.z <= up.z} obstacles={@obstacles} is_folded={true}/>
+      <Mark
+        frame={@frame}
+        at={down}
+        label="Extended"
+        is_label_above={down.z > up.z}
+        obstacles={@obstacles}
+      />
+      <Mark
+        frame={@frame}
+        at={up}
+        label="Folded"
+        is_label_above={down.z <= up.z}
+        obstacles={@obstacles}
+        is_folded={true}
+      />
     }
     if extended < travel < folded and @design.load(@lines, travel).center() is some(moving) {
       <circle class="moving" cx={@frame.x(moving)} cy={@frame.y(moving)} r="4"/>
@@ -96,15 +109,31 @@ view Stick(frame: Frame, hinge: Hinge, leg: Leg, travel: F64) {
 }
 
 // The quartered circle that engineers draw for a center of gravity.
-view Mark(frame: Frame, at: Point, label: Str, is_label_above: Bool, obstacles: [Disc], is_folded: Bool = false) {
+view Mark(
+  frame: Frame,
+  at: Point,
+  label: Str,
+  is_label_above: Bool,
+  obstacles: [Disc],
+  is_folded: Bool = false,
+) {
   live beside = Offset.beside(is_label_above)
-  live offset = if obstacles.is_empty() { @beside } else { frame.clearest(at, is_label_above, obstacles) }
+  live offset = if obstacles.is_empty() {
+    @beside
+  } else {
+    frame.clearest(at, is_label_above, obstacles)
+  }
 
   <g class="mark" class.folded={is_folded} transform="translate({frame.x(at)} {frame.y(at)})">
     if @offset != @beside { <line x2={@offset.x} y2={@offset.y}/> }
     <circle r="8"/>
     <path d="M0 0H8A8 8 0 0 0 0-8ZM0 0H-8A8 8 0 0 0 0 8Z"/>
-    <text class.below={not is_label_above} x={@offset.x} y={@offset.y + 4.0} text-anchor={if @offset.x < 0.0 { "end" } else { "start" }}>
+    <text
+      class.below={not is_label_above}
+      x={@offset.x}
+      y={@offset.y + 4.0}
+      text-anchor={if @offset.x < 0.0 { "end" } else { "start" }}
+    >
       {label}
     </text>
   </g>

@@ -137,7 +137,9 @@ pub view PartFields(edit draft: PartDraft, has_focus: Bool = true) {
     </label>
     <p class="span-4 hint" role="status">
       <span class="advice">{allowance_hint(@draft)}</span>
-      <span class="mistake">"Enter a percentage from 0 to 100, with at most one decimal, or leave it blank."</span>
+      <span class="mistake">
+        "Enter a percentage from 0 to 100, with at most one decimal, or leave it blank."
+      </span>
     </p>
     <PositionFields at={edit @draft.at}/>
     <label class="span-3">

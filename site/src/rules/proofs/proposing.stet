@@ -166,10 +166,16 @@ proof fn adopting_keeps_ids_apart(change: Change, before: Design, after: Design)
 }
 
 // What the change put in is now listed, and what it took out isn't, so the same lines count.
-proof fn keeps_the_total(change: Change, before: Design, after: Design, rates: Rates) {
+proof fn keeps_the_total(
+  change: Change,
+  before: Design,
+  after: Design,
+  rates: Rates,
+  column: Column,
+) {
   require holds_together(before), before.changes.all.has(change), change.is_included
   require is_adoption(change, before, after), outdated_in(before.items, change).is_empty()
-  claim predicted_in(counted(after), rates) == predicted_in(counted(before), rates)
+  claim mass_in(counted(after), rates, column) == mass_in(counted(before), rates, column)
 
   spec (proposals, others) = (before.changes.all, after.changes.all)
   adopting_keeps_ids_apart(change, before, after)
@@ -201,7 +207,7 @@ proof fn keeps_the_total(change: Change, before: Design, after: Design, rates: R
     other.id == change.id or not (other.is_included and changes.share_a_part(other, change))
   }
 
-  the_others_put_in_the_rest(change, proposals, before.items, after.items, rates)
+  the_others_put_in_the_rest(change, proposals, before.items, after.items, rates, column)
 
   // They take out what they did, and none of the adopted parts.
   prove every addition in change.adds { not design.is_replaced(addition.part.id, others) } by {
@@ -215,37 +221,52 @@ proof fn keeps_the_total(change: Change, before: Design, after: Design, rates: R
   }
 
   spec left = left_in(after.items, none, change)
-  moves_the_mass(left, before.items, change, false, others, rates)
-  new_items_have_mass(change, none, false, others, rates)
-  adds_each_once(change, before.items, (addition, is_paired) => mass_of(addition, is_paired, rates))
+  moves_the_mass(left, before.items, change, false, others, rates, column)
+  new_items_have_mass(change, none, false, others, rates, column)
+  adds_each_once(
+    change,
+    before.items,
+    (addition, is_paired) => mass_of(addition, is_paired, rates, column),
+  )
   flat_map_join(left, new_items(change, none), item => counting.lines_of(item, false))
-  prove predicted_in(design.kept_lines(others, after.items), rates)
-    == unreplaced(lines_for(after.items, false), others, rates)
-  prove predicted_in(design.kept_lines(proposals, before.items), rates)
-    == surviving(lines_for(before.items, false), change, others, rates)
-  prove predicted_in(design.lines_in(change, before.items), rates) == change.adds.sum(
-    addition => mass_of(addition, design.is_mirrored_in(addition.assembly, before.items), rates)
+  prove mass_in(design.kept_lines(others, after.items), rates, column)
+    == unreplaced(lines_for(after.items, false), others, rates, column)
+  prove mass_in(design.kept_lines(proposals, before.items), rates, column)
+    == surviving(lines_for(before.items, false), change, others, rates, column)
+  prove mass_in(design.lines_in(change, before.items), rates, column) == change.adds.sum(
+    addition => mass_of(
+      addition,
+      design.is_mirrored_in(addition.assembly, before.items),
+      rates,
+      column,
+    )
   )
 }
 
-spec fn mass_of(addition: Addition, is_paired: Bool, rates: Rates) -> Int {
-  growth.with_growth(design.new_line(addition, is_paired), rates)
+spec fn mass_of(addition: Addition, is_paired: Bool, rates: Rates, column: Column) -> Int {
+  mass(design.new_line(addition, is_paired), rates, column)
 }
 
-spec fn unreplaced(lines: [Line], others: [Change], rates: Rates) -> Int {
+spec fn unreplaced(lines: [Line], others: [Change], rates: Rates, column: Column) -> Int {
   lines.sum(line => if design.is_replaced(line.part.id, others) {
     0
   } else {
-    growth.with_growth(line, rates)
+    mass(line, rates, column)
   })
 }
 
-spec fn surviving(lines: [Line], change: Change, others: [Change], rates: Rates) -> Int {
+spec fn surviving(
+  lines: [Line],
+  change: Change,
+  others: [Change],
+  rates: Rates,
+  column: Column,
+) -> Int {
   lines.sum(
     line => if change.replaces.has(line.part.id) or design.is_replaced(line.part.id, others) {
       0
     } else {
-      growth.with_growth(line, rates)
+      mass(line, rates, column)
     }
   )
 }
@@ -256,6 +277,7 @@ proof fn the_others_put_in_the_rest(
   items: [Item],
   later: [Item],
   rates: Rates,
+  column: Column,
 ) {
   require change.is_included, proposals.all_distinct(other => other.id)
   require every other in proposals {
@@ -270,12 +292,16 @@ proof fn the_others_put_in_the_rest(
     design.lines_in(other, later) == design.lines_in(other, items)
   }
 
-  claim predicted_in(design.new_lines(proposals, items), rates)
-    == predicted_in(design.new_lines(changes.outliving(change, proposals), later), rates)
-      + if proposals.has(change) { predicted_in(design.lines_in(change, items), rates) } else { 0 }
+  claim mass_in(design.new_lines(proposals, items), rates, column)
+    == mass_in(design.new_lines(changes.outliving(change, proposals), later), rates, column)
+      + if proposals.has(change) {
+        mass_in(design.lines_in(change, items), rates, column)
+      } else {
+        0
+      }
 
   if not proposals.is_empty() {
-    the_others_put_in_the_rest(change, proposals[..proposals.size - 1], items, later, rates)
+    the_others_put_in_the_rest(change, proposals[..proposals.size - 1], items, later, rates, column)
   }
 }
 
@@ -332,12 +358,18 @@ proof fn new_items_have_mass(
   is_paired: Bool,
   others: [Change],
   rates: Rates,
+  column: Column,
 ) {
   require every addition in change.adds { not design.is_replaced(addition.part.id, others) }
-  claim unreplaced(lines_for(new_items(change, parent), is_paired), others, rates)
-    == added_to(change, parent, is_paired, (addition, is_both) => mass_of(addition, is_both, rates))
+  claim unreplaced(lines_for(new_items(change, parent), is_paired), others, rates, column)
+    == added_to(
+      change,
+      parent,
+      is_paired,
+      (addition, is_both) => mass_of(addition, is_both, rates, column),
+    )
 
-  additions_have_mass(change.adds, parent, is_paired, others, rates)
+  additions_have_mass(change.adds, parent, is_paired, others, rates, column)
 }
 
 proof fn additions_have_mass(
@@ -346,18 +378,20 @@ proof fn additions_have_mass(
   is_paired: Bool,
   others: [Change],
   rates: Rates,
+  column: Column,
 ) {
   require every addition in adds { not design.is_replaced(addition.part.id, others) }
   claim unreplaced(
     lines_for(adds.filter(it => it.assembly == parent).map(it => Item.part(it.part)), is_paired),
     others,
     rates,
-  ) == adds.sum(it => if it.assembly == parent { mass_of(it, is_paired, rates) } else { 0 })
+    column,
+  ) == adds.sum(it => if it.assembly == parent { mass_of(it, is_paired, rates, column) } else { 0 })
 
   if adds.last() is some(last) {
-    additions_have_mass(adds[..adds.size - 1], parent, is_paired, others, rates)
-    prove unreplaced(lines_for([:part(last.part)], is_paired), others, rates)
-      == mass_of(last, is_paired, rates)
+    additions_have_mass(adds[..adds.size - 1], parent, is_paired, others, rates, column)
+    prove unreplaced(lines_for([:part(last.part)], is_paired), others, rates, column)
+      == mass_of(last, is_paired, rates, column)
   }
 }
 
@@ -395,24 +429,25 @@ proof fn moves_the_mass(
   is_in_mirror: Bool,
   others: [Change],
   rates: Rates,
+  column: Column,
 ) {
   require are_left_of(later, items, change), outdated_in(items, change).is_empty()
   require every addition in change.adds { not design.is_replaced(addition.part.id, others) }
-  claim unreplaced(lines_for(later, is_in_mirror), others, rates)
-    == surviving(lines_for(items, is_in_mirror), change, others, rates) + added_among(
+  claim unreplaced(lines_for(later, is_in_mirror), others, rates, column)
+    == surviving(lines_for(items, is_in_mirror), change, others, rates, column) + added_among(
       change,
       places_in(items, is_in_mirror),
-      (addition, is_paired) => mass_of(addition, is_paired, rates),
+      (addition, is_paired) => mass_of(addition, is_paired, rates, column),
     )
 
   if items.last() is some(last) {
     spec rest = items[..items.size - 1]
     if last is :part(part) and change.replaces.has(part.id) {
-      moves_the_mass(later, rest, change, is_in_mirror, others, rates)
+      moves_the_mass(later, rest, change, is_in_mirror, others, rates, column)
     } else {
-      moves_the_mass(later[..later.size - 1], rest, change, is_in_mirror, others, rates)
+      moves_the_mass(later[..later.size - 1], rest, change, is_in_mirror, others, rates, column)
       if (later[later.size - 1], last) is (:assembly(new), :assembly(was)) {
-        moves_an_assembly(new, was, change, is_in_mirror, others, rates)
+        moves_an_assembly(new, was, change, is_in_mirror, others, rates, column)
       }
     }
   }
@@ -425,23 +460,24 @@ proof fn moves_an_assembly(
   is_in_mirror: Bool,
   others: [Change],
   rates: Rates,
+  column: Column,
 ) {
   require are_left_of([:assembly(new)], [:assembly(was)], change)
   require outdated_within(:assembly(was), change).is_empty()
   require every addition in change.adds { not design.is_replaced(addition.part.id, others) }
-  claim unreplaced(counting.lines_of(:assembly(new), is_in_mirror), others, rates)
-    == surviving(counting.lines_of(:assembly(was), is_in_mirror), change, others, rates)
+  claim unreplaced(counting.lines_of(:assembly(new), is_in_mirror), others, rates, column)
+    == surviving(counting.lines_of(:assembly(was), is_in_mirror), change, others, rates, column)
       + added_among(
         change,
         tree.places_of(:assembly(was), is_in_mirror),
-        (addition, is_paired) => mass_of(addition, is_paired, rates),
+        (addition, is_paired) => mass_of(addition, is_paired, rates, column),
       )
 
   if was.reading is none {
     spec is_paired = is_in_mirror or was.is_mirrored
     spec left = left_in(new.items, was.id, change)
-    moves_the_mass(left, was.items, change, is_paired, others, rates)
-    new_items_have_mass(change, was.id, is_paired, others, rates)
+    moves_the_mass(left, was.items, change, is_paired, others, rates, column)
+    new_items_have_mass(change, was.id, is_paired, others, rates, column)
     prove lines_for(new.items, is_paired)
       == lines_for(left, is_paired) + lines_for(new_items(change, was.id), is_paired)
   } else {
@@ -450,7 +486,7 @@ proof fn moves_an_assembly(
       [:assembly(was)],
       change,
       is_in_mirror,
-      (addition, is_paired) => mass_of(addition, is_paired, rates),
+      (addition, is_paired) => mass_of(addition, is_paired, rates, column),
     )
     counting.each_part_has_one_line([:assembly(was)], is_in_mirror)
     prove every line in counting.lines_of(:assembly(was), is_in_mirror) {
