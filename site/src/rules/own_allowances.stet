@@ -82,8 +82,6 @@ proof fn each_follows(later: [Item], items: [Item], revision: Revision, is_in_mi
         )
       }
     }
-
-    prove follow(lines_of(later[rest], is_in_mirror), lines_of(last, is_in_mirror), revision)
   }
 }
 
