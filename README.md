@@ -10,11 +10,11 @@ A parts list that totals a landing gear's mass and balance point, extended and f
 ## Using it
 It opens on an invented sample, which is 20.6 kg over its target.
 
-- **Assemblies** is the parts list. Select a part to edit it, or an assembly to enter its scale reading. Drag a row to move it.
+- **Assemblies** is the parts list. Select a part to edit it or give it [its own allowance](#a-parts-own-allowance), or an assembly to enter its scale reading. Drag a row to move it.
 - **Parts** searches, filters and sorts them, and starts with the largest allowances.
 - **Changes** has the proposals to tick in or out. *Adopt* makes a ticked one part of the list.
 - **Statement** explains the movement since the last issue, cause by cause. Issue it to fix its design, and print it.
-- **Gear up** folds the drawing. **Settings** has the target, the allowances and the hinge. **File** saves or opens a project, starts a new one, and exports or imports the list as CSV.
+- **Gear up** folds the drawing. **Settings** has the target, the allowances and the hinge. **File** saves or opens a project, starts a new one, and exports or imports the list as CSV. An exported sheet lacks the parts' own allowances.
 - **Update from CAD,** in the File menu, lists how a sheet differs from the gear, and applies the lines that you tick.
 
 Masses are in kg, to the gram. Positions are in mm with the gear extended: X aft, Y right of the centerline, and Z up. Enter one side, and mark the part or its assembly as mirrored. The *basic* mass is what's entered, and the *predicted* mass adds the allowances. The target and the balance point go by the predicted mass.
@@ -29,14 +29,15 @@ The rules are in site/src/rules, the state is in site/src, and the views are in 
 - **Folding never changes the mass,** at any point in the gear's travel. The twins have exactly half of all that's mirrored. (balance.stet)
 - **Two changes that replace the same part are never both included.** Any other change can be ticked, and any can be ticked out. *Use this instead* always ticks its change, and unticks just its rivals. (changes.stet)
 - **Adopting a change** swaps its parts into the list, drops its rivals and no other change, and clears just the readings around those parts. If it's ticked and clears no reading, the basic and predicted totals stay the same to the gram. An open change can only be refused as making the list too deep, and measuring that depth is only tested. (proposing.stet)
-- **An allowance is the part's own rate times its mass,** to the nearest gram, and a part under a reading gets the rate for weighed parts. Knowing a mass better never raises it. (growth.stet)
+- **An allowance is the part's rate times its mass,** to the nearest gram. An estimate with an own allowance gets that, or the Calculated rate if that's higher. Any other part gets the rate for its basis, and one under a reading gets the rate for weighed parts. Knowing a mass better never raises it. (growth.stet)
+- **Entering, changing or clearing a listed part's own allowance** changes no listed part's basic mass, even as a share of a reading, and no other listed part's allowance. A change's new part keeps its basic mass too. That the form changes nothing else is only tested. (own_allowances.stet)
 - **An assembly's subtotal** is the sum of what counts inside it, and a part's row has that part's figures. That every item has a row, in the right place, is only tested. (listing.stet)
 - **A statement's causes add up to its movement in predicted mass,** to the gram, and so do its headings. (movement.stet, story.stet, waterfall.stet)
 - **Each cause gets its own grams,** basic and predicted, *if nothing was adopted since the last issue.* A part that's listed in both statements under no reading gets its own difference, unless one change keeps it out of both. A reading gets its parts' difference, a newly ticked change gets what it's worth, and new rates are charged on the earlier parts. This supposes that no new part has passed from one change to another, which the page has no way to do. (dues.stet has the whole rule)
-- **An import changes nothing on a listed item that the sheet leaves blank.** Each item, at any level, is either as it was, or has the filled cells of a row with its name and is otherwise as it was. Reading the cells, and which namesake a row updates, are only tested. (merging.stet)
+- **An import changes nothing on a listed item that the sheet leaves blank.** Each item, at any level, is either as it was, or has the filled cells of a row with its name and is otherwise as it was, with any own allowance. Reading the cells, and which namesake a row updates, are only tested. (merging.stet)
 - **In an update from CAD, no row matches two parts and no part two rows.** Which row gets which part is only tested. (pairing.stet)
 - **An update leaves a listed part's values and assembly as they are,** unless a line about that part is ticked and isn't held. No line is about a part in a top-level assembly whose name the sheet lacks, or about a top-level part if the sheet has none, unless the sheet is the whole gear. A refused update changes nothing, and none touches the changes, the settings or the issues. These claims would allow an update that did nothing, and don't cover an assembly's own values. (review.stet, updating.stet)
-- **A line that starts ticked never replaces a part's mass with a less certain one.** That's proved of the lines for one row and its part. (differences.stet)
+- **A line that starts ticked never replaces a part's mass with a less certain one,** and no Revised line has another own allowance than its part. That's proved of the lines for one row and its part. (differences.stet)
 - **A save only goes ahead if its look at the browser found nothing that the tab hasn't marked as seen,** and no other code of the page stores anything. That the look is fresh, and that a tab only marks what it has shown or been told to replace, are only tested. (keeping.stet, app.stet)
 - **No two things share an id, and all that a change refers to is on the list.** That's true of a new project and of any that's opened, and saving, moving, deleting, importing, updating from CAD, ticking and adopting each keep it true. The claims above on changes, subtotals and causes rely on it. It's proved of each of those functions, so a new kind of edit needs the same claim. (project.stet, proposing.stet)
 
@@ -46,6 +47,7 @@ The rules are in site/src/rules, the state is in site/src, and the views are in 
 - The balance point and the fold's geometry, which use floating point. They're compared with a plain model (plain.tests) on random gears and hinges.
 - Which cause gets which gram once a change has been adopted, and each cause's share of the balance point's movement. Every line is compared with books that are kept edit by edit (books.tests). Those runs don't move an item between assemblies, or change the rates or the hinge after an adoption, so such cases have only examples and the next two tests.
 - That an adopted change keeps its line whatever follows, and that its parts are then told like any others. Both are tried on random runs of edits.
+- That an own allowance comes through the forms, a move, a save and Apply, that a sheet's new parts reach the list with none, and how many parts a statement says use their own. The random gears in these tests have own allowances too.
 - The statement's wording, and which heading a line goes under. Random edits and moves after a reading have to show in the words.
 - That a valid edit to the list is accepted and saves what was entered, that an import updates the right items, that the sheet just exported changes nothing, and that a project opens again after any edits. Their claims would allow an edit that did nothing.
 - That a review has the right lines and worths, that Apply makes each ticked one and leaves the figures that were shown, and which assemblies it makes and deletes. All are compared with a plain model (by_hand.tests) on random gears, sheets and ticks. That the sheet just exported shows no differences is tried after random edits, and with odd names.
@@ -62,7 +64,7 @@ The rules are in site/src/rules, the state is in site/src, and the views are in 
 - **It stays with a part that's moved or adopted.** The copy that a change's form offers as a part's replacement is a new estimate, and starts with none.
 - **An exported sheet lacks it,** so only a saved project has it. Import and Update from CAD leave a listed part's alone, and give a new part none.
 - **Assemblies and Parts show the rate** beside the basis of a part that's using its own, and "Mass by basis" counts those parts. A part is one row of the list, whatever its quantity.
-- **A statement gives the old and new rates** when a part starts, stops or changes using its own, and for a ticked change's new parts too. If Settings changed as well, that's charged first, so the part's line goes by the new Settings. As with any figure, there's no line if nothing moved, and a reading's line only counts the part as revised.
+- **A statement gives the old and new rates** when a part starts, stops or changes using its own, and for a ticked change's new parts too. If Settings changed as well, that's charged first, so the part's line goes by the new Settings. As with any figure, there's no line if nothing moved, a reading's line only counts the part as revised, and an adopted change's line only says Adopted.
 
 ## Keeping the project
 - **Every edit is saved in the browser's database,** as one file with the whole project, so only the device limits its size. That takes a moment, and until it's done the browser asks before the tab is left. If the browser refuses, the page warns, and tries again at the next edit. A notice about unsaved work stays in view as the page scrolls.
@@ -96,6 +98,7 @@ The rules are in site/src/rules, the state is in site/src, and the views are in 
 - **A reading's line in a statement** has the grams of all that happened to the parts it covers, or covered at the last issue. It says in words how many were added, removed or revised, and doesn't split the grams among them.
 - **A reading is of the list without its changes.** A ticked change takes out the replaced part's share, and puts in its new parts with their own allowances. Adopting the change clears the reading, since the assembly is no longer what was weighed.
 - **Each leg turns rigidly about one hinge,** sideways or fore and aft. A part either swings with it or stays put, so a skewed hinge or a folding stay is an approximation. A single leg is on the centerline, and carries both of a mirrored pair. A hinge anywhere else means two legs.
+- **The side view's labels** go to the nearest place that covers the fewest circles, with the gear extended or folded. A line joins one to its mark if it has had to move.
 - **The allowances** start at 10% for estimated, 4% for calculated and 0.5% for weighed. These aren't from any standard.
 - **What a change refers to can't be deleted** until that change is edited or deleted.
 - **If another tab changes what a form is editing,** the form warns once before it saves or deletes. An adoption that's waiting for its answer is called off.
