@@ -22,24 +22,39 @@ Masses are in kg, to the gram. Positions are in mm with the gear extended: X aft
 ## Its rules
 The rules are in site/src/rules, the state is in site/src, and the views are in site/src/views. The longer proofs are in site/src/rules/proofs.
 
-**Proved,** for every call that returns, which leaves out a sum that overflows 64 bits:
-- **A weighed assembly replaces the sum of its parts.** On the list it counts for exactly its reading, or twice that if it or an assembly around it is mirrored, as long as it has a part. An outer reading replaces those inside it. Each part's share is within a gram a side of its proportion. With one reading inside another, that's its proportion of the inner shares, which have been rounded already. (counting.stet)
-- **Mirrored parts count once per side,** however many mirror marks there are around or inside them. That goes for a change's new parts too. Under a reading they count for their share of it, and it's only tested that an edit can't turn a reading for both sides into one for each side. (counting.stet, design.stet)
-- **What counts is the list with the ticked changes made.** A change takes out the parts that it names, each with its share of any reading, and puts in its own. No part counts twice, and the total is the list's plus what each ticked change is worth. (design.stet)
-- **Folding never changes the mass,** at any point in the gear's travel. The twins have exactly half of all that's mirrored. (balance.stet)
-- **Two changes that replace the same part are never both included.** Any other change can be ticked, and any can be ticked out. *Use this instead* always ticks its change, and unticks just its rivals. (changes.stet)
-- **Adopting a change** swaps its parts into the list, drops its rivals and no other change, and clears just the readings around those parts. If it's ticked and clears no reading, the basic and predicted totals stay the same to the gram. An open change can only be refused as making the list too deep, and measuring that depth is only tested. (proposing.stet)
-- **An allowance is the part's rate times its mass,** to the nearest gram. An estimate with an own allowance gets that, or the Calculated rate if that's higher. Any other part gets the rate for its basis, and one under a reading gets the rate for weighed parts. Knowing a mass better never raises it. (growth.stet)
-- **Entering, changing or clearing a listed part's own allowance** changes no listed part's basic mass, even as a share of a reading, and no other listed part's allowance. A change's new part keeps its basic mass too. That the form changes nothing else is only tested. (own_allowances.stet)
-- **An assembly's subtotal** is the sum of what counts inside it, and a part's row has that part's figures. That every item has a row, in the right place, is only tested. (listing.stet)
+**Proved.** These rules are proved of the calculations behind the page, barring a sum that overflows. That the forms call them with what was entered, and that the page shows their answers, is only tested. A *reading* is what the scale showed for a whole assembly.
+
+*Masses*
+- **A weighed assembly replaces the sum of its parts.** Leaving ticked changes aside, it counts for exactly its reading, as long as it has a part. That's doubled if it or an assembly around it is mirrored. An outer reading replaces those inside it. (counting.stet)
+- **A reading is shared among its parts in proportion to their masses,** to within a gram a side. With one reading inside another, the proportions are those of the rounded inner shares. (counting.stet)
+- **Mirrored parts count once per side,** however many mirror marks are around them. That goes for a change's new parts too. Under a reading they count for their share of it, and keeping track of whether that reading is for one side or both is only tested. (counting.stet, design.stet)
+- **Folding never changes the mass,** at any point in the gear's travel. Each side has exactly half of all that's mirrored. (balance.stet)
+- **An allowance is the part's rate times its mass,** to the nearest gram. An estimate with an own allowance uses that, or the Calculated rate if that's higher. Any other part uses the rate for its basis, and one under a reading uses the Weighed rate. Knowing the same mass better never raises its allowance. (growth.stet)
+- **A listed part's own allowance changes no listed part's basic mass, and no other listed part's allowance.** A change's new part keeps its basic mass too, whatever its own allowance. (own_allowances.stet)
+- **An assembly's subtotal is the sum of what counts inside it,** and each part that counts has its own figures in its row. That every item has a row, in the right place, is only tested. (listing.stet)
+
+*Changes*
+- **What counts is the list with the ticked changes made.** A change takes out the parts that it names, each with its share of any reading, and puts in its own. No entry counts twice, and the total is the list's plus what each ticked change is worth. (design.stet)
+- **Two changes that replace the same part are never both included.** Such changes are *rivals*. A change with no ticked rival can always be ticked, and any change can be unticked. *Use this instead* always ticks its change, and unticks just its rivals. (changes.stet)
+- **Adopting a change swaps its parts into the list.** It deletes its rivals and no other change, and clears just the readings around those parts. If it's ticked and clears no reading, the basic and predicted totals stay the same to the gram. It's only ever refused for making the list too deep, and measuring that depth is only tested. (proposing.stet)
+
+*Statements*
 - **A statement's causes add up to its movement in predicted mass,** to the gram, and so do its headings. (movement.stet, story.stet, waterfall.stet)
-- **Each cause gets its own grams,** basic and predicted, *if nothing was adopted since the last issue.* A part that's listed in both statements under no reading gets its own difference, unless one change keeps it out of both. A reading gets its parts' difference, a newly ticked change gets what it's worth, and new rates are charged on the earlier parts. This supposes that no new part has passed from one change to another, which the page has no way to do. (dues.stet has the whole rule)
-- **An import changes nothing on a listed item that the sheet leaves blank.** Each item, at any level, is either as it was, or has the filled cells of a row with its name and is otherwise as it was, with any own allowance. Reading the cells, and which namesake a row updates, are only tested. (merging.stet)
-- **In an update from CAD, no row matches two parts and no part two rows.** Which row gets which part is only tested. (pairing.stet)
-- **An update leaves a listed part's values and assembly as they are,** unless a line about that part is ticked and isn't held. No line is about a part in a top-level assembly whose name the sheet lacks, or about a top-level part if the sheet has none, unless the sheet is the whole gear. A refused update changes nothing, and none touches the changes, the settings or the issues. These claims would allow an update that did nothing, and don't cover an assembly's own values. (review.stet, updating.stet)
-- **A line that starts ticked never replaces a part's mass with a less certain one,** and no Revised line has another own allowance than its part. That's proved of the lines for one row and its part. (differences.stet)
-- **A save only goes ahead if its look at the browser found nothing that the tab hasn't marked as seen,** and no other code of the page stores anything. That the look is fresh, and that a tab only marks what it has shown or been told to replace, are only tested. (keeping.stet, app.stet)
-- **No two things share an id, and all that a change refers to is on the list.** That's true of a new project and of any that's opened, and saving, moving, deleting, importing, updating from CAD, ticking and adopting each keep it true. The claims above on changes, subtotals and causes rely on it. It's proved of each of those functions, so a new kind of edit needs the same claim. (project.stet, proposing.stet)
+- **Each cause gets its own grams,** basic and predicted, *if nothing was adopted since the last issue.* New rates are charged on the earlier parts, and the rest goes by the new rates. A newly ticked change gets what it's worth, and a reading gets its parts' difference. A part that's listed in both statements, under no reading, gets its own difference, unless one change replaces it in both. This supposes that no new part has passed from one change to another, which the page has no way to do. (dues.stet has the whole rule)
+
+*Sheets*
+
+Reading a sheet's cells, and choosing which listed item a row is about, are only tested. So these rules don't stop a row from revising the wrong part, or from adding a second entry for a listed one. **Import is known to pick the wrong one of two parts with the same name** (see [REVIEWS.md](REVIEWS.md)). The rules would also allow an import or an update that did nothing.
+- **An import changes a listed item only by the filled cells of one row with its name.** The rest stays as it was, including any own allowance. (merging.stet)
+- **In an update from CAD, no row matches two parts and no part two rows.** (pairing.stet)
+- **An update changes or moves a listed part only if a line about it is ticked and isn't held.** This is about the part's own values. What it counts for can still change, with a reading or a mirror mark around it. (review.stet, updating.stet)
+- **An update only has lines for the listed parts that the sheet covers.** Unless the sheet is the whole gear, that leaves out a top-level assembly whose name it lacks, and the top-level parts if it has none. (review.stet)
+- **A refused update changes nothing,** and no update touches the changes, the settings or the issues. (updating.stet)
+- **A Revised line never gives a part a less certain mass, or another own allowance.** This doesn't protect an assembly's reading, which is lost if the sheet renames the assembly and gives none. That Less certain lines start unticked on the page is only tested. (differences.stet)
+
+*The project*
+- **A tab only saves if it found nothing in the browser that it hasn't marked as seen,** and no other code of the page stores anything. That it looks just before it saves, and only marks what it has shown or been told to replace, are only tested. (keeping.stet, app.stet)
+- **No two things share an id, and all that a change refers to is on the list.** That's true of a new project and of any that's opened. Saving, moving, deleting, importing, updating from CAD, ticking and adopting each keep it true. The rules on changes, subtotals and causes rely on it, so a new kind of edit needs the same claim. (project.stet, proposing.stet)
 
 **Checked as it runs:** text that's opened is refused if it has two rivals ticked, muddled ids, a change that refers to nothing, or a muddled record of an adoption. The limit of ten levels is checked on opening, and as an edit or a sheet would pass it.
 
