@@ -123,12 +123,61 @@ test "a change holds the lines that would do its work, until it's adopted" {
   expect offers(review) == ["Revised −0.68", "Revised −0.64"] and mass(review) == "2,299.3"
 }
 
-test "a renamed assembly is a new one, and the old one goes with its last part" {
-  review = review_of(exported(swaps: [("Assembly,Damper", "Assembly,Damper unit")]))
-  expect offers(review) == List.filled(5, "Revised 0.00") and mass(review) == "2,300.6"
-  expect names_in(review.preview(review.first_ticks()), "Shock strut")[3..]
-    == ["Torque links", "Forward pintle pin", "Aft pintle pin", "Damper unit"]
-  expect names_in(review.preview(Set.of([0, 2, 3, 4])), "Damper") == ["Metering pin"]
+pub fn renamed_strut() -> List<Text> {
+  exported(swaps: [
+    ("Assembly,Shock strut", "Assembly,Shock strut assy"),
+    ("Assembly,Damper", "Assembly,Damper unit"),
+  ])
+}
+
+test "a renamed assembly is revised where it is, and its parts stay in it" {
+  review = review_of(renamed_strut())
+  expect offers(review) == ["Revised 0.00", "Revised 0.00"] and mass(review) == "2,300.6"
+
+  var gear = sample.main_gear()
+  review.apply(edit gear, review.first_ticks())
+  expect tree.ids(gear.design.items) == tree.ids(review.before.design.items)
+  expect names_in(gear.design, "Shock strut assy")[3] == "Damper unit"
+  expect review_of(renamed_strut(), gear: gear).lines.is_empty()
+  expect names_in(review.preview(Set.of([0])), "Damper").size == 5
+}
+
+test "a weighed assembly that's renamed and loses a part counts its reading once" {
+  rows = exported(swaps: [("Inboard wheel and brake", "Inboard wheel unit")])
+    .filter(row => not row.contains("Inboard brake fan"))
+  review = review_of(rows, is_whole: each(false, true))
+  expect offers(review) == ["Revised 0.00", "Dropped 0.00"] and mass(review) == "2,300.6"
+}
+
+test "a renamed assembly keeps a reading that its row leaves blank" {
+  var gear = sample.main_gear()
+  gear.merge(cad_sheet(["1,Assembly,Shock strut,,,,,,,,,", "2,Assembly,Damper,,,60,Weighed,,,,,"]))
+  review = review_of(exported(swaps: [("Assembly,Damper", "Assembly,Damper assy")]), gear: gear)
+  expect offers(review) == ["Revised 0.00"] and mass(review) == "2,324.1"
+}
+
+// A row for an assembly called Systems, and those of the first few parts in Controls.
+fn systems(parts: Int) -> List<Text> {
+  rows = exported()
+  ["1,Assembly,Systems,,,,,,,,,No"] + rows[rows.size - 4..][..parts]
+}
+
+test "it takes more than half of an assembly's numbers to rename it, and no row with its name" {
+  expect offers(review_of(systems(3))) == ["Revised 0.00", "Dropped −10.78"]
+
+  (half, second) = (review_of(systems(2)), review_of(exported() + systems(4)))
+  expect half.lines.map(line => line.heading) == [:added, :added] and mass(half) == "2,315.6"
+  expect second.lines.map(line => line.heading) == List.filled(4, Heading.added)
+  expect mass(second) == "2,341.2"
+}
+
+test "a moved assembly is a new one, and the old one goes with its last part" {
+  rows = exported()
+  damper = rows[4..10].map(row => "{Int(row[0] - '1')}{row[1..]}")
+  review = review_of(rows[..4] + rows[10..] + damper)
+  expect offers(review).size == 5 and mass(review) == "2,252.0"
+  expect not names_in(review.preview(review.first_ticks()), "Shock strut").has("Damper")
+  expect names_in(review.preview(Set.of([0, 2, 3, 4])), "Shock strut").has("Damper")
 }
 
 test "of two bolts, the nearer is revised and the other dropped" {
