@@ -36,18 +36,47 @@ fn nodes_of(items: [Item], parent: Address) -> List<Node> {
   nodes
 }
 
-fn rows_of(sheet: [Entry], parent: Address) -> List<Row> {
+// A renamed assembly's row has the address of the listed one.
+fn rows_of(sheet: [Entry], parent: Address, nodes: [Node]) -> List<Row> {
   var rows = List<Row>(), seen = List<Text>()
-  for entry in sheet {
-    if entry is :assembly(assembly) {
-      at = next_in(parent, assembly.name, edit seen)
-      rows += [Row { at, entry }] + rows_of(assembly.entries, at)
-    } else {
+  var addresses = sheet.map(entry => {
+    if entry is :assembly(_) { next_in(parent, entry.name(), edit seen) } else { copy parent }
+  })
+
+  listed = nodes.filter(node => node.item.is_assembly() and node.parent() == parent)
+  for r, entry in sheet {
+    :assembly(assembly) = entry else {
       rows.push(Row { at: copy parent, entry })
+      continue
     }
+
+    for node in listed {
+      if listed.any(it => it.at == addresses[r]) or addresses.has(node.at) { continue }
+      if has_most_of(node.item, entry.as_new()) and has_most_of(entry.as_new(), node.item) {
+        addresses[r] = node.at
+      }
+    }
+
+    rows += [Row { at: addresses[r], entry }] + rows_of(assembly.entries, addresses[r], nodes)
   }
 
   rows
+}
+
+fn has_most_of(one: Item, other: Item) -> Bool {
+  (own, wanted) = (numbers_in(one), numbers_in(other))
+  wanted.count(number => own.has(number)) > wanted.count(number => not own.has(number))
+}
+
+fn numbers_in(item: Item) -> List<Text> {
+  var found = List<Text>()
+  for (inner, _) in plain.flattened([item]) {
+    :part(part) = inner else continue
+    number = plainly(part.number)
+    if number != "" and not found.has(number) { found.push(number) }
+  }
+
+  found
 }
 
 fn Node.parent(self) -> Address { copy @at[..@at.size - Int(@item.is_assembly())] }
@@ -148,6 +177,7 @@ fn is_less_certain(entry: PartEntry, part: Part) -> Bool {
 fn revised(item: Item, entry: Entry) -> Item {
   var now = item
   if edit now is :assembly(assembly) and entry is :assembly(row) {
+    if plainly(row.name) != plainly(assembly.name) { assembly.name = row.name }
     if row.says_weighed { assembly.reading = row.reading }
     if row.is_mirrored is some(flag) { assembly.is_mirrored = flag }
   }
@@ -350,12 +380,8 @@ test "a review has the plain model's lines and worths, and makes just the ticked
   var rng = random.new(seed), gear = drawn.gear_after(edits), line = 1
   gear.design.items = scrambled(edit rng, gear.design.items)
   sheet = sheet_like(edit rng, gear.design.items, edit line)
-  model = Model {
-    gear: gear.design,
-    nodes: nodes_of(gear.design.items, []),
-    rows: rows_of(sheet, []),
-    is_whole,
-  }
+  nodes = nodes_of(gear.design.items, [])
+  model = Model { gear: gear.design, nodes, rows: rows_of(sheet, [], nodes), is_whole }
 
   (review, wanted) = (Review(gear, sheet, is_whole), model.lines())
   expect review.lines.map(it => (it.heading, it.update.subject()))

@@ -1,6 +1,10 @@
-// The sample gear, updated from sheets whose figures were worked out by hand.
-import ./examples { cad_sheet }
+// The sample gear, updated from sheets whose figures were worked out by hand, and random gears
+// updated from their own.
+import ./counting
+import ./drawn { Edits }
+import ./examples { cad_sheet, rows_for }
 import ./figures { kg, signed_kg }
+import ./parts { Part }
 import ./proposing
 import ./sample
 import ./sheet
@@ -178,6 +182,39 @@ test "a moved assembly is a new one, and the old one goes with its last part" {
   expect offers(review).size == 5 and mass(review) == "2,252.0"
   expect not names_in(review.preview(review.first_ticks()), "Shock strut").has("Damper")
   expect names_in(review.preview(Set.of([0, 2, 3, 4])), "Shock strut").has("Damper")
+}
+
+// Gives each item a name of its own, and each part a number. `renamed` has a bit for each id, and
+// picks the assemblies that get another name, if they hold a part.
+fn labeled(items: [Item], renamed: u64 = 0, has_readings: Bool = true) -> List<Item> {
+  items.map(item => match item {
+    :part(part) => :part(Part { ..part, number: "P-{part.id}" })
+    :assembly(assembly) => {
+      is_renamed =
+        (renamed >> (assembly.id % 64)) & 1 == 1 and not counting.count([item]).is_empty()
+      :assembly(Assembly {
+        ..assembly,
+        name: "{if is_renamed { "Unit" } else { "Assembly" }} {assembly.id}",
+        reading: if has_readings { assembly.reading } else { none },
+        items: labeled(assembly.items, renamed: renamed, has_readings: has_readings),
+      })
+    }
+  })
+}
+
+test "whichever assemblies a sheet renames, Apply changes their names and nothing else" (
+  edits: Edits,
+  renamed: u64,
+  has_readings: Bool,
+  is_whole: Bool,
+) {
+  var gear = drawn.gear_after(edits)
+  gear.design.items = labeled(gear.design.items)
+  sheet = rows_for(labeled(gear.design.items, renamed: renamed, has_readings: has_readings))
+  review = Review(gear, sheet, is_whole)
+  expect review.lines.all(line => (line.heading, line.offer) == (:revised, :worth(0)))
+  expect review.preview(review.first_ticks())
+    == Design { ..gear.design, items: labeled(gear.design.items, renamed: renamed) }
 }
 
 test "of two bolts, the nearer is revised and the other dropped" {
