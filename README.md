@@ -48,9 +48,9 @@ Reading a sheet's cells, and choosing which listed item a row is about, are only
 - **An import changes a listed item only by the filled cells of one row with its name.** The rest stays as it was, including any own allowance. (merging.stet)
 - **In an update from CAD, no row matches two parts and no part two rows.** (pairing.stet)
 - **An update changes or moves a listed part only if a line about it is ticked and isn't held.** This is about the part's own values. What it counts for can still change, with a reading or a mirror mark around it. (review.stet, updating.stet)
-- **An update only has lines for the listed parts that the sheet covers.** Unless the sheet is the whole gear, that leaves out a top-level assembly whose name it lacks, and the top-level parts if it has none. (review.stet)
+- **An update only has lines for the listed parts that the sheet covers.** Unless the sheet is the whole gear, that leaves out a top-level assembly that shares neither its name nor most of its part numbers with one of the sheet's, and the top-level parts if it has none. Counting the shared numbers is only tested. (review.stet)
 - **A refused update changes nothing,** and no update touches the changes, the settings or the issues. (updating.stet)
-- **A Revised line never gives a part a less certain mass, or another own allowance.** This doesn't protect an assembly's reading, which is lost if the sheet renames the assembly and gives none. That Less certain lines start unticked on the page is only tested. (differences.stet)
+- **A Revised line never gives a part a less certain mass, or another own allowance.** This doesn't protect an assembly's reading, which is lost if the sheet makes a new assembly of it and gives none. That Less certain lines start unticked on the page is only tested. (differences.stet)
 
 *The project*
 - **A tab only saves if it found nothing in the browser that it hasn't marked as seen,** and no other code of the page stores anything. That it looks just before it saves, and only marks what it has shown or been told to replace, are only tested. (keeping.stet, app.stet)
@@ -65,7 +65,7 @@ Reading a sheet's cells, and choosing which listed item a row is about, are only
 - That an own allowance comes through the forms, a move, a save and Apply, that a sheet's new parts reach the list with none, and how many parts a statement says use their own. The random gears in these tests have own allowances too.
 - The statement's wording, and which heading a line goes under. Random edits and moves after a reading have to show in the words.
 - That a valid edit to the list is accepted and saves what was entered, that an import updates the right items, that the sheet just exported changes nothing, and that a project opens again after any edits. Their claims would allow an edit that did nothing.
-- That a review has the right lines and worths, that Apply makes each ticked one and leaves the figures that were shown, and which assemblies it makes and deletes. All are compared with a plain model (by_hand.tests) on random gears, sheets and ticks. That the sheet just exported shows no differences is tried after random edits, and with odd names.
+- That a review has the right lines and worths, that Apply makes each ticked one and leaves the figures that were shown, and which assemblies it makes and deletes. All are compared with a plain model (by_hand.tests) on random gears, sheets and ticks. That the sheet just exported shows no differences is tried after random edits, and with odd names. So is that renaming any of its assemblies changes only their names.
 - Reading and rounding a sheet's numbers.
 - The warning about an issue's date.
 - Undo, saving in the browser, several tabs at once, the files, and how an older project's adoptions are filled in. Three tabs are compared with a plain model through random edits, refusals and reloads, and test/simultaneous_saves.py has two tabs save at the same instant.
@@ -91,7 +91,9 @@ Reading a sheet's cells, and choosing which listed item a row is about, are only
 ## Updating from CAD
 - **It reads an import's sheets,** with the same blanks and bad rows. But an assembly's mass without the basis Weighed is a subtotal, and is ignored.
 - **Case, outer spaces and the order of rows aren't differences.** So a name or a number that differs only in those stays as it's listed.
-- **An assembly matches by name within its parent,** with namesakes in order. **So a renamed or moved assembly is a new one.** Its parts move to it if their numbers match, and it has only the reading and mirroring that its row gives. A change that adds to the old one still does.
+- **An assembly matches by name within its parent,** with namesakes in order.
+- **A renamed assembly is known by its part numbers.** A row that's left over matches an assembly that's left over in the same parent, if more than half of each one's numbers are also the other's. Each number counts once, at any depth, and blanks and a change's new parts don't count. Given a choice, the earliest row takes the earliest assembly. It's then the same assembly in every way, and its Revised line gives both names.
+- **Any other renamed or moved assembly is a new one, which can put the total wrong.** It has only the reading and mirroring that its row gives, and a change that adds to the old one still does. Covered parts move to it if their numbers match. The rest are Added while the old ones stay, so they count twice, and unless the sheet is the whole gear that goes for all of a top-level assembly. The old reading is lost if all of its parts leave, and still counts in full if one stays.
 - **The sheet covers** all that's in the top-level assemblies that its rows match, and the top-level parts if it has any. So one row covers only the first of two namesakes. *This sheet is the whole gear* covers everything.
 - **Rows pair off with covered parts** by number in the same assembly, then by number anywhere, and then by name in the same assembly. A blank number matches nothing. Given a choice, namesakes pair first, then the nearest, and then the earliest row and part. So the rows' order does count among namesake assemblies, and among parts that only their other values tell apart. A matched part is still the same part to changes and statements.
 - **Added** and **Revised** lines start ticked. **Dropped** parts don't, and nor do a **Less certain** mass and basis, which go by the part's own basis even under a reading.
@@ -120,7 +122,7 @@ Reading a sheet's cells, and choosing which listed item a row is about, are only
 - **An issue keeps its design, and is worked out afresh,** so a correction to the page reaches old statements too. Undo can take it back.
 - **A date before the last issue's** is warned of once, and pressing Issue again with that date goes ahead. The same day needs no warning.
 - **Only parts have quantities,** and the list goes ten levels deep.
-- **An import** updates the item of the same name in the same assembly, adds the rest and deletes nothing. A row with a known name and a new part number renumbers the listed part. Namesakes are told apart by being unchanged, then by part number, and then by their order. If that leaves a row with a choice of items, the sheet is refused. Export a sheet to see the columns. One bad row stops it all.
+- **An import** updates the item of the same name in the same assembly, adds the rest and deletes nothing. It goes by names alone, so it adds a renamed assembly again. A row with a known name and a new part number renumbers the listed part. Namesakes are told apart by being unchanged, then by part number, and then by their order. If that leaves a row with a choice of items, the sheet is refused. Export a sheet to see the columns. One bad row stops it all.
 - **A sheet's numbers** may have an exponent, as in 1.7E+04, and any number of decimals. They're rounded to the gram or the millimeter, and an exact half goes to the even one.
 - **A blank cell leaves a listed item's value as it is,** so a sheet can enter or change a reading, but only the assembly's form clears one. A part's row still needs its mass, basis and position. For a new item, blanks mean one piece with no number or reading, which doesn't swing and isn't mirrored.
 - **An assembly's first reading needs both its mass and the basis Weighed,** since a mass alone may be a subtotal. Once it has a reading, either cell may be blank.

@@ -2,7 +2,7 @@
 import ./changes { Change }
 import ./outline { Listed, Named, Outline, Row, key_of }
 import ./pairing
-import ./parts { Id, Part }
+import ./parts { Assembly, Id, Part }
 import ./updating { Update }
 
 pub table Heading | label: Str     | starts_ticked: Bool {
@@ -20,7 +20,7 @@ pub fn Difference.heading(self) -> Heading {
   if not @held_by.is_empty() { return :held }
   match @update {
     :add(_, _) => :added
-    :revise(_, _) | :revise_assembly(_, _, _) => :revised
+    :revise(_, _) | :revise_assembly(_, _, _, _) => :revised
     :set_mass(_, _, _) => :less_certain
     :drop(_) => :dropped
   }
@@ -58,10 +58,11 @@ spec fn is_within(update: Update, covered: [Listed]) -> Bool {
 
 fn of_assembly(named: Named) -> Difference? {
   (listed, row) = (named.assembly, named.entry)
+  name = unless_alike(row.name, listed.name)
   reading = if row.reading is none { listed.reading } else { row.reading }
   is_mirrored = row.is_mirrored else listed.is_mirrored
-  if reading == listed.reading and is_mirrored == listed.is_mirrored { return none }
-  Difference { update: :revise_assembly(listed.id, reading, is_mirrored) }
+  if listed == Assembly { ..listed, name, reading, is_mirrored } { return none }
+  Difference { update: :revise_assembly(listed.id, name, reading, is_mirrored) }
 }
 
 fn of_pair(row: Row, listed: Listed) -> List<Difference> {

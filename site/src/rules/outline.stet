@@ -1,4 +1,4 @@
-// Lays a sheet over the parts list, to find which assemblies it names and which parts it covers.
+// Lays a sheet over the parts list, to find which assemblies it matches and which parts it covers.
 import unicode
 import ./entries { AssemblyEntry, Entry, PartEntry }
 import ./parts { Assembly, Id, Item, Part }
@@ -29,18 +29,20 @@ pub data Named { assembly: Assembly, within: List<Id>, entry: AssemblyEntry }
 pub data Outline { rows: List<Row>, named: List<Named>, covered: List<Listed> }
 
 // Whether this part is at the top of the list while the sheet has a part at its top too, or is in a
-// top-level assembly with the name of one of the sheet's.
+// top-level assembly that has the name of one of the sheet's, or shares most of its numbers with
+// it.
 pub spec fn is_covered(part: Id, items: [Item], sheet: [Entry], is_whole: Bool) -> Bool {
   any item in items {
-    times_of(item, part, false) > 0 and (is_whole or is_named(item, sheet))
+    times_of(item, part, false) > 0 and (is_whole or may_match(item, sheet))
   }
 }
 
-spec fn is_named(item: Item, sheet: [Entry]) -> Bool {
+spec fn may_match(item: Item, sheet: [Entry]) -> Bool {
   any entry in sheet {
     match (item, entry) {
       (:part(_), :part(_)) => true
       (:assembly(assembly), :assembly(row)) => key_of(assembly.name) == key_of(row.name)
+        or share_most(numbers_in(item), numbers_in(entry.as_new()))
       else => false
     }
   }
@@ -96,9 +98,51 @@ fn check_first_reading(entry: AssemblyEntry) fails Refusal {
   if entry.says_weighed and entry.reading is none { fail Refusal.half_a_reading(entry.line) }
 }
 
-// For each row, the position of the assembly that it matches. Namesakes go in their order.
+// For each row, the position of the assembly that it matches. One that no row names has been
+// renamed if a row that's left over shares most of its numbers.
 fn places_for(sheet: [Entry], items: [Item]) -> List<Int?> {
-  claim are_named(result, items, sheet)
+  claim may_be_places(result, items, sheet)
+
+  var places = places_by_name(sheet, items), unnamed = List<(Int, Set<Text>)>()
+  for at, item in items {
+    invariant are_numbers_of(unnamed, items)
+
+    if item.is_assembly() and not places.has(at) { unnamed.push((at, numbers_in(item))) }
+  }
+
+  for row, entry in sheet {
+    invariant may_be_places(places, items, sheet) and are_numbers_of(unnamed, items)
+
+    if entry is :part(_) or places[row] is not none { continue }
+    numbers = numbers_in(entry.as_new())
+    found = unnamed.find_where(it => share_most(it.1, numbers)) else continue
+    places[row] = unnamed.remove(found).0
+  }
+
+  places
+}
+
+spec fn are_numbers_of(found: [(Int, Set<Text>)], items: [Item]) -> Bool {
+  every it in found {
+    0 <= it.0 < items.size
+      and items[it.0].is_assembly()
+      and identical(it.1, numbers_in(items[it.0]))
+  }
+}
+
+// The part numbers at any depth in an assembly.
+fn numbers_in(assembly: Item) -> Set<Text> {
+  numbers = parts_in([assembly], []).map(listed => key_of(listed.part.number))
+  Set.of(numbers.filter(number => not number.is_empty()))
+}
+
+fn share_most(one: Set<Text>, other: Set<Text>) -> Bool {
+  2 * one.count(number => other.has(number)) > max(one.size, other.size)
+}
+
+// Namesakes go in their order.
+fn places_by_name(sheet: [Entry], items: [Item]) -> List<Int?> {
+  claim may_be_places(result, items, sheet)
 
   var free: List<Text?> =
     items.map(item => if item.is_assembly() { key_of(item.name()) } else { none })
@@ -116,15 +160,15 @@ fn places_for(sheet: [Entry], items: [Item]) -> List<Int?> {
   places
 }
 
-spec fn are_named(places: [Int?], items: [Item], sheet: [Entry]) -> Bool {
+spec fn may_be_places(places: [Int?], items: [Item], sheet: [Entry]) -> Bool {
   every place in places {
-    if place is some(at) { 0 <= at < items.size and is_named(items[at], sheet) }
+    if place is some(at) { 0 <= at < items.size and may_match(items[at], sheet) }
   }
 }
 
 // The top-level items that the sheet covers.
 fn cover(items: [Item], sheet: [Entry], is_whole: Bool) -> List<Item> {
-  claim every item in result { items.has(item) and (is_whole or is_named(item, sheet)) }
+  claim every item in result { items.has(item) and (is_whole or may_match(item, sheet)) }
 
   places = places_for(sheet, items)
   has_parts = sheet.any(entry => entry is :part(_))

@@ -1,4 +1,4 @@
-import ./examples { cad_sheet, group, leaf }
+import ./examples { cad_sheet, group, leaf, part, rows_for }
 
 fn called(name: Str, id: Id, take items: List<Item>) -> Item {
   :assembly(Assembly { id, name, items })
@@ -34,6 +34,30 @@ test "a sheet covers the top-level assemblies that it names, and the top-level p
   expect covered([assembly(1, "Door"), assembly(1, "Door"), pin(1)]) == [6, 8, 10]
   expect covered([assembly(1, "Part 6"), assembly(2, "Door")]).is_empty()
   expect covered([assembly(1, "Other")], is_whole: true) == [2, 4, 6, 8, 10]
+}
+
+// An assembly that has a part with each of these numbers.
+fn holding(name: Str, id: Id, numbers: Str) -> Item {
+  called(name, id, numbers.split(',').list().map(number => :part(Part { ..part(0, 1), number })))
+}
+
+fn matched(items: List<Item>, sheet: List<Item>) -> List<(Id, Text)> {
+  Outline(items, rows_for(sheet), false).named.map(it => (it.assembly.id, it.entry.name))
+}
+
+test "a renamed assembly's numbers count once each, at any depth, and blanks don't count" {
+  listed = called("Old", 1, [holding("Kit", 2, "A,B,C,C,C,,,")])
+  expect matched([listed], [holding("New", 0, each("a, B,,,", "A,B,D,D,D"))]) == [(1, "New")]
+  expect matched([listed], [holding("New", 0, each("C,C,C", "A,B,D,E", ",,,"))]).is_empty()
+  expect matched([holding("Old", 1, ",")], [holding("New", 0, ",")]).is_empty()
+}
+
+test "names go first, and then the earliest row takes the earliest assembly" {
+  listed: List<Item> = [
+    holding("Kit", 1, "A,B"), holding("Kit", 2, "A,B"), holding("Box", 3, "A,B,C"),
+  ]
+  sheet = ["First", "Second", "Third", "Kit"].map(name => holding(name, 0, "A,B,C"))
+  expect matched(listed, sheet) == [(2, "First"), (3, "Second"), (1, "Kit")]
 }
 
 test "only a covered assembly with a part in it counts as lacking" {

@@ -14,19 +14,19 @@ pub type Update =
   | revise(part: Part, moves_to: Home?)
   | set_mass(part: Id, mass: Mass, maturity: Maturity)
   | drop(part: Id)
-  | revise_assembly(assembly: Id, reading: Mass?, is_mirrored: Bool)
+  | revise_assembly(assembly: Id, name: Text, reading: Mass?, is_mirrored: Bool)
 
 // The listed item that it changes.
 pub fn Update.subject(self) -> Id? {
   match self {
     :add(_, _) => none
     :revise(part, _) => part.id
-    :set_mass(id, _, _) | :drop(id) | :revise_assembly(id, _, _) => id
+    :set_mass(id, _, _) | :drop(id) | :revise_assembly(id, _, _, _) => id
   }
 }
 
 pub spec fn is_about_part(update: Update, id: Id) -> Bool {
-  update.subject() == id and update is not :revise_assembly(_, _, _)
+  update.subject() == id and update is not :revise_assembly(_, _, _, _)
 }
 
 // Whether each part that's older than `first_new` is as it was, unless an update is about it.
@@ -151,8 +151,8 @@ fn revised(items: [Item], updates: Map<Id, List<Update>>) -> List<Item> {
       :part(part) => if not own.has(:drop(part.id)) { kept.push(:part(revised_part(part, own))) }
       :assembly(assembly) => {
         var now = Assembly { ..assembly, items: revised(assembly.items, updates) }
-        if own.last() is some(:revise_assembly(_, reading, is_mirrored)) {
-          (now.reading, now.is_mirrored) = (reading, is_mirrored)
+        if own.last() is some(:revise_assembly(_, name, reading, is_mirrored)) {
+          (now.name, now.reading, now.is_mirrored) = (name, reading, is_mirrored)
         }
 
         kept.push(:assembly(now))
@@ -173,14 +173,15 @@ spec fn has_kept(items: [Item], earlier: [Item], updates: Map<Id, List<Update>>)
 
 spec fn leaves_the_unnamed(items: [Item], earlier: [Item], updates: Map<Id, List<Update>>) -> Bool {
   every id: Id {
-    (updates.get(id) is some(own) and any update in own { update is not :revise_assembly(_, _, _) })
+    (updates.get(id) is some(own)
+        and any update in own { update is not :revise_assembly(_, _, _, _) })
       or leaves_part(items, earlier, id)
   }
 }
 
 fn revised_part(listed: Part, updates: [Update]) -> Part {
   claim result.id == listed.id
-  claim result == listed or any update in updates { update is not :revise_assembly(_, _, _) }
+  claim result == listed or any update in updates { update is not :revise_assembly(_, _, _, _) }
 
   var now = listed
   for update in updates {

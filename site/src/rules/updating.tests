@@ -20,7 +20,7 @@ test "an item is revised where it is, and a mass is taken apart from the rest" {
   expect after(gear(), [
     :revise(renamed, none),
     :set_mass(2, 7, :calculated),
-    :revise_assembly(3, 9, true),
+    :revise_assembly(3, "Assembly 3", 9, true),
     :drop(6),
   ])
     == [
@@ -67,5 +67,7 @@ test "what a change refers to stays, with the assemblies around it" {
 
 test "a reading of both sides isn't turned into one for each" {
   current = project_of([group(1, [:part(Part { ..part(2, 1), is_mirrored: true })], reading: 2)])
-  expect after(current, [:revise_assembly(1, 2, true)]) fails :alters_reading("Assembly 1")
+  expect after(current, [:revise_assembly(1, "Assembly 1", 2, true)]) fails :alters_reading(
+    "Assembly 1"
+  )
 }

@@ -34,7 +34,7 @@ pub fn Index.words(self, update: Update) -> Words {
   name = match update {
     :add(part, _) => part.name
     :revise(part, _) => @spots[part.id].name
-    :set_mass(id, _, _) | :drop(id) | :revise_assembly(id, _, _) => @spots[id].name
+    :set_mass(id, _, _) | :drop(id) | :revise_assembly(id, _, _, _) => @spots[id].name
   }
 
   Words { name, place: @place(update), details: @details(update) }
@@ -48,7 +48,8 @@ fn Index.details(self, update: Update) -> List<Text> {
     :set_mass(id, mass, maturity) => [
       "{known(@parts[id].mass, @parts[id].maturity)} → {known(mass, maturity)}",
     ]
-    :revise_assembly(id, reading, is_mirrored) => [
+    :revise_assembly(id, name, reading, is_mirrored) => [
+      revision("Name", @assemblies[id].name, name),
       revision("Reading", reading_of(@assemblies[id].reading), reading_of(reading)),
       revision("Mirrored", yes_or_no(@assemblies[id].is_mirrored), yes_or_no(is_mirrored)),
     ].filter_map(words => words)
@@ -61,7 +62,7 @@ fn Index.place(self, update: Update) -> Text {
   (from, to) = match update {
     :add(_, home) => (copy home, copy home)
     :revise(part, moves_to) => (@home_of(part.id), copy (moves_to else @home_of(part.id)))
-    :set_mass(id, _, _) | :drop(id) | :revise_assembly(id, _, _) => (@home_of(id), @home_of(id))
+    :set_mass(id, _, _) | :drop(id) | :revise_assembly(id, _, _, _) => (@home_of(id), @home_of(id))
   }
 
   place = if to == Home {} { "At the top level" } else { "In {@path(to)}" }

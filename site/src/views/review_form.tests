@@ -1,7 +1,9 @@
 import test_tabs { BrowserTab, css, open_tab, role }
-import ../fixture { choose, kept, long_sheet, open_gear, predicted, set_mass, update_from }
+import ../fixture { choose, kept, long_sheet, open_gear, predicted, rows, set_mass, update_from }
 import ../rules/project { Project }
-import ../rules/review { controls_with_door, exported, heavier_brake, side_stay, titanium_links }
+import ../rules/review {
+  controls_with_door, exported, heavier_brake, renamed_strut, side_stay, titanium_links,
+}
 import ../rules/sample
 import ../rules/sheet
 
@@ -129,6 +131,19 @@ test "lines under a reading say so, and only the reading's own line moves the ma
   tab.click(first_box("dropped"))
   tab.click("Apply")
   expect predicted(tab) == mass and not tab.is_visible("Inboard brake fan")
+}
+
+test "a renamed assembly's line has both names, and a change's parts stay in it" {
+  set_time_limit(120s)
+  tab = open_tab("/")
+  update_from(tab, renamed_strut())
+  expect tab.texts(css(".review li")) == [
+    "Shock strut Name Shock strut → Shock strut assy At the top level 0.00 kg",
+    "Damper Name Damper → Damper unit In Shock strut 0.00 kg",
+  ]
+  tab.click("Apply")
+  expect predicted(tab) == "2,300.6 kg"
+  expect rows(tab)[0].starts_with("Shock strut assy") and rows(tab)[0].ends_with(" 1,074.16")
 }
 
 test "a held line names its change, has no worth, and can't be ticked" {
