@@ -2,6 +2,8 @@
 import ./differences
 import ./drawn { Edits, Light }
 import ./examples { group, part, project_of }
+import ./figures
+import ./movement { Version }
 import ./outline
 import ./parts { Assembly, Item, Mass, Part }
 import ./project { Project, Refusal }
@@ -150,4 +152,40 @@ test "importing the sheet that was just exported changes nothing, however things
   expect imported_again(gear) == gear
   exported = sheet.read(sheet.write(items), has_subtotals: true)
   expect differences.find(outline.Outline(items, exported, true), []).is_empty()
+}
+
+fn with_rows(take gear: Project, rows: [Str]) -> Project {
+  gear.merge(sheet.read(sheet.write([]) + rows.join("\n")))
+  gear
+}
+
+fn predicted(gear: Project) -> Text { figures.kg(Version(gear.design).whole().grams, places: 1) }
+
+fn two_pins(number: Str) -> Project {
+  with_rows(Project.blank(), [
+    "1,Part,Pin,{number},10,0.5,Estimated,1000,0,0,Yes,No",
+    "1,Part,Pin,,1,20,Estimated,2000,0,0,Yes,No",
+  ])
+}
+
+test "unchanged pins with blank cells stay as they are, in either order" {
+  gear = two_pins(each("P-1", ""))
+  (light, heavy) = ("1,Part,Pin,,,0.5,Estimated,1000,0,0,,", "1,Part,Pin,,,20,Estimated,2000,0,0,,")
+  expect predicted(gear) == "27.5"
+  expect with_rows(gear, [light, heavy]) == gear and with_rows(gear, [heavy, light]) == gear
+}
+
+test "a changed row that could be either pin is refused, unless it has a number" {
+  gear = two_pins("P-1")
+  expect with_rows(gear, ["1,Part,Pin,,,0.6,Estimated,1000,0,0,,"]) fails Refusal.ambiguous("Pin")
+  expect predicted(with_rows(gear, ["1,Part,Pin,P-1,,0.6,Estimated,1000,0,0,,"])) == "28.6"
+}
+
+test "of two like harnesses, the one in the changed row's place is revised" {
+  [light, heavy] = [10, 20].map(kg => "1,Part,Harness,,1,{kg},Estimated,1000,0,0,Yes,No")
+    else panic("there are two")
+  var gear = with_rows(Project.blank(), [light, light])
+  if edit gear.design.items[0] is :part(first) { first.own_allowance = 30 }
+  expect predicted(with_rows(gear, [heavy, light])) == "37.0"
+  expect predicted(with_rows(gear, [light, heavy])) == "35.0"
 }
