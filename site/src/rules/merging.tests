@@ -1,3 +1,4 @@
+import ./entries { AssemblyEntry, PartEntry }
 import ./examples { group, leaf, part, rows_for }
 import ./parts { Mass }
 import ./project
@@ -79,6 +80,141 @@ test "any of a list's rows, in any order, update their own items and no others" 
   }
 
   expect merged(listed, sheet) == merged([], wanted)
+}
+
+// Pins have so few values that a row often fits several. `blanks` are the cells that a pin's row
+// leaves empty, and `place` sorts a sheet, or leaves the row out.
+type Number = blank | first | second
+
+data Pin {
+  number: Number,
+  is_heavy: Bool,
+  has_two: Bool,
+  swings: Bool,
+  is_mirrored: Bool,
+  blanks: [Bool; 4],
+  is_edited: Bool,
+  place: u8?,
+}
+
+type Pins = List<Pin> where it.size <= 5
+
+fn Pin.listed(self, id: Id, new_mass: Mass? = none) -> Part {
+  Part {
+    ..part(id, new_mass else if @is_heavy { 2 } else { 1 }),
+    name: "Pin",
+    number: if @number == :blank { "" } else { @number.name },
+    quantity: if @has_two { 2 } else { 1 },
+    swings: @swings,
+    is_mirrored: @is_mirrored,
+  }
+}
+
+fn Pin.row(self, new_mass: Mass? = none) -> PartEntry {
+  pin = @listed(0, new_mass: new_mass)
+  PartEntry {
+    name: pin.name,
+    number: if @blanks[0] or @number == :blank { none } else { pin.number },
+    quantity: if @blanks[1] { none } else { pin.quantity },
+    mass: pin.mass,
+    maturity: pin.maturity,
+    at: pin.at,
+    swings: if @blanks[2] { none } else { pin.swings },
+    is_mirrored: if @blanks[3] { none } else { pin.is_mirrored },
+  }
+}
+
+fn list_of(pins: [Pin]) -> List<Item> {
+  List.filled_by(pins.size, at => :part(pins[at].listed(at)))
+}
+
+fn imported(take items: List<Item>, sheet: [Entry]) -> List<Item> fails project.Refusal {
+  var next_id = 100
+  merge(edit items, sheet, edit next_id)
+  items
+}
+
+fn sent(pins: [Pin]) -> List<Pin> {
+  pins.filter(pin => pin.place is not none).sorted_by(pin => pin.place else 0)
+}
+
+test "unchanged rows change nothing, whichever are sent, in any order and with any blanks" (
+  pins: Pins,
+) {
+  for rows in [copy pins, sent(pins)] {
+    expect imported(list_of(pins), rows.map(pin => :part(pin.row()))) == list_of(pins)
+  }
+}
+
+type Kits = List<(Pins, Mass?)> where it.size <= 3
+
+test "blank cells don't muddle namesake assemblies either" (kits: Kits, is_reversed: Bool) {
+  listed = kits.map(((pins, reading)) => group(0, list_of(pins), reading: reading))
+  var sheet: List<Entry> = kits.map(((pins, reading)) => :assembly(AssemblyEntry {
+    name: "Assembly 0",
+    reading,
+    says_weighed: reading is not none,
+    is_mirrored: none,
+    line: 0,
+    entries: pins.map(pin => :part(pin.row())),
+  }))
+
+  if is_reversed { sheet.reverse() }
+  expect imported(listed, sheet) == listed
+}
+
+test "in a sheet with every row in the list's order, a new mass goes to its own part" (pins: Pins) {
+  var sheet = List<Entry>(), wanted = List<Item>()
+  for at, pin in pins {
+    new_mass: Mass? = if pin.is_edited { parts.Kg.units(1 + at) } else { none }
+    sheet.push(:part(pin.row(new_mass: new_mass)))
+    wanted.push(:part(pin.listed(at, new_mass: new_mass)))
+  }
+
+  expect imported(list_of(pins), sheet) == wanted
+}
+
+// Every way of giving each row a pin of its own that it could have been written from.
+fn sources(rows: [PartEntry], pins: [Pin]) -> List<List<Int>> {
+  row = rows.last() else return [[]]
+  var ways = List<List<Int>>()
+  for way in sources(rows[..rows.size - 1], pins) {
+    for at, pin in pins {
+      blanks = [
+        row.number is none,
+        row.quantity is none,
+        row.swings is none,
+        row.is_mirrored is none,
+      ]
+      own = Pin { ..pin, blanks }.row()
+      is_source = if row.mass == 9 { own.number == row.number } else { own == row }
+      if is_source and not way.has(at) { ways.push(way + [at]) }
+    }
+  }
+
+  ways
+}
+
+test "a changed row goes to the only part that it could be, and is never guessed" (
+  pins: Pins,
+  pick: u8,
+) {
+  var rows = sent(pins).map(pin => pin.row())
+  if rows.is_empty() { return }
+  changed = Int(pick) % rows.size
+  rows[changed].mass = 9
+  ways = sources(rows, pins)
+  has_choice = ways.any(way => way[changed] != ways[0][changed])
+  later = imported(list_of(pins), rows.map(row => :part(row))) catch refusal {
+    expect refusal == :ambiguous("Pin") and has_choice
+    return
+  }
+
+  // Only a row that's in its own place can settle a choice.
+  [revised] = later.filter(item => not list_of(pins).has(item)) else panic("one part is revised")
+  expect ways.any(way => {
+    way[changed] == revised.id() and (not has_choice or way.any(at => way.get(at) == at))
+  })
 }
 
 test "namesakes with own allowances are still told apart by being unchanged, and keep them" {
