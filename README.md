@@ -44,7 +44,7 @@ The rules are in site/src/rules, the state is in site/src, and the views are in 
 
 *Sheets*
 
-Reading a sheet's cells, and choosing which listed item a row is about, are only tested. So these rules don't stop a row from revising the wrong part, or from adding a second entry for a listed one. **Import is known to pick the wrong one of two parts with the same name** (see [REVIEWS.md](REVIEWS.md)). The rules would also allow an import or an update that did nothing.
+Reading a sheet's cells, and choosing which listed item a row is about, are only tested. So these rules don't stop a row from revising the wrong part, or from adding a second entry for a listed one. The rules would also allow an import or an update that did nothing.
 - **An import changes a listed item only by the filled cells of one row with its name.** The rest stays as it was, including any own allowance. (merging.stet)
 - **In an update from CAD, no row matches two parts and no part two rows.** (pairing.stet)
 - **An update changes or moves a listed part only if a line about it is ticked and isn't held.** This is about the part's own values. What it counts for can still change, with a reading or a mirror mark around it. (review.stet, updating.stet)
@@ -65,6 +65,7 @@ Reading a sheet's cells, and choosing which listed item a row is about, are only
 - That an own allowance comes through the forms, a move, a save and Apply, that a sheet's new parts reach the list with none, and how many parts a statement says use their own. The random gears in these tests have own allowances too.
 - The statement's wording, and which heading a line goes under. Random edits and moves after a reading have to show in the words.
 - That a valid edit to the list is accepted and saves what was entered, that an import updates the right items, that the sheet just exported changes nothing, and that a project opens again after any edits. Their claims would allow an edit that did nothing.
+- Telling namesakes apart in an import. Random sheets, with any blanks and in any order, have to change nothing if their rows are unchanged, and a changed row is checked against every part that it could have come from.
 - That a review has the right lines and worths, that Apply makes each ticked one and leaves the figures that were shown, and which assemblies it makes and deletes. All are compared with a plain model (by_hand.tests) on random gears, sheets and ticks. That the sheet just exported shows no differences is tried after random edits, and with odd names. So is that renaming any of its assemblies changes only their names.
 - Reading and rounding a sheet's numbers.
 - The warning about an issue's date.
@@ -122,7 +123,9 @@ Reading a sheet's cells, and choosing which listed item a row is about, are only
 - **An issue keeps its design, and is worked out afresh,** so a correction to the page reaches old statements too. Undo can take it back.
 - **A date before the last issue's** is warned of once, and pressing Issue again with that date goes ahead. The same day needs no warning.
 - **Only parts have quantities,** and the list goes ten levels deep.
-- **An import** updates the item of the same name in the same assembly, adds the rest and deletes nothing. It goes by names alone, so it adds a renamed assembly again. A row with a known name and a new part number renumbers the listed part. Namesakes are told apart by being unchanged, then by part number, and then by their order. If that leaves a row with a choice of items, the sheet is refused. Export a sheet to see the columns. One bad row stops it all.
+- **An import** updates the item of the same name in the same assembly, adds the rest and deletes nothing. It goes by names alone, so it adds a renamed assembly again. A row with a known name and a new part number renumbers the listed part. Export a sheet to see the columns. One bad row stops it all.
+- **An import tells namesakes apart** by being unchanged, then by part number, and then by their order. A row is unchanged for any item that agrees with all of its filled cells, and an assembly's goes by the rows inside it too. A blank number tells nothing apart. An unchanged row that fits several takes the one in its own place among its namesakes, unless another row needs that one to be unchanged or to match its number.
+- **A changed row that could be either of two items is refused,** with its sheet. Changed rows only go by their order if there's one for each item that they could be, and not if the sheet has every namesake and their places in it say otherwise.
 - **A sheet's numbers** may have an exponent, as in 1.7E+04, and any number of decimals. They're rounded to the gram or the millimeter, and an exact half goes to the even one.
 - **A blank cell leaves a listed item's value as it is,** so a sheet can enter or change a reading, but only the assembly's form clears one. A part's row still needs its mass, basis and position. For a new item, blanks mean one piece with no number or reading, which doesn't swing and isn't mirrored.
 - **An assembly's first reading needs both its mass and the basis Weighed,** since a mass alone may be a subtotal. Once it has a reading, either cell may be blank.

@@ -1,7 +1,8 @@
 // Brings a spreadsheet's items into the parts list.
 import ./entries { Entry }
+import ./namesakes { Likeness, positions }
 import ./parts { Assembly, Id, Item, Part }
-import ./project { Refusal, unsaved }
+import ./project { Refusal }
 import ./tree { times_as, times_in }
 
 // An item with the name of one in the same assembly updates that one, which keeps its id. The rest
@@ -10,8 +11,7 @@ pub fn merge(edit items: List<Item>, incoming: [Entry], edit next_id: Id) fails 
   claim if succeeds { has_grown(items, old items, old next_id, next_id) }
   claim if succeeds { follows_sheet(items, old items, incoming) }
 
-  as_new = incoming.map(entry => entry.as_new())
-  places = places_for(as_new, items)
+  places = places_for(incoming, items)
   for row, entry in incoming {
     invariant has_grown(items, old items, old next_id, next_id)
 
@@ -25,7 +25,7 @@ pub fn merge(edit items: List<Item>, incoming: [Entry], edit next_id: Id) fails 
     } else {
       id = next_id
       next_id += 1
-      items.push(updated(fresh(as_new[row], id), entry, edit next_id))
+      items.push(updated(fresh(entry.as_new(), id), entry, edit next_id))
     }
   }
 }
@@ -71,94 +71,83 @@ pub spec fn has_grown(items: [Item], earlier: [Item], from: Id, to: Id) -> Bool 
   }
 }
 
-// How closely a row matches an item, from the best match down.
-type Likeness = same | number | name
-
-// The position of the item that each row updates, or none for a new one. Rows that match equally
-// well go in their order, but only if there's a row for each item that they match.
-fn places_for(incoming: [Item], items: [Item]) -> List<Int?> fails Refusal {
+// The position of the item that each row updates, or none for a new one.
+fn places_for(incoming: [Entry], items: [Item]) -> List<Int?> fails Refusal {
   claim if succeeds { are_namesakes(result, incoming, items) }
 
-  var places: List<Int?> = incoming.map(_ => none), free = List.filled_by(items.size, at => at)
-  for likeness in Likeness.all {
-    invariant are_namesakes(places, incoming, items) and are_free(free, places, items)
+  sent = positions(incoming.size).group_by(row => label_of_row(incoming[row]))
+  listed = positions(items.size).group_by(at => label_of(items[at]))
+  var holders: List<Int?> = items.map(_ => none)
+  for label, rows in sent {
+    invariant are_held_by_namesakes(holders, incoming, items)
 
-    for row, item in incoming {
-      if places[row] is not none { continue }
-      matches = free.filter(at => is_alike(items[at], item, likeness))
-      first = matches.first() else continue
-      if likeness != :same
-          and matches.size > 1
-          and matches.size
-            > waiting(incoming, places).count(other => is_alike(other, item, likeness)) {
-        fail Refusal.ambiguous(item.name())
-      }
+    places = listed.get(label) else continue
+    likenesses = rows.map(row => places.map(at => likeness(incoming[row], items[at])))
+    found = namesakes.tell_apart(likenesses, places.size) else fail Refusal.ambiguous(label.name)
+    for turn, holder in found {
+      invariant are_held_by_namesakes(holders, incoming, items)
 
-      places[row] = first
-      free.retain(at => at != first)
+      if holder is some(own) { holders[places[turn]] = rows[own] }
     }
   }
 
-  places
+  List.filled_by(incoming.size, row => holders.find(row))
 }
 
 // A row is only given the place of an item with its name and kind, and no two get the same place.
-spec fn are_namesakes(places: [Int?], incoming: [Item], items: [Item]) -> Bool {
+spec fn are_namesakes(places: [Int?], incoming: [Entry], items: [Item]) -> Bool {
   places.size == incoming.size and every row, place in places {
     if place is some(at) {
       0 <= at < items.size
-        and is_namesake(items[at], incoming[row])
+        and label_of(items[at]) == label_of_row(incoming[row])
         and every earlier in 0..row { places[earlier] != at }
     }
   }
 }
 
-spec fn are_free(free: [Int], places: [Int?], items: [Item]) -> Bool {
-  every at in free {
-    0 <= at < items.size and every place in places { place != at }
+spec fn are_held_by_namesakes(holders: [Int?], incoming: [Entry], items: [Item]) -> Bool {
+  holders.size == items.size and every at, holder in holders {
+    if holder is some(row) {
+      0 <= row < incoming.size and label_of(items[at]) == label_of_row(incoming[row])
+    }
   }
 }
 
-fn waiting(incoming: [Item], places: [Int?]) -> List<Item> {
-  var found = List<Item>()
-  for row, item in incoming {
-    if places[row] is none { found.push(item) }
-  }
+// What namesakes share. A sheet loses the spaces around a cell, which a saved file may have.
+data Label { name: Text, is_assembly: Bool }
 
-  found
+fn label_of(item: Item) -> Label {
+  Label { name: item.name().trim(), is_assembly: item.is_assembly() }
 }
 
-fn is_alike(one: Item, other: Item, likeness: Likeness) -> Bool {
-  is_namesake(one, other) and match likeness {
-    :same => as_in_a_sheet(one) == as_in_a_sheet(other)
-    :number =>
-      (one, other) is (:part(listed), :part(row)) and is_same_text(listed.number, row.number)
-    :name => true
-  }
+fn label_of_row(entry: Entry) -> Label {
+  Label { name: entry.name().trim(), is_assembly: entry is :assembly(_) }
 }
 
-// A sheet has no ids or own allowances, and loses the spaces around a cell, which a saved file may
-// have.
-fn as_in_a_sheet(item: Item) -> Item {
-  match item {
-    :part(part) => :part(Part {
-      ..part,
-      id: unsaved,
-      name: part.name.trim(),
-      number: if part.number.is_blank() { "" } else { part.number.trim() },
-      own_allowance: none,
-    })
-    :assembly(assembly) => :assembly(Assembly {
-      ..assembly,
-      id: unsaved,
-      name: assembly.name.trim(),
-      items: assembly.items.map(inner => as_in_a_sheet(inner)),
-    })
-  }
+fn likeness(entry: Entry, item: Item) -> Likeness {
+  if agrees(entry, item) { return :same }
+  (:part(row), :part(part)) = (entry, item) else return :name
+  if row.number is some(number) and is_same_text(number, part.number) { :number } else { :name }
 }
 
-fn is_namesake(one: Item, other: Item) -> Bool {
-  is_same_text(one.name(), other.name()) and one.is_assembly() == other.is_assembly()
+// Whether an item is as every filled cell says. An assembly needs a row for each of its items, in
+// their order.
+fn agrees(entry: Entry, item: Item) -> Bool {
+  is_same_text(entry.name(), item.name()) and match (entry, item) {
+    (:part(row), :part(part)) => (row.mass, row.maturity, row.at)
+        == (part.mass, part.maturity, part.at)
+      and is_same_text(row.number else part.number, part.number)
+      and (row.quantity else part.quantity) == part.quantity
+      and (row.swings else part.swings) == part.swings
+      and (row.is_mirrored else part.is_mirrored) == part.is_mirrored
+    (:assembly(row), :assembly(assembly)) => (row.reading is none
+        or row.reading == assembly.reading)
+      and (not row.says_weighed or assembly.reading is not none)
+      and (row.is_mirrored else assembly.is_mirrored) == assembly.is_mirrored
+      and row.entries.size == assembly.items.size
+      and positions(row.entries.size).all(at => agrees(row.entries[at], assembly.items[at]))
+    else => false
+  }
 }
 
 fn is_same_text(one: Str, other: Str) -> Bool { one.trim() == other.trim() }

@@ -73,6 +73,18 @@ test "any of a list's rows, in any order, update their own items and no others" 
     return
   }
 
+  // Or its place in the sheet could be one item's, while its turn among the edited is another's.
+  is_torn = edited.any(at => {
+    sent.find(at) is some(place)
+      and edited.has(place)
+      and edited.sorted().find(place) != edited.find(at)
+  })
+
+  if sort != :numbered and is_torn {
+    expect merged(listed, sheet) fails :ambiguous(_)
+    return
+  }
+
   // Edited rows that nothing tells apart can only go by their order.
   var wanted = positions.map(at => namesake(sort, at, false))
   for turn, at in if sort == :numbered { edited } else { edited.sorted() } {
