@@ -1,8 +1,10 @@
 import ./drawn { Edit, Edits, Light, Pick }
+import ./figures { kg, signed_kg }
 import ./examples { addition, change, design_of, group, leaf, part, with_own, xyz }
 import ./growth { usual_rates }
-import ./parts { Item, Part, Percent }
+import ./parts { Item, Mass, Part, Percent }
 import ./project { Project }
+import ./sample
 
 fn told(before: Design, after: Design) -> List<Text> {
   steps(Version(before), Version(after)).map(step => {
@@ -177,6 +179,61 @@ test "a reading that's the same says what has changed under it" {
     == ["Revised figures | Assembly 8 | Same reading; 1 part removed | 0"]
   expect told_of([before], [group(8, [heavy, light], reading: 10)])
     == ["Revised figures | Assembly 8 | Same reading; its parts' shares changed | 0"]
+}
+
+fn id_of(gear: Project, name: Str) -> Id {
+  spots = tree.spots(gear.design.items)
+  spots.keys().first_where(id => spots[id].name == name) else panic("it's on the list")
+}
+
+fn weigh(edit gear: Project, name: Str, reading: Mass?) {
+  id = id_of(gear, name)
+  tree.change_assembly(edit gear.design.items, id, assembly => assembly.reading = reading)
+}
+
+fn move_into(edit gear: Project, name: Str, parent: Str) {
+  (id, to) = (id_of(gear, name), id_of(gear, parent))
+  gear.move(id, to, none)
+}
+
+// Each line, with its basic and predicted kg.
+fn told_since(issued: Version, gear: Project) -> List<Text> {
+  steps(issued, Version(gear.design)).map(step => {
+    figures = "{signed_kg(step.shift.basic)} {signed_kg(step.shift.grams)}"
+    "{step.reason.subject} | {step.reason.detail} | {figures}"
+  })
+}
+
+test "a new reading isn't charged with a weighed assembly that has left it" {
+  var gear = sample.main_gear()
+  weigh(edit gear, "Damper", 46)
+  (issued, is_moved_first) = (Version(gear.design), each(true, false))
+  if is_moved_first { move_into(edit gear, "Damper", "Dressings") }
+  weigh(edit gear, "Shock strut", 480)
+  if not is_moved_first { move_into(edit gear, "Damper", "Dressings") }
+  expect told_since(issued, gear) == ["Shock strut | Weighed whole, at 480 kg | +5.38 −26.82"]
+  expect kg(Version(gear.design).whole().grams) == "2,269.11"
+}
+
+test "an assembly that leaves a reading of the last issue is still a gain" {
+  var gear = sample.main_gear()
+  weigh(edit gear, "Damper", 46)
+  weigh(edit gear, "Shock strut", 480)
+  issued = Version(gear.design)
+  move_into(edit gear, "Damper", "Dressings")
+  expect told_since(issued, gear) == [
+    "Damper | Moved out of a weighed assembly | +92.00 +92.46",
+    "Shock strut | Same reading; 5 parts removed | −4.72 −4.75",
+  ]
+}
+
+test "a withdrawn reading isn't charged with a weighed assembly that has come in" {
+  var gear = sample.main_gear()
+  issued = Version(gear.design)
+  weigh(edit gear, "Inboard wheel and brake", none)
+  move_into(edit gear, "Outboard wheel and brake", "Inboard wheel and brake")
+  expect told_since(issued, gear)
+    == ["Inboard wheel and brake | Reading of 194.2 kg withdrawn | +1.76 +17.96"]
 }
 
 type Further = edit_list(Edit) | move(item: Pick, parent: Pick)
