@@ -120,6 +120,23 @@ pub spec fn is_weighed(assembly: Id, version: Version) -> Bool {
   any line in version.ledger.listed { line.weighed_in == assembly }
 }
 
+pub spec fn is_under(part: Id, assembly: Id, version: Version) -> Bool {
+  any line in version.ledger.listed { line.part.id == part and line.weighed_in == assembly }
+}
+
+// Wherever a part is, a reading that it counts under in neither design has none of its grams.
+pub proof fn a_reading_answers_for_no_other_part(
+  assembly: Id,
+  part: Id,
+  around: [Id],
+  before: Version,
+  after: Version,
+) {
+  require not is_under(part, assembly, before), not is_under(part, assembly, after)
+
+  claim answering(part, around, before, after) != :reading(assembly)
+}
+
 // Whatever else has happened, a part that no reading covers gets just its own difference.
 pub proof fn a_part_is_due_its_difference(
   was: Line,

@@ -3,6 +3,7 @@ import ./figures { kg, signed_kg }
 import ./examples { addition, change, design_of, group, leaf, part, with_own, xyz }
 import ./growth { usual_rates }
 import ./parts { Item, Mass, Part, Percent }
+import ./plain
 import ./project { Project }
 import ./sample
 
@@ -282,5 +283,77 @@ test "whatever moves the mass after a reading is taken or withdrawn shows in the
     } else {
       expect now.whole().grams == reweighed.whole().grams
     }
+  }
+}
+
+// Readings and moves are two of the three kinds, so that they often meet.
+type Turn = weigh(assembly: Pick, reading: Light?) | move(item: Pick, parent: Pick) | other(Edit)
+type Turns = List<Turn> where it.size <= 10
+
+fn take_turns(edit gear: Project, turns: [Turn]) {
+  for turn in turns {
+    match turn {
+      :weigh(assembly, reading) => drawn.make(edit gear, :weigh(assembly, reading))
+      :move(item, parent) => drawn.move(edit gear, item, parent)
+      :other(step) => if step is not :adopt(_) { drawn.make(edit gear, step) }
+    }
+  }
+}
+
+// The gear with all but these parts put at one point.
+fn with_others_at(gear: Design, kept: [Id], at: parts.Position) -> Version {
+  Version(Design { ..gear, items: others_at(gear.items, kept, at) })
+}
+
+fn others_at(items: [Item], kept: [Id], at: parts.Position) -> List<Item> {
+  items.map(item => match item {
+    :part(own) => if kept.has(own.id) { item } else { :part(Part { ..own, at }) }
+    :assembly(group) => :assembly(Assembly { ..group, items: others_at(group.items, kept, at) })
+  })
+}
+
+fn assemblies_around(id: Id, gear: Design) -> List<Assembly> {
+  plain.flattened(gear.items).filter(it => it.0.id() == id).flat_map(it => it.1)
+}
+
+// Whether a weighed assembly is around this one in `gear`, and isn't around it in `other`.
+fn is_covered_only_in(gear: Design, other: Design, id: Id) -> Bool {
+  assemblies_around(id, gear).any(outer => {
+    outer.reading is not none and assemblies_around(id, other).all(it => it.id != outer.id)
+  })
+}
+
+fn tally_in(detail: Str, what: Str) -> Int {
+  words = detail.split(';').list().first_where(it => it.ends_with(what)) else return 0
+  words.trim().cut(' ').0.to_int() else panic("a tally starts with its number")
+}
+
+test "no part shows in a reading's figures or words unless it counts under it, now or at the issue" (
+  before_issue: Turns,
+  since_issue: Turns,
+) {
+  set_time_limit(120s)
+  var gear = drawn.starting_gear()
+  take_turns(edit gear, before_issue)
+  issued = copy gear.design
+  take_turns(edit gear, since_issue)
+  for step in steps(Version(issued), Version(gear.design)) {
+    :reading(id) = step.cause else continue
+    [was, now] = [issued, gear.design].map(it => {
+      plain.listed(it).filter(piece => piece.reading == id).map(piece => piece.part.id)
+    }) else panic("there are two")
+
+    // Any gram of another part would show in the moments, and any word in the parts revised.
+    again = steps(
+      with_others_at(issued, was + now, xyz(77, 0, 0)),
+      with_others_at(gear.design, was + now, xyz(0, 0, 99)),
+    )
+
+    expect again.any(it => (it.cause, it.reason, it.shift) == (step.cause, step.reason, step.shift))
+    detail = step.reason.detail
+    expect tally_in(detail, " added") <= now.count(it => not was.has(it))
+    expect tally_in(detail, " removed") <= was.count(it => not now.has(it))
+    expect not detail.contains("Moved out") or is_covered_only_in(issued, gear.design, id)
+    expect not detail.contains("Moved into") or is_covered_only_in(gear.design, issued, id)
   }
 }
