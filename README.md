@@ -41,6 +41,7 @@ The rules are in site/src/rules, the state is in site/src, and the views are in 
 *Statements*
 - **A statement's causes add up to its movement in predicted mass,** to the gram, and so do its headings. (movement.stet, story.stet, waterfall.stet)
 - **Each cause gets its own grams,** basic and predicted, *if nothing was adopted since the last issue.* New rates are charged on the earlier parts, and the rest goes by the new rates. A newly ticked change gets what it's worth, and a reading gets its parts' difference. A part that's listed in both statements, under no reading, gets its own difference, unless one change replaces it in both. This supposes that no new part has passed from one change to another, which the page has no way to do. (dues.stet has the whole rule)
+- **A reading's line has no grams of a part that counts under it in neither statement,** on the same conditions. (dues.stet)
 
 *Sheets*
 
@@ -63,7 +64,7 @@ Reading a sheet's cells, and choosing which listed item a row is about, are only
 - Which cause gets which gram once a change has been adopted, and each cause's share of the balance point's movement. Every line is compared with books that are kept edit by edit (books.tests). Those runs don't move an item between assemblies, or change the rates or the hinge after an adoption, so such cases have only examples and the next two tests.
 - That an adopted change keeps its line whatever follows, and that its parts are then told like any others. Both are tried on random runs of edits.
 - That an own allowance comes through the forms, a move, a save and Apply, that a sheet's new parts reach the list with none, and how many parts a statement says use their own. The random gears in these tests have own allowances too.
-- The statement's wording, and which heading a line goes under. Random edits and moves after a reading have to show in the words.
+- The statement's wording, and which heading a line goes under. Random edits and moves after a reading have to show in the words, apart from moving a replaced part that it covers in neither statement. On random runs of readings and moves, a part that it covers in neither may not show in its words or its balance figures.
 - That a valid edit to the list is accepted and saves what was entered, that an import updates the right items, that the sheet just exported changes nothing, and that a project opens again after any edits. Their claims would allow an edit that did nothing.
 - Telling namesakes apart in an import. Random sheets, with any blanks and in any order, have to change nothing if their rows are unchanged, and a changed row is checked against every part that it could have come from.
 - That a review has the right lines and worths, that Apply makes each ticked one and leaves the figures that were shown, and which assemblies it makes and deletes. All are compared with a plain model (by_hand.tests) on random gears, sheets and ticks. That the sheet just exported shows no differences is tried after random edits, and with odd names. So is that renaming any of its assemblies changes only their names.
@@ -113,7 +114,7 @@ Reading a sheet's cells, and choosing which listed item a row is about, are only
 ## Its other rules
 - **A reading is shared among the assembly's parts** in proportion to their listed masses, so they still say where the mass lies and how much of it swings. Adding, editing or deleting one of them doesn't change the reading. An assembly with no parts counts for nothing.
 - **A reading is for one side if its assembly is mirrored,** and for both if only parts inside it are. An edit that would turn one kind into the other is refused until the reading is cleared or changed.
-- **A reading's line in a statement** has the grams of all that happened to the parts it covers, or covered at the last issue. It says in words how many were added, removed or revised, and doesn't split the grams among them.
+- **A reading's line in a statement** is only for the parts that count under it now, or did at the last issue, whatever order the edits came in. It says in words how many were added, removed or revised, and doesn't split the grams among them. So a part that's deleted from a newly weighed assembly, or added to one whose reading is withdrawn, is told apart from that reading.
 - **A reading is of the list without its changes.** A ticked change takes out the replaced part's share, and puts in its new parts with their own allowances. Adopting the change clears the reading, since the assembly is no longer what was weighed.
 - **Each leg turns rigidly about one hinge,** sideways or fore and aft. A part either swings with it or stays put, so a skewed hinge or a folding stay is an approximation. A single leg is on the centerline, and carries both of a mirrored pair. A hinge anywhere else means two legs.
 - **The side view's labels** go to the nearest place that covers the fewest circles, with the gear extended or folded. A line joins one to its mark if it has had to move.

@@ -90,16 +90,9 @@ fn Books.answering_for(self, part: Id, around: [Id], now: Design) -> Cause {
 
   first = @first.get(part)
   last = plain.listed(now).first_where(piece => piece.part.id == part) else @last.get(part)
-  is_loose_at_first = first is some(piece) and piece.reading is none
-  if is_loose_at_first and last is some(piece) and piece.reading is none { return :part(part) }
 
-  // An adoption clears the readings around its parts, so only a later one can answer for them.
-  later =
-    plain.listed(now).filter_map(piece => piece.reading) + [last?.reading].filter_map(id => id)
-  is_adopted = first is not none and plain.listed(@issued).all(piece => piece.part.id != part)
-  if is_adopted and not around.any(id => later.has(id)) { return :part(part) }
-
-  readings = plain.listed(@issued).filter_map(piece => piece.reading) + later
+  // A reading is only for the parts that count under it now, or did at the issue.
+  readings = [first?.reading, last?.reading]
   if around.first_where(id => readings.has(id)) is some(id) { :reading(id) } else { :part(part) }
 }
 

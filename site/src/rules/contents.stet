@@ -1,4 +1,4 @@
-// What has happened inside an assembly between two designs. Its reading's line has the grams for
+// What has happened to a reading's parts between two designs. The reading's line has the grams for
 // all of that, since nothing records whether it came before the reading or after.
 import ./adoption { Placed }
 import ./figures { as_typed }
@@ -16,8 +16,9 @@ pub fn differences(
 ) -> List<Text> {
   var first = parts_in(assembly, before, span.adoptions.flat_map(it => it.put_in))
   var last = parts_in(assembly, after, span.adoptions.flat_map(it => it.taken_out))
-  first.retain((id, _) => not causes.has(:part(id)))
-  last.retain((id, _) => not causes.has(:part(id)))
+  first.retain((id, _) => span.counts_under(id, assembly) and not causes.has(:part(id)))
+  last.retain((id, _) => span.counts_under(id, assembly) and not causes.has(:part(id)))
+  inner = Set.of((first.values() + last.values()).flat_map(placed => placed.within))
   stayed = first.values().filter_map(was => (was, copy (try last.get(was.line.part.id))))
   [
     tally(last.size - stayed.size, "added"),
@@ -26,7 +27,7 @@ pub fn differences(
     tally(stayed.count(((was, now)) => was.within != now.within), "regrouped"),
     tally(stayed.count(((was, now)) => was.line.sides < now.line.sides), "now on both sides"),
     tally(stayed.count(((was, now)) => was.line.sides > now.line.sides), "now on one side"),
-  ].filter_map(words => words) + inner_weighings(assembly, before, after)
+  ].filter_map(words => words) + inner_weighings(assembly, inner, before, after)
 }
 
 fn tally(count: Int, what: Str) -> Text? {
@@ -51,10 +52,11 @@ fn parts_in(assembly: Id, version: Version, adopted: [Placed]) -> Map<Id, Placed
 
 fn below(assembly: Id, within: [Id]) -> List<Id>? { copy within[(try within.find(assembly)) + 1..] }
 
-fn inner_weighings(assembly: Id, before: Version, after: Version) -> List<Text> {
+// `inner` has the assemblies that hold any of the reading's parts, or did.
+fn inner_weighings(assembly: Id, inner: Set<Id>, before: Version, after: Version) -> List<Text> {
   var found = List<Text>()
   for id, spot in after.ledger.spots {
-    if not spot.is_assembly or not spot.within.has(assembly) { continue }
+    if not inner.has(id) or not spot.within.has(assembly) { continue }
     reading = reading_of(id, after)
     if reading == reading_of(id, before) { continue }
     news = reading.map(kg => "weighed at {as_typed(kg)} kg") else "no longer weighed"

@@ -94,11 +94,11 @@ pub spec fn worth(change: Change, gear: Design, rates: Rates, column: Column) ->
     - mass_in(design.lines_out(change, gear.items), rates, column)
 }
 
-// A part answers for itself, unless a change keeps it out in both designs, or a reading covers it.
+// A part answers for itself, unless a change keeps it out in both designs, or it's within an
+// assembly whose reading it counts under in either.
 pub spec fn answering(part: Id, around: [Id], before: Version, after: Version) -> Cause {
   if keeper(part, before.design, after.design) is some(change) { return :change(change) }
-  if is_loose(part, before) and is_loose(part, after) { return :part(part) }
-  outermost = around.first_where(id => is_weighed(id, before) or is_weighed(id, after))
+  outermost = around.first_where(id => is_under(part, id, before) or is_under(part, id, after))
   if outermost is some(assembly) { :reading(assembly) } else { :part(part) }
 }
 
@@ -114,10 +114,6 @@ pub spec fn keeps_out(now: Change, part: Id, before: Design) -> Bool {
 
 pub spec fn is_loose(part: Id, version: Version) -> Bool {
   any line in version.ledger.listed { line.part.id == part and line.weighed_in is none }
-}
-
-pub spec fn is_weighed(assembly: Id, version: Version) -> Bool {
-  any line in version.ledger.listed { line.weighed_in == assembly }
 }
 
 pub spec fn is_under(part: Id, assembly: Id, version: Version) -> Bool {
@@ -187,6 +183,7 @@ proof fn holds_its_own_line(
   after: Version,
   column: Column,
 ) {
+  require holds_together(before.design), holds_together(after.design)
   require holds_together(version.design), version.ledger.listed.has(own)
   require is_loose(own.part.id, before),
     is_loose(own.part.id, after),
@@ -194,6 +191,8 @@ proof fn holds_its_own_line(
   claim held(:part(own.part.id), column, version, before, after)
     == mass(own, after.design.rates, column)
 
+  is_under_no_reading(own.part.id, before)
+  is_under_no_reading(own.part.id, after)
   design.lines_are_counted(version.design.items, false, own.part.id)
   prove design.times_used(version.design, own.part.id) <= 1
   prove version.ledger.listed.count(line => line.part.id == own.part.id) <= 1
@@ -203,4 +202,13 @@ proof fn holds_its_own_line(
     } else {
       0
     })
+}
+
+proof fn is_under_no_reading(part: Id, version: Version) {
+  require holds_together(version.design), is_loose(part, version)
+  claim every assembly: Id { not is_under(part, assembly, version) }
+
+  design.has_its_ids(version.design)
+  design.lines_are_counted(version.design.items, false, part)
+  prove version.ledger.listed.count(line => line.part.id == part) <= 1
 }

@@ -1,5 +1,5 @@
 // Splits the movement between two designs among its causes, so that the pieces add up to the whole.
-import ./adoption { Adoption, Placed }
+import ./adoption { Adoption }
 import ./balance { Hinge, Point }
 import ./changes { Change }
 import ./counting { Line }
@@ -266,7 +266,9 @@ fn handovers(blame: Blame) -> List<Entry> {
     }
 
     for new in adopted.put_in {
-      entries.append(transfer(new.line, blame.cause_of_adopted(new), change, blame))
+      entries.append(
+        transfer(new.line, blame.cause_of(new.line.part.id, new.within), change, blame)
+      )
     }
   }
 
@@ -294,17 +296,14 @@ pub fn Span.new(before: Version, after: Version) -> Span {
   }
 }
 
-// `proposed` gives the change that brings a part, and `replaced` the one that keeps a part out all
-// along. The sets have the assemblies whose readings count, and the rates and hinge are the later.
-type Blame {
-  span: Span,
-  proposed: Map<Id, Id>,
-  replaced: Map<Id, Id>,
-  was_weighed: Set<Id>,
-  is_weighed: Set<Id>,
-  rates: Rates,
-  hinge: Hinge,
+// Whether a part had a share of this assembly's reading, at first or at last.
+pub fn Span.counts_under(self, part: Id, assembly: Id) -> Bool {
+  @first.get(part)?.weighed_in == assembly or @last.get(part)?.weighed_in == assembly
 }
+
+// `proposed` gives the change that brings a part, and `replaced` the one that keeps a part out all
+// along. The rates and the hinge are the later design's.
+type Blame { span: Span, proposed: Map<Id, Id>, replaced: Map<Id, Id>, rates: Rates, hinge: Hinge }
 
 fn Blame.new(before: Version, after: Version) -> Blame {
   claim result.rates == after.design.rates
@@ -325,8 +324,6 @@ fn Blame.new(before: Version, after: Version) -> Blame {
     span: Span(before, after),
     proposed,
     replaced,
-    was_weighed: readings(before.ledger),
-    is_weighed: readings(after.ledger),
     rates: after.design.rates,
     hinge: after.design.hinge,
   }
@@ -366,14 +363,6 @@ fn keepers(earlier: [Change], later: [Change]) -> Map<Id, Id> {
   found
 }
 
-fn readings(ledger: Ledger) -> Set<Id> {
-  claim every id: Id {
-    result.has(id) == any line in ledger.listed { line.weighed_in == id }
-  }
-
-  Set.of(ledger.listed.filter_map(line => line.weighed_in))
-}
-
 fn Blame.cause_in(self, ledger: Ledger, line: Line) -> Cause {
   claim result == cause_for(line.part.id, ledger, self)
 
@@ -384,28 +373,9 @@ fn Blame.cause_in(self, ledger: Ledger, line: Line) -> Cause {
 // The cause that answers for a listed part, while it's within these assemblies.
 fn Blame.cause_of(self, part: Id, within: [Id]) -> Cause {
   if @replaced.get(part) is some(change) { return :change(change) }
-  if is_loose(@span.first.get(part)) and is_loose(@span.last.get(part)) { return :part(part) }
-  assembly = within.first_where(id => @was_weighed.has(id) or @ends_weighed(id, part))
-    else return :part(part)
+  assembly = within.first_where(id => @span.counts_under(part, id)) else return :part(part)
   :reading(assembly)
 }
-
-// An adoption clears the readings around its new parts, so it takes a later one to answer for them.
-fn Blame.cause_of_adopted(self, new: Placed) -> Cause {
-  part = new.line.part.id
-  if new.within.any(id => @ends_weighed(id, part)) {
-    @cause_of(part, new.within)
-  } else {
-    :part(part)
-  }
-}
-
-// Whether an assembly has a reading in the later design, or had one as this part was taken out.
-fn Blame.ends_weighed(self, assembly: Id, part: Id) -> Bool {
-  @is_weighed.has(assembly) or @span.last.get(part)?.weighed_in == assembly
-}
-
-fn is_loose(line: read Line?) -> Bool { line is some(found) and found.weighed_in is none }
 
 // How far a shift takes the balance point, in millimeters.
 pub data Drift { extended: Point, folded: Point }

@@ -154,7 +154,7 @@ fn assembly_reason(
   reason = reading_reason(assembly_in(before, id), assembly_in(after, id), cleared_in(span, id))
   if reason.kind == :removed { return reason }
 
-  readings = (before.ledger.listed + after.ledger.listed).filter_map(line => line.weighed_in)
+  readings = [reading_over(id, before), reading_over(id, after)].filter_map(outer => outer)
   (was_covered, is_covered) = (is_inside(id, before, readings), is_inside(id, after, readings))
   if was_covered != is_covered {
     weighing: List<Text> = if reason.kind == :weighings { [reason.detail] } else { [] }
@@ -164,6 +164,12 @@ fn assembly_reason(
   var others = contents.differences(id, before, after, span, causes)
   if others.is_empty() and reason.kind == :revisions { others.push("its parts' shares changed") }
   Reason { ..reason, detail: ([reason.detail] + others).join("; ") }
+}
+
+// The assembly around this one whose reading counts.
+fn reading_over(id: Id, version: Version) -> Id? {
+  around = (try version.ledger.spots.get(id)).within
+  around.first_where(outer => version.ledger.listed.any(line => line.weighed_in == outer))
 }
 
 fn is_inside(id: Id, version: Version, assemblies: [Id]) -> Bool {

@@ -134,15 +134,49 @@ test "a ticked change gives the old and new rates of its parts' own allowances" 
 const weighed = group(8, [leaf(1, 10)], reading: 11)
 
 test "a reading's line says what else happened to its parts" {
-  larger = group(8, [leaf(1, 10), leaf(2, 50)])
+  larger = group(8, [leaf(1, 10), leaf(2, 50)], reading: 60)
   expect told_of([weighed], [larger])
-    == ["Weighings | Assembly 8 | Reading of 11 kg withdrawn; 1 part added | 49000"]
+    == ["Weighings | Assembly 8 | Weighed again, 11 → 60 kg; 1 part added | 49000"]
   expect told_of([larger], [weighed])
-    == ["Weighings | Assembly 8 | Weighed whole, at 11 kg; 1 part removed | -49000"]
+    == ["Weighings | Assembly 8 | Weighed again, 60 → 11 kg; 1 part removed | -49000"]
   expect told_of([weighed], [group(8, [leaf(1, 30)])])
     == ["Weighings | Assembly 8 | Reading of 11 kg withdrawn; 1 part revised | 19000"]
   expect told_of([weighed], [group(8, [leaf(1, 10)], reading: 12, is_mirrored: true)])
     == ["Weighings | Assembly 8 | Weighed again, 11 → 12 kg; 1 part now on both sides | 13000"]
+}
+
+test "a part that goes before a reading counts, or comes after, has a line of its own" {
+  larger = group(8, [leaf(1, 10), leaf(2, 50)])
+  expect told_of([weighed], [larger]) == [
+    "Parts added | Part 2 | 1 × 50 kg | 50000",
+    "Weighings | Assembly 8 | Reading of 11 kg withdrawn | -1000",
+  ]
+  expect told_of([larger], [weighed]) == [
+    "Parts removed | Part 2 | 1 × 50 kg | -50000",
+    "Weighings | Assembly 8 | Weighed whole, at 11 kg | 1000",
+  ]
+}
+
+test "an assembly that's weighed again and moved isn't mixed up with a reading that it missed" {
+  again = group(8, [leaf(1, 10)], reading: 14)
+  expect told_of([group(9, [leaf(2, 5), weighed])], [group(9, [leaf(2, 5)], reading: 6), again])
+    == [
+      "Weighings | Assembly 8 | Weighed again, 11 → 14 kg | 3000",
+      "Weighings | Assembly 9 | Weighed whole, at 6 kg | 1000",
+    ]
+  expect told_of([group(9, [leaf(2, 5)], reading: 6), weighed], [group(9, [leaf(2, 5), again])])
+    == [
+      "Weighings | Assembly 8 | Weighed again, 11 → 14 kg | 3000",
+      "Weighings | Assembly 9 | Reading of 6 kg withdrawn | -1000",
+    ]
+}
+
+test "an assembly that stays put hasn't left a reading that's withdrawn around it" {
+  grown = group(8, [leaf(1, 10), leaf(2, 1)], reading: 11)
+  expect told_of([group(9, [weighed], reading: 14)], [group(9, [grown])]) == [
+    "Weighings | Assembly 9 | Reading of 14 kg withdrawn | -4000",
+    "Revised figures | Assembly 8 | Same reading; 1 part added | 1000",
+  ]
 }
 
 test "a reading's line names one that's been taken inside it" {
@@ -251,6 +285,19 @@ fn wording(issued: Version, now: Version) -> List<Text> {
   steps(issued, now).map(step => "{step.reason.subject}: {step.reason.detail}").sorted()
 }
 
+// A replaced part has no line, and a reading's can't name one that it covers in neither statement.
+fn moves_only_replaced_strangers(issued: Version, reweighed: Version, now: Version) -> Bool {
+  moved = now.ledger.listed.map(line => line.part.id).filter(id => {
+    reweighed.ledger.spots.get(id) is some(spot) and spot.within != now.ledger.spots[id].within
+  })
+
+  (span, told) = (Span(issued, now), steps(issued, now))
+  not moved.is_empty() and moved.all(id => {
+    now.ledger.lines.all(line => line.part.id != id)
+      and not told.any(step => step.cause is :reading(assembly) and span.counts_under(id, assembly))
+  })
+}
+
 test "whatever moves the mass after a reading is taken or withdrawn shows in the words" (
   before_issue: Edits,
   assembly: Pick,
@@ -276,6 +323,8 @@ test "whatever moves the mass after a reading is taken or withdrawn shows in the
       make(edit sooner, further)
       if wording(issued, Version(sooner.design)).is_empty() { continue }
     }
+
+    if moves_only_replaced_strangers(issued, reweighed, now) { continue }
 
     // In another order, a reading's shares are rounded differently, but come to the same.
     if further is :move(_, _) and now.ledger.spots == reweighed.ledger.spots {

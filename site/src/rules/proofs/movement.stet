@@ -16,8 +16,6 @@ spec fn is_fair(blame: Blame, before: Version, after: Version) -> Bool {
   blame.span.adoptions.is_empty()
     and indexes(blame.span.first, before.ledger.listed)
     and indexes(blame.span.last, after.ledger.listed)
-    and (every id: Id { blame.was_weighed.has(id) == dues.is_weighed(id, before) })
-    and (every id: Id { blame.is_weighed.has(id) == dues.is_weighed(id, after) })
     and (every id: Id {
       blame.replaced.get(id) == dues.keeper(id, before.design, after.design)
     })
@@ -326,7 +324,11 @@ proof fn answers_alike(part: Id, around: [Id], before: Version, after: Version, 
   design.has_its_ids(after.design)
   design.lines_are_counted(before.design.items, false, part)
   design.lines_are_counted(after.design.items, false, part)
-  prove is_loose(blame.span.first.get(part)) == dues.is_loose(part, before)
-  prove is_loose(blame.span.last.get(part)) == dues.is_loose(part, after)
-  prove every id: Id { blame.ends_weighed(id, part) == dues.is_weighed(id, after) }
+  prove every id: Id {
+    (blame.span.first.get(part)?.weighed_in == id) == dues.is_under(part, id, before)
+  }
+
+  prove every id: Id {
+    (blame.span.last.get(part)?.weighed_in == id) == dues.is_under(part, id, after)
+  }
 }
