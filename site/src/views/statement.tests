@@ -1,5 +1,5 @@
-import test_tabs { css }
-import ../fixture { issue, open_gear }
+import test_tabs { BrowserTab, css, open_tab }
+import ../fixture { fill, issue, open_gear, select_row }
 import ../rules/examples { design_of }
 import ../rules/parts { Part }
 
@@ -63,4 +63,38 @@ test "no part's count can be read as more of its number" (part: Part) {
 test "a part number that can't be seen is left out" {
   part = Part { ..examples.part(1, 1), number: "\u{feff}" }
   expect remarks(listing.rows(Version(design_of([:part(part)])))[0]) == "1 piece, estimated"
+}
+
+// A4 less the page's margins, in pixels.
+const paper_width = 688
+
+// Lays the statement out as it's printed. Nothing may stick out of the paper or of its own place.
+fn expect_fits_paper(tab: BrowserTab) {
+  tab.set_printing(true)
+  tab.resize(paper_width, 1017)
+  expect not tab.overflows_horizontally(css(".statement"))
+  expect tab.bounding_boxes(css(".statement td"))
+    .all(box => box.x + box.width <= F64(paper_width) + 0.5)
+  tab.set_printing(false)
+}
+
+test "long names with no spaces leave every figure on the paper" {
+  set_time_limit(120s)
+  title = "ECR_2027_0142_ELECTRIC_RETRACTION_ACTUATOR_TRADE_STUDY"
+  name = "MLG_SHOCK_STRUT_MAIN_FITTING_MACHINED_FORGING_300M_LH_RH_REV_C02_RELEASED"
+  tab = open_tab("/")
+  select_row(tab, "Main fitting")
+  fill(tab, [("Name", name), ("Mass of one, kg", "250")])
+  tab.click("Save")
+  tab.click("Changes")
+  tab.click("Edit Electric retraction")
+  tab.type("Title", title)
+  tab.click("Save")
+  tab.click("Statement")
+  expect tab.texts(css(".proposals tr")).has("{title} No +15.40")
+  expect tab.texts(css(".step"))
+    .any(row => row.starts_with("{name} 236 → 250 kg +28.00 +1.12 +29.12"))
+  expect_fits_paper(tab)
+  tab.click("List every part")
+  expect_fits_paper(tab)
 }
