@@ -1,7 +1,9 @@
 import test_tabs { BrowserTab, css, open_tab }
-import ../fixture { fill, issue, open_gear, select_row }
+import time
+import ../fixture { fill, issue, open_gear, select_row, small_gear }
 import ../rules/examples { design_of }
-import ../rules/parts { Part }
+import ../rules/parts { Assembly, Item, Part }
+import ../rules/tree
 
 with test_tabs
 
@@ -72,9 +74,14 @@ const paper_width = 688
 fn expect_fits_paper(tab: BrowserTab) {
   tab.set_printing(true)
   tab.resize(paper_width, 1017)
-  expect not tab.overflows_horizontally(css(".statement"))
+  expect not tab.overflows_horizontally(
+    css(".statement, .statement :is(hgroup, p, section, div, th, td)")
+  )
   expect tab.bounding_boxes(css(".statement td"))
     .all(box => box.x + box.width <= F64(paper_width) + 0.5)
+
+  // A cell that wraps is still wider than any figure in it, so none is split.
+  expect tab.bounding_boxes(css(".statement :is(tbody th, .drift)")).all(box => box.width >= 60.0)
   tab.set_printing(false)
 }
 
@@ -96,5 +103,39 @@ test "long names with no spaces leave every figure on the paper" {
     .any(row => row.starts_with("{name} 236 → 250 kg +28.00 +1.12 +29.12"))
   expect_fits_paper(tab)
   tab.click("List every part")
+  expect_fits_paper(tab)
+}
+
+fn all_called(text: Str, items: [Item]) -> List<Item> {
+  items.map(item => match item {
+    :part(part) => :part(Part { ..part, name: text, number: text })
+    :assembly(group) =>
+      :assembly(Assembly { ..group, name: text, items: all_called(text, group.items) })
+  })
+}
+
+test "whatever has been typed, and wherever, the statement fits the paper" {
+  set_time_limit(120s)
+  text =
+    each("W".repeat(45), "W".repeat(400), "Long\u{a0}name\u{a0}".repeat(20), "A word ".repeat(60))
+  var gear = small_gear()
+  gear.issue(time.Date.read("2027-01-07") else panic("that's a date"), "")
+  gear.name = text
+  gear.design.items = all_called(text, gear.design.items)
+  for id in [1, 3] {
+    tree.change_assembly(edit gear.design.items, id, it => it.reading = 200)
+  }
+
+  var titanium = copy gear.design.changes.all[0]
+  (titanium.title, titanium.adds[0].part.name, titanium.is_included) = (copy text, copy text, true)
+  gear.design.changes.put(titanium)
+
+  tab = open_gear(gear: gear)
+  issue(tab, note: text)
+  tab.click("List every part")
+
+  // The gear and the note, two causes and an inner reading, six items and three numbers, and a
+  // change.
+  expect tab.texts(css(".statement"))[0].split_text(text.trim()).list().size - 1 == 15
   expect_fits_paper(tab)
 }
