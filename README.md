@@ -71,7 +71,7 @@ Reading a sheet's cells, and choosing which listed item a row is about, are only
 - Reading and rounding a sheet's numbers.
 - The warning about an issue's date.
 - Undo, saving in the browser, several tabs at once, the files, and how an older project's adoptions are filled in. Three tabs are compared with a plain model through random edits, refusals and reloads, and test/simultaneous_saves.py has two tabs save at the same instant.
-- All that the page draws and prints, and that its controls call the rules above. Page tests read back the figures of a small gear that was worked out by hand, and some try a gear of 800 parts with 60 issues, or a review of 800 lines.
+- All that the page draws and prints, and that its controls call the rules above. Page tests read back the figures of a small gear that was worked out by hand, and some try a gear of 800 parts with 60 issues, or a review of 800 lines. The print is laid out at the width of A4, with long text in every place that can be typed.
 
 ## A part's own allowance
 **An open question for the owner:** should an own allowance be able to go below the Calculated rate? The ticket sets no such limit, but calculating that part would then raise its allowance, and allowances have to shrink as a mass becomes better known. That rule is kept, so **an own allowance below the Calculated rate counts as that rate.** The form and the statement say so. What was typed is kept, and applies if the Calculated rate comes down.
@@ -122,6 +122,7 @@ Reading a sheet's cells, and choosing which listed item a row is about, are only
 - **What a change refers to can't be deleted** until that change is edited or deleted.
 - **If another tab changes what a form is editing,** the form warns once before it saves or deletes. An adoption that's waiting for its answer is called off.
 - **An issue keeps its design, and is worked out afresh,** so a correction to the page reaches old statements too. Undo can take it back.
+- **A printed statement fits A4,** since any text that's typed wraps, in the middle of a word if it has to. A figure is never split.
 - **A date before the last issue's** is warned of once, and pressing Issue again with that date goes ahead. The same day needs no warning.
 - **Only parts have quantities,** and the list goes ten levels deep.
 - **An import** updates the item of the same name in the same assembly, adds the rest and deletes nothing. It goes by names alone, so it adds a renamed assembly again. A row with a known name and a new part number renumbers the listed part. Export a sheet to see the columns. One bad row stops it all.

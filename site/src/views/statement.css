@@ -29,6 +29,8 @@ h3 { margin: 0 0 0.4rem; break-after: avoid; }
 .pair.even { grid-template-columns: repeat(2, minmax(0, 1fr)); align-items: start; }
 .whole { break-inside: avoid; }
 .exceptions { display: block; }
+/* These hold what a user types. With break-word alone, a long word would still widen its box. */
+h2, :is(.masses, .proposals) tbody th, .statement :global(.step th) { overflow-wrap: anywhere; }
 .masses td { width: 13%; }
 .masses .group :is(th, td) { font-weight: 600; }
 
@@ -38,6 +40,8 @@ h3 { margin: 0 0 0.4rem; break-after: avoid; }
 @media screen and (max-width: 46rem) {
   .pair, .pair.even { grid-template-columns: minmax(0, 1fr); }
   section { overflow-x: auto; }
+  /* A phone's tables scroll, or their names would be squeezed to a few letters a line. */
+  :is(.masses, .proposals) tbody th, .statement :global(.step th) { overflow-wrap: break-word; }
 }
 
 @media print {

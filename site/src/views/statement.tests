@@ -136,6 +136,8 @@ test "whatever has been typed, and wherever, the statement fits the paper" {
 
   // The gear and the note, two causes and an inner reading, six items and three numbers, and a
   // change.
-  expect tab.texts(css(".statement"))[0].split_text(text.trim()).list().size - 1 == 15
+  expect tab.texts(css(".statement"))[0].split_text(text.replace("\u{a0}", " ").trim()).list().size
+      - 1
+    == 15
   expect_fits_paper(tab)
 }
