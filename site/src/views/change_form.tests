@@ -1,5 +1,7 @@
 import test_tabs { BrowserTab, css, open_tab, role }
 import ../fixture { fill, open_gear, predicted, select_row }
+import ../rules/examples { cad_sheet }
+import ../rules/project { Project }
 
 with test_tabs
 
@@ -62,6 +64,27 @@ test "a part that's put back takes its untouched copy with it" {
   expect tab.count(css(".new-part")) == 1
   tab.click(css(".chip-remove"))
   expect tab.count(css(".new-part")) == 0
+}
+
+test "putting back one of two like parts leaves the other's copy" {
+  var gear = Project.blank()
+  gear.merge(cad_sheet([
+    "1,Part,Pin,P-1,1,10,Estimated,1000,0,0,Yes,No",
+    "1,Part,Pin,P-2,1,10,Estimated,1000,0,0,Yes,No",
+  ]))
+
+  tab = open_gear(gear: gear)
+  tab.click("Changes")
+  tab.click("Propose a change")
+  for option in ["first", "last"] {
+    tab.type("Parts taken out", "pin")
+    tab.click(css(".floating-panel [role=option]:{option}-child"))
+  }
+
+  expect tab.count(css(".new-part")) == 2
+  tab.click(css(":nth-child(1 of :has(> .chip-remove)) > .chip-remove"))
+  expect tab.count(css(".new-part")) == 1 and tab.value("Name") == "Pin, new"
+  expect tab.has_text(css(".outcome"), "a difference of 0.00 kg")
 }
 
 test "a ticked change that's edited into a clash is unticked, and says so" {
