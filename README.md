@@ -69,7 +69,7 @@ Reading a sheet's cells, and choosing which listed item a row is about, are only
 - Telling namesakes apart in an import. Random sheets, with any blanks and in any order, have to change nothing if their rows are unchanged, and a changed row is checked against every part that it could have come from.
 - That a review has the right lines and worths, that Apply makes each ticked one and leaves the figures that were shown, and which assemblies it makes and deletes. All are compared with a plain model (by_hand.tests) on random gears, sheets and ticks. That the sheet just exported shows no differences is tried after random edits, and with odd names. So is that renaming any of its assemblies changes only their names.
 - Reading and rounding a sheet's numbers.
-- The warning about an issue's date.
+- The warning about an issue's date, and which copies a change's form keeps.
 - Undo, saving in the browser, several tabs at once, the files, and how an older project's adoptions are filled in. Three tabs are compared with a plain model through random edits, refusals and reloads, and test/simultaneous_saves.py has two tabs save at the same instant.
 - All that the page draws and prints, and that its controls call the rules above. Page tests read back the figures of a small gear that was worked out by hand, and some try a gear of 800 parts with 60 issues, or a review of 800 lines. The print is laid out at the width of A4, with long text in every place that can be typed.
 
@@ -119,6 +119,7 @@ Reading a sheet's cells, and choosing which listed item a row is about, are only
 - **Each leg turns rigidly about one hinge,** sideways or fore and aft. A part either swings with it or stays put, so a skewed hinge or a folding stay is an approximation. A single leg is on the centerline, and carries both of a mirrored pair. A hinge anywhere else means two legs.
 - **The side view's labels** go to the nearest place that covers the fewest circles, with the gear extended or folded. A line joins one to its mark if it has had to move.
 - **The allowances** start at 10% for estimated, 4% for calculated and 0.5% for weighed. These aren't from any standard.
+- **A change's form offers a copy of each part that's taken out.** Putting a part back takes away one untouched copy at most.
 - **What a change refers to can't be deleted** until that change is edited or deleted.
 - **If another tab changes what a form is editing,** the form warns once before it saves or deletes. An adoption that's waiting for its answer is called off.
 - **An issue keeps its design, and is worked out afresh,** so a correction to the page reaches old statements too. Undo can take it back.

@@ -89,13 +89,14 @@ pub fn ChangeDraft.add(edit self, take part: PartDraft) {
 }
 
 // A part that's newly taken out gets a copy to edit into its replacement. If the part is put back
-// before that has been touched, the copy goes too.
+// before that has been touched, the copy goes too, but not that of another part like it.
 pub fn ChangeDraft.set_replaced(edit self, ids: List<Id>, ledger: Ledger) {
   for line in ledger.listed {
     (was_out, is_out) = (@replaces.has(line.part.id), ids.has(line.part.id))
     if is_out and not was_out { @add(replacement_for(line, ledger)) }
     if was_out and not is_out {
-      @adds.retain(new => new.part != replacement_for(line, ledger))
+      untouched = replacement_for(line, ledger)
+      if @adds.find_last_where(new => new.part == untouched) is some(at) { @adds.remove(at) }
     }
   }
 
