@@ -7,6 +7,8 @@ A parts list that totals a landing gear's mass and balance point, extended and f
     stet test           # runs the tests, which need Chromium, and with --scripts Python 3 too
     stet release        # writes the site to site/dist
 
+**An open question for the owner:** should an import refuse every sheet that changes two namesakes with no numbers to tell them apart? Each such row could be either part. But then two could never be revised at once, so [they go by their order](#its-other-rules) if the sheet has a row for each, unless their places in it say otherwise.
+
 ## Using it
 It opens on an invented sample, which is 20.6 kg over its target.
 
@@ -18,6 +20,21 @@ It opens on an invented sample, which is 20.6 kg over its target.
 - **Update from CAD,** in the File menu, lists how a sheet differs from the gear, and applies the lines that you tick.
 
 Masses are in kg, to the gram. Positions are in mm with the gear extended: X aft, Y right of the centerline, and Z up. Enter one side, and mark the part or its assembly as mirrored. The *basic* mass is what's entered, and the *predicted* mass adds the allowances. The target and the balance point go by the predicted mass.
+
+## Limits
+These follow from the rules, and the owner has let them stand. [REVIEWS.md](REVIEWS.md) has an example of each.
+
+- **The page can't tell a sheet's age.** One that's older than an adoption brings back the replaced parts beside the new ones, so both count. An older one also writes over a newer reading, and brings back one that an adoption cleared. In Update from CAD, those lines start ticked.
+- **An assembly that's moved in CAD, or renamed without most of its part numbers, [is a new one](#updating-from-cad).** Its parts can then count twice, and its reading can be lost or counted twice.
+- **A placeholder number, such as "TBD", pairs unrelated parts** in Update from CAD. It counts toward matching a renamed assembly too.
+- **Import can list a part twice,** if its name differs in case, or a ticked change already puts it in.
+- **Import takes a subtotal for a weighing,** if the assembly already has a reading.
+- **A reading from a sheet comes without the form's warning about a ticked change.** If the change's parts were on the scale, its saving is taken twice.
+- **A sheet's mass is rounded to the gram before it's multiplied,** so 400 washers of 1.4 g come to 0.40 kg.
+- **Two edits can turn a reading for both sides into one for each,** which doubles it: unmirroring its parts, and then mirroring the assembly.
+- **A replaced part can still move the total.** Moved into a weighed assembly, it takes a share of the reading out with it.
+- **"Weighed whole" can stand beside a figure that isn't the reading,** if a ticked change swaps parts in that assembly.
+- **A German, Spanish or Italian browser refuses a mass such as 194,235 or 194.235,** which could be two numbers. Type 194,2350.
 
 ## Its rules
 The rules are in site/src/rules, the state is in site/src, and the views are in site/src/views. The longer proofs are in site/src/rules/proofs.
@@ -74,9 +91,8 @@ Reading a sheet's cells, and choosing which listed item a row is about, are only
 - All that the page draws and prints, and that its controls call the rules above. Page tests read back the figures of a small gear that was worked out by hand, and some try a gear of 800 parts with 60 issues, or a review of 800 lines. The print is laid out at the width of A4, with long text in every place that can be typed.
 
 ## A part's own allowance
-**An open question for the owner:** should an own allowance be able to go below the Calculated rate? The ticket sets no such limit, but calculating that part would then raise its allowance, and allowances have to shrink as a mass becomes better known. That rule is kept, so **an own allowance below the Calculated rate counts as that rate.** The form and the statement say so. What was typed is kept, and applies if the Calculated rate comes down.
-
 - **An estimated part uses its own allowance in place of the Estimated rate,** on the list or in a change. Blank means that it goes by Settings, as all parts in older projects do.
+- **An own allowance below the Calculated rate counts as that rate,** or calculating the part would raise its allowance. The form and the statement say so. What was typed is kept, and applies if the Calculated rate comes down.
 - **It's an allowance for the estimate.** With another basis, or under a reading, the part keeps it without using it.
 - **It stays with a part that's moved or adopted.** The copy that a change's form offers as a part's replacement is a new estimate, and starts with none.
 - **An exported sheet lacks it,** so only a saved project has it. Import and Update from CAD leave a listed part's alone, and give a new part none.
@@ -94,7 +110,7 @@ Reading a sheet's cells, and choosing which listed item a row is about, are only
 - **It reads an import's sheets,** with the same blanks and bad rows. But an assembly's mass without the basis Weighed is a subtotal, and is ignored.
 - **Case, outer spaces and the order of rows aren't differences.** So a name or a number that differs only in those stays as it's listed.
 - **An assembly matches by name within its parent,** with namesakes in order.
-- **A renamed assembly is known by its part numbers.** A row that's left over matches an assembly that's left over in the same parent, if more than half of each one's numbers are also the other's. Each number counts once, at any depth, and blanks and a change's new parts don't count. Given a choice, the earliest row takes the earliest assembly. It's then the same assembly in every way, and its Revised line gives both names.
+- **A renamed assembly is known by its part numbers.** A row that's left over matches an assembly that's left over in the same parent, if more than half of each one's numbers are also the other's. Each number counts once, at any depth, and blanks and a change's new parts don't count. Given a choice, the earliest row takes the earliest assembly. Names go first, so if the first of two namesakes is renamed, the other's row takes it. It's then the same assembly in every way, and its Revised line gives both names.
 - **Any other renamed or moved assembly is a new one, which can put the total wrong.** It has only the reading and mirroring that its row gives, and a change that adds to the old one still does. Covered parts move to it if their numbers match. The rest are Added while the old ones stay, so they count twice, and unless the sheet is the whole gear that goes for all of a top-level assembly. The old reading is lost if all of its parts leave, and still counts in full if one stays.
 - **The sheet covers** all that's in the top-level assemblies that its rows match, and the top-level parts if it has any. So one row covers only the first of two namesakes. *This sheet is the whole gear* covers everything.
 - **Rows pair off with covered parts** by number in the same assembly, then by number anywhere, and then by name in the same assembly. A blank number matches nothing. Given a choice, namesakes pair first, then the nearest, and then the earliest row and part. So the rows' order does count among namesake assemblies, and among parts that only their other values tell apart. A matched part is still the same part to changes and statements.

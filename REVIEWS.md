@@ -1,4 +1,5 @@
 # Reviews
+The five bugs below have since been fixed, and so have the first review's three cases of a renamed assembly. README.md gives the other cases for the owner as its rules and limits.
 
 ## 2027-01-09, of ec7d054
 Two bugs, both in how Import tells apart parts with one name. Both were seen on the built page, in Chromium.
