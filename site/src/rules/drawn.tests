@@ -134,7 +134,9 @@ pub fn move(edit gear: Project, item: Pick, parent: Pick) {
   items = plain.flattened(gear.design.items).map(it => it.0)
   homes = items.filter(it => it.is_assembly()).map(it => some(it.id())) + [none]
   id = chosen(items, item)?.id() else return
-  gear.move(id, homes[parent % homes.size], none) catch :inside_itself | :too_deep | :alters_reading(_) {}
+  gear.move(id, homes[parent % homes.size], none) catch :inside_itself
+    | :too_deep
+    | :alters_reading(_) {}
 }
 
 pub fn parts_mass(kg: Light) -> parts.Mass { kg }

@@ -94,6 +94,13 @@ test "any of a list's rows, in any order, update their own items and no others" 
   expect merged(listed, sheet) == merged([], wanted)
 }
 
+test "changed rows go by their order, unless their places in a full sheet say otherwise" {
+  listed: List<Item> = [bolt(1, 1), bolt(2, 2), bolt(3, 3)]
+  expect merged(listed, [bolt(0, 1), bolt(0, 20), bolt(0, 30)])
+    == [bolt(1, 1), bolt(2, 20), bolt(3, 30)]
+  expect merged(listed, [bolt(0, 30), bolt(0, 20), bolt(0, 1)]) fails :ambiguous("Bolt")
+}
+
 // Pins have so few values that a row often fits several. `blanks` are the cells that a pin's row
 // leaves empty, and `place` sorts a sheet, or leaves the row out.
 type Number = blank | first | second

@@ -10,14 +10,22 @@ pub fn tell_apart(likenesses: [List<Likeness>], items: Size) -> List<Int?>? {
   rows = positions(likenesses.size)
   var pairs = Pairs { holders: List.filled_by(items, _ => none), choices: rows.map(_ => []) }
   var unchanged = List<Int>(), changed = List<Int>()
+
+  // An item that couldn't be freed once never can be, and searching again takes seconds.
+  var stuck = Set<Int>()
   for likeness in Likeness.all {
     fits = likenesses.map(own => fitting(own, likeness))
 
     // If several rows want one item, the row in its place has it.
     for row in rows.sorted_by(it => not fits[it].has(it)) {
-      if pairs.holders.has(row) or not pairs.holders.has(none) { continue }
-      if not pairs.limit(row, fits[row]) { continue }
-      if likeness == :same { unchanged.push(row) } else { changed.push(row) }
+      if pairs.holders.has(row) or fits[row].all(at => stuck.has(at)) { continue }
+      if not pairs.limit(row, fits[row]) {
+        stuck.extend(fits[row])
+      } else if likeness == :same {
+        unchanged.push(row)
+      } else {
+        changed.push(row)
+      }
     }
   }
 

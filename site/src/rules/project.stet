@@ -50,8 +50,7 @@ pub fn Refusal.message(self) -> Text {
     :inside_itself => "An assembly can't go inside itself."
     :too_deep => "The list can't be more than {max_levels} levels deep."
     :needed_by(change) => "The change “{change}” refers to this. Edit or delete that change first."
-    :ambiguous(name) =>
-      "Several items in one assembly are called “{name}”. Put them all in the sheet, in the list's order."
+    :ambiguous(name) => "Several items in one assembly are called “{name}”. Put them all in the sheet, in the list's order."
     :half_a_reading(line) =>
       "An assembly has either a mass with the basis Weighed, or neither, on line {line}."
     :alters_reading(assembly) => "This would alter whether the reading of “{assembly}” is for one side or both. Clear that reading first, and enter it again afterward."
