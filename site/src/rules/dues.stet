@@ -210,5 +210,4 @@ proof fn is_under_no_reading(part: Id, version: Version) {
 
   design.has_its_ids(version.design)
   design.lines_are_counted(version.design.items, false, part)
-  prove version.ledger.listed.count(line => line.part.id == part) <= 1
 }

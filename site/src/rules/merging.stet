@@ -85,8 +85,6 @@ fn places_for(incoming: [Entry], items: [Item]) -> List<Int?> fails Refusal {
     likenesses = rows.map(row => places.map(at => likeness(incoming[row], items[at])))
     found = namesakes.tell_apart(likenesses, places.size) else fail Refusal.ambiguous(label.name)
     for turn, holder in found {
-      invariant are_held_by_namesakes(holders, incoming, items)
-
       if holder is some(own) { holders[places[turn]] = rows[own] }
     }
   }

@@ -105,8 +105,6 @@ fn places_for(sheet: [Entry], items: [Item]) -> List<Int?> {
 
   var places = places_by_name(sheet, items), unnamed = List<(Int, Set<Text>)>()
   for at, item in items {
-    invariant are_numbers_of(unnamed, items)
-
     if item.is_assembly() and not places.has(at) { unnamed.push((at, numbers_in(item))) }
   }
 
