@@ -7,8 +7,6 @@ A parts list that totals a landing gear's mass and balance point, extended and f
     stet test           # runs the tests, which need Chromium, and with --scripts Python 3 too
     stet release        # writes the site to site/dist
 
-**An open question for the owner:** should an import refuse every sheet that changes two namesakes with no numbers to tell them apart? Each such row could be either part. But then two could never be revised at once, so [they go by their order](#its-other-rules) if the sheet has a row for each, unless their places in it say otherwise.
-
 ## Using it
 It opens on an invented sample, which is 20.6 kg over its target.
 
@@ -28,6 +26,7 @@ These follow from the rules, and the owner has let them stand. [REVIEWS.md](REVI
 - **An assembly that's moved in CAD, or renamed without most of its part numbers, [is a new one](#updating-from-cad).** Its parts can then count twice, and its reading can be lost or counted twice.
 - **A placeholder number, such as "TBD", pairs unrelated parts** in Update from CAD. It counts toward matching a renamed assembly too.
 - **Import can list a part twice,** if its name differs in case, or a ticked change already puts it in.
+- **A sheet in another order can swap changed namesakes.** If nothing else tells them apart, Import goes by their order.
 - **Import takes a subtotal for a weighing,** if the assembly already has a reading.
 - **A reading from a sheet comes without the form's warning about a ticked change.** If the change's parts were on the scale, its saving is taken twice.
 - **A sheet's mass is rounded to the gram before it's multiplied,** so 400 washers of 1.4 g come to 0.40 kg.
