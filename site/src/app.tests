@@ -1,8 +1,8 @@
 import test_tabs { BrowserTab, css, open_tab, role }
-import time
-import ./fixture { long_sheet, open_gear, predicted, select_row, set_mass }
+import ./fixture { open_gear, predicted, select_row, set_mass }
+import ./rules/example_sheets { long_list, with_rows }
+import ./rules/examples
 import ./rules/project { Project }
-import ./rules/sheet
 
 with test_tabs
 
@@ -103,11 +103,8 @@ test "random use doesn't break the page" {
 
 test "a gear of 800 parts can be edited, issued and explained" {
   set_time_limit(120s)
-  var gear = Project.blank()
-  gear.merge(sheet.read(long_sheet(20, 40)))
-  for _ in 0..5 {
-    gear.issue(time.Date.read("2027-01-08") else panic("that's a date"), "")
-  }
+  var gear = with_rows(Project.blank(), long_list(20, 40))
+  for _ in 0..5 { examples.issue(edit gear) }
 
   tab = open_gear(gear: gear)
   expect predicted(tab) == "2,640.0 kg"

@@ -11,11 +11,11 @@
 // (1000, 3000, 2000), and the leg swings 90° inboard.
 import test_tabs { BrowserTab, css, open_blank_tab }
 import ./rules/changes { Addition, Change }
+import ./rules/example_sheets { sheet_of }
 import ./rules/examples { design_of, xyz }
 import ./rules/growth
 import ./rules/parts { Assembly, Part }
 import ./rules/project { Project }
-import ./rules/sheet
 
 const strut = Part { id: 2, name: "Strut", mass: 100, at: xyz(1000, 3000, 1000), swings: true }
 const brake = Part { id: 5, name: "Brake", mass: 50, at: xyz(1200, 3000, 0), swings: true }
@@ -97,10 +97,12 @@ pub fn choose(tab: BrowserTab, name: Str, text: Str) {
   )
 }
 
+pub fn import_rows(tab: BrowserTab, rows: List<Text>) { choose(tab, "parts.csv", sheet_of(rows)) }
+
 // Opens the review of a sheet that has these rows.
 pub fn update_from(tab: BrowserTab, rows: List<Text>) {
   tab.click("File")
-  tab.add_file("cad.csv", "text/csv", (sheet.write([]) + rows.join("\n")).bytes)
+  tab.add_file("cad.csv", "text/csv", sheet_of(rows).bytes)
   tab.type(css(`input[accept^="text/csv"]`), "cad.csv")
 }
 
@@ -115,19 +117,4 @@ pub fn set_mass(tab: BrowserTab, name: Str, kg: Str) {
   select_row(tab, name)
   tab.type("Mass of one, kg", kg)
   tab.click("Save")
-}
-
-// Each part is estimated and mirrored, so one of 1.5 kg is 3.3 kg with its allowance.
-pub fn long_sheet(assemblies: Int, parts_each: Int, kg: Str = "1.5") -> Text {
-  var text = "Level,Kind,Name,Part number,Quantity,Mass kg,Basis,X mm,Y mm,Z mm,Swings,Mirrored\n"
-  for assembly in 0..assemblies {
-    text.add("1,Assembly,Assembly {assembly},,,,,,,,,Yes\n")
-    for part in 0..parts_each {
-      text.add(
-        "2,Part,Part {assembly}.{part},,1,{kg},Estimated,{part * 30},{2500 + part * 20},{assembly * 100},Yes,No\n"
-      )
-    }
-  }
-
-  text
 }

@@ -2,9 +2,9 @@
 // kg before its allowance.
 import test_tabs { BrowserTab, css, open_tab }
 import ./fixture {
-  choose, downloaded, fill, issue, kept, open_gear, predicted, rows, select_row, update_from,
+  downloaded, fill, import_rows, issue, kept, open_gear, predicted, rows, select_row, update_from,
 }
-import ./rules/review { exported }
+import ./rules/example_sheets { exported }
 import ./rules/sample
 import ./rules/sheet
 
@@ -169,7 +169,7 @@ test "a sheet lacks an own allowance, and neither an update nor an import distur
 
   tab.click("Undo")
   expect predicted(tab) == "2,303.3 kg"
-  choose(tab, "heavier.csv", sheet.write([]) + heavier.join("\n"))
+  import_rows(tab, heavier)
   expect predicted(tab) == "2,305.2 kg" and row_of(tab, harness) == "Estimated 30% 15.00 4.50 19.50"
 }
 

@@ -1,19 +1,12 @@
 import random
 import test_tabs { BrowserTab, css, open_tab, role }
-import time
-import ./fixture {
-  choose, downloaded, issue, kept, long_sheet, open_gear, predicted, set_mass, small_gear,
-}
+import ./fixture { choose, downloaded, issue, kept, open_gear, predicted, set_mass, small_gear }
+import ./rules/example_sheets { long_list, with_rows }
 import ./rules/examples { xyz }
 import ./rules/figures
 import ./rules/parts { Assembly, Item, Kg, Maturity, Part }
-import ./rules/sheet
 
 with test_tabs
-
-fn issue_now(edit gear: Project) {
-  gear.issue(time.Date.read("2027-01-08") else panic("that's a date"), "")
-}
 
 fn open_file(tab: BrowserTab, gear: Project) {
   choose(tab, "gear.json", gear.to_text())
@@ -32,11 +25,11 @@ test "a gear of 800 parts keeps its 60 issues through a reload" {
   set_time_limit(300s)
   var gear = Project.blank()
   for number in 1..=60 {
-    gear.merge(sheet.read(long_sheet(40, 20, kg: "1.{number.zero_pad(3)}")))
-    issue_now(edit gear)
+    gear = with_rows(gear, long_list(40, 20, kg: "1.{number.zero_pad(3)}"))
+    examples.issue(edit gear)
   }
 
-  gear.merge(sheet.read(long_sheet(40, 20)))
+  gear = with_rows(gear, long_list(40, 20))
   tab = open_tab("/")
   open_file(tab, gear)
   expect predicted(tab) == "2,640.0 kg"
@@ -111,7 +104,7 @@ test "whatever is shown comes back after a reload, though its 60 issues share no
   var gear = Project.blank()
   for seed in 0..60 {
     redesign(edit gear, u64(seed))
-    issue_now(edit gear)
+    examples.issue(edit gear)
   }
 
   tab = open_tab("/")

@@ -1,6 +1,5 @@
-import time
 import ./changes { Addition, Change }
-import ./examples { addition, change, group, leaf, project_of }
+import ./examples { addition, change, group, issue, leaf, project_of }
 import ./figures { directions, kg, signed_kg }
 import ./movement { Version }
 import ./parts { Assembly, Id, Mass, Part, Position }
@@ -14,10 +13,6 @@ const link = "Upper torque link, titanium"
 const titanium = "Titanium torque links"
 const titanium_adopted = "Design changes | {titanium} | Adopted | −17.60 +1.44 −16.16"
 const link_weighed = "Weighings | {link} | Estimated → Weighed; 9.1 → 10.4 kg | +2.60 −1.72 +0.88"
-
-fn issue(edit gear: Project) {
-  gear.issue(time.Date.read("2027-01-08") else panic("that's a date"), "")
-}
 
 // The sample with statement 4 issued, which counts the titanium links.
 fn issued_sample() -> Project {

@@ -1,7 +1,8 @@
 import ./design { Design }
 import ./drawn { Edits }
 import ./entries { Entry }
-import ./examples { addition, cad_sheet, change, design_of, group, leaf, part, rows_for }
+import ./example_sheets { cad_sheet, rows_for }
+import ./examples { addition, change, design_of, group, leaf, part }
 import ./parts { Maturity }
 
 fn found_in(gear: Design, sheet: [Entry], is_whole: Bool = false) -> List<Difference> {

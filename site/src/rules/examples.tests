@@ -1,12 +1,11 @@
-// Short ways to write parts and assemblies in tests.
+// Short ways to write parts, assemblies and projects in tests.
+import time
 import ./balance { Hinge, Point }
 import ./changes { Addition, Change, Changes }
 import ./design { Design }
-import ./entries { Entry }
 import ./growth { Rates }
 import ./parts { Assembly, Id, Item, Mass, Millimeters, Part, Percent, Position }
 import ./project { Project }
-import ./sheet
 
 pub fn part(id: Id, mass: Mass) -> Part {
   Part { id, name: "Part {id}", mass, at: Position { x: 0, y: 0, z: 0 } }
@@ -25,19 +24,6 @@ pub fn group(
   is_mirrored: Bool = false,
 ) -> Item {
   :assembly(Assembly { id, name: "Assembly {id}", items, reading, is_mirrored })
-}
-
-// These items as an exported sheet gives them.
-pub fn rows_for(items: [Item]) -> List<Entry> {
-  if items.is_empty() { return [] }
-  sheet.read(sheet.write(items)) catch _ { panic("an exported sheet can be read") }
-}
-
-// A sheet from CAD with these rows.
-pub fn cad_sheet(rows: [Str]) -> List<Entry> {
-  sheet.read(sheet.write([]) + rows.join("\n"), has_subtotals: true) catch problem {
-    panic("the test's sheet is wrong: {problem.message}")
-  }
 }
 
 pub fn xyz(x: Millimeters, y: Millimeters, z: Millimeters) -> Position { Position { x, y, z } }
@@ -75,4 +61,8 @@ pub fn addition(assembly: Id?, id: Id, mass: Mass) -> Addition {
 
 pub fn project_of(take items: List<Item>, proposals: [Change] = []) -> Project {
   Project { name: "Test gear", design: design_of(items, proposals: proposals), next_id: 100 }
+}
+
+pub fn issue(edit gear: Project, note: Str = "") {
+  gear.issue(time.Date.read("2027-01-08") else panic("that's a date"), note)
 }

@@ -1,6 +1,7 @@
 // What a sheet does to a project, from its text on.
 import ./differences
 import ./drawn { Edits, Light }
+import ./example_sheets { rows_in, sheet_of, with_rows }
 import ./examples { group, part, project_of }
 import ./figures
 import ./movement { Version }
@@ -11,14 +12,13 @@ import ./sheet
 
 type Cells = List<List<Text>>
 
-// The exported sheet, with its header. No cell in these tests has a comma or a quote.
+// The exported rows. No cell in these tests has a comma or a quote.
 fn cells_of(gear: Project) -> Cells {
-  lines = sheet.write(gear.design.items).replace(`"`, "").replace("'", "").lines()
-  lines.map(line => line.split(',').list().map(cell => copy cell))
+  rows_in(sheet.write(gear.design.items)).map(row => row.split(',').list().map(cell => copy cell))
 }
 
 fn import_cells(edit gear: Project, cells: Cells) {
-  gear.merge(sheet.read(cells.map(row => row.join(",")).join("\n")))
+  gear.merge(sheet.read(sheet_of(cells.map(row => row.join(",")))))
 }
 
 // An assembly with a part in it, inside another assembly.
@@ -41,13 +41,13 @@ fn gear_with(values: Values, number: Str) -> Project {
 
 // The cells that a row may leave blank.
 table Optional      | row: Int | column: Int {
-  assembly_mass     | 2        | 5
-  assembly_basis    | 2        | 6
-  assembly_mirrored | 2        | 11
-  number            | 3        | 3
-  quantity          | 3        | 4
-  swings            | 3        | 10
-  mirrored          | 3        | 11
+  assembly_mass     | 1        | 5
+  assembly_basis    | 1        | 6
+  assembly_mirrored | 1        | 11
+  number            | 2        | 3
+  quantity          | 2        | 4
+  swings            | 2        | 10
+  mirrored          | 2        | 11
 }
 
 test "each filled cell sets its value, and each blank one leaves it" (
@@ -66,7 +66,7 @@ test "each filled cell sets its value, and each blank one leaves it" (
   }
 
   // A mass with no basis may be a subtotal, and a basis with no mass is no reading.
-  if wanted[2][5].is_empty() != wanted[2][6].is_empty() {
+  if wanted[1][5].is_empty() != wanted[1][6].is_empty() {
     expect import_cells(edit gear, cells) fails _
     expect gear == gear_with(listed, "A1")
     return
@@ -77,8 +77,8 @@ test "each filled cell sets its value, and each blank one leaves it" (
 }
 
 fn reading_after(reading: Mass?, row: Str) -> Mass? {
-  var gear = project_of([group(1, [], reading: reading)])
-  import_cells(edit gear, [cells_of(gear)[0], ["1,Assembly,Assembly 1,,,{row},,,,,"]])
+  listed = project_of([group(1, [], reading: reading)])
+  gear = with_rows(listed, ["1,Assembly,Assembly 1,,,{row},,,,,"])
   :assembly(assembly) = gear.design.items[0] else panic("it's still an assembly")
   assembly.reading
 }
@@ -90,11 +90,7 @@ test "a mass or a basis alone is only taken for an assembly that has a reading" 
 }
 
 test "a new assembly's subtotal isn't taken for a reading" {
-  var gear = project_of([])
-  expect import_cells(edit gear, [
-    cells_of(gear)[0],
-    ["1,Assembly,Leg,,,200,,,,,,"],
-  ]) fails Refusal.half_a_reading(2)
+  expect with_rows(project_of([]), ["1,Assembly,Leg,,,200,,,,,,"]) fails Refusal.half_a_reading(2)
 }
 
 fn imported_again(take gear: Project) -> Project {
@@ -152,11 +148,6 @@ test "importing the sheet that was just exported changes nothing, however things
   expect imported_again(gear) == gear
   exported = sheet.read(sheet.write(items), has_subtotals: true)
   expect differences.find(outline.Outline(items, exported, true), []).is_empty()
-}
-
-fn with_rows(take gear: Project, rows: [Str]) -> Project {
-  gear.merge(sheet.read(sheet.write([]) + rows.join("\n")))
-  gear
 }
 
 fn predicted(gear: Project) -> Text { figures.kg(Version(gear.design).whole().grams, places: 1) }

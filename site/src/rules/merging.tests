@@ -1,5 +1,6 @@
 import ./entries { AssemblyEntry, PartEntry }
-import ./examples { group, leaf, part, rows_for }
+import ./example_sheets { rows_for }
+import ./examples { group, leaf, part }
 import ./parts { Mass }
 import ./project
 

@@ -1,4 +1,5 @@
-import ./examples { cad_sheet, group, leaf, part, rows_for }
+import ./example_sheets { cad_sheet, rows_for }
+import ./examples { group, leaf, part }
 
 fn called(name: Str, id: Id, take items: List<Item>) -> Item {
   :assembly(Assembly { id, name, items })
@@ -13,7 +14,7 @@ fn assembly(level: Int, name: Str) -> Text { "{level},Assembly,{name},,,,,,,,," 
 fn pin(level: Int) -> Text { "{level},Part,Pin,,1,1,Estimated,0,0,0,," }
 
 fn outline_of(rows: List<Text>, is_whole: Bool = false) -> Outline {
-  Outline(gear(), cad_sheet([rows.join("\n")]), is_whole)
+  Outline(gear(), cad_sheet(rows), is_whole)
 }
 
 fn covered(rows: List<Text>, is_whole: Bool = false) -> List<Id> {

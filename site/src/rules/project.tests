@@ -1,5 +1,6 @@
 import ./drawn { Edits }
-import ./examples { addition, change, group, leaf, part, project_of }
+import ./example_sheets { rows_for }
+import ./examples { addition, change, group, issue, leaf, part, project_of }
 import ./parts { Mass }
 import ./plain
 
@@ -58,7 +59,7 @@ test "the deepest list that's allowed can be saved and read back" {
   }
 
   expect project.save_part(part(unsaved, 1), parent) fails :too_deep
-  project.issue(time.Date.read("2027-01-08") else panic("that's a date"), "")
+  issue(edit project)
   expect Project.from_text(project.to_text()) == project
 }
 
@@ -93,7 +94,7 @@ test "a project opens again after any edits on either side of an issue" (
   later: Edits,
 ) {
   var project = drawn.gear_after(earlier)
-  project.issue(time.Date.read("2027-01-08") else panic("that's a date"), "")
+  issue(edit project)
   issued = copy project.issues
   for step in later { drawn.make(edit project, step) }
   expect project.issues == issued
@@ -102,9 +103,7 @@ test "a project opens again after any edits on either side of an issue" (
 
 test "a project's text is the same when its issues are written apart" (edits: Edits, name: Text) {
   var project = Project { ..drawn.gear_after(edits), name: name + `"issues":[]` }
-  for _ in 0..each(0, 2) {
-    project.issue(time.Date.read("2027-01-08") else panic("that's a date"), name)
-  }
+  for _ in 0..each(0, 2) { issue(edit project, note: name) }
 
   expect project.to_text_with(issues_to_text(project.issues)) == project.to_text()
 }
@@ -143,7 +142,7 @@ test "however a gear is mirrored or unmirrored, each part weighs the same on one
     match way {
       :marking => project.save_assembly(marked, none)
       :moving => project.move(900, 902, none)
-      :importing => project.merge(examples.rows_for([:assembly(marked)]))
+      :importing => project.merge(rows_for([:assembly(marked)]))
     }
   } catch _ {
     is_refused = true

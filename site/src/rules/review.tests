@@ -2,56 +2,21 @@
 // updated from their own.
 import ./counting
 import ./drawn { Edits }
-import ./examples { cad_sheet, rows_for }
+import ./example_sheets {
+  cad_sheet, controls_with_door, exported, heavier_brake, renamed_strut, rows_for, side_stay,
+  titanium_links,
+}
 import ./figures { kg, signed_kg }
 import ./parts { Part }
 import ./proposing
 import ./sample
-import ./sheet
-
-pub const side_stay: List<Text> = [
-  "1,Assembly,SIDE STAY,,,90.5,Calculated,,,,,",
-  "2,Part,Upper stay,32-12-010,1,35,Calculated,1.766E+04,2620,2830,,",
-  "2,Part,Lower side stay,32-12-021,1,27.6000000000000014,Calculated,17680,3280,2200,,",
-  "2,Part,Downlock springs,32-12-040,3,2.1,Calculated,17670,3050,2620,,",
-  "2,Part,Cardan joints,32-12-050,2,5.2,Estimated,17670,2950,2520,,",
-  "2,Part,Lock stay,32-12-070,1,8,Calculated,17670,3200,2700,Yes,",
-]
-
-// The rows of the sample's export, without their quotes and marks, and with these words replaced.
-pub fn exported(swaps: List<(Str, Str)> = []) -> List<Text> {
-  var text = sheet.write(sample.main_gear().design.items).replace(`"`, "").replace("'", "")
-  for (was, now) in swaps {
-    if not text.contains(was) { panic("the export has no “{was}”") }
-    text = text.replace(was, now)
-  }
-
-  text.lines()[1..].map(line => copy line)
-}
-
-pub fn controls_with_door() -> List<Text> {
-  rows = exported()
-  rows[rows.size - 5..] + ["2,Part,Door actuator,32-31-040,1,9.2,Estimated,17050,760,2450,No,No"]
-}
-
-pub fn heavier_brake(assembly: Str) -> List<Text> {
-  exported(swaps: [("32-42-130,1,64.000", "32-42-130,1,70"), ("194.200,Weighed", assembly)])
-    .filter(row => not row.contains("Inboard brake fan"))
-}
-
-pub fn titanium_links() -> List<Text> {
-  exported(swaps: [
-    ("Upper torque link,32-11-210,1,13.600", `"Upper torque link, titanium",32-11-211,1,9.3`),
-    ("Lower torque link,32-11-220,1,13.100", `"Lower torque link, titanium",32-11-221,1,9`),
-  ])
-}
 
 fn review_of(
   rows: List<Text>,
   gear: Project = sample.main_gear(),
   is_whole: Bool = false,
 ) -> Review {
-  Review(gear, cad_sheet([rows.join("\n")]), is_whole)
+  Review(gear, cad_sheet(rows), is_whole)
 }
 
 fn offers(review: Review) -> List<Text> {
@@ -125,13 +90,6 @@ test "a change holds the lines that would do its work, until it's adopted" {
   proposing.adopt(edit gear, gear.design.changes.all[0].id)
   review = review_of(titanium_links(), gear: gear)
   expect offers(review) == ["Revised −0.68", "Revised −0.64"] and mass(review) == "2,299.3"
-}
-
-pub fn renamed_strut() -> List<Text> {
-  exported(swaps: [
-    ("Assembly,Shock strut", "Assembly,Shock strut assy"),
-    ("Assembly,Damper", "Assembly,Damper unit"),
-  ])
 }
 
 test "a renamed assembly is revised where it is, and its parts stay in it" {

@@ -1,8 +1,9 @@
 import ./differences
-import ./examples { cad_sheet, group, leaf }
+import ./example_sheets { cad_sheet }
+import ./examples { group, leaf }
 import ./outline { Outline }
 
-fn told(rows: [Str]) -> List<Text> {
+fn told(rows: [Text]) -> List<Text> {
   items = [group(1, [group(2, [leaf(3, 1)])], reading: 9, is_mirrored: true), leaf(4, 1)]
   differences.find(Outline(items, cad_sheet(rows), false), []).map(difference => {
     words = Index(items).words(difference.update)

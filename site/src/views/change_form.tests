@@ -1,6 +1,6 @@
 import test_tabs { BrowserTab, css, open_tab, role }
 import ../fixture { fill, open_gear, predicted, select_row }
-import ../rules/examples { cad_sheet }
+import ../rules/example_sheets { cad_sheet }
 import ../rules/project { Project }
 
 with test_tabs

@@ -1,5 +1,6 @@
 import test_tabs { BrowserTab, css, open_tab }
-import ../fixture { choose, downloaded, kept, open_gear, predicted, small_gear }
+import ../fixture { choose, downloaded, import_rows, kept, open_gear, predicted, small_gear }
+import ../rules/example_sheets { rows_in }
 
 with test_tabs
 
@@ -54,15 +55,8 @@ test "a row that could be either of two parts changes nothing" {
   expect predicted(tab) == "477.5 kg"
 }
 
-const header = "Level,Kind,Name,Part number,Quantity,Mass kg,Basis,X mm,Y mm,Z mm,Swings,Mirrored"
-
-fn import_rows(tab: BrowserTab, rows: [Str]) {
-  choose(tab, "parts.csv", "{header}\n{rows.join("\n")}")
-}
-
-// The sheet has quotes, and a mark before a number that a spreadsheet might take for a date.
 fn has_row(tab: BrowserTab, row: Str) -> Bool {
-  downloaded(tab, "Export a spreadsheet").replace(`"`, "").replace("'", "").lines().has(row)
+  rows_in(downloaded(tab, "Export a spreadsheet")).has(row)
 }
 
 test "a row that only names an assembly leaves it weighed and mirrored" {

@@ -1,11 +1,11 @@
 import test_tabs { BrowserTab, css, open_tab, role }
-import ../fixture { choose, kept, long_sheet, open_gear, predicted, rows, set_mass, update_from }
-import ../rules/project { Project }
-import ../rules/review {
-  controls_with_door, exported, heavier_brake, renamed_strut, side_stay, titanium_links,
+import ../fixture { import_rows, kept, open_gear, predicted, rows, set_mass, update_from }
+import ../rules/example_sheets {
+  controls_with_door, exported, heavier_brake, long_list, renamed_strut, side_stay, titanium_links,
+  with_rows,
 }
+import ../rules/project { Project }
 import ../rules/sample
-import ../rules/sheet
 
 with test_tabs
 
@@ -158,7 +158,7 @@ test "a held line names its change, has no worth, and can't be ticked" {
 test "an edit that would be refused shows why in place of the figures, until it's unticked" {
   tab = open_gear(gear: Project.blank())
   pin = "2,Part,Pin,,1,1,Estimated,0,0,0,,Yes"
-  choose(tab, "pair.csv", "{sheet.write([])}1,Assembly,Pair,,,2,Weighed,,,,,No\n{pin}")
+  import_rows(tab, ["1,Assembly,Pair,,,2,Weighed,,,,,No", pin])
   update_from(tab, ["1,Assembly,Pair,,,,,,,,,Yes", pin])
   expect tab.has_text(role(:alert), "whether the reading of “Pair” is for one side or both")
   expect masses(tab).is_empty() and tab.is_disabled("Apply")
@@ -226,10 +226,8 @@ test "on any screen, the figures and the buttons stay in view at the end of a lo
 // Each part goes from 3.3 kg with its allowance to 3.52 kg.
 test "a review of 800 lines can be ticked and applied" {
   set_time_limit(120s)
-  var gear = Project.blank()
-  gear.merge(sheet.read(long_sheet(40, 20)))
-  tab = open_gear(gear: gear)
-  update_from(tab, long_sheet(40, 20, kg: "1.6").lines()[1..].map(row => copy row))
+  tab = open_gear(gear: with_rows(Project.blank(), long_list(40, 20)))
+  update_from(tab, long_list(40, 20, kg: "1.6"))
   expect tab.count(css(".review .worth", text: "+0.22 kg")) == 800
   expect masses(tab) == ["2,640.0 kg", "2,816.0 kg"]
   tab.click("Revised: tick none")

@@ -1,5 +1,4 @@
 import test_tabs { BrowserTab, css, open_tab }
-import time
 import ../fixture { fill, issue, open_gear, select_row, small_gear }
 import ../rules/examples { design_of }
 import ../rules/parts { Assembly, Item, Part }
@@ -119,7 +118,7 @@ test "whatever has been typed, and wherever, the statement fits the paper" {
   text =
     each("W".repeat(45), "W".repeat(400), "Long\u{a0}name\u{a0}".repeat(20), "A word ".repeat(60))
   var gear = small_gear()
-  gear.issue(time.Date.read("2027-01-07") else panic("that's a date"), "")
+  examples.issue(edit gear)
   gear.name = text
   gear.design.items = all_called(text, gear.design.items)
   for id in [1, 3] {
