@@ -108,9 +108,7 @@ test "a gear of 800 parts can be edited, issued and explained" {
 
   tab = open_gear(gear: gear)
   expect predicted(tab) == "2,640.0 kg"
-  select_row(tab, "Part 0.1")
-  tab.type("Mass of one, kg", "2.5")
-  tab.click("Save")
+  set_mass(tab, "Part 0.1", "2.5")
   tab.click("Statement")
   expect tab.texts(css(".step th")) == ["Part 0.1 1.5 → 2.5 kg"]
   expect tab.has_text(css(".gist"), "risen by 2.20 kg")

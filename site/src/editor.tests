@@ -1,14 +1,12 @@
 import test_tabs { BrowserTab, css, open_tab }
-import ./fixture { kept, open_gear, predicted, select_row }
+import ./fixture { kept, open_gear, predicted, select_row, weigh }
 
 with test_tabs
 
 test "renaming an assembly doesn't erase a reading that another tab has entered meanwhile" {
   (first, second) = (open_gear(), open_tab("/"))
   select_row(first, "Wheel set")
-  select_row(second, "Wheel set")
-  second.type("Scale reading for one side, kg", "104")
-  second.click("Save")
+  weigh(second, "Wheel set", "104")
   first.type("Name", "Wheels")
   first.click("Save")
   expect predicted(first) == "469.2 kg"
@@ -32,7 +30,7 @@ fn open_form(tab: BrowserTab, thing: Thing) {
   }
 }
 
-fn revise(tab: BrowserTab, thing: Thing, kg: Int) {
+fn save_in_form(tab: BrowserTab, thing: Thing, kg: Int) {
   open_form(tab, thing)
   tab.type(thing.field, "{kg}")
   tab.click("Save")
@@ -53,7 +51,7 @@ test "any form warns once before it goes over what another tab did to the same t
   for turn, button in ["Save", "Delete"] {
     for thing in Thing.all.filter(it => it != :settings or button == "Save") {
       open_form(first, thing)
-      revise(second, thing, 70 + turn)
+      save_in_form(second, thing, 70 + turn)
       first.type(thing.field, "99")
       expect not is_saved_by(first, button)
       expect is_saved_by(first, button)
@@ -66,7 +64,7 @@ test "no form warns of what another tab did to something else" {
   (first, second) = (open_gear(), open_tab("/"))
   for turn, thing in Thing.all {
     open_form(first, thing)
-    for other in Thing.all.filter(it => it != thing) { revise(second, other, 70 + turn) }
+    for other in Thing.all.filter(it => it != thing) { save_in_form(second, other, 70 + turn) }
     first.type(thing.field, "99")
     expect is_saved_by(first, "Save")
   }
@@ -79,9 +77,7 @@ test "a change is only adopted as it was when the page asked" {
   if each(true, false) {
     for label in ["Changes", "Use Shorter instead"] { second.click(label) }
   } else {
-    select_row(second, "Leg")
-    second.type("Scale reading for one side, kg", "180")
-    second.click("Save")
+    weigh(second, "Leg", "180")
   }
 
   expect not is_saved_by(first, "Adopt")

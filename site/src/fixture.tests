@@ -112,9 +112,20 @@ pub fn downloaded(tab: BrowserTab, button: Str) -> Text {
   (tab.downloads().last() else panic("a file was downloaded")).text()
 }
 
-pub fn set_mass(tab: BrowserTab, name: Str, kg: Str) {
+// Edits a part or an assembly through its form. The `toggled` boxes are clicked first.
+pub fn revise(tab: BrowserTab, name: Str, entries: [(Str, Str)], toggled: [Str] = []) {
   tab.click("Assemblies")
   select_row(tab, name)
-  tab.type("Mass of one, kg", kg)
+  for box in toggled { tab.click(box) }
+  fill(tab, entries)
   tab.click("Save")
+}
+
+pub fn set_mass(tab: BrowserTab, name: Str, kg: Str) {
+  revise(tab, name, [("Mass of one, kg", kg)])
+}
+
+// This is for an assembly that's mirrored. An empty reading clears the one that it has.
+pub fn weigh(tab: BrowserTab, name: Str, reading: Str) {
+  revise(tab, name, [("Scale reading for one side, kg", reading)])
 }

@@ -2,7 +2,8 @@
 // kg before its allowance.
 import test_tabs { BrowserTab, css, open_tab }
 import ./fixture {
-  downloaded, fill, import_rows, issue, kept, open_gear, predicted, rows, select_row, update_from,
+  downloaded, fill, import_rows, issue, kept, open_gear, predicted, revise, rows, select_row,
+  update_from, weigh,
 }
 import ./rules/example_sheets { exported }
 import ./rules/sample
@@ -12,13 +13,6 @@ with test_tabs
 
 const own = "Own allowance, %"
 const harness = "Electrical harness"
-
-fn revise(tab: BrowserTab, name: Str, entries: [(Str, Str)]) {
-  tab.click("Assemblies")
-  select_row(tab, name)
-  fill(tab, entries)
-  tab.click("Save")
-}
 
 fn with_harness_at_30() -> BrowserTab {
   tab = open_tab("/")
@@ -103,7 +97,7 @@ test "the Estimated row counts only the parts that are on the gear and using the
   tab.click("Titanium")
   tab.click("Statement")
   expect tab.texts(css(".exceptions")) == ["1 part uses its own"]
-  revise(tab, "Wheel set", [("Scale reading for one side, kg", "100")])
+  weigh(tab, "Wheel set", "100")
   tab.click("Statement")
   expect tab.texts(css(".bases tbody tr"))[0] == "Estimated +10.0% 160.00 16.00 176.00"
 }
@@ -204,7 +198,7 @@ test "an own allowance below the Calculated rate counts as that, for as long as 
 test "an own allowance goes with a part that's moved, and waits while it's under a reading" {
   tab = open_gear()
   revise(tab, "Brake", [(own, "30")])
-  revise(tab, "Wheel set", [("Scale reading for one side, kg", "100")])
+  weigh(tab, "Wheel set", "100")
   expect row_of(tab, "Brake") == "Share of reading 100.00 0.50 100.50"
   revise(tab, "Brake", [("In assembly", "Leg")])
   expect row_of(tab, "Brake") == "Estimated 30% 100.00 30.00 130.00"

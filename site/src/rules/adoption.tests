@@ -2,12 +2,11 @@ import ./changes { Addition, Change }
 import ./examples { addition, change, group, issue, leaf, project_of }
 import ./figures { directions, kg, signed_kg }
 import ./movement { Version }
-import ./parts { Assembly, Id, Mass, Part, Position }
+import ./parts { Assembly, Mass, Part, Position }
 import ./project { Project, unsaved }
 import ./proposing
-import ./sample
+import ./sample { named, part_named }
 import ./story { Step }
-import ./tree
 
 const link = "Upper torque link, titanium"
 const titanium = "Titanium torque links"
@@ -31,23 +30,9 @@ fn adopt(edit gear: Project, title: Str) {
   proposing.adopt(edit gear, id)
 }
 
-// Returns an item's id, and the assembly that it's in.
-fn named(gear: Project, name: Str) -> (Id, Id?) {
-  for id, spot in tree.spots(gear.design.items) {
-    if spot.name == name { return (id, spot.parent()) }
-  }
-
-  panic("it's on the list")
-}
-
-fn part_named(gear: Project, name: Str) -> Part {
-  some(:part(part)) = tree.find(gear.design.items, named(gear, name).0) else panic("it's a part")
-  part
-}
-
 fn revise(edit gear: Project, name: Str, revision: fn(Part) -> Part) {
-  (part, parent) = (revision(part_named(gear, name)), named(gear, name).1)
-  gear.save_part(part, parent)
+  (part, parent) = part_named(gear, name)
+  gear.save_part(revision(part), parent)
 }
 
 fn weigh_link(edit gear: Project) {
@@ -65,7 +50,7 @@ fn weigh_assembly(edit gear: Project, reading: Mass) {
 }
 
 fn adopt_hollow_link(edit gear: Project) {
-  (solid, assembly) = (part_named(gear, link), named(gear, link).1)
+  (solid, assembly) = part_named(gear, link)
   part = Part { ..solid, id: unsaved, name: "Link, hollow", mass: 8, maturity: :estimated }
   proposing.save(edit gear, Change {
     id: unsaved,

@@ -90,24 +90,25 @@ fn revise(edit gear: Project, name: Str, mass: Mass, maturity: Maturity) {
   gear.save_part(Part { ..part, mass, maturity }, assembly)
 }
 
-fn weigh(edit gear: Project, name: Str, reading: Mass) {
+pub fn weigh(edit gear: Project, name: Str, reading: Mass?) {
   (id, _) = named(gear, name)
   tree.change_assembly(edit gear.design.items, id, assembly => assembly.reading = reading)
 }
 
 // Returns the part, and the assembly that it's in.
-fn part_named(gear: Project, name: Str) -> (Part, Id?) {
+pub fn part_named(gear: Project, name: Str) -> (Part, Id?) {
   (id, parent) = named(gear, name)
   some(:part(part)) = tree.find(gear.design.items, id) else panic("that's a part")
   (part, parent)
 }
 
-fn named(gear: Project, name: Str) -> (Id, Id?) {
+// Returns the id of the first item with this name, and the assembly that it's in.
+pub fn named(gear: Project, name: Str) -> (Id, Id?) {
   for id, spot in tree.spots(gear.design.items) {
     if spot.name == name { return (id, spot.parent()) }
   }
 
-  panic("the sample has an item with each of these names")
+  panic("the gear has no “{name}”")
 }
 
 fn date(text: Str) -> time.Date { time.Date.read(text) else panic("that's a date") }

@@ -5,7 +5,7 @@ import ./growth { usual_rates }
 import ./parts { Item, Mass, Part, Percent }
 import ./plain
 import ./project { Project }
-import ./sample
+import ./sample { named, weigh }
 
 fn told(before: Design, after: Design) -> List<Text> {
   steps(Version(before), Version(after)).map(step => {
@@ -216,18 +216,8 @@ test "a reading that's the same says what has changed under it" {
     == ["Revised figures | Assembly 8 | Same reading; its parts' shares changed | 0"]
 }
 
-fn id_of(gear: Project, name: Str) -> Id {
-  spots = tree.spots(gear.design.items)
-  spots.keys().first_where(id => spots[id].name == name) else panic("it's on the list")
-}
-
-fn weigh(edit gear: Project, name: Str, reading: Mass?) {
-  id = id_of(gear, name)
-  tree.change_assembly(edit gear.design.items, id, assembly => assembly.reading = reading)
-}
-
 fn move_into(edit gear: Project, name: Str, parent: Str) {
-  (id, to) = (id_of(gear, name), id_of(gear, parent))
+  (id, to) = (named(gear, name).0, named(gear, parent).0)
   gear.move(id, to, none)
 }
 

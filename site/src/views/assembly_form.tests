@@ -1,19 +1,13 @@
 import test_tabs { BrowserTab, css, role }
-import ../fixture { fill, open_gear, predicted, rows, select_row }
+import ../fixture { fill, open_gear, predicted, revise, rows, select_row, set_mass, weigh }
 import ../rules/examples { group, part, project_of }
 import ../rules/parts { Part }
 
 with test_tabs
 
-fn weigh_wheel_set(tab: BrowserTab, reading: Str) {
-  select_row(tab, "Wheel set")
-  tab.type("Scale reading for one side, kg", reading)
-  tab.click("Save")
-}
-
 test "a reading replaces an assembly's parts, until it's cleared" {
   tab = open_gear()
-  weigh_wheel_set(tab, "104")
+  weigh(tab, "Wheel set", "104")
   expect rows(tab)[2..5] == [
     "Wheel set Weighed whole 208.00 1.04 209.04",
     "Wheel 2 × 2 Share of reading 104.00 0.52 104.52",
@@ -25,31 +19,26 @@ test "a reading replaces an assembly's parts, until it's cleared" {
   expect tab.has_text(css(".outcome"), "come to 100.00 kg")
     and tab.has_text(css(".outcome"), "of +4.00 kg")
   tab.click("Cancel")
-  weigh_wheel_set(tab, "")
+  weigh(tab, "Wheel set", "")
   expect predicted(tab) == "474.2 kg"
 }
 
 test "no edit to a part in a weighed assembly changes the total" {
   tab = open_gear()
-  weigh_wheel_set(tab, "104")
-  select_row(tab, "Brake")
-  tab.type("Mass of one, kg", "150")
-  tab.click("Save")
+  weigh(tab, "Wheel set", "104")
+  set_mass(tab, "Brake", "150")
   expect predicted(tab) == "469.2 kg"
 }
 
 test "marking a part as mirrored and moving it into a mirrored assembly counts it twice" {
   tab = open_gear()
-  select_row(tab, "Valve")
-  tab.click("Mirrored: one on each side")
-  tab.type("In assembly", "Leg")
-  tab.click("Save")
+  revise(tab, "Valve", [("In assembly", "Leg")], toggled: ["Mirrored: one on each side"])
   expect rows(tab)[5] == "Valve 1 × 2 Weighed 80.00 0.40 80.40"
 }
 
 test "a move across the edge of a reading comes with a warning" {
   tab = open_gear()
-  weigh_wheel_set(tab, "104")
+  weigh(tab, "Wheel set", "104")
   select_row(tab, "Brake")
   tab.type("In assembly", "Leg")
   expect tab.is_visible("This counts apart from “Wheel set”, whose reading stays as it is.")
@@ -93,9 +82,7 @@ test "weighing an assembly that has a ticked change warns against counting that 
 test "a reading of mirrored parts is for both sides, and a mark further out doesn't double it" {
   pair = Part { ..part(1, 10), is_mirrored: true }
   tab = open_gear(gear: project_of([group(9, [group(8, [:part(pair)], reading: 21)])]))
-  select_row(tab, "Assembly 9")
-  tab.click("Mirrored: one on each side")
-  tab.click("Save")
+  revise(tab, "Assembly 9", [], toggled: ["Mirrored: one on each side"])
   expect predicted(tab) == "21.0 kg"
   expect tab.has_text(role(:alert), "the reading of “Assembly 8” is for one side or both")
   tab.click("Cancel")

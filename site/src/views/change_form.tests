@@ -1,5 +1,5 @@
 import test_tabs { BrowserTab, css, open_tab, role }
-import ../fixture { fill, open_gear, predicted, select_row }
+import ../fixture { fill, open_gear, predicted, revise, select_row }
 import ../rules/example_sheets { cad_sheet }
 import ../rules/project { Project }
 
@@ -32,9 +32,7 @@ test "a part that's taken out is copied, to be edited into its replacement" {
 
 test "a replacement doesn't start with the own allowance of the part that it's copied from" {
   tab = open_gear()
-  select_row(tab, "Brake")
-  tab.type("Own allowance, %", "30")
-  tab.click("Save")
+  revise(tab, "Brake", [("Own allowance, %", "30")])
   tab.click("Changes")
   tab.click("Propose a change")
   take_out(tab, "brake")
@@ -104,10 +102,7 @@ test "a change's part in the list opens that change, which can be edited or dele
   tab = open_gear()
   tab.click("Changes")
   tab.click("Titanium")
-  tab.click("Assemblies")
-  select_row(tab, "Ti strut")
-  tab.type("Basis", "Calculated")
-  tab.click("Save")
+  revise(tab, "Ti strut", [("Basis", "Calculated")])
   expect predicted(tab) == "420.6 kg"
   select_row(tab, "Ti strut")
   tab.click("Delete")

@@ -1,5 +1,5 @@
 import test_tabs { css }
-import ../fixture { fill, issue, open_gear, select_row }
+import ../fixture { issue, open_gear, revise, weigh }
 
 with test_tabs
 
@@ -11,10 +11,7 @@ test "the statement explains the movement since the last issue" {
   issue(tab)
   tab.click("Changes")
   tab.click("Titanium")
-  tab.click("Assemblies")
-  select_row(tab, "Wheel set")
-  tab.type("Scale reading for one side, kg", "104")
-  tab.click("Save")
+  weigh(tab, "Wheel set", "104")
   tab.click("Statement")
 
   expect tab.texts(css(".gist"))
@@ -58,10 +55,7 @@ test "a part that's weighed after its change is adopted is told as a weighing" {
   tab.click("Changes")
   tab.click("Adopt Titanium")
   tab.click("Adopt")
-  tab.click("Assemblies")
-  select_row(tab, "Ti strut")
-  fill(tab, [("Mass of one, kg", "85"), ("Basis", "Weighed")])
-  tab.click("Save")
+  revise(tab, "Ti strut", [("Mass of one, kg", "85"), ("Basis", "Weighed")])
   issue(tab)
 
   tab.reload()

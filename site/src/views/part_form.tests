@@ -1,5 +1,5 @@
 import test_tabs { BrowserTab, css, open_tab, role }
-import ../fixture { fill, open_gear, predicted, rows, select_row }
+import ../fixture { fill, open_gear, predicted, revise, rows, select_row }
 
 with test_tabs
 
@@ -23,9 +23,7 @@ test "a new part counts on both sides of a mirrored assembly, and is there after
 
 test "weighing a part shrinks its allowance, and Undo and Redo take that back and forth" {
   tab = open_gear()
-  select_row(tab, "Strut")
-  tab.type("Basis", "Weighed")
-  tab.click("Save")
+  revise(tab, "Strut", [("Basis", "Weighed")])
   expect predicted(tab) == "455.2 kg"
   tab.click("Undo")
   expect predicted(tab) == "474.2 kg" and tab.is_disabled("Undo")
@@ -41,9 +39,7 @@ test "a part with a missing or impossible entry isn't saved" {
   for mistake in [
     ("Name", "  "), ("Mass of one, kg", "0"), ("Quantity per side", "1.5"), ("Z up, mm", ""),
   ] {
-    select_row(tab, "Valve")
-    fill(tab, [mistake])
-    tab.click("Save")
+    revise(tab, "Valve", [mistake])
     expect tab.is_visible("Edit part")
     tab.click("Cancel")
   }

@@ -1,5 +1,5 @@
 import test_tabs { BrowserTab, css, open_tab }
-import ../fixture { fill, issue, open_gear, select_row, small_gear }
+import ../fixture { issue, open_gear, revise, small_gear }
 import ../rules/examples { design_of }
 import ../rules/parts { Assembly, Item, Part }
 import ../rules/tree
@@ -89,9 +89,7 @@ test "long names with no spaces leave every figure on the paper" {
   title = "ECR_2027_0142_ELECTRIC_RETRACTION_ACTUATOR_TRADE_STUDY"
   name = "MLG_SHOCK_STRUT_MAIN_FITTING_MACHINED_FORGING_300M_LH_RH_REV_C02_RELEASED"
   tab = open_tab("/")
-  select_row(tab, "Main fitting")
-  fill(tab, [("Name", name), ("Mass of one, kg", "250")])
-  tab.click("Save")
+  revise(tab, "Main fitting", [("Name", name), ("Mass of one, kg", "250")])
   tab.click("Changes")
   tab.click("Edit Electric retraction")
   tab.type("Title", title)
