@@ -88,23 +88,23 @@ pub fn issue(tab: BrowserTab, note: Str = "") {
   tab.click("Issue")
 }
 
-pub fn choose(tab: BrowserTab, name: Str, text: Str) {
-  tab.click("File")
-  tab.add_file(name, "text/plain", text.bytes)
-  tab.type(
-    css(if name.ends_with(".json") { `input[accept=".json"]` } else { `input[accept^=".csv"]` }),
-    name,
-  )
+// The File menu's buttons that take a file.
+pub table Picker | file: Str   | selector: Str {
+  project        | "gear.json" | `input[accept=".json"]`
+  sheet          | "parts.csv" | `input[accept^=".csv"]`
+  cad            | "cad.csv"   | `input[accept^="text/csv"]`
 }
 
-pub fn import_rows(tab: BrowserTab, rows: List<Text>) { choose(tab, "parts.csv", sheet_of(rows)) }
+pub fn choose(tab: BrowserTab, picker: Picker, contents: [u8]) {
+  tab.click("File")
+  tab.add_file(picker.file, "text/plain", contents)
+  tab.type(css(picker.selector), picker.file)
+}
+
+pub fn import_rows(tab: BrowserTab, rows: List<Text>) { choose(tab, :sheet, sheet_of(rows)) }
 
 // Opens the review of a sheet that has these rows.
-pub fn update_from(tab: BrowserTab, rows: List<Text>) {
-  tab.click("File")
-  tab.add_file("cad.csv", "text/csv", sheet_of(rows).bytes)
-  tab.type(css(`input[accept^="text/csv"]`), "cad.csv")
-}
+pub fn update_from(tab: BrowserTab, rows: List<Text>) { choose(tab, :cad, sheet_of(rows)) }
 
 pub fn downloaded(tab: BrowserTab, button: Str) -> Text {
   tab.click("File")

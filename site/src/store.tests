@@ -9,7 +9,7 @@ import ./rules/parts { Assembly, Item, Kg, Maturity, Part }
 with test_tabs
 
 fn open_file(tab: BrowserTab, gear: Project) {
-  choose(tab, "gear.json", gear.to_text())
+  choose(tab, :project, gear.to_text())
   tab.click("Switch")
 }
 

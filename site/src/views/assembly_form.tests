@@ -1,4 +1,4 @@
-import test_tabs { BrowserTab, css, role }
+import test_tabs { css, open_tab, role }
 import ../fixture { fill, open_gear, predicted, revise, rows, select_row, set_mass, weigh }
 import ../rules/examples { group, part, project_of }
 import ../rules/parts { Part }
@@ -89,4 +89,28 @@ test "a reading of mirrored parts is for both sides, and a mark further out does
 
   select_row(tab, "Assembly 8")
   expect tab.value("Scale reading for both sides, kg") == "21.000"
+}
+
+test "the forms under a reading say so, and an adoption warns before it clears it" {
+  set_time_limit(120s)
+  tab = open_tab("/")
+  weigh(tab, "Shock strut", "480")
+  expect predicted(tab) == "2,181.4 kg"
+  for (name, outcome) in [
+    ("Damper", "A reading here only sets this assembly's share of that."),
+    ("Main fitting", "This part's mass only sets its share of that reading."),
+  ] {
+    select_row(tab, name)
+    expect tab.texts(css(".outcome")) == ["“Shock strut” has been weighed whole. {outcome}"]
+    tab.click("Cancel")
+  }
+
+  tab.click("Changes")
+  tab.click("Adopt Titanium torque links")
+  expect tab.has_text(
+    css("dialog"),
+    "“Shock strut” loses its scale reading, and needs weighing again.",
+  )
+  tab.click("Adopt")
+  expect predicted(tab) == "2,300.6 kg"
 }

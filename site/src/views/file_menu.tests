@@ -1,6 +1,10 @@
 import test_tabs { BrowserTab, css, open_tab }
-import ../fixture { choose, downloaded, import_rows, kept, open_gear, predicted, small_gear }
-import ../rules/example_sheets { rows_in }
+import ../fixture {
+  choose, downloaded, import_rows, kept, open_gear, predicted, revise, rows, small_gear,
+  update_from,
+}
+import ../rules/example_sheets { exported, rows_in }
+import ../rules/project { Project }
 
 with test_tabs
 
@@ -11,7 +15,7 @@ test "a project that's saved to a file comes back after a fresh start" {
   tab.click("Start a new gear")
   tab.click("Switch")
   expect predicted(tab) == "0.0 kg"
-  choose(tab, "gear.json", saved)
+  choose(tab, :project, saved)
   tab.click("Switch")
   expect kept(tab) == small_gear().to_text()
 }
@@ -20,7 +24,7 @@ test "a spreadsheet goes out, is edited and comes back, with its changes still a
   tab = open_gear()
   edited = downloaded(tab, "Export a spreadsheet").replace("100.000", "110")
     + "1,Part,Lamp,,2,1,Estimated,0,0,0,No,No"
-  choose(tab, "parts.csv", edited)
+  choose(tab, :sheet, edited)
   expect tab.has_text(
     css(".toast"),
     "Imported, with 1 new part. The predicted mass moved by +24.20 kg.",
@@ -33,21 +37,24 @@ test "a file that's wrong changes nothing" {
   tab = open_gear()
   choose(
     tab,
-    "parts.csv",
+    :sheet,
     downloaded(tab, "Export a spreadsheet") + "1,Part,Lamp,,2,,Estimated,0,0,0,No,No",
   )
   expect tab.has_text(css(".toasts"), "Nothing was imported: a part needs a mass, on line 8.")
-  choose(tab, "gear.json", "[]")
+  choose(tab, :project, "[]")
   expect tab.has_text(css(".toasts"), "That isn't a project that this page saved")
   expect tab.is_disabled("Undo")
+}
+
+fn pins(masses: [Int]) -> List<Text> {
+  masses.map(kg => "1,Part,Pin,,1,{kg},Estimated,0,0,0,No,No")
 }
 
 test "a row that could be either of two parts changes nothing" {
   tab = open_gear()
   sheet = downloaded(tab, "Export a spreadsheet")
-  pins = [1, 2, 3].map(kg => "1,Part,Pin,,1,{kg},Estimated,0,0,0,No,No\n")
-  choose(tab, "both.csv", sheet + pins[0] + pins[1])
-  choose(tab, "one.csv", sheet + pins[2])
+  choose(tab, :sheet, sheet + pins([1, 2]).join("\n"))
+  choose(tab, :sheet, sheet + pins([3])[0])
   expect tab.has_text(
     css(".toasts"),
     "Nothing was imported. Several items in one assembly are called “Pin”.",
@@ -97,4 +104,37 @@ test "a No unmirrors an assembly, and a new part's blanks mean one plain piece" 
   expect tab.has_text(css(".toasts"), "moved by −87.20 kg") and predicted(tab) == "2,213.4 kg"
   expect has_row(tab, "1,Assembly,Side stay,,,,,,,,,No")
   expect has_row(tab, "1,Part,Placard,,1,2.000,Weighed,17000,0,3000,No,No")
+}
+
+test "another case or a subtotal is no difference to an update, though it is to an import" {
+  set_time_limit(120s)
+  (was, now, news, mass) = each(
+    ("Main fitting", "MAIN FITTING", "1 new part. The predicted mass moved by +490.88", "2,791.5"),
+    ("194.200,Weighed", "210,", "0 new parts. The predicted mass moved by +31.76", "2,332.4"),
+  )
+  tab = open_tab("/")
+  update_from(tab, exported(swaps: [(was, now)]))
+  expect tab.has_text(css(".review"), "There are no differences")
+  tab.click("Cancel")
+  import_rows(tab, exported(swaps: [(was, now)]))
+  expect tab.has_text(css(".toasts"), "Imported, with {news} kg.") and predicted(tab) == "{mass} kg"
+}
+
+test "a sheet that isn't UTF-8 is neither imported nor reviewed" {
+  (picker, done) = each((fixture.Picker.sheet, "imported"), (:cad, "updated"))
+  tab = open_tab("/")
+  choose(tab, picker, [0xff, 0xfe, 0x4c, 0x00, 0xe4, 0x00])
+  expect tab.is_visible("Nothing was {done}. Save the sheet as “CSV UTF-8”, and try again.")
+  expect tab.is_disabled("Undo") and tab.count(css(".review")) == 0
+}
+
+test "changed namesakes that nothing else tells apart go by their order" {
+  tab = open_gear(gear: Project.blank())
+  import_rows(tab, pins([1]))
+  revise(tab, "Pin", [("Own allowance, %", "30")])
+  import_rows(tab, pins([1, 2]))
+  expect predicted(tab) == "3.5 kg"
+  import_rows(tab, pins([20, 10]))
+  expect rows(tab) == ["Pin 1 Estimated 30% 20.00 6.00 26.00", "Pin 1 Estimated 10.00 1.00 11.00"]
+  expect predicted(tab) == "37.0 kg"
 }

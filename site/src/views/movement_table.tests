@@ -1,4 +1,4 @@
-import test_tabs { css }
+import test_tabs { BrowserTab, css, open_tab }
 import ../fixture { issue, open_gear, revise, weigh }
 
 with test_tabs
@@ -69,4 +69,55 @@ test "a part that's weighed after its change is adopted is told as a weighing" {
     "Net movement +10.00 −15.15 −5.15 0.6 aft, 0.2 right, 4.9 down 0.6 aft, 0.2 right",
     "This statement 410.00 15.05 425.05",
   ]
+}
+
+// The draft's only line: its heading, its words, and its basic and predicted kg.
+fn only_line(tab: BrowserTab) -> List<Text> {
+  tab.click("Statement")
+  figures = tab.texts(css(".step td"))
+  tab.texts(css(".chapter th, .step th")) + [figures[0], figures[2]]
+}
+
+fn ends_at(tab: BrowserTab) -> Text? { tab.texts(css(".standing td:nth-child(4)")).last() }
+
+test "a new reading's line tells of one that's been cleared inside it" {
+  set_time_limit(120s)
+  tab = open_tab("/")
+  weigh(tab, "Damper", "46")
+  weigh(tab, "Shock strut", "480")
+  issue(tab)
+  weigh(tab, "Damper", "")
+  weigh(tab, "Shock strut", "485")
+  expect only_line(tab) == [
+    "Weighings",
+    "Shock strut Weighed again, 480 → 485 kg; “Damper” no longer weighed",
+    "+9.47",
+    "+9.52",
+  ]
+  expect ends_at(tab) == "2,190.92"
+}
+
+test "a weighed assembly that's unmirrored is a revised figure, with the same reading" {
+  set_time_limit(120s)
+  tab = open_tab("/")
+  issue(tab)
+  revise(tab, "Inboard wheel and brake", [], toggled: ["Mirrored: one on each side"])
+  expect only_line(tab) == [
+    "Revised figures",
+    "Inboard wheel and brake Same reading; 5 parts now on one side",
+    "−194.20",
+    "−195.17",
+  ]
+  expect ends_at(tab) == "2,105.45"
+}
+
+test "a part that no longer swings moves only the folded balance point" {
+  set_time_limit(120s)
+  tab = open_tab("/")
+  issue(tab)
+  revise(tab, "Main fitting", [], toggled: ["Swings when the gear folds"])
+  expect only_line(tab) == ["Positions", "Main fitting Now fixed", "0.00", "0.00"]
+  expect tab.texts(css(".gist"))
+    == ["The predicted mass is unchanged since issue 4 of Jan 8, 2027."]
+  expect tab.texts(css(".step .drift, .net .drift")) == ["–", "113.9 down", "–", "113.9 down"]
 }
