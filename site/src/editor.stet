@@ -4,7 +4,8 @@ import ./rules/drafts { ChangeDraft, PartDraft }
 import ./rules/entries { Entry }
 import ./rules/growth { Rates }
 import ./rules/parts { Assembly, Id, Item, Mass }
-import ./rules/project { Project, Refusal }
+import ./rules/project { Project }
+import ./rules/refusals { Refusal }
 import ./rules/tree
 import ./store
 

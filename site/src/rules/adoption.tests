@@ -2,8 +2,8 @@ import ./changes { Addition, Change }
 import ./examples { addition, change, group, issue, leaf, project_of }
 import ./figures { directions, kg, signed_kg }
 import ./movement { Version }
-import ./parts { Assembly, Mass, Part, Position }
-import ./project { Project, unsaved }
+import ./parts { Assembly, Mass, Part, Position, unsaved }
+import ./project { Project }
 import ./proposing
 import ./sample { named, part_named }
 import ./story { Step }

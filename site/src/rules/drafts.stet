@@ -2,8 +2,7 @@
 import ./changes { Addition, Change }
 import ./counting { Line }
 import ./design { Ledger }
-import ./parts { Id, Mass, Maturity, Millimeters, Part, Percent, Position, Quantity }
-import ./project { unsaved }
+import ./parts { Id, Mass, Maturity, Millimeters, Part, Percent, Position, Quantity, unsaved }
 
 pub data PositionDraft { x: Millimeters? = none, y: Millimeters? = none, z: Millimeters? = none }
 

@@ -3,9 +3,9 @@
 import ./changes { Addition, Change }
 import ./examples { addition, change, group, part, project_of, xyz }
 import ./growth
-import ./parts { Assembly, Id, Item, Kg, Maturity, Part, Percent, Position }
+import ./parts { Assembly, Id, Item, Kg, Maturity, Part, Percent, Position, unsaved }
 import ./plain
-import ./project { Project, unsaved }
+import ./project { Project }
 import ./proposing
 
 pub type Pick = Int where 0 <= it <= 15

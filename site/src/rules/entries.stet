@@ -1,6 +1,5 @@
 // What a spreadsheet says about an item. A blank cell says nothing, so it's none here.
-import ./parts { Assembly, Item, Mass, Maturity, Part, Position, Quantity }
-import ./project { unsaved }
+import ./parts { Assembly, Item, Mass, Maturity, Part, Position, Quantity, unsaved }
 
 pub data PartEntry {
   name: Text,

@@ -7,7 +7,8 @@ import ./figures
 import ./movement { Version }
 import ./outline
 import ./parts { Assembly, Item, Mass, Part }
-import ./project { Project, Refusal }
+import ./project { Project }
+import ./refusals { Refusal }
 import ./sheet
 
 type Cells = List<List<Text>>

@@ -2,7 +2,7 @@
 import ./entries { Entry }
 import ./namesakes { Likeness, positions }
 import ./parts { Assembly, Id, Item, Part }
-import ./project { Refusal }
+import ./refusals { Refusal }
 import ./tree { times_as, times_in }
 
 // An item with the name of one in the same assembly updates that one, which keeps its id. The rest

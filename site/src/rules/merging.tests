@@ -2,7 +2,6 @@ import ./entries { AssemblyEntry, PartEntry }
 import ./example_sheets { rows_for }
 import ./examples { group, leaf, part }
 import ./parts { Mass }
-import ./project
 
 fn bolt(id: Id, mass: Mass) -> Item { :part(Part { ..part(id, mass), name: "Bolt" }) }
 
@@ -52,7 +51,7 @@ fn namesake(sort: Sort, at: Int, is_edited: Bool) -> Item {
   }
 }
 
-fn merged(take items: List<Item>, incoming: [Item]) -> List<Item> fails project.Refusal {
+fn merged(take items: List<Item>, incoming: [Item]) -> List<Item> fails Refusal {
   var next_id = tree.ids(items).size + 1
   merge(edit items, rows_for(incoming), edit next_id)
   items
@@ -148,7 +147,7 @@ fn list_of(pins: [Pin]) -> List<Item> {
   List.filled_by(pins.size, at => :part(pins[at].listed(at)))
 }
 
-fn imported(take items: List<Item>, sheet: [Entry]) -> List<Item> fails project.Refusal {
+fn imported(take items: List<Item>, sheet: [Entry]) -> List<Item> fails Refusal {
   var next_id = 100
   merge(edit items, sheet, edit next_id)
   items

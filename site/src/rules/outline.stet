@@ -2,7 +2,7 @@
 import unicode
 import ./entries { AssemblyEntry, Entry, PartEntry }
 import ./parts { Assembly, Id, Item, Part }
-import ./project { Refusal }
+import ./refusals { Refusal }
 import ./tree { times_as, times_of }
 
 // Names and numbers are compared by this, so case and outer spaces aren't differences.

@@ -13,6 +13,12 @@ pub type Percent = Tenths where 0 <= it <= 100, "Enter a percentage from 0 to 10
 // Parts, assemblies and changes all take their ids from one series.
 pub type Id = Int
 
+// Stands for the id of a part, an assembly or a change that hasn't been saved yet.
+pub const unsaved: Id = 0
+
+// A deeper list would have no room on the screen for its names.
+pub const max_levels = 10
+
 // x runs aft, y runs to the right of the centerline, and z runs up.
 pub data Position { x: Millimeters, y: Millimeters, z: Millimeters }
 

@@ -10,7 +10,8 @@ import ./design { Design, holds_together, refers_to_listed, times_used }
 import ./entries { Entry }
 import ./growth
 import ./merging
-import ./parts { Assembly, Id, Item, Part, Position }
+import ./parts { Assembly, Id, Item, Part, Position, max_levels, unsaved }
+import ./refusals { Refusal }
 import ./tree
 
 part proofs/project
@@ -30,31 +31,6 @@ pub spec fn has_ids_below(gear: Design, next_id: Id) -> Bool {
   next_id > unsaved
     and holds_together(gear)
     and every id: Id { times_used(gear, id) == 0 or unsaved < id < next_id }
-}
-
-// A deeper list would have no room on the screen for its names.
-pub const max_levels = 10
-
-pub type Refusal =
-  | gone
-  | inside_itself
-  | too_deep
-  | needed_by(change: Text)
-  | ambiguous(name: Text)
-  | half_a_reading(line: Int)
-  | alters_reading(assembly: Text)
-
-pub fn Refusal.message(self) -> Text {
-  match self {
-    :gone => "Something that this needs has been deleted, perhaps in another tab."
-    :inside_itself => "An assembly can't go inside itself."
-    :too_deep => "The list can't be more than {max_levels} levels deep."
-    :needed_by(change) => "The change “{change}” refers to this. Edit or delete that change first."
-    :ambiguous(name) => "Several items in one assembly are called “{name}”. Put them all in the sheet, in the list's order."
-    :half_a_reading(line) =>
-      "An assembly has either a mass with the basis Weighed, or neither, on line {line}."
-    :alters_reading(assembly) => "This would alter whether the reading of “{assembly}” is for one side or both. Clear that reading first, and enter it again afterward."
-  }
 }
 
 pub fn Project.blank() -> Project {
@@ -167,9 +143,6 @@ pub fn Project.new_id(edit self) -> Id {
   @next_id += 1
   @next_id - 1
 }
-
-// Stands for the id of a part, an assembly or a change that hasn't been saved yet.
-pub const unsaved: Id = 0
 
 pub fn Project.save_part(edit self, part: Part, parent: Id?) -> ignorable Id {
   claim if is_in_order(old self) { is_in_order(self) }

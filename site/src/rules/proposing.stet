@@ -5,8 +5,9 @@ import ./counting { Line, grams_in, lines_for }
 import ./design { Design, counted, holds_together, refers_to_listed }
 import ./dues { Column, mass, mass_in }
 import ./growth { Rates, predicted_in }
-import ./parts { Assembly, Id, Item }
-import ./project { Project, Refusal, is_in_order, unsaved }
+import ./parts { Assembly, Id, Item, unsaved }
+import ./project { Project, is_in_order }
+import ./refusals { Refusal }
 import ./tree { Place, places_in }
 
 part proofs/proposing

@@ -5,7 +5,8 @@ import ./entries { Entry }
 import ./growth
 import ./outline { Outline, is_covered }
 import ./parts { Assembly, Id, Item }
-import ./project { Project, Refusal, is_in_order }
+import ./project { Project, is_in_order }
+import ./refusals { Refusal }
 import ./tree { Spot }
 import ./updating { Update, is_about_part }
 

@@ -3,8 +3,8 @@
 import time
 import ./balance { Hinge }
 import ./changes { Addition, Change }
-import ./parts { Id, Mass, Maturity, Part, Position }
-import ./project { Project, unsaved }
+import ./parts { Id, Mass, Maturity, Part, Position, unsaved }
+import ./project { Project }
 import ./proposing
 import ./sheet
 import ./tree

@@ -2,8 +2,9 @@
 import csv
 import ./entries { AssemblyEntry, Entry, PartEntry }
 import ./numerals { Numeral }
-import ./parts { Assembly, Item, Kg, Mass, Maturity, Millimeters, Part, Position, Quantity }
-import ./project
+import ./parts {
+  Assembly, Item, Kg, Mass, Maturity, Millimeters, Part, Position, Quantity, max_levels,
+}
 
 const header = "Level,Kind,Name,Part number,Quantity,Mass kg,Basis,X mm,Y mm,Z mm,Swings,Mirrored"
 
@@ -159,9 +160,7 @@ fn read_number(column: Str, cell: Str, mark: csv.DecimalMark, wanted: Str = "a n
 }
 
 fn add_at_level(edit found: List<Entry>, take entry: Entry, level: Int) fails Problem {
-  if not 1 <= level <= project.max_levels {
-    refuse("the level has to be from 1 to {project.max_levels}")
-  }
+  if not 1 <= level <= max_levels { refuse("the level has to be from 1 to {max_levels}") }
 
   if level == 1 { return found.push(entry) }
   some(:assembly(assembly)) =

@@ -1,5 +1,5 @@
 import ./examples { group, part, xyz }
-import ./project { unsaved }
+import ./parts { unsaved }
 
 fn items_in(text: Str) -> List<Item> { read(text).map(entry => entry.as_new()) }
 

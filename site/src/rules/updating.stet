@@ -4,7 +4,8 @@ import ./entries { AssemblyEntry }
 import ./merging { has_grown }
 import ./outline { Home }
 import ./parts { Assembly, Id, Item, Mass, Maturity, Part }
-import ./project { Project, Refusal, is_in_order }
+import ./project { Project, is_in_order }
+import ./refusals { Refusal }
 import ./tree { leaves_part, times_as, times_in, times_of }
 
 // A revised part has `moves_to` if it changes assembly. Its mass and basis can be taken apart from

@@ -1,5 +1,5 @@
 import ./examples { addition, change, group, leaf, part, project_of }
-import ./project { unsaved }
+import ./parts { unsaved }
 
 fn gear() -> Project {
   project_of([group(1, [leaf(2, 1), group(3, [leaf(4, 1)]), group(5, [])]), leaf(6, 1)])

@@ -4,8 +4,7 @@ import ../editor
 import ../rules/changes { Change }
 import ../rules/counting
 import ../rules/figures { kg, signed_kg }
-import ../rules/parts { Assembly, Id }
-import ../rules/project { unsaved }
+import ../rules/parts { Assembly, Id, unsaved }
 import ../rules/tree
 import ../store
 import ./fields { AssemblyField, FormDialog, MirrorField, MoveWarning, NameField }

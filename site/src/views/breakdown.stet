@@ -11,8 +11,7 @@ import ../rules/drafts { PartDraft }
 import ../rules/figures { kg, signed_kg }
 import ../rules/growth { Totals }
 import ../rules/listing { Group, Row, Standing }
-import ../rules/parts { Assembly, Id }
-import ../rules/project { unsaved }
+import ../rules/parts { Assembly, Id, unsaved }
 import ../store
 
 fn tree_item(row: Row) -> trees.Item {

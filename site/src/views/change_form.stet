@@ -6,8 +6,7 @@ import ../editor
 import ../rules/design
 import ../rules/drafts { ChangeDraft, PartDraft }
 import ../rules/figures { signed_kg }
-import ../rules/parts { Id }
-import ../rules/project { unsaved }
+import ../rules/parts { Id, unsaved }
 import ../rules/proposing
 import ../rules/tree
 import ../store

@@ -5,7 +5,7 @@ import ../rules/design
 import ../rules/drafts { PartDraft }
 import ../rules/figures { kg }
 import ../rules/growth
-import ../rules/project { unsaved }
+import ../rules/parts { unsaved }
 import ../store
 import ./fields { FormDialog, MoveWarning, PartFields }
 

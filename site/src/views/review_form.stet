@@ -6,7 +6,7 @@ import ../rules/design { Design }
 import ../rules/differences { Heading }
 import ../rules/entries { Entry }
 import ../rules/figures { kg, mm, signed_kg }
-import ../rules/project { Refusal }
+import ../rules/refusals { Refusal }
 import ../rules/review { Line, Review }
 import ../rules/wording { Index }
 import ../store
