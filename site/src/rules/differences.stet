@@ -2,7 +2,7 @@
 import ./changes { Change }
 import ./outline { Listed, Named, Outline, Row, key_of }
 import ./pairing
-import ./parts { Assembly, Id, Part }
+import ./parts { Id, unsaved }
 import ./updating { Update }
 
 pub table Heading | label: Str     | starts_ticked: Bool {
@@ -57,12 +57,9 @@ spec fn is_within(update: Update, covered: [Listed]) -> Bool {
 }
 
 fn of_assembly(named: Named) -> Difference? {
-  (listed, row) = (named.assembly, named.entry)
-  name = unless_alike(row.name, listed.name)
-  reading = if row.reading is none { listed.reading } else { row.reading }
-  is_mirrored = row.is_mirrored else listed.is_mirrored
-  if listed == Assembly { ..listed, name, reading, is_mirrored } { return none }
-  Difference { update: :revise_assembly(listed.id, name, reading, is_mirrored) }
+  now = named.entry.over(named.assembly, :updating)
+  if now == named.assembly { return none }
+  Difference { update: :revise_assembly(now.id, now.name, now.reading, now.is_mirrored) }
 }
 
 fn of_pair(row: Row, listed: Listed) -> List<Difference> {
@@ -86,18 +83,8 @@ fn of_pair(row: Row, listed: Listed) -> List<Difference> {
 
   (entry, was) = (row.entry, listed.part)
   is_less_certain = Int(entry.maturity) < Int(was.maturity)
-  now = Part {
-    id: was.id,
-    name: unless_alike(entry.name, was.name),
-    number: unless_alike(entry.number else was.number, was.number),
-    quantity: entry.quantity else was.quantity,
-    mass: if is_less_certain { was.mass } else { entry.mass },
-    maturity: if is_less_certain { was.maturity } else { entry.maturity },
-    own_allowance: was.own_allowance,
-    at: entry.at,
-    swings: entry.swings else was.swings,
-    is_mirrored: entry.is_mirrored else was.is_mirrored,
-  }
+  var now = entry.over(was, :updating)
+  if is_less_certain { (now.mass, now.maturity) = (was.mass, was.maturity) }
 
   var found = List<Difference>()
   stays = row.home.is_at(listed.within)
@@ -112,10 +99,6 @@ fn of_pair(row: Row, listed: Listed) -> List<Difference> {
   found
 }
 
-fn unless_alike(sent: Str, listed: Str) -> Text {
-  if key_of(sent) == key_of(listed) { listed } else { sent }
-}
-
 fn of_new_row(row: Row, proposals: [Change]) -> Difference {
   name = key_of(row.entry.name)
   bringers = proposals.filter(change => change.adds.any(addition => {
@@ -125,7 +108,7 @@ fn of_new_row(row: Row, proposals: [Change]) -> Difference {
   }))
 
   Difference {
-    update: :add(row.entry.as_new(), row.home),
+    update: :add(row.entry.as_new(unsaved), row.home),
     held_by: bringers.map(change => change.title),
   }
 }

@@ -3,7 +3,7 @@ import ./drawn { Edits }
 import ./entries { Entry }
 import ./example_sheets { cad_sheet, rows_for }
 import ./examples { addition, change, design_of, group, leaf, part }
-import ./parts { Maturity }
+import ./parts { Maturity, Part }
 
 fn found_in(gear: Design, sheet: [Entry], is_whole: Bool = false) -> List<Difference> {
   find(Outline(gear.items, sheet, is_whole), gear.changes.all)

@@ -28,7 +28,7 @@ pub fn rows_for(items: [Item]) -> List<Entry> {
 
 // A sheet from CAD with these rows.
 pub fn cad_sheet(rows: [Text]) -> List<Entry> {
-  sheet.read(sheet_of(rows), has_subtotals: true) catch problem {
+  sheet.read(sheet_of(rows), intake: :updating) catch problem {
     panic("the test's sheet is wrong: {problem.message}")
   }
 }

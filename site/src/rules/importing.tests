@@ -147,7 +147,7 @@ test "importing the sheet that was just exported changes nothing, however things
 
   gear = Project { ..project_of(items), next_id: items.size + 1 }
   expect imported_again(gear) == gear
-  exported = sheet.read(sheet.write(items), has_subtotals: true)
+  exported = sheet.read(sheet.write(items), intake: :updating)
   expect differences.find(outline.Outline(items, exported, true), []).is_empty()
 }
 

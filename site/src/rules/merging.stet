@@ -1,9 +1,12 @@
-// Brings a spreadsheet's items into the parts list.
+// Imports a sheet's items into the parts list.
 import ./entries { Entry }
+import ./intakes { Intake }
 import ./namesakes { Likeness, positions }
-import ./parts { Assembly, Id, Item, Part }
+import ./parts { Assembly, Id, Item }
 import ./refusals { Refusal }
 import ./tree { times_as, times_in }
+
+const intake = Intake.importing
 
 // An item with the name of one in the same assembly updates that one, which keeps its id. The rest
 // are added, and nothing is deleted.
@@ -23,9 +26,7 @@ pub fn merge(edit items: List<Item>, incoming: [Entry], edit next_id: Id) fails 
     if places[row] is some(at) {
       items[at] = updated(items[at], entry, edit next_id)
     } else {
-      id = next_id
-      next_id += 1
-      items.push(updated(fresh(entry.as_new(), id), entry, edit next_id))
+      items.push(added(entry, edit next_id))
     }
   }
 }
@@ -111,50 +112,49 @@ spec fn are_held_by_namesakes(holders: [Int?], incoming: [Entry], items: [Item])
   }
 }
 
-// What namesakes share. A sheet loses the spaces around a cell, which a saved file may have.
+// What namesakes share.
 data Label { name: Text, is_assembly: Bool }
 
 fn label_of(item: Item) -> Label {
-  Label { name: item.name().trim(), is_assembly: item.is_assembly() }
+  Label { name: intake.key(item.name()), is_assembly: item.is_assembly() }
 }
 
 fn label_of_row(entry: Entry) -> Label {
-  Label { name: entry.name().trim(), is_assembly: entry is :assembly(_) }
+  Label { name: intake.key(entry.name()), is_assembly: entry is :assembly(_) }
 }
 
 fn likeness(entry: Entry, item: Item) -> Likeness {
   if agrees(entry, item) { return :same }
   (:part(row), :part(part)) = (entry, item) else return :name
-  if row.number is some(number) and is_same_text(number, part.number) { :number } else { :name }
+  if row.number is some(number) and intake.is_alike(number, part.number) { :number } else { :name }
 }
 
-// Whether an item is as every filled cell says. An assembly needs a row for each of its items, in
+// Whether a row would leave an item as it is. An assembly needs a row for each of its items, in
 // their order.
 fn agrees(entry: Entry, item: Item) -> Bool {
-  is_same_text(entry.name(), item.name()) and match (entry, item) {
-    (:part(row), :part(part)) => (row.mass, row.maturity, row.at)
-        == (part.mass, part.maturity, part.at)
-      and is_same_text(row.number else part.number, part.number)
-      and (row.quantity else part.quantity) == part.quantity
-      and (row.swings else part.swings) == part.swings
-      and (row.is_mirrored else part.is_mirrored) == part.is_mirrored
-    (:assembly(row), :assembly(assembly)) => (row.reading is none
-        or row.reading == assembly.reading)
-      and (not row.says_weighed or assembly.reading is not none)
-      and (row.is_mirrored else assembly.is_mirrored) == assembly.is_mirrored
+  match (entry, item) {
+    (:part(row), :part(part)) => row.over(part, intake) == part
+    (:assembly(row), :assembly(assembly)) => not row.is_half_a_reading(assembly.reading)
+      and row.over(assembly, intake) == Assembly { ..assembly, items: [] }
       and row.entries.size == assembly.items.size
       and positions(row.entries.size).all(at => agrees(row.entries[at], assembly.items[at]))
     else => false
   }
 }
 
-fn is_same_text(one: Str, other: Str) -> Bool { one.trim() == other.trim() }
+fn added(entry: Entry, edit next_id: Id) -> Item fails Refusal {
+  claim if succeeds { has_grown([result], [], old next_id, next_id) }
 
-// A new item under this id, before anything is put in it.
-fn fresh(item: Item, id: Id) -> Item {
-  match item {
-    :part(part) => :part(Part { ..part, id })
-    :assembly(assembly) => :assembly(Assembly { id, name: assembly.name })
+  id = next_id
+  next_id += 1
+  match entry {
+    :part(row) => :part(row.as_new(id))
+    :assembly(row) => {
+      row.check_reading(none)
+      var assembly = row.as_new(id)
+      merge(edit assembly.items, row.entries, edit next_id)
+      :assembly(assembly)
+    }
   }
 }
 
@@ -163,7 +163,7 @@ fn updated(listed: Item, entry: Entry, edit next_id: Id) -> Item fails Refusal {
     result.id() == listed.id() and result.is_assembly() == listed.is_assembly()
   }
 
-  claim if succeeds and is_same_text(listed.name(), entry.name()) {
+  claim if succeeds and listed.name().trim() == entry.name().trim() {
     follows_row(result, listed, entry)
   }
 
@@ -176,34 +176,12 @@ fn updated(listed: Item, entry: Entry, edit next_id: Id) -> Item fails Refusal {
   }
 
   match (listed, entry) {
-    (:part(part), :part(row)) => :part(Part {
-      ..part,
-      number: if row.number is some(number) and not is_same_text(number, part.number) {
-        number
-      } else {
-        part.number
-      },
-      quantity: row.quantity else part.quantity,
-      mass: row.mass,
-      maturity: row.maturity,
-      at: row.at,
-      swings: row.swings else part.swings,
-      is_mirrored: row.is_mirrored else part.is_mirrored,
-    })
+    (:part(part), :part(row)) => :part(row.over(part, intake))
     (:assembly(assembly), :assembly(row)) => {
-      // Only a reading that's already there can supply the mass or the basis that a row lacks.
-      if assembly.reading is none and (row.reading is not none) != row.says_weighed {
-        fail Refusal.half_a_reading(row.line)
-      }
-
+      row.check_reading(assembly.reading)
       var items = copy assembly.items
       merge(edit items, row.entries, edit next_id)
-      :assembly(Assembly {
-        ..assembly,
-        reading: if row.reading is none { assembly.reading } else { row.reading },
-        is_mirrored: row.is_mirrored else assembly.is_mirrored,
-        items,
-      })
+      :assembly(Assembly { ..row.over(assembly, intake), items })
     }
     else => panic("a row is only matched to an item of its kind")
   }

@@ -1,7 +1,7 @@
 import ./entries { AssemblyEntry, PartEntry }
 import ./example_sheets { rows_for }
 import ./examples { group, leaf, part }
-import ./parts { Mass }
+import ./parts { Mass, Part }
 
 fn bolt(id: Id, mass: Mass) -> Item { :part(Part { ..part(id, mass), name: "Bolt" }) }
 

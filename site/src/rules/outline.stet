@@ -1,12 +1,12 @@
 // Lays a sheet over the parts list, to find which assemblies it matches and which parts it covers.
-import unicode
 import ./entries { AssemblyEntry, Entry, PartEntry }
+import ./intakes { Intake }
 import ./parts { Assembly, Id, Item, Part }
 import ./refusals { Refusal }
 import ./tree { times_as, times_of }
 
-// Names and numbers are compared by this, so case and outer spaces aren't differences.
-pub fn key_of(text: Str) -> Text { unicode.name_key(text) }
+// An update compares every name and number by this.
+pub fn key_of(text: Str) -> Text { Intake.updating.key(text) }
 
 // Where a row puts its part. `within` has the listed assemblies around it, and `new` has the rows
 // of any inside those that are yet to be made. Both go from the outermost in.
@@ -77,7 +77,7 @@ fn lay_over(
       :assembly(whole) => {
         entry = AssemblyEntry { ..whole, entries: [] }
         if place is some(found) and items[found] is :assembly(listed) {
-          if listed.reading is none { check_first_reading(entry) }
+          entry.check_reading(listed.reading)
           named.push(Named {
             assembly: Assembly { ..listed, items: [] },
             within: copy home.within,
@@ -86,16 +86,12 @@ fn lay_over(
 
           lay_over(listed.items, whole.entries, home.in_listed(listed.id), edit rows, edit named)
         } else {
-          check_first_reading(entry)
+          entry.check_reading(none)
           lay_over([], whole.entries, home.in_new(entry), edit rows, edit named)
         }
       }
     }
   }
-}
-
-fn check_first_reading(entry: AssemblyEntry) fails Refusal {
-  if entry.says_weighed and entry.reading is none { fail Refusal.half_a_reading(entry.line) }
 }
 
 // For each row, the position of the assembly that it matches. One that no row names has been

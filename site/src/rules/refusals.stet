@@ -10,6 +10,8 @@ pub type Refusal =
   | half_a_reading(line: Int)
   | alters_reading(assembly: Text)
 
+pub const whole_reading = "either a mass with the basis Weighed, or neither"
+
 pub fn Refusal.message(self) -> Text {
   match self {
     :gone => "Something that this needs has been deleted, perhaps in another tab."
@@ -17,8 +19,7 @@ pub fn Refusal.message(self) -> Text {
     :too_deep => "The list can't be more than {max_levels} levels deep."
     :needed_by(change) => "The change “{change}” refers to this. Edit or delete that change first."
     :ambiguous(name) => "Several items in one assembly are called “{name}”. Put them all in the sheet, in the list's order."
-    :half_a_reading(line) =>
-      "An assembly has either a mass with the basis Weighed, or neither, on line {line}."
+    :half_a_reading(line) => "An assembly has {whole_reading}, on line {line}."
     :alters_reading(assembly) => "This would alter whether the reading of “{assembly}” is for one side or both. Clear that reading first, and enter it again afterward."
   }
 }

@@ -1,10 +1,12 @@
 // The parts list as a spreadsheet. Each row has a level, as in an indented bill of materials.
 import csv
 import ./entries { AssemblyEntry, Entry, PartEntry }
+import ./intakes { Intake }
 import ./numerals { Numeral }
 import ./parts {
   Assembly, Item, Kg, Mass, Maturity, Millimeters, Part, Position, Quantity, max_levels,
 }
+import ./refusals
 
 const header = "Level,Kind,Name,Part number,Quantity,Mass kg,Basis,X mm,Y mm,Z mm,Swings,Mirrored"
 
@@ -85,8 +87,7 @@ data Row {
   z: Numeral?,
 }
 
-// With `has_subtotals`, an assembly's mass is ignored unless its basis is Weighed.
-pub fn read(text: Str, has_subtotals: Bool = false) -> List<Entry> fails Problem {
+pub fn read(text: Str, intake: Intake = :importing) -> List<Entry> fails Problem {
   rows = read_rows(text) catch e {
     refuse(if e is Problem(problem) { problem.message } else { "{e}" })
   }
@@ -95,7 +96,7 @@ pub fn read(text: Str, has_subtotals: Bool = false) -> List<Entry> fails Problem
 
   var found = List<Entry>()
   for (line, row) in rows {
-    add_at_level(edit found, row.entry(line, has_subtotals), row.level) catch e {
+    add_at_level(edit found, row.entry(line, intake), row.level) catch e {
       refuse("{e.message}, on line {line}")
     }
   }
@@ -170,11 +171,11 @@ fn add_at_level(edit found: List<Entry>, take entry: Entry, level: Int) fails Pr
 
 fn refuse(message: Str) -> never fails Problem { fail Problem { message } }
 
-fn Row.entry(self, line: Int, has_subtotals: Bool) -> Entry {
+fn Row.entry(self, line: Int, intake: Intake) -> Entry {
   if @cells.name.is_blank() { refuse("it has no name") }
   match @cells.kind.lower_ascii() {
     "part" => :part(@part())
-    "assembly" => :assembly(@assembly(line, has_subtotals))
+    "assembly" => :assembly(@assembly(line, intake))
     else => refuse("the kind has to be Part or Assembly")
   }
 }
@@ -193,16 +194,17 @@ fn Row.part(self) -> PartEntry {
   }
 }
 
-fn Row.assembly(self, line: Int, has_subtotals: Bool) -> AssemblyEntry {
+fn Row.assembly(self, line: Int, intake: Intake) -> AssemblyEntry {
   if (@quantity else 1) != 1 {
     refuse("only parts have quantities, so multiply this assembly's into theirs")
   }
 
-  // A subtotal that was taken for a reading would wipe out its parts' allowances.
+  // A subtotal that was taken for a reading would wipe out its parts' allowances. A mass with some
+  // other basis can only be a subtotal, while one with no basis is left to `check_reading`.
   says_weighed = @cells.basis.lower_ascii() == "weighed"
-  mass = if has_subtotals and not says_weighed { none } else { @mass }
+  mass = if intake.ignores_subtotals and not says_weighed { none } else { @mass }
   if mass is not none and not says_weighed and not @cells.basis.is_blank() {
-    refuse("an assembly has either a mass with the basis Weighed, or neither")
+    refuse("an assembly has {refusals.whole_reading}")
   }
 
   reading: Mass? = if mass is some(kg) { read_mass(kg) } else { none }

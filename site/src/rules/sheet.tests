@@ -88,7 +88,7 @@ test "a sheet from CAD may have any subtotal, and only a weighed mass is a readi
     ("1E+09,Mixed", none),
     ("200,WEIGHED", 200),
   )
-  entries = read("{header}\n1,Assembly,Assembly 0,,,{cells},,,,,", has_subtotals: true)
+  entries = read("{header}\n1,Assembly,Assembly 0,,,{cells},,,,,", intake: :updating)
   expect entries.map(entry => entry.as_new()) == [group(0, [], reading: reading)]
 }
 

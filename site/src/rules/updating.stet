@@ -1,6 +1,5 @@
 // Makes the differences that were ticked in the review of a sheet.
 import ./design { Design }
-import ./entries { AssemblyEntry }
 import ./merging { has_grown }
 import ./outline { Home }
 import ./parts { Assembly, Id, Item, Mass, Maturity, Part }
@@ -207,7 +206,7 @@ fn make_home(edit items: List<Item>, home: Home, edit made: Map<Int, Id>, edit n
     invariant leaves_the_rest(items, old items, [], old next_id)
 
     if not made.has(entry.line) {
-      put_last(edit items, :assembly(new_assembly(entry, next_id)), parent)
+      put_last(edit items, :assembly(entry.as_new(next_id)), parent)
       made[entry.line] = next_id
       next_id += 1
     }
@@ -216,15 +215,6 @@ fn make_home(edit items: List<Item>, home: Home, edit made: Map<Int, Id>, edit n
   }
 
   parent
-}
-
-fn new_assembly(entry: AssemblyEntry, id: Id) -> Assembly {
-  Assembly {
-    id,
-    name: entry.name,
-    reading: entry.reading,
-    is_mirrored: entry.is_mirrored else false,
-  }
 }
 
 fn put_last(edit items: List<Item>, item: Item, parent: Id?) fails Refusal {

@@ -1,3 +1,4 @@
+import ./entries { AssemblyEntry }
 import ./examples { addition, change, group, leaf, part, project_of }
 import ./parts { unsaved }
 

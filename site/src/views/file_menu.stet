@@ -119,7 +119,7 @@ action review_sheet(file: File) {
   menus.close_popover()
   text = await Files.read_text(file)
     else return complain("Nothing was updated. Save the sheet as “CSV UTF-8”, and try again.")
-  entries = sheet.read(text, has_subtotals: true) catch problem {
+  entries = sheet.read(text, intake: :updating) catch problem {
     return complain("Nothing was updated: {problem.message}.")
   }
 
