@@ -163,7 +163,11 @@ view OpenForm() {
 
   match form {
     :change(draft) => <ChangeForm initial={draft}/>
-    :review(file_name, sheet) => <ReviewForm file_name={file_name} sheet={sheet}/>
+    :review(file_name, sheet, initial) => <ReviewForm
+      file_name={file_name}
+      sheet={sheet}
+      initial={initial}
+    />
     :issue => <IssueForm/>
     :settings => <SettingsForm gear={store.current}/>
     :part(draft) => <PartForm initial={draft}/>

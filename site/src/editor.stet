@@ -6,6 +6,7 @@ import ./rules/growth { Rates }
 import ./rules/parts { Assembly, Id, Item, Mass }
 import ./rules/project { Project }
 import ./rules/refusals { Refusal }
+import ./rules/review { Review }
 import ./rules/tree
 import ./store
 
@@ -13,7 +14,7 @@ pub type Form =
   | part(PartDraft)
   | assembly(assembly: Assembly, parent: Id?)
   | change(ChangeDraft)
-  | review(file_name: Text, sheet: List<Entry>)
+  | review(file_name: Text, sheet: List<Entry>, initial: Review)
   | issue
   | settings
 
@@ -36,7 +37,7 @@ fn subject_of(opened: Form) -> Subject? {
     :assembly(assembly, _) => listed(assembly.id)
     :change(draft) => :change(ChangeDraft.from(try gear.changes.get(draft.id)))
     :settings => :settings(store.current.name, gear.target, gear.rates, gear.hinge)
-    :review(_, _) | :issue => none
+    :review(_, _, _) | :issue => none
   }
 }
 

@@ -10,9 +10,10 @@
 // its own.
 import unicode
 
-pub table Intake | ignores_case: Bool | ignores_subtotals: Bool {
-  importing      | false              | false
-  updating       | true               | true
+// `done` goes in the page's messages, as in "Nothing was imported".
+pub table Intake | done: Str  | ignores_case: Bool | ignores_subtotals: Bool {
+  importing      | "imported" | false              | false
+  updating       | "updated"  | true               | true
 }
 
 // A name or a number as it's compared. A sheet loses the spaces around a cell, which a saved file

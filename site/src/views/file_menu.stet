@@ -7,9 +7,12 @@ import widgets/floating
 import widgets/menus
 import widgets/toasts
 import ../editor
+import ../rules/entries { Entry }
 import ../rules/figures { signed_kg }
-import ../rules/outline { Outline }
+import ../rules/intakes { Intake }
 import ../rules/project { Project }
+import ../rules/refusals { Refusal }
+import ../rules/review { Review }
 import ../rules/sample
 import ../rules/sheet
 import ../store
@@ -92,17 +95,9 @@ action open_project(file: File) {
 action import_sheet(file: File) {
   queue if running
 
-  menus.close_popover()
-  text = await Files.read_text(file)
-    else return complain("Nothing was imported. Save the sheet as “CSV UTF-8”, and try again.")
-  items = sheet.read(text) catch problem {
-    return complain("Nothing was imported: {problem.message}.")
-  }
-
+  entries = await read_sheet(file, :importing) else return
   (parts_before, grams_before) = (store.ledger.listed.size, store.totals.predicted())
-  store.change(it => it.merge(items)) catch refusal {
-    return complain("Nothing was imported. {refusal.message()}")
-  }
+  store.change(it => it.merge(entries)) catch refusal { return refuse(:importing, refusal) }
 
   added = (store.ledger.listed.size - parts_before).with_noun("new part")
   moved = signed_kg(store.totals.predicted() - grams_before)
@@ -116,19 +111,27 @@ action import_sheet(file: File) {
 action review_sheet(file: File) {
   queue if running
 
+  entries = await read_sheet(file, :updating) else return
+  review = Review(store.current, entries, false) catch refusal { return refuse(:updating, refusal) }
+  editor.open(:review(Files.name(file), entries, review))
+}
+
+// Returns none, and says why, if the file isn't text or has a bad row.
+fn read_sheet(file: File, intake: Intake) -> List<Entry>? {
   menus.close_popover()
-  text = await Files.read_text(file)
-    else return complain("Nothing was updated. Save the sheet as “CSV UTF-8”, and try again.")
-  entries = sheet.read(text, intake: :updating) catch problem {
-    return complain("Nothing was updated: {problem.message}.")
+  text = await Files.read_text(file) else {
+    complain("Nothing was {intake.done}. Save the sheet as “CSV UTF-8”, and try again.")
+    return none
   }
 
-  // Whether a row has half a reading depends on the list, but it's a bad row like any other.
-  _ = Outline(store.design.items, entries, false) catch refusal {
-    return complain("Nothing was updated. {refusal.message()}")
+  sheet.read(text, intake: intake) catch problem {
+    complain("Nothing was {intake.done}: {problem.message}.")
+    none
   }
+}
 
-  editor.open(:review(Files.name(file), entries))
+fn refuse(intake: Intake, refusal: Refusal) {
+  complain("Nothing was {intake.done}. {refusal.message()}")
 }
 
 fn complain(message: Str) { toasts.show(message, kind: :error, duration: 0s) }

@@ -39,10 +39,11 @@ fn first_ticks(finding: Finding) -> Set<Int> {
   if finding is :ready(review) { review.first_ticks() } else { Set() }
 }
 
-pub view ReviewForm(file_name: Str, sheet: List<Entry>) {
+// `initial` is the sheet's review while the switch for the whole gear is off.
+pub view ReviewForm(file_name: Str, sheet: List<Entry>, initial: Review) {
   var is_whole = false
   var compared = store.current
-  var finding = finding_for(sheet, false)
+  var finding = Finding.ready(initial)
   var ticks = first_ticks(@finding)
   var news: Text? = none
   live now = loads_of(store.design)
