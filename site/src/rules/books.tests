@@ -140,7 +140,9 @@ test "every line of a statement is what books kept by hand say, in mass and in b
   }
 
   var places = Map.of(plain.listed(gear.design), piece => (piece.part.id, piece.around))
-  for step in since_issue {
+
+  // The books can't follow a move, or new settings after an adoption.
+  for step in since_issue.filter(it => it.is_in_place()) {
     earlier = copy gear.design
     drawn.make(edit gear, step)
     books.enter(earlier, gear.design)

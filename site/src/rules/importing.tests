@@ -1,6 +1,6 @@
 // What a sheet does to a project, from its text on.
 import ./differences
-import ./drawn { Edits, Light }
+import ./drawn { Edits }
 import ./example_sheets { rows_in, sheet_of, with_rows }
 import ./examples { group, part, project_of }
 import ./figures
@@ -23,7 +23,7 @@ fn import_cells(edit gear: Project, cells: Cells) {
 }
 
 // An assembly with a part in it, inside another assembly.
-data Values { part: Part, has_number: Bool, reading: Light?, is_mirrored: Bool }
+data Values { part: Part, has_number: Bool, reading: Mass?, is_mirrored: Bool }
 
 fn gear_with(values: Values, number: Str) -> Project {
   pin = Part {
@@ -33,11 +33,11 @@ fn gear_with(values: Values, number: Str) -> Project {
     number: if values.has_number { number } else { "" },
   }
 
-  axle = Assembly { id: 2, name: "Axle", is_mirrored: values.is_mirrored, items: [:part(pin)] }
-  weighed = Assembly { ..axle, reading: values.reading.map(kg => drawn.parts_mass(kg)) }
+  (reading, is_mirrored) = (values.reading, values.is_mirrored)
+  axle = Assembly { id: 2, name: "Axle", reading, is_mirrored, items: [:part(pin)] }
 
   // The outer one is mirrored, so no mark inside it can alter which sides the reading is for.
-  project_of([group(1, [:assembly(weighed)], is_mirrored: true)])
+  project_of([group(1, [:assembly(axle)], is_mirrored: true)])
 }
 
 // The cells that a row may leave blank.

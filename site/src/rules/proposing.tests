@@ -1,9 +1,8 @@
-import ./examples { addition, change, group, leaf, part, project_of }
-import ./balance { Hinge }
-import ./growth { Rates }
+import ./drawn { Edit, attempt }
+import ./examples { addition, change, group, leaf, project_of }
 import ./listing
 import ./movement { Shift, Version }
-import ./parts { Mass, Maturity, Part, Position }
+import ./parts { Mass }
 import ./story
 
 test "a new change and its new parts get ids of their own" {
@@ -60,47 +59,6 @@ test "a change that's ticked and adopted between two issues is still the cause" 
   expect movement.by_cause(before, Version(gear.design)).get(:change(100))?.grams == -3000
 }
 
-// With so few ids, the edits often name the same thing, or one that has gone.
-type Few = Int where 1 <= it <= 9
-
-type Edit =
-  | new_part(mass: Mass, parent: Few?)
-  | set_assembly(id: Few, reading: Mass?, is_mirrored: Bool, parent: Few?)
-  | move(id: Few, parent: Few?)
-  | delete(Few)
-  | propose(replaced: Few, parent: Few?, is_included: Bool)
-  | use_instead(Few)
-  | adopt_change(Few)
-  | revise(id: Few, mass: Mass, quantity: Few, maturity: Maturity, at: Position, swings: Bool)
-  | set_rates(Rates)
-  | set_hinge(Hinge)
-
-fn make(edit gear: Project, step: Edit) {
-  match step {
-    :new_part(mass, parent) => gear.save_part(part(unsaved, mass), parent.map(id => Int(id)))
-    :set_assembly(id, reading, is_mirrored, parent) => {
-      gear.save_assembly(
-        Assembly { id, name: "Set", reading, is_mirrored },
-        parent.map(it => Int(it)),
-      )
-    }
-    :move(id, parent) => gear.move(id, parent.map(it => Int(it)), none)
-    :delete(id) => gear.delete(id)
-    :propose(replaced, parent, is_included) => {
-      adds: List<changes.Addition> = [addition(parent.map(it => Int(it)), unsaved, 3)]
-      save(edit gear, change(unsaved, [replaced], adds: adds, is_included: is_included))
-    }
-    :use_instead(id) => gear.design.changes.include_instead(id)
-    :adopt_change(id) => adopt(edit gear, id)
-    :revise(id, mass, quantity, maturity, at, swings) => {
-      parent = tree.spots(gear.design.items).get(id)?.parent()
-      gear.save_part(Part { ..part(id, mass), quantity, maturity, at, swings }, parent)
-    }
-    :set_rates(rates) => gear.design.rates = rates
-    :set_hinge(hinge) => gear.design.hinge = hinge
-  }
-}
-
 test "after any edits, the project reads back, its rows add up, and its movement is explained" (
   steps: List<Edit>,
 ) {
@@ -113,7 +71,7 @@ test "after any edits, the project reads back, its rows add up, and its movement
   first = Version(gear.design)
   for step in steps {
     earlier = Version(gear.design)
-    _ = make(edit gear, step) catch _ { expect gear.design == earlier.design }
+    if not attempt(edit gear, step) { expect gear.design == earlier.design }
     now = Version(gear.design)
     expect Project.from_text(gear.to_text()) == gear
 
@@ -168,10 +126,6 @@ fn gear_with_change(reading: Mass?, is_included: Bool) -> Project {
   var gear = Project { ..project_of(items, proposals: [lighter]), next_id: 7 }
   gear.design.rates = growth.usual_rates
   gear
-}
-
-fn attempt(edit gear: Project, step: Edit) {
-  _ = make(edit gear, step) catch _ {}
 }
 
 // The moments are in floating point, so they're compared to the gram-millimeter.

@@ -1,4 +1,4 @@
-import ./drawn { Edit, Edits, Light, Pick }
+import ./drawn { Edit, Edits, Pick, make }
 import ./figures { kg, signed_kg }
 import ./examples { addition, change, design_of, group, leaf, part, with_own, xyz }
 import ./growth { usual_rates }
@@ -261,15 +261,8 @@ test "a withdrawn reading isn't charged with a weighed assembly that has come in
     == ["Inboard wheel and brake | Reading of 194.2 kg withdrawn | +1.76 +17.96"]
 }
 
-type Further = edit_list(Edit) | move(item: Pick, parent: Pick)
-type Furthers = List<Further> where it.size <= 16
-
-fn make(edit gear: Project, further: Further) {
-  match further {
-    :edit_list(step) => drawn.make(edit gear, step)
-    :move(item, parent) => drawn.move(edit gear, item, parent)
-  }
-}
+// Each has an item and its new parent.
+type Moves = List<(Pick, Pick)> where it.size <= 16
 
 fn wording(issued: Version, now: Version) -> List<Text> {
   steps(issued, now).map(step => "{step.reason.subject}: {step.reason.detail}").sorted()
@@ -291,16 +284,17 @@ fn moves_only_replaced_strangers(issued: Version, reweighed: Version, now: Versi
 test "whatever moves the mass after a reading is taken or withdrawn shows in the words" (
   before_issue: Edits,
   assembly: Pick,
-  readings: (Light?, Light?),
-  choices: Furthers,
+  readings: (Mass?, Mass?),
+  edits: Edits,
+  moves: Moves,
 ) {
   set_time_limit(120s)
   var gear = drawn.gear_after(before_issue)
-  drawn.make(edit gear, :weigh(assembly, readings.0))
+  make(edit gear, :weigh(assembly, readings.0))
   (at_issue, issued) = (copy gear, Version(gear.design))
-  drawn.make(edit gear, :weigh(assembly, readings.1))
+  make(edit gear, :weigh(assembly, readings.1))
   reweighed = Version(gear.design)
-  for further in choices {
+  for further in edits.filter(step => step.is_in_place()) + moves.map(it => Edit.move(it.0, it.1)) {
     var later = copy gear
     make(edit later, further)
     now = Version(later.design)
@@ -325,17 +319,15 @@ test "whatever moves the mass after a reading is taken or withdrawn shows in the
   }
 }
 
-// Readings and moves are two of the three kinds, so that they often meet.
-type Turn = weigh(assembly: Pick, reading: Light?) | move(item: Pick, parent: Pick) | other(Edit)
-type Turns = List<Turn> where it.size <= 10
+// Any round may have a reading and a move besides its other edit, so that those two often meet.
+data Round { weighing: (Pick, Mass?)?, move: (Pick, Pick)?, other: Edit }
+type Rounds = List<Round> where it.size <= 10
 
-fn take_turns(edit gear: Project, turns: [Turn]) {
-  for turn in turns {
-    match turn {
-      :weigh(assembly, reading) => drawn.make(edit gear, :weigh(assembly, reading))
-      :move(item, parent) => drawn.move(edit gear, item, parent)
-      :other(step) => if step is not :adopt(_) { drawn.make(edit gear, step) }
-    }
+fn play(edit gear: Project, rounds: Rounds) {
+  for round in rounds {
+    if round.weighing is some((assembly, reading)) { make(edit gear, :weigh(assembly, reading)) }
+    if round.move is some((item, parent)) { make(edit gear, :move(item, parent)) }
+    if round.other is not :adopt(_) { make(edit gear, round.other) }
   }
 }
 
@@ -368,14 +360,14 @@ fn tally_in(detail: Str, what: Str) -> Int {
 }
 
 test "no part shows in a reading's figures or words unless it counts under it, now or at the issue" (
-  before_issue: Turns,
-  since_issue: Turns,
+  before_issue: Rounds,
+  since_issue: Rounds,
 ) {
   set_time_limit(120s)
   var gear = drawn.starting_gear()
-  take_turns(edit gear, before_issue)
+  play(edit gear, before_issue)
   issued = copy gear.design
-  take_turns(edit gear, since_issue)
+  play(edit gear, since_issue)
   for step in steps(Version(issued), Version(gear.design)) {
     :reading(id) = step.cause else continue
     [was, now] = [issued, gear.design].map(it => {
