@@ -88,7 +88,7 @@ data Row {
 }
 
 pub fn read(text: Str, intake: Intake = :importing) -> List<Entry> fails Problem {
-  rows = read_rows(text) catch e {
+  rows = read_by_guess(text) catch e {
     refuse(if e is Problem(problem) { problem.message } else { "{e}" })
   }
 
@@ -104,9 +104,17 @@ pub fn read(text: Str, intake: Intake = :importing) -> List<Entry> fails Problem
   found
 }
 
-fn read_rows(text: Str) -> List<(Int, Row)> {
-  // A spreadsheet that puts semicolons between its cells writes its fractions with commas.
+// Names with semicolons and line breaks can mislead the guess, and an export has to read back.
+fn read_by_guess(text: Str) -> List<(Int, Row)> {
   separator = csv.guess_separator(text)
+  read_rows(text, separator) catch e {
+    if separator == ',' { fail e }
+    read_rows(text, ',') catch _ { fail e }
+  }
+}
+
+fn read_rows(text: Str, separator: csv.Separator) -> List<(Int, Row)> {
+  // A spreadsheet that puts semicolons between its cells writes its fractions with commas.
   mark: csv.DecimalMark = if separator == ';' { :comma } else { :point }
   options = csv.RecordOptions { trim_cells: true, unescape_formulas: true }
 

@@ -21,6 +21,14 @@ test "what's written reads back, but for an own allowance" (
   expect items_in(write(lists[0])) == lists[1]
 }
 
+test "an export reads back even if its names make it look as if semicolons separate it" {
+  items = ["Pin", ";Pin\n\"", ";Pin\n\""].map(name => {
+    Item.part(Part { ..part(unsaved, 1), name, number: ";" })
+  })
+
+  expect csv.guess_separator(write(items)) == ';' and items_in(write(items)) == items
+}
+
 test "a sheet with semicolons and decimal commas is read, and rounded" {
   text = header.replace(",", ";").upper_ascii()
     + "\n1;part;Part 0;;;1,23456;calculated;10,6;-2;3;y;\n;;;;;;;;;;;\n"
