@@ -68,7 +68,9 @@ fn draft(gear: Project) -> List<Step> {
 }
 
 fn figures_of(shift: movement.Shift) -> Text {
-  [shift.basic, shift.grams - shift.basic, shift.grams].map(grams => signed_kg(grams)).join(" ")
+  [shift.basic, shift.predicted - shift.basic, shift.predicted]
+    .map(grams => signed_kg(grams))
+    .join(" ")
 }
 
 fn told(steps: [Step]) -> List<Text> {
@@ -87,7 +89,7 @@ test "an adopted part that's weighed is a weighing" {
   adopt(edit gear, titanium)
   weigh_link(edit gear)
   expect told(draft(gear)) == [link_weighed]
-  expect kg(Version(gear.design).whole().grams) == "2,301.50"
+  expect kg(Version(gear.design).whole().predicted) == "2,301.50"
 }
 
 test "an adopted part that's deleted is a part removed" {
@@ -130,7 +132,7 @@ test "a change that the last issue didn't count has its own line, apart from the
   expect told(under(:changes, gear)) == [titanium_adopted]
   weighings = under(:weighings, gear)
   expect weighings.size == 3 and told(weighings).has(link_weighed)
-  expect signed_kg(story.sum_of(weighings).grams) == "−34.23"
+  expect signed_kg(story.sum_of(weighings).predicted) == "−34.23"
   expect figures_of(story.sum_of(draft(gear))) == "+6.28 −45.57 −39.29"
 }
 
@@ -247,7 +249,7 @@ const old_project: Str = embed "old_project.json"
 test "a project with no record of its adoptions keeps its totals, and is explained afresh" {
   var gear = Project.from_text(old_project) else panic("it still opens")
   (first, second) = (Version(gear.issues[0].design), Version(gear.issues[1].design))
-  expect [first, second, Version(gear.design)].map(it => it.whole().grams)
+  expect [first, second, Version(gear.design)].map(it => it.whole().predicted)
     == [30_000, 26_000, 32_000]
   expect told(story.steps(first, second)) == [
     "Design changes | Change 20 | Adopted | −6.00 0.00 −6.00",

@@ -109,10 +109,10 @@ pub fn place(lines: [Line], rates: Rates, hinge: Hinge, travel: F64) -> List<Lum
   lumps
 }
 
-// A mass, and its moment about the origin in gram-millimeters.
+// A predicted mass, and its moment about the origin in gram-millimeters.
 pub data Load { half_grams: Int = 0, moment: Point = Point {} }
 
-pub fn Load.grams(self) -> Int { @half_grams / 2 }
+pub fn Load.predicted(self) -> Int { @half_grams / 2 }
 
 pub fn load_of(lumps: [Lump]) -> Load {
   claim result.half_grams == lumps.sum(lump => lump.half_grams)

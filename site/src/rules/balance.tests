@@ -98,7 +98,8 @@ test "any gear has a plain model's mass and balance point, extended and folded" 
   wanted = plain.figures_of(plain.fitted(gear), gear)
   for at, travel in [extended, folded] {
     load = gear.load(gear.ledger().lines, travel)
-    expect load.grams() == wanted.predicted and (load.center() is none) == (wanted.predicted == 0)
+    expect load.predicted() == wanted.predicted
+      and (load.center() is none) == (wanted.predicted == 0)
     found = load.center() else continue
     for axis, millimeters in [found.x, found.y, found.z] {
       expect (millimeters - wanted.moments[3 * at + axis] / F64(wanted.predicted)).abs() < 0.000_001

@@ -99,7 +99,7 @@ fn Books.answering_for(self, part: Id, around: [Id], now: Design) -> Cause {
 fn figures_in(step: Step) -> Figures {
   (down, up) = (step.shift.extended, step.shift.folded)
   moments = [down.x, down.y, down.z, up.x, up.y, up.z]
-  Figures { basic: step.shift.basic, predicted: step.shift.grams, moments }
+  Figures { basic: step.shift.basic, predicted: step.shift.predicted, moments }
 }
 
 // The moments are in floating point, so they're compared to the gram-millimeter.
@@ -118,7 +118,7 @@ fn expect_drift(step: Step, before: Figures, after: Figures) {
   (down, up) = (drift.extended, drift.folded)
   for at, arm in [down.x, down.y, down.z, up.x, up.y, up.z] {
     center = before.moments[at] / F64(before.predicted)
-    moment = figures_in(step).moments[at] - F64(step.shift.grams) * center
+    moment = figures_in(step).moments[at] - F64(step.shift.predicted) * center
     expect (arm * F64(after.predicted) - moment).abs() < 1.0
   }
 }

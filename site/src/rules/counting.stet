@@ -6,7 +6,8 @@ part proofs/counting
 
 pub type Sides = Int where 1 <= it <= 2
 
-// What one part counts for, over all of its pieces and sides. If it's in a weighed assembly,
+// What one part counts for, over all of its pieces and sides. `grams` is its basic mass, before any
+// allowance, and saved projects have it under that name. If it's in a weighed assembly,
 // `weighed_in` is the outermost of those, and `grams` is its share of the reading.
 pub data Line { part: Part, grams: Int, sides: Sides = 1, weighed_in: Id? = none } where grams >= 0
 

@@ -28,7 +28,8 @@ pub fn Design.has_adoption(self, change: Id) -> Bool {
 // What a change does, or would do if it were included.
 pub data Effect { change: Change, taken_out: List<Line>, put_in: List<Line> }
 
-pub fn Effect.grams(self, rates: Rates) -> Int {
+// In predicted grams.
+pub fn Effect.worth(self, rates: Rates) -> Int {
   claim result == predicted_in(@put_in, rates) - predicted_in(@taken_out, rates)
 
   growth.total(@put_in, rates).predicted() - growth.total(@taken_out, rates).predicted()
@@ -237,7 +238,7 @@ pub fn Design.warning_for_move(self, from: Id?, to: Id?) -> Text? {
 }
 
 pub fn Design.load(self, lines: [Line], travel: F64) -> Load {
-  claim result.grams() == predicted_in(lines, @rates)
+  claim result.predicted() == predicted_in(lines, @rates)
 
   balance.load_of(balance.place(lines, @rates, @hinge, travel))
 }

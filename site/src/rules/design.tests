@@ -28,7 +28,7 @@ test "a part that's replaced in a weighed assembly takes its share of the readin
   expect counted(design) == [(1, 33_000), (3, 7000)]
 
   // The new part hasn't been on the scale, so it has an estimate's allowance.
-  expect design.ledger().effects[0].grams(design.rates) == 7700 - 11_055
+  expect design.ledger().effects[0].worth(design.rates) == 7700 - 11_055
 }
 
 type Few = Int where 1 <= it <= 4
@@ -56,7 +56,7 @@ test "the included changes' effects add up to the difference that they make" (
 
   ledger = design_of(items, proposals: changes).ledger()
   effects =
-    ledger.effects.filter(effect => effect.change.is_included).sum(effect => effect.grams(rates))
+    ledger.effects.filter(effect => effect.change.is_included).sum(effect => effect.worth(rates))
   expect growth.total(ledger.lines, rates).predicted()
     == growth.total(ledger.listed, rates).predicted() + effects
 }

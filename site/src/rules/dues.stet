@@ -10,7 +10,7 @@ import ./parts { Id }
 pub type Column = basic | predicted
 
 pub spec fn amount(shift: Shift, column: Column) -> Int {
-  if column == :basic { shift.basic } else { shift.grams }
+  if column == :basic { shift.basic } else { shift.predicted }
 }
 
 pub spec fn mass(line: Line, rates: Rates, column: Column) -> Int {

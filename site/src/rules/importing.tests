@@ -151,7 +151,9 @@ test "importing the sheet that was just exported changes nothing, however things
   expect differences.find(outline.Outline(items, exported, true), []).is_empty()
 }
 
-fn predicted(gear: Project) -> Text { figures.kg(Version(gear.design).whole().grams, places: 1) }
+fn predicted(gear: Project) -> Text {
+  figures.kg(Version(gear.design).whole().predicted, places: 1)
+}
 
 fn two_pins(number: Str) -> Project {
   with_rows(Project.blank(), [

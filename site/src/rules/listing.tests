@@ -15,7 +15,7 @@ test "subtotals leave out replaced parts, and take in new ones" {
 test "the top rows add up to the whole of the sample" {
   version = Version(sample.main_gear().design)
   top = rows(version).filter(row => row.parent is none)
-  expect top.sum(row => row.totals.predicted()) == version.whole().grams
+  expect top.sum(row => row.totals.predicted()) == version.whole().predicted
 }
 
 test "every row of any gear has the figures of a plain model" (edits: Edits) {

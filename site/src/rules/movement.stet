@@ -16,7 +16,7 @@ pub type Cause = change(Id) | reading(Id) | part(Id) | rates | hinge
 // A difference in basic and predicted grams, and in the moment with the gear extended and folded.
 pub data Shift {
   basic: Int = 0,
-  grams: Int = 0,
+  predicted: Int = 0,
   extended: Point = Point {},
   folded: Point = Point {},
 }
@@ -24,7 +24,7 @@ pub data Shift {
 pub fn Shift.plus(self, other: Shift) -> Shift {
   Shift {
     basic: @basic + other.basic,
-    grams: @grams + other.grams,
+    predicted: @predicted + other.predicted,
     extended: @extended.plus(other.extended),
     folded: @folded.plus(other.folded),
   }
@@ -33,7 +33,7 @@ pub fn Shift.plus(self, other: Shift) -> Shift {
 fn Shift.reversed(self) -> Shift {
   Shift {
     basic: -@basic,
-    grams: -@grams,
+    predicted: -@predicted,
     extended: @extended.times(-1.0),
     folded: @folded.times(-1.0),
   }
@@ -41,14 +41,14 @@ fn Shift.reversed(self) -> Shift {
 
 // What these lines would add to an empty gear.
 pub fn shift_of(lines: [Line], rates: Rates, hinge: Hinge) -> Shift {
-  claim result.grams == lines.sum(line => with_growth(line, rates))
+  claim result.predicted == lines.sum(line => with_growth(line, rates))
   claim every column: Column { amount(result, column) == mass_in(lines, rates, column) }
 
   down = balance.load_of(balance.place(lines, rates, hinge, balance.extended))
   up = balance.load_of(balance.place(lines, rates, hinge, balance.folded))
   Shift {
     basic: lines.sum(line => line.grams),
-    grams: down.grams(),
+    predicted: down.predicted(),
     extended: down.moment,
     folded: up.moment,
   }
@@ -65,7 +65,7 @@ pub spec fn predicted(version: Version) -> Int {
 }
 
 pub spec fn explained(causes: Map<Cause, Shift>) -> Int {
-  causes.values().sum(shift => shift.grams)
+  causes.values().sum(shift => shift.predicted)
 }
 
 pub spec fn told(causes: Map<Cause, Shift>, cause: Cause, column: Column) -> Int {
@@ -100,7 +100,7 @@ pub fn by_cause(before: Version, after: Version) -> Map<Cause, Shift> {
 
 data Entry { cause: Cause, shift: Shift }
 
-spec fn entered(entries: [Entry]) -> Int { entries.sum(entry => entry.shift.grams) }
+spec fn entered(entries: [Entry]) -> Int { entries.sum(entry => entry.shift.predicted) }
 
 spec fn under(entries: [Entry], cause: Cause, column: Column) -> Int {
   entries.sum(entry => if entry.cause == cause { amount(entry.shift, column) } else { 0 })
@@ -383,8 +383,8 @@ pub data Drift { extended: Point, folded: Point }
 // This is a shift's moment about the earlier balance point, over the later mass, so the causes'
 // drifts add up to the whole. It's none if either design has no mass.
 pub fn Shift.drift(self, before: Shift, after: Shift) -> Drift? {
-  if before.grams <= 0 or after.grams <= 0 { return none }
-  (share, scale) = (F64(@grams) / F64(before.grams), 1.0 / F64(after.grams))
+  if before.predicted <= 0 or after.predicted <= 0 { return none }
+  (share, scale) = (F64(@predicted) / F64(before.predicted), 1.0 / F64(after.predicted))
   Drift {
     extended: @extended.minus(before.extended.times(share)).times(scale),
     folded: @folded.minus(before.folded.times(share)).times(scale),

@@ -3,7 +3,7 @@ import ./parts { Item, Part }
 
 fn moved(before: Design, after: Design) -> List<(Cause, Int)> {
   causes = by_cause(Version(before), Version(after))
-  causes.map((cause, shift) => (cause, shift.grams)).filter(((_, grams)) => grams != 0)
+  causes.map((cause, shift) => (cause, shift.predicted)).filter(((_, grams)) => grams != 0)
 }
 
 test "parts that are added, removed or revised each have a line" {
@@ -80,7 +80,7 @@ test "the causes' drifts add up to how far the balance point went" (first: Sketc
   // A float has 16 digits, so taking thousands of tonnes off a gear of a few grams leaves a trace.
   heaviest =
     (before.ledger.listed + before.ledger.lines + after.ledger.listed).sum(line => line.grams)
-  tolerance = 0.001 + 1.0e-9 * F64(heaviest) / F64(after.whole().grams)
+  tolerance = 0.001 + 1.0e-9 * F64(heaviest) / F64(after.whole().predicted)
   for travel in [balance.extended, balance.folded] {
     var point = before.design.load(before.ledger.lines, travel).center() else panic("it has mass")
     for drift in drifts {

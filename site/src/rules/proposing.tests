@@ -33,7 +33,7 @@ test "adopting a change keeps the total, and drops its rivals" {
   adopt(edit gear, 20)
   expect tree.ids(gear.design.items) == [9, 2, 5]
   expect gear.design.changes.all.map(it => it.id) == [22]
-  expect movement.by_cause(before, Version(gear.design)).all((_, shift) => shift.grams == 0)
+  expect movement.by_cause(before, Version(gear.design)).all((_, shift) => shift.predicted == 0)
   expect Project.from_text(gear.to_text()) == gear
 }
 
@@ -56,7 +56,7 @@ test "a change that's ticked and adopted between two issues is still the cause" 
   before = Version(gear.design)
   save(edit gear, change(unsaved, [1], adds: [addition(none, unsaved, 7)]))
   adopt(edit gear, 100)
-  expect movement.by_cause(before, Version(gear.design)).get(:change(100))?.grams == -3000
+  expect movement.by_cause(before, Version(gear.design)).get(:change(100))?.predicted == -3000
 }
 
 test "after any edits, the project reads back, its rows add up, and its movement is explained" (
@@ -78,7 +78,7 @@ test "after any edits, the project reads back, its rows add up, and its movement
     // A replaced part keeps its row, struck through.
     top = listing.rows(now)
       .filter(row => row.parent is none and row.subject is not :part(_, :replaced_by(_)))
-    expect top.sum(row => row.totals.predicted()) == now.whole().grams
+    expect top.sum(row => row.totals.predicted()) == now.whole().predicted
     for before in [first, earlier] {
       expect story.steps(before, now).all(told => not told.reason.detail.is_empty())
     }
@@ -131,7 +131,7 @@ fn gear_with_change(reading: Mass?, is_included: Bool) -> Project {
 // The moments are in floating point, so they're compared to the gram-millimeter.
 fn is_same(one: Shift, other: Shift) -> Bool {
   (down, up) = (one.extended.minus(other.extended), one.folded.minus(other.folded))
-  (one.basic, one.grams) == (other.basic, other.grams)
+  (one.basic, one.predicted) == (other.basic, other.predicted)
     and [down.x, down.y, down.z, up.x, up.y, up.z].all(gap => gap.abs() < 1.0)
 }
 

@@ -26,7 +26,7 @@ pub data Step { key cause: Cause, reason: Reason, shift: Shift, drift: Drift? }
 
 // Returns a step for each cause that moved the mass or the balance point, the largest first.
 pub fn steps(before: Version, after: Version) -> List<Step> {
-  claim result.sum(step => step.shift.grams)
+  claim result.sum(step => step.shift.predicted)
     == movement.predicted(after) - movement.predicted(before)
 
   // Each step has what its cause is due, and a cause that's due anything has a step.
@@ -53,24 +53,24 @@ pub fn steps(before: Version, after: Version) -> List<Step> {
 }
 
 fn largest_first(causes: Map<Cause, Shift>) -> List<(Cause, Shift)> {
-  claim result.sum(entry => entry.1.grams) == movement.explained(causes)
+  claim result.sum(entry => entry.1.predicted) == movement.explained(causes)
   claim every entry in result { identical(causes.get(entry.0), some(entry.1)) }
   claim every cause, shift in causes {
-    (shift.basic == 0 and shift.grams == 0) or any entry in result { entry.0 == cause }
+    (shift.basic == 0 and shift.predicted == 0) or any entry in result { entry.0 == cause }
   }
 
   var found = List<(Cause, Shift)>()
   for cause, shift in causes {
     is_still = is_noise(shift.extended) and is_noise(shift.folded)
-    if shift.grams != 0 or shift.basic != 0 or not is_still { found.push((cause, shift)) }
+    if shift.predicted != 0 or shift.basic != 0 or not is_still { found.push((cause, shift)) }
   }
 
-  found.sort_by(entry => -entry.1.grams.abs())
+  found.sort_by(entry => -entry.1.predicted.abs())
   found
 }
 
 pub fn sum_of(steps: [Step]) -> Shift {
-  claim result.grams == steps.sum(step => step.shift.grams)
+  claim result.predicted == steps.sum(step => step.shift.predicted)
 
   var sum = Shift {}
   for step in steps { sum = sum.plus(step.shift) }

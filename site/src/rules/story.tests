@@ -9,7 +9,7 @@ import ./sample { named, weigh }
 
 fn told(before: Design, after: Design) -> List<Text> {
   steps(Version(before), Version(after)).map(step => {
-    "{step.reason.kind.label} | {step.reason.subject} | {step.reason.detail} | {step.shift.grams}"
+    "{step.reason.kind.label} | {step.reason.subject} | {step.reason.detail} | {step.shift.predicted}"
   })
 }
 
@@ -224,7 +224,7 @@ fn move_into(edit gear: Project, name: Str, parent: Str) {
 // Each line, with its basic and predicted kg.
 fn told_since(issued: Version, gear: Project) -> List<Text> {
   steps(issued, Version(gear.design)).map(step => {
-    figures = "{signed_kg(step.shift.basic)} {signed_kg(step.shift.grams)}"
+    figures = "{signed_kg(step.shift.basic)} {signed_kg(step.shift.predicted)}"
     "{step.reason.subject} | {step.reason.detail} | {figures}"
   })
 }
@@ -237,7 +237,7 @@ test "a new reading isn't charged with a weighed assembly that has left it" {
   weigh(edit gear, "Shock strut", 480)
   if not is_moved_first { move_into(edit gear, "Damper", "Dressings") }
   expect told_since(issued, gear) == ["Shock strut | Weighed whole, at 480 kg | +5.38 −26.82"]
-  expect kg(Version(gear.design).whole().grams) == "2,269.11"
+  expect kg(Version(gear.design).whole().predicted) == "2,269.11"
 }
 
 test "an assembly that leaves a reading of the last issue is still a gain" {
@@ -314,7 +314,7 @@ test "whatever moves the mass after a reading is taken or withdrawn shows in the
     if further is :move(_, _) and now.ledger.spots == reweighed.ledger.spots {
       expect now.ledger.listed.sum(it => it.grams) == reweighed.ledger.listed.sum(it => it.grams)
     } else {
-      expect now.whole().grams == reweighed.whole().grams
+      expect now.whole().predicted == reweighed.whole().predicted
     }
   }
 }

@@ -85,7 +85,7 @@ pub view BalanceTable(version: Version) {
     <tbody>
       <tr>
         <th scope="row">"Mass, kg"</th>
-        for at, load in @loads key at { <td>{kg(load.grams(), places: 1)}</td> }
+        for at, load in @loads key at { <td>{kg(load.predicted(), places: 1)}</td> }
       </tr>
       <Coordinate label="X aft, mm" values={@loads.map(load => load.center()?.x)}/>
       <Coordinate label="Y right, mm" values={@loads.map(load => load.center()?.y)}/>

@@ -100,5 +100,5 @@ fn option_for(id: Id) -> Option {
 fn outcome(draft: ChangeDraft) -> Text {
   change = draft.change(false) else return "Fill in each new part to see what this change is worth."
   effect = design.effect_of(change, store.ledger.listed, store.ledger.spots)
-  "While it's ticked, this makes a difference of {signed_kg(effect.grams(store.design.rates))} kg, with allowances."
+  "While it's ticked, this makes a difference of {signed_kg(effect.worth(store.design.rates))} kg, with allowances."
 }

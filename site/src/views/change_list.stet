@@ -14,7 +14,7 @@ import ../store
 pub view ChangeList() {
   live effects = store.ledger.effects
   live included = @effects.filter(effect => effect.change.is_included)
-  live net = @included.sum(effect => effect.grams(store.design.rates))
+  live net = @included.sum(effect => effect.worth(store.design.rates))
 
   <div class="toolbar">
     <p class="tally">
@@ -68,7 +68,7 @@ fn consequences(change: Change) -> Text {
 
 view ChangeCard(effect: Effect) {
   live change = effect.change
-  live grams = effect.grams(store.design.rates)
+  live grams = effect.worth(store.design.rates)
   live rivals = store.design.changes.rivals(@change)
   live blockers = @rivals.filter(rival => rival.is_included)
   live touched = (effect.taken_out + effect.put_in).map(line => line.part.id)

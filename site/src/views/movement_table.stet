@@ -31,7 +31,7 @@ pub view Movement(previous: Issue, version: Version) {
       for chapter in waterfall.chapters(@steps) {
         <tr class="chapter">
           <th colspan="3">{chapter.kind.label}</th>
-          <td>{signed_kg(chapter.grams)}</td>
+          <td>{signed_kg(chapter.predicted)}</td>
           <td class="chart"></td>
           <td class="drift" colspan="2"></td>
         </tr>
@@ -54,8 +54,8 @@ fn gist(net: Shift, is_still: Bool, previous: Issue) -> Text {
     return "Neither the mass nor the balance point has moved {since}."
   }
 
-  if net.grams == 0 { return "The predicted mass is unchanged {since}." }
-  "The predicted mass has {if net.grams > 0 { "risen" } else { "fallen" }} by {kg(net.grams.abs())} kg {since}."
+  if net.predicted == 0 { return "The predicted mass is unchanged {since}." }
+  "The predicted mass has {if net.predicted > 0 { "risen" } else { "fallen" }} by {kg(net.predicted.abs())} kg {since}."
 }
 
 fn target_news(before: Version, after: Version) -> Text {
@@ -67,8 +67,8 @@ view Standing(label: Str, whole: Shift) {
   <tr class="standing">
     <th scope="row">{label}</th>
     <td>{kg(whole.basic)}</td>
-    <td>{kg(whole.grams - whole.basic)}</td>
-    <td>{kg(whole.grams)}</td>
+    <td>{kg(whole.predicted - whole.basic)}</td>
+    <td>{kg(whole.predicted)}</td>
     <td class="chart"></td>
     <td class="drift" colspan="2"></td>
   </tr>
@@ -82,7 +82,7 @@ view StepRow(bar: Bar) {
     <Differences shift={@step.shift}/>
     <td class="chart">
       <i
-        class={if @step.shift.grams > 0 { "heavier" } else { "lighter" }}
+        class={if @step.shift.predicted > 0 { "heavier" } else { "lighter" }}
         style.margin-left="{bar.left}%"
         style.width="{bar.width}%"
       ></i>
@@ -93,8 +93,8 @@ view StepRow(bar: Bar) {
 
 view Differences(shift: Shift) {
   <td>{signed_kg(shift.basic)}</td>
-  <td>{signed_kg(shift.grams - shift.basic)}</td>
-  <td>{signed_kg(shift.grams)}</td>
+  <td>{signed_kg(shift.predicted - shift.basic)}</td>
+  <td>{signed_kg(shift.predicted)}</td>
 }
 
 view Drifts(drift: Drift?) {

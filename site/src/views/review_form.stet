@@ -190,9 +190,9 @@ view LineItem(line: Line, index: Index, is_ticked: Bool, on.tick: Bool) {
 
 view Figures(now: Loads, later: Loads) {
   <dl class="masses" aria-live="polite">
-    <div><dt>"Predicted mass now"</dt><dd>"{kg(now.extended.grams(), places: 1)} kg"</dd></div>
+    <div><dt>"Predicted mass now"</dt><dd>"{kg(now.extended.predicted(), places: 1)} kg"</dd></div>
     <div>
-      <dt>"With the ticked lines"</dt><dd>"{kg(later.extended.grams(), places: 1)} kg"</dd>
+      <dt>"With the ticked lines"</dt><dd>"{kg(later.extended.predicted(), places: 1)} kg"</dd>
     </div>
   </dl>
   <table class="figures" aria-label="Balance points">

@@ -164,7 +164,7 @@ view ChangeTable(version: Version) {
           <td>
             if effect.change.is_included { <b>"Yes"</b> } else { "No" }
           </td>
-          <td>{signed_kg(effect.grams(version.design.rates))}</td>
+          <td>{signed_kg(effect.worth(version.design.rates))}</td>
         </tr>
       }
     </tbody>
