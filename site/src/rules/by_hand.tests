@@ -17,7 +17,7 @@ type Address = List<(Text, Int)>
 
 // A part is at its assembly's address, and an assembly at its own.
 data Node { at: Address, item: Item }
-data Row { at: Address, entry: Entry }
+data ModelRow { at: Address, entry: Entry }
 
 fn plainly(text: Str) -> Text { text.trim().lower_ascii() }
 
@@ -37,8 +37,8 @@ fn nodes_of(items: [Item], parent: Address) -> List<Node> {
 }
 
 // A renamed assembly's row has the address of the listed one.
-fn rows_of(sheet: [Entry], parent: Address, nodes: [Node]) -> List<Row> {
-  var rows = List<Row>(), seen = List<Text>()
+fn rows_of(sheet: [Entry], parent: Address, nodes: [Node]) -> List<ModelRow> {
+  var rows = List<ModelRow>(), seen = List<Text>()
   var addresses = sheet.map(entry => {
     if entry is :assembly(_) { next_in(parent, entry.name(), edit seen) } else { copy parent }
   })
@@ -46,7 +46,7 @@ fn rows_of(sheet: [Entry], parent: Address, nodes: [Node]) -> List<Row> {
   listed = nodes.filter(node => node.item.is_assembly() and node.parent() == parent)
   for r, entry in sheet {
     :assembly(assembly) = entry else {
-      rows.push(Row { at: copy parent, entry })
+      rows.push(ModelRow { at: copy parent, entry })
       continue
     }
 
@@ -57,7 +57,7 @@ fn rows_of(sheet: [Entry], parent: Address, nodes: [Node]) -> List<Row> {
       }
     }
 
-    rows += [Row { at: addresses[r], entry }] + rows_of(assembly.entries, addresses[r], nodes)
+    rows += [ModelRow { at: addresses[r], entry }] + rows_of(assembly.entries, addresses[r], nodes)
   }
 
   rows
@@ -89,9 +89,9 @@ fn tree_of(nodes: [Node], parent: Address) -> List<Item> {
 }
 
 // `row` and `node` are positions in the two tables.
-data Line { heading: Heading, row: Int?, node: Int? }
+data ModelLine { heading: Heading, row: Int?, node: Int? }
 
-data Model { gear: Design, nodes: List<Node>, rows: List<Row>, is_whole: Bool }
+data Model { gear: Design, nodes: List<Node>, rows: List<ModelRow>, is_whole: Bool }
 
 fn Model.covers(self, node: Node) -> Bool {
   @is_whole or @rows.any(row => row.at.first() == node.at.first())
@@ -117,8 +117,8 @@ fn Model.best(self, round: Int, pairs: Map<Int, Int>) -> (Int, Int)? {
   ranks.min().map(rank => (rank.2, rank.3))
 }
 
-fn Model.lines(self) -> List<Line> {
-  var pairs = Map<Int, Int>(), lines = List<Line>()
+fn Model.lines(self) -> List<ModelLine> {
+  var pairs = Map<Int, Int>(), lines = List<ModelLine>()
   for round in 0..3 {
     while @best(round, pairs) is some((r, n)) { pairs[r] = n }
   }
@@ -126,7 +126,7 @@ fn Model.lines(self) -> List<Line> {
   for r, row in @rows {
     if row.entry is :assembly(_) and @assembly_at(row.at) is some(n) {
       if revised(@nodes[n].item, row.entry) != @nodes[n].item {
-        lines.push(Line { heading: :revised, row: r, node: n })
+        lines.push(ModelLine { heading: :revised, row: r, node: n })
       }
     }
   }
@@ -135,24 +135,24 @@ fn Model.lines(self) -> List<Line> {
     :part(entry) = row.entry else continue
     n = pairs.get(r) else {
       is_held = @gear.changes.all.any(change => @brings(change, row))
-      lines.push(Line { heading: if is_held { :held } else { :added }, row: r, node: none })
+      lines.push(ModelLine { heading: if is_held { :held } else { :added }, row: r, node: none })
       continue
     }
 
     node = @nodes[n]
     if revised(node.item, row.entry) != node.item or node.at != row.at {
-      lines.push(Line { heading: :revised, row: r, node: n })
+      lines.push(ModelLine { heading: :revised, row: r, node: n })
     }
 
     if node.item is :part(part) and is_less_certain(entry, part) {
-      lines.push(Line { heading: :less_certain, row: r, node: n })
+      lines.push(ModelLine { heading: :less_certain, row: r, node: n })
     }
   }
 
   for n, node in @nodes {
     if node.item.is_assembly() or not @covers(node) or pairs.values().has(n) { continue }
     is_held = @gear.changes.all.any(change => change.replaces.has(node.item.id()))
-    lines.push(Line { heading: if is_held { :held } else { :dropped }, row: none, node: n })
+    lines.push(ModelLine { heading: if is_held { :held } else { :dropped }, row: none, node: n })
   }
 
   lines
@@ -162,7 +162,7 @@ fn Model.assembly_at(self, at: Address) -> Int? {
   @nodes.find_where(node => node.item.is_assembly() and node.at == at)
 }
 
-fn Model.brings(self, change: Change, row: Row) -> Bool {
+fn Model.brings(self, change: Change, row: ModelRow) -> Bool {
   change.adds.any(addition => {
     at = @nodes.first_where(node => node.item.id() == addition.assembly)?.at else []
     at == row.at and plainly(addition.part.name) == plainly(row.entry.name())
@@ -199,7 +199,7 @@ fn revised(item: Item, entry: Entry) -> Item {
 }
 
 // The design with these lines made. What's new has the id 0.
-fn Model.with_lines(self, lines: [Line]) -> Design {
+fn Model.with_lines(self, lines: [ModelLine]) -> Design {
   var nodes = copy @nodes
   for line in lines {
     id = line.node.map(n => @nodes[n].item.id())
@@ -215,7 +215,7 @@ fn Model.with_lines(self, lines: [Line]) -> Design {
           @put(edit nodes, now)
         }
       }
-      (:less_certain, some(Row { entry: :part(row), .. }), some(n)) => if edit nodes[n].item
+      (:less_certain, some(ModelRow { entry: :part(row), .. }), some(n)) => if edit nodes[n].item
           is :part(part) {
         (part.mass, part.maturity) = (row.mass, row.maturity)
       }

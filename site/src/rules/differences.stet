@@ -1,6 +1,6 @@
 // Finds the differences between a sheet and the parts list, and the heading that each goes under.
 import ./changes { Change }
-import ./outline { Listed, Named, Outline, Row, key_of }
+import ./outline { Listed, Named, Outline, Sent, key_of }
 import ./pairing
 import ./parts { Id, unsaved }
 import ./updating { Update }
@@ -62,7 +62,7 @@ fn of_assembly(named: Named) -> Difference? {
   Difference { update: :revise_assembly(now.id, now.name, now.reading, now.is_mirrored) }
 }
 
-fn of_pair(row: Row, listed: Listed) -> List<Difference> {
+fn of_pair(row: Sent, listed: Listed) -> List<Difference> {
   // A line that starts ticked never writes over a mass with one that's less well known.
   claim every difference in result {
     if difference.update is :revise(part, _) {
@@ -99,7 +99,7 @@ fn of_pair(row: Row, listed: Listed) -> List<Difference> {
   found
 }
 
-fn of_new_row(row: Row, proposals: [Change]) -> Difference {
+fn of_new_row(row: Sent, proposals: [Change]) -> Difference {
   name = key_of(row.entry.name)
   bringers = proposals.filter(change => change.adds.any(addition => {
     row.home.new.is_empty()

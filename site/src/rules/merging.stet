@@ -14,7 +14,7 @@ pub fn merge(edit items: List<Item>, incoming: [Entry], edit next_id: Id) fails 
   claim if succeeds { has_grown(items, old items, old next_id, next_id) }
   claim if succeeds { follows_sheet(items, old items, incoming) }
 
-  places = places_for(incoming, items)
+  places = items_to_update(incoming, items)
   for row, entry in incoming {
     invariant has_grown(items, old items, old next_id, next_id)
 
@@ -73,7 +73,7 @@ pub spec fn has_grown(items: [Item], earlier: [Item], from: Id, to: Id) -> Bool 
 }
 
 // The position of the item that each row updates, or none for a new one.
-fn places_for(incoming: [Entry], items: [Item]) -> List<Int?> fails Refusal {
+fn items_to_update(incoming: [Entry], items: [Item]) -> List<Int?> fails Refusal {
   claim if succeeds { are_namesakes(result, incoming, items) }
 
   sent = positions(incoming.size).group_by(row => label_of_row(incoming[row]))

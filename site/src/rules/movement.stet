@@ -92,54 +92,57 @@ pub fn by_cause(before: Version, after: Version) -> Map<Cause, Shift> {
 
   add_up(
     repricing(before.ledger.lines, before.design.rates, before.design.hinge, blame)
-      + reversed(entries_for(before.ledger, blame))
-      + entries_for(after.ledger, blame)
+      + reversed(postings_for(before.ledger, blame))
+      + postings_for(after.ledger, blame)
       + handovers(blame)
   )
 }
 
-data Entry { cause: Cause, shift: Shift }
+// A shift that one cause answers for.
+data Posting { cause: Cause, shift: Shift }
 
-spec fn entered(entries: [Entry]) -> Int { entries.sum(entry => entry.shift.predicted) }
+spec fn posted(postings: [Posting]) -> Int { postings.sum(posting => posting.shift.predicted) }
 
-spec fn under(entries: [Entry], cause: Cause, column: Column) -> Int {
-  entries.sum(entry => if entry.cause == cause { amount(entry.shift, column) } else { 0 })
+spec fn under(postings: [Posting], cause: Cause, column: Column) -> Int {
+  postings.sum(posting => if posting.cause == cause { amount(posting.shift, column) } else { 0 })
 }
 
-fn add_up(entries: [Entry]) -> Map<Cause, Shift> {
-  claim explained(result) == entered(entries)
+fn add_up(postings: [Posting]) -> Map<Cause, Shift> {
+  claim explained(result) == posted(postings)
   claim every cause: Cause {
-    every column: Column { told(result, cause, column) == under(entries, cause, column) }
+    every column: Column {
+      told(result, cause, column) == under(postings, cause, column)
+    }
   }
 
   var causes = Map<Cause, Shift>()
-  for at, entry in entries {
+  for at, posting in postings {
     invariant every cause: Cause {
       every column: Column {
-        told(causes, cause, column) == under(entries[..at], cause, column)
+        told(causes, cause, column) == under(postings[..at], cause, column)
       }
     }
 
-    causes[entry.cause] = entry.shift.plus(causes.get(entry.cause) else Shift {})
+    causes[posting.cause] = posting.shift.plus(causes.get(posting.cause) else Shift {})
   }
 
   causes
 }
 
-fn reversed(entries: [Entry]) -> List<Entry> {
-  claim entered(result) == -entered(entries)
+fn reversed(postings: [Posting]) -> List<Posting> {
+  claim posted(result) == -posted(postings)
   claim every cause: Cause {
     every column: Column {
-      under(result, cause, column) == -under(entries, cause, column)
+      under(result, cause, column) == -under(postings, cause, column)
     }
   }
 
-  entries.map(entry => Entry { ..entry, shift: entry.shift.reversed() })
+  postings.map(posting => Posting { ..posting, shift: posting.shift.reversed() })
 }
 
 // What these lines gain in going from these rates and this hinge to the later design's.
-fn repricing(lines: [Line], rates: Rates, hinge: Hinge, blame: Blame) -> List<Entry> {
-  claim entered(result)
+fn repricing(lines: [Line], rates: Rates, hinge: Hinge, blame: Blame) -> List<Posting> {
+  claim posted(result)
     == lines.sum(line => with_growth(line, blame.rates))
       - lines.sum(line => with_growth(line, rates))
   claim every cause: Cause {
@@ -157,14 +160,14 @@ fn repricing(lines: [Line], rates: Rates, hinge: Hinge, blame: Blame) -> List<En
   repriced = shift_of(lines, blame.rates, hinge)
   rehinged = shift_of(lines, blame.rates, blame.hinge)
   [
-    Entry { cause: :rates, shift: repriced.plus(as_it_was.reversed()) },
-    Entry { cause: :hinge, shift: rehinged.plus(repriced.reversed()) },
+    Posting { cause: :rates, shift: repriced.plus(as_it_was.reversed()) },
+    Posting { cause: :hinge, shift: rehinged.plus(repriced.reversed()) },
   ]
 }
 
-// Enters a line under a cause. An adopted change doesn't answer for later rates or a later hinge.
-fn enter(line: Line, cause: Cause, blame: Blame) -> List<Entry> {
-  claim entered(result) == with_growth(line, blame.rates)
+// Posts a line under a cause. An adopted change doesn't answer for later rates or a later hinge.
+fn post(line: Line, cause: Cause, blame: Blame) -> List<Posting> {
+  claim posted(result) == with_growth(line, blame.rates)
   claim if blame.span.adoptions.is_empty() {
     every other: Cause {
       every column: Column {
@@ -175,22 +178,22 @@ fn enter(line: Line, cause: Cause, blame: Blame) -> List<Entry> {
   }
 
   if blame.span.adoptions.first_where(it => cause == :change(it.change)) is some(adopted) {
-    return [Entry { cause, shift: shift_of([line], adopted.rates, adopted.hinge) }]
+    return [Posting { cause, shift: shift_of([line], adopted.rates, adopted.hinge) }]
       + repricing([line], adopted.rates, adopted.hinge, blame)
   }
 
-  [Entry { cause, shift: shift_of([line], blame.rates, blame.hinge) }]
+  [Posting { cause, shift: shift_of([line], blame.rates, blame.hinge) }]
 }
 
-fn transfer(line: Line, from: Cause, to: Cause, blame: Blame) -> List<Entry> {
-  claim entered(result) == 0
+fn transfer(line: Line, from: Cause, to: Cause, blame: Blame) -> List<Posting> {
+  claim posted(result) == 0
 
-  enter(line, to, blame) + reversed(enter(line, from, blame))
+  post(line, to, blame) + reversed(post(line, from, blame))
 }
 
 // Splits one ledger's total among the causes.
-fn entries_for(ledger: Ledger, blame: Blame) -> List<Entry> {
-  claim entered(result) == ledger.lines.sum(line => with_growth(line, blame.rates))
+fn postings_for(ledger: Ledger, blame: Blame) -> List<Posting> {
+  claim posted(result) == ledger.lines.sum(line => with_growth(line, blame.rates))
 
   claim if blame.span.adoptions.is_empty() {
     every cause: Cause {
@@ -200,17 +203,17 @@ fn entries_for(ledger: Ledger, blame: Blame) -> List<Entry> {
     }
   }
 
-  var entries = List<Entry>()
+  var postings = List<Posting>()
   for at, line in ledger.lines {
     invariant if blame.span.adoptions.is_empty() {
       every cause: Cause {
         every column: Column {
-          under(entries, cause, column) == blamed(ledger.lines[..at], ledger, blame, cause, column)
+          under(postings, cause, column) == blamed(ledger.lines[..at], ledger, blame, cause, column)
         }
       }
     }
 
-    entries.append(enter(line, blame.cause_in(ledger, line), blame))
+    postings.append(post(line, blame.cause_in(ledger, line), blame))
   }
 
   // A replaced part is still on the list, and it's the change that gets the credit for its going.
@@ -218,7 +221,7 @@ fn entries_for(ledger: Ledger, blame: Blame) -> List<Entry> {
     invariant if blame.span.adoptions.is_empty() {
       every cause: Cause {
         every column: Column {
-          under(entries, cause, column)
+          under(postings, cause, column)
             == blamed(ledger.lines, ledger, blame, cause, column)
               + credited(ledger.effects[..at], ledger, blame, cause, column)
         }
@@ -226,12 +229,12 @@ fn entries_for(ledger: Ledger, blame: Blame) -> List<Entry> {
     }
 
     if not effect.change.is_included { continue }
-    spec earlier = entries
+    spec earlier = postings
     for done, line in effect.taken_out {
       invariant if blame.span.adoptions.is_empty() {
         every cause: Cause {
           every column: Column {
-            under(entries, cause, column)
+            under(postings, cause, column)
               == under(earlier, cause, column) + given_back(
                 effect.taken_out[..done],
                 effect.change.id,
@@ -244,35 +247,37 @@ fn entries_for(ledger: Ledger, blame: Blame) -> List<Entry> {
         }
       }
 
-      entries.append(transfer(line, :change(effect.change.id), blame.cause_in(ledger, line), blame))
+      postings.append(
+        transfer(line, :change(effect.change.id), blame.cause_in(ledger, line), blame)
+      )
     }
   }
 
-  entries
+  postings
 }
 
 // What an adoption takes out ends its time on the list there, and what it puts in begins.
-fn handovers(blame: Blame) -> List<Entry> {
-  claim entered(result) == 0
+fn handovers(blame: Blame) -> List<Posting> {
+  claim posted(result) == 0
   claim if blame.span.adoptions.is_empty() { result.is_empty() }
 
-  var entries = List<Entry>()
+  var postings = List<Posting>()
   for adopted in blame.span.adoptions {
     change = Cause.change(adopted.change)
     for gone in adopted.taken_out {
-      entries.append(
+      postings.append(
         transfer(gone.line, change, blame.cause_of(gone.line.part.id, gone.within), blame)
       )
     }
 
     for new in adopted.put_in {
-      entries.append(
+      postings.append(
         transfer(new.line, blame.cause_of(new.line.part.id, new.within), change, blame)
       )
     }
   }
 
-  entries
+  postings
 }
 
 // Each part that was on the list at any time between two designs, as it was `first` and `last`. A

@@ -17,7 +17,8 @@ pub fn Home.is_at(self, within: [Id]) -> Bool { @new.is_empty() and @within == w
 fn Home.in_listed(self, assembly: Id) -> Home { Home { within: @within + [assembly] } }
 fn Home.in_new(self, entry: AssemblyEntry) -> Home { Home { ..self, new: @new + [entry] } }
 
-pub data Row { entry: PartEntry, home: Home }
+// A part's row in the sheet.
+pub data Sent { entry: PartEntry, home: Home }
 
 // A listed part, with the assemblies around it.
 pub data Listed { part: Part, within: List<Id> }
@@ -26,7 +27,7 @@ pub data Listed { part: Part, within: List<Id> }
 pub data Named { assembly: Assembly, within: List<Id>, entry: AssemblyEntry }
 
 // `rows` and `named` are in the sheet's order, and `covered` is in the list's.
-pub data Outline { rows: List<Row>, named: List<Named>, covered: List<Listed> }
+pub data Outline { rows: List<Sent>, named: List<Named>, covered: List<Listed> }
 
 // Whether this part is at the top of the list while the sheet has a part at its top too, or is in a
 // top-level assembly that has the name of one of the sheet's, or shares most of its numbers with
@@ -53,9 +54,9 @@ pub fn Outline.new(items: [Item], sheet: [Entry], is_whole: Bool) -> Outline fai
     every listed in result.covered { is_covered(listed.part.id, items, sheet, is_whole) }
   }
 
-  var rows = List<Row>(), named = List<Named>()
+  var rows = List<Sent>(), named = List<Named>()
   lay_over(items, sheet, Home {}, edit rows, edit named)
-  Outline { rows, named, covered: parts_in(cover(items, sheet, is_whole), []) }
+  Outline { rows, named, covered: listed_parts(cover(items, sheet, is_whole), []) }
 }
 
 // The covered assemblies that have a part in them, and that the sheet lacks.
@@ -68,12 +69,12 @@ fn lay_over(
   items: [Item],
   sheet: [Entry],
   home: Home,
-  edit rows: List<Row>,
+  edit rows: List<Sent>,
   edit named: List<Named>,
 ) fails Refusal {
-  for at, place in places_for(sheet, items) {
+  for at, place in matching_assemblies(sheet, items) {
     match sheet[at] {
-      :part(entry) => rows.push(Row { entry, home })
+      :part(entry) => rows.push(Sent { entry, home })
       :assembly(whole) => {
         entry = AssemblyEntry { ..whole, entries: [] }
         if place is some(found) and items[found] is :assembly(listed) {
@@ -96,10 +97,10 @@ fn lay_over(
 
 // For each row, the position of the assembly that it matches. One that no row names has been
 // renamed if a row that's left over shares most of its numbers.
-fn places_for(sheet: [Entry], items: [Item]) -> List<Int?> {
+fn matching_assemblies(sheet: [Entry], items: [Item]) -> List<Int?> {
   claim may_be_places(result, items, sheet)
 
-  var places = places_by_name(sheet, items), unnamed = List<(Int, Set<Text>)>()
+  var places = matching_by_name(sheet, items), unnamed = List<(Int, Set<Text>)>()
   for at, item in items {
     if item.is_assembly() and not places.has(at) { unnamed.push((at, numbers_in(item))) }
   }
@@ -126,7 +127,7 @@ spec fn are_numbers_of(found: [(Int, Set<Text>)], items: [Item]) -> Bool {
 
 // The part numbers at any depth in an assembly.
 fn numbers_in(assembly: Item) -> Set<Text> {
-  numbers = parts_in([assembly], []).map(listed => key_of(listed.part.number))
+  numbers = listed_parts([assembly], []).map(listed => key_of(listed.part.number))
   Set.of(numbers.filter(number => not number.is_empty()))
 }
 
@@ -135,7 +136,7 @@ fn share_most(one: Set<Text>, other: Set<Text>) -> Bool {
 }
 
 // Namesakes go in their order.
-fn places_by_name(sheet: [Entry], items: [Item]) -> List<Int?> {
+fn matching_by_name(sheet: [Entry], items: [Item]) -> List<Int?> {
   claim may_be_places(result, items, sheet)
 
   var free: List<Text?> =
@@ -164,7 +165,7 @@ spec fn may_be_places(places: [Int?], items: [Item], sheet: [Entry]) -> Bool {
 fn cover(items: [Item], sheet: [Entry], is_whole: Bool) -> List<Item> {
   claim every item in result { items.has(item) and (is_whole or may_match(item, sheet)) }
 
-  places = places_for(sheet, items)
+  places = matching_assemblies(sheet, items)
   has_parts = sheet.any(entry => entry is :part(_))
   var covered = List<Item>()
   for at, item in items {
@@ -174,14 +175,14 @@ fn cover(items: [Item], sheet: [Entry], is_whole: Bool) -> List<Item> {
   covered
 }
 
-fn parts_in(items: [Item], within: [Id]) -> List<Listed> {
+fn listed_parts(items: [Item], within: [Id]) -> List<Listed> {
   claim every listed in result { times_as(items, listed.part.id, false) > 0 }
 
   var found = List<Listed>()
   for item in items {
     match item {
       :part(part) => found.push(Listed { part, within: copy within })
-      :assembly(assembly) => found.append(parts_in(assembly.items, within + [assembly.id]))
+      :assembly(assembly) => found.append(listed_parts(assembly.items, within + [assembly.id]))
     }
   }
 

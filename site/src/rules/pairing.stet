@@ -1,5 +1,5 @@
 // Pairs a sheet's part rows off with the parts that it covers.
-import ./outline { Listed, Row, key_of }
+import ./outline { Listed, Sent, key_of }
 import ./parts { Id, Position }
 
 type Round = number_here | number_anywhere | name_here
@@ -20,7 +20,7 @@ fn Marks.key(self, round: Round) -> Key? {
 }
 
 // For each row, the position of its part, or none if it has none.
-pub fn pair_off(rows: [Row], parts: [Listed]) -> List<Int?> {
+pub fn pair_off(rows: [Sent], parts: [Listed]) -> List<Int?> {
   // Each row has one place, so it can't have two parts, and no two rows have the same part.
   claim result.size == rows.size and are_one_to_one(result, parts.size)
 

@@ -8,7 +8,7 @@ type Short = (Str, Str, Id, Millimeters)
 
 fn paired(rows: [Short], parts: [Short]) -> List<Int?> {
   pair_off(
-    rows.map(((name, number, assembly, x)) => Row {
+    rows.map(((name, number, assembly, x)) => Sent {
       entry: PartEntry {
         name,
         number: if number.is_empty() { none } else { number },

@@ -13,10 +13,14 @@ import ./updating { Update, is_about_part }
 // A line that can be ticked has the grams by which it alone would move the predicted mass.
 pub type Offer = worth(grams: Int) | held_by(changes: List<Text>)
 
-pub data Line { key number: Int, heading: Heading, update: Update, offer: Offer }
+pub data ReviewLine { key number: Int, heading: Heading, update: Update, offer: Offer }
 
 // `before` is the project that the sheet was compared with, without its issues.
-pub type Review { pub readonly before: Project, pub readonly lines: List<Line>, lacking: Set<Id> }
+pub type Review {
+  pub readonly before: Project,
+  pub readonly lines: List<ReviewLine>,
+  lacking: Set<Id>,
+}
 
 pub fn Review.new(current: Project, sheet: [Entry], is_whole: Bool) -> Review fails Refusal {
   // No line is about a part outside the cover, so `apply` leaves those as they are.
@@ -31,7 +35,7 @@ pub fn Review.new(current: Project, sheet: [Entry], is_whole: Bool) -> Review fa
   before = Project { name: current.name, design: current.design, next_id: current.next_id }
   outline = Outline(before.design.items, sheet, is_whole)
   spots = tree.spots(before.design.items)
-  var lines = List<Line>()
+  var lines = List<ReviewLine>()
   for number, it in differences.find(outline, before.design.changes.all) {
     offer: Offer = if it.held_by.is_empty() {
       :worth(worth(it.update, before, spots))
@@ -39,7 +43,7 @@ pub fn Review.new(current: Project, sheet: [Entry], is_whole: Bool) -> Review fa
       :held_by(it.held_by)
     }
 
-    lines.push(Line { number, heading: it.heading(), update: it.update, offer })
+    lines.push(ReviewLine { number, heading: it.heading(), update: it.update, offer })
   }
 
   Review { before, lines, lacking: outline.lacking() }

@@ -77,7 +77,7 @@ Cells is csv.Csv {
 }
 
 // A row's cells, with the numbers among them read.
-data Row {
+data SheetRow {
   cells: Cells,
   level: Int,
   quantity: Int?,
@@ -105,7 +105,7 @@ pub fn read(text: Str, intake: Intake = :importing) -> List<Entry> fails Problem
 }
 
 // Names with semicolons and line breaks can mislead the guess, and an export has to read back.
-fn read_by_guess(text: Str) -> List<(Int, Row)> {
+fn read_by_guess(text: Str) -> List<(Int, SheetRow)> {
   separator = csv.guess_separator(text)
   read_rows(text, separator) catch e {
     if separator == ',' { fail e }
@@ -113,26 +113,26 @@ fn read_by_guess(text: Str) -> List<(Int, Row)> {
   }
 }
 
-fn read_rows(text: Str, separator: csv.Separator) -> List<(Int, Row)> {
+fn read_rows(text: Str, separator: csv.Separator) -> List<(Int, SheetRow)> {
   // A spreadsheet that puts semicolons between its cells writes its fractions with commas.
   mark: csv.DecimalMark = if separator == ';' { :comma } else { :point }
   options = csv.RecordOptions { trim_cells: true, unescape_formulas: true }
 
   var reader = csv.named_reader(text, separator)
   reader.rename_columns(name => name.trim().lower_ascii())
-  var rows = List<(Int, Row)>()
+  var rows = List<(Int, SheetRow)>()
   while reader.next() {
     if reader.row.all(cell => cell.is_blank()) { continue }
     cells = reader.decode<Cells>(options)
-    row = Row(cells, mark) catch e { refuse("{e.message}, on line {reader.line}") }
+    row = SheetRow(cells, mark) catch e { refuse("{e.message}, on line {reader.line}") }
     rows.push((reader.line, row))
   }
 
   rows
 }
 
-fn Row.new(cells: Cells, mark: csv.DecimalMark) -> Row fails Problem {
-  Row {
+fn SheetRow.new(cells: Cells, mark: csv.DecimalMark) -> SheetRow fails Problem {
+  SheetRow {
     cells,
     level: read_whole("level", cells.level, mark)
       else refuse("level: is empty, but must be a whole number"),
@@ -179,7 +179,7 @@ fn add_at_level(edit found: List<Entry>, take entry: Entry, level: Int) fails Pr
 
 fn refuse(message: Str) -> never fails Problem { fail Problem { message } }
 
-fn Row.entry(self, line: Int, intake: Intake) -> Entry {
+fn SheetRow.entry(self, line: Int, intake: Intake) -> Entry {
   if @cells.name.is_blank() { refuse("it has no name") }
   match @cells.kind.lower_ascii() {
     "part" => :part(@part())
@@ -188,7 +188,7 @@ fn Row.entry(self, line: Int, intake: Intake) -> Entry {
   }
 }
 
-fn Row.part(self) -> PartEntry {
+fn SheetRow.part(self) -> PartEntry {
   PartEntry {
     name: @cells.name,
     number: if @cells.number.is_blank() { none } else { @cells.number },
@@ -202,7 +202,7 @@ fn Row.part(self) -> PartEntry {
   }
 }
 
-fn Row.assembly(self, line: Int, intake: Intake) -> AssemblyEntry {
+fn SheetRow.assembly(self, line: Int, intake: Intake) -> AssemblyEntry {
   if (@quantity else 1) != 1 {
     refuse("only parts have quantities, so multiply this assembly's into theirs")
   }

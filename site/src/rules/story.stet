@@ -1,6 +1,5 @@
 // Puts the movement between two designs into words, a line for each cause.
 import ./balance { Point }
-import ./contents
 import ./counting { Line }
 import ./design { Design }
 import ./dues { Column, amount, due }
@@ -8,6 +7,7 @@ import ./figures { as_typed, rate }
 import ./growth { Rates }
 import ./movement { Cause, Drift, Shift, Span, Version }
 import ./parts { Assembly, Id, Maturity }
+import ./reading_words
 import ./tree
 
 // The headings that the lines go under, in their order.
@@ -161,7 +161,7 @@ fn assembly_reason(
     return crossing(reason.subject, is_covered, weighing)
   }
 
-  var others = contents.differences(id, before, after, span, causes)
+  var others = reading_words.differences(id, before, after, span, causes)
   if others.is_empty() and reason.kind == :revisions { others.push("its parts' shares changed") }
   Reason { ..reason, detail: ([reason.detail] + others).join("; ") }
 }

@@ -10,7 +10,7 @@ import ../rules/tree
 import ../store
 
 // The masses are in grams, and `own_rate` is empty unless the part is using its own allowance.
-data Entry {
+data PartRecord {
   id: Id,
   name: Text,
   number: Text,
@@ -21,12 +21,12 @@ data Entry {
   allowance: Int,
 }
 
-Entry is fields.Fields
+PartRecord is fields.Fields
 
-fn entry_for(row: Row) -> Entry? {
+fn record_for(row: Row) -> PartRecord? {
   :part(line, standing) = row.subject else return none
   if standing is :replaced_by(_) { return none }
-  Entry {
+  PartRecord {
     id: row.id,
     name: row.name,
     number: line.part.number,
@@ -50,9 +50,9 @@ pub view PartsTable() {
     data_table.column("basic", "Basic kg", searchable: false),
     data_table.column("allowance", "Allowance", searchable: false),
   ]
-  live entries = store.rows.filter_map(row => entry_for(row))
+  live records = store.rows.filter_map(row => record_for(row))
   live table =
-    data_table.table(@entries, entry => "{entry.id}", @columns, default_sort: "-allowance")
+    data_table.table(@records, record => "{record.id}", @columns, default_sort: "-allowance")
 
   <div class="parts-table stack" on.pointerleave={pointing.point_at([])}>
     <data_table.Toolbar table={@table}/>
@@ -75,21 +75,21 @@ pub view PartsTable() {
   </div>
 }
 
-view Cell(entry: Entry, field: Text) {
+view Cell(record: PartRecord, field: Text) {
   match field {
     "name" => {
-      <button class="link" on.click={editor.open_item(entry.id)}>{entry.name}</button>
-      <small class="muted">" {entry.number}"</small>
+      <button class="link" on.click={editor.open_item(record.id)}>{record.name}</button>
+      <small class="muted">" {record.number}"</small>
     }
-    "assembly" => "{entry.assembly}"
+    "assembly" => "{record.assembly}"
     "basis" => {
-      <i class="swatch" data-tone={entry.basis.lower_ascii()}></i>
-      {entry.basis}
-      if not entry.own_rate.is_empty() {
-        " " <b data-tip="Its own allowance">{entry.own_rate}</b>
+      <i class="swatch" data-tone={record.basis.lower_ascii()}></i>
+      {record.basis}
+      if not record.own_rate.is_empty() {
+        " " <b data-tip="Its own allowance">{record.own_rate}</b>
       }
     }
-    "basic" => "{kg(entry.basic)}"
-    else => "{kg(entry.allowance)}"
+    "basic" => "{kg(record.basic)}"
+    else => "{kg(record.allowance)}"
   }
 }

@@ -7,8 +7,8 @@ import ../rules/differences { Heading }
 import ../rules/entries { Entry }
 import ../rules/figures { kg, mm, signed_kg }
 import ../rules/refusals { Refusal }
-import ../rules/review { Line, Review }
-import ../rules/wording { Index }
+import ../rules/review { Review, ReviewLine }
+import ../rules/review_words { Index }
 import ../store
 import ./fields { FormDialog }
 
@@ -160,7 +160,7 @@ view Lines(review: Review, ticks: Set<Int>, on.tick: (List<Int>, Bool)) {
   }
 }
 
-view LineItem(line: Line, index: Index, is_ticked: Bool, on.tick: Bool) {
+view LineItem(line: ReviewLine, index: Index, is_ticked: Bool, on.tick: Bool) {
   live words = index.words(line.update)
 
   <li>

@@ -69,7 +69,7 @@ spec fn credited(
   })
 }
 
-// What `entries_for` enters under one cause.
+// What `postings_for` posts under one cause.
 spec fn split(ledger: Ledger, blame: Blame, cause: Cause, column: Column) -> Int {
   blamed(ledger.lines, ledger, blame, cause, column)
     + credited(ledger.effects, ledger, blame, cause, column)
@@ -103,7 +103,7 @@ proof fn settings_hold_no_part(
   claim if cause is :rates | :hinge { dues.held(cause, column, version, before, after) == 0 }
 }
 
-// `entries_for` starts from the lines that count, and `held` from the list. They meet because the
+// `postings_for` starts from the lines that count, and `held` from the list. They meet because the
 // replaced lines are given back.
 proof fn splits_fairly(
   version: Version,

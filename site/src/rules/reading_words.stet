@@ -14,8 +14,8 @@ pub fn differences(
   span: Span,
   causes: Map<Cause, Shift>,
 ) -> List<Text> {
-  var first = parts_in(assembly, before, span.adoptions.flat_map(it => it.put_in))
-  var last = parts_in(assembly, after, span.adoptions.flat_map(it => it.taken_out))
+  var first = placed_within(assembly, before, span.adoptions.flat_map(it => it.put_in))
+  var last = placed_within(assembly, after, span.adoptions.flat_map(it => it.taken_out))
   first.retain((id, _) => span.counts_under(id, assembly) and not causes.has(:part(id)))
   last.retain((id, _) => span.counts_under(id, assembly) and not causes.has(:part(id)))
   inner = Set.of((first.values() + last.values()).flat_map(placed => placed.within))
@@ -35,7 +35,7 @@ fn tally(count: Int, what: Str) -> Text? {
 }
 
 // A version's parts in an assembly, and those of `adopted`, each with the assemblies in between.
-fn parts_in(assembly: Id, version: Version, adopted: [Placed]) -> Map<Id, Placed> {
+fn placed_within(assembly: Id, version: Version, adopted: [Placed]) -> Map<Id, Placed> {
   var found = Map<Id, Placed>()
   for line in version.ledger.listed {
     within = below(assembly, version.ledger.spots[line.part.id].within) else continue
