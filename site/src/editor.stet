@@ -70,7 +70,7 @@ pub fn open_item(id: Id) {
   match row.subject {
     :part(_, :added_by(change)) => open(:change(ChangeDraft.from(change)))
     :part(line, _) => open(:part(PartDraft.from(line.part, row.parent)))
-    :assembly(_) => if tree.find(store.design.items, id) is some(:assembly(found)) {
+    :assembly(_) => if tree.find_assembly(store.design.items, id) is some(found) {
       open(:assembly(found, row.parent))
     }
   }

@@ -217,7 +217,7 @@ fn apply(effects: [Effect], listed: [Line]) -> List<Line> {
 // The outermost weighed assembly whose reading covers whatever is put in `parent`.
 pub fn Design.reading_over(self, parent: Id?) -> Assembly? {
   for around in tree.around(tree.spots(@items), parent) {
-    if tree.find(@items, around) is some(:assembly(assembly)) and assembly.reading is not none {
+    if tree.find_assembly(@items, around) is some(assembly) and assembly.reading is not none {
       return assembly
     }
   }

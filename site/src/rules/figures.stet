@@ -1,4 +1,4 @@
-// Writes masses and distances for people to read.
+// Writes masses, distances and changed values for people to read.
 import ./balance { Point }
 import ./parts { Kg, Percent }
 
@@ -28,6 +28,13 @@ pub fn as_typed(mass: Kg) -> Text {
 pub fn rate(percentage: Percent) -> Text {
   text = "{percentage}"
   "{text.strip_suffix(".0") else text}%"
+}
+
+// A value that has changed, as in "Mass 9.1 → 10.4 kg", or none if it hasn't.
+pub fn old_and_new(was: Str, now: Str, label: Str = "", unit: Str = "") -> Text? {
+  if was == now { return none }
+  values = "{if was.is_blank() { "none" } else { was }} → {now}{unit}"
+  if label.is_empty() { values } else { "{label} {values}" }
 }
 
 pub fn mm(millimeters: F64) -> Text { fixed(tenths(millimeters), 1) }
@@ -76,6 +83,8 @@ expect kg(2_300_619, places: 1) == "2,300.6" and kg(995) == "1.00" and kg(-1005)
 expect [1005, -4, 0].map(grams => signed_kg(grams)) == ["+1.01", "0.00", "0.00"]
 expect as_typed(2280) == "2,280" and as_typed(0.12) == "0.12"
 expect rate(30) == "30%" and rate(0.5) == "0.5%" and rate(0) == "0%"
+expect old_and_new("9.1", "10.4", label: "Mass", unit: " kg") == "Mass 9.1 → 10.4 kg"
+expect old_and_new("", "P-1") == "none → P-1" and old_and_new("2", "2") is none
 expect directions(Point { x: -1.26, y: 0.04, z: 1200.0 }) == "1.3 fwd, 1,200.0 up"
 expect margin(1001, 1) == "0.001 kg over target" and margin(500, 1) == "0.5 kg under target"
 expect margin(1000, 1) == "On target"

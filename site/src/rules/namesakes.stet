@@ -17,10 +17,7 @@ pub type Likeness = same | number | name
 // `likenesses` has each row's likeness to each item. Returns each item's row, if it has one, or
 // none if a changed row could be either of two items.
 pub fn tell_apart(likenesses: [List<Likeness>], items: Size) -> List<Int?>? {
-  var pairs = Pairs {
-    holders: List.filled_by(items, _ => none),
-    choices: likenesses.map(_ => []),
-  }
+  var pairs = Pairs { holders: List.filled_by(items, _ => none), choices: likenesses.map(_ => []) }
 
   unchanged = pairs.pair_up(likenesses, :same)
   numbered = pairs.pair_up(likenesses, :number)

@@ -220,8 +220,8 @@ pub fn check_readings(earlier: [Item], later: [Item]) fails Refusal {
   spots = tree.spots(earlier)
   for id, spot in tree.spots(later) {
     if not spot.is_assembly or spots.get(id)?.is_paired == spot.is_paired { continue }
-    (some(:assembly(was)), some(:assembly(now))) =
-      (tree.find(earlier, id), tree.find(later, id)) else continue
+    was = tree.find_assembly(earlier, id) else continue
+    now = tree.find_assembly(later, id) else continue
     is_same_reading = now.reading is not none and now.reading == was.reading
     if is_same_reading and counting.holds_a_pair(if spot.is_paired { was } else { now }) {
       fail Refusal.alters_reading(now.name)

@@ -67,8 +67,7 @@ fn inner_weighings(assembly: Id, inner: Set<Id>, before: Version, after: Version
 }
 
 fn reading_of(id: Id, version: Version) -> Mass? {
-  some(:assembly(assembly)) = tree.find(version.design.items, id) else return none
-  assembly.reading
+  tree.find_assembly(version.design.items, id)?.reading
 }
 
 fn is_revised(was: Part, now: Part) -> Bool {

@@ -1,5 +1,5 @@
 // Puts the lines of a review into words.
-import ./figures { as_typed }
+import ./figures { as_typed, old_and_new }
 import ./outline { Home }
 import ./parts { Assembly, Id, Item, Mass, Maturity, Part }
 import ./sheet { yes_or_no }
@@ -49,9 +49,13 @@ fn Index.details(self, update: Update) -> List<Text> {
       "{known(@parts[id].mass, @parts[id].maturity)} → {known(mass, maturity)}",
     ]
     :revise_assembly(id, name, reading, is_mirrored) => [
-      revision("Name", @assemblies[id].name, name),
-      revision("Reading", reading_of(@assemblies[id].reading), reading_of(reading)),
-      revision("Mirrored", yes_or_no(@assemblies[id].is_mirrored), yes_or_no(is_mirrored)),
+      old_and_new(@assemblies[id].name, name, label: "Name"),
+      old_and_new(reading_of(@assemblies[id].reading), reading_of(reading), label: "Reading"),
+      old_and_new(
+        yes_or_no(@assemblies[id].is_mirrored),
+        yes_or_no(is_mirrored),
+        label: "Mirrored",
+      ),
     ].filter_map(words => words)
   }
 }
@@ -111,22 +115,17 @@ fn described(part: Part) -> List<Text> {
 
 fn part_revisions(was: Part, now: Part) -> List<Text> {
   [
-    revision("Name", was.name, now.name),
-    revision("Number", was.number, now.number),
-    revision("Quantity", "{was.quantity}", "{now.quantity}"),
-    revision("Mass", as_typed(was.mass), as_typed(now.mass), unit: " kg"),
-    revision("Basis", was.maturity.label, now.maturity.label),
-    revision("X", "{was.at.x}", "{now.at.x}", unit: " mm"),
-    revision("Y", "{was.at.y}", "{now.at.y}", unit: " mm"),
-    revision("Z", "{was.at.z}", "{now.at.z}", unit: " mm"),
-    revision("Swings", yes_or_no(was.swings), yes_or_no(now.swings)),
-    revision("Mirrored", yes_or_no(was.is_mirrored), yes_or_no(now.is_mirrored)),
+    old_and_new(was.name, now.name, label: "Name"),
+    old_and_new(was.number, now.number, label: "Number"),
+    old_and_new("{was.quantity}", "{now.quantity}", label: "Quantity"),
+    old_and_new(as_typed(was.mass), as_typed(now.mass), label: "Mass", unit: " kg"),
+    old_and_new(was.maturity.label, now.maturity.label, label: "Basis"),
+    old_and_new("{was.at.x}", "{now.at.x}", label: "X", unit: " mm"),
+    old_and_new("{was.at.y}", "{now.at.y}", label: "Y", unit: " mm"),
+    old_and_new("{was.at.z}", "{now.at.z}", label: "Z", unit: " mm"),
+    old_and_new(yes_or_no(was.swings), yes_or_no(now.swings), label: "Swings"),
+    old_and_new(yes_or_no(was.is_mirrored), yes_or_no(now.is_mirrored), label: "Mirrored"),
   ].filter_map(words => words)
-}
-
-fn revision(label: Str, was: Str, now: Str, unit: Str = "") -> Text? {
-  if was == now { return none }
-  "{label} {if was.is_blank() { "none" } else { was }} → {now}{unit}"
 }
 
 fn known(mass: Mass, maturity: Maturity) -> Text { "{as_typed(mass)} kg {maturity.name}" }

@@ -3,7 +3,7 @@ import ./balance { Point }
 import ./counting { Line }
 import ./design { Design }
 import ./dues { Column, amount, due }
-import ./figures { as_typed, rate }
+import ./figures { as_typed, old_and_new, rate }
 import ./growth { Rates }
 import ./movement { Cause, Drift, Shift, Span, Version }
 import ./parts { Assembly, Id, Maturity }
@@ -134,11 +134,6 @@ fn put_in_by(change: Id, version: Version) -> List<Line> {
   version.ledger.effects.filter(it => it.change.id == change).flat_map(it => it.put_in)
 }
 
-fn assembly_in(version: Version, id: Id) -> Assembly? {
-  some(:assembly(assembly)) = tree.find(version.design.items, id) else return none
-  assembly
-}
-
 // The assembly as it was when an adoption last cleared its reading.
 fn cleared_in(span: Span, id: Id) -> Assembly? {
   span.adoptions.flat_map(adoption => adoption.cleared).last_where(assembly => assembly.id == id)
@@ -151,7 +146,11 @@ fn assembly_reason(
   span: Span,
   causes: Map<Cause, Shift>,
 ) -> Reason {
-  reason = reading_reason(assembly_in(before, id), assembly_in(after, id), cleared_in(span, id))
+  reason = reading_reason(
+    tree.find_assembly(before.design.items, id),
+    tree.find_assembly(after.design.items, id),
+    cleared_in(span, id),
+  )
   if reason.kind == :removed { return reason }
 
   readings = [reading_over(id, before), reading_over(id, after)].filter_map(outer => outer)
@@ -205,7 +204,7 @@ fn reading_reason(was: Assembly?, now: Assembly?, cleared: Assembly?) -> Reason 
 
 fn part_reason(was: Line?, now: Line?, rates: Rates) -> Reason {
   match (was, now) {
-    (some(earlier), some(later)) => revision(earlier, later, rates)
+    (some(earlier), some(later)) => revised_part_reason(earlier, later, rates)
     (none, some(line)) => Reason { kind: :added, subject: line.part.name, detail: count_of(line) }
     (some(line), none) => Reason { kind: :removed, subject: line.part.name, detail: count_of(line) }
     (none, none) => panic("one of them has it")
@@ -216,7 +215,7 @@ fn count_of(line: Line) -> Text {
   "{line.part.quantity} × {as_typed(line.part.mass)} kg{if line.sides == 2 { " a side" } else { "" }}"
 }
 
-fn revision(was: Line, now: Line, rates: Rates) -> Reason {
+fn revised_part_reason(was: Line, now: Line, rates: Rates) -> Reason {
   subject = now.part.name
   (of_mass, of_place) = (mass_differences(was, now, rates), place_differences(was, now))
   if was.weighed_in != now.weighed_in {
@@ -238,10 +237,10 @@ fn revision(was: Line, now: Line, rates: Rates) -> Reason {
 
 fn mass_differences(was: Line, now: Line, rates: Rates) -> List<Text> {
   [
-    difference(was.part.maturity.label, now.part.maturity.label),
-    difference(as_typed(was.part.mass), as_typed(now.part.mass)).map(words => "{words} kg"),
-    difference("{was.part.quantity}", "{now.part.quantity}").map(words => "Quantity {words}"),
-    difference(sides_of(was), sides_of(now)),
+    old_and_new(was.part.maturity.label, now.part.maturity.label),
+    old_and_new(as_typed(was.part.mass), as_typed(now.part.mass), unit: " kg"),
+    old_and_new("{was.part.quantity}", "{now.part.quantity}", label: "Quantity"),
+    old_and_new(sides_of(was), sides_of(now)),
     allowance_difference(was, now, rates),
   ].filter_map(words => words)
 }
@@ -276,7 +275,7 @@ fn sides_of(line: Line) -> Text {
 fn rates_reason(before: Design, after: Design) -> Reason {
   differences = Maturity.all.filter_map(maturity => {
     (was, now) = (before.rates.of_maturity(maturity), after.rates.of_maturity(maturity))
-    difference("{was}%", "{now}%").map(words => "{maturity.label} {words}")
+    old_and_new("{was}%", "{now}%", label: maturity.label)
   })
 
   detail = if differences.is_empty() {
@@ -286,8 +285,4 @@ fn rates_reason(before: Design, after: Design) -> Reason {
   }
 
   Reason { kind: :rates, subject: "Growth allowances", detail }
-}
-
-fn difference(was: Str, now: Str) -> Text? {
-  if was == now { none } else { "{was} → {now}" }
 }

@@ -230,6 +230,11 @@ pub fn find(items: [Item], id: Id) -> Item? {
   none
 }
 
+pub fn find_assembly(items: [Item], id: Id) -> Assembly? {
+  some(:assembly(assembly)) = find(items, id) else return none
+  assembly
+}
+
 pub fn take_out(edit items: List<Item>, id: Id) -> Item? {
   claim (result is none) == (times_in(old items, id) == 0)
   claim if result is some(found) {

@@ -12,6 +12,10 @@ test "each item knows the assemblies around it, and whether one is mirrored" {
   expect found.get(4) == Spot { name: "Part 4", is_assembly: false, within: [], is_paired: false }
 }
 
+test "an assembly is found at any depth, but not by a part's id" {
+  expect [9, 8, 2, 77].map(id => find_assembly(gear(), id)?.id) == [9, 8, none, none]
+}
+
 test "an assembly is taken out with all that's in it" {
   var items = gear()
   expect take_out(edit items, 8) == find(gear(), 8)
