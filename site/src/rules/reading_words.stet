@@ -1,13 +1,30 @@
-// What has happened to a reading's parts between two designs. The reading's line has the grams for
-// all of that, since nothing records whether it came before the reading or after.
+// Puts into words what has happened to a reading and its parts between two designs.
 import ./adoption { Placed }
 import ./figures { as_typed }
 import ./movement { Cause, Shift, Span, Version }
 import ./parts { Id, Mass, Part }
 import ./tree
 
-// Returns a few words for each kind of difference. A part that's a cause of its own is left out.
-pub fn differences(
+// What became of the reading itself, which is nothing if it's the same one. `cleared` is the last
+// that an adoption cleared in between.
+pub fn of_weighing(was: Mass?, now: Mass?, cleared: Mass?) -> List<Text> {
+  match (was, now, cleared) {
+    (none, none, some(brief)) => [
+      "Weighed whole, at {as_typed(brief)} kg, until a change was adopted",
+    ]
+    (none, some(new), _) => ["Weighed whole, at {as_typed(new)} kg"]
+    (some(earlier), none, _) => ["Reading of {as_typed(earlier)} kg withdrawn"]
+    (some(earlier), some(new), _) if earlier != new or cleared is not none => [
+      "Weighed again, {as_typed(earlier)} → {as_typed(new)} kg",
+    ]
+    else => []
+  }
+}
+
+// A few words for each kind of difference in its parts. The reading's line has the grams for all of
+// them, since nothing records whether they came before the reading or after. A part that's a cause
+// of its own is left out.
+pub fn of_parts(
   assembly: Id,
   before: Version,
   after: Version,

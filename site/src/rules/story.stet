@@ -134,11 +134,8 @@ fn put_in_by(change: Id, version: Version) -> List<Line> {
   version.ledger.effects.filter(it => it.change.id == change).flat_map(it => it.put_in)
 }
 
-// The assembly as it was when an adoption last cleared its reading.
-fn cleared_in(span: Span, id: Id) -> Assembly? {
-  span.adoptions.flat_map(adoption => adoption.cleared).last_where(assembly => assembly.id == id)
-}
-
+// A reading's line is one of four: its assembly has gone, it has crossed the edge of another
+// reading, its own reading has changed, or only its parts have.
 fn assembly_reason(
   id: Id,
   before: Version,
@@ -146,27 +143,53 @@ fn assembly_reason(
   span: Span,
   causes: Map<Cause, Shift>,
 ) -> Reason {
-  reason = reading_reason(
-    tree.find_assembly(before.design.items, id),
-    tree.find_assembly(after.design.items, id),
-    cleared_in(span, id),
-  )
-  if reason.kind == :removed { return reason }
+  was = tree.find_assembly(before.design.items, id)
+  now = tree.find_assembly(after.design.items, id)
+  cleared = cleared_in(span, id)
+  subject = now?.name else was?.name else cleared?.name else panic("one of them has it")
 
-  readings = [reading_over(id, before), reading_over(id, after)].filter_map(outer => outer)
-  (was_covered, is_covered) = (is_inside(id, before, readings), is_inside(id, after, readings))
-  if was_covered != is_covered {
-    weighing: List<Text> = if reason.kind == :weighings { [reason.detail] } else { [] }
-    return crossing(reason.subject, is_covered, weighing)
+  // A reading that was taken since the issue and cleared by an adoption outlasts its assembly.
+  was_brief = was?.reading is none and cleared is not none
+  if now is none and not was_brief {
+    return Reason { kind: :removed, subject, detail: "Removed whole" }
   }
 
-  var others = reading_words.differences(id, before, after, span, causes)
-  if others.is_empty() and reason.kind == :revisions { others.push("its parts' shares changed") }
-  Reason { ..reason, detail: ([reason.detail] + others).join("; ") }
+  weighing = reading_words.of_weighing(was?.reading, now?.reading, cleared?.reading)
+  if crossing_of(id, before, after) is some(way) { return crossing_reason(subject, way, weighing) }
+
+  inside = reading_words.of_parts(id, before, after, span, causes)
+  if not weighing.is_empty() {
+    return Reason { kind: :weighings, subject, detail: (weighing + inside).join("; ") }
+  }
+
+  news = if inside.is_empty() { "its parts' shares changed" } else { inside.join("; ") }
+  Reason { kind: :revisions, subject, detail: "Same reading; {news}" }
 }
 
-// The assembly around this one whose reading counts.
-fn reading_over(id: Id, version: Version) -> Id? {
+// The assembly as it was when an adoption last cleared its reading.
+fn cleared_in(span: Span, id: Id) -> Assembly? {
+  span.adoptions.flat_map(adoption => adoption.cleared).last_where(assembly => assembly.id == id)
+}
+
+// Which way an item has moved across the edge of a weighed assembly.
+table Crossing | words: Str {
+  inward       | "Moved into a weighed assembly"
+  outward      | "Moved out of a weighed assembly"
+}
+
+// An assembly that stays put hasn't crossed a reading that's taken or withdrawn around it.
+fn crossing_of(id: Id, before: Version, after: Version) -> Crossing? {
+  outer = [counted_around(id, before), counted_around(id, after)].filter_map(it => it)
+  match (is_inside(id, before, outer), is_inside(id, after, outer)) {
+    (false, true) => :inward
+    (true, false) => :outward
+    else => none
+  }
+}
+
+// The assembly around this one whose reading is shared among parts. Unlike `Design.reading_over`,
+// this passes over a weighed assembly that has no parts, since that counts for nothing.
+fn counted_around(id: Id, version: Version) -> Id? {
   around = (try version.ledger.spots.get(id)).within
   around.first_where(outer => version.ledger.listed.any(line => line.weighed_in == outer))
 }
@@ -175,31 +198,9 @@ fn is_inside(id: Id, version: Version, assemblies: [Id]) -> Bool {
   version.ledger.spots.get(id) is some(spot) and spot.within.any(outer => assemblies.has(outer))
 }
 
-fn crossing(subject: Str, is_inward: Bool, others: [Text]) -> Reason {
-  moved = "Moved {if is_inward { "into" } else { "out of" }} a weighed assembly"
+fn crossing_reason(subject: Str, way: Crossing, others: [Text]) -> Reason {
+  moved: Text = way.words
   Reason { kind: :weighings, subject, detail: ([moved] + others).join("; ") }
-}
-
-fn reading_reason(was: Assembly?, now: Assembly?, cleared: Assembly?) -> Reason {
-  subject = now?.name else was?.name else cleared?.name else panic("one of them has it")
-  if was?.reading is none and now?.reading is none and cleared?.reading is some(brief) {
-    detail = "Weighed whole, at {as_typed(brief)} kg, until a change was adopted"
-    return Reason { kind: :weighings, subject, detail }
-  }
-
-  if now is none {
-    return Reason { kind: :removed, subject, detail: "Removed whole" }
-  }
-
-  detail = match (was?.reading, now?.reading) {
-    (none, some(new)) => "Weighed whole, at {as_typed(new)} kg"
-    (some(earlier), none) => "Reading of {as_typed(earlier)} kg withdrawn"
-    (some(earlier), some(new)) if earlier != new or cleared is not none =>
-      "Weighed again, {as_typed(earlier)} → {as_typed(new)} kg"
-    else => return Reason { kind: :revisions, subject, detail: "Same reading" }
-  }
-
-  Reason { kind: :weighings, subject, detail }
 }
 
 fn part_reason(was: Line?, now: Line?, rates: Rates) -> Reason {
@@ -219,7 +220,8 @@ fn revised_part_reason(was: Line, now: Line, rates: Rates) -> Reason {
   subject = now.part.name
   (of_mass, of_place) = (mass_differences(was, now, rates), place_differences(was, now))
   if was.weighed_in != now.weighed_in {
-    return crossing(subject, now.weighed_in is not none, of_mass + of_place)
+    way: Crossing = if now.weighed_in is none { :outward } else { :inward }
+    return crossing_reason(subject, way, of_mass + of_place)
   }
 
   is_new_weighing = now.part.maturity == :weighed
