@@ -1,5 +1,5 @@
-// A slow, plain model of an update from CAD, written from the ticket's words, and its comparison
-// with the review on random gears and sheets. It calls none of the review's code.
+// A slow, plain model of an update from CAD, written from the rules in README.md, and its
+// comparison with the review on random gears and sheets. It calls none of the review's code.
 import random
 import ./changes { Change }
 import ./design { Design }

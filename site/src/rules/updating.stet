@@ -25,8 +25,10 @@ pub fn Update.subject(self) -> Id? {
   }
 }
 
+pub fn Update.is_for_assembly(self) -> Bool { self is :revise_assembly(_, _, _, _) }
+
 pub spec fn is_about_part(update: Update, id: Id) -> Bool {
-  update.subject() == id and update is not :revise_assembly(_, _, _, _)
+  update.subject() == id and not update.is_for_assembly()
 }
 
 // Whether each part that's older than `first_new` is as it was, unless an update is about it.
@@ -173,15 +175,14 @@ spec fn has_kept(items: [Item], earlier: [Item], updates: Map<Id, List<Update>>)
 
 spec fn leaves_the_unnamed(items: [Item], earlier: [Item], updates: Map<Id, List<Update>>) -> Bool {
   every id: Id {
-    (updates.get(id) is some(own)
-        and any update in own { update is not :revise_assembly(_, _, _, _) })
+    (updates.get(id) is some(own) and any update in own { not update.is_for_assembly() })
       or leaves_part(items, earlier, id)
   }
 }
 
 fn revised_part(listed: Part, updates: [Update]) -> Part {
   claim result.id == listed.id
-  claim result == listed or any update in updates { update is not :revise_assembly(_, _, _, _) }
+  claim result == listed or any update in updates { not update.is_for_assembly() }
 
   var now = listed
   for update in updates {
