@@ -191,20 +191,6 @@ pub fn count_addition(addition: Addition, spots: Map<Id, Spot>) -> List<Line> {
 fn apply(effects: [Effect], listed: [Line]) -> List<Line> {
   // A listed part counts unless an included change replaces it, and only those changes add any.
   spec in_force = effects.filter(effect => effect.change.is_included)
-  claim every line in listed {
-    result.has(line) or any effect in in_force { effect.change.replaces.has(line.part.id) }
-  }
-
-  claim every line in result {
-    (any effect in in_force { effect.put_in.has(line) })
-      or (listed.has(line)
-        and every effect in in_force { not effect.change.replaces.has(line.part.id) })
-  }
-
-  claim every effect in in_force {
-    every line in effect.put_in { result.has(line) }
-  }
-
   claim result
     == listed.filter(line => not is_replaced(line.part.id, effects.map(effect => effect.change)))
       + in_force.flat_map(effect => effect.put_in)

@@ -89,7 +89,6 @@ pub fn Totals.predicted(self) -> Int { @basic + @allowance }
 pub fn total(lines: [Line], rates: Rates) -> Totals {
   claim result.basic == counting.grams_in(lines)
   claim result.basic + result.allowance == lines.sum(line => with_growth(line, rates))
-  claim result.predicted() == lines.sum(line => with_growth(line, rates))
 
   var totals = Totals {}
   for line in lines {

@@ -41,7 +41,6 @@ fn Shift.reversed(self) -> Shift {
 
 // What these lines would add to an empty gear.
 pub fn shift_of(lines: [Line], rates: Rates, hinge: Hinge) -> Shift {
-  claim result.predicted == lines.sum(line => with_growth(line, rates))
   claim every column: Column { amount(result, column) == mass_in(lines, rates, column) }
 
   down = balance.load_of(balance.place(lines, rates, hinge, balance.extended))
