@@ -133,7 +133,8 @@ fn likeness(entry: Entry, item: Item) -> Likeness {
 // their order.
 fn agrees(entry: Entry, item: Item) -> Bool {
   match (entry, item) {
-    (:part(row), :part(part)) => row.over(part, intake) == part
+    // Each row meets every namesake, so the mass goes first to spare building most of the parts.
+    (:part(row), :part(part)) => row.mass == part.mass and row.over(part, intake) == part
     (:assembly(row), :assembly(assembly)) => not row.is_half_a_reading(assembly.reading)
       and row.over(assembly, intake) == Assembly { ..assembly, items: [] }
       and row.entries.size == assembly.items.size
