@@ -25,7 +25,7 @@ pub fn Update.subject(self) -> Id? {
   }
 }
 
-pub fn Update.is_for_assembly(self) -> Bool { self is :revise_assembly(_, _, _, _) }
+spec fn Update.is_for_assembly(self) -> Bool { self is :revise_assembly(_, _, _, _) }
 
 pub spec fn is_about_part(update: Update, id: Id) -> Bool {
   update.subject() == id and not update.is_for_assembly()
